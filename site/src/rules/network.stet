@@ -1,0 +1,143 @@
+// A set of limits that can all be kept, with the tightest chain between every two points.
+import ./chain { Chain, Limit, Schedule, chain_binds }
+
+// Row `from` and column `to` hold the tightest chain from one to the other, if there's any.
+type Grid = List<List<Chain?>>
+
+pub type Network { pub readonly size: Size, pub readonly limits: List<Limit>, grid: Grid }
+  claim is_square(@grid, @size)
+  claim every from in 0..@size {
+    every to in 0..@size { is_chain_between(@grid[from][to], from, to, @limits) }
+  }
+  claim every point in 0..@size { most_of(@grid[point][point]) == some(0) }
+  claim has_no_shortcut(@grid, @size)
+  claim every limit in @limits {
+    limit.from < @size and limit.to < @size and is_within(@grid[limit.from][limit.to], limit.most)
+  }
+
+spec fn is_square(grid: Grid, size: Size) -> Bool {
+  grid.size == size and every row in grid { row.size == size }
+}
+
+spec fn is_chain_between(cell: Chain?, from: Int, to: Int, limits: [Limit]) -> Bool {
+  chain = cell else return true
+  chain.from == from and chain.to == to and chain.is_made_of(limits)
+}
+
+spec fn most_of(cell: Chain?) -> Int? { cell?.most }
+
+spec fn is_within(cell: Chain?, days: Int) -> Bool { cell is some(chain) and chain.most <= days }
+
+// Going by way of a third point is never tighter.
+spec fn has_no_shortcut(grid: Grid, size: Size) -> Bool {
+  require is_square(grid, size)
+
+  every from in 0..size {
+    every via in 0..size {
+      every to in 0..size {
+        if grid[from][via] is some(first) and grid[via][to] is some(second) {
+          is_within(grid[from][to], first.most + second.most)
+        }
+      }
+    }
+  }
+}
+
+pub fn Network.new(size: Size) -> Network {
+  claim result.size == size and result.limits.is_empty()
+
+  grid: Grid = List.filled_by(size, from => {
+    List.filled_by(size, to => if from == to { some(Chain.empty(from)) } else { none })
+  })
+
+  Network { size, limits: [], grid }
+}
+
+pub fn Network.tightest(self, from: Size, to: Size) -> read Chain? {
+  proved require from < @size and to < @size
+
+  @grid[from][to]
+}
+
+// Adds a limit, unless it contradicts the others. It then returns a loop of limits, beginning with
+// this one, which would have a point come before itself.
+pub fn Network.add(edit self, limit: Limit) -> Chain? {
+  proved require limit.from < @size and limit.to < @size
+  claim @size == old @size
+  claim @limits == if result is none { old @limits + [limit] } else { old @limits }
+  claim if result is some(found) {
+    found.from == found.to and found.most < 0 and found.is_made_of(@limits + [limit])
+  }
+
+  if @grid[limit.to][limit.from] is some(back) and limit.most + back.most < 0 {
+    return Chain.of(limit).then(back)
+  }
+
+  tighten(edit @grid, limit)
+  @limits.push(limit)
+  none
+}
+
+// The cell, or the chain through `limit` if that's tighter.
+spec fn is_tighter_of(now: Chain?, was: Chain?, head: Chain?, limit: Limit, tail: Chain?) -> Bool {
+  if head is some(first) and tail is some(last) {
+    most = first.most + limit.most + last.most
+    if not is_within(was, most) {
+      return now is some(chain)
+        and chain.most == most
+        and chain.from == first.from
+        and chain.to == last.to
+        and chain.limits == first.limits + [limit] + last.limits
+    }
+  }
+
+  now == was
+}
+
+// A chain that's tighter than before has to go through the new limit, and does so only once.
+fn tighten(edit grid: Grid, limit: Limit) {
+  proved require is_square(grid, grid.size) and limit.from < grid.size and limit.to < grid.size
+  proved require every row in grid {
+    if row[limit.from] is some(head) { head.to == limit.from }
+  }
+
+  proved require every cell in grid[limit.to] {
+    if cell is some(tail) { tail.from == limit.to }
+  }
+
+  claim is_square(grid, (old grid).size)
+  claim every from in 0..grid.size {
+    every to in 0..grid.size {
+      is_tighter_of(
+        grid[from][to],
+        (old grid)[from][to],
+        (old grid)[from][limit.from],
+        limit,
+        (old grid)[limit.to][to],
+      )
+    }
+  }
+
+  tails = copy grid[limit.to]
+  for from in 0..grid.size { tighten_row(edit grid[from], limit, tails) }
+}
+
+fn tighten_row(edit row: List<Chain?>, limit: Limit, tails: [Chain?]) {
+  proved require row.size == tails.size and limit.from < row.size
+  proved require if row[limit.from] is some(head) { head.to == limit.from }
+  proved require every cell in tails {
+    if cell is some(tail) { tail.from == limit.to }
+  }
+
+  claim row.size == tails.size
+  claim every to in 0..row.size {
+    is_tighter_of(row[to], (old row)[to], (old row)[limit.from], limit, tails[to])
+  }
+
+  head = (row[limit.from] else return).then(Chain.of(limit))
+  for to, cell in tails {
+    tail = cell else continue
+    if row[to] is some(known) and known.most <= head.most + tail.most { continue }
+    row[to] = head.then(tail)
+  }
+}
