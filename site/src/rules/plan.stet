@@ -1,0 +1,136 @@
+// What the expediter has drawn: her steps, and the waits and ages that she has wired between them.
+import json { Json }
+import time
+
+pub const max_steps = 80
+pub const max_days = 3650
+
+// A count of whole calendar days from January 1, 1970. Dates are kept to the years 2000 to 2199, so
+// that a year that's half typed isn't taken for a real one.
+pub type Day = Int where 10_957 <= it <= 84_005
+pub type Days = Int where 0 <= it <= max_days
+pub type Name = Text where 1 <= it.size <= 240
+pub type StepId = Int where 1 <= it <= 1_000_000_000
+pub type Coordinate = Int where -100_000 <= it <= 100_000
+
+pub table Kind | label: Str | verb: Str | done: Str {
+  document     | "Document" | "Order"   | "Ordered"
+  filing       | "Filing"   | "File"    | "Filed"
+  event        | "Event"    | "Start"   | "Started"
+}
+
+// A step's date is the day that it's ordered, filed or begun. It's ready `takes` days later.
+pub data Details {
+  name: Name,
+  kind: Kind = :document,
+  takes: Days = 0,
+  not_before: Day? = none,
+  deadline: Day? = none,  // The last day on which it may be ready.
+}
+
+// The top left corner of a step's card.
+pub data Spot { x: Coordinate, y: Coordinate }
+
+pub data Step { key id: StepId, details: Details, spot: Spot, pin: Day? = none }
+
+// Both numbers count from the day that `from` is ready to the date of `to`.
+pub data Link { from: StepId, to: StepId, wait: Days = 0, max_age: Days? = none }
+
+pub type Plan {
+  pub readonly name: Name,
+  pub readonly steps: List<Step> = [],
+  pub readonly links: List<Link> = [],
+} where steps.size <= max_steps
+  claim every later in 0..@steps.size {
+    every earlier in 0..later { @steps[earlier].id != @steps[later].id }
+  }
+  // allow(slow-guard): There are at most 80 steps.
+  claim every link in @links {
+    link.from != link.to and has_id(@steps, link.from) and has_id(@steps, link.to)
+  }
+  // allow(slow-guard): A list that's longer than the pairs of steps soon repeats one.
+  claim every later in 0..@links.size {
+    every earlier in 0..later {
+      not @links[earlier].joins(@links[later].from, @links[later].to)
+    }
+  }
+  // Pinned dates never move. Only `set_pin` changes one, and only removing its step loses one.
+  claim every method except [set_pin, remove_step] { keeps_pins(old @steps, @steps) }
+
+pub Plan is Json
+
+pub spec fn keeps_pins(before: [Step], after: [Step]) -> Bool {
+  before.size <= after.size
+    and every i, step in before { after[i].id == step.id and after[i].pin == step.pin }
+}
+
+fn has_id(steps: [Step], id: StepId) -> Bool { steps.any(step => step.id == id) }
+
+pub fn Link.joins(self, from: StepId, to: StepId) -> Bool { @from == from and @to == to }
+
+pub fn Plan.new(name: Name) -> Plan { Plan { name } }
+
+pub fn Plan.position_of(self, id: StepId) -> Size? { @steps.find_where(step => step.id == id) }
+
+pub fn Plan.step(self, id: StepId) -> read Step? { @steps.first_where(step => step.id == id) }
+
+pub fn Plan.link(self, from: StepId, to: StepId) -> Link? {
+  @links.first_where(link => link.joins(from, to))
+}
+
+pub fn Plan.is_full(self) -> Bool { @steps.size >= max_steps }
+
+pub fn Plan.rename(edit self, name: Name) { @name = name }
+
+// Returns the new step's id, or none if there's no room for it.
+pub fn Plan.add_step(edit self, details: Details, spot: Spot) -> StepId? {
+  claim @links == old @links
+  claim @steps
+    == if result is some(id) { old @steps + [Step { id, details, spot }] } else { old @steps }
+
+  if @is_full() { return none }
+  id = try StepId.of((@steps.map(step => Int(step.id)).max() else 0) + 1)
+  @steps.push(Step { id, details, spot })
+  id
+}
+
+// Another tab may have removed a step, so the methods that take an id do nothing if it has gone.
+pub fn Plan.set_details(edit self, id: StepId, details: Details) {
+  @steps[@position_of(id) else return].details = details
+}
+
+pub fn Plan.move_step(edit self, id: StepId, spot: Spot) {
+  @steps[@position_of(id) else return].spot = spot
+}
+
+pub fn Plan.set_pin(edit self, id: StepId, pin: Day?) {
+  claim @links == old @links and @steps.size == old @steps.size
+  claim every i, step in old @steps {
+    @steps[i] == if step.id == id { Step { ..step, pin } } else { step }
+  }
+
+  @steps[@position_of(id) else return].pin = pin
+}
+
+pub fn Plan.remove_step(edit self, id: StepId) {
+  claim @steps == (old @steps).filter(step => step.id != id)
+
+  @links.retain(link => link.from != id and link.to != id)
+  @steps.retain(step => step.id != id)
+}
+
+// Adds a link, or replaces the one between the same two steps.
+pub fn Plan.wire(edit self, link: Link) {
+  if link.from == link.to or not has_id(@steps, link.from) or not has_id(@steps, link.to) { return }
+
+  match @links.find_where(other => other.joins(link.from, link.to)) {
+    some(position) => @links[position] = link
+    none => @links.push(link)
+  }
+}
+
+pub fn Plan.unwire(edit self, from: StepId, to: StepId) {
+  @links.retain(link => not link.joins(from, to))
+}
+
+pub fn day_of(date: time.Date) -> Day? { Day.of(date.day_number()) }

@@ -1,0 +1,54 @@
+const origin = Spot { x: 0, y: 0 }
+
+fn three_steps() -> Plan {
+  var plan = Plan("Garage")
+  for name in ["Survey", "Review", "Permit"] { _ = plan.add_step(Details { name }, origin) }
+  plan.wire(Link { from: 1, to: 2 })
+  plan.wire(Link { from: 2, to: 3 })
+  plan.wire(Link { from: 1, to: 3, max_age: 90 })
+  plan
+}
+
+test "wiring two steps again replaces their link" {
+  var plan = three_steps()
+  plan.wire(Link { from: 1, to: 2, wait: 5 })
+  expect plan.links.size == 3 and plan.link(1, 2)?.wait == 5
+}
+
+test "a step can't be wired to itself, or to one that isn't there" {
+  var plan = three_steps()
+  plan.wire(Link { from: 2, to: 2 })
+  plan.wire(Link { from: 2, to: 4 })
+  expect plan == three_steps()
+}
+
+test "removing a step takes its links with it" {
+  var plan = three_steps()
+  plan.remove_step(2)
+  expect plan.links == [Link { from: 1, to: 3, max_age: 90 }]
+}
+
+test "a full plan takes no more steps" {
+  var plan = Plan("Tower")
+  for _ in 0..max_steps {
+    expect plan.add_step(Details { name: "Step" }, origin) is not none
+  }
+
+  expect plan.add_step(Details { name: "Step" }, origin) is none
+}
+
+test "a saved plan reads back, unless a link names a step that isn't there" {
+  saved = json.encode(three_steps())
+  expect json.try_decode<Plan>(saved) == three_steps()
+  expect json.try_decode<Plan>(saved.replace(`"to":2`, `"to":7`)) is none
+}
+
+test "dates run from 2000 to 2199" {
+  for text in ["2000-01-01", "2199-12-31"] {
+    expect time.Date.parse(text).map(day_of) is some(some(_))
+  }
+
+  for text in ["1999-12-31", "2200-01-01"] {
+    expect time.Date.parse(text).map(day_of) is some(none)
+  }
+}
