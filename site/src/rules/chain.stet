@@ -1,8 +1,8 @@
 // Every requirement in a plan comes down to one shape: a limit on how many days one point in time
 // may come after another. Limits that are joined end to end add up, and that's a chain.
 
-// What a limit stands for in the plan. The arithmetic never looks at it.
-pub type Cause = today | pin | not_before | deadline | wait | max_age
+// What a limit stands for in the plan, from the hardest to change to the easiest.
+pub type Cause = pin | today | not_before | wait | deadline | max_age
 
 // The point `to` is at most `most` days after the point `from`. A minimum is the same thing read
 // backward: "b is at least 5 days after a" is a limit of -5 from b to a.

@@ -1,6 +1,8 @@
 // A set of limits that can all be kept, with the tightest chain between every two points.
 import ./chain { Chain, Limit, Schedule, chain_binds }
 
+part proofs/network
+
 // Row `from` and column `to` hold the tightest chain from one to the other, if there's any.
 type Grid = List<List<Chain?>>
 
@@ -53,10 +55,51 @@ pub fn Network.new(size: Size) -> Network {
   Network { size, limits: [], grid }
 }
 
-pub fn Network.tightest(self, from: Size, to: Size) -> read Chain? {
-  proved require from < @size and to < @size
+// The days that a point may take, and the chains to and from the calendar that set each end.
+// `latest` is none if nothing limits how late it may be.
+pub type Window {
+  pub readonly earliest: Int,
+  pub readonly latest: Int?,
+  pub readonly from_below: Chain,
+  pub readonly from_above: Chain?,
+}
+  claim @earliest == -@from_below.most and @latest == @from_above?.most
 
-  @grid[from][to]
+pub fn Window.offers(self, day: Int) -> Bool { @earliest <= day <= (@latest else day) }
+
+// The last point is the calendar's day zero, and each of the others has a day it can't come before.
+pub spec fn is_grounded(limits: [Limit], calendar: Int) -> Bool {
+  every point in 0..calendar {
+    any limit in limits { limit.from == point and limit.to == calendar }
+  }
+}
+
+pub spec fn can_put(limits: [Limit], count: Int, point: Size, day: Int) -> Bool {
+  any schedule: Schedule {
+    schedule.days.size == count and schedule.keeps(limits) and schedule.day_of(point) == day
+  }
+}
+
+pub fn Network.window(self, point: Size) -> Window {
+  proved require point < @size - 1 and is_grounded(@limits, @size - 1)
+  claim every day: Int {
+    result.offers(day) == can_put(@limits, @size - 1, point, day)
+  }
+
+  calendar = @size - 1
+  from_below = @grid[point][calendar] else panic("every point has a chain to the calendar")
+  from_above = @grid[calendar][point]
+  window = Window { earliest: -from_below.most, latest: from_above?.most, from_below, from_above }
+
+  prove every day: Int { window.offers(day) == can_put(@limits, calendar, point, day) } by {
+    if window.offers(day) {
+      inside_works(self, point, day)
+    } else {
+      outside_fails(self, point, day)
+    }
+  }
+
+  window
 }
 
 // Adds a limit, unless it contradicts the others. It then returns a loop of limits, beginning with

@@ -1,13 +1,13 @@
 fn limit(from: Size, to: Size, most: Int) -> Limit { Limit { from, to, most, cause: :wait } }
 
-test "limits add up along the tightest chain" {
+test "a window's ends are the tightest chains to the calendar and back" {
   var network = Network(4)
-  for each in [limit(0, 2, 20), limit(1, 2, 4), limit(0, 1, 5)] { expect network.add(each) is none }
+  for point in 0..3 { expect network.add(limit(point, 3, -2)) is none }
+  for each in [limit(3, 1, 20), limit(0, 1, 4), limit(3, 0, 5)] { expect network.add(each) is none }
 
-  expect network.tightest(0, 2)?.most == 9
-  expect network.tightest(0, 2)?.limits == [limit(0, 1, 5), limit(1, 2, 4)]
-  expect network.tightest(2, 0) is none
-  expect network.tightest(0, 3) is none
+  expect network.window(1).earliest == 2 and network.window(1).latest == 9
+  expect network.window(1).from_above?.limits == [limit(3, 0, 5), limit(0, 1, 4)]
+  expect network.window(2).latest is none
 }
 
 test "a limit that just fits is kept, and one that's a day short is refused with its loop" {

@@ -1,0 +1,102 @@
+// What it means for a schedule to be workable, and the limits that say the same thing.
+import ./chain { Limit, Schedule }
+import ./network { is_grounded }
+import ./plan { Day, Link, Plan, Step }
+
+// This is the definition that every claim about windows and conflicts rests on.
+pub spec fn is_workable(plan: Plan, today: Day, schedule: Schedule) -> Bool {
+  schedule.days.size == plan.steps.size
+    and (every i, step in plan.steps { suits_step(step, today, schedule.days[i]) })
+    and every link in plan.links { suits_link(plan, link, schedule) }
+}
+
+// A step that isn't pinned hasn't happened yet, so it can't be in the past.
+pub spec fn suits_step(step: Step, today: Day, day: Int) -> Bool {
+  (if step.pin is some(pinned) { day == pinned } else { day >= today })
+    and (if step.details.not_before is some(first) { day >= first })
+    and if step.details.deadline is some(last) { day + step.details.takes <= last }
+}
+
+pub spec fn suits_link(plan: Plan, link: Link, schedule: Schedule) -> Bool {
+  every i, source in plan.steps {
+    every j, target in plan.steps {
+      if source.id == link.from and target.id == link.to {
+        age = schedule.day_of(j) - (schedule.day_of(i) + source.details.takes)
+        age >= link.wait and if link.max_age is some(max_age) { age <= max_age }
+      }
+    }
+  }
+}
+
+// A step's point is its position in the plan, and the calendar's day zero comes after them.
+pub fn calendar_point(plan: Plan) -> Size { plan.steps.size }
+
+// The limits are in the order that they should be tried in. A conflict is blamed on the last of its
+// limits to arrive, and that's most useful when it's a document's age, or failing that a deadline.
+pub fn limits_of(plan: Plan, today: Day) -> List<Limit> {
+  spec calendar = plan.steps.size
+  claim every limit in result { limit.from <= calendar and limit.to <= calendar }
+  claim is_grounded(result, calendar)
+  claim every schedule: Schedule {
+    if schedule.days.size == calendar {
+      schedule.keeps(result) == is_workable(plan, today, schedule)
+    }
+  }
+
+  var limits = List<Limit>()
+  for point, step in plan.steps {
+    limits.append(step_limits(step, point, calendar_point(plan), today))
+  }
+
+  for link in plan.links { limits.append(link_limits(plan, link)) }
+  limits.sort_by(limit => Int(limit.cause))
+  limits
+}
+
+fn step_limits(step: Step, point: Size, calendar: Size, today: Day) -> List<Limit> {
+  claim every limit in result {
+    (limit.from, limit.to) == (point, calendar) or (limit.from, limit.to) == (calendar, point)
+  }
+
+  claim any limit in result { limit.from == point and limit.to == calendar }
+  claim every schedule: Schedule {
+    if schedule.day_of(calendar) == 0 {
+      schedule.keeps(result) == suits_step(step, today, schedule.day_of(point))
+    }
+  }
+
+  var limits = List<Limit>()
+  if step.pin is some(day) {
+    limits.push(Limit { from: point, to: calendar, most: -day, cause: :pin })
+    limits.push(Limit { from: calendar, to: point, most: day, cause: :pin })
+  } else {
+    limits.push(Limit { from: point, to: calendar, most: -today, cause: :today })
+  }
+
+  if step.details.not_before is some(day) {
+    limits.push(Limit { from: point, to: calendar, most: -day, cause: :not_before })
+  }
+
+  if step.details.deadline is some(day) {
+    limits.push(Limit {
+      from: calendar,
+      to: point,
+      most: day - step.details.takes,
+      cause: :deadline,
+    })
+  }
+
+  limits
+}
+
+fn link_limits(plan: Plan, link: Link) -> List<Limit> {
+  claim every limit in result { limit.from < plan.steps.size and limit.to < plan.steps.size }
+  claim every schedule: Schedule { schedule.keeps(result) == suits_link(plan, link, schedule) }
+
+  source = plan.position_of(link.from) else panic("a link comes from no step")
+  target = plan.position_of(link.to) else panic("a link goes to no step")
+  takes = plan.steps[source].details.takes
+  wait = Limit { from: target, to: source, most: -(takes + link.wait), cause: :wait }
+  max_age = link.max_age else return [wait]
+  [wait, Limit { from: source, to: target, most: takes + max_age, cause: :max_age }]
+}

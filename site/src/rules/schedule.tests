@@ -1,0 +1,113 @@
+import ./helpers { Stroke, garage, plan_of, small_plan, today }
+import ./plan { Details, Link }
+
+// Each window's ends, in days from today.
+fn ends(plan: Plan) -> List<(Int, Int?)> {
+  :workable(windows) = solve(plan, today) else return []
+  windows.map(window => (window.earliest - today, window.latest.map(day => day - today)))
+}
+
+fn misses(plan: Plan) -> List<Int> {
+  :impossible(conflicts) = solve(plan, today) else return []
+  conflicts.map(conflict => conflict.miss())
+}
+
+test "windows run from today to the deadline" {
+  expect ends(garage()) == [(0, some(48)), (10, some(58)), (45, some(93))]
+}
+
+test "with no deadline there's no latest date" {
+  expect ends(garage(deadline: none)) == [(0, none), (10, none), (45, none)]
+}
+
+test "pinning the permit late means that the survey can be ordered too early" {
+  var plan = garage()
+  plan.set_pin(3, today + 90)
+  expect ends(plan) == [(20, some(45)), (30, some(55)), (90, some(90))]
+}
+
+test "a survey that was pinned in the past puts a limit on the permit" {
+  var plan = garage()
+  plan.set_pin(1, today - 20)
+  expect ends(plan) == [(-20, some(-20)), (0, some(15)), (35, some(50))]
+}
+
+test "a document is still good on its last day" {
+  expect misses(garage(review_takes: 55)) == []
+  expect misses(garage(review_takes: 56)) == [1]
+}
+
+test "separate conflicts are each reported" {
+  expect misses(garage(review_takes: 70, deadline: today + 80)) == [12, 15]
+}
+
+test "steps that wait for each other conflict, unless the waits are nothing" {
+  steps = [Details { name: "Hen" }, Details { name: "Egg" }]
+  expect misses(plan_of(steps, [Link { from: 1, to: 2 }, Link { from: 2, to: 1 }])) == []
+  expect misses(plan_of(steps, [Link { from: 1, to: 2, wait: 3 }, Link { from: 2, to: 1 }])) == [3]
+}
+
+test "an empty plan is workable" { expect solve(Plan("Empty"), today) == :workable([]) }
+
+// The model reads the brief's rules straight off the plan, and shares no code with the solver.
+fn model_allows(plan: Plan, days: [Int]) -> Bool {
+  for i, step in plan.steps {
+    if step.pin is some(pin) and days[i] != pin { return false }
+    if step.pin is none and days[i] < today { return false }
+    if step.details.not_before is some(first) and days[i] < first { return false }
+    if step.details.deadline is some(last) and days[i] + step.details.takes > last { return false }
+  }
+
+  plan.links.all(link => {
+    age = days[link.to - 1] - days[link.from - 1] - plan.steps[link.from - 1].details.takes
+    age >= link.wait and age <= (link.max_age else age)
+  })
+}
+
+// No step of a small plan needs to be more than 21 days off, so 33 leaves room for those after it.
+fn model_days(plan: Plan) -> List<Set<Int>> {
+  var found = List.filled(3, Set<Int>())
+  for a in today - 2..=today + 33 {
+    for b in today - 2..=today + 33 {
+      for c in today - 2..=today + 33 {
+        if not model_allows(plan, [a, b, c]) { continue }
+        for i, day in [a, b, c] { found[i].add(day) }
+      }
+    }
+  }
+
+  found
+}
+
+test "windows agree with trying every schedule" (strokes: List<Stroke>) {
+  set_time_limit(120s)
+  plan = small_plan(strokes)
+  found = model_days(plan)
+  :workable(windows) = solve(plan, today) else {
+    expect found[0].is_empty()
+    return
+  }
+
+  for i, window in windows {
+    for day in today - 2..=today + 21 {
+      expect found[i].has(day) == (window.earliest <= day <= (window.latest else day))
+    }
+  }
+}
+
+test "a conflict names nothing needless, and goes away with just the days it misses by" (
+  strokes: List<Stroke>,
+) {
+  :impossible(conflicts) = solve(small_plan(strokes), today) else return
+  for conflict in conflicts {
+    limits = conflict.chain.limits
+    expect Set.of(limits.map(limit => limit.from)).size == limits.size
+    for i in 0..limits.size {
+      var eased = copy limits
+      eased[i].most += conflict.miss() - 1
+      expect add_all(eased, 4).1.size == 1
+      eased[i].most += 1
+      expect add_all(eased, 4).1.is_empty()
+    }
+  }
+}
