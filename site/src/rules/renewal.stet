@@ -1,0 +1,39 @@
+// A renewal is a second copy of a document, which takes over where the first would have gone stale.
+import ./plan { Days, Details, Link, Name, Plan, Spot, StepId, keeps_pins }
+
+pub data Renewal {
+  original: StepId,
+  // The steps that will rely on the renewal in place of the original.
+  serves: List<StepId>,
+  name: Name,
+  takes: Days,
+  // Some offices only renew what hasn't expired yet.
+  is_extension: Bool = false,
+}
+
+// The renewal that's suggested for one link, which takes as long as the original did.
+pub fn suggest(plan: Plan, link: Link) -> Renewal? {
+  original = try plan.step(link.from)
+  name = Name.of("{original.details.name} renewal") else "Renewal"
+  Renewal { original: link.from, serves: [link.to], name, takes: original.details.takes }
+}
+
+// Returns the renewal's id. It's none if the plan is full, or nothing that it serves can go stale.
+pub fn renew(edit plan: Plan, renewal: Renewal, spot: Spot) -> StepId? {
+  claim keeps_pins((old plan).steps, plan.steps)
+
+  kind = (try plan.step(renewal.original)).details.kind
+  links = plan.links.filter(link => link.from == renewal.original and renewal.serves.has(link.to))
+  shortest_life = try links.filter_map(link => link.max_age).min()
+  id = try plan.add_step(Details { name: renewal.name, kind, takes: renewal.takes }, spot)
+
+  // The renewal is held to the same waits and ages, so that no office's rule is dropped.
+  for link in links {
+    plan.unwire(link.from, link.to)
+    plan.wire(Link { ..link, from: id })
+  }
+
+  max_age = if renewal.is_extension { some(shortest_life) } else { none }
+  plan.wire(Link { from: renewal.original, to: id, max_age })
+  id
+}

@@ -1,0 +1,46 @@
+import ./helpers { garage, today }
+import ./schedule { solve }
+
+const spot = Spot { x: 0, y: 200 }
+
+// The survey was ready 30 days ago and is good for 60, but the permit is at least 35 days off.
+fn stale_garage() -> Plan {
+  var plan = garage()
+  plan.set_pin(1, today - 40)
+  plan.wire(Link { from: 1, to: 3, wait: 2, max_age: 60 })
+  plan
+}
+
+fn new_survey(is_extension: Bool) -> Renewal {
+  Renewal { original: 1, serves: [3], name: "New survey", takes: 4, is_extension }
+}
+
+fn renewal_window(plan: Plan) -> (Int, Int?)? {
+  :workable(windows) = solve(plan, today) else return none
+  (windows[3].earliest - today, windows[3].latest.map(day => day - today))
+}
+
+test "a renewal takes over the stale link with its wait and age, and leaves the others" {
+  var plan = stale_garage()
+  expect solve(plan, today) is :impossible(_)
+  expect renew(edit plan, new_survey(false), spot) == 4
+  expect plan.links == [
+    Link { from: 1, to: 2 },
+    Link { from: 2, to: 3, wait: 5 },
+    Link { from: 4, to: 3, wait: 2, max_age: 60 },
+    Link { from: 1, to: 4 },
+  ]
+  expect renewal_window(plan) == (0, some(87))
+}
+
+test "an extension has to be asked for before the original expires" {
+  var plan = stale_garage()
+  _ = renew(edit plan, new_survey(true), spot)
+  expect renewal_window(plan) == (0, some(30))
+}
+
+test "a link with no maximum age has nothing to renew" {
+  var plan = stale_garage()
+  expect renew(edit plan, Renewal { ..new_survey(false), serves: [2] }, spot) is none
+  expect plan == stale_garage()
+}
