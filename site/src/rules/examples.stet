@@ -1,0 +1,68 @@
+// Two made-up jobs, dated from the day that they're opened. Their numbers are no real office's.
+import ./plan { Day, Details, Link, Plan, Spot, StepId }
+
+pub table Example | title: Str {
+  addition        | "Alder Street addition"
+  cafe            | "Harbor café, with a stale survey"
+}
+
+pub fn Example.plan(self, today: Day) -> Plan {
+  match self {
+    :addition => addition(today)
+    :cafe => cafe(today)
+  }
+}
+
+fn place(edit plan: Plan, x: Int, y: Int, details: Details) -> StepId {
+  plan.add_step(details, Spot { x, y }) else panic("an example is too large")
+}
+
+fn addition(today: Day) -> Plan {
+  var plan = Plan(Example.addition.title)
+  survey = place(edit plan, 0, 0, Details { name: "Boundary survey", takes: 14 })
+  notice = place(edit plan, 0, 140, Details { name: "Neighbor notice", kind: :event })
+  hearing = place(edit plan, 290, 110, Details { name: "Zoning hearing", kind: :event, takes: 7 })
+  soils = place(edit plan, 290, 240, Details { name: "Soils report", takes: 21 })
+  review = place(edit plan, 580, 110, Details { name: "Plan review", kind: :filing, takes: 45 })
+  title = place(edit plan, 580, 240, Details { name: "Title report", takes: 5 })
+  permit = place(edit plan, 870, 60, Details {
+    name: "Building permit",
+    kind: :filing,
+    takes: 10,
+    deadline: Day.of(today + 150),
+  })
+
+  plan.wire(Link { from: survey, to: hearing, max_age: 60 })
+  plan.wire(Link { from: survey, to: permit, max_age: 180 })
+  plan.wire(Link { from: notice, to: hearing, wait: 10, max_age: 30 })
+  plan.wire(Link { from: hearing, to: review, wait: 15 })
+  plan.wire(Link { from: soils, to: review, max_age: 45 })
+  plan.wire(Link { from: review, to: permit, max_age: 60 })
+  plan.wire(Link { from: title, to: permit, max_age: 30 })
+  plan.set_pin(survey, Day.of(today - 20))
+  plan
+}
+
+fn cafe(today: Day) -> Plan {
+  var plan = Plan(Example.cafe.title)
+  survey = place(edit plan, 0, 110, Details { name: "Asbestos survey", takes: 10 })
+  review = place(edit plan, 290, 0, Details { name: "Landmarks review", kind: :filing, takes: 62 })
+  insurance = place(edit plan, 290, 240, Details { name: "Insurance certificate", takes: 2 })
+  permit =
+    place(edit plan, 580, 110, Details { name: "Alteration permit", kind: :filing, takes: 14 })
+  work = place(edit plan, 870, 110, Details {
+    name: "Fit-out",
+    kind: :event,
+    takes: 60,
+    deadline: Day.of(today + 150),
+  })
+
+  plan.wire(Link { from: survey, to: review })
+  plan.wire(Link { from: survey, to: permit, max_age: 90 })
+  plan.wire(Link { from: review, to: permit, wait: 10 })
+  plan.wire(Link { from: insurance, to: permit, max_age: 30 })
+  plan.wire(Link { from: permit, to: work, max_age: 180 })
+  plan.set_pin(survey, Day.of(today - 75))
+  plan.set_pin(review, Day.of(today - 30))
+  plan
+}

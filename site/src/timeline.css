@@ -1,0 +1,86 @@
+.timeline {
+  --name-width: 11rem;
+  --dates-width: 9.5rem;
+  position: relative;
+  padding-top: 1.6rem;
+  font-size: 0.85rem;
+}
+
+.calendar {
+  position: absolute;
+  inset: 0 var(--dates-width) 0 var(--name-width);
+  overflow: hidden;
+  pointer-events: none;
+}
+
+.tick, .today {
+  position: absolute;
+  inset-block: 0;
+  padding: 0.15rem 0.3rem;
+  border-left: 1px solid var(--border);
+  color: var(--muted-foreground);
+  font-size: 0.75rem;
+}
+
+.today {
+  z-index: 1;
+  top: 1.2rem;
+  padding: 0;
+  border-left: 1.5px solid var(--foreground);
+}
+
+.today b {
+  position: absolute;
+  top: -1.05rem;
+  translate: -50%;
+  padding: 0 0.35rem;
+  border-radius: 3px;
+  background: var(--foreground);
+  color: var(--background);
+  font-size: 0.7rem;
+  line-height: 1.1rem;
+}
+
+ol { margin: 0; padding: 0; list-style: none }
+
+li {
+  display: grid;
+  grid-template-columns: var(--name-width) 1fr var(--dates-width);
+  align-items: center;
+  margin: 0;
+}
+
+.name { padding-inline: 1rem 0.5rem; overflow: hidden; text-overflow: ellipsis; white-space: nowrap }
+
+.dates {
+  display: flex;
+  gap: 0.25rem;
+  align-items: center;
+  justify-content: end;
+  padding-inline: 0.5rem 1rem;
+  font-variant-numeric: tabular-nums;
+  text-align: end;
+}
+
+.track { position: relative; height: 1.9rem; overflow: hidden }
+.track > span { position: absolute; top: 50%; translate: 0 -50% }
+
+.window {
+  min-width: 4px;
+  height: 0.95rem;
+  border-radius: 4px;
+  background: var(--kind);
+  transition: left 0.15s, width 0.15s;
+}
+
+.window.endless { mask-image: linear-gradient(to left, transparent, black 3rem) }
+.pinned .window { height: 1.2rem; border-radius: 2px; background: var(--foreground) }
+.turnaround { height: 3px; background: var(--kind); opacity: 0.55; transition: left 0.15s }
+.deadline { display: flex; margin-left: -2px; color: var(--conflict) }
+
+@media screen and (max-width: 600px) {
+  .calendar { inset-inline: 1rem }
+  li { grid-template-columns: 1fr auto; padding-top: 0.3rem }
+  .track { grid-area: 2 / 1 / 3 / 3; margin-inline: 1rem }
+  .name, .dates { z-index: 2 }
+}

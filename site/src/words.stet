@@ -1,0 +1,23 @@
+// How dates, windows and requirements are put into words.
+import locale
+import time
+import ./rules/agenda { Entry }
+import ./rules/plan { Day }
+
+pub fn days(count: Int) -> Text { count.with_noun("day", "days") }
+
+// The year is left out while it's this one.
+pub fn date(day: Int, today: Day) -> Text {
+  shown = time.Date.from_day_number(day)
+  is_this_year = shown.year == time.Date.from_day_number(today).year
+  locale.date(shown, if is_this_year { :month_and_day } else { :medium })
+}
+
+pub fn full_date(day: Int) -> Text { locale.date(time.Date.from_day_number(day), :full) }
+
+pub fn window(entry: Entry, today: Day) -> Text {
+  first = date(entry.window.earliest, today)
+  if entry.step.pin is not none { return first }
+  latest = entry.window.latest else return "{first} or later"
+  if latest == entry.window.earliest { "{first} only" } else { "{first} – {date(latest, today)}" }
+}
