@@ -2,7 +2,7 @@
 import locale
 import time
 import ./rules/agenda { Entry }
-import ./rules/plan { Day }
+import ./rules/plan { Day, Link, Plan, StepId }
 
 pub fn days(count: Int) -> Text { count.with_noun("day", "days") }
 
@@ -20,4 +20,20 @@ pub fn window(entry: Entry, today: Day) -> Text {
   if entry.step.pin is not none { return first }
   latest = entry.window.latest else return "{first} or later"
   if latest == entry.window.earliest { "{first} only" } else { "{first} – {date(latest, today)}" }
+}
+
+pub fn name_of(plan: Plan, id: StepId) -> Text { plan.step(id)?.details.name else "a removed step" }
+
+// What a link asks of the later step, counting from the day that the earlier one is ready.
+pub fn terms(link: Link) -> Text {
+  match (link.wait, link.max_age) {
+    (0, none) => "any time after"
+    (wait, none) => "at least {days(wait)} after"
+    (0, some(max_age)) => "within {days(max_age)} after"
+    (wait, some(max_age)) => "{wait} to {days(max_age)} after"
+  }
+}
+
+pub fn link_sentence(plan: Plan, link: Link) -> Text {
+  "{name_of(plan, link.to)}: {terms(link)} {name_of(plan, link.from)} is ready"
 }

@@ -1,0 +1,32 @@
+.board { position: relative; height: 100% }
+
+.surface {
+  position: absolute;
+  inset: 0;
+  overflow: clip;
+  background-color: var(--paper);
+  background-image:
+    linear-gradient(var(--paper-line) 1px, transparent 1px),
+    linear-gradient(90deg, var(--paper-line) 1px, transparent 1px);
+  cursor: grab;
+  touch-action: none;
+  user-select: none;
+}
+
+.drawing { position: absolute; top: 0; left: 0; transform-origin: 0 0 }
+.drawing > svg { position: absolute; width: 1px; height: 1px; max-width: none; overflow: visible; pointer-events: none }
+
+.wire { color: var(--wire) }
+.wire.expires { color: var(--expiry) }
+.wire path { fill: none; stroke: currentColor; stroke-width: 1.8 }
+.wire .arrow { fill: currentColor; stroke: none }
+
+.tools {
+  position: absolute;
+  right: 0.6rem;
+  bottom: 0.6rem;
+  display: flex;
+  border: 1px solid var(--border);
+  border-radius: var(--radius);
+  background: var(--sheet);
+}

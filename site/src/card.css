@@ -1,0 +1,50 @@
+/* The size is the same as in rules/layout.stet. */
+.step-card { position: absolute; width: 184px; height: 80px }
+
+.face {
+  all: unset;
+  box-sizing: border-box;
+  display: grid;
+  grid-template-columns: 100%;
+  align-content: space-between;
+  width: 100%;
+  height: 100%;
+  padding: 7px 12px 7px 11px;
+  border: 1px solid color-mix(in srgb, var(--kind) 45%, var(--sheet));
+  border-top: 4px solid var(--kind);
+  border-radius: 3px 3px 7px 7px;
+  background: var(--sheet);
+  box-shadow: 0 2px 6px -2px rgb(40 30 10 / 0.3);
+  line-height: 1.2;
+}
+
+.face small { display: flex; gap: 4px; align-items: center; color: var(--kind); font-size: 12px; font-weight: 600 }
+.face small span { margin-left: auto; color: var(--muted-foreground); font-weight: 400 }
+
+.face strong {
+  overflow: hidden;
+  font: 700 17px/1.25 var(--font-heading);
+  text-overflow: ellipsis;
+  white-space: nowrap;
+}
+
+.when { display: flex; gap: 4px; align-items: center; overflow: hidden; font-size: 14px; white-space: nowrap }
+.pinned .when { font-weight: 700 }
+.pinned .face { background: color-mix(in srgb, var(--kind) 11%, var(--sheet)) }
+
+.wire-label {
+  all: unset;
+  position: absolute;
+  display: grid;
+  translate: -50% -50%;
+  padding: 2px 7px;
+  border: 1px solid color-mix(in srgb, var(--wire) 40%, var(--paper));
+  border-radius: 9px;
+  background: var(--sheet);
+  font-size: 13px;
+  line-height: 16px;
+  text-align: center;
+  white-space: nowrap;
+}
+
+.age { color: var(--expiry); font-weight: 600 }

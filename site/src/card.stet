@@ -1,0 +1,61 @@
+// The pieces that are drawn on the board: a step's card, and a link's label.
+import icons { Icon }
+import ./clock
+import ./desk
+import ./rules/layout { Wire }
+import ./rules/plan { Kind, Step }
+import ./words
+
+pub view KindIcon(kind: Kind) {
+  match kind {
+    :document => <Icon name={icons.file_text}/>
+    :filing => <Icon name={icons.stamp}/>
+    :event => <Icon name={icons.calendar}/>
+  }
+}
+
+pub view Card(step: Step) {
+  live entry = desk.entries.first_where(entry => entry.step.id == step.id)
+
+  <div
+    class="step-card"
+    class.pinned={step.pin is not none}
+    data-kind={step.details.kind}
+    style.left="{step.spot.x}px"
+    style.top="{step.spot.y}px"
+  >
+    <div class="face">
+      <small>
+        <KindIcon kind={step.details.kind}/>
+        {step.details.kind.label}
+        if step.details.takes > 0 { <span>"takes {step.details.takes} d"</span> }
+      </small>
+      <strong>{step.details.name}</strong>
+      <span class="when">
+        if step.pin is some(day) {
+          <Icon name={icons.pin}/>
+          "Pinned {words.date(day, clock.today)}"
+        } else if @entry is some(entry) {
+          {words.window(entry, clock.today)}
+        } else {
+          <span class="muted">"No window"</span>
+        }
+      </span>
+    </div>
+  </div>
+}
+
+pub view WireLabel(wire: Wire) {
+  link = wire.link
+
+  <button
+    class="wire-label"
+    aria-label={words.link_sentence(desk.plan, link)}
+    style.left="{wire.label.x}px"
+    style.top="{wire.label.y}px"
+  >
+    if link.wait > 0 { <span>"wait {link.wait} d"</span> }
+    if link.max_age is some(max_age) { <span class="age">"good {max_age} d"</span> }
+    if link.wait == 0 and link.max_age is none { <span>"then"</span> }
+  </button>
+}
