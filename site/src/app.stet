@@ -2,24 +2,33 @@
 import extra/panes { Pane, Panes }
 import widgets/tooltips
 import ./board { Board }
-import ./desk
-import ./timeline { Timeline }
+import ./masthead { Masthead }
+import ./timeline { Timeline, TrialBar }
+import ./verdict { Verdict }
 
 const halves = [
   Pane { label: "Board", least: 140 },
-  Pane { label: "Schedule", size: 320, least: 140 },
+  Pane { label: "Schedule", size: 330, least: 140 },
 ]
 
 view Page() {
   <div class="app">
-    <header><h1>{desk.plan.name}</h1></header>
+    <Masthead/>
     <main>
+      <Verdict/>
       <Panes panes={halves} is_stacked={true}>
         view pane(index) {
-          if index == 0 { <Board/> } else { <Timeline/> }
+          if index == 0 { <Board/> } else { <Schedule/> }
         }
       </Panes>
     </main>
     <tooltips.Tooltips/>
   </div>
+}
+
+view Schedule() {
+  <section class="schedule" aria-label="Schedule">
+    <header><TrialBar/></header>
+    <Timeline/>
+  </section>
 }

@@ -15,7 +15,7 @@ pub view KindIcon(kind: Kind) {
 }
 
 pub view Card(step: Step) {
-  live entry = desk.entries.first_where(entry => entry.step.id == step.id)
+  live entry = desk.tried_entries.first_where(entry => entry.step.id == step.id)
 
   <div
     class="step-card"
@@ -35,6 +35,8 @@ pub view Card(step: Step) {
         if step.pin is some(day) {
           <Icon name={icons.pin}/>
           "Pinned {words.date(day, clock.today)}"
+        } else if desk.trial is some(trial) and trial.id == step.id {
+          <b>"Trying {words.date(trial.day, clock.today)}"</b>
         } else if @entry is some(entry) {
           {words.window(entry, clock.today)}
         } else {

@@ -2,7 +2,7 @@
   --name-width: 11rem;
   --dates-width: 9.5rem;
   position: relative;
-  padding-top: 1.6rem;
+  padding-block: 1.5rem 1.3rem;
   font-size: 0.85rem;
 }
 
@@ -24,14 +24,14 @@
 
 .today {
   z-index: 1;
-  top: 1.2rem;
+  top: 1.3rem;
   padding: 0;
   border-left: 1.5px solid var(--foreground);
 }
 
 .today b {
   position: absolute;
-  top: -1.05rem;
+  bottom: 0.1rem;
   translate: -50%;
   padding: 0 0.35rem;
   border-radius: 3px;
@@ -65,7 +65,7 @@ li {
 .track { position: relative; height: 1.9rem; overflow: hidden }
 .track > span { position: absolute; top: 50%; translate: 0 -50% }
 
-.window {
+.window, .untried {
   min-width: 4px;
   height: 0.95rem;
   border-radius: 4px;
@@ -73,10 +73,34 @@ li {
   transition: left 0.15s, width 0.15s;
 }
 
-.window.endless { mask-image: linear-gradient(to left, transparent, black 3rem) }
+.untried { opacity: 0.18 }
+.endless { mask-image: linear-gradient(to left, transparent, black 3rem) }
 .pinned .window { height: 1.2rem; border-radius: 2px; background: var(--foreground) }
 .turnaround { height: 3px; background: var(--kind); opacity: 0.55; transition: left 0.15s }
+.pinned :is(.window, .turnaround) { transition: none }
 .deadline { display: flex; margin-left: -2px; color: var(--conflict) }
+
+.track input {
+  position: absolute;
+  z-index: 2;
+  inset-block: 0;
+  min-width: 10px;
+  height: 100%;
+  min-height: 0;
+  margin: 0;
+  padding: 0;
+  appearance: none;
+  opacity: 0;
+  cursor: ew-resize;
+  touch-action: pan-y;
+}
+
+.track input::-webkit-slider-thumb { width: 4px; height: 1.9rem; border: 0; appearance: none }
+.track input::-moz-range-thumb { width: 4px; height: 1.9rem; border: 0 }
+.track:has(input:focus-visible) { outline: 2px solid var(--ring); outline-offset: -2px; border-radius: 4px }
+
+.trial { display: flex; gap: 0.5rem; align-items: center; justify-content: end; min-height: 2.2rem; font-size: 0.85rem }
+.trial button { flex: none }
 
 @media screen and (max-width: 600px) {
   .calendar { inset-inline: 1rem }

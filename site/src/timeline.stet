@@ -6,6 +6,8 @@ import ./clock
 import ./desk
 import ./rules/agenda { Entry }
 import ./rules/axis { Axis, axis_for }
+import ./rules/network { Window }
+import ./rules/plan { Day }
 import ./words
 
 pub view Timeline() {
@@ -14,7 +16,9 @@ pub view Timeline() {
   <div class="timeline">
     <Calendar axis={@axis}/>
     <ol>
-      for entry in desk.entries key entry.step.id { <Row entry={entry} axis={@axis}/> }
+      for i, entry in desk.entries key entry.step.id {
+        <Row entry={entry} tried={desk.tried_entries.get(i) else entry} axis={@axis}/>
+      }
     </ol>
   </div>
 }
@@ -32,33 +36,64 @@ fn tick_label(date: time.Date) -> Text {
   if date.month == 1 { "{date.year}" } else { locale.date(date, :short_month) }
 }
 
-view Row(entry: Entry, axis: Axis) {
-  step = entry.step
-  window = entry.window
-  last = window.latest else axis.last
+// `tried` is the same entry as it would be if the date that's being tried were pinned.
+view Row(entry: Entry, tried: Entry, axis: Axis) {
+  details = entry.step.details
+  last = tried.window.latest else axis.last
 
-  <li data-kind={step.details.kind} class.pinned={step.pin is not none}>
-    <span class="name">{step.details.name}</span>
+  <li data-kind={details.kind} class.pinned={tried.step.pin is not none}>
+    <span class="name">{details.name}</span>
     <div class="track">
-      <Bar class="turnaround" axis={axis} first={last} last={last + step.details.takes}/>
-      <Bar
-        class="window"
-        class.endless={window.latest is none}
-        axis={axis}
-        first={window.earliest}
-        last={last}
-      />
-      if step.details.deadline is some(day) {
+      <WindowBar class="untried" window={entry.window} axis={axis}/>
+      <Bar class="turnaround" axis={axis} first={last} last={last + details.takes}/>
+      <WindowBar class="window" window={tried.window} axis={axis}/>
+      if details.deadline is some(day) {
         <span class="deadline" style.left="{axis.percent(day + 1)}%">
           <Icon name={icons.flag}/>
         </span>
       }
+      if entry.step.pin is none {
+        <Slider entry={entry} day={tried.step.pin} axis={axis}/>
+      }
     </div>
     <span class="dates">
-      if step.pin is not none { <Icon name={icons.pin}/> }
-      {words.window(entry, clock.today)}
+      if entry.step.pin is not none { <Icon name={icons.pin}/> }
+      {words.window(tried, clock.today)}
     </span>
   </li>
+}
+
+// An unseen slider lies over each window, so that a pointer or the keys can only reach its dates.
+view Slider(entry: Entry, day: Day?, axis: Axis) {
+  (id, first) = (entry.step.id, entry.window.earliest)
+  last = entry.window.latest else axis.last
+  shown: Int = day else first
+
+  <input
+    type="range"
+    aria-label="Try a date for {entry.step.details.name}"
+    aria-valuetext={words.full_date(shown)}
+    min="0"
+    max={last - first}
+    value={shown - first}
+    style.left="{axis.percent(first)}%"
+    style.width="{axis.percent(last + 1) - axis.percent(first)}%"
+    on.input={desk.try_date(id, first + value)}
+    on.click={if desk.trial?.id != id { desk.try_date(id, first) }}
+    on.keydown.enter={
+      if desk.trial?.id == id { desk.pin_trial() } else { desk.try_date(id, first) }
+    }
+  />
+}
+
+view WindowBar(window: Window, axis: Axis, ...span) {
+  <Bar
+    class.endless={window.latest is none}
+    axis={axis}
+    first={window.earliest}
+    last={window.latest else axis.last}
+    ...
+  />
 }
 
 // Covers the days from `first` to `last`, with both of them.
@@ -68,4 +103,21 @@ view Bar(axis: Axis, first: Int, last: Int, ...span) {
     style.width="{axis.percent(last + 1) - axis.percent(first)}%"
     ...
   ></span>
+}
+
+// Says which date is being tried, or else how to try one.
+pub view TrialBar() {
+  <div class="trial" role="status">
+    if desk.trial is some(trial) {
+      <span>
+        "Trying " <b>{words.full_date(trial.day)}</b> " for {words.name_of(desk.plan, trial.id)}"
+      </span>
+      <button class="primary small" on.click={desk.pin_trial()}>
+        <Icon name={icons.pin}/>"Pin it"
+      </button>
+      <button class="ghost small" on.click={desk.end_trial()}>"Cancel"</button>
+    } else {
+      <span class="muted">"Drag along a bar to try a date, and watch the others tighten."</span>
+    }
+  </div>
 }

@@ -15,6 +15,16 @@ pub fn date(day: Int, today: Day) -> Text {
 
 pub fn full_date(day: Int) -> Text { locale.date(time.Date.from_day_number(day), :full) }
 
+pub fn from_today(day: Int, today: Day) -> Text {
+  match day - today {
+    0 => "today"
+    1 => "tomorrow"
+    -1 => "yesterday"
+    ahead if ahead > 0 => "in {days(ahead)}"
+    else => "{days(today - day)} ago"
+  }
+}
+
 pub fn window(entry: Entry, today: Day) -> Text {
   first = date(entry.window.earliest, today)
   if entry.step.pin is not none { return first }

@@ -1,0 +1,15 @@
+.verdict {
+  --tone: var(--fits);
+  display: flex;
+  gap: 0.5rem;
+  align-items: center;
+  max-width: none;
+  margin: 0;
+  padding: 0.5rem 1rem;
+  border-bottom: 1px solid color-mix(in srgb, var(--tone) 30%, var(--sheet));
+  background: color-mix(in srgb, var(--tone) 10%, var(--sheet));
+  font-size: 0.93rem;
+}
+
+.impossible { --tone: var(--conflict) }
+b, .verdict :global(svg) { flex: none; color: var(--tone) }

@@ -1,0 +1,36 @@
+// The line at the top that says whether the plan works, and what's most pressing.
+import icons { Icon }
+import ./clock
+import ./desk
+import ./rules/agenda { Entry }
+import ./rules/plan { Day }
+import ./rules/schedule { Conflict }
+import ./words
+
+pub view Verdict() {
+  <p class="verdict" class.impossible={desk.outcome is :impossible(_)} role="status">
+    if desk.outcome is :impossible(conflicts) {
+      <Icon name={icons.triangle_alert}/>
+      <span><b>"Nothing fits."</b> " {shortfall(conflicts)}"</span>
+    } else if desk.plan.steps.is_empty() {
+      <Icon name={icons.pencil}/>
+      <span><b>"A blank sheet."</b> " Add the first step."</span>
+    } else {
+      <Icon name={icons.circle_check}/>
+      <span><b>"Everything fits."</b> " {most_pressing(desk.entries, clock.today)}"</span>
+    }
+  </p>
+}
+
+fn shortfall(conflicts: [Conflict]) -> Text {
+  if conflicts is [only] { return "The plan misses by {words.days(only.miss())}." }
+  worst = conflicts.map(conflict => conflict.miss()).max() else 0
+  "There are {conflicts.size} conflicts, and the worst misses by {words.days(worst)}."
+}
+
+fn most_pressing(entries: [Entry], today: Day) -> Text {
+  to_do = agenda.to_do(entries)
+  next = to_do.first() else return "Every date is pinned."
+  latest = next.window.latest else return "No window closes, since nothing has a deadline."
+  "The first window to close is {next.step.details.name}’s, on {words.date(latest, today)} ({words.from_today(latest, today)})."
+}
