@@ -20,6 +20,14 @@
 [data-kind="filing"] { --kind: light-dark(#2b65b0, #7cb0f2) }
 [data-kind="event"] { --kind: light-dark(#85499c, #c99be0) }
 
+h3 {
+  margin: 0 0 0.5rem;
+  color: var(--muted-foreground);
+  font: 700 0.74rem var(--font-sans);
+  letter-spacing: 0.06em;
+  text-transform: uppercase;
+}
+
 @media (prefers-reduced-motion: reduce) {
   * { transition: none !important; animation: none !important }
 }

@@ -1,4 +1,4 @@
-.app { display: grid; grid-template: auto minmax(0, 1fr) / 100%; height: 100dvh }
+.app { display: grid; grid-template: auto minmax(0, 1fr) / minmax(0, 1fr) 21.5rem; height: 100dvh }
 main { display: grid; grid-template: auto minmax(0, 1fr) / 100%; min-width: 0; min-height: 0 }
 
 .schedule { min-height: 100%; background: var(--sheet) }

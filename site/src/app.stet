@@ -3,6 +3,7 @@ import extra/panes { Pane, Panes }
 import widgets/tooltips
 import ./board { Board }
 import ./masthead { Masthead }
+import ./sidebar { Sidebar }
 import ./timeline { Timeline, TrialBar }
 import ./verdict { Verdict }
 
@@ -22,6 +23,7 @@ view Page() {
         }
       </Panes>
     </main>
+    <Sidebar/>
     <tooltips.Tooltips/>
   </div>
 }

@@ -47,7 +47,7 @@ pub view Board() {
       style.background-size="{40.0 * @place.scale}px {40.0 * @place.scale}px"
       on.pointerdown={if event.button == 0 { @pointers.press(event) }}
       on.pointermove={if @pointers.move(event) is some(motion) { follow(motion) }}
-      on.pointerup={@pointers.lift(event)}
+      on.pointerup={if @pointers.lift(event) { desk.select(none) }}
       on.pointercancel={@pointers.cancel(event)}
       on.wheel.prevent={follow(gestures.wheel(event))}
     >

@@ -16,7 +16,11 @@
   background: var(--sheet);
   box-shadow: 0 2px 6px -2px rgb(40 30 10 / 0.3);
   line-height: 1.2;
+  cursor: pointer;
 }
+
+.face[aria-pressed="true"] { box-shadow: 0 0 0 3px color-mix(in srgb, var(--kind) 55%, transparent) }
+:is(.face, .wire-label):focus-visible { outline: 3px solid var(--ring); outline-offset: 3px }
 
 .face small { display: flex; gap: 4px; align-items: center; color: var(--kind); font-size: 12px; font-weight: 600 }
 .face small span { margin-left: auto; color: var(--muted-foreground); font-weight: 400 }

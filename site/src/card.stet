@@ -24,7 +24,13 @@ pub view Card(step: Step) {
     style.left="{step.spot.x}px"
     style.top="{step.spot.y}px"
   >
-    <div class="face">
+    <button
+      class="face"
+      aria-label={step.details.name}
+      aria-pressed={desk.selected?.id == step.id}
+      on.click={desk.select(step.id)}
+      on.pointerdown={event.stop_propagation()}
+    >
       <small>
         <KindIcon kind={step.details.kind}/>
         {step.details.kind.label}
@@ -43,7 +49,7 @@ pub view Card(step: Step) {
           <span class="muted">"No window"</span>
         }
       </span>
-    </div>
+    </button>
   </div>
 }
 

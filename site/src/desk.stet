@@ -3,7 +3,7 @@ import extra/undo
 import ./clock
 import ./rules/agenda { Entry }
 import ./rules/examples { Example }
-import ./rules/plan { Day, Plan, StepId }
+import ./rules/plan { Day, Plan, Step, StepId }
 import ./rules/schedule { solve }
 
 // A date that's being tried for a step. It isn't part of the plan until it's pinned.
@@ -12,6 +12,7 @@ pub data Trial { id: StepId, day: Day }
 pub var plan = Example.addition.plan(clock.today)
 var history = undo.History<Plan>.new(200)
 var asked_trial: Trial? = none
+var selected_id: StepId? = none
 
 pub live outcome = solve(@plan, clock.today)
 
@@ -33,6 +34,7 @@ pub live tried_entries: List<Entry> = if @trial is some(trial) {
   @entries
 }
 
+pub live selected: Step? = if @selected_id is some(id) { @plan.step(id) } else { none }
 pub live can_undo = @history.can_undo()
 pub live can_redo = @history.can_redo()
 
@@ -63,10 +65,17 @@ pub fn redo() {
   @history.redo(edit @plan)
 }
 
+// The details never show one step's window while another's trial is changing it on the board.
+pub fn select(id: StepId?) {
+  @selected_id = id
+  if id is not none and @trial?.id != id { @asked_trial = none }
+}
+
 pub fn pin(id: StepId, day: Day?) { change(draft => draft.set_pin(id, day)) }
 
 pub fn try_date(id: StepId, day: Int) {
   @asked_trial = Day.of(day).map(valid => Trial { id, day: valid })
+  if @selected is not none { @selected_id = id }
 }
 
 pub fn end_trial() { @asked_trial = none }

@@ -10,3 +10,21 @@ pub const first_windows: List<Text> = [
 pub fn windows(tab: BrowserTab) -> List<Text> { tab.texts(css(".timeline .dates")) }
 
 pub fn verdict(tab: BrowserTab) -> Text { tab.texts(css(".verdict")).join("") }
+
+pub fn select(tab: BrowserTab, name: Str) { tab.click(css(".face[aria-label='{name}']")) }
+
+pub fn pin(tab: BrowserTab, name: Str, date: Str) {
+  select(tab, name)
+  tab.type("Date to pin", date)
+  tab.click("Pin")
+}
+
+// Each stop of a trail, as its date, its step and its requirement.
+pub fn trail(tab: BrowserTab, selector: Str) -> List<Text> {
+  (days, names, reasons) = (
+    tab.texts(css("{selector} .day")),
+    tab.texts(css("{selector} li button")),
+    tab.texts(css("{selector} small")),
+  )
+  List.filled_by(days.size, i => "{days[i]} | {names[i]} | {reasons[i]}")
+}

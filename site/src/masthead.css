@@ -1,5 +1,6 @@
 .masthead {
   display: flex;
+  grid-column: 1 / -1;
   gap: 0.4rem 1rem;
   align-items: center;
   padding: 0.5rem 1rem;

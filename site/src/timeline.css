@@ -3,13 +3,13 @@
   --dates-width: 9.5rem;
   position: relative;
   padding-block: 1.5rem 1.3rem;
+  overflow: clip;
   font-size: 0.85rem;
 }
 
 .calendar {
   position: absolute;
   inset: 0 var(--dates-width) 0 var(--name-width);
-  overflow: hidden;
   pointer-events: none;
 }
 
@@ -50,7 +50,10 @@ li {
   margin: 0;
 }
 
-.name { padding-inline: 1rem 0.5rem; overflow: hidden; text-overflow: ellipsis; white-space: nowrap }
+li:hover, li.selected { background: color-mix(in srgb, var(--kind) 9%, transparent) }
+li.selected .name { font-weight: 700 }
+
+.name { display: block; padding-inline: 1rem 0.5rem; text-align: start; overflow: hidden; text-overflow: ellipsis; white-space: nowrap }
 
 .dates {
   display: flex;

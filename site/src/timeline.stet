@@ -41,8 +41,18 @@ view Row(entry: Entry, tried: Entry, axis: Axis) {
   details = entry.step.details
   last = tried.window.latest else axis.last
 
-  <li data-kind={details.kind} class.pinned={tried.step.pin is not none}>
-    <span class="name">{details.name}</span>
+  <li
+    data-kind={details.kind}
+    class.pinned={tried.step.pin is not none}
+    class.selected={desk.selected?.id == entry.step.id}
+  >
+    <button
+      class="name plain"
+      aria-label="Open {details.name}"
+      on.click={desk.select(entry.step.id)}
+    >
+      {details.name}
+    </button>
     <div class="track">
       <WindowBar class="untried" window={entry.window} axis={axis}/>
       <Bar class="turnaround" axis={axis} first={last} last={last + details.takes}/>

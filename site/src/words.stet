@@ -2,7 +2,9 @@
 import locale
 import time
 import ./rules/agenda { Entry }
-import ./rules/plan { Day, Link, Plan, StepId }
+import ./rules/chain { Limit }
+import ./rules/plan { Day, Link, Plan, Step, StepId }
+import ./rules/schedule { Outcome }
 
 pub fn days(count: Int) -> Text { count.with_noun("day", "days") }
 
@@ -46,4 +48,52 @@ pub fn terms(link: Link) -> Text {
 
 pub fn link_sentence(plan: Plan, link: Link) -> Text {
   "{name_of(plan, link.to)}: {terms(link)} {name_of(plan, link.from)} is ready"
+}
+
+// The requirement that a limit stands for. The numbers come from the limit itself, so the sentence
+// says just what was counted.
+pub fn requirement(plan: Plan, limit: Limit, today: Day) -> Text {
+  match limit.cause {
+    :pin => "Pinned to this date."
+    :today => "Not pinned, so it can’t be before today."
+    :not_before => "Not allowed before this date."
+    :deadline => {
+      takes = plan.steps[limit.to].details.takes
+      due = date(limit.most + takes, today)
+      if takes == 0 {
+        "Its deadline is {due}."
+      } else {
+        "Takes {days(takes)}, and has to be ready by {due}."
+      }
+    }
+    :wait => wait_sentence(plan.steps[limit.to], plan.steps[limit.from], -limit.most)
+    :max_age => age_sentence(plan.steps[limit.from], plan.steps[limit.to], limit.most)
+  }
+}
+
+fn wait_sentence(source: Step, target: Step, total: Int) -> Text {
+  (first, second, takes) = (source.details.name, target.details.name, source.details.takes)
+  match (takes, total - takes) {
+    (0, 0) => "{second} can’t come before {first}."
+    (0, wait) => "{second} waits {days(wait)} after {first}."
+    (_, 0) => "{first} takes {days(takes)}, and {second} comes after that."
+    (_, wait) => "{first} takes {days(takes)}, and {second} waits {wait} more."
+  }
+}
+
+fn age_sentence(source: Step, target: Step, total: Int) -> Text {
+  takes = source.details.takes
+  lead = if takes == 0 { "" } else { " takes {days(takes)}, and then" }
+  "{source.details.name}{lead} can be at most {days(total - takes)} old for {target.details.name}."
+}
+
+// What a change would lead to, for a form to show before it's sent.
+pub fn forecast(outcome: Outcome) -> Text {
+  :impossible(conflicts) = outcome else return "Everything would fit."
+  worst = conflicts.map(conflict => conflict.miss()).max() else 0
+  "The plan would miss by {days(worst)}."
+}
+
+pub fn day_or_count(day: Int, is_counted: Bool, today: Day) -> Text {
+  if is_counted { "day {day}" } else { date(day, today) }
 }

@@ -1,0 +1,19 @@
+.inspector { display: grid; gap: 1rem; grid-template-columns: 100% }
+
+header { display: grid; grid-template-columns: 1fr auto }
+header small { display: flex; gap: 0.3rem; align-items: center; color: var(--kind); font-weight: 600 }
+header h2 { grid-area: 2 / 1 / 3 / 3; margin: 0; font: 700 1.55rem/1.2 var(--font-heading); overflow-wrap: anywhere }
+
+.offer {
+  display: grid;
+  grid-template-columns: 1fr auto;
+  align-items: center;
+  padding: 0.6rem 0.8rem;
+  border-radius: var(--radius);
+  background: color-mix(in srgb, var(--kind) 12%, transparent);
+}
+
+.offer :is(small, strong) { grid-column: 1 }
+.offer strong { font: 700 1.4rem var(--font-heading) }
+.offer button { grid-area: 1 / 2 / 3 }
+p { margin: 0; font-size: 0.88rem }

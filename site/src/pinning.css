@@ -1,0 +1,4 @@
+form { display: grid; grid-template-columns: 1fr auto; gap: 0.3rem 0.5rem; align-items: end }
+form > button { align-self: end }
+.forecast { grid-column: 1 / -1; color: var(--fits); font-size: 0.88rem; font-weight: 600 }
+.forecast.impossible { color: var(--conflict) }

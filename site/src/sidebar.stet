@@ -1,0 +1,67 @@
+// The column beside the board, which has the selected step, or else what's still to do.
+import ./clock
+import ./desk
+import ./inspector { Inspector }
+import ./rules/agenda { Entry }
+import ./rules/plan { Day }
+import ./words
+
+pub view Sidebar() {
+  <aside class.open={desk.selected is not none} aria-label="Details" tabindex="-1">
+    if desk.selected is some(step) {
+      <Inspector key={step.id} step={step}/>
+    } else {
+      <ToDo/>
+      <Guide/>
+    }
+  </aside>
+}
+
+view ToDo() {
+  live entries = agenda.to_do(desk.entries)
+
+  if not @entries.is_empty() {
+    <section>
+      <h3>"Still to do, most pressing first"</h3>
+      <ol class="to-do">
+        for entry in @entries key entry.step.id {
+          <li data-kind={entry.step.details.kind} class.early={entry.window.earliest > clock.today}>
+            <button class="plain" on.click={desk.select(entry.step.id)}>
+              <b>{entry.step.details.name}</b>
+              <small>{advice(entry, clock.today)}</small>
+            </button>
+          </li>
+        }
+      </ol>
+    </section>
+  }
+}
+
+fn advice(entry: Entry, today: Day) -> Text {
+  (verb, window) = (entry.step.details.kind.verb, entry.window)
+  if window.earliest > today {
+    return "Too early. Its window opens {words.from_today(window.earliest, today)}."
+  }
+
+  latest = window.latest else return "{verb} it any time."
+  if latest == today {
+    "{verb} it today."
+  } else {
+    "{verb} it within {words.days(latest - today)}."
+  }
+}
+
+view Guide() {
+  <section class="guide">
+    <h3>"Reading the board"</h3>
+    <p>
+      "A card shows the window for ordering, filing or starting its step. Any date in it leaves a workable schedule for the rest. Select a card to see why, or to pin its real date."
+    </p>
+    <dl>
+      <dt>"wait 10 d"</dt>
+      <dd>"The next step comes at least 10 days after this one is ready."</dd>
+      <dt class="age">"good 30 d"</dt>
+      <dd>"It goes stale 30 days after it’s ready, so it can be ordered too early."</dd>
+    </dl>
+  </section>
+}
