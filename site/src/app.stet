@@ -1,7 +1,9 @@
 // Permits Before They Expire: a planner that finds the window for ordering each document.
 import extra/panes { Pane, Panes }
+import widgets/dialog
 import widgets/tooltips
 import ./board { Board }
+import ./desk
 import ./masthead { Masthead }
 import ./sidebar { Sidebar }
 import ./timeline { Timeline, TrialBar }
@@ -16,14 +18,22 @@ view Page() {
   <div class="app">
     <Masthead/>
     <main>
-      <Verdict/>
+      <div>
+        if desk.is_unreadable {
+          <p class="alert danger" role="alert">
+            "The plans saved in this browser couldn’t be read, so this is the example. A copy of them is kept if you go on."
+          </p>
+        }
+        <Verdict/>
+      </div>
       <Panes panes={halves} is_stacked={true}>
         view pane(index) {
-          if index == 0 { <Board/> } else { <Schedule/> }
+          if index == 0 { <Board key={desk.job.id}/> } else { <Schedule/> }
         }
       </Panes>
     </main>
     <Sidebar/>
+    <dialog.ConfirmDialog/>
     <tooltips.Tooltips/>
   </div>
 }

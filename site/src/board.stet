@@ -33,6 +33,8 @@ fn zoom(scale: F64) {
 }
 
 pub view Board() {
+  task start_with_all_in_view { @chosen_place = none }
+
   task measure {
     await page.watch_rect("#board", found => {
       if found is some(rect) { @frame = Frame { width: rect.width, height: rect.height } }

@@ -1,7 +1,9 @@
 // The plan that's open, what follows from it, and every way to change it.
+import storage
 import extra/undo
 import ./clock
 import ./rules/agenda { Entry }
+import ./rules/binder { Binder }
 import ./rules/examples { Example }
 import ./rules/plan { Day, Plan, Step, StepId }
 import ./rules/schedule { solve }
@@ -9,11 +11,22 @@ import ./rules/schedule { solve }
 // A date that's being tried for a step. It isn't part of the plan until it's pinned.
 pub data Trial { id: StepId, day: Day }
 
-pub var plan = Example.addition.plan(clock.today)
+var first_binder = Binder(Example.addition.plan(clock.today))
+
+live store = storage.slot("permit-plans", @first_binder, on.outside_change: forget_history())
+
+live last_opened = storage.slot("last-opened-plan", 1)
+
+// Each tab has its own plan open, and a new tab begins with the one that was opened last.
+var open_id = @last_opened.value
 var history = undo.History<Plan>.new(200)
 var asked_trial: Trial? = none
 var selected_id: StepId? = none
 
+pub live jobs = @store.value.jobs
+pub live job = @store.value.job(@open_id)
+pub live plan = @job.plan
+pub live is_unreadable = @store.is_unreadable
 pub live outcome = solve(@plan, clock.today)
 
 // There are none while the plan is impossible, since no date can be offered then.
@@ -38,6 +51,11 @@ pub live selected: Step? = if @selected_id is some(id) { @plan.step(id) } else {
 pub live can_undo = @history.can_undo()
 pub live can_redo = @history.can_redo()
 
+// The example is dated from the first visit, so it's saved at once, or its pin would move each day.
+task keep_first_binder {
+  if @store.found is none and not @store.is_unreadable { @store.set(@first_binder) }
+}
+
 fn is_offered(offers: [Entry], asked: Trial) -> Bool {
   offers.any(
     entry => entry.step.id == asked.id and entry.step.pin is none and entry.window.offers(asked.day)
@@ -50,19 +68,44 @@ pub fn with_pin(take draft: Plan, id: StepId, day: Day?) -> Plan {
 }
 
 // Makes a change as one step that can be undone.
-pub fn change(make_change: pure fn(edit Plan)) {
-  @asked_trial = none
-  @history.change(edit @plan, make_change)
+pub fn change(make_change: fn(edit Plan)) {
+  revise(draft => @history.change(edit draft, make_change))
 }
 
-pub fn undo() {
+pub fn undo() { revise(draft => @history.undo(edit draft)) }
+
+pub fn redo() { revise(draft => @history.redo(edit draft)) }
+
+// Begins from the newest saved plan, so that a pin that another tab has just made isn't lost.
+fn revise(make_change: fn(edit Plan)) {
+  id = @job.id
+  @store.read_again()
+  if @job.id != id { return }
+
+  var draft = copy @plan
+  make_change(edit draft)
   @asked_trial = none
-  @history.undo(edit @plan)
+  @store.change(binder => binder.replace(id, draft))
 }
 
-pub fn redo() {
+// Undo would otherwise bring back a plan over another one, or over another tab's work.
+fn forget_history() {
+  @history.clear()
   @asked_trial = none
-  @history.redo(edit @plan)
+}
+
+pub fn open_job(id: Int) {
+  @open_id = id
+  @last_opened.set(id)
+  @selected_id = none
+  forget_history()
+}
+
+pub fn add_job(new_plan: Plan) { open_job(@store.change(binder => binder.add(new_plan))) }
+
+pub fn delete_job(id: Int) {
+  @store.change(binder => binder.remove(id))
+  open_job(@job.id)
 }
 
 // The details never show one step's window while another's trial is changing it on the board.

@@ -28,3 +28,16 @@ pub fn trail(tab: BrowserTab, selector: Str) -> List<Text> {
   )
   List.filled_by(days.size, i => "{days[i]} | {names[i]} | {reasons[i]}")
 }
+
+pub fn choose(tab: BrowserTab, item: Str) {
+  tab.click(css(".plan-menu"))
+  tab.click(css("[role^=menuitem]", text: item))
+}
+
+pub fn open_plan_name(tab: BrowserTab) -> Text { tab.texts(css(".plan-menu")).join("") }
+
+pub fn start_plan(tab: BrowserTab, name: Str) {
+  choose(tab, "New plan…")
+  tab.type("Name of the job", name)
+  tab.click("Save")
+}

@@ -1,10 +1,12 @@
 // The bar along the top of the page.
 import icons { Icon }
 import ./desk
+import ./plan_menu { PlanMenu }
 
 pub view Masthead() {
   <header class="masthead">
     <h1><Icon name={icons.hourglass}/>"Permits Before They Expire"</h1>
+    <PlanMenu/>
     <div class="actions">
       <button
         class="icon ghost"

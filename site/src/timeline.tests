@@ -76,6 +76,8 @@ test "at midnight the windows move on, a trial of yesterday ends, and the pin st
   wait(61m)
   expect not tab.is_visible("Pin it")
   expect windows(tab)[..3] == ["Feb 9", "Mar 2 – Apr 14", "Mar 12 – Apr 24"]
+  tab.reload()
+  expect windows(tab)[0] == "Feb 9"
 }
 
 test "bars are drawn on their dates, and a drag past the end stops at the last one" {

@@ -1,0 +1,91 @@
+// The menu of plans, for opening, starting, renaming and deleting them.
+import icons { Icon }
+import unicode
+import widgets/dialog { Dialog }
+import widgets/menus { Menu, MenuItem, RadioItem }
+import ./clock
+import ./desk
+import ./rules/examples { Example }
+import ./rules/plan { Name, Plan }
+
+type Naming = new_plan | this_plan
+
+pub view PlanMenu() {
+  var naming: Naming? = none
+
+  <Menu class="plan-menu" popup_label="Plans">
+    view label() {
+      <Icon name={icons.folder_open}/> <span>{desk.plan.name}</span> <Icon
+        name={icons.chevron_down}
+      />
+    }
+    for job in desk.jobs {
+      <RadioItem checked={job.id == desk.job.id} on.click={desk.open_job(job.id)}>
+        {job.plan.name}
+      </RadioItem>
+    }
+    <hr/>
+    <MenuItem on.click={@naming = :new_plan}>"New plan…"</MenuItem>
+    for example in Example.all {
+      <MenuItem on.click={desk.add_job(example.plan(clock.today))}>
+        "Example: {example.title}"
+      </MenuItem>
+    }
+    <hr/>
+    <MenuItem on.click={@naming = :this_plan}>"Rename this plan…"</MenuItem>
+    <MenuItem on.click={delete_plan()}>"Delete this plan…"</MenuItem>
+  </Menu>
+  match @naming {
+    some(:new_plan) => <NameDialog
+      title="New plan"
+      first=""
+      on.name={desk.add_job(Plan(value))}
+      on.close={@naming = none}
+    />
+    some(:this_plan) => <NameDialog
+      title="Rename this plan"
+      first={desk.plan.name}
+      on.name={rename(value)}
+      on.close={@naming = none}
+    />
+    none => {}
+  }
+}
+
+fn rename(name: Name) { desk.change(draft => draft.rename(name)) }
+
+action delete_plan() {
+  skip if running
+
+  id = desk.job.id
+  question = "Delete “{desk.plan.name}”?"
+  if await dialog.confirm(
+    question,
+    detail: "This can’t be undone.",
+    accept: "Delete",
+    is_destructive: true,
+  ) {
+    desk.delete_job(id)
+  }
+}
+
+view NameDialog(title: Str, first: Str, on.name: Name, on.close) {
+  var typed: Text = first
+  live name = Name.of(unicode.trim(@typed))
+
+  fn submit() {
+    on.name(copy @name else return)
+    on.close()
+  }
+
+  <Dialog aria-label={title} on.close={on.close()}>
+    <form on.submit={submit()}>
+      <h2>{title}</h2>
+      <label>"Name of the job" <input autofocus maxlength="60" value={edit @typed}/></label>
+      <footer>
+        <button type="button" on.click={on.close()}>"Cancel"</button>
+        <button class="primary" disabled={@name is none}>"Save"</button>
+      </footer>
+    </form>
+  </Dialog>
+}

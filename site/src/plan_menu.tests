@@ -1,0 +1,76 @@
+import test_tabs { css, open_blank_tab, open_tab, role }
+import ./helpers { choose, first_windows, open_plan_name, pin, start_plan, verdict, windows }
+
+with test_tabs
+
+test "pins, and which plan is open, outlast a reload" {
+  tab = open_tab("/")
+  pin(tab, "Soils report", "2027-03-10")
+  start_plan(tab, "Elm Court")
+  tab.reload()
+  expect open_plan_name(tab) == "Elm Court"
+  expect verdict(tab) == "A blank sheet. Add the first step."
+  choose(tab, "Alder Street addition")
+  expect windows(tab)[3] == "Mar 10"
+}
+
+test "Undo doesn't reach from one plan into another" {
+  tab = open_tab("/")
+  pin(tab, "Soils report", "2027-03-10")
+  start_plan(tab, "Elm Court")
+  expect tab.is_disabled("Undo")
+}
+
+test "a plan is renamed, but not to a blank" {
+  tab = open_tab("/")
+  choose(tab, "Rename this plan…")
+  tab.type("Name of the job", "   ")
+  expect tab.is_disabled("Save")
+  tab.type("Name of the job", " Alder Street ")
+  tab.click("Save")
+  expect open_plan_name(tab) == "Alder Street" and windows(tab) == first_windows
+}
+
+test "deleting a plan asks first, and the last one leaves a blank sheet" {
+  tab = open_tab("/")
+  choose(tab, "Delete this plan…")
+  tab.click("Cancel")
+  expect windows(tab) == first_windows
+  choose(tab, "Delete this plan…")
+  tab.click("Delete")
+  expect open_plan_name(tab) == "Untitled plan" and tab.count(css(".step-card")) == 0
+}
+
+test "two tabs keep each other's pins, and neither can undo the other's" {
+  (first, second) = (open_tab("/"), open_tab("/"))
+  pin(first, "Soils report", "2027-03-10")
+  pin(second, "Neighbor notice", "2027-03-03")
+  for tab in [first, second] {
+    expect windows(tab)[1] == "Mar 3" and windows(tab)[3] == "Mar 10"
+  }
+
+  expect first.is_disabled("Undo")
+  start_plan(second, "Elm Court")
+  expect open_plan_name(first) == "Alder Street addition"
+}
+
+test "a pin that this tab hasn't heard of yet survives its next change, and its Undo" {
+  tab = open_tab("/")
+  pin(tab, "Soils report", "2027-03-10")
+  saved = tab.stored(:local, "permit-plans") else ""
+  tab.store(:local, "permit-plans", saved.replace(`"pin":20887`, `"pin":20888`), is_heard: false)
+  tab.click("Undo")
+  expect windows(tab)[3] == "Mar 11"
+  tab.store(:local, "permit-plans", saved.replace(`"pin":20887`, `"pin":20889`), is_heard: false)
+  pin(tab, "Neighbor notice", "2027-03-03")
+  expect windows(tab)[1] == "Mar 3" and windows(tab)[3] == "Mar 12"
+}
+
+test "saved plans that can't be read are reported, and kept" {
+  tab = open_blank_tab()
+  tab.store(:local, "permit-plans", `{"jobs":[],"next_id":2}`)
+  tab.visit("/")
+  expect tab.has_text(role(:alert), "couldn’t be read")
+  pin(tab, "Soils report", "2027-03-10")
+  expect tab.stored(:local, "permit-plans.unread") == `{"jobs":[],"next_id":2}`
+}
