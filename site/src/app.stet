@@ -3,6 +3,7 @@ import extra/panes { Pane, Panes }
 import widgets/dialog
 import widgets/tooltips
 import ./board { Board }
+import ./conflict_panel { ConflictPanel }
 import ./desk
 import ./masthead { Masthead }
 import ./sidebar { Sidebar }
@@ -28,7 +29,13 @@ view Page() {
       </div>
       <Panes panes={halves} is_stacked={true}>
         view pane(index) {
-          if index == 0 { <Board key={desk.job.id}/> } else { <Schedule/> }
+          if index == 0 {
+            <Board key={desk.job.id}/>
+          } else if desk.conflict is some(conflict) {
+            <ConflictPanel conflict={conflict}/>
+          } else {
+            <Schedule/>
+          }
         }
       </Panes>
     </main>

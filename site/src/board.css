@@ -19,6 +19,9 @@
 .wire { color: var(--wire) }
 .wire.expires { color: var(--expiry) }
 .wire path { fill: none; stroke: currentColor; stroke-width: 1.8 }
+.wire.blamed { color: var(--conflict) }
+.wire.blamed path { stroke-width: 3.5 }
+.drawing:has(.blamed) .wire:not(.blamed) { opacity: 0.4 }
 .wire .arrow { fill: currentColor; stroke: none }
 
 .tools {

@@ -5,6 +5,7 @@ import extra/gestures { Motion, Placement }
 import ./camera { Frame }
 import ./card { Card, WireLabel }
 import ./desk
+import ./rules/blame { Blame, blame_for }
 import ./rules/layout { Area, Wire }
 
 var frame = Frame { width: 900.0, height: 400.0 }
@@ -14,6 +15,7 @@ var pointers = gestures.Pointers.new()
 var chosen_place: Placement? = none
 
 live wires = layout.wires(desk.plan.steps, desk.plan.links)
+live blame = if desk.conflict is some(conflict) { blame_for(desk.plan, conflict) } else { Blame {} }
 live place = @chosen_place else camera.fitting(@content, @frame)
 
 live content = {
@@ -57,8 +59,12 @@ pub view Board() {
         <svg aria-hidden="true">
           for wire in @wires key (wire.link.from, wire.link.to) { <WirePath wire={wire}/> }
         </svg>
-        for step in desk.plan.steps { <Card step={step}/> }
-        for wire in @wires key (wire.link.from, wire.link.to) { <WireLabel wire={wire}/> }
+        for step in desk.plan.steps {
+          <Card step={step} is_blamed={@blame.steps.has(step.id)}/>
+        }
+        for wire in @wires key (wire.link.from, wire.link.to) {
+          <WireLabel wire={wire} is_blamed={@blame.links.has(wire.link)}/>
+        }
       </div>
     </div>
     <div class="tools">
@@ -93,7 +99,11 @@ pub view Board() {
 view WirePath(wire: Wire) {
   tip = wire.curve.end
 
-  <g class="wire" class.expires={wire.link.max_age is not none}>
+  <g
+    class="wire"
+    class.blamed={@blame.links.has(wire.link)}
+    class.expires={wire.link.max_age is not none}
+  >
     <path d={wire.curve.path()}/>
     <path class="arrow" d="M {tip.x} {tip.y} l -9 -5 v 10 z"/>
   </g>

@@ -52,3 +52,15 @@
 }
 
 .age { color: var(--expiry); font-weight: 600 }
+
+.blamed .face, .wire-label.blamed {
+  --kind: var(--conflict);
+  border-color: var(--conflict);
+  background: color-mix(in srgb, var(--conflict) 9%, var(--sheet));
+  color: var(--conflict);
+}
+
+.blamed .face { box-shadow: 0 0 0 1.5px var(--conflict), 0 0 18px -2px color-mix(in srgb, var(--conflict) 50%, transparent) }
+.blamed .face[aria-pressed="true"] { box-shadow: 0 0 0 4px var(--conflict) }
+.blamed :is(strong, .when) { color: var(--foreground) }
+.blamed .age { color: inherit }

@@ -14,12 +14,13 @@ pub view KindIcon(kind: Kind) {
   }
 }
 
-pub view Card(step: Step) {
+pub view Card(step: Step, is_blamed: Bool) {
   live entry = desk.tried_entries.first_where(entry => entry.step.id == step.id)
 
   <div
     class="step-card"
     class.pinned={step.pin is not none}
+    class.blamed={is_blamed}
     data-kind={step.details.kind}
     style.left="{step.spot.x}px"
     style.top="{step.spot.y}px"
@@ -53,11 +54,12 @@ pub view Card(step: Step) {
   </div>
 }
 
-pub view WireLabel(wire: Wire) {
+pub view WireLabel(wire: Wire, is_blamed: Bool) {
   link = wire.link
 
   <button
     class="wire-label"
+    class.blamed={is_blamed}
     aria-label={words.link_sentence(desk.plan, link)}
     style.left="{wire.label.x}px"
     style.top="{wire.label.y}px"

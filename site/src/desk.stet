@@ -6,7 +6,7 @@ import ./rules/agenda { Entry }
 import ./rules/binder { Binder }
 import ./rules/examples { Example }
 import ./rules/plan { Day, Plan, Step, StepId }
-import ./rules/schedule { solve }
+import ./rules/schedule { Conflict, solve }
 
 // A date that's being tried for a step. It isn't part of the plan until it's pinned.
 pub data Trial { id: StepId, day: Day }
@@ -22,6 +22,7 @@ var open_id = @last_opened.value
 var history = undo.History<Plan>.new(200)
 var asked_trial: Trial? = none
 var selected_id: StepId? = none
+var conflict_number = 0
 
 pub live jobs = @store.value.jobs
 pub live job = @store.value.job(@open_id)
@@ -46,6 +47,12 @@ pub live tried_entries: List<Entry> = if @trial is some(trial) {
 } else {
   @entries
 }
+
+pub live conflicts: List<Conflict> = if @outcome is :impossible(found) { found } else { [] }
+
+// Conflicts are shown one at a time, and there may be fewer than when this one was chosen.
+pub live conflict_shown = min(@conflict_number, @conflicts.size - 1)
+pub live conflict: Conflict? = @conflicts.get(@conflict_shown)
 
 pub live selected: Step? = if @selected_id is some(id) { @plan.step(id) } else { none }
 pub live can_undo = @history.can_undo()
@@ -98,6 +105,7 @@ pub fn open_job(id: Int) {
   @open_id = id
   @last_opened.set(id)
   @selected_id = none
+  @conflict_number = 0
   forget_history()
 }
 
@@ -113,6 +121,8 @@ pub fn select(id: StepId?) {
   @selected_id = id
   if id is not none and @trial?.id != id { @asked_trial = none }
 }
+
+pub fn show_conflict(number: Int) { @conflict_number = number }
 
 pub fn pin(id: StepId, day: Day?) { change(draft => draft.set_pin(id, day)) }
 

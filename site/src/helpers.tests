@@ -1,5 +1,5 @@
 // What the page tests share. Their clock begins on Monday, March 1, 2027.
-import test_tabs { BrowserTab, css }
+import test_tabs { BrowserTab, css, open_tab }
 
 // The windows of the Alder Street addition, worked out by hand.
 pub const first_windows: List<Text> = [
@@ -40,4 +40,10 @@ pub fn start_plan(tab: BrowserTab, name: Str) {
   choose(tab, "New plan…")
   tab.type("Name of the job", name)
   tab.click("Save")
+}
+
+pub fn open_cafe() -> BrowserTab {
+  tab = open_tab("/")
+  choose(tab, "Example: Harbor café, with a stale survey")
+  tab
 }

@@ -1,0 +1,29 @@
+.conflict {
+  display: grid;
+  grid-template-columns: repeat(auto-fit, minmax(15rem, 1fr));
+  gap: 1rem 1.5rem;
+  align-content: start;
+  min-height: 100%;
+  padding: 1.1rem 1.2rem;
+  background: var(--sheet);
+}
+
+.summary { display: grid; grid-template-columns: 100%; gap: 0.6rem; align-content: start; justify-items: start }
+p, h2 { margin: 0 }
+p { font-size: 0.88rem; line-height: 1.35 }
+h2 { font: 700 1.2rem/1.25 var(--font-heading); overflow-wrap: anywhere }
+
+.stamp {
+  padding: 0.2rem 0.7rem;
+  border: 4px double var(--conflict);
+  border-radius: 6px;
+  color: var(--conflict);
+  font-size: 1.1rem;
+  font-weight: 700;
+  letter-spacing: 0.05em;
+  text-transform: uppercase;
+  rotate: -2deg;
+}
+
+.pager { display: flex; gap: 0.6rem; align-items: center }
+.conflict :global(li:last-child .day) { color: var(--conflict) }

@@ -1,0 +1,49 @@
+// Takes the timeline's place while nothing fits, and shows the two trails that can't both be kept.
+import icons { Icon }
+import ./clock
+import ./desk
+import ./reasons { Reasons }
+import ./rules/schedule { Conflict }
+import ./rules/trail { squeeze }
+import ./words
+
+pub view ConflictPanel(conflict: Conflict) {
+  live found = squeeze(conflict, desk.plan.steps.size)
+
+  name = desk.plan.steps[@found.position].details.name
+  is_counted = @found.origin is not none
+  earliest = words.day_or_count(@found.earliest(), is_counted, clock.today)
+  latest = words.day_or_count(@found.latest(), is_counted, clock.today)
+
+  <section class="conflict" aria-label="Conflict">
+    <div class="summary">
+      <p class="stamp">"Misses by " <b>{words.days(conflict.miss())}</b></p>
+      <h2>"{name} can’t be before {earliest}, and can’t be after {latest}."</h2>
+      if @found.origin is some(origin) {
+        <p class="origin muted">
+          "No choice of dates would help. Day 0 is the date of {desk.plan.steps[origin].details.name}."
+        </p>
+      }
+      if desk.conflicts.size > 1 { <Pager/> }
+    </div>
+    <div>
+      <h3>"Not before {earliest}"</h3>
+      <Reasons class="pushing" stops={@found.pushing} is_counted={is_counted}/>
+    </div>
+    <div>
+      <h3>"Not after {latest}"</h3>
+      <Reasons class="capping" stops={@found.capping} is_counted={is_counted}/>
+    </div>
+  </section>
+}
+
+view Pager() {
+  (shown, count) = (desk.conflict_shown, desk.conflicts.size)
+
+  <p class="pager">
+    <span>"Conflict {shown + 1} of {count}"</span>
+    <button class="small" on.click={desk.show_conflict((shown + 1) % count)}>
+      "Next conflict"<Icon name={icons.chevron_right}/>
+    </button>
+  </p>
+}
