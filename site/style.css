@@ -28,6 +28,11 @@ h3 {
   text-transform: uppercase;
 }
 
+dialog h2 { font: 700 1.4rem/1.2 var(--font-heading) }
+dialog .pair { display: grid; grid-template-columns: 1fr 1fr; gap: 1rem; align-items: start }
+dialog .pair > * { min-width: 0 }
+dialog footer .forecast { flex: 1; align-self: center }
+
 @media (prefers-reduced-motion: reduce) {
   * { transition: none !important; animation: none !important }
 }

@@ -1,10 +1,12 @@
 // Permits Before They Expire: a planner that finds the window for ordering each document.
 import extra/panes { Pane, Panes }
 import widgets/dialog
+import widgets/toasts
 import widgets/tooltips
 import ./board { Board }
 import ./conflict_panel { ConflictPanel }
 import ./desk
+import ./editors { OpenEditor }
 import ./masthead { Masthead }
 import ./sidebar { Sidebar }
 import ./timeline { Timeline, TrialBar }
@@ -40,7 +42,9 @@ view Page() {
       </Panes>
     </main>
     <Sidebar/>
+    <OpenEditor/>
     <dialog.ConfirmDialog/>
+    <toasts.ToastList/>
     <tooltips.Tooltips/>
   </div>
 }

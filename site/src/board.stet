@@ -1,10 +1,11 @@
 // The board, where the plan is drawn as cards and wires.
-import icons { Icon }
+import icons
 import page
 import extra/gestures { Motion, Placement }
 import ./camera { Frame }
 import ./card { Card, WireLabel }
 import ./desk
+import ./controls { IconButton }
 import ./rules/blame { Blame, blame_for }
 import ./rules/layout { Area, Wire }
 
@@ -68,30 +69,9 @@ pub view Board() {
       </div>
     </div>
     <div class="tools">
-      <button
-        class="icon small ghost"
-        aria-label="Zoom out"
-        data-tip="Zoom out"
-        on.click={zoom(0.8)}
-      >
-        <Icon name={icons.minus}/>
-      </button>
-      <button
-        class="icon small ghost"
-        aria-label="Zoom in"
-        data-tip="Zoom in"
-        on.click={zoom(1.25)}
-      >
-        <Icon name={icons.plus}/>
-      </button>
-      <button
-        class="icon small ghost"
-        aria-label="Show all"
-        data-tip="Show all"
-        on.click={@chosen_place = none}
-      >
-        <Icon name={icons.maximize}/>
-      </button>
+      <IconButton icon={icons.minus} label="Zoom out" on.click={zoom(0.8)}/>
+      <IconButton icon={icons.plus} label="Zoom in" on.click={zoom(1.25)}/>
+      <IconButton icon={icons.maximize} label="Show all" on.click={@chosen_place = none}/>
     </div>
   </section>
 }

@@ -49,7 +49,10 @@
   line-height: 16px;
   text-align: center;
   white-space: nowrap;
+  cursor: pointer;
 }
+
+.wire-label:hover { border-color: currentColor }
 
 .age { color: var(--expiry); font-weight: 600 }
 

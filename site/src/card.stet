@@ -2,6 +2,7 @@
 import icons { Icon }
 import ./clock
 import ./desk
+import ./editors
 import ./rules/layout { Wire }
 import ./rules/plan { Kind, Step }
 import ./words
@@ -59,6 +60,8 @@ pub view WireLabel(wire: Wire, is_blamed: Bool) {
 
   <button
     class="wire-label"
+    on.click={editors.open(:link(link.from, link.to))}
+    on.pointerdown={event.stop_propagation()}
     class.blamed={is_blamed}
     aria-label={words.link_sentence(desk.plan, link)}
     style.left="{wire.label.x}px"

@@ -124,6 +124,11 @@ pub fn select(id: StepId?) {
 
 pub fn show_conflict(number: Int) { @conflict_number = number }
 
+pub fn remove_step(id: StepId) {
+  change(draft => draft.remove_step(id))
+  @selected_id = none
+}
+
 pub fn pin(id: StepId, day: Day?) { change(draft => draft.set_pin(id, day)) }
 
 pub fn try_date(id: StepId, day: Int) {

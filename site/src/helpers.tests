@@ -47,3 +47,11 @@ pub fn open_cafe() -> BrowserTab {
   choose(tab, "Example: Harbor café, with a stale survey")
   tab
 }
+
+pub fn add_step(tab: BrowserTab, name: Str, takes: Str, ready_by: Str = "") {
+  tab.click("Add step")
+  tab.type("Name", name)
+  tab.type("Days it takes", takes)
+  tab.type("Ready by", ready_by)
+  tab.click("Save")
+}

@@ -17,3 +17,20 @@ header h2 { grid-area: 2 / 1 / 3 / 3; margin: 0; font: 700 1.55rem/1.2 var(--fon
 .offer strong { font: 700 1.4rem var(--font-heading) }
 .offer button { grid-area: 1 / 2 / 3 }
 p { margin: 0; font-size: 0.88rem }
+
+.requirement {
+  display: grid;
+  width: 100%;
+  margin-bottom: 0.4rem;
+  padding: 0.35rem 0.6rem;
+  border: 1px solid var(--border);
+  border-radius: var(--radius);
+  font-size: 0.9rem;
+  line-height: 1.35;
+  text-align: start;
+  overflow-wrap: anywhere;
+}
+
+.requirement:hover { background: var(--paper) }
+.requirement small { color: var(--muted-foreground) }
+.expiry { color: var(--expiry); font-weight: 600 }

@@ -3,10 +3,12 @@ import icons { Icon }
 import ./card { KindIcon }
 import ./clock
 import ./desk
+import ./editors
+import ./controls { IconButton }
 import ./pinning { PinForm, ReadyForm }
 import ./reasons { Reasons }
 import ./rules/agenda { Entry }
-import ./rules/plan { Day, Step }
+import ./rules/plan { Day, Link, Step, StepId }
 import ./rules/trail
 import ./words
 
@@ -22,9 +24,11 @@ pub view Inspector(step: Step) {
     <header>
       <small><KindIcon kind={step.details.kind}/>{step.details.kind.label}</small>
       <h2>{step.details.name}</h2>
-      <button class="icon ghost small" aria-label="Close" on.click={desk.select(none)}>
-        <Icon name={icons.x}/>
-      </button>
+      <div>
+        <IconButton icon={icons.pencil} label="Edit step" on.click={editors.open(:step(step.id))}/>
+        <IconButton icon={icons.trash} label="Remove step" on.click={desk.remove_step(step.id)}/>
+        <IconButton icon={icons.x} label="Close" on.click={desk.select(none)}/>
+      </div>
     </header>
     if step.pin is some(pin) {
       <Pinned step={step} pin={pin}/>
@@ -33,6 +37,7 @@ pub view Inspector(step: Step) {
       <PinForm key={@suggested} step={step} suggested={@suggested}/>
       if @entry is some(entry) { <Why entry={entry}/> }
     }
+    <Requirements step={step}/>
   </article>
 }
 
@@ -71,4 +76,39 @@ view Why(entry: Entry) {
       <p class="muted">"No deadline or pinned date limits how late it can be."</p>
     }
   </section>
+}
+
+view Requirements(step: Step) {
+  live needs = desk.plan.links.filter(link => link.to == step.id)
+  live serves = desk.plan.links.filter(link => link.from == step.id)
+
+  <section class="needs">
+    <h3>"Needs"</h3>
+    for link in @needs key link.from { <Requirement link={link} other={link.from}/> }
+    <button
+      class="small"
+      disabled={desk.plan.steps.size < 2}
+      on.click={editors.open(:link(none, step.id))}
+    >
+      <Icon name={icons.plus}/>"Add a requirement"
+    </button>
+  </section>
+  if not @serves.is_empty() {
+    <section class="serves">
+      <h3>"Needed for"</h3>
+      for link in @serves key link.to { <Requirement link={link} other={link.to}/> }
+    </section>
+  }
+}
+
+view Requirement(link: Link, other: StepId) {
+  <button class="requirement plain" on.click={editors.open(:link(link.from, link.to))}>
+    <b>{words.name_of(desk.plan, other)}</b>
+    <small>
+      "{words.terms(link)} it’s ready"
+      if desk.plan.step(link.from) is some(source) and source.last_good_day(link) is some(day) {
+        <span class="expiry">", so by {words.date(day, clock.today)}"</span>
+      }
+    </small>
+  </button>
 }

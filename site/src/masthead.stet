@@ -1,30 +1,30 @@
 // The bar along the top of the page.
 import icons { Icon }
 import ./desk
+import ./editors
+import ./controls { IconButton }
 import ./plan_menu { PlanMenu }
+import ./rules/placing { next_spot }
 
 pub view Masthead() {
   <header class="masthead">
     <h1><Icon name={icons.hourglass}/>"Permits Before They Expire"</h1>
     <PlanMenu/>
     <div class="actions">
-      <button
-        class="icon ghost"
-        aria-label="Undo"
-        data-tip="Undo"
+      <IconButton
+        icon={icons.undo_2}
+        label="Undo"
         disabled={not desk.can_undo}
         on.click={desk.undo()}
-      >
-        <Icon name={icons.undo_2}/>
-      </button>
-      <button
-        class="icon ghost"
-        aria-label="Redo"
-        data-tip="Redo"
+      />
+      <IconButton
+        icon={icons.redo_2}
+        label="Redo"
         disabled={not desk.can_redo}
         on.click={desk.redo()}
-      >
-        <Icon name={icons.redo_2}/>
+      />
+      <button class="primary" on.click={editors.open(:new_step(next_spot(desk.plan.steps)))}>
+        <Icon name={icons.plus}/>"Add step"
       </button>
     </div>
   </header>

@@ -41,13 +41,13 @@ pub fn terms(link: Link) -> Text {
   match (link.wait, link.max_age) {
     (0, none) => "any time after"
     (wait, none) => "at least {days(wait)} after"
-    (0, some(max_age)) => "within {days(max_age)} after"
+    (0, some(max_age)) => "at most {days(max_age)} after"
     (wait, some(max_age)) => "{wait} to {days(max_age)} after"
   }
 }
 
 pub fn link_sentence(plan: Plan, link: Link) -> Text {
-  "{name_of(plan, link.to)}: {terms(link)} {name_of(plan, link.from)} is ready"
+  "{name_of(plan, link.to)} comes {terms(link)} {name_of(plan, link.from)} is ready"
 }
 
 // The requirement that a limit stands for. The numbers come from the limit itself, so the sentence

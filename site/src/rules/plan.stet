@@ -8,7 +8,7 @@ pub const max_days = 3650
 // A count of whole calendar days from January 1, 1970. Dates are kept to the years 2000 to 2199, so
 // that a year that's half typed isn't taken for a real one.
 pub type Day = Int where 10_957 <= it <= 84_005
-pub type Days = Int where 0 <= it <= max_days
+pub type Days = Int where 0 <= it <= max_days, "Give a whole number of days, from 0 to 3650."
 pub type Name = Text where 1 <= it.size <= 240
 pub type StepId = Int where 1 <= it <= 1_000_000_000
 pub type Coordinate = Int where -100_000 <= it <= 100_000
@@ -67,6 +67,11 @@ pub spec fn keeps_pins(before: [Step], after: [Step]) -> Bool {
 fn has_id(steps: [Step], id: StepId) -> Bool { steps.any(step => step.id == id) }
 
 pub fn Link.joins(self, from: StepId, to: StepId) -> Bool { @from == from and @to == to }
+
+// It's only known once the step is pinned, and if the link has a maximum age.
+pub fn Step.last_good_day(self, link: Link) -> Int? {
+  (try @pin) + @details.takes + (try link.max_age)
+}
 
 pub fn Plan.new(name: Name) -> Plan { Plan { name } }
 

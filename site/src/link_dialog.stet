@@ -1,0 +1,95 @@
+// The form for a requirement between two steps.
+import widgets/dialog { Dialog }
+import ./controls { Field }
+import ./desk
+import ./editors
+import ./pinning { Forecast }
+import ./rules/plan { Days, Link, Plan, StepId }
+import ./words
+
+// `original` is the link that's being changed, if there's one between these steps already.
+pub view LinkDialog(original: Link?, first: StepId?, second: StepId) {
+  var from = first
+  var to: StepId? = second
+  var wait: Days? = original?.wait
+  var max_age: Days? = if original is some(link) { link.max_age } else { none }
+
+  live link: Link? = if @from is some(from) and @to is some(to) and from != to {
+    Link { from, to, wait: @wait else 0, max_age: @max_age }
+  } else {
+    none
+  }
+
+  live replaced = if @link is some(link) { desk.plan.link(link.from, link.to) } else { none }
+
+  fn finish(entered: Link?) {
+    desk.change(draft => rewire(edit draft, original, entered))
+    editors.close()
+  }
+
+  <Dialog aria-label="Requirement" on.close={editors.close()}>
+    <form on.submit={if @link is not none { finish(@link) }}>
+      <h2>"Requirement"</h2>
+      <div class="pair">
+        <StepChoice label="Earlier step" id={edit @from}/>
+        <StepChoice label="Later step" id={edit @to}/>
+      </div>
+      <div class="pair">
+        <Field label="Minimum wait" hint="Days that must pass once the earlier step is ready.">
+          <input
+            autofocus={first is not none}
+            inputmode="numeric"
+            placeholder="0"
+            value={edit @wait}
+          />
+        </Field>
+        <Field
+          label="Maximum age"
+          hint="Days that it stays good for. Leave blank if it doesn’t expire."
+        >
+          <input inputmode="numeric" placeholder="No limit" value={edit @max_age}/>
+        </Field>
+      </div>
+      <p class="reading">
+        if @link is some(link) {
+          "{words.link_sentence(desk.plan, link)}."
+          if @replaced is not none and @replaced != original {
+            " This replaces the requirement that’s between them now."
+          }
+        } else {
+          "Choose two different steps."
+        }
+      </p>
+      if @link is not none { <Forecast plan={rewired(desk.plan, original, @link)}/> }
+      <footer>
+        if original is not none {
+          <button type="button" class="ghost remove" on.click={finish(none)}>"Remove"</button>
+        }
+        <button type="button" on.click={editors.close()}>"Cancel"</button>
+        <button class="primary" disabled={@link is none}>"Save"</button>
+      </footer>
+    </form>
+  </Dialog>
+}
+
+view StepChoice(label: Str, edit id: StepId?) {
+  <label>
+    {label}
+    <select aria-label={label} value={edit @id}>
+      <option value="">"Choose…"</option>
+      for step in desk.plan.steps { <option value="{step.id}">{step.details.name}</option> }
+    </select>
+  </label>
+}
+
+fn rewire(edit draft: Plan, original: Link?, entered: Link?) {
+  if entered is some(link) { draft.wire(link) }
+  if original is some(was) and not (entered is some(link) and link.joins(was.from, was.to)) {
+    draft.unwire(was.from, was.to)
+  }
+}
+
+fn rewired(take draft: Plan, original: Link?, entered: Link?) -> Plan {
+  rewire(edit draft, original, entered)
+  draft
+}

@@ -1,0 +1,94 @@
+// The form for adding a step, or changing one. It has no say over a pin.
+import time
+import unicode
+import widgets/dialog { Dialog }
+import ./card { KindIcon }
+import ./controls { Field }
+import ./desk
+import ./editors
+import ./pinning { Forecast, first_date, last_date }
+import ./rules/plan { Day, Days, Details, Kind, Name, Plan, Spot, Step, StepId, day_of }
+
+// `step` is none for a new one, which goes at `spot`.
+pub view StepDialog(step: Step?, spot: Spot) {
+  var name: Text = step?.details.name else ""
+  var kind = step?.details.kind else Kind.document
+  var takes: Days? = step?.details.takes
+  var not_before = date_of(step?.details.not_before)
+  var deadline = date_of(step?.details.deadline)
+
+  live details = read_details(@name, @kind, @takes, @not_before, @deadline)
+  live title = if step is none { "Add a step" } else { "Edit step" }
+
+  fn save() {
+    entered = copy @details else return
+    var saved: StepId? = none
+    desk.change(draft => saved = put(edit draft, step?.id, entered, spot))
+    desk.select(saved)
+    editors.close()
+  }
+
+  <Dialog aria-label={@title} on.close={editors.close()}>
+    <form on.submit={save()}>
+      <h2>{@title}</h2>
+      <label>
+        "Name" <input autofocus maxlength="60" placeholder="Boundary survey" value={edit @name}/>
+      </label>
+      <div class="segmented" role="group" aria-label="Kind">
+        for each in Kind.all {
+          <button type="button" aria-pressed={each == @kind} on.click={@kind = each}>
+            <KindIcon kind={each}/>{each.label}
+          </button>
+        }
+      </div>
+      <Field
+        label="Days it takes"
+        hint="From the day it’s {unicode.lower(@kind.done)} to the day it’s ready. Its age counts from then."
+      >
+        <input inputmode="numeric" placeholder="0" value={edit @takes}/>
+      </Field>
+      <div class="pair">
+        <Field label="Not before" hint="Optional">
+          <input type="date" min={first_date} max={last_date} value={edit @not_before}/>
+        </Field>
+        <Field label="Ready by" hint="Optional deadline">
+          <input type="date" min={first_date} max={last_date} value={edit @deadline}/>
+        </Field>
+      </div>
+      <footer>
+        if @details is some(details) {
+          <Forecast plan={with_step(desk.plan, step?.id, details, spot)}/>
+        }
+        <button type="button" on.click={editors.close()}>"Cancel"</button>
+        <button class="primary" disabled={@name.is_blank()}>"Save"</button>
+      </footer>
+    </form>
+  </Dialog>
+}
+
+fn date_of(day: Day?) -> time.Date? { day.map(number => time.Date.from_day_number(number)) }
+
+// It's none while the name is blank, or a date is outside the calendar.
+fn read_details(
+  name: Str,
+  kind: Kind,
+  takes: Days?,
+  not_before: time.Date?,
+  deadline: time.Date?,
+) -> Details? {
+  var details = Details { name: try Name.of(unicode.trim(name)), kind, takes: takes else 0 }
+  if not_before is some(date) { details.not_before = try day_of(date) }
+  if deadline is some(date) { details.deadline = try day_of(date) }
+  details
+}
+
+fn put(edit draft: Plan, id: StepId?, details: Details, spot: Spot) -> StepId? {
+  existing = id else return draft.add_step(details, spot)
+  draft.set_details(existing, details)
+  existing
+}
+
+fn with_step(take draft: Plan, id: StepId?, details: Details, spot: Spot) -> Plan {
+  _ = put(edit draft, id, details, spot)
+  draft
+}

@@ -1,0 +1,65 @@
+import test_tabs { css, open_tab, role }
+import ./helpers { add_step, first_windows, select, start_plan, verdict, windows }
+
+with test_tabs
+
+test "steps are added to a blank sheet, with and without a deadline" {
+  tab = open_tab("/")
+  start_plan(tab, "Elm Court")
+  add_step(tab, "Survey", "10")
+  expect verdict(tab) == "Everything fits. No window closes, since nothing has a deadline."
+  add_step(tab, "Permit", "7", ready_by: "2027-03-08")
+  expect windows(tab) == ["Mar 1 or later", "Mar 1 only"]
+  expect tab.texts(css(".inspector h2")) == ["Permit"]
+}
+
+test "editing a step keeps what wasn't touched, and its pin" {
+  tab = open_tab("/")
+  select(tab, "Building permit")
+  tab.click("Edit step")
+  tab.type("Not before", "2027-07-01")
+  tab.click("Save")
+  expect windows(tab)[5..] == ["May 27 – Jul 14", "Jul 1 – Jul 19"]
+
+  select(tab, "Boundary survey")
+  tab.click("Edit step")
+  tab.type("Name", "Site survey")
+  tab.click("Filing")
+  tab.click("Save")
+  expect tab.texts(css(".step-card small"))[0] == "Filing takes 14 d"
+  expect tab.texts(css(".step-card strong"))[0] == "Site survey" and windows(tab)[0] == "Feb 9"
+}
+
+test "a form forecasts its change, and changes nothing if it's closed" {
+  tab = open_tab("/")
+  select(tab, "Plan review")
+  tab.click("Edit step")
+  tab.type("Days it takes", "110")
+  expect tab.texts(css("dialog .forecast")) == ["The plan would miss by 2 days."]
+  tab.press("escape")
+  expect windows(tab) == first_windows and tab.is_disabled("Undo")
+  tab.click("Edit step")
+  expect tab.value("Days it takes") == "45"
+}
+
+test "days that aren't whole, and years that are half typed, stop the form" {
+  tab = open_tab("/")
+  for (takes, ready_by) in [
+    ("1.5", ""), ("-1", ""), ("3651", ""), ("soon", ""), ("5", "0027-03-08"),
+  ] {
+    add_step(tab, "Survey", takes, ready_by: ready_by)
+    expect tab.is_visible(role(:dialog))
+    tab.click("Cancel")
+  }
+
+  expect windows(tab) == first_windows
+}
+
+test "removing a step frees the others, and Undo brings it back with its links and pin" {
+  tab = open_tab("/")
+  select(tab, "Boundary survey")
+  tab.click("Remove step")
+  expect windows(tab)[..2] == ["Mar 1 – May 3", "Mar 11 – May 13"]
+  tab.click("Undo")
+  expect windows(tab) == first_windows
+}
