@@ -9,6 +9,7 @@ import ./desk
 import ./editors { OpenEditor }
 import ./masthead { Masthead }
 import ./sidebar { Sidebar }
+import ./sketching
 import ./timeline { Timeline, TrialBar }
 import ./verdict { Verdict }
 
@@ -18,7 +19,7 @@ const halves = [
 ]
 
 view Page() {
-  <div class="app">
+  <div class="app" on.keydown.escape={sketching.let_go()}>
     <Masthead/>
     <main>
       <div>

@@ -14,7 +14,7 @@
 }
 
 .drawing { position: absolute; top: 0; left: 0; transform-origin: 0 0 }
-.drawing > svg { position: absolute; width: 1px; height: 1px; max-width: none; overflow: visible; pointer-events: none }
+svg { position: absolute; width: 1px; height: 1px; max-width: none; overflow: visible; pointer-events: none }
 
 .wire { color: var(--wire) }
 .wire.expires { color: var(--expiry) }
@@ -23,6 +23,24 @@
 .wire.blamed path { stroke-width: 3.5 }
 .drawing:has(.blamed) .wire:not(.blamed) { opacity: 0.4 }
 .wire .arrow { fill: currentColor; stroke: none }
+
+.loose { fill: none; stroke: var(--primary-text); stroke-width: 2.5; stroke-dasharray: 6 5 }
+
+.blank {
+  position: absolute;
+  inset: 0;
+  display: grid;
+  gap: 0.3rem;
+  place-content: center;
+  max-width: none;
+  margin: 0;
+  padding: 1rem;
+  color: var(--muted-foreground);
+  text-align: center;
+  pointer-events: none;
+}
+
+.blank b { color: var(--foreground); font: 700 1.4rem var(--font-heading) }
 
 .tools {
   position: absolute;

@@ -1,79 +1,75 @@
 // The board, where the plan is drawn as cards and wires.
 import icons
 import page
-import extra/gestures { Motion, Placement }
-import ./camera { Frame }
+import extra/gestures
 import ./card { Card, WireLabel }
-import ./desk
 import ./controls { IconButton }
+import ./desk
 import ./rules/blame { Blame, blame_for }
-import ./rules/layout { Area, Wire }
+import ./rules/layout { Wire }
+import ./sketching
 
-var frame = Frame { width: 900.0, height: 400.0 }
-var pointers = gestures.Pointers.new()
-
-// The board keeps the whole plan in view, until the person moves it herself.
-var chosen_place: Placement? = none
-
-live wires = layout.wires(desk.plan.steps, desk.plan.links)
 live blame = if desk.conflict is some(conflict) { blame_for(desk.plan, conflict) } else { Blame {} }
-live place = @chosen_place else camera.fitting(@content, @frame)
-
-live content = {
-  areas = desk.plan.steps.map(step => layout.card_at(step.spot))
-    + @wires.map(wire => layout.label_at(wire.label))
-  layout.around(areas) else Area { x: 0.0, y: 0.0, width: 1.0, height: 1.0 }
-}
-
-fn follow(motion: Motion) {
-  var moved = copy @place
-  moved.follow(motion, camera.least_scale, camera.most_scale)
-  @chosen_place = moved
-}
-
-fn zoom(scale: F64) {
-  follow(Motion { x: @frame.width / 2.0, y: @frame.height / 2.0, scale })
-}
 
 pub view Board() {
-  task start_with_all_in_view { @chosen_place = none }
+  task start_with_all_in_view { sketching.show_all() }
 
   task measure {
     await page.watch_rect("#board", found => {
-      if found is some(rect) { @frame = Frame { width: rect.width, height: rect.height } }
+      if found is some(rect) { sketching.set_frame(rect.width, rect.height) }
     })
   }
+
+  task keep_selection_in_view {
+    restart on desk.selected?.id
+
+    if desk.selected is some(step) { sketching.reveal_card(step.spot) }
+  }
+
+  place = sketching.place
 
   <section class="board" aria-label="Board">
     <div
       id="board"
       class="surface"
-      style.background-position="{@place.x}px {@place.y}px"
-      style.background-size="{40.0 * @place.scale}px {40.0 * @place.scale}px"
-      on.pointerdown={if event.button == 0 { @pointers.press(event) }}
-      on.pointermove={if @pointers.move(event) is some(motion) { follow(motion) }}
-      on.pointerup={if @pointers.lift(event) { desk.select(none) }}
-      on.pointercancel={@pointers.cancel(event)}
-      on.wheel.prevent={follow(gestures.wheel(event))}
+      style.background-position="{place.x}px {place.y}px"
+      style.background-size="{40.0 * place.scale}px {40.0 * place.scale}px"
+      on.pointerdown={sketching.press(event)}
+      on.pointermove={sketching.move(event)}
+      on.pointerup={sketching.lift(event)}
+      on.pointercancel={sketching.cancel(event)}
+      on.dblclick={if event.target_is_self { sketching.add_step_at(event) }}
+      on.wheel.prevent={sketching.follow(gestures.wheel(event))}
     >
-      <div class="drawing" style.translate="{@place.x}px {@place.y}px" style.scale={@place.scale}>
-        <svg aria-hidden="true">
-          for wire in @wires key (wire.link.from, wire.link.to) { <WirePath wire={wire}/> }
-        </svg>
-        for step in desk.plan.steps {
-          <Card step={step} is_blamed={@blame.steps.has(step.id)}/>
-        }
-        for wire in @wires key (wire.link.from, wire.link.to) {
-          <WireLabel wire={wire} is_blamed={@blame.links.has(wire.link)}/>
-        }
+      <div class="drawing" style.translate="{place.x}px {place.y}px" style.scale={place.scale}>
+        <Drawing/>
       </div>
     </div>
+    if desk.plan.steps.is_empty() {
+      <p class="blank">
+        <b>"Draw the first filing or document."</b>
+        "Double-click anywhere on the sheet, or press Add step."
+      </p>
+    }
     <div class="tools">
-      <IconButton icon={icons.minus} label="Zoom out" on.click={zoom(0.8)}/>
-      <IconButton icon={icons.plus} label="Zoom in" on.click={zoom(1.25)}/>
-      <IconButton icon={icons.maximize} label="Show all" on.click={@chosen_place = none}/>
+      <IconButton icon={icons.minus} label="Zoom out" on.click={sketching.zoom(0.8)}/>
+      <IconButton icon={icons.plus} label="Zoom in" on.click={sketching.zoom(1.25)}/>
+      <IconButton icon={icons.maximize} label="Show all" on.click={sketching.show_all()}/>
     </div>
   </section>
+}
+
+view Drawing() {
+  <svg aria-hidden="true">
+    for wire in sketching.wires key (wire.link.from, wire.link.to) { <WirePath wire={wire}/> }
+    if sketching.loose_wire is some(curve) { <path class="loose" d={curve.path()}/> }
+  </svg>
+  for step in sketching.steps {
+    <Card step={step} is_blamed={@blame.steps.has(step.id)}/>
+  }
+  for wire in sketching.wires key (wire.link.from, wire.link.to) {
+    <WireLabel wire={wire} is_blamed={@blame.links.has(wire.link)}/>
+  }
 }
 
 view WirePath(wire: Wire) {

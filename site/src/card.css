@@ -36,6 +36,32 @@
 .pinned .when { font-weight: 700 }
 .pinned .face { background: color-mix(in srgb, var(--kind) 11%, var(--sheet)) }
 
+.outlet {
+  all: unset;
+  position: absolute;
+  top: 50%;
+  right: -16px;
+  display: grid;
+  place-items: center;
+  width: 28px;
+  height: 36px;
+  translate: 0 -50%;
+  cursor: crosshair;
+}
+
+.outlet::before {
+  content: "";
+  width: 13px;
+  height: 13px;
+  border: 2px solid var(--kind);
+  border-radius: 50%;
+  background: var(--sheet);
+  transition: scale 0.1s;
+}
+
+.outlet:is(:hover, :focus-visible)::before { background: var(--kind); scale: 1.4 }
+.aimed-at .face { outline: 3px dashed var(--primary-text); outline-offset: 3px }
+
 .wire-label {
   all: unset;
   position: absolute;

@@ -5,6 +5,7 @@ import ./desk
 import ./editors
 import ./rules/layout { Wire }
 import ./rules/plan { Kind, Step }
+import ./sketching
 import ./words
 
 pub view KindIcon(kind: Kind) {
@@ -22,6 +23,7 @@ pub view Card(step: Step, is_blamed: Bool) {
     class="step-card"
     class.pinned={step.pin is not none}
     class.blamed={is_blamed}
+    class.aimed-at={sketching.aimed_at == step.id}
     data-kind={step.details.kind}
     style.left="{step.spot.x}px"
     style.top="{step.spot.y}px"
@@ -30,8 +32,12 @@ pub view Card(step: Step, is_blamed: Bool) {
       class="face"
       aria-label={step.details.name}
       aria-pressed={desk.selected?.id == step.id}
-      on.click={desk.select(step.id)}
-      on.pointerdown={event.stop_propagation()}
+      on.click={if sketching.is_click(event) { desk.select(step.id) }}
+      on.dblclick={editors.open(:step(step.id))}
+      on.pointerdown={sketching.reach_for(:card(step.id))}
+      on.pointermove={}
+      on.focus={sketching.reveal_card(step.spot)}
+      on.keydown={sketching.nudge(step, event)}
     >
       <small>
         <KindIcon kind={step.details.kind}/>
@@ -52,6 +58,13 @@ pub view Card(step: Step, is_blamed: Bool) {
         }
       </span>
     </button>
+    <button
+      class="outlet"
+      aria-label="Wire {step.details.name} to a later step"
+      on.click={if sketching.is_click(event) { editors.open(:link(step.id, none)) }}
+      on.pointerdown={sketching.reach_for(:outlet(step.id))}
+      on.pointermove={}
+    ></button>
   </div>
 }
 

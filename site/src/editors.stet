@@ -6,7 +6,10 @@ import ./link_dialog { LinkDialog }
 import ./rules/plan { Spot, StepId, max_steps }
 import ./step_dialog { StepDialog }
 
-pub type Editor = new_step(spot: Spot) | step(id: StepId) | link(from: StepId?, to: StepId)
+pub type Editor =
+  | new_step(spot: Spot, after: StepId?)
+  | step(id: StepId)
+  | link(from: StepId?, to: StepId?)
 
 // An editor belongs to the job that it was opened on, which another tab may delete meanwhile.
 var opened: (Int, Editor)? = none
@@ -18,7 +21,7 @@ pub live current: Editor? = if @opened is some((job_id, editor)) and job_id == d
 }
 
 pub fn open(editor: Editor) {
-  if editor is :new_step(_) and desk.plan.is_full() {
+  if editor is :new_step(_, _) and desk.plan.is_full() {
     return toasts.show("A plan can have up to {max_steps} steps.", kind: :warning)
   }
 
@@ -29,14 +32,11 @@ pub fn close() { @opened = none }
 
 pub view OpenEditor() {
   match @current {
-    some(:new_step(spot)) => <StepDialog key={spot} step={none} spot={spot}/>
+    some(:new_step(spot, after)) => <StepDialog key={spot} step={none} spot={spot} after={after}/>
     some(:step(id)) => if desk.plan.step(id) is some(step) {
       <StepDialog key={id} step={step} spot={step.spot}/>
     }
-    some(:link(from, to)) => {
-      original = if from is some(id) { desk.plan.link(id, to) } else { none }
-      <LinkDialog key={(from, to)} original={original} first={from} second={to}/>
-    }
+    some(:link(from, to)) => <LinkDialog key={(from, to)} first={from} second={to}/>
     none => {}
   }
 }

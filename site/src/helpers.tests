@@ -11,7 +11,9 @@ pub fn windows(tab: BrowserTab) -> List<Text> { tab.texts(css(".timeline .dates"
 
 pub fn verdict(tab: BrowserTab) -> Text { tab.texts(css(".verdict")).join("") }
 
-pub fn select(tab: BrowserTab, name: Str) { tab.click(css(".face[aria-label='{name}']")) }
+pub fn card(name: Str) -> Text { css(".face[aria-label='{name}']") }
+
+pub fn select(tab: BrowserTab, name: Str) { tab.click(card(name)) }
 
 pub fn pin(tab: BrowserTab, name: Str, date: Str) {
   select(tab, name)

@@ -7,12 +7,18 @@ import ./pinning { Forecast }
 import ./rules/plan { Days, Link, Plan, StepId }
 import ./words
 
-// `original` is the link that's being changed, if there's one between these steps already.
-pub view LinkDialog(original: Link?, first: StepId?, second: StepId) {
+pub view LinkDialog(first: StepId?, second: StepId?) {
+  // The link that's being changed, if there's one between these steps already.
+  live original = if first is some(from) and second is some(to) {
+    desk.plan.link(from, to)
+  } else {
+    none
+  }
+
   var from = first
-  var to: StepId? = second
-  var wait: Days? = original?.wait
-  var max_age: Days? = if original is some(link) { link.max_age } else { none }
+  var to = second
+  var wait: Days? = @original?.wait
+  var max_age: Days? = if @original is some(link) { link.max_age } else { none }
 
   live link: Link? = if @from is some(from) and @to is some(to) and from != to {
     Link { from, to, wait: @wait else 0, max_age: @max_age }
@@ -23,7 +29,8 @@ pub view LinkDialog(original: Link?, first: StepId?, second: StepId) {
   live replaced = if @link is some(link) { desk.plan.link(link.from, link.to) } else { none }
 
   fn finish(entered: Link?) {
-    desk.change(draft => rewire(edit draft, original, entered))
+    was = @original
+    desk.change(draft => rewire(edit draft, was, entered))
     editors.close()
   }
 
@@ -37,7 +44,7 @@ pub view LinkDialog(original: Link?, first: StepId?, second: StepId) {
       <div class="pair">
         <Field label="Minimum wait" hint="Days that must pass once the earlier step is ready.">
           <input
-            autofocus={first is not none}
+            autofocus={first is not none and second is not none}
             inputmode="numeric"
             placeholder="0"
             value={edit @wait}
@@ -53,16 +60,16 @@ pub view LinkDialog(original: Link?, first: StepId?, second: StepId) {
       <p class="reading">
         if @link is some(link) {
           "{words.link_sentence(desk.plan, link)}."
-          if @replaced is not none and @replaced != original {
+          if @replaced is not none and @replaced != @original {
             " This replaces the requirement that’s between them now."
           }
         } else {
           "Choose two different steps."
         }
       </p>
-      if @link is not none { <Forecast plan={rewired(desk.plan, original, @link)}/> }
+      if @link is not none { <Forecast plan={rewired(desk.plan, @original, @link)}/> }
       <footer>
-        if original is not none {
+        if @original is not none {
           <button type="button" class="ghost remove" on.click={finish(none)}>"Remove"</button>
         }
         <button type="button" on.click={editors.close()}>"Cancel"</button>

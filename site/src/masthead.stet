@@ -23,7 +23,7 @@ pub view Masthead() {
         disabled={not desk.can_redo}
         on.click={desk.redo()}
       />
-      <button class="primary" on.click={editors.open(:new_step(next_spot(desk.plan.steps)))}>
+      <button class="primary" on.click={editors.open(:new_step(next_spot(desk.plan.steps), none))}>
         <Icon name={icons.plus}/>"Add step"
       </button>
     </div>

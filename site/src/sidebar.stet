@@ -63,5 +63,6 @@ view Guide() {
       <dt class="age">"good 30 d"</dt>
       <dd>"It goes stale 30 days after it’s ready, so it can be ordered too early."</dd>
     </dl>
+    <p>"To wire two steps, drag from the dot on one card to the other."</p>
   </section>
 }

@@ -9,8 +9,9 @@ import ./editors
 import ./pinning { Forecast, first_date, last_date }
 import ./rules/plan { Day, Days, Details, Kind, Name, Plan, Spot, Step, StepId, day_of }
 
-// `step` is none for a new one, which goes at `spot`.
-pub view StepDialog(step: Step?, spot: Spot) {
+// `step` is none for a new one, which goes at `spot`. If it was drawn at the end of a wire from
+// `after`, the wire's terms are asked for next.
+pub view StepDialog(step: Step?, spot: Spot, after: StepId? = none) {
   var name: Text = step?.details.name else ""
   var kind = step?.details.kind else Kind.document
   var takes: Days? = step?.details.takes
@@ -25,7 +26,11 @@ pub view StepDialog(step: Step?, spot: Spot) {
     var saved: StepId? = none
     desk.change(draft => saved = put(edit draft, step?.id, entered, spot))
     desk.select(saved)
-    editors.close()
+    if after is not none and saved is not none {
+      editors.open(:link(after, saved))
+    } else {
+      editors.close()
+    }
   }
 
   <Dialog aria-label={@title} on.close={editors.close()}>
