@@ -25,5 +25,7 @@ h2 { font: 700 1.2rem/1.25 var(--font-heading); overflow-wrap: anywhere }
   rotate: -2deg;
 }
 
+.repair { display: grid; gap: 0.3rem; justify-items: start }
+.repair button { height: auto; white-space: normal; overflow-wrap: anywhere }
 .pager { display: flex; gap: 0.6rem; align-items: center }
 .conflict :global(li:last-child .day) { color: var(--conflict) }

@@ -2,7 +2,11 @@
 import icons { Icon }
 import ./clock
 import ./desk
+import ./editors
 import ./reasons { Reasons }
+import ./renewal_dialog { Outlook }
+import ./rules/blame { blame_for }
+import ./rules/renewal { suggest }
 import ./rules/schedule { Conflict }
 import ./rules/trail { squeeze }
 import ./words
@@ -24,6 +28,7 @@ pub view ConflictPanel(conflict: Conflict) {
           "No choice of dates would help. Day 0 is the date of {desk.plan.steps[origin].details.name}."
         </p>
       }
+      <Repairs conflict={conflict}/>
       if desk.conflicts.size > 1 { <Pager/> }
     </div>
     <div>
@@ -35,6 +40,28 @@ pub view ConflictPanel(conflict: Conflict) {
       <Reasons class="capping" stops={@found.capping} is_counted={is_counted}/>
     </div>
   </section>
+}
+
+view Repairs(conflict: Conflict) {
+  live renewals =
+    blame_for(desk.plan, conflict).stale_links.filter_map(link => suggest(desk.plan, link))
+
+  for renewal in @renewals key renewal.original {
+    <div class="repair">
+      <button class="primary" on.click={editors.open(:renewal(renewal))}>
+        <Icon name={icons.refresh_cw}/>"Renew {words.name_of(desk.plan, renewal.original)}"
+      </button>
+      <Outlook renewal={renewal}/>
+    </div>
+  }
+  if @renewals.is_empty() {
+    <p class="muted">
+      "Nothing goes stale here, so a renewal wouldn’t help. Select a step or a wire to change it."
+    </p>
+  }
+  if conflict.chain.limits.any(limit => limit.cause == :today) {
+    <p class="muted">"If a step has already happened, pin its real date."</p>
+  }
 }
 
 view Pager() {

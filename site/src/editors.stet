@@ -4,12 +4,15 @@ import widgets/toasts
 import ./desk
 import ./link_dialog { LinkDialog }
 import ./rules/plan { Spot, StepId, max_steps }
+import ./renewal_dialog { RenewalDialog }
+import ./rules/renewal { Renewal }
 import ./step_dialog { StepDialog }
 
 pub type Editor =
   | new_step(spot: Spot, after: StepId?)
   | step(id: StepId)
   | link(from: StepId?, to: StepId?)
+  | renewal(suggested: Renewal)
 
 // An editor belongs to the job that it was opened on, which another tab may delete meanwhile.
 var opened: (Int, Editor)? = none
@@ -37,6 +40,7 @@ pub view OpenEditor() {
       <StepDialog key={id} step={step} spot={step.spot}/>
     }
     some(:link(from, to)) => <LinkDialog key={(from, to)} first={from} second={to}/>
+    some(:renewal(suggested)) => <RenewalDialog key={suggested.original} suggested={suggested}/>
     none => {}
   }
 }

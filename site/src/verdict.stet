@@ -4,7 +4,7 @@ import ./clock
 import ./desk
 import ./rules/agenda { Entry }
 import ./rules/plan { Day }
-import ./rules/schedule { Conflict }
+import ./rules/schedule { Conflict, worst_miss }
 import ./words
 
 pub view Verdict() {
@@ -24,8 +24,7 @@ pub view Verdict() {
 
 fn shortfall(conflicts: [Conflict]) -> Text {
   if conflicts is [only] { return "The plan misses by {words.days(only.miss())}." }
-  worst = conflicts.map(conflict => conflict.miss()).max() else 0
-  "There are {conflicts.size} conflicts, and the worst misses by {words.days(worst)}."
+  "There are {conflicts.size} conflicts, and the worst misses by {words.days(worst_miss(conflicts))}."
 }
 
 fn most_pressing(entries: [Entry], today: Day) -> Text {

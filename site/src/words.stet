@@ -4,7 +4,7 @@ import time
 import ./rules/agenda { Entry }
 import ./rules/chain { Limit }
 import ./rules/plan { Day, Link, Plan, Step, StepId }
-import ./rules/schedule { Outcome }
+import ./rules/schedule { Outcome, worst_miss }
 
 pub fn days(count: Int) -> Text { count.with_noun("day", "days") }
 
@@ -90,8 +90,7 @@ fn age_sentence(source: Step, target: Step, total: Int) -> Text {
 // What a change would lead to, for a form to show before it's sent.
 pub fn forecast(outcome: Outcome) -> Text {
   :impossible(conflicts) = outcome else return "Everything would fit."
-  worst = conflicts.map(conflict => conflict.miss()).max() else 0
-  "The plan would miss by {days(worst)}."
+  "The plan would miss by {days(worst_miss(conflicts))}."
 }
 
 pub fn day_or_count(day: Int, is_counted: Bool, today: Day) -> Text {

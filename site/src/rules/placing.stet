@@ -37,6 +37,18 @@ pub fn next_spot(steps: [Step]) -> Spot {
   spot_at(left, top)
 }
 
+// The nearest gap in the column to the left of `spot`.
+pub fn spot_before(steps: [Step], spot: Spot) -> Spot {
+  for rows in 0..=steps.size {
+    for offset in [rows * row_pitch, -rows * row_pitch] {
+      tried = spot_at(spot.x - column_pitch, spot.y + offset)
+      if is_clear(steps, tried) { return tried }
+    }
+  }
+
+  next_spot(steps)
+}
+
 test "a new card never lands on another" {
   var steps: List<Step> = [
     Step { id: 1, details: plan.Details { name: "Step" }, spot: Spot { x: 15, y: -70 } },

@@ -1,5 +1,8 @@
 // A renewal is a second copy of a document, which takes over where the first would have gone stale.
-import ./plan { Days, Details, Link, Name, Plan, Spot, StepId, keeps_pins }
+import ./agenda { Entry }
+import ./placing { spot_before }
+import ./plan { Day, Days, Details, Link, Name, Plan, StepId, keeps_pins }
+import ./schedule { solve, worst_miss }
 
 pub data Renewal {
   original: StepId,
@@ -11,7 +14,7 @@ pub data Renewal {
   is_extension: Bool = false,
 }
 
-// The renewal that's suggested for one link, which takes as long as the original did.
+// The renewal that's suggested for a link, which takes as long as the original did.
 pub fn suggest(plan: Plan, link: Link) -> Renewal? {
   original = try plan.step(link.from)
   name = Name.of("{original.details.name} renewal") else "Renewal"
@@ -19,12 +22,13 @@ pub fn suggest(plan: Plan, link: Link) -> Renewal? {
 }
 
 // Returns the renewal's id. It's none if the plan is full, or nothing that it serves can go stale.
-pub fn renew(edit plan: Plan, renewal: Renewal, spot: Spot) -> StepId? {
+pub fn renew(edit plan: Plan, renewal: Renewal) -> StepId? {
   claim keeps_pins((old plan).steps, plan.steps)
 
   kind = (try plan.step(renewal.original)).details.kind
   links = plan.links.filter(link => link.from == renewal.original and renewal.serves.has(link.to))
   shortest_life = try links.filter_map(link => link.max_age).min()
+  spot = spot_before(plan.steps, (try plan.step(links[0].to)).spot)
   id = try plan.add_step(Details { name: renewal.name, kind, takes: renewal.takes }, spot)
 
   // The renewal is held to the same waits and ages, so that no office's rule is dropped.
@@ -36,4 +40,16 @@ pub fn renew(edit plan: Plan, renewal: Renewal, spot: Spot) -> StepId? {
   max_age = if renewal.is_extension { some(shortest_life) } else { none }
   plan.wire(Link { from: renewal.original, to: id, max_age })
   id
+}
+
+pub type Prospect = fits(Entry) | misses(days: Int) | no_room
+
+// What would come of adding a renewal.
+pub fn prospect(take plan: Plan, renewal: Renewal, today: Day) -> Prospect {
+  id = renew(edit plan, renewal) else return :no_room
+  position = plan.position_of(id) else panic("the renewal was just added")
+  match solve(plan, today) {
+    :workable(windows) => :fits(Entry { step: plan.steps[position], window: windows[position] })
+    :impossible(conflicts) => :misses(worst_miss(conflicts))
+  }
 }

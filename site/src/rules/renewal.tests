@@ -1,7 +1,4 @@
 import ./helpers { garage, today }
-import ./schedule { solve }
-
-const spot = Spot { x: 0, y: 200 }
 
 // The survey was ready 30 days ago and is good for 60, but the permit is at least 35 days off.
 fn stale_garage() -> Plan {
@@ -23,7 +20,7 @@ fn renewal_window(plan: Plan) -> (Int, Int?)? {
 test "a renewal takes over the stale link with its wait and age, and leaves the others" {
   var plan = stale_garage()
   expect solve(plan, today) is :impossible(_)
-  expect renew(edit plan, new_survey(false), spot) == 4
+  expect renew(edit plan, new_survey(false)) == 4
   expect plan.links == [
     Link { from: 1, to: 2 },
     Link { from: 2, to: 3, wait: 5 },
@@ -35,12 +32,12 @@ test "a renewal takes over the stale link with its wait and age, and leaves the 
 
 test "an extension has to be asked for before the original expires" {
   var plan = stale_garage()
-  _ = renew(edit plan, new_survey(true), spot)
+  _ = renew(edit plan, new_survey(true))
   expect renewal_window(plan) == (0, some(30))
 }
 
 test "a link with no maximum age has nothing to renew" {
   var plan = stale_garage()
-  expect renew(edit plan, Renewal { ..new_survey(false), serves: [2] }, spot) is none
+  expect renew(edit plan, Renewal { ..new_survey(false), serves: [2] }) is none
   expect plan == stale_garage()
 }

@@ -21,6 +21,10 @@ pub fn Conflict.miss(self) -> Int {
   -@chain.most
 }
 
+pub fn worst_miss(conflicts: [Conflict]) -> Int {
+  conflicts.map(conflict => conflict.miss()).max() else 0
+}
+
 pub type Outcome = workable(windows: List<Window>) | impossible(conflicts: List<Conflict>)
 
 pub spec fn can_fall_on(plan: Plan, today: Day, position: Size, day: Int) -> Bool {

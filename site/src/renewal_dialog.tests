@@ -1,0 +1,58 @@
+import test_tabs { css, open_tab }
+import ./helpers { open_cafe, pin, select, verdict, windows }
+
+with test_tabs
+
+test "a renewal repairs the café's plan as it said it would, and moves no pin" {
+  tab = open_cafe()
+  expect tab.texts(css(".outlook"))
+    == ["That would repair the plan. Its window would be Mar 1 – May 6."]
+  tab.click("Renew Asbestos survey")
+  tab.type("Days it takes", "3")
+  expect tab.texts(css("dialog .outlook"))
+    == ["That would repair the plan. Its window would be Mar 1 – May 13."]
+  tab.click("Add renewal")
+  expect tab.texts(css(".timeline .name"))[2] == "Asbestos survey renewal"
+  expect windows(tab) == [
+    "Dec 16, 2026", "Jan 30", "Mar 1 – May 13", "Mar 11 – May 14", "Apr 12 – May 16",
+    "Apr 26 – May 30",
+  ]
+  expect tab.count(css(".blamed")) == 0
+  tab.click("Undo")
+  expect verdict(tab) == "Nothing fits. The plan misses by 17 days."
+}
+
+test "an extension's window closes when the original expires" {
+  tab = open_cafe()
+  tab.click("Renew Asbestos survey")
+  tab.click("It has to be asked for before the original expires")
+  tab.click("Add renewal")
+  expect windows(tab)[2] == "Mar 1 – Mar 26"
+}
+
+test "a renewal that's too slow says so, and one that serves nothing can't be added" {
+  tab = open_cafe()
+  tab.click("Renew Asbestos survey")
+  tab.type("Days it takes", "80")
+  expect tab.texts(css("dialog .outlook")) == ["The plan would still miss by 4 days."]
+  tab.click("Use it for Alteration permit")
+  expect tab.is_disabled("Add renewal")
+}
+
+test "one renewal can serve several steps" {
+  tab = open_tab("/")
+  pin(tab, "Zoning hearing", "2027-05-01")
+  tab.click("Renew Boundary survey")
+  tab.click("Use it for Building permit")
+  tab.click("Add renewal")
+  expect tab.texts(css(".serves b")) == ["Zoning hearing", "Building permit"]
+  select(tab, "Boundary survey")
+  expect tab.texts(css(".serves b")) == ["Boundary survey renewal"]
+}
+
+test "no renewal is offered for a conflict in which nothing goes stale" {
+  tab = open_tab("/")
+  pin(tab, "Building permit", "2027-07-21")
+  expect tab.count(css(".repair")) == 0
+    and tab.has_text(css(".conflict"), "a renewal wouldn’t help")
+}
