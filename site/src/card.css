@@ -9,7 +9,7 @@
   align-content: space-between;
   width: 100%;
   height: 100%;
-  padding: 7px 12px 7px 11px;
+  padding: 5px 12px 6px 11px;
   border: 1px solid color-mix(in srgb, var(--kind) 45%, var(--sheet));
   border-top: 4px solid var(--kind);
   border-radius: 3px 3px 7px 7px;
@@ -32,8 +32,30 @@
   white-space: nowrap;
 }
 
+.face strong.long {
+  display: -webkit-box;
+  -webkit-box-orient: vertical;
+  -webkit-line-clamp: 2;
+  font-size: 15px;
+  line-height: 15.5px;
+  white-space: normal;
+  overflow-wrap: anywhere;
+}
+
+.when .long { font-size: 12px }
 .when { display: flex; gap: 4px; align-items: center; overflow: hidden; font-size: 14px; white-space: nowrap }
-.pinned .when { font-weight: 700 }
+.pinned .face strong.long {
+  display: -webkit-box;
+  -webkit-box-orient: vertical;
+  -webkit-line-clamp: 2;
+  font-size: 15px;
+  line-height: 15.5px;
+  white-space: normal;
+  overflow-wrap: anywhere;
+}
+
+.when .long { font-size: 12px }
+.when { font-weight: 700 }
 .pinned .face { background: color-mix(in srgb, var(--kind) 11%, var(--sheet)) }
 
 .outlet {

@@ -44,7 +44,7 @@ pub view Card(step: Step, is_blamed: Bool) {
         {step.details.kind.label}
         if step.details.takes > 0 { <span>"takes {step.details.takes} d"</span> }
       </small>
-      <strong>{step.details.name}</strong>
+      <strong class.long={step.details.name.char_count() > 19}>{step.details.name}</strong>
       <span class="when">
         if step.pin is some(day) {
           <Icon name={icons.pin}/>
@@ -52,7 +52,8 @@ pub view Card(step: Step, is_blamed: Bool) {
         } else if desk.trial is some(trial) and trial.id == step.id {
           <b>"Trying {words.date(trial.day, clock.today)}"</b>
         } else if @entry is some(entry) {
-          {words.window(entry, clock.today)}
+          window = words.window(entry, clock.today)
+          <span class.long={window.char_count() > 22}>{window}</span>
         } else {
           <span class="muted">"No window"</span>
         }

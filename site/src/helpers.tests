@@ -46,7 +46,7 @@ pub fn start_plan(tab: BrowserTab, name: Str) {
 
 pub fn open_cafe() -> BrowserTab {
   tab = open_tab("/")
-  choose(tab, "Example: Harbor café, with a stale survey")
+  choose(tab, "Example: Harbor café")
   tab
 }
 

@@ -20,6 +20,8 @@ p { margin: 0; font-size: 0.88rem }
 
 .requirement {
   display: grid;
+  grid-template-columns: 100%;
+  gap: 0;
   width: 100%;
   margin-bottom: 0.4rem;
   padding: 0.35rem 0.6rem;

@@ -3,6 +3,7 @@ import ./clock
 import ./desk
 import ./inspector { Inspector }
 import ./rules/agenda { Entry }
+import ./rules/examples { Example }
 import ./rules/plan { Day }
 import ./words
 
@@ -64,5 +65,10 @@ view Guide() {
       <dd>"It goes stale 30 days after it’s ready, so it can be ordered too early."</dd>
     </dl>
     <p>"To wire two steps, drag from the dot on one card to the other."</p>
+    if desk.conflict is none {
+      <button class="link" on.click={desk.add_job(Example.cafe.plan(clock.today))}>
+        "See an example that needs a renewal"
+      </button>
+    }
   </section>
 }

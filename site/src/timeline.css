@@ -81,6 +81,12 @@ li.selected .name { font-weight: 700 }
 .pinned .window { height: 1.2rem; border-radius: 2px; background: var(--foreground) }
 .turnaround { height: 3px; background: var(--kind); opacity: 0.55; transition: left 0.15s }
 .pinned :is(.window, .turnaround) { transition: none }
+.life {
+  height: 0.6rem;
+  border-right: 2px solid var(--expiry);
+  background: repeating-linear-gradient(-55deg, color-mix(in srgb, var(--expiry) 55%, transparent) 0 2px, transparent 2px 5px);
+}
+
 .deadline { display: flex; margin-left: -2px; color: var(--conflict) }
 
 .track input {
@@ -101,6 +107,23 @@ li.selected .name { font-weight: 700 }
 .track input::-webkit-slider-thumb { width: 4px; height: 1.9rem; border: 0; appearance: none }
 .track input::-moz-range-thumb { width: 4px; height: 1.9rem; border: 0 }
 .track:has(input:focus-visible) { outline: 2px solid var(--ring); outline-offset: -2px; border-radius: 4px }
+
+.legend {
+  --kind: var(--wire);
+  display: flex;
+  flex-wrap: wrap;
+  gap: 0.1rem 1.1rem;
+  justify-content: center;
+  max-width: none;
+  margin: 0;
+  padding: 0.2rem 1rem 0.4rem;
+  color: var(--muted-foreground);
+  font-size: 0.75rem;
+}
+
+.legend span { display: flex; gap: 0.35rem; align-items: center }
+.legend i { width: 1.4rem; max-height: 0.6rem }
+.legend :global(svg) { color: var(--conflict) }
 
 .trial { display: flex; gap: 0.5rem; align-items: center; justify-content: end; min-height: 2.2rem; font-size: 0.85rem }
 .trial button { flex: none }

@@ -21,6 +21,16 @@ pub view Timeline() {
       }
     </ol>
   </div>
+  <Legend/>
+}
+
+view Legend() {
+  <p class="legend" aria-hidden="true">
+    <span><i class="window"></i>"Window"</span>
+    <span><i class="turnaround"></i>"Until it’s ready"</span>
+    <span><i class="life"></i>"Good for all its uses"</span>
+    <span><Icon name={icons.flag}/>"Deadline"</span>
+  </p>
 }
 
 view Calendar(axis: Axis) {
@@ -55,6 +65,9 @@ view Row(entry: Entry, tried: Entry, axis: Axis) {
     </button>
     <div class="track">
       <WindowBar class="untried" window={entry.window} axis={axis}/>
+      if desk.plan.good_through(tried.step) is some(day) {
+        <Bar class="life" axis={axis} first={last + details.takes} last={day}/>
+      }
       <Bar class="turnaround" axis={axis} first={last} last={last + details.takes}/>
       <WindowBar class="window" window={tried.window} axis={axis}/>
       if details.deadline is some(day) {

@@ -16,8 +16,7 @@ test "the first visit shows the example's windows" {
     "Title report", "Building permit",
   ]
   expect windows(tab) == first_windows
-  expect verdict(tab)
-    == "Everything fits. The first window to close is Neighbor notice’s, on Apr 14 (in 44 days)."
+  expect verdict(tab) == "Everything fits. Most pressing: Neighbor notice, by Apr 14 (in 44 days)."
 }
 
 test "trying a date tightens the other windows, and Cancel lets them go" {
@@ -95,4 +94,14 @@ test "bars are drawn on their dates, and a drag past the end stops at the last o
   tab.point_at("Try a date for Zoning hearing", 500.0, 10.0)
   tab.pointer_up()
   expect windows(tab)[1..3] == ["Mar 25 – Apr 14", "Apr 24"]
+}
+
+test "a pinned document's life is drawn from the day it's ready to its first expiry" {
+  tab = open_tab("/")
+  life = tab.bounding_box(css(".timeline .life"))
+  hearing = tab.bounding_boxes(css(".timeline .window"))[2]
+
+  // The survey is good from February 23 through April 24, which is also the hearing's last day.
+  expect (life.x + life.width - hearing.x - hearing.width).abs() < 1.0
+  expect (life.width - hearing.width * 61.0 / 45.0).abs() < 1.0
 }

@@ -31,5 +31,5 @@ fn most_pressing(entries: [Entry], today: Day) -> Text {
   to_do = agenda.to_do(entries)
   next = to_do.first() else return "Every date is pinned."
   latest = next.window.latest else return "No window closes, since nothing has a deadline."
-  "The first window to close is {next.step.details.name}’s, on {words.date(latest, today)} ({words.from_today(latest, today)})."
+  "Most pressing: {next.step.details.name}, by {words.date(latest, today)} ({words.from_today(latest, today)})."
 }

@@ -3,7 +3,7 @@ import ./plan { Day, Details, Link, Plan, Spot, StepId }
 
 pub table Example | title: Str {
   addition        | "Alder Street addition"
-  cafe            | "Harbor café, with a stale survey"
+  cafe            | "Harbor café"
 }
 
 pub fn Example.plan(self, today: Day) -> Plan {

@@ -83,6 +83,11 @@ pub fn Plan.link(self, from: StepId, to: StepId) -> Link? {
   @links.first_where(link => link.joins(from, to))
 }
 
+// The last day on which a pinned step is still good for all its uses.
+pub fn Plan.good_through(self, step: Step) -> Int? {
+  @links.filter(link => link.from == step.id).filter_map(link => step.last_good_day(link)).min()
+}
+
 pub fn Plan.is_full(self) -> Bool { @steps.size >= max_steps }
 
 pub fn Plan.rename(edit self, name: Name) { @name = name }
