@@ -4,13 +4,12 @@ import widgets/dialog
 import widgets/toasts
 import widgets/tooltips
 import ./board { Board }
-import ./conflict_panel { ConflictPanel }
 import ./desk
 import ./editors { OpenEditor }
 import ./masthead { Masthead }
+import ./schedule_pane { SchedulePane }
 import ./sidebar { Sidebar }
 import ./sketching
-import ./timeline { Timeline, TrialBar }
 import ./verdict { Verdict }
 
 const halves = [
@@ -32,13 +31,7 @@ view Page() {
       </div>
       <Panes panes={halves} is_stacked={true}>
         view pane(index) {
-          if index == 0 {
-            <Board key={desk.job.id}/>
-          } else if desk.conflict is some(conflict) {
-            <ConflictPanel conflict={conflict}/>
-          } else {
-            <Schedule/>
-          }
+          if index == 0 { <Board key={desk.job.id}/> } else { <SchedulePane/> }
         }
       </Panes>
     </main>
@@ -48,11 +41,4 @@ view Page() {
     <toasts.ToastList/>
     <tooltips.Tooltips/>
   </div>
-}
-
-view Schedule() {
-  <section class="schedule" aria-label="Schedule">
-    <header><TrialBar/></header>
-    <Timeline/>
-  </section>
 }

@@ -1,0 +1,1 @@
+.dates-table { margin: 0.4rem 1rem 1rem; font-size: 0.88rem }
