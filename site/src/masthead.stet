@@ -3,6 +3,7 @@ import icons { Icon }
 import ./desk
 import ./editors
 import ./controls { IconButton }
+import ./plan_files { FileButtons }
 import ./plan_menu { PlanMenu }
 import ./rules/placing { next_spot }
 
@@ -11,6 +12,7 @@ pub view Masthead() {
     <h1><Icon name={icons.hourglass}/>"Permits Before They Expire"</h1>
     <PlanMenu/>
     <div class="actions">
+      <FileButtons/>
       <IconButton
         icon={icons.undo_2}
         label="Undo"
