@@ -4,12 +4,12 @@ import widgets/dialog
 import widgets/toasts
 import widgets/tooltips
 import ./board { Board }
+import ./commands
 import ./desk
 import ./editors { OpenEditor }
 import ./masthead { Masthead }
 import ./schedule_pane { SchedulePane }
 import ./sidebar { Sidebar }
-import ./sketching
 import ./verdict { Verdict }
 
 const halves = [
@@ -18,7 +18,7 @@ const halves = [
 ]
 
 view Page() {
-  <div class="app" on.keydown.escape={sketching.let_go()}>
+  <div class="app" on.keydown={commands.press(event)}>
     <Masthead/>
     <main>
       <div>
@@ -37,6 +37,7 @@ view Page() {
     </main>
     <Sidebar/>
     <OpenEditor/>
+    <commands.Help/>
     <dialog.ConfirmDialog/>
     <toasts.ToastList/>
     <tooltips.Tooltips/>

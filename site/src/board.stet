@@ -3,6 +3,7 @@ import icons
 import page
 import extra/gestures
 import ./card { Card, WireLabel }
+import ./commands
 import ./controls { IconButton }
 import ./desk
 import ./rules/blame { Blame, blame_for }
@@ -52,6 +53,7 @@ pub view Board() {
       </p>
     }
     <div class="tools">
+      <IconButton icon={icons.wand_sparkles} label="Tidy the board" on.click={commands.run(:tidy)}/>
       <IconButton icon={icons.minus} label="Zoom out" on.click={sketching.zoom(0.8)}/>
       <IconButton icon={icons.plus} label="Zoom in" on.click={sketching.zoom(1.25)}/>
       <IconButton icon={icons.maximize} label="Show all" on.click={sketching.show_all()}/>

@@ -1,17 +1,22 @@
 // The bar along the top of the page.
 import icons { Icon }
 import ./desk
-import ./editors
+import ./commands
 import ./controls { IconButton }
 import ./plan_files { FileButtons }
 import ./plan_menu { PlanMenu }
-import ./rules/placing { next_spot }
 
 pub view Masthead() {
   <header class="masthead">
     <h1><Icon name={icons.hourglass}/>"Permits Before They Expire"</h1>
     <PlanMenu/>
     <div class="actions">
+      <IconButton
+        class="wide-only"
+        icon={icons.keyboard}
+        label="Keyboard shortcuts"
+        on.click={commands.run(:help)}
+      />
       <FileButtons/>
       <IconButton
         icon={icons.undo_2}
@@ -25,7 +30,7 @@ pub view Masthead() {
         disabled={not desk.can_redo}
         on.click={desk.redo()}
       />
-      <button class="primary" on.click={editors.open(:new_step(next_spot(desk.plan.steps), none))}>
+      <button class="primary" on.click={commands.run(:add_step)}>
         <Icon name={icons.plus}/>"Add step"
       </button>
     </div>

@@ -107,7 +107,7 @@ pub fn cancel(event: PointerEvent) {
 }
 
 // Abandons a drag. Returns false if there wasn't one.
-pub fn let_go() -> ignorable Bool { @drag.take() is not none }
+pub fn let_go() -> Bool { @drag.take() is not none }
 
 // The browser sends a click at the end of a drag too. One from the keyboard has no count.
 pub fn is_click(event: PointerEvent) -> Bool { event.click_count == 0 or not @has_moved }

@@ -1,0 +1,52 @@
+import test_tabs { css, open_tab, role }
+import ./helpers { first_windows, select, windows }
+
+with test_tabs
+
+test "Delete removes the selected step, and the keys undo and redo that" {
+  tab = open_tab("/")
+  tab.press("delete")
+  expect windows(tab) == first_windows
+  select(tab, "Title report")
+  tab.press("delete")
+  expect windows(tab).size == 6
+  tab.press("ctrl+z")
+  expect windows(tab) == first_windows
+  tab.press("ctrl+shift+z")
+  expect windows(tab).size == 6
+}
+
+test "keys that are typed in a date field aren't shortcuts" {
+  tab = open_tab("/")
+  select(tab, "Title report")
+  for key in ["delete", "n", "e"] { tab.press_in("Date to pin", key) }
+  expect windows(tab) == first_windows and not tab.is_visible(role(:dialog))
+}
+
+test "Escape lets go of a trial first, and then of the selection" {
+  tab = open_tab("/")
+  select(tab, "Title report")
+  tab.press_in("Try a date for Title report", "right")
+  expect windows(tab)[5] == "Apr 13"
+  tab.press("escape")
+  expect windows(tab) == first_windows and tab.is_visible(css(".inspector"))
+  tab.press("escape")
+  expect not tab.is_visible(css(".inspector"))
+}
+
+test "tidying lines the cards up as one step, and the shortcuts are listed" {
+  tab = open_tab("/")
+  tab.press("t")
+  cards = tab.bounding_boxes(css(".step-card"))
+  expect cards[0].y == cards[2].y and windows(tab) == first_windows
+  tab.click("Undo")
+  expect tab.is_disabled("Undo")
+  tab.click("Keyboard shortcuts")
+  expect tab.has_text(role(:dialog), "Tidy the board")
+}
+
+test "N opens a blank form for a step" {
+  tab = open_tab("/")
+  tab.press("n")
+  expect tab.is_focused("Name") and tab.value("Name") == ""
+}
