@@ -1,12 +1,13 @@
 @import "stet/look";
 
-@palette { color: #1f5f8b; gray: warm }
+@palette { color: #1f5f8b; gray: neutral }
 
 :root {
   --font-heading: "Iowan Old Style", "Palatino Linotype", Palatino, Georgia, "Liberation Serif", serif;
   --font-size: 15px;
   --radius: 6px;
 
+  --border: light-dark(#e4e0d6, #354150);
   --paper: light-dark(#f7f3e9, #141c26);
   --paper-line: light-dark(#e9e2d0, #1e2a38);
   --sheet: light-dark(#fffefb, #1f2833);

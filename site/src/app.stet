@@ -12,9 +12,11 @@ import ./schedule_pane { SchedulePane }
 import ./sidebar { Sidebar }
 import ./verdict { Verdict }
 
+const narrow_screen = "(max-width: 860px)"
+
 const halves = [
   Pane { label: "Board", least: 140 },
-  Pane { label: "Schedule", size: 330, least: 140 },
+  Pane { label: "Schedule", size: 336, least: 140 },
 ]
 
 view Page() {
@@ -29,11 +31,7 @@ view Page() {
         }
         <Verdict/>
       </div>
-      <Panes panes={halves} is_stacked={true}>
-        view pane(index) {
-          if index == 0 { <Board key={desk.job.id}/> } else { <SchedulePane/> }
-        }
-      </Panes>
+      <Workspace/>
     </main>
     <Sidebar/>
     <OpenEditor/>
@@ -42,4 +40,27 @@ view Page() {
     <toasts.ToastList/>
     <tooltips.Tooltips/>
   </div>
+}
+
+// Panes that each scroll would be cramped on a phone, so there the two are simply stacked.
+view Workspace() {
+  var is_narrow = Window.matches_media(narrow_screen)
+
+  task follow_the_window {
+    loop {
+      await Window.wait_for(["resize"])
+      @is_narrow = Window.matches_media(narrow_screen)
+    }
+  }
+
+  if @is_narrow {
+    <div class="short-board"><Board key={desk.job.id}/></div>
+    <SchedulePane/>
+  } else {
+    <Panes panes={halves} is_stacked={true}>
+      view pane(index) {
+        if index == 0 { <Board key={desk.job.id}/> } else { <SchedulePane/> }
+      }
+    </Panes>
+  }
 }

@@ -44,18 +44,7 @@
 
 .when .long { font-size: 12px }
 .when { display: flex; gap: 4px; align-items: center; overflow: hidden; font-size: 14px; white-space: nowrap }
-.pinned .face strong.long {
-  display: -webkit-box;
-  -webkit-box-orient: vertical;
-  -webkit-line-clamp: 2;
-  font-size: 15px;
-  line-height: 15.5px;
-  white-space: normal;
-  overflow-wrap: anywhere;
-}
-
-.when .long { font-size: 12px }
-.when { font-weight: 700 }
+.pinned .when { font-weight: 700 }
 .pinned .face { background: color-mix(in srgb, var(--kind) 11%, var(--sheet)) }
 
 .outlet {

@@ -17,7 +17,7 @@ pub view LinkDialog(first: StepId?, second: StepId?) {
 
   var from = first
   var to = second
-  var wait: Days? = @original?.wait
+  var wait: Days? = if @original is some(link) and link.wait > 0 { link.wait } else { none }
   var max_age: Days? = if @original is some(link) { link.max_age } else { none }
 
   live link: Link? = if @from is some(from) and @to is some(to) and from != to {

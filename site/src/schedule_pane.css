@@ -14,3 +14,7 @@
 
 .form { margin: 0; padding: 0 }
 header > :global([role="tablist"]) { flex: none; margin: 0 }
+
+@media screen and (max-width: 600px) {
+  .schedule > header { flex-wrap: wrap }
+}

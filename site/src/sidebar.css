@@ -58,3 +58,16 @@ aside {
 }
 
 .guide dt.age { color: var(--expiry); font-weight: 600 }
+
+@media screen and (max-width: 860px) {
+  aside { border-top: 1px solid var(--border); border-left: 0 }
+
+  aside.open {
+    position: sticky;
+    bottom: 0;
+    z-index: 5;
+    max-height: 52svh;
+    border-radius: 14px 14px 0 0;
+    box-shadow: 0 -6px 24px rgb(0 0 0 / 0.25);
+  }
+}

@@ -14,7 +14,12 @@ import ./rules/plan { Day, Days, Details, Kind, Name, Plan, Spot, Step, StepId, 
 pub view StepDialog(step: Step?, spot: Spot, after: StepId? = none) {
   var name: Text = step?.details.name else ""
   var kind = step?.details.kind else Kind.document
-  var takes: Days? = step?.details.takes
+  var takes: Days? = if step is some(known) and known.details.takes > 0 {
+    known.details.takes
+  } else {
+    none
+  }
+
   var not_before = date_of(step?.details.not_before)
   var deadline = date_of(step?.details.deadline)
 

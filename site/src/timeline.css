@@ -129,8 +129,11 @@ li.selected .name { font-weight: 700 }
 .trial button { flex: none }
 
 @media screen and (max-width: 600px) {
-  .calendar { inset-inline: 1rem }
   li { grid-template-columns: 1fr auto; padding-top: 0.3rem }
-  .track { grid-area: 2 / 1 / 3 / 3; margin-inline: 1rem }
+  .track { grid-area: 2 / 1 / 3 / 3; margin-inline: 1rem 1.6rem }
   .name, .dates { z-index: 2 }
+  .today { border-left: 1px dotted var(--muted-foreground) }
+  .trial { width: 100%; min-height: 3rem }
+  .trial span { flex: 1 }
+  .calendar { inset-inline: 1rem 1.6rem }
 }
