@@ -1,5 +1,8 @@
+import json
 import test_tabs { css, open_blank_tab, open_tab }
-import ./helpers { open_cafe, verdict }
+import ./helpers { open_cafe, verdict, windows }
+import ./rules/binder { Binder }
+import ./rules/plan { Details, Link, Plan, Spot, max_steps }
 
 with test_tabs
 
@@ -32,4 +35,36 @@ test "clicking and typing at random never breaks the page" {
 test "nor does it break a plan that's in conflict" {
   set_time_limit(120s)
   open_cafe().run_random_steps(120)
+}
+
+// Each step waits for the one before it, and goes stale for the one five after it.
+fn largest_plan() -> Plan {
+  var plan = Plan("Tower")
+  for i in 0..max_steps {
+    details = Details {
+      name: "Step {i + 1}",
+      takes: 2,
+      deadline: if i == max_steps - 1 { some(20_878 + 300) } else { none },
+    }
+
+    id = plan.add_step(details, Spot { x: i / 8 * 290, y: i % 8 * 120 }) else panic("there's room")
+    if id > 1 { plan.wire(Link { from: id - 1, to: id, wait: 1 }) }
+    if id > 5 { plan.wire(Link { from: id - 5, to: id, max_age: 20 }) }
+  }
+
+  plan
+}
+
+test "the largest plan can be worked on, and takes no more steps" {
+  set_time_limit(120s)
+  tab = open_blank_tab()
+  tab.store(:local, "permit-plans", json.encode(Binder(largest_plan())))
+  tab.visit("/")
+
+  // The last step is at least 79 × 3 days off, and has to be 2 days before the 300th.
+  expect windows(tab)[79] == "Oct 24 – Dec 24"
+  for day in ["10", "30", "61"] { tab.type("Try a date for Step 1", day) }
+  expect windows(tab)[79] == "Dec 24 only"
+  tab.click("Add step")
+  expect tab.is_visible("A plan can have up to 80 steps.")
 }
