@@ -86,3 +86,13 @@ test "the details follow a trial, and selecting another step ends it" {
   select(tab, "Title report")
   expect windows(tab) == first_windows
 }
+
+test "following a trail to another step shows that step from the top" {
+  tab = open_tab("/")
+  tab.resize(1280, 560)
+  select(tab, "Title report")
+  top = tab.bounding_box(css(".inspector h2")).y
+  tab.click(css(".later button", text: "Building permit"))
+  expect tab.texts(css(".inspector h2")) == ["Building permit"]
+  expect tab.bounding_box(css(".inspector h2")).y == top
+}

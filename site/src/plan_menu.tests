@@ -74,3 +74,21 @@ test "saved plans that can't be read are reported, and kept" {
   pin(tab, "Soils report", "2027-03-10")
   expect tab.stored(:local, "permit-plans.unread") == `{"jobs":[],"next_id":2}`
 }
+
+test "when the browser can't save, the page says so and keeps the work while it's open" {
+  tab = open_tab("/")
+  tab.set_storage_full(true)
+  pin(tab, "Soils report", "2027-03-10")
+  expect tab.has_text(css("#notices"), "save")
+  pin(tab, "Neighbor notice", "2027-03-03")
+  expect windows(tab)[1] == "Mar 3" and windows(tab)[3] == "Mar 10"
+}
+
+test "a form closes when another tab deletes its plan, so it can't change the next one" {
+  (first, second) = (open_tab("/"), open_tab("/"))
+  first.click("Add step")
+  expect first.is_visible(role(:dialog))
+  choose(second, "Delete this plan…")
+  second.click("Delete")
+  expect not first.is_visible(role(:dialog))
+}

@@ -82,8 +82,10 @@ fn describe(found: Prospect) -> Text {
   match found {
     :fits(entry) =>
       "That would repair the plan. Its window would be {words.window(entry, clock.today)}."
-    :misses(days) => "The plan would still miss by {words.days(days)}."
-    :no_room => "There’s no room for another step in this plan."
+    :misses(days, count) if count < desk.conflicts.size =>
+      "That would help, but the plan would still miss by {words.days(days)}."
+    :misses(days, _) => "The plan would still miss by {words.days(days)}."
+    :refused => "It can’t be added, since the plan is full or the original has changed."
   }
 }
 

@@ -56,3 +56,10 @@ test "no renewal is offered for a conflict in which nothing goes stale" {
   expect tab.count(css(".repair")) == 0
     and tab.has_text(css(".conflict"), "a renewal wouldn’t help")
 }
+
+test "a renewal that mends one conflict of two says that it would help" {
+  tab = open_cafe()
+  pin(tab, "Fit-out", "2027-06-02")
+  tab.click("Next conflict")
+  expect tab.texts(css(".outlook")) == ["That would help, but the plan would still miss by 3 days."]
+}

@@ -8,7 +8,13 @@ import ./rules/plan { Day }
 import ./words
 
 pub view Sidebar() {
-  <aside class.open={desk.selected is not none} aria-label="Details" tabindex="-1">
+  task begin_at_the_top {
+    restart on desk.selected?.id
+
+    Window.scroll("sidebar", 0, 0)
+  }
+
+  <aside id="sidebar" class.open={desk.selected is not none} aria-label="Details" tabindex="-1">
     if desk.selected is some(step) {
       <Inspector key={step.id} step={step}/>
     } else {
@@ -65,6 +71,7 @@ view Guide() {
       <dd>"It goes stale 30 days after it’s ready, so it can be ordered too early."</dd>
     </dl>
     <p>"To wire two steps, drag from the dot on one card to the other."</p>
+    <p>"The examples’ numbers are made up. Start a plan of your own from the menu at the top."</p>
     if desk.conflict is none {
       <button class="link" on.click={desk.add_job(Example.cafe.plan(clock.today))}>
         "See an example that needs a renewal"

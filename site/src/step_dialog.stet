@@ -2,6 +2,7 @@
 import time
 import unicode
 import widgets/dialog { Dialog }
+import widgets/toasts
 import ./card { KindIcon }
 import ./controls { Field }
 import ./desk
@@ -30,12 +31,12 @@ pub view StepDialog(step: Step?, spot: Spot, after: StepId? = none) {
     entered = copy @details else return
     var saved: StepId? = none
     desk.change(draft => saved = put(edit draft, step?.id, entered, spot))
-    desk.select(saved)
-    if after is not none and saved is not none {
-      editors.open(:link(after, saved))
-    } else {
-      editors.close()
+    if saved is none {
+      return toasts.show("There’s no room for another step.", kind: :warning)
     }
+
+    desk.select(saved)
+    if after is not none { editors.open(:link(after, saved)) } else { editors.close() }
   }
 
   <Dialog aria-label={@title} on.close={editors.close()}>

@@ -42,14 +42,14 @@ pub fn renew(edit plan: Plan, renewal: Renewal) -> StepId? {
   id
 }
 
-pub type Prospect = fits(Entry) | misses(days: Int) | no_room
+pub type Prospect = fits(Entry) | misses(days: Int, conflict_count: Size) | refused
 
 // What would come of adding a renewal.
 pub fn prospect(take plan: Plan, renewal: Renewal, today: Day) -> Prospect {
-  id = renew(edit plan, renewal) else return :no_room
+  id = renew(edit plan, renewal) else return :refused
   position = plan.position_of(id) else panic("the renewal was just added")
   match solve(plan, today) {
     :workable(windows) => :fits(Entry { step: plan.steps[position], window: windows[position] })
-    :impossible(conflicts) => :misses(worst_miss(conflicts))
+    :impossible(conflicts) => :misses(worst_miss(conflicts), conflicts.size)
   }
 }
