@@ -28,6 +28,45 @@ pub spec fn suits_link(plan: Plan, link: Link, schedule: Schedule) -> Bool {
   }
 }
 
+// The limit says just what its cause in the plan does, so a conflict that's made of such limits
+// blames the right requirements, by the right number of days.
+pub spec fn is_stated(plan: Plan, today: Day, limit: Limit) -> Bool {
+  (any i, step in plan.steps { is_stated_by_step(step, i, plan.steps.size, today, limit) })
+    or any link in plan.links { is_stated_by_link(plan, link, limit) }
+}
+
+pub spec fn is_stated_by_step(
+  step: Step,
+  point: Int,
+  calendar: Int,
+  today: Day,
+  limit: Limit,
+) -> Bool {
+  is_floor = limit.from == point and limit.to == calendar
+  is_ceiling = limit.from == calendar and limit.to == point
+  match limit.cause {
+    :pin => step.pin is some(day)
+      and ((is_floor and limit.most == -day) or (is_ceiling and limit.most == day))
+    :today => step.pin is none and is_floor and limit.most == -today
+    :not_before => step.details.not_before is some(day) and is_floor and limit.most == -day
+    :deadline =>
+      step.details.deadline is some(day) and is_ceiling and limit.most + step.details.takes == day
+    :wait | :max_age => false
+  }
+}
+
+pub spec fn is_stated_by_link(plan: Plan, link: Link, limit: Limit) -> Bool {
+  from = plan.steps.get(limit.from) else return false
+  to = plan.steps.get(limit.to) else return false
+  match limit.cause {
+    :wait => link.joins(to.id, from.id) and -limit.most == to.details.takes + link.wait
+    :max_age => link.joins(from.id, to.id)
+      and link.max_age is some(age)
+      and limit.most == from.details.takes + age
+    else => false
+  }
+}
+
 // A step's point is its position in the plan, and the calendar's day zero comes after them.
 pub fn calendar_point(plan: Plan) -> Size { plan.steps.size }
 
@@ -37,6 +76,7 @@ pub fn limits_of(plan: Plan, today: Day) -> List<Limit> {
   spec calendar = plan.steps.size
   claim every limit in result { limit.from <= calendar and limit.to <= calendar }
   claim is_grounded(result, calendar)
+  claim every limit in result { is_stated(plan, today, limit) }
   claim every schedule: Schedule {
     if schedule.days.size == calendar {
       schedule.keeps(result) == is_workable(plan, today, schedule)
@@ -54,9 +94,7 @@ pub fn limits_of(plan: Plan, today: Day) -> List<Limit> {
 }
 
 fn step_limits(step: Step, point: Size, calendar: Size, today: Day) -> List<Limit> {
-  claim every limit in result {
-    (limit.from, limit.to) == (point, calendar) or (limit.from, limit.to) == (calendar, point)
-  }
+  claim every limit in result { is_stated_by_step(step, point, calendar, today, limit) }
 
   claim any limit in result { limit.from == point and limit.to == calendar }
   claim every schedule: Schedule {
@@ -90,7 +128,7 @@ fn step_limits(step: Step, point: Size, calendar: Size, today: Day) -> List<Limi
 }
 
 fn link_limits(plan: Plan, link: Link) -> List<Limit> {
-  claim every limit in result { limit.from < plan.steps.size and limit.to < plan.steps.size }
+  claim every limit in result { is_stated_by_link(plan, link, limit) }
   claim every schedule: Schedule { schedule.keeps(result) == suits_link(plan, link, schedule) }
 
   source = plan.position_of(link.from) else panic("a link comes from no step")

@@ -2,7 +2,7 @@
 import ./chain { Chain, Limit, Schedule, chain_binds, overruns_add_up }
 import ./network { Network, Window }
 import ./plan { Day, Plan, Step }
-import ./requirements { calendar_point, is_workable, limits_of }
+import ./requirements { calendar_point, is_stated, is_workable, limits_of }
 
 // A loop of limits that would have a point come before itself.
 pub type Conflict { pub readonly chain: Chain }
@@ -49,7 +49,9 @@ pub fn solve(plan: Plan, today: Day) -> Outcome {
   // A plan is only called impossible if it is, and its conflicts are made of its own requirements.
   claim if result is :impossible(conflicts) {
     not conflicts.is_empty()
-      and (every conflict in conflicts { conflict.chain.is_made_of(limits_of(plan, today)) })
+      and (every conflict in conflicts {
+        every limit in conflict.chain.limits { is_stated(plan, today, limit) }
+      })
       and every schedule: Schedule { not is_workable(plan, today, schedule) }
   }
 
