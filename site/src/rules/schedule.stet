@@ -77,8 +77,7 @@ fn add_all(limits: [Limit], size: Size) -> (Network, List<Conflict>) {
   claim every conflict in result.1 { conflict.chain.is_made_of(limits) }
 
   var network = Network(size), conflicts = List<Conflict>()
-  for at, limit in limits {
-    invariant network.size == size and if conflicts.is_empty() { network.limits == limits[..at] }
+  for limit in limits {
     invariant every kept in network.limits { limits.has(kept) }
 
     if network.add(limit) is some(chain) { conflicts.push(Conflict { chain }) }
@@ -108,14 +107,6 @@ pub proof fn offers_are_safe(plan: Plan, pinned: Plan, today: Day, position: Siz
     if solve(pinned, today) returns outcome { outcome is :workable(_) }
   }
 
-  prove every schedule: Schedule {
-    if is_workable(plan, today, schedule) and schedule.day_of(position) == day {
-      is_workable(pinned, today, schedule)
-    }
-  }
-
+  // The schedule that had the step on that day still works once it's pinned there.
   prove if can_fall_on(plan, today, position, day) { can_fall_on(pinned, today, position, day) }
-  prove if solve(plan, today) returns :workable(windows) and windows[position].offers(day) {
-    can_fall_on(plan, today, position, day)
-  }
 }

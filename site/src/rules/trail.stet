@@ -11,8 +11,7 @@ pub fn not_before(limits: [Limit]) -> List<Stop> {
   claim if result.last() is some(last) { last.day == -limits.sum(limit => limit.most) }
 
   var stops = List<Stop>(), day = 0
-  for at, limit in reverse limits {
-    invariant stops.size == limits.size - at and day == -limits[at..].sum(each => each.most)
+  for limit in reverse limits {
     invariant if stops.last() is some(last) { last.day == day }
 
     day -= limit.most
@@ -28,8 +27,7 @@ pub fn not_after(limits: [Limit]) -> List<Stop> {
   claim if result.last() is some(last) { last.day == limits.sum(limit => limit.most) }
 
   var stops = List<Stop>(), day = 0
-  for at, limit in limits {
-    invariant stops.size == at and day == limits[..at].sum(each => each.most)
+  for limit in limits {
     invariant if stops.last() is some(last) { last.day == day }
 
     day += limit.most

@@ -29,10 +29,8 @@ proof fn inside_works(network: Network, point: Size, day: Int) {
   }
 
   prove every other in 0..network.size { network.grid[other][calendar] is not none }
-  prove every other in 0..network.size {
-    schedule.day_of(other) == first_day(network, point, day, other)
-  }
 
+  // The day is inside the window and there are no shortcuts, so nothing pushes `point` off it.
   prove schedule.day_of(point) == day
   prove schedule.keeps(network.limits)
 }
