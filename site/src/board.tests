@@ -22,3 +22,16 @@ test "the board zooms, and Show all brings everything back" {
   tab.click("Show all")
   expect tab.bounding_boxes(css(".step-card")) == before
 }
+
+test "each wire runs from the right edge of its earlier card to the left edge of its later one" {
+  tab = open_tab("/")
+  cards = tab.bounding_boxes(css(".step-card"))
+  paths = tab.bounding_boxes(css(".wire path:first-child"))
+  for i, (from, to) in [(0, 2), (0, 6), (1, 2), (2, 4), (3, 4), (4, 6), (5, 6)] {
+    (path, start) = (paths[i], cards[from].y + cards[from].height / 2.0)
+    expect (path.x - cards[from].x - cards[from].width).abs() < 4.0
+    expect (path.x + path.width - cards[to].x).abs() < 4.0
+    expect path.y - 4.0 < start < path.y + path.height + 4.0
+    expect path.y < cards[to].y + cards[to].height and cards[to].y < path.y + path.height
+  }
+}

@@ -117,3 +117,24 @@ test "a step that's selected out of sight is brought into view" {
   shown = tab.bounding_box(card("Building permit"))
   expect shown.x + shown.width < sheet.width
 }
+
+test "a double click on a card edits its step, and doesn't add one" {
+  tab = open_tab("/")
+  tab.double_click(card("Soils report"))
+  expect tab.value("Name") == "Soils report"
+}
+
+test "dragging the sheet pans it and keeps the selection, which a click on it clears" {
+  tab = open_tab("/")
+  tab.click(card("Soils report"))
+  before = tab.bounding_box(card("Soils report"))
+  tab.point_at(css("#board"), 10.0, 10.0)
+  tab.pointer_down()
+  tab.point_at(css("#board"), 50.0, 10.0)
+  tab.pointer_up()
+  expect (tab.bounding_box(card("Soils report")).x - before.x - 40.0).abs() < 1.0
+  expect tab.is_visible(css(".inspector"))
+  tab.pointer_down()
+  tab.pointer_up()
+  expect not tab.is_visible(css(".inspector"))
+}

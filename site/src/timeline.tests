@@ -105,3 +105,15 @@ test "a pinned document's life is drawn from the day it's ready to its first exp
   expect (life.x + life.width - hearing.x - hearing.width).abs() < 1.0
   expect (life.width - hearing.width * 61.0 / 45.0).abs() < 1.0
 }
+
+test "today, a turnaround and a deadline are drawn on their dates" {
+  tab = open_tab("/")
+  ticks = tab.bounding_boxes(css(".tick"))
+  (march, day_width) = (ticks[0].x, (ticks[1].x - ticks[0].x) / 31.0)
+  expect (tab.bounding_box(css(".today")).x - march).abs() < 1.0
+
+  // Filed on its last day, the permit is ready on July 29, which ends 151 days into the calendar.
+  turnaround = tab.bounding_boxes(css(".timeline .turnaround"))[6]
+  expect (turnaround.x + turnaround.width - march - 151.0 * day_width).abs() < 1.0
+  expect (tab.bounding_box(css(".deadline")).x - march - 151.0 * day_width).abs() < 3.0
+}

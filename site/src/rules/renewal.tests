@@ -41,3 +41,10 @@ test "a link with no maximum age has nothing to renew" {
   expect renew(edit plan, Renewal { ..new_survey(false), serves: [2] }) is none
   expect plan == stale_garage()
 }
+
+test "an extension that serves two steps is due when the first of their ages runs out" {
+  var plan = stale_garage()
+  plan.wire(Link { from: 1, to: 2, max_age: 45 })
+  _ = renew(edit plan, Renewal { ..new_survey(true), serves: [2, 3] })
+  expect plan.link(1, 4)?.max_age == 45
+}
