@@ -70,7 +70,11 @@ view Drawing() {
     <Card step={step} is_blamed={@blame.steps.has(step.id)}/>
   }
   for wire in sketching.wires key (wire.link.from, wire.link.to) {
-    <WireLabel wire={wire} is_blamed={@blame.links.has(wire.link)}/>
+    <WireLabel
+      wire={wire}
+      is_blamed={@blame.links.has(wire.link)}
+      is_stale={@blame.stale_links.has(wire.link)}
+    />
   }
 }
 

@@ -103,4 +103,5 @@
 .blamed .face { box-shadow: 0 0 0 1.5px var(--conflict), 0 0 18px -2px color-mix(in srgb, var(--conflict) 50%, transparent) }
 .blamed .face[aria-pressed="true"] { box-shadow: 0 0 0 4px var(--conflict) }
 .blamed :is(strong, .when) { color: var(--foreground) }
-.blamed .age { color: inherit }
+.blamed .age { color: var(--muted-foreground); font-weight: 400 }
+.blamed .age.stale { color: inherit; font-weight: 700 }

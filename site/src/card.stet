@@ -69,7 +69,7 @@ pub view Card(step: Step, is_blamed: Bool) {
   </div>
 }
 
-pub view WireLabel(wire: Wire, is_blamed: Bool) {
+pub view WireLabel(wire: Wire, is_blamed: Bool, is_stale: Bool) {
   link = wire.link
 
   <button
@@ -82,7 +82,9 @@ pub view WireLabel(wire: Wire, is_blamed: Bool) {
     style.top="{wire.label.y}px"
   >
     if link.wait > 0 { <span>"wait {link.wait} d"</span> }
-    if link.max_age is some(max_age) { <span class="age">"good {max_age} d"</span> }
+    if link.max_age is some(max_age) {
+      <span class="age" class.stale={is_stale}>"good {max_age} d"</span>
+    }
     if link.wait == 0 and link.max_age is none { <span>"then"</span> }
   </button>
 }

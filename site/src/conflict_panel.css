@@ -13,6 +13,8 @@ p, h2 { margin: 0 }
 p { font-size: 0.88rem; line-height: 1.35 }
 h2 { font: 700 1.2rem/1.25 var(--font-heading); overflow-wrap: anywhere }
 
+h2 span { white-space: nowrap }
+
 .stamp {
   padding: 0.2rem 0.7rem;
   border: 4px double var(--conflict);

@@ -22,7 +22,12 @@ pub view ConflictPanel(conflict: Conflict) {
   <section class="conflict" aria-label="Conflict">
     <div class="summary">
       <p class="stamp">"Misses by " <b>{words.days(conflict.miss())}</b></p>
-      <h2>"{name} can’t be before {earliest}, and can’t be after {latest}."</h2>
+      <h2>
+        "{name} can’t be before "
+        <span>{earliest}</span>
+        ", and can’t be after "
+        <span>{latest}</span> "."
+      </h2>
       if @found.origin is some(origin) {
         <p class="origin muted">
           "No choice of dates would help. Day 0 is the date of {desk.plan.steps[origin].details.name}."
@@ -56,7 +61,7 @@ view Repairs(conflict: Conflict) {
   }
   if @renewals.is_empty() {
     <p class="muted">
-      "Nothing goes stale here, so a renewal wouldn’t help. Select a step or a wire to change it."
+      "Nothing goes stale here, so a renewal wouldn’t help. Select a step or a wire’s label to change it."
     </p>
   }
   if conflict.chain.limits.any(limit => limit.cause == :today) {

@@ -25,7 +25,7 @@ test "just the conflicting chain is highlighted on the board" {
   expect tab.texts(css(".step-card.blamed strong"))
     == ["Asbestos survey", "Landmarks review", "Alteration permit"]
   expect tab.texts(css(".wire-label.blamed")) == ["good 90 d", "wait 10 d"]
-  expect tab.count(css(".wire.blamed")) == 2
+  expect tab.count(css(".wire.blamed")) == 2 and tab.texts(css(".stale")) == ["good 90 d"]
 }
 
 test "a step that's pinned in the past needs the ones before it pinned too" {
@@ -34,6 +34,9 @@ test "a step that's pinned in the past needs the ones before it pinned too" {
   expect trail(tab, ".pushing")
     == ["Mar 1 | Neighbor notice | Not pinned, so it can’t be before today."]
   expect tab.texts(css(".stamp")) == ["Misses by 13 days"]
+
+  // The notice's wait is to blame, and not its age.
+  expect tab.count(css(".wire-label.blamed")) == 1 and tab.count(css(".stale")) == 0
   pin(tab, "Neighbor notice", "2027-02-16")
   expect windows(tab)[..3] == ["Feb 9", "Feb 16", "Feb 26"]
 }

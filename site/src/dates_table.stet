@@ -17,12 +17,7 @@ pub view DatesTable() {
   ]
   live table = data_table.table(@rows, row => "{row.id}", @columns, is_paged: false)
 
-  <data_table.Table
-    table={@table}
-    label="Dates"
-    empty="There are no steps yet."
-    class="dates-table"
-  >
+  <data_table.Table table={@table} label="Dates" class="dates-table">
     view cell(row, field) {
       match field {
         "name" => <button class="link" on.click={desk.select(row.id)}>{row.name}</button>

@@ -35,4 +35,4 @@ p { margin: 0; font-size: 0.88rem }
 
 .requirement:hover { background: var(--paper) }
 .requirement small { color: var(--muted-foreground) }
-.expiry { color: var(--expiry); font-weight: 600 }
+.expiry { color: var(--expiry); font-weight: 600; white-space: nowrap }

@@ -107,7 +107,8 @@ view Requirement(link: Link, other: StepId) {
     <small>
       "{words.terms(link)} it’s ready"
       if desk.plan.step(link.from) is some(source) and source.last_good_day(link) is some(day) {
-        <span class="expiry">", so by {words.date(day, clock.today)}"</span>
+        ", "
+        <span class="expiry">"so by {words.date(day, clock.today)}"</span>
       }
     </small>
   </button>

@@ -56,7 +56,7 @@ test "a pinned document shows the last day that it's good for each use" {
   tab = open_tab("/")
   select(tab, "Boundary survey")
   expect tab.texts(css(".serves b")) == ["Zoning hearing", "Building permit"]
-  expect tab.texts(css(".serves .expiry")) == [", so by Apr 24", ", so by Aug 22"]
+  expect tab.texts(css(".serves .expiry")) == ["so by Apr 24", "so by Aug 22"]
 }
 
 test "a requirement that's moved onto another warns first, and one can be removed" {

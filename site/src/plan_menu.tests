@@ -10,6 +10,7 @@ test "pins, and which plan is open, outlast a reload" {
   tab.reload()
   expect open_plan_name(tab) == "Elm Court"
   expect verdict(tab) == "A blank sheet. Add the first step."
+  expect tab.is_visible("Each step’s window will show here.")
   choose(tab, "Alder Street addition")
   expect windows(tab)[3] == "Mar 10"
 }

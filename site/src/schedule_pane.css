@@ -12,6 +12,7 @@
   background: var(--sheet);
 }
 
+.nothing-yet { display: grid; place-content: center; min-height: max(100%, 6rem); max-width: none; margin: 0; background: var(--sheet) }
 .form { margin: 0; padding: 0 }
 header > :global([role="tablist"]) { flex: none; margin: 0 }
 

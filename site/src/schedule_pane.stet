@@ -14,7 +14,13 @@ table Form | title: Str {
 var shown = Form.timeline
 
 pub view SchedulePane() {
-  if desk.conflict is some(conflict) { <ConflictPanel conflict={conflict}/> } else { <Schedule/> }
+  if desk.conflict is some(conflict) {
+    <ConflictPanel conflict={conflict}/>
+  } else if desk.plan.steps.is_empty() {
+    <p class="nothing-yet muted">"Each step’s window will show here."</p>
+  } else {
+    <Schedule/>
+  }
 }
 
 view Schedule() {
