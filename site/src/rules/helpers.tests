@@ -1,5 +1,6 @@
 // Short ways to write plans, for the tests of the rules.
-import ./plan { Day, Days, Details, Link, Plan, Spot }
+import random
+import ./plan { Day, Days, Details, Kind, Link, Plan, Spot }
 
 // January 8, 2027.
 pub const today: Day = 20_826
@@ -27,7 +28,7 @@ pub fn garage(review_takes: Days = 30, deadline: Day? = today + 100) -> Plan {
   )
 }
 
-// Generated plans have three steps and small numbers, so that their requirements often collide.
+// These generated plans have three steps and small numbers, so that their requirements often collide.
 pub type Few = Int where 0 <= it <= 3
 pub type Near = Int where -2 <= it <= 9
 pub type Which = Int where 1 <= it <= 3
@@ -59,4 +60,55 @@ pub fn small_plan(strokes: [Stroke]) -> Plan {
   }
 
   plan
+}
+
+// A plan that's drawn around a hidden schedule, and so fits unless it has `slips`: requirements that
+// are tighter than that schedule allows. Its ids, its list and its cards are in three different
+// orders, so that a mix-up between them shows.
+pub fn drawn_plan(seed: Int, size: Size, slips: Size, from_day: Day = today) -> Plan {
+  var rng = random.new(seed), plan = Plan("Drawn"), days = List<Int>()
+  count = 3 * size
+  var slipped = List.filled_by(count, i => if i < slips { rng.between(10, 90) } else { 0 })
+  rng.shuffle(edit slipped)
+
+  for i in 0..size {
+    (day, takes) = (from_day + rng.between(-30, 200), rng.below(3) * rng.below(20))
+    var details = Details { name: "Step {i + 1}", kind: Kind.all[i % 3], takes }
+    if rng.chance(0.15) { details.not_before = day - rng.below(20) }
+    if rng.chance(0.25) { details.deadline = day + takes + rng.below(30) - slipped[i] }
+
+    // A step that's added and removed again leaves a gap in the ids.
+    spot = Spot { x: rng.below(5) * 290, y: i * 120 }
+    gap = if i < size - 1 and rng.chance(0.4) { plan.add_step(details, spot) } else { none }
+    id = plan.add_step(details, spot) else panic("there's room")
+    if gap is some(removed) { plan.remove_step(removed) }
+    if day < from_day or rng.chance(0.25) { plan.set_pin(id, day) }
+    days.push(day)
+  }
+
+  for slip in slipped[size..] {
+    (a, b) = (rng.below(size), rng.below(size))
+    (from, to) = if days[a] <= days[b] { (a, b) } else { (b, a) }
+    age = days[to] - days[from] - plan.steps[from].details.takes
+    if age < 0 and slip == 0 { continue }
+
+    var link = Link { from: plan.steps[from].id, to: plan.steps[to].id }
+    is_stale = rng.chance(0.5)
+    link.wait = max(0, age - rng.below(40) + if is_stale { -slip } else { slip })
+    if is_stale { link.max_age = max(link.wait, age + rng.below(20) - slip) }
+    plan.wire(link)
+  }
+
+  plan
+}
+
+// Twenty plans of 2 to `most_steps` steps. A third of them have no slips, and the rest have a few.
+pub fn drawn_plans(seed: Int, most_steps: Size) -> List<Plan> {
+  var rng = random.new(seed), plans = List<Plan>()
+  for i in 0..20 {
+    size = 2 + rng.below(most_steps - 1)
+    plans.push(drawn_plan(rng.below(1 << 40), size, i % 3 * (1 + size / 2)))
+  }
+
+  plans
 }

@@ -1,5 +1,6 @@
-import ./helpers { Stroke, garage, plan_of, small_plan, today }
-import ./plan { Details, Link }
+import ./helpers { Stroke, drawn_plan, drawn_plans, garage, plan_of, small_plan, today }
+import ./model
+import ./plan { Details, Link, Spot, max_days, max_steps }
 
 // Each window's ends, in days from today.
 fn ends(plan: Plan) -> List<(Int, Int?)> {
@@ -110,4 +111,57 @@ test "a conflict names nothing needless, and goes away with just the days it mis
       expect add_all(eased, 4).1.is_empty()
     }
   }
+}
+
+fn expect_as_model(plan: Plan) {
+  :workable(windows) = solve(plan, today) else {
+    expect not model.fits(plan, today)
+    return
+  }
+
+  expect windows.size == plan.steps.size
+  for i, window in windows {
+    expect model.fits_with(plan, today, i, window.earliest)
+    expect not model.fits_with(plan, today, i, window.earliest - 1)
+    expect model.fits_with(plan, today, i, window.latest else 10_000_000)
+    if window.latest is some(latest) { expect not model.fits_with(plan, today, i, latest + 1) }
+  }
+}
+
+test "windows agree with pushing steps later, on plans of up to 12 steps" (seed: Int) {
+  set_time_limit(120s)
+  for plan in drawn_plans(seed, 12) { expect_as_model(plan) }
+}
+
+test "and on plans of 80" {
+  set_time_limit(120s)
+  for slips in [0, 2, 40] { expect_as_model(drawn_plan(slips, max_steps, slips)) }
+}
+
+test "the drawn plans are a mix of those that fit, and those with one conflict or several" {
+  counts = (drawn_plans(1, 12) + drawn_plans(2, 12)).map(plan => min(misses(plan).size, 2))
+  for count in 0..=2 { expect counts.count(each => each == count) >= 5 }
+}
+
+// Every count is as large as it can be.
+fn longest_plan() -> Plan {
+  var plan = Plan("Cathedral")
+  for _ in 0..max_steps {
+    id = plan.add_step(Details { name: "Step", takes: max_days }, Spot { x: 0, y: 0 })
+      else panic("there's room")
+    if id > 1 {
+      plan.wire(Link { from: id - 1, to: id, wait: max_days, max_age: max_days })
+    }
+  }
+
+  plan
+}
+
+test "the longest plan is counted to the day, from one end of the calendar to the other" {
+  var plan = longest_plan()
+  plan.set_pin(1, 84_005)
+  last = 84_005 + 79 * 7300 - today
+  expect ends(plan).last() == (last, some(last))
+  plan.set_pin(80, 10_957)
+  expect misses(plan) == [84_005 + 79 * 7300 - 10_957]
 }

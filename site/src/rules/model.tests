@@ -1,0 +1,49 @@
+// Slow, plain answers that are read straight off a plan. They share no code with the solver.
+import ./plan { Plan, StepId }
+
+fn place_of(plan: Plan, id: StepId) -> Size {
+  plan.steps.find_where(step => step.id == id) else panic("a link names no step")
+}
+
+fn first_days(plan: Plan, today: Int) -> List<Int> {
+  plan.steps.map(step => max(step.pin.map(day => Int(day)) else today, step.details.not_before else 0))
+}
+
+// Pushes steps later until every wait and age is met. It's none if that would go on forever.
+fn pushed(plan: Plan, take days: List<Int>) -> List<Int>? {
+  wires = plan.links.map(link => (link, place_of(plan, link.from), place_of(plan, link.to)))
+  for _ in 0..=plan.steps.size {
+    before = copy days
+    for (link, from, to) in wires {
+      takes = plan.steps[from].details.takes
+      days[to] = max(days[to], days[from] + takes + link.wait)
+      if link.max_age is some(age) { days[from] = max(days[from], days[to] - age - takes) }
+    }
+
+    if days == before { return days }
+  }
+
+  none
+}
+
+// The most days that any step is past its pin, or is ready after its deadline.
+fn lateness(plan: Plan, days: [Int]) -> Int {
+  var most = 0
+  for i, step in plan.steps {
+    if step.pin is some(pin) { most = max(most, days[i] - pin) }
+    if step.details.deadline is some(last) { most = max(most, days[i] + step.details.takes - last) }
+  }
+
+  most
+}
+
+pub fn fits(plan: Plan, today: Int) -> Bool {
+  pushed(plan, first_days(plan, today)) is some(days) and lateness(plan, days) == 0
+}
+
+// Whether it fits with the step at `position` on `day`.
+pub fn fits_with(plan: Plan, today: Int, position: Size, day: Int) -> Bool {
+  var start = first_days(plan, today)
+  start[position] = max(start[position], day)
+  pushed(plan, start) is some(days) and days[position] == day and lateness(plan, days) == 0
+}
