@@ -1,5 +1,7 @@
 import test_tabs { css, open_tab }
-import ./helpers { open_cafe, pin, select, trail, verdict, windows }
+import ./helpers {
+  add_step, begin_wire, open_cafe, pin, select, start_plan, trail, verdict, windows,
+}
 
 with test_tabs
 
@@ -53,4 +55,48 @@ test "several conflicts are shown in turn, and mending the one that's shown goes
   select(tab, "Fit-out")
   tab.click("Unpin")
   expect not tab.is_visible("Next conflict") and tab.texts(css(".stamp")) == ["Misses by 17 days"]
+}
+
+test "the top line and the forms count a requirement that's wired after the plan has broken" {
+  tab = open_tab("/")
+  start_plan(tab, "Elm Court")
+  for (name, takes) in [("Notice", ""), ("Review", "60"), ("Hearing", ""), ("Permit", "")] {
+    add_step(tab, name, takes)
+  }
+
+  pin(tab, "Notice", "2027-02-24")
+  pin(tab, "Permit", "2027-03-21")
+  for (from, to, wait, forecast) in [
+    ("Notice", "Hearing", "30", "Everything would fit."),
+    ("Hearing", "Permit", "", "The plan would miss by 5 days."),
+    ("Review", "Hearing", "", "The plan would miss by 40 days."),
+  ] {
+    begin_wire(tab, from, to, wait: wait)
+    expect tab.texts(css("dialog .forecast")) == [forecast]
+    tab.click("Save")
+  }
+
+  expect verdict(tab) == "Nothing fits. The plan misses by 40 days."
+  expect tab.texts(css(".stamp")) == ["Misses by 40 days"]
+  expect tab.texts(css(".step-card.blamed strong")) == ["Review", "Hearing", "Permit"]
+
+  // Forty days later is just enough.
+  select(tab, "Permit")
+  tab.click("Unpin")
+  for (date, forecast) in [
+    ("2027-04-29", "The plan would miss by 1 day."),
+    ("2027-04-30", "Everything would fit."),
+  ] {
+    tab.type("Date to pin", date)
+    expect tab.texts(css(".forecast")) == [forecast]
+  }
+}
+
+test "the figure says “at least” when a worse conflict may not have been found" {
+  tab = open_cafe()
+  begin_wire(tab, "Insurance certificate", "Alteration permit", wait: "33", max_age: "30")
+  expect tab.texts(css("dialog .forecast")) == ["The plan would miss by at least 17 days."]
+  tab.click("Save")
+  expect verdict(tab)
+    == "Nothing fits. There are 2 conflicts, and the worst misses by at least 17 days."
 }

@@ -48,7 +48,11 @@ pub live tried_entries: List<Entry> = if @trial is some(trial) {
   @entries
 }
 
-pub live conflicts: List<Conflict> = if @outcome is :impossible(found) { found } else { [] }
+pub live conflicts: List<Conflict> = if @outcome is :impossible(impasse) {
+  impasse.conflicts
+} else {
+  []
+}
 
 // Conflicts are shown one at a time, and there may be fewer than when this one was chosen.
 pub live conflict_shown = min(@conflict_number, @conflicts.size - 1)

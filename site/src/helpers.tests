@@ -57,3 +57,12 @@ pub fn add_step(tab: BrowserTab, name: Str, takes: Str, ready_by: Str = "") {
   tab.type("Ready by", ready_by)
   tab.click("Save")
 }
+
+// Leaves the form open, so that its forecast can be read.
+pub fn begin_wire(tab: BrowserTab, from: Str, to: Str, wait: Str = "", max_age: Str = "") {
+  select(tab, to)
+  tab.click("Add a requirement")
+  tab.type("Earlier step", from)
+  tab.type("Minimum wait", wait)
+  tab.type("Maximum age", max_age)
+}

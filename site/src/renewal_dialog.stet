@@ -82,9 +82,9 @@ fn describe(found: Prospect) -> Text {
   match found {
     :fits(entry) =>
       "That would repair the plan. Its window would be {words.window(entry, clock.today)}."
-    :misses(days, count) if count < desk.conflicts.size =>
-      "That would help, but the plan would still miss by {words.days(days)}."
-    :misses(days, _) => "The plan would still miss by {words.days(days)}."
+    :misses(left) if left.conflicts.size < desk.conflicts.size =>
+      "That would help, but the plan would still miss by {words.miss(left)}."
+    :misses(left) => "The plan would still miss by {words.miss(left)}."
     :refused => "It can’t be added, since the plan is full or the original has changed."
   }
 }

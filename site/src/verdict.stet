@@ -4,14 +4,14 @@ import ./clock
 import ./desk
 import ./rules/agenda { Entry }
 import ./rules/plan { Day }
-import ./rules/schedule { Conflict, worst_miss }
+import ./rules/schedule { Impasse }
 import ./words
 
 pub view Verdict() {
   <p class="verdict" class.impossible={desk.outcome is :impossible(_)} role="status">
-    if desk.outcome is :impossible(conflicts) {
+    if desk.outcome is :impossible(impasse) {
       <Icon name={icons.triangle_alert}/>
-      <span><b>"Nothing fits."</b> " {shortfall(conflicts)}"</span>
+      <span><b>"Nothing fits."</b> " {shortfall(impasse)}"</span>
     } else if desk.plan.steps.is_empty() {
       <Icon name={icons.pencil}/>
       <span><b>"A blank sheet."</b> " Add the first step."</span>
@@ -22,9 +22,10 @@ pub view Verdict() {
   </p>
 }
 
-fn shortfall(conflicts: [Conflict]) -> Text {
-  if conflicts is [only] { return "The plan misses by {words.days(only.miss())}." }
-  "There are {conflicts.size} conflicts, and the worst misses by {words.days(worst_miss(conflicts))}."
+fn shortfall(impasse: Impasse) -> Text {
+  count = impasse.conflicts.size
+  if count == 1 { return "The plan misses by {words.miss(impasse)}." }
+  "There are {count} conflicts, and the worst misses by {words.miss(impasse)}."
 }
 
 fn most_pressing(entries: [Entry], today: Day) -> Text {

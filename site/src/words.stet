@@ -4,7 +4,7 @@ import time
 import ./rules/agenda { Entry }
 import ./rules/chain { Limit }
 import ./rules/plan { Day, Link, Plan, Step, StepId }
-import ./rules/schedule { Outcome, worst_miss }
+import ./rules/schedule { Impasse, Outcome }
 
 pub fn days(count: Int) -> Text { count.with_noun("day", "days") }
 
@@ -87,10 +87,15 @@ fn age_sentence(source: Step, target: Step, total: Int) -> Text {
   "{source.details.name}{lead} can be at most {days(total - takes)} old for {target.details.name}."
 }
 
+// The days that a whole plan misses by.
+pub fn miss(impasse: Impasse) -> Text {
+  if impasse.is_exact { days(impasse.miss) } else { "at least {days(impasse.miss)}" }
+}
+
 // What a change would lead to, for a form to show before it's sent.
 pub fn forecast(outcome: Outcome) -> Text {
-  :impossible(conflicts) = outcome else return "Everything would fit."
-  "The plan would miss by {days(worst_miss(conflicts))}."
+  :impossible(impasse) = outcome else return "Everything would fit."
+  "The plan would miss by {miss(impasse)}."
 }
 
 pub fn day_or_count(day: Int, is_counted: Bool, today: Day) -> Text {

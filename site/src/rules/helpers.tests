@@ -28,7 +28,8 @@ pub fn garage(review_takes: Days = 30, deadline: Day? = today + 100) -> Plan {
   )
 }
 
-// These generated plans have three steps and small numbers, so that their requirements often collide.
+// These generated plans have three steps and small numbers, so that their requirements often
+// collide.
 pub type Few = Int where 0 <= it <= 3
 pub type Near = Int where -2 <= it <= 9
 pub type Which = Int where 1 <= it <= 3
@@ -62,9 +63,9 @@ pub fn small_plan(strokes: [Stroke]) -> Plan {
   plan
 }
 
-// A plan that's drawn around a hidden schedule, and so fits unless it has `slips`: requirements that
-// are tighter than that schedule allows. Its ids, its list and its cards are in three different
-// orders, so that a mix-up between them shows.
+// A plan that's drawn around a hidden schedule, and so fits unless it has `slips`: requirements
+// that are tighter than that schedule allows. Its ids, its list and its cards are in three
+// different orders, so that a mix-up between them shows.
 pub fn drawn_plan(seed: Int, size: Size, slips: Size, from_day: Day = today) -> Plan {
   var rng = random.new(seed), plan = Plan("Drawn"), days = List<Int>()
   count = 3 * size

@@ -6,7 +6,9 @@ fn place_of(plan: Plan, id: StepId) -> Size {
 }
 
 fn first_days(plan: Plan, today: Int) -> List<Int> {
-  plan.steps.map(step => max(step.pin.map(day => Int(day)) else today, step.details.not_before else 0))
+  plan.steps.map(
+    step => max(step.pin.map(day => Int(day)) else today, step.details.not_before else 0)
+  )
 }
 
 // Pushes steps later until every wait and age is met. It's none if that would go on forever.
@@ -46,4 +48,46 @@ pub fn fits_with(plan: Plan, today: Int, position: Size, day: Int) -> Bool {
   var start = first_days(plan, today)
   start[position] = max(start[position], day)
   pushed(plan, start) is some(days) and days[position] == day and lateness(plan, days) == 0
+}
+
+// The most days that a pin or a deadline has to be overrun by. It's none if the waits and ages
+// contradict each other, so that no overrun would do.
+pub fn days_late(plan: Plan, today: Int) -> Int? {
+  lateness(plan, try pushed(plan, first_days(plan, today)))
+}
+
+// The most days that any loop of requirements misses by, found by walking every one.
+pub fn worst_loop(plan: Plan, today: Int) -> Int {
+  var worst = 0
+  for start, day in first_days(plan, today) {
+    worst = max(worst, worst_beyond(plan, [start], 0, day))
+  }
+
+  worst
+}
+
+// The last step of `path` is at least `days` after its first, which can't be before `first_day`.
+fn worst_beyond(plan: Plan, path: [Size], days: Int, first_day: Int) -> Int {
+  step = plan.steps[path[path.size - 1]]
+  var worst = 0, moves = List<(StepId, Int)>()
+  if step.pin is some(pin) { worst = max(worst, first_day + days - pin) }
+  if step.details.deadline is some(last) {
+    worst = max(worst, first_day + days + step.details.takes - last)
+  }
+
+  for link in plan.links {
+    takes: Int = plan.steps[place_of(plan, link.from)].details.takes
+    if link.from == step.id { moves.push((link.to, takes + link.wait)) }
+    if link.to == step.id and link.max_age is some(age) { moves.push((link.from, -takes - age)) }
+  }
+
+  for (id, more) in moves {
+    next = place_of(plan, id)
+    if next == path[0] { worst = max(worst, days + more) }
+    if not path.has(next) {
+      worst = max(worst, worst_beyond(plan, path + [next], days + more, first_day))
+    }
+  }
+
+  worst
 }

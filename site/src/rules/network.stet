@@ -102,12 +102,10 @@ pub fn Network.window(self, point: Size) -> Window {
   window
 }
 
-// Adds a limit, unless it contradicts the others. It then returns a loop of limits, beginning with
-// this one, which would have a point come before itself.
-pub fn Network.add(edit self, limit: Limit) -> Chain? {
+// If a limit contradicts the others, this is the loop that it misses by the most in. The loop
+// begins with that limit, and would have a point come before itself.
+pub fn Network.loop_against(self, limit: Limit) -> Chain? {
   proved require limit.from < @size and limit.to < @size
-  claim @size == old @size
-  claim @limits == if result is none { old @limits + [limit] } else { old @limits }
   claim if result is some(found) {
     found.from == found.to and found.most < 0 and found.is_made_of(@limits + [limit])
   }
@@ -116,6 +114,19 @@ pub fn Network.add(edit self, limit: Limit) -> Chain? {
     return Chain.of(limit).then(back)
   }
 
+  none
+}
+
+// Adds a limit, unless it contradicts the others. It then returns the loop that shows why.
+pub fn Network.add(edit self, limit: Limit) -> Chain? {
+  proved require limit.from < @size and limit.to < @size
+  claim @size == old @size
+  claim @limits == if result is none { old @limits + [limit] } else { old @limits }
+  claim if result is some(found) {
+    found.from == found.to and found.most < 0 and found.is_made_of(@limits + [limit])
+  }
+
+  if @loop_against(limit) is some(found) { return found }
   tighten(edit @grid, limit)
   @limits.push(limit)
   none

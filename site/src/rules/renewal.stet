@@ -2,7 +2,7 @@
 import ./agenda { Entry }
 import ./placing { spot_before }
 import ./plan { Day, Days, Details, Link, Name, Plan, StepId, keeps_pins }
-import ./schedule { solve, worst_miss }
+import ./schedule { Impasse, solve }
 
 pub data Renewal {
   original: StepId,
@@ -42,7 +42,7 @@ pub fn renew(edit plan: Plan, renewal: Renewal) -> StepId? {
   id
 }
 
-pub type Prospect = fits(Entry) | misses(days: Int, conflict_count: Size) | refused
+pub type Prospect = fits(Entry) | misses(Impasse) | refused
 
 // What would come of adding a renewal.
 pub fn prospect(take plan: Plan, renewal: Renewal, today: Day) -> Prospect {
@@ -50,6 +50,6 @@ pub fn prospect(take plan: Plan, renewal: Renewal, today: Day) -> Prospect {
   position = plan.position_of(id) else panic("the renewal was just added")
   match solve(plan, today) {
     :workable(windows) => :fits(Entry { step: plan.steps[position], window: windows[position] })
-    :impossible(conflicts) => :misses(worst_miss(conflicts), conflicts.size)
+    :impossible(impasse) => :misses(impasse)
   }
 }

@@ -21,11 +21,15 @@ pub fn Conflict.miss(self) -> Int {
   -@chain.most
 }
 
-pub fn worst_miss(conflicts: [Conflict]) -> Int {
+fn worst_miss(conflicts: [Conflict]) -> Int {
   conflicts.map(conflict => conflict.miss()).max() else 0
 }
 
-pub type Outcome = workable(windows: List<Window>) | impossible(conflicts: List<Conflict>)
+// `miss` is the figure for the whole plan, which is that of its worst conflict. If it isn't exact,
+// a worse one may not have been found.
+pub data Impasse { conflicts: List<Conflict>, miss: Int, is_exact: Bool }
+
+pub type Outcome = workable(windows: List<Window>) | impossible(Impasse)
 
 pub spec fn can_fall_on(plan: Plan, today: Day, position: Size, day: Int) -> Bool {
   any schedule: Schedule {
@@ -47,43 +51,75 @@ pub fn solve(plan: Plan, today: Day) -> Outcome {
   }
 
   // A plan is only called impossible if it is, and its conflicts are made of its own requirements.
-  claim if result is :impossible(conflicts) {
-    not conflicts.is_empty()
-      and (every conflict in conflicts {
+  claim if result is :impossible(impasse) {
+    not impasse.conflicts.is_empty()
+      and (every conflict in impasse.conflicts {
         every limit in conflict.chain.limits { is_stated(plan, today, limit) }
       })
       and every schedule: Schedule { not is_workable(plan, today, schedule) }
   }
 
   limits = limits_of(plan, today)
-  (network, conflicts) = add_all(limits, calendar_point(plan) + 1)
-  if conflicts.is_empty() {
+  (network, refused) = add_all(limits, calendar_point(plan) + 1)
+  if refused.is_empty() {
     return :workable(List.filled_by(plan.steps.size, point => network.window(point)))
   }
 
+  impasse = impasse_of(limits, network, refused)
   prove every schedule: Schedule {
     if schedule.keeps(limits) { false }
   } by {
-    chain_binds(conflicts[0].chain, schedule)
+    chain_binds(impasse.conflicts[0].chain, schedule)
   }
 
-  :impossible(conflicts)
+  :impossible(impasse)
 }
 
-// A limit that conflicts is left out, so that the conflicts beyond it are found too.
-fn add_all(limits: [Limit], size: Size) -> (Network, List<Conflict>) {
+// A limit that conflicts is left out and returned, so that the conflicts beyond it are found too.
+fn add_all(limits: [Limit], size: Size) -> (Network, List<Limit>) {
   proved require every limit in limits { limit.from < size and limit.to < size }
   claim result.0.size == size and if result.1.is_empty() { result.0.limits == limits }
-  claim every conflict in result.1 { conflict.chain.is_made_of(limits) }
 
-  var network = Network(size), conflicts = List<Conflict>()
+  var network = Network(size), refused = List<Limit>()
   for limit in limits {
     invariant every kept in network.limits { limits.has(kept) }
 
-    if network.add(limit) is some(chain) { conflicts.push(Conflict { chain }) }
+    if network.add(limit) is not none { refused.push(limit) }
   }
 
-  (network, conflicts)
+  (network, refused)
+}
+
+fn impasse_of(limits: [Limit], network: Network, refused: [Limit]) -> Impasse {
+  // These are measured only now, since a limit that arrived later may have made one worse.
+  var conflicts = conflicts_with(network, refused)
+
+  // A loop leaves each point once, so it can't hold two limits that begin at the same one.
+  if refused.all(limit => limit.from == refused[0].from) {
+    return Impasse { conflicts, miss: worst_miss(conflicts), is_exact: true }
+  }
+
+  // Otherwise the worst loop may run through several that were left out. So let every pin and
+  // deadline slip, and see which is overrun the most. That finds it, unless the waits and ages
+  // contradict each other on any dates, and then there's no quick way to.
+  calendar = network.size - 1
+  (slipping, left_out) = add_all(limits.filter(limit => limit.from != calendar), network.size)
+  overrun = conflicts_with(slipping, limits.filter(limit => limit.from == calendar))
+  if overrun.max_by(conflict => conflict.miss()) is some(worst)
+      and worst.miss() > worst_miss(conflicts) {
+    conflicts.push(worst)
+  }
+
+  Impasse { conflicts, miss: worst_miss(conflicts), is_exact: left_out.is_empty() }
+}
+
+fn conflicts_with(network: Network, limits: [Limit]) -> List<Conflict> {
+  var conflicts = List<Conflict>()
+  for limit in limits {
+    if network.loop_against(limit) is some(chain) { conflicts.push(Conflict { chain }) }
+  }
+
+  conflicts
 }
 
 // A pinned step is offered its own date, and no other.

@@ -9,8 +9,8 @@ fn ends(plan: Plan) -> List<(Int, Int?)> {
 }
 
 fn misses(plan: Plan) -> List<Int> {
-  :impossible(conflicts) = solve(plan, today) else return []
-  conflicts.map(conflict => conflict.miss())
+  :impossible(impasse) = solve(plan, today) else return []
+  impasse.conflicts.map(conflict => conflict.miss())
 }
 
 test "windows run from today to the deadline" {
@@ -99,8 +99,8 @@ test "windows agree with trying every schedule" (strokes: List<Stroke>) {
 test "a conflict names nothing needless, and goes away with just the days it misses by" (
   strokes: List<Stroke>,
 ) {
-  :impossible(conflicts) = solve(small_plan(strokes), today) else return
-  for conflict in conflicts {
+  :impossible(impasse) = solve(small_plan(strokes), today) else return
+  for conflict in impasse.conflicts {
     limits = conflict.chain.limits
     expect Set.of(limits.map(limit => limit.from)).size == limits.size
     for i in 0..limits.size {
@@ -164,4 +164,72 @@ test "the longest plan is counted to the day, from one end of the calendar to th
   expect ends(plan).last() == (last, some(last))
   plan.set_pin(80, 10_957)
   expect misses(plan) == [84_005 + 79 * 7300 - 10_957]
+}
+
+// The review isn't ready for 60 days and the permit is pinned in 20, so it's 40 days too early.
+// The notice alone would make it 5.
+fn early_permit(links: [Link]) -> Plan {
+  var plan = plan_of(
+    [
+      Details { name: "Notice" },
+      Details { name: "Review", takes: 60 },
+      Details { name: "Hearing" },
+      Details { name: "Permit" },
+      Details { name: "Appeal" },
+    ],
+    links,
+  )
+  plan.set_pin(1, today - 5)
+  plan.set_pin(4, today + 20)
+  plan.set_pin(5, today + 30)
+  plan
+}
+
+const hearing_links: List<Link> = [
+  Link { from: 1, to: 3, wait: 30 },
+  Link { from: 3, to: 4 },
+  Link { from: 2, to: 3 },
+]
+
+fn figure(plan: Plan) -> (Int, Bool)? {
+  :impossible(impasse) = solve(plan, today) else return none
+  (impasse.miss, impasse.is_exact)
+}
+
+test "a conflict counts the requirements that were wired after it, in whatever order" {
+  for order in [[0, 1, 2], [0, 2, 1], [1, 0, 2], [1, 2, 0], [2, 0, 1], [2, 1, 0]] {
+    expect figure(early_permit(order.map(i => hearing_links[i]))) == (40, true)
+  }
+
+  expect misses(early_permit(hearing_links)) == [40]
+}
+
+test "the worst conflict is found even when it runs through two others" {
+  // With the appeal, the review misses by 30 days and the notice by 5, and neither is the worst.
+  plan = early_permit([Link { from: 3, to: 5 }] + hearing_links)
+  expect misses(plan) == [5, 30, 40]
+  expect figure(plan) == (40, true)
+}
+
+test "the figure isn't called exact if one of several conflicts would remain on any dates" {
+  expect figure(garage(review_takes: 70)) == (15, true)
+  expect figure(garage(review_takes: 70, deadline: today + 80)) == (15, false)
+}
+
+test "the plan's figure is its worst loop's, or else is no more than that" (seed: Int) {
+  set_time_limit(120s)
+  for plan in drawn_plans(seed, 7) {
+    :impossible(impasse) = solve(plan, today) else continue
+    worst = model.worst_loop(plan, today)
+    expect misses(plan).max() == impasse.miss
+    if impasse.is_exact { expect impasse.miss == worst } else { expect impasse.miss <= worst }
+  }
+}
+
+test "if later dates would mend a plan, its figure is just how much later" (seed: Int) {
+  set_time_limit(120s)
+  for plan in drawn_plans(seed, 12) {
+    late = model.days_late(plan, today) else continue
+    expect figure(plan) == if late > 0 { some((late, true)) } else { none }
+  }
 }

@@ -3,8 +3,8 @@ import ./plan { Plan }
 import ./schedule { solve }
 
 fn first_squeeze(plan: Plan) -> Squeeze {
-  :impossible(conflicts) = solve(plan, today) else panic("the plan is workable")
-  squeeze(conflicts[0], plan.steps.size)
+  :impossible(impasse) = solve(plan, today) else panic("the plan is workable")
+  squeeze(impasse.conflicts[0], plan.steps.size)
 }
 
 fn places(stops: [Stop], origin: Int) -> List<(Int, Int)> {
@@ -30,8 +30,8 @@ test "a conflict that no date would mend is counted from the document" {
 test "both trails of any conflict end at the same step, and hold all its limits" (
   strokes: List<Stroke>,
 ) {
-  :impossible(conflicts) = solve(small_plan(strokes), today) else return
-  for conflict in conflicts {
+  :impossible(impasse) = solve(small_plan(strokes), today) else return
+  for conflict in impasse.conflicts {
     found = squeeze(conflict, 3)
     stops = found.pushing + found.capping
     expect found.pushing.last()?.position == found.position
