@@ -32,6 +32,13 @@ pub spec fn leads(limits: [Limit], from: Size, to: Size) -> Bool {
     and every i in 1..limits.size { limits[i - 1].to == limits[i].from }
 }
 
+// No point is left twice.
+pub spec fn is_simple(limits: [Limit]) -> Bool {
+  every later in 0..limits.size {
+    every earlier in 0..later { limits[earlier].from != limits[later].from }
+  }
+}
+
 pub type Chain {
   pub readonly from: Size,
   pub readonly to: Size,
@@ -57,6 +64,11 @@ pub fn Chain.then(self, next: Chain) -> Chain {
 
 pub spec fn Chain.is_made_of(self, limits: [Limit]) -> Bool {
   every limit in @limits { limits.has(limit) }
+}
+
+// It never comes back to a point that it has left.
+pub spec fn Chain.is_direct(self) -> Bool {
+  is_simple(@limits) and every limit in @limits { limit.from != @to }
 }
 
 // A schedule that keeps each limit of a chain keeps their total.

@@ -1,5 +1,5 @@
 // A set of limits that can all be kept, with the tightest chain between every two points.
-import ./chain { Chain, Limit, Schedule, chain_binds }
+import ./chain { Chain, Limit, Schedule, chain_binds, is_simple, leads }
 
 part proofs/network
 
@@ -23,7 +23,7 @@ spec fn is_square(grid: Grid, size: Size) -> Bool {
 
 spec fn is_chain_between(cell: Chain?, from: Int, to: Int, limits: [Limit]) -> Bool {
   chain = cell else return true
-  chain.from == from and chain.to == to and chain.is_made_of(limits)
+  chain.from == from and chain.to == to and chain.is_made_of(limits) and chain.is_direct()
 }
 
 spec fn most_of(cell: Chain?) -> Int? { cell?.most }
@@ -102,12 +102,33 @@ pub fn Network.window(self, point: Size) -> Window {
   window
 }
 
+// The limits that are kept can't have `to` more than `days` after `from`.
+pub spec fn Network.holds_within(self, from: Size, to: Size, days: Int) -> Bool {
+  from < @size and to < @size and is_within(@grid[from][to], days)
+}
+
+pub spec fn Network.tightest(self, from: Size, to: Size) -> Chain {
+  require from < @size and to < @size
+
+  @grid[from][to] else Chain.empty(from)
+}
+
+// It would miss by more than `days`.
+pub spec fn Network.rules_out(self, limit: Limit, days: Int) -> Bool {
+  @holds_within(limit.to, limit.from, -limit.most - days - 1)
+}
+
 // If a limit contradicts the others, this is the loop that it misses by the most in. The loop
 // begins with that limit, and would have a point come before itself.
 pub fn Network.loop_against(self, limit: Limit) -> Chain? {
   proved require limit.from < @size and limit.to < @size
+  claim (result is not none) == @rules_out(limit, 0)
   claim if result is some(found) {
-    found.from == found.to and found.most < 0 and found.is_made_of(@limits + [limit])
+    found.from == found.to and found.most < 0 and not @rules_out(limit, -found.most)
+  }
+
+  claim if result is some(found) {
+    is_simple(found.limits) and found.is_made_of(@limits + [limit])
   }
 
   if @grid[limit.to][limit.from] is some(back) and limit.most + back.most < 0 {
@@ -121,12 +142,25 @@ pub fn Network.loop_against(self, limit: Limit) -> Chain? {
 pub fn Network.add(edit self, limit: Limit) -> Chain? {
   proved require limit.from < @size and limit.to < @size
   claim @size == old @size
+  claim (result is not none) == (old self).rules_out(limit, 0)
   claim @limits == if result is none { old @limits + [limit] } else { old @limits }
+  claim every other: Limit {
+    if (old self).rules_out(other, 0) { @rules_out(other, 0) }
+  }
+
   claim if result is some(found) {
     found.from == found.to and found.most < 0 and found.is_made_of(@limits + [limit])
   }
 
   if @loop_against(limit) is some(found) { return found }
+  prove every from in 0..@size {
+    every to in 0..@size {
+      is_direct_if_tighter(@grid[from][to], @grid[from][limit.from], limit, @grid[limit.to][to])
+    }
+  } by {
+    tighter_is_direct(self, limit, from, to)
+  }
+
   tighten(edit @grid, limit)
   @limits.push(limit)
   none

@@ -3,6 +3,8 @@ import ./chain { Limit, Schedule }
 import ./network { is_grounded }
 import ./plan { Day, Link, Plan, Step }
 
+part proofs/requirements
+
 // This is the definition that every claim about windows and conflicts rests on.
 pub spec fn is_workable(plan: Plan, today: Day, schedule: Schedule) -> Bool {
   schedule.days.size == plan.steps.size
@@ -77,6 +79,10 @@ pub fn limits_of(plan: Plan, today: Day) -> List<Limit> {
   claim every limit in result { limit.from <= calendar and limit.to <= calendar }
   claim is_grounded(result, calendar)
   claim every limit in result { is_stated(plan, today, limit) }
+  claim every limit: Limit {
+    if is_stated(plan, today, limit) { result.has(limit) }
+  }
+
   claim every schedule: Schedule {
     if schedule.days.size == calendar {
       schedule.keeps(result) == is_workable(plan, today, schedule)
@@ -85,16 +91,30 @@ pub fn limits_of(plan: Plan, today: Day) -> List<Limit> {
 
   var limits = List<Limit>()
   for point, step in plan.steps {
+    invariant has_step_limits(limits, plan, today, point)
+    invariant means_the_same(limits, plan, today, point, 0)
+
     limits.append(step_limits(step, point, calendar_point(plan), today))
   }
 
-  for link in plan.links { limits.append(link_limits(plan, link)) }
+  for at, link in plan.links {
+    invariant has_step_limits(limits, plan, today, calendar) and has_link_limits(limits, plan, at)
+    invariant means_the_same(limits, plan, today, calendar, at)
+
+    limits.append(link_limits(plan, link))
+  }
+
+  spec unsorted = limits
   limits.sort_by(limit => Int(limit.cause))
+  prove every schedule: Schedule { schedule.keeps(limits) == schedule.keeps(unsorted) }
   limits
 }
 
 fn step_limits(step: Step, point: Size, calendar: Size, today: Day) -> List<Limit> {
   claim every limit in result { is_stated_by_step(step, point, calendar, today, limit) }
+  claim every limit: Limit {
+    if is_stated_by_step(step, point, calendar, today, limit) { result.has(limit) }
+  }
 
   claim any limit in result { limit.from == point and limit.to == calendar }
   claim every schedule: Schedule {
@@ -129,6 +149,10 @@ fn step_limits(step: Step, point: Size, calendar: Size, today: Day) -> List<Limi
 
 fn link_limits(plan: Plan, link: Link) -> List<Limit> {
   claim every limit in result { is_stated_by_link(plan, link, limit) }
+  claim every limit: Limit {
+    if is_stated_by_link(plan, link, limit) { result.has(limit) }
+  }
+
   claim every schedule: Schedule { schedule.keeps(result) == suits_link(plan, link, schedule) }
 
   source = plan.position_of(link.from) else panic("a link comes from no step")

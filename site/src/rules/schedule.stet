@@ -1,15 +1,18 @@
 // Works out the window of every step in a plan, or else the conflicts that leave it with none.
-import ./chain { Chain, Limit, Schedule, chain_binds, overruns_add_up }
-import ./network { Network, Window }
+import ./chain { Chain, Limit, Schedule, chain_binds, is_simple, overruns_add_up }
+import ./network { Network, Window, grid_is_tightest }
 import ./plan { Day, Plan, Step }
-import ./requirements { calendar_point, is_stated, is_workable, limits_of }
+import ./requirements { calendar_point, is_stated, is_workable, limits_of, suits_link }
 
-// A loop of limits that would have a point come before itself.
+part proofs/schedule
+
+// A loop of limits that would have a point come before itself. It passes no point twice, so none of
+// its limits could be spared.
 pub type Conflict { pub readonly chain: Chain }
-  claim @chain.from == @chain.to and @chain.most < 0
+  claim @chain.from == @chain.to and @chain.most < 0 and is_simple(@chain.limits)
 
 pub fn Conflict.miss(self) -> Int {
-  claim result > 0
+  claim result > 0 and result == -@chain.most
 
   // Whatever dates are chosen, the days over these limits, less any to spare, come to just this.
   claim every schedule: Schedule {
@@ -21,7 +24,14 @@ pub fn Conflict.miss(self) -> Int {
   -@chain.most
 }
 
+pub spec fn is_worst_of(conflicts: [Conflict], days: Int) -> Bool {
+  (any conflict in conflicts { -conflict.chain.most == days })
+    and every conflict in conflicts { -conflict.chain.most <= days }
+}
+
 fn worst_miss(conflicts: [Conflict]) -> Int {
+  claim is_worst_of(conflicts, result) or (conflicts.is_empty() and result == 0)
+
   conflicts.map(conflict => conflict.miss()).max() else 0
 }
 
@@ -35,6 +45,10 @@ pub spec fn can_fall_on(plan: Plan, today: Day, position: Size, day: Int) -> Boo
   any schedule: Schedule {
     is_workable(plan, today, schedule) and schedule.day_of(position) == day
   }
+}
+
+pub spec fn Conflict.belongs_to(self, plan: Plan, today: Day) -> Bool {
+  every limit in @chain.limits { is_stated(plan, today, limit) }
 }
 
 pub fn solve(plan: Plan, today: Day) -> Outcome {
@@ -53,10 +67,26 @@ pub fn solve(plan: Plan, today: Day) -> Outcome {
   // A plan is only called impossible if it is, and its conflicts are made of its own requirements.
   claim if result is :impossible(impasse) {
     not impasse.conflicts.is_empty()
-      and (every conflict in impasse.conflicts {
-        every limit in conflict.chain.limits { is_stated(plan, today, limit) }
-      })
+      and (every conflict in impasse.conflicts { conflict.belongs_to(plan, today) })
       and every schedule: Schedule { not is_workable(plan, today, schedule) }
+  }
+
+  // The plan's figure is that of the worst conflict that's shown.
+  claim if result is :impossible(impasse) { is_worst_of(impasse.conflicts, impasse.miss) }
+
+  // If it's called exact, the plan has no worse conflict, whether shown or not.
+  claim if result is :impossible(impasse) and impasse.is_exact {
+    every conflict: Conflict {
+      if conflict.belongs_to(plan, today) { -conflict.chain.most <= impasse.miss }
+    }
+  }
+
+  // It's exact unless there are several conflicts, and the waits and ages can't be met on any
+  // dates.
+  claim if result is :impossible(impasse) and not impasse.is_exact {
+    impasse.conflicts.size > 1 and every schedule: Schedule {
+      not (every link in plan.links { suits_link(plan, link, schedule) })
+    }
   }
 
   limits = limits_of(plan, today)
@@ -77,12 +107,15 @@ pub fn solve(plan: Plan, today: Day) -> Outcome {
 
 // A limit that conflicts is left out and returned, so that the conflicts beyond it are found too.
 fn add_all(limits: [Limit], size: Size) -> (Network, List<Limit>) {
-  proved require every limit in limits { limit.from < size and limit.to < size }
+  proved require are_within(limits, size)
   claim result.0.size == size and if result.1.is_empty() { result.0.limits == limits }
+  claim is_split(limits, result.0.limits, result.1)
+  claim every limit in result.1 { result.0.rules_out(limit, 0) }
 
   var network = Network(size), refused = List<Limit>()
-  for limit in limits {
-    invariant every kept in network.limits { limits.has(kept) }
+  for at, limit in limits {
+    invariant is_split(limits[..at], network.limits, refused)
+    invariant every each in refused { network.rules_out(each, 0) }
 
     if network.add(limit) is not none { refused.push(limit) }
   }
@@ -91,31 +124,60 @@ fn add_all(limits: [Limit], size: Size) -> (Network, List<Limit>) {
 }
 
 fn impasse_of(limits: [Limit], network: Network, refused: [Limit]) -> Impasse {
+  proved require are_within(limits, network.size) and is_split(limits, network.limits, refused)
+  proved require not refused.is_empty() and every limit in refused { network.rules_out(limit, 0) }
+  claim is_worst_of(result.conflicts, result.miss)
+  claim every conflict in result.conflicts { conflict.chain.is_made_of(limits) }
+  claim if result.is_exact { has_none_worse(limits, result.miss) }
+  claim if not result.is_exact {
+    result.conflicts.size > 1 and has_undated_conflict(limits, network.size - 1)
+  }
+
   // These are measured only now, since a limit that arrived later may have made one worse.
   var conflicts = conflicts_with(network, refused)
+  miss = worst_miss(conflicts)
 
   // A loop leaves each point once, so it can't hold two limits that begin at the same one.
   if refused.all(limit => limit.from == refused[0].from) {
-    return Impasse { conflicts, miss: worst_miss(conflicts), is_exact: true }
+    proof none_is_worse(limits, network, refused, refused[0].from, miss)
+    return Impasse { conflicts, miss, is_exact: true }
   }
 
   // Otherwise the worst loop may run through several that were left out. So let every pin and
   // deadline slip, and see which is overrun the most. That finds it, unless the waits and ages
   // contradict each other on any dates, and then there's no quick way to.
   calendar = network.size - 1
+  due = limits.filter(limit => limit.from == calendar)
   (slipping, left_out) = add_all(limits.filter(limit => limit.from != calendar), network.size)
-  overrun = conflicts_with(slipping, limits.filter(limit => limit.from == calendar))
-  if overrun.max_by(conflict => conflict.miss()) is some(worst)
-      and worst.miss() > worst_miss(conflicts) {
+  overrun = conflicts_with(slipping, due)
+  if overrun.max_by(conflict => conflict.miss()) is some(worst) and worst.miss() > miss {
     conflicts.push(worst)
   }
 
-  Impasse { conflicts, miss: worst_miss(conflicts), is_exact: left_out.is_empty() }
+  impasse = Impasse { conflicts, miss: worst_miss(conflicts), is_exact: left_out.is_empty() }
+  prove if impasse.is_exact { has_none_worse(limits, impasse.miss) } by {
+    none_is_worse(limits, slipping, due, calendar, impasse.miss)
+  }
+
+  prove if not impasse.is_exact { has_undated_conflict(limits, calendar) } by {
+    is_undated(limits, slipping, left_out[0])
+  }
+
+  impasse
 }
 
+// The worst conflict of each limit that has one.
 fn conflicts_with(network: Network, limits: [Limit]) -> List<Conflict> {
+  proved require are_within(limits, network.size)
+  claim every conflict in result { conflict.chain.is_made_of(network.limits + limits) }
+  claim if every limit in limits { network.rules_out(limit, 0) } { result.size == limits.size }
+  claim every limit in limits { is_measured(network, limit, result) }
+
   var conflicts = List<Conflict>()
-  for limit in limits {
+  for at, limit in limits {
+    invariant if every each in limits { network.rules_out(each, 0) } { conflicts.size == at }
+    invariant every each in limits[..at] { is_measured(network, each, conflicts) }
+
     if network.loop_against(limit) is some(chain) { conflicts.push(Conflict { chain }) }
   }
 

@@ -1,4 +1,4 @@
-// Why a window holds just the days that work.
+// Why a window holds just the days that work, and why no chain in the grid doubles back.
 part of network
 
 spec fn is_inside(network: Network, point: Size, day: Int) -> Bool {
@@ -48,4 +48,98 @@ proof fn outside_fails(network: Network, point: Size, day: Int) {
     if network.grid[point][calendar] is some(below) { chain_binds(below, schedule) }
     if network.grid[calendar][point] is some(above) { chain_binds(above, schedule) }
   }
+}
+
+// No way through the limits that are kept is tighter than the grid's.
+pub proof fn grid_is_tightest(network: Network, limits: [Limit], from: Size, to: Size) {
+  require from < network.size and leads(limits, from, to)
+  require every limit in limits { network.limits.has(limit) }
+  claim network.holds_within(from, to, limits.sum(limit => limit.most))
+
+  if limits.last() is some(last) {
+    grid_is_tightest(network, limits[..limits.size - 1], from, last.from)
+  }
+}
+
+spec fn point_at(chain: Chain, index: Int) -> Size { chain.limits.get(index)?.from else chain.to }
+
+// A chain can be cut at any of its points, and the grid is as tight as both pieces.
+proof fn cut_at(network: Network, chain: Chain, index: Int) {
+  require chain.from < network.size and chain.is_made_of(network.limits)
+  require 0 <= index <= chain.limits.size
+
+  spec before = chain.limits[..index].sum(limit => limit.most)
+  claim network.holds_within(chain.from, point_at(chain, index), before)
+  claim network.holds_within(point_at(chain, index), chain.to, chain.most - before)
+
+  grid_is_tightest(network, chain.limits[..index], chain.from, point_at(chain, index))
+  grid_is_tightest(network, chain.limits[index..], point_at(chain, index), chain.to)
+  sum_join(chain.limits[..index], chain.limits[index..], limit => limit.most)
+}
+
+// If the chains on each side of a new limit met, what lies between would be a loop through that
+// limit. No such loop is negative, so leaving it out would be as tight.
+proof fn sides_never_meet(
+  network: Network,
+  head: Chain,
+  limit: Limit,
+  tail: Chain,
+  i: Int,
+  j: Int,
+) {
+  require head.from < network.size and head.to == limit.from and head.is_made_of(network.limits)
+  require tail.from < network.size and tail.from == limit.to and tail.is_made_of(network.limits)
+  require 0 <= i <= head.limits.size and 0 <= j <= tail.limits.size
+  require not network.rules_out(limit, 0)
+  require not network.holds_within(head.from, tail.to, head.most + limit.most + tail.most)
+  claim point_at(head, i) != point_at(tail, j)
+
+  cut_at(network, head, i)
+  cut_at(network, tail, j)
+}
+
+spec fn is_direct_if_tighter(was: Chain?, head: Chain?, limit: Limit, tail: Chain?) -> Bool {
+  if head is some(first)
+      and tail is some(last)
+      and not is_within(was, first.most + limit.most + last.most) {
+    limits = first.limits + [limit] + last.limits
+    is_simple(limits) and every each in limits { each.from != last.to }
+  }
+}
+
+proof fn tighter_is_direct(network: Network, limit: Limit, from: Int, to: Int) {
+  require 0 <= from < network.size and 0 <= to < network.size
+  require limit.from < network.size and limit.to < network.size and not network.rules_out(limit, 0)
+
+  spec grid = network.grid
+  claim is_direct_if_tighter(grid[from][to], grid[from][limit.from], limit, grid[limit.to][to])
+
+  if grid[from][limit.from] is some(head)
+      and grid[limit.to][to] is some(tail)
+      and not is_within(grid[from][to], head.most + limit.most + tail.most) {
+    prove every i in 0..=head.limits.size {
+      every j in 0..=tail.limits.size { point_at(head, i) != point_at(tail, j) }
+    } by {
+      sides_never_meet(network, head, limit, tail, i, j)
+    }
+
+    joined_is_direct(head, limit, tail)
+  }
+}
+
+proof fn joined_is_direct(head: Chain, limit: Limit, tail: Chain) {
+  require head.is_direct() and tail.is_direct() and head.to == limit.from
+  require every i in 0..=head.limits.size {
+    every j in 0..=tail.limits.size { point_at(head, i) != point_at(tail, j) }
+  }
+
+  spec limits = head.limits + [limit] + tail.limits
+  claim is_simple(limits) and every each in limits { each.from != tail.to }
+
+  prove every i in 0..=head.limits.size { limits[i].from == point_at(head, i) }
+  prove every i in head.limits.size + 1..limits.size {
+    limits[i].from == point_at(tail, i - head.limits.size - 1)
+  }
+
+  prove tail.to == point_at(tail, tail.limits.size)
 }
