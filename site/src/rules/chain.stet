@@ -4,9 +4,15 @@
 // What a limit stands for in the plan, from the hardest to change to the easiest.
 pub type Cause = pin | today | not_before | wait | deadline | max_age
 
+// These are both well above what a plan can need. They're here to show that no total overflows.
+pub const max_points = 1000
+const max_reach = 100_000
+
+pub type Reach = Int where -max_reach <= it <= max_reach
+
 // The point `to` is at most `most` days after the point `from`. A minimum is the same thing read
 // backward: "b is at least 5 days after a" is a limit of -5 from b to a.
-pub data Limit { from: Size, to: Size, most: Int, cause: Cause }
+pub data Limit { from: Size, to: Size, most: Reach, cause: Cause }
 
 // A day for each point. Its numbers have no bounds, so a claim about every schedule leaves none
 // out.
@@ -47,6 +53,8 @@ pub type Chain {
 }
   claim leads(@limits, @from, @to)
   claim @most == @limits.sum(limit => limit.most)
+  claim @limits.size <= 2 * max_points
+    and -max_reach * @limits.size <= @most <= max_reach * @limits.size
 
 pub fn Chain.empty(point: Size) -> Chain { Chain { from: point, to: point, most: 0, limits: [] } }
 
@@ -55,7 +63,7 @@ pub fn Chain.of(limit: Limit) -> Chain {
 }
 
 pub fn Chain.then(self, next: Chain) -> Chain {
-  proved require @to == next.from
+  proved require @to == next.from and @limits.size + next.limits.size <= 2 * max_points
   claim result.from == @from and result.to == next.to and result.most == @most + next.most
   claim result.limits == @limits + next.limits
 

@@ -1,5 +1,5 @@
 // A set of limits that can all be kept, with the tightest chain between every two points.
-import ./chain { Chain, Limit, Schedule, chain_binds, is_simple, leads }
+import ./chain { Chain, Limit, Schedule, chain_binds, is_simple, leads, max_points }
 
 part proofs/network
 
@@ -7,7 +7,7 @@ part proofs/network
 type Grid = List<List<Chain?>>
 
 pub type Network { pub readonly size: Size, pub readonly limits: List<Limit>, grid: Grid }
-  claim is_square(@grid, @size)
+  claim @size <= max_points and is_square(@grid, @size)
   claim every from in 0..@size {
     every to in 0..@size { is_chain_between(@grid[from][to], from, to, @limits) }
   }
@@ -46,6 +46,7 @@ spec fn has_no_shortcut(grid: Grid, size: Size) -> Bool {
 }
 
 pub fn Network.new(size: Size) -> Network {
+  proved require size <= max_points
   claim result.size == size and result.limits.is_empty()
 
   grid: Grid = List.filled_by(size, from => {
@@ -131,6 +132,7 @@ pub fn Network.loop_against(self, limit: Limit) -> Chain? {
     is_simple(found.limits) and found.is_made_of(@limits + [limit])
   }
 
+  proof chains_are_short(self)
   if @grid[limit.to][limit.from] is some(back) and limit.most + back.most < 0 {
     return Chain.of(limit).then(back)
   }
@@ -161,6 +163,7 @@ pub fn Network.add(edit self, limit: Limit) -> Chain? {
     tighter_is_direct(self, limit, from, to)
   }
 
+  proof chains_are_short(self)
   tighten(edit @grid, limit)
   @limits.push(limit)
   none
@@ -186,11 +189,11 @@ spec fn is_tighter_of(now: Chain?, was: Chain?, head: Chain?, limit: Limit, tail
 fn tighten(edit grid: Grid, limit: Limit) {
   proved require is_square(grid, grid.size) and limit.from < grid.size and limit.to < grid.size
   proved require every row in grid {
-    if row[limit.from] is some(head) { head.to == limit.from }
+    if row[limit.from] is some(head) { head.to == limit.from and head.limits.size < max_points }
   }
 
   proved require every cell in grid[limit.to] {
-    if cell is some(tail) { tail.from == limit.to }
+    if cell is some(tail) { tail.from == limit.to and tail.limits.size < max_points }
   }
 
   claim is_square(grid, (old grid).size)
@@ -212,9 +215,12 @@ fn tighten(edit grid: Grid, limit: Limit) {
 
 fn tighten_row(edit row: List<Chain?>, limit: Limit, tails: [Chain?]) {
   proved require row.size == tails.size and limit.from < row.size
-  proved require if row[limit.from] is some(head) { head.to == limit.from }
+  proved require if row[limit.from] is some(head) {
+    head.to == limit.from and head.limits.size < max_points
+  }
+
   proved require every cell in tails {
-    if cell is some(tail) { tail.from == limit.to }
+    if cell is some(tail) { tail.from == limit.to and tail.limits.size < max_points }
   }
 
   claim row.size == tails.size

@@ -1,5 +1,5 @@
 // Works out the window of every step in a plan, or else the conflicts that leave it with none.
-import ./chain { Chain, Limit, Schedule, chain_binds, is_simple, overruns_add_up }
+import ./chain { Chain, Limit, Schedule, chain_binds, is_simple, max_points, overruns_add_up }
 import ./network { Network, Window, grid_is_tightest }
 import ./plan { Day, Plan, Step }
 import ./requirements { calendar_point, is_stated, is_workable, limits_of, suits_link }
@@ -52,6 +52,10 @@ pub spec fn Conflict.belongs_to(self, plan: Plan, today: Day) -> Bool {
 }
 
 pub fn solve(plan: Plan, today: Day) -> Outcome {
+  // Every plan gets an answer.
+  claim never panics
+  claim terminates
+
   // Every date in a window leaves a workable schedule, and no date outside it does.
   claim if result is :workable(windows) {
     windows.size == plan.steps.size and every i, window in windows {
@@ -107,7 +111,7 @@ pub fn solve(plan: Plan, today: Day) -> Outcome {
 
 // A limit that conflicts is left out and returned, so that the conflicts beyond it are found too.
 fn add_all(limits: [Limit], size: Size) -> (Network, List<Limit>) {
-  proved require are_within(limits, size)
+  proved require size <= max_points and are_within(limits, size)
   claim result.0.size == size and if result.1.is_empty() { result.0.limits == limits }
   claim is_split(limits, result.0.limits, result.1)
   claim every limit in result.1 { result.0.rules_out(limit, 0) }
@@ -138,8 +142,9 @@ fn impasse_of(limits: [Limit], network: Network, refused: [Limit]) -> Impasse {
   miss = worst_miss(conflicts)
 
   // A loop leaves each point once, so it can't hold two limits that begin at the same one.
-  if refused.all(limit => limit.from == refused[0].from) {
-    proof none_is_worse(limits, network, refused, refused[0].from, miss)
+  point = refused[0].from
+  if refused.all(limit => limit.from == point) {
+    proof none_is_worse(limits, network, refused, point, miss)
     return Impasse { conflicts, miss, is_exact: true }
   }
 

@@ -143,3 +143,23 @@ proof fn joined_is_direct(head: Chain, limit: Limit, tail: Chain) {
 
   prove tail.to == point_at(tail, tail.limits.size)
 }
+
+// A chain that never doubles back has fewer limits than there are points.
+proof fn chains_are_short(network: Network) {
+  claim every from in 0..network.size {
+    every to in 0..network.size {
+      if network.grid[from][to] is some(chain) { chain.limits.size < network.size }
+    }
+  } by {
+    if network.grid[from][to] is some(chain) { is_short(chain, network.size) }
+  }
+}
+
+proof fn is_short(chain: Chain, size: Size) {
+  require chain.is_direct()
+    and chain.to < size
+    and every limit in chain.limits { limit.from < size }
+  claim chain.limits.size < size
+
+  pigeonhole_in_range(chain.limits, limit => limit.from, 0, size)
+}
