@@ -90,10 +90,17 @@ pub fn Plan.good_through(self, step: Step) -> Int? {
 
 pub fn Plan.is_full(self) -> Bool { @steps.size >= max_steps }
 
+// Only a file that's been written by hand could use up the ids.
+pub spec fn Plan.has_room(self) -> Bool {
+  @steps.size < max_steps and every step in @steps { StepId.of(step.id + 1) is not none }
+}
+
 pub fn Plan.rename(edit self, name: Name) { @name = name }
 
 // Returns the new step's id, or none if there's no room for it.
 pub fn Plan.add_step(edit self, details: Details, spot: Spot) -> StepId? {
+  claim (result is none) == not (old self).has_room()
+  claim if result is none { identical(self, old self) }
   claim @links == old @links
   claim @steps
     == if result is some(id) { old @steps + [Step { id, details, spot }] } else { old @steps }
@@ -106,10 +113,20 @@ pub fn Plan.add_step(edit self, details: Details, spot: Spot) -> StepId? {
 
 // Another tab may have removed a step, so the methods that take an id do nothing if it has gone.
 pub fn Plan.set_details(edit self, id: StepId, details: Details) {
+  claim @links == old @links and @steps.size == old @steps.size
+  claim every i, step in old @steps {
+    @steps[i] == if step.id == id { Step { ..step, details } } else { step }
+  }
+
   @steps[@position_of(id) else return].details = details
 }
 
 pub fn Plan.move_step(edit self, id: StepId, spot: Spot) {
+  claim @links == old @links and @steps.size == old @steps.size
+  claim every i, step in old @steps {
+    @steps[i] == if step.id == id { Step { ..step, spot } } else { step }
+  }
+
   @steps[@position_of(id) else return].spot = spot
 }
 
@@ -124,6 +141,7 @@ pub fn Plan.set_pin(edit self, id: StepId, pin: Day?) {
 
 pub fn Plan.remove_step(edit self, id: StepId) {
   claim @steps == (old @steps).filter(step => step.id != id)
+  claim @links == (old @links).filter(link => link.from != id and link.to != id)
 
   @links.retain(link => link.from != id and link.to != id)
   @steps.retain(step => step.id != id)
@@ -131,6 +149,16 @@ pub fn Plan.remove_step(edit self, id: StepId) {
 
 // Adds a link, or replaces the one between the same two steps.
 pub fn Plan.wire(edit self, link: Link) {
+  spec can_join =
+    link.from != link.to and has_id(old @steps, link.from) and has_id(old @steps, link.to)
+  claim @steps == old @steps and if not can_join { @links == old @links }
+  claim if can_join {
+    every other: Link {
+      @links.has(other)
+        == if other.joins(link.from, link.to) { other == link } else { (old @links).has(other) }
+    }
+  }
+
   if link.from == link.to or not has_id(@steps, link.from) or not has_id(@steps, link.to) { return }
 
   match @links.find_where(other => other.joins(link.from, link.to)) {
@@ -140,6 +168,11 @@ pub fn Plan.wire(edit self, link: Link) {
 }
 
 pub fn Plan.unwire(edit self, from: StepId, to: StepId) {
+  claim @steps == old @steps
+  claim every link: Link {
+    @links.has(link) == ((old @links).has(link) and not link.joins(from, to))
+  }
+
   @links.retain(link => not link.joins(from, to))
 }
 

@@ -1,8 +1,8 @@
 // A renewal is a second copy of a document, which takes over where the first would have gone stale.
 import ./agenda { Entry }
 import ./placing { spot_before }
-import ./plan { Day, Days, Details, Link, Name, Plan, StepId, keeps_pins }
-import ./schedule { Impasse, solve }
+import ./plan { Day, Days, Details, Link, Name, Plan, Step, StepId, keeps_pins }
+import ./schedule { Impasse, can_fall_on, solve }
 
 pub data Renewal {
   original: StepId,
@@ -21,9 +21,66 @@ pub fn suggest(plan: Plan, link: Link) -> Renewal? {
   Renewal { original: link.from, serves: [link.to], name, takes: original.details.takes }
 }
 
+pub spec fn Renewal.takes_over(self, link: Link) -> Bool {
+  link.from == @original and @serves.has(link.to)
+}
+
+// What becomes of a link, once the renewal has been added as `id`.
+pub spec fn Renewal.rewired(self, id: StepId, link: Link) -> Link {
+  if @takes_over(link) { Link { ..link, from: id } } else { link }
+}
+
+pub spec fn Renewal.is_carried_over(self, id: StepId, link: Link, links: [Link]) -> Bool {
+  was = if link.from == id { Link { ..link, from: @original } } else { link }
+  links.has(was) and @rewired(id, was) == link
+}
+
+// The renewal follows its original. An extension is due when the first of its uses goes stale.
+pub spec fn Renewal.is_tied_by(self, id: StepId, tie: Link, links: [Link]) -> Bool {
+  tie.joins(@original, id) and tie.wait == 0 and match tie.max_age {
+    none => not @is_extension
+    some(due) => @is_extension
+      and (any link in links { @takes_over(link) and link.max_age == due })
+      and every link in links {
+        if @takes_over(link) and link.max_age is some(age) { due <= age }
+      }
+  }
+}
+
 // Returns the renewal's id. It's none if the plan is full, or nothing that it serves can go stale.
 pub fn renew(edit plan: Plan, renewal: Renewal) -> StepId? {
-  claim keeps_pins((old plan).steps, plan.steps)
+  spec before = old plan
+  claim keeps_pins(before.steps, plan.steps)
+  claim (result is not none)
+    == (before.has_room()
+      and any link in before.links { renewal.takes_over(link) and link.max_age is not none })
+  claim if result is none { identical(plan, before) }
+
+  // It adds one step, as it was asked for, and changes no other.
+  claim if result is some(id) {
+    plan.steps.last() is some(added)
+      and plan.steps == before.steps + [added]
+      and added.id == id
+      and added.pin is none
+      and added.details
+        == Details { name: renewal.name, kind: added.details.kind, takes: renewal.takes }
+  }
+
+  // Every wait and age survives.
+  claim if result is some(id) {
+    every link in before.links { plan.links.has(renewal.rewired(id, link)) }
+  }
+
+  // The only new link is the one from the original, and none that was taken over is left behind.
+  claim if result is some(id) {
+    plan.link(renewal.original, id) is some(tie) and renewal.is_tied_by(id, tie, before.links)
+  }
+
+  claim if result is some(id) {
+    every link in plan.links {
+      link.joins(renewal.original, id) or renewal.is_carried_over(id, link, before.links)
+    }
+  }
 
   kind = (try plan.step(renewal.original)).details.kind
   links = plan.links.filter(link => link.from == renewal.original and renewal.serves.has(link.to))
@@ -32,24 +89,59 @@ pub fn renew(edit plan: Plan, renewal: Renewal) -> StepId? {
   id = try plan.add_step(Details { name: renewal.name, kind, takes: renewal.takes }, spot)
 
   // The renewal is held to the same waits and ages, so that no office's rule is dropped.
-  for link in links {
+  for at, link in links {
+    invariant every other: Link {
+      plan.links.has(other)
+        == if other.from == id {
+          links[..at].has(Link { ..other, from: renewal.original })
+        } else {
+          before.links.has(other) and not links[..at].has(other)
+        }
+    }
+
     plan.unwire(link.from, link.to)
     plan.wire(Link { ..link, from: id })
   }
 
+  prove every link in plan.links { renewal.is_carried_over(id, link, before.links) } by {
+    prove plan.links.has(link)
+    cases link.from == id
+  }
+
   max_age = if renewal.is_extension { some(shortest_life) } else { none }
   plan.wire(Link { from: renewal.original, to: id, max_age })
+  prove plan.links.has(Link { from: renewal.original, to: id, max_age })
   id
 }
 
 pub type Prospect = fits(Entry) | misses(Impasse) | refused
 
+// The plan as `renew` would leave it.
+pub fn renewed(take plan: Plan, renewal: Renewal) -> Plan {
+  _ = renew(edit plan, renewal)
+  plan
+}
+
 // What would come of adding a renewal.
-pub fn prospect(take plan: Plan, renewal: Renewal, today: Day) -> Prospect {
-  id = renew(edit plan, renewal) else return :refused
-  position = plan.position_of(id) else panic("the renewal was just added")
-  match solve(plan, today) {
-    :workable(windows) => :fits(Entry { step: plan.steps[position], window: windows[position] })
+pub fn prospect(plan: Plan, renewal: Renewal, today: Day) -> Prospect {
+  spec after = renewed(plan, renewal)
+  claim (result is :refused) == (after == plan)
+
+  // A renewal that's said to repair the plan does, on each day of the window that it was given.
+  claim if result is :fits(entry) {
+    solve(after, today) is :workable(_)
+      and entry.step == after.steps[plan.steps.size]
+      and every day: Int {
+        entry.window.offers(day) == can_fall_on(after, today, plan.steps.size, day)
+      }
+  }
+
+  claim if result is :misses(left) { solve(after, today) == :impossible(left) }
+
+  (draft, position) = (renewed(plan, renewal), plan.steps.size)
+  step = draft.steps.get(position) else return :refused
+  match solve(draft, today) {
+    :workable(windows) => :fits(Entry { step, window: windows[position] })
     :impossible(impasse) => :misses(impasse)
   }
 }

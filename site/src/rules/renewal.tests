@@ -1,4 +1,5 @@
-import ./helpers { garage, today }
+import ./helpers { drawn_plans, garage, today }
+import ./model
 
 // The survey was ready 30 days ago and is good for 60, but the permit is at least 35 days off.
 fn stale_garage() -> Plan {
@@ -47,4 +48,36 @@ test "an extension that serves two steps is due when the first of their ages run
   plan.wire(Link { from: 1, to: 2, max_age: 45 })
   _ = renew(edit plan, Renewal { ..new_survey(true), serves: [2, 3] })
   expect plan.link(1, 4)?.max_age == 45
+}
+
+test "a full plan refuses a renewal, as it said it would, and is left as it was" {
+  var plan = stale_garage()
+  while not plan.is_full() {
+    _ = plan.add_step(Details { name: "Step" }, plan.steps[0].spot)
+  }
+
+  before = copy plan
+  expect prospect(plan, new_survey(false), today) == :refused
+  expect renew(edit plan, new_survey(false)) is none and plan == before
+}
+
+test "a renewal is said to repair a plan just when the model finds that it does" (
+  seed: Int,
+  is_extension: Bool,
+) {
+  set_time_limit(120s)
+  for plan in drawn_plans(seed, 8) {
+    for link in plan.links.filter(each => each.max_age is not none) {
+      renewal = Renewal { ..suggest(plan, link) else panic("its step is there"), is_extension }
+      var after = copy plan
+      id = renew(edit after, renewal)
+      expect id is some(added) and after.link(added, link.to) == Link { ..link, from: added }
+      match prospect(plan, renewal, today) {
+        :fits(entry) => expect entry.step.id == id
+          and model.fits_with(after, today, plan.steps.size, entry.window.earliest)
+        :misses(_) => expect not model.fits(after, today)
+        :refused => expect false
+      }
+    }
+  }
 }
