@@ -7,7 +7,7 @@ import ./controls { Field }
 import ./desk
 import ./editors
 import ./rules/plan { Days, Name, StepId }
-import ./rules/renewal { Prospect, Renewal, prospect, renew }
+import ./rules/renewal { Prospect, Renewal, is_progress, prospect, renew }
 import ./words
 
 pub view RenewalDialog(suggested: Renewal) {
@@ -82,7 +82,7 @@ fn describe(found: Prospect) -> Text {
   match found {
     :fits(entry) =>
       "That would repair the plan. Its window would be {words.window(entry, clock.today)}."
-    :misses(left) if left.conflicts.size < desk.conflicts.size =>
+    :misses(left) if desk.outcome is :impossible(now) and is_progress(now, left) =>
       "That would help, but the plan would still miss by {words.miss(left)}."
     :misses(left) => "The plan would still miss by {words.miss(left)}."
     :refused => "It can’t be added, since the plan is full or the original has changed."

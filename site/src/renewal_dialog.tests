@@ -63,3 +63,17 @@ test "a renewal that mends one conflict of two says that it would help" {
   tab.click("Next conflict")
   expect tab.texts(css(".outlook")) == ["That would help, but the plan would still miss by 3 days."]
 }
+
+test "a renewal that leaves fewer conflicts but a worse one isn't said to help" {
+  tab = open_tab("/")
+  select(tab, "Boundary survey")
+  tab.click("Unpin")
+  pin(tab, "Boundary survey", "2026-10-01")
+  expect verdict(tab) == "Nothing fits. There are 2 conflicts, and the worst misses by 87 days."
+  tab.click("Renew Boundary survey")
+  tab.click("Use it for Building permit")
+  tab.type("Days it takes", "200")
+  expect tab.texts(css("dialog .outlook")) == ["The plan would still miss by 127 days."]
+  tab.click("Add renewal")
+  expect verdict(tab) == "Nothing fits. The plan misses by 127 days."
+}

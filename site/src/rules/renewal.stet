@@ -145,3 +145,8 @@ pub fn prospect(plan: Plan, renewal: Renewal, today: Day) -> Prospect {
     :impossible(impasse) => :misses(impasse)
   }
 }
+
+// A renewal that's slow can trade two conflicts for one that's worse, and that's no help.
+pub fn is_progress(now: Impasse, left: Impasse) -> Bool {
+  left.conflicts.size < now.conflicts.size and left.miss <= now.miss
+}
