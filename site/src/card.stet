@@ -3,6 +3,7 @@ import icons { Icon }
 import ./clock
 import ./desk
 import ./editors
+import ./rules/agenda { entry_for }
 import ./rules/layout { Wire }
 import ./rules/plan { Kind, Step }
 import ./sketching
@@ -17,7 +18,7 @@ pub view KindIcon(kind: Kind) {
 }
 
 pub view Card(step: Step, is_blamed: Bool) {
-  live entry = desk.tried_entries.first_where(entry => entry.step.id == step.id)
+  live entry = entry_for(desk.tried_entries, step.id)
 
   <div
     class="step-card"

@@ -2,14 +2,12 @@
 import storage
 import extra/undo
 import ./clock
-import ./rules/agenda { Entry }
+import ./rules/agenda { Entry, agenda_of }
 import ./rules/binder { Binder }
 import ./rules/examples { Example }
 import ./rules/plan { Day, Plan, Step, StepId }
-import ./rules/schedule { Conflict, solve }
-
-// A date that's being tried for a step. It isn't part of the plan until it's pinned.
-pub data Trial { id: StepId, day: Day }
+import ./rules/schedule { Conflict }
+import ./rules/trial { Trial, if_offered, with_pin }
 
 var first_binder = Binder(Example.addition.plan(clock.today))
 
@@ -28,22 +26,16 @@ pub live jobs = @store.value.jobs
 pub live job = @store.value.job(@open_id)
 pub live plan = @job.plan
 pub live is_unreadable = @store.is_unreadable
-pub live outcome = solve(@plan, clock.today)
 
-// There are none while the plan is impossible, since no date can be offered then.
-pub live entries: List<Entry> = agenda.entries(@plan, @outcome)
+live solved = agenda_of(@plan, clock.today)
 
-// A trial only counts while its date is on offer, and midnight may take that away.
-pub live trial: Trial? = if @asked_trial is some(asked) and is_offered(@entries, asked) {
-  asked
-} else {
-  none
-}
+pub live outcome = @solved.outcome
+pub live entries = @solved.entries
+pub live trial = if_offered(@entries, @asked_trial)
 
 // The windows as they would be if the trial were pinned.
 pub live tried_entries: List<Entry> = if @trial is some(trial) {
-  tried = with_pin(@plan, trial.id, trial.day)
-  agenda.entries(tried, solve(tried, clock.today))
+  agenda_of(with_pin(@plan, trial.id, trial.day), clock.today).entries
 } else {
   @entries
 }
@@ -65,17 +57,6 @@ pub live can_redo = @history.can_redo()
 // The example is dated from the first visit, so it's saved at once, or its pin would move each day.
 task keep_first_binder {
   if @store.found is none and not @store.is_unreadable { @store.set(@first_binder) }
-}
-
-fn is_offered(offers: [Entry], asked: Trial) -> Bool {
-  offers.any(
-    entry => entry.step.id == asked.id and entry.step.pin is none and entry.window.offers(asked.day)
-  )
-}
-
-pub fn with_pin(take draft: Plan, id: StepId, day: Day?) -> Plan {
-  draft.set_pin(id, day)
-  draft
 }
 
 // Makes a change as one step that can be undone.

@@ -7,13 +7,13 @@ import ./editors
 import ./controls { IconButton }
 import ./pinning { PinForm, ReadyForm }
 import ./reasons { Reasons }
-import ./rules/agenda { Entry }
+import ./rules/agenda { Entry, entry_for }
 import ./rules/plan { Day, Link, Step, StepId }
 import ./rules/trail
 import ./words
 
 pub view Inspector(step: Step) {
-  live entry = desk.entries.first_where(entry => entry.step.id == step.id)
+  live entry = entry_for(desk.entries, step.id)
   live suggested: Int = if desk.trial is some(trial) and trial.id == step.id {
     trial.day
   } else {

@@ -5,6 +5,7 @@ import ./clock
 import ./desk
 import ./rules/plan { Day, Days, Details, Plan, Step, day_of }
 import ./rules/schedule { solve }
+import ./rules/trial { with_pin }
 import ./words
 
 pub const first_date = "2000-01-01"
@@ -30,7 +31,7 @@ pub view PinForm(step: Step, suggested: Int) {
       <input type="date" min={first_date} max={last_date} required value={edit @date}/>
     </label>
     <button class="primary" disabled={@day is none}><Icon name={icons.pin}/>"Pin"</button>
-    if @day is some(day) { <Forecast plan={desk.with_pin(desk.plan, step.id, day)}/> }
+    if @day is some(day) { <Forecast plan={with_pin(desk.plan, step.id, day)}/> }
   </form>
 }
 

@@ -4,7 +4,7 @@ import locale
 import time
 import ./clock
 import ./desk
-import ./rules/agenda { Entry }
+import ./rules/agenda { Entry, entry_for }
 import ./rules/axis { Axis, axis_for }
 import ./rules/network { Window }
 import ./rules/plan { Day }
@@ -16,8 +16,12 @@ pub view Timeline() {
   <div class="timeline">
     <Calendar axis={@axis}/>
     <ol>
-      for i, entry in desk.entries key entry.step.id {
-        <Row entry={entry} tried={desk.tried_entries.get(i) else entry} axis={@axis}/>
+      for entry in desk.entries key entry.step.id {
+        <Row
+          entry={entry}
+          tried={entry_for(desk.tried_entries, entry.step.id) else entry}
+          axis={@axis}
+        />
       }
     </ol>
   </div>

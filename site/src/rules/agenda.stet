@@ -1,20 +1,62 @@
 // A workable plan's steps with their windows, in the orders that the page lists them in.
 import ./network { Window }
-import ./plan { Plan, Step }
-import ./schedule { Outcome }
+import ./plan { Day, Plan, Step, StepId }
+import ./schedule { Outcome, can_fall_on, solve }
 
 pub data Entry { step: Step, window: Window }
 
-// In the order that the cards are read on the board, which stays the same as dates are pinned.
-pub fn entries(plan: Plan, outcome: Outcome) -> List<Entry> {
-  :workable(windows) = outcome else return []
-  List
-    .filled_by(windows.size, i => Entry { step: plan.steps[i], window: windows[i] })
-    .sorted_by(entry => (entry.step.spot.x, entry.step.spot.y))
+// The step is one of the plan's, and the window holds just the dates that work for that step.
+pub spec fn Entry.is_true_of(self, plan: Plan, today: Day) -> Bool {
+  any i, step in plan.steps {
+    step == @step and every day: Int { @window.offers(day) == can_fall_on(plan, today, i, day) }
+  }
+}
+
+// A plan's outcome, with its entries. There are none while the plan is impossible, since no date
+// can be offered then.
+pub data Agenda { outcome: Outcome, entries: List<Entry> }
+
+// The entries are in the order that the cards are read on the board.
+pub fn agenda_of(plan: Plan, today: Day) -> Agenda {
+  claim never panics
+  claim terminates
+  claim result.outcome == solve(plan, today)
+
+  // Each step is listed once, beside its own window.
+  claim every entry in result.entries { entry.is_true_of(plan, today) }
+  claim if result.outcome is :workable(_) {
+    is_permutation(result.entries.map(entry => entry.step), plan.steps)
+  } else {
+    result.entries.is_empty()
+  }
+
+  outcome = solve(plan, today)
+  :workable(windows) = outcome else return Agenda { outcome, entries: [] }
+  entries = List.filled_by(windows.size, i => Entry { step: plan.steps[i], window: windows[i] })
+  Agenda { outcome, entries: entries.sorted_by(entry => (entry.step.spot.x, entry.step.spot.y)) }
+}
+
+pub fn entry_for(all: [Entry], id: StepId) -> read Entry? {
+  claim if result is some(found) {
+    all.has(found) and found.step.id == id
+  } else {
+    every entry in all { entry.step.id != id }
+  }
+
+  all.first_where(entry => entry.step.id == id)
 }
 
 // The steps that are still to do, with the one whose window closes first at the top.
 pub fn to_do(all: [Entry]) -> List<Entry> {
+  claim is_permutation(result, all.filter(entry => entry.step.pin is none))
+  claim every later in 0..result.size {
+    every earlier in 0..later {
+      if result[later].window.latest is some(last) {
+        result[earlier].window.latest is some(first) and first <= last
+      }
+    }
+  }
+
   all
     .filter(entry => entry.step.pin is none)
     .sorted_by(entry => (entry.window.latest else Int.max_value(), entry.window.earliest))

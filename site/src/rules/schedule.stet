@@ -192,8 +192,7 @@ fn conflicts_with(network: Network, limits: [Limit]) -> List<Conflict> {
 // A pinned step is offered its own date, and no other.
 pub proof fn pins_stay_put(plan: Plan, today: Day, position: Size) {
   require position < plan.steps.size
-  claim if plan.steps[position].pin is some(pinned)
-      and solve(plan, today) returns :workable(windows) {
+  claim if plan.steps[position].pin is some(pinned) and solve(plan, today) is :workable(windows) {
     every day: Int { windows[position].offers(day) == (day == pinned) }
   }
 }
@@ -206,8 +205,8 @@ pub proof fn offers_are_safe(plan: Plan, pinned: Plan, today: Day, position: Siz
     pinned.steps[i] == if i == position { Step { ..step, pin: day } } else { step }
   }
 
-  claim if solve(plan, today) returns :workable(windows) and windows[position].offers(day) {
-    if solve(pinned, today) returns outcome { outcome is :workable(_) }
+  claim if solve(plan, today) is :workable(windows) and windows[position].offers(day) {
+    solve(pinned, today) is :workable(_)
   }
 
   // The schedule that had the step on that day still works once it's pinned there.
