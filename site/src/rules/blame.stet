@@ -1,6 +1,7 @@
 // The steps and links of a plan that a conflict runs through.
 import ./chain { Limit }
-import ./plan { Link, Plan, StepId }
+import ./plan { Day, Link, Plan, StepId }
+import ./requirements { is_stated, is_stated_by_link }
 import ./schedule { Conflict }
 
 pub data Blame {
@@ -11,6 +12,8 @@ pub data Blame {
 }
 
 pub fn blame_for(plan: Plan, conflict: Conflict) -> Blame {
+  claim never panics
+
   limits = conflict.chain.limits
   Blame {
     steps: limits.filter_map(limit => plan.steps.get(limit.from)?.id),
@@ -19,6 +22,40 @@ pub fn blame_for(plan: Plan, conflict: Conflict) -> Blame {
       .filter(limit => limit.cause == :max_age)
       .filter_map(limit => link_behind(plan, limit)),
   }
+}
+
+// The steps and links that are blamed are those of the conflict, and no others.
+pub proof fn blame_is_exact(plan: Plan, today: Day, conflict: Conflict) {
+  require conflict.belongs_to(plan, today)
+
+  spec blame = blame_for(plan, conflict)
+  spec limits = conflict.chain.limits
+  claim every i, step in plan.steps {
+    blame.steps.has(step.id) == any limit in limits { limit.from == i or limit.to == i }
+  }
+
+  claim every link in plan.links {
+    blame.links.has(link) == any limit in limits { is_stated_by_link(plan, link, limit) }
+  }
+
+  claim every link in plan.links {
+    blame.stale_links.has(link) == any limit in limits {
+      limit.cause == :max_age and is_stated_by_link(plan, link, limit)
+    }
+  }
+
+  prove every limit in limits {
+    every link in plan.links {
+      (link_behind(plan, limit) == link) == is_stated_by_link(plan, link, limit)
+    }
+  } by {
+    link_is_found(plan, today, limit, link)
+  }
+}
+
+proof fn link_is_found(plan: Plan, today: Day, limit: Limit, link: Link) {
+  require is_stated(plan, today, limit) and plan.links.has(link)
+  claim (link_behind(plan, limit) == link) == is_stated_by_link(plan, link, limit)
 }
 
 // A wait's limit runs against its link's direction.

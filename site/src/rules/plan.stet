@@ -85,6 +85,16 @@ pub fn Plan.link(self, from: StepId, to: StepId) -> Link? {
 
 // The last day on which a pinned step is still good for all its uses.
 pub fn Plan.good_through(self, step: Step) -> Int? {
+  claim every link in @links {
+    if link.from == step.id and step.pin is some(pin) and link.max_age is some(age) {
+      result is some(day) and day <= pin + step.details.takes + age
+    }
+  }
+
+  claim if result is some(day) {
+    any link in @links { link.from == step.id and step.last_good_day(link) == day }
+  }
+
   @links.filter(link => link.from == step.id).filter_map(link => step.last_good_day(link)).min()
 }
 

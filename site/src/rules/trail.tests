@@ -1,4 +1,4 @@
-import ./helpers { Stroke, garage, small_plan, today }
+import ./helpers { Stroke, drawn_plans, garage, small_plan, today }
 import ./plan { Plan }
 import ./schedule { solve }
 
@@ -27,17 +27,26 @@ test "a conflict that no date would mend is counted from the document" {
   expect places(found.capping, 0) == [(2, 70)]
 }
 
-test "both trails of any conflict end at the same step, and hold all its limits" (
-  strokes: List<Stroke>,
-) {
-  :impossible(impasse) = solve(small_plan(strokes), today) else return
+fn expect_whole_trails(plan: Plan) {
+  :impossible(impasse) = solve(plan, today) else return
   for conflict in impasse.conflicts {
-    found = squeeze(conflict, 3)
+    found = squeeze(conflict, plan.steps.size)
     stops = found.pushing + found.capping
     expect found.pushing.last()?.position == found.position
     expect found.capping.last()?.position == found.position
-    expect stops.all(stop => stop.position < 3)
+    expect stops.all(stop => stop.position < plan.steps.size)
     expect stops.size == conflict.chain.limits.size
     expect conflict.chain.limits.all(limit => stops.any(stop => stop.limit == limit))
   }
+}
+
+test "both trails of any conflict end at the same step, and hold all its limits" (
+  strokes: List<Stroke>,
+) {
+  expect_whole_trails(small_plan(strokes))
+}
+
+test "so they do in larger plans" (seed: Int) {
+  set_time_limit(120s)
+  for plan in drawn_plans(seed, 12) { expect_whole_trails(plan) }
 }
