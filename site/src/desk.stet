@@ -1,6 +1,7 @@
 // The plan that's open, what follows from it, and every way to change it.
 import storage
 import extra/undo
+import widgets/toasts
 import ./clock
 import ./rules/agenda { Entry, agenda_of }
 import ./rules/binder { Binder }
@@ -114,7 +115,22 @@ pub fn remove_step(id: StepId) {
   @selected_id = none
 }
 
-pub fn pin(id: StepId, day: Day?) { change(draft => draft.set_pin(id, day)) }
+// Another tab may have pinned or removed the step since this one last heard.
+pub fn pin(id: StepId, day: Day) {
+  var is_free = false
+  change(draft => {
+    is_free = draft.step(id) is some(step) and step.pin is none
+    if is_free { draft.set_pin(id, day) }
+  })
+
+  if not is_free { warn_of_other_tab() }
+}
+
+pub fn unpin(id: StepId) { change(draft => draft.set_pin(id, none)) }
+
+fn warn_of_other_tab() {
+  toasts.show("Another tab has just made a change, so that date wasn’t pinned.", kind: :warning)
+}
 
 pub fn try_date(id: StepId, day: Int) {
   @asked_trial = Day.of(day).map(valid => Trial { id, day: valid })
@@ -124,6 +140,8 @@ pub fn try_date(id: StepId, day: Int) {
 pub fn end_trial() { @asked_trial = none }
 
 pub fn pin_trial() {
-  Trial { id, day } = copy @trial else return
+  // A change in another tab ends the trial, since its date may no longer be on offer.
+  @store.read_again()
+  Trial { id, day } = copy @trial else return warn_of_other_tab()
   pin(id, day)
 }

@@ -45,7 +45,7 @@ view Pinned(step: Step, pin: Day) {
   <div class="offer pinned">
     <small>"Pinned, {words.from_today(pin, clock.today)}"</small>
     <strong>{words.date(pin, clock.today)}</strong>
-    <button class="small" on.click={desk.pin(step.id, none)}>
+    <button class="small" on.click={desk.unpin(step.id)}>
       <Icon name={icons.pin_off}/>"Unpin"
     </button>
   </div>

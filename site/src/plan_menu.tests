@@ -1,5 +1,7 @@
-import test_tabs { css, open_blank_tab, open_tab, role }
-import ./helpers { choose, first_windows, open_plan_name, pin, start_plan, verdict, windows }
+import test_tabs { BrowserTab, css, open_blank_tab, open_tab, role }
+import ./helpers {
+  choose, first_windows, open_plan_name, pin, select, start_plan, verdict, windows,
+}
 
 with test_tabs
 
@@ -65,6 +67,32 @@ test "a pin that this tab hasn't heard of yet survives its next change, and its 
   tab.store(:local, "permit-plans", saved.replace(`"pin":20887`, `"pin":20889`), is_heard: false)
   pin(tab, "Neighbor notice", "2027-03-03")
   expect windows(tab)[1] == "Mar 3" and windows(tab)[3] == "Mar 12"
+}
+
+// Has another tab pin a date, and saves that as if this one hadn't heard of it yet.
+fn pin_unheard(tab: BrowserTab, name: Str, date: Str) {
+  other = open_tab("/", browser: "other")
+  pin(other, name, date)
+  tab.store(:local, "permit-plans", other.stored(:local, "permit-plans") else "", is_heard: false)
+}
+
+test "pinning a step that another tab has just pinned leaves that date where it is" {
+  tab = open_tab("/")
+  select(tab, "Soils report")
+  tab.type("Date to pin", "2027-03-20")
+  pin_unheard(tab, "Soils report", "2027-03-10")
+  tab.click("Pin")
+  expect windows(tab)[3] == "Mar 10"
+  expect tab.is_visible("Another tab has just made a change, so that date wasn’t pinned.")
+}
+
+test "a tried date isn't pinned once another tab's pin has taken it off offer" {
+  tab = open_tab("/")
+  tab.type("Try a date for Zoning hearing", "44")
+  pin_unheard(tab, "Neighbor notice", "2027-03-01")
+  tab.click("Pin it")
+  expect windows(tab)[1..3] == ["Mar 1", "Mar 11 – Mar 31"]
+  expect tab.is_visible("Another tab has just made a change, so that date wasn’t pinned.")
 }
 
 test "saved plans that can't be read are reported, and kept" {
