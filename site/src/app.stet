@@ -11,6 +11,40 @@ import ./masthead { Masthead }
 import ./schedule_pane { SchedulePane }
 import ./sidebar { Sidebar }
 import ./verdict { Verdict }
+import ./pinning
+import ./timeline
+import ./inspector
+
+// Pinned dates never move. These claims cover every handler, including those that are added later.
+claim before desk.save(_, purpose, was, now) { purpose.allows(was, now) }
+
+claim never uses desk.save except [
+  desk.change,
+  desk.pin,
+  desk.unpin,
+  desk.remove_step,
+  desk.undo,
+  desk.redo,
+]
+
+// Only the controls that are meant to can touch a pin.
+claim never uses desk.pin except [pinning.PinForm, desk.pin_trial]
+claim never uses desk.pin_trial except [timeline.Slider, timeline.TrialBar]
+claim never uses desk.unpin except [inspector.Pinned]
+claim never uses desk.remove_step except [inspector.Inspector, commands.run]
+claim never uses desk.undo except [Masthead, commands.run]
+claim never uses desk.redo except [Masthead, commands.run]
+
+// There's no other way to change a saved plan, apart from deleting it, which asks first.
+claim never uses Storage.set except [
+  desk.save,
+  desk.add_job,
+  desk.open_job,
+  desk.delete_job,
+  desk.keep_first_binder,
+]
+
+claim before desk.delete_job(_) { dialog.confirm returned true }
 
 const narrow_screen = "(max-width: 860px)"
 

@@ -18,7 +18,8 @@ pub type Action =
   | back_out
   | help
 
-const commands: List<Command<Action>> = [
+// As a constant, this would stop the claims in app.stet from being proved.
+live commands: List<Command<Action>> = [
   Command { id: :add_step, label: "Add a step", keys: "n" },
   Command { id: :edit_step, label: "Edit the selected step", keys: "e" },
   Command { id: :remove_step, label: "Remove the selected step", keys: "delete" },
@@ -34,7 +35,7 @@ var listener = shortcuts.Listener()
 var shows_help = false
 
 pub fn press(event: KeyEvent) {
-  if @listener.press(event, commands) is some(chosen) { run(chosen) }
+  if @listener.press(event, @commands) is some(chosen) { run(chosen) }
 }
 
 pub fn run(chosen: Action) {
@@ -65,7 +66,7 @@ pub view Help() {
     <Dialog aria-label="Keyboard shortcuts" on.close={@shows_help = false}>
       <div class="stack">
         <h2>"Keyboard shortcuts"</h2>
-        <shortcuts.Sheet commands={commands}/>
+        <shortcuts.Sheet commands={@commands}/>
         <p class="muted">
           "The arrow keys move a card, or try dates along a bar. Enter pins the date that’s being tried."
         </p>

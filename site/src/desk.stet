@@ -7,6 +7,7 @@ import ./rules/agenda { Entry, agenda_of }
 import ./rules/binder { Binder }
 import ./rules/examples { Example }
 import ./rules/plan { Day, Plan, Step, StepId }
+import ./rules/purpose { Purpose, pin_if_free }
 import ./rules/schedule { Conflict }
 import ./rules/trial { Trial, if_offered, with_pin }
 
@@ -60,25 +61,29 @@ task keep_first_binder {
   if @store.found is none and not @store.is_unreadable { @store.set(@first_binder) }
 }
 
-// Makes a change as one step that can be undone.
-pub fn change(make_change: fn(edit Plan)) {
-  revise(draft => @history.change(edit draft, make_change))
-}
+// Makes a change as one step that can be undone. It has to leave every pin as it is.
+pub fn change(make_change: fn(edit Plan)) { revise(:drawing, make_change) }
 
-pub fn undo() { revise(draft => @history.undo(edit draft)) }
+pub fn undo() { revise(:retracing, draft => @history.undo(edit draft)) }
 
-pub fn redo() { revise(draft => @history.redo(edit draft)) }
+pub fn redo() { revise(:retracing, draft => @history.redo(edit draft)) }
 
 // Begins from the newest saved plan, so that a pin that another tab has just made isn't lost.
-fn revise(make_change: fn(edit Plan)) {
+fn revise(purpose: Purpose, make_change: fn(edit Plan)) {
   id = @job.id
   @store.read_again()
   if @job.id != id { return }
 
-  var draft = copy @plan
+  before = copy @plan
+  var draft = copy before
   make_change(edit draft)
+  save(id, purpose, before, draft)
+}
+
+fn save(id: Int, purpose: Purpose, before: Plan, after: Plan) {
+  if purpose != :retracing and after != before { @history.record(before) }
   @asked_trial = none
-  @store.change(binder => binder.replace(id, draft))
+  @store.change(binder => binder.replace(id, after))
 }
 
 // Undo would otherwise bring back a plan over another one, or over another tab's work.
@@ -111,22 +116,18 @@ pub fn select(id: StepId?) {
 pub fn show_conflict(number: Int) { @conflict_number = number }
 
 pub fn remove_step(id: StepId) {
-  change(draft => draft.remove_step(id))
+  revise(:removing(id), draft => draft.remove_step(id))
   @selected_id = none
 }
 
 // Another tab may have pinned or removed the step since this one last heard.
 pub fn pin(id: StepId, day: Day) {
-  var is_free = false
-  change(draft => {
-    is_free = draft.step(id) is some(step) and step.pin is none
-    if is_free { draft.set_pin(id, day) }
-  })
-
-  if not is_free { warn_of_other_tab() }
+  var is_pinned = false
+  revise(:pinning(id), draft => is_pinned = pin_if_free(edit draft, id, day))
+  if not is_pinned { warn_of_other_tab() }
 }
 
-pub fn unpin(id: StepId) { change(draft => draft.set_pin(id, none)) }
+pub fn unpin(id: StepId) { revise(:unpinning(id), draft => draft.set_pin(id, none)) }
 
 fn warn_of_other_tab() {
   toasts.show("Another tab has just made a change, so that date wasn’t pinned.", kind: :warning)

@@ -15,16 +15,25 @@ pub fn Binder.new(take plan: Plan) -> Binder { Binder { jobs: [Job { id: 1, plan
 pub fn Binder.job(self, id: Int) -> Job { @jobs.first_where(job => job.id == id) else @jobs[0] }
 
 pub fn Binder.add(edit self, take plan: Plan) -> Int {
+  claim @jobs == old @jobs + [Job { id: result, plan: old plan }]
+
   @jobs.push(Job { id: @next_id, plan })
   @next_id += 1
   @next_id - 1
 }
 
 pub fn Binder.replace(edit self, id: Int, take plan: Plan) {
+  claim @jobs.size == old @jobs.size
+  claim every i, job in old @jobs {
+    @jobs[i] == job or (job.id == id and @jobs[i] == Job { id, plan: old plan })
+  }
+
   @jobs[@jobs.find_where(job => job.id == id) else return].plan = plan
 }
 
 pub fn Binder.remove(edit self, id: Int) {
+  claim every job in old @jobs { job.id == id or @jobs.has(job) }
+
   position = @jobs.find_where(job => job.id == id) else return
   if @jobs.size == 1 { _ = @add(Plan("Untitled plan")) }
   _ = @jobs.remove(position)
