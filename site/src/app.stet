@@ -30,10 +30,10 @@ claim never uses desk.save except [
 // Only the controls that are meant to can touch a pin.
 claim never uses desk.pin except [pinning.PinForm, desk.pin_trial]
 claim never uses desk.pin_trial except [timeline.Slider, timeline.TrialBar]
-claim never uses desk.unpin except [inspector.Pinned]
-claim never uses desk.remove_step except [inspector.Inspector, commands.run]
-claim never uses desk.undo except [Masthead, commands.run]
-claim never uses desk.redo except [Masthead, commands.run]
+claim never uses desk.unpin except [inspector.UnpinButton]
+claim never uses desk.remove_step except [inspector.RemoveButton, commands.run]
+claim never uses desk.undo except [masthead.HistoryButtons, commands.run]
+claim never uses desk.redo except [masthead.HistoryButtons, commands.run]
 
 // There's no other way to change a saved plan, apart from deleting it, which asks first.
 claim never uses Storage.set except [

@@ -26,7 +26,7 @@ pub view Inspector(step: Step) {
       <h2>{step.details.name}</h2>
       <div>
         <IconButton icon={icons.pencil} label="Edit step" on.click={editors.open(:step(step.id))}/>
-        <IconButton icon={icons.trash} label="Remove step" on.click={desk.remove_step(step.id)}/>
+        <RemoveButton id={step.id}/>
         <IconButton icon={icons.x} label="Close" on.click={desk.select(none)}/>
       </div>
     </header>
@@ -45,11 +45,18 @@ view Pinned(step: Step, pin: Day) {
   <div class="offer pinned">
     <small>"Pinned, {words.from_today(pin, clock.today)}"</small>
     <strong>{words.date(pin, clock.today)}</strong>
-    <button class="small" on.click={desk.unpin(step.id)}>
-      <Icon name={icons.pin_off}/>"Unpin"
-    </button>
+    <UnpinButton id={step.id}/>
   </div>
   <ReadyForm key={(pin, step.details.takes)} step={step} pin={pin}/>
+}
+
+// These two are views of their own, so that the claims in app.stet can let off just them.
+view UnpinButton(id: StepId) {
+  <button class="small" on.click={desk.unpin(id)}><Icon name={icons.pin_off}/>"Unpin"</button>
+}
+
+view RemoveButton(id: StepId) {
+  <IconButton icon={icons.trash} label="Remove step" on.click={desk.remove_step(id)}/>
 }
 
 view Offer(entry: Entry?) {

@@ -18,21 +18,15 @@ pub view Masthead() {
         on.click={commands.run(:help)}
       />
       <FileButtons/>
-      <IconButton
-        icon={icons.undo_2}
-        label="Undo"
-        disabled={not desk.can_undo}
-        on.click={desk.undo()}
-      />
-      <IconButton
-        icon={icons.redo_2}
-        label="Redo"
-        disabled={not desk.can_redo}
-        on.click={desk.redo()}
-      />
+      <HistoryButtons/>
       <button class="primary" on.click={commands.run(:add_step)}>
         <Icon name={icons.plus}/>"Add step"
       </button>
     </div>
   </header>
+}
+
+view HistoryButtons() {
+  <IconButton icon={icons.undo_2} label="Undo" disabled={not desk.can_undo} on.click={desk.undo()}/>
+  <IconButton icon={icons.redo_2} label="Redo" disabled={not desk.can_redo} on.click={desk.redo()}/>
 }

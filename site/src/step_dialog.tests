@@ -42,6 +42,14 @@ test "a form forecasts its change, and changes nothing if it's closed" {
   expect tab.value("Days it takes") == "45"
 }
 
+test "saving a form that wasn't changed leaves nothing to undo" {
+  tab = open_tab("/")
+  select(tab, "Plan review")
+  tab.click("Edit step")
+  tab.click("Save")
+  expect not tab.is_visible(role(:dialog)) and tab.is_disabled("Undo")
+}
+
 test "days that aren't whole, and years that are half typed, stop the form" {
   tab = open_tab("/")
   for (takes, ready_by) in [
