@@ -1,0 +1,120 @@
+// The claims stop where the views begin. These tests open generated plans, and check that each
+// answer is drawn on the step or the wire that it's about.
+import json
+import test_tabs { BrowserTab, css, open_blank_tab }
+import time
+import ./helpers { card, verdict }
+import ./rules/binder { Binder }
+import ./rules/chain { Limit }
+import ./rules/helpers as plans { drawn_plan }
+import ./rules/model
+import ./rules/network { Window }
+import ./rules/plan { Day, Link, Plan }
+import ./rules/schedule { solve }
+
+with test_tabs
+
+// March 1, 2027.
+const today: Day = 20_878
+
+const months: List<Text> = [
+  "Jan", "Feb", "Mar", "Apr", "May", "Jun", "Jul", "Aug", "Sep", "Oct", "Nov", "Dec",
+]
+
+fn open_plan(plan: Plan) -> BrowserTab {
+  tab = open_blank_tab()
+  tab.store(:local, "permit-plans", json.encode(Binder(plan)))
+  tab.visit("/")
+  tab
+}
+
+fn spelled(day: Int) -> Text {
+  date = time.Date.from_day_number(day)
+  year = if date.year == 2027 { "" } else { ", {date.year}" }
+  "{months[date.month - 1]} {date.day}{year}"
+}
+
+fn spelled_window(window: Window) -> Text {
+  first = spelled(window.earliest)
+  latest = window.latest else return "{first} or later"
+  if latest == window.earliest { "{first} only" } else { "{first} – {spelled(latest)}" }
+}
+
+fn windows_of(plan: Plan) -> List<Window> {
+  :workable(windows) = solve(plan, today) else panic("the plan is impossible")
+  windows
+}
+
+// The date of the step at `tried` is pinned in `plan`, and is only being tried on the page.
+fn expect_windows(tab: BrowserTab, plan: Plan, tried: Size? = none) {
+  (names, rows) = (tab.texts(css(".timeline .name")), tab.texts(css(".timeline .dates")))
+  expect names.size == plan.steps.size
+  for i, window in windows_of(plan) {
+    step = plan.steps[i]
+    dates = step.pin.map(day => spelled(day)) else spelled_window(window)
+    lead = if tried == i { "Trying " } else if step.pin is not none { "Pinned " } else { "" }
+    expect rows[names.find(step.details.name) else panic("a step has no row")] == dates
+    expect tab.texts(css(".face[aria-label='{step.details.name}'] .when")) == [lead + dates]
+  }
+}
+
+test "each window is shown beside its own step, while a date is tried and once it's pinned" {
+  set_time_limit(120s)
+  var plan = drawn_plan(each(0..4), 9, 0, from_day: today)
+  tab = open_plan(plan)
+  expect_windows(tab, plan)
+  for i in 0..plan.steps.size {
+    (step, window) = (copy plan.steps[i], copy windows_of(plan)[i])
+    slider = "Try a date for {step.details.name}"
+    if step.pin is not none {
+      expect not tab.is_visible(slider)
+      continue
+    }
+
+    tab.press_in(card(step.details.name), "enter")
+    expect tab.texts(css(".offer strong")) == [spelled_window(window)]
+
+    leeway = (window.latest else (window.earliest + 10)) - window.earliest
+    if window.latest is not none { expect tab.attribute(slider, "max") == "{leeway}" }
+    if leeway == 0 { tab.press_in(slider, "enter") } else { tab.type(slider, "{leeway}") }
+    plan.set_pin(step.id, window.earliest + leeway)
+    expect_windows(tab, plan, tried: i)
+    tab.click("Pin it")
+    expect_windows(tab, plan)
+  }
+
+  expect verdict(tab) == "Everything fits. Every date is pinned."
+}
+
+// A wait's limit runs from the later step to the earlier one.
+fn is_behind(plan: Plan, link: Link, limit: Limit) -> Bool {
+  (from, to) = (plan.position_of(link.from), plan.position_of(link.to))
+  (limit.cause == :wait and from == limit.to and to == limit.from)
+    or (limit.cause == :max_age and from == limit.from and to == limit.to)
+}
+
+test "each conflict in turn has its own steps and wires in red, and no others" {
+  set_time_limit(120s)
+  plan = drawn_plan(each(0..6), 7, 9, from_day: today)
+  :impossible(impasse) = solve(plan, today) else panic("the plan is workable")
+  tab = open_plan(plan)
+  if impasse.is_exact {
+    expect verdict(tab).ends_with("misses by {model.worst_loop(plan, today)} days.")
+  }
+
+  for conflict in impasse.conflicts {
+    limits = conflict.chain.limits
+    expect tab.texts(css(".stamp b")) == [conflict.miss().with_noun("day", "days")]
+    steps = plan.steps.filter(step => limits.any(limit => plan.position_of(step.id) == limit.to))
+    expect tab.texts(css(".step-card.blamed strong")) == steps.map(step => step.details.name)
+    for i, link in plan.links {
+      blamed = limits.filter(limit => is_behind(plan, link, limit))
+      label = ".wire-label:nth-of-type({i + 1})"
+      expect tab.count(css("{label}.blamed")) == min(blamed.size, 1)
+      expect tab.count(css(".wire.blamed:nth-of-type({i + 1})")) == min(blamed.size, 1)
+      expect tab.count(css("{label} .stale")) == blamed.count(limit => limit.cause == :max_age)
+    }
+
+    if impasse.conflicts.size > 1 { tab.click("Next conflict") }
+  }
+}
