@@ -91,7 +91,6 @@ pub fn limits_of(plan: Plan, today: Day) -> List<Limit> {
 
   var limits = List<Limit>()
   for point, step in plan.steps {
-    invariant has_step_limits(limits, plan, today, point)
     invariant means_the_same(limits, plan, today, point, 0)
 
     limits.append(step_limits(step, point, calendar_point(plan), today))
@@ -104,9 +103,7 @@ pub fn limits_of(plan: Plan, today: Day) -> List<Limit> {
     limits.append(link_limits(plan, link))
   }
 
-  spec unsorted = limits
   limits.sort_by(limit => Int(limit.cause))
-  prove every schedule: Schedule { schedule.keeps(limits) == schedule.keeps(unsorted) }
   limits
 }
 

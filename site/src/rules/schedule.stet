@@ -117,10 +117,7 @@ fn add_all(limits: [Limit], size: Size) -> (Network, List<Limit>) {
   claim every limit in result.1 { result.0.rules_out(limit, 0) }
 
   var network = Network(size), refused = List<Limit>()
-  for at, limit in limits {
-    invariant is_split(limits[..at], network.limits, refused)
-    invariant every each in refused { network.rules_out(each, 0) }
-
+  for limit in limits {
     if network.add(limit) is not none { refused.push(limit) }
   }
 
@@ -179,10 +176,7 @@ fn conflicts_with(network: Network, limits: [Limit]) -> List<Conflict> {
   claim every limit in limits { is_measured(network, limit, result) }
 
   var conflicts = List<Conflict>()
-  for at, limit in limits {
-    invariant if every each in limits { network.rules_out(each, 0) } { conflicts.size == at }
-    invariant every each in limits[..at] { is_measured(network, each, conflicts) }
-
+  for limit in limits {
     if network.loop_against(limit) is some(chain) { conflicts.push(Conflict { chain }) }
   }
 

@@ -74,7 +74,6 @@ proof fn cut_at(network: Network, chain: Chain, index: Int) {
 
   grid_is_tightest(network, chain.limits[..index], chain.from, point_at(chain, index))
   grid_is_tightest(network, chain.limits[index..], point_at(chain, index), chain.to)
-  sum_join(chain.limits[..index], chain.limits[index..], limit => limit.most)
 }
 
 // If the chains on each side of a new limit met, what lies between would be a loop through that

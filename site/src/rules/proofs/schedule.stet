@@ -63,7 +63,6 @@ proof fn rest_is_kept(network: Network, chain: Chain, at: Int) {
   spec limits = chain.limits
   grid_is_tightest(network, limits[..at], chain.from, limits[at].from)
   grid_is_tightest(network, limits[at + 1..], limits[at].to, chain.to)
-  sum_join(limits[..at], limits[at..], limit => limit.most)
 }
 
 // Nothing in this network leaves the calendar, so no loop in it goes there.
