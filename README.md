@@ -30,33 +30,53 @@ The brief left these open, so they're this page's own choices.
 - **A step that isn't pinned can't be before today,** since it hasn't happened. So windows shrink as days pass, and a plan that's left alone can become impossible.
 - Each window stands alone. Choosing a date in one may narrow the others.
 - Any date can be pinned, even outside its window, because a real date is a fact. The form warns first.
+- **The days that a whole plan misses by** are those of its worst conflict, whatever order it was wired in. If there are several conflicts, and some waits and ages contradict each other on any dates, there's no quick way to be sure of the worst, so the page says "at least".
+- A renewal is said to help if it leaves fewer conflicts, and the plan misses by no more than before.
 - A renewal comes after its original is ready, and takes over the waits and ages of the uses that you tick. It doesn't inherit what the original itself needed, so wire those if the office asks for them again.
 - A plan has at most 80 steps, a count is at most 3,650 days, and dates that you enter run from 2000 to 2199.
 
 ## The rules, and how they're kept
 
-The rules are in site/src/rules, which has no vars or views. "Workable" is defined once, by `is_workable` in requirements.stet, and the solver is proved against that for every plan.
+The rules are in site/src/rules, which has no vars or views. "Workable" is defined once, by `is_workable` in requirements.stet, and the solver is proved against that for every plan. The claims about handlers are at the top of app.stet.
 
 **Proved**
 
-- **Any date in a window leaves a workable schedule** for all the other steps, and no date outside it does. No window is empty. Pinning a date that was offered never makes the plan impossible.
-- **Pinned dates never move.** A pinned step is offered its own date and no other. Of a plan's edits, only pinning or unpinning a step changes its pin, and only removing the step loses it. Adding a renewal keeps every pin.
-- **An impossible plan shows why.** A plan is only called impossible if no schedule works, and it then has at least one conflict. Each conflict is a closed loop of the plan's own requirements. Whatever dates are chosen, the days over those requirements, less any to spare, come to exactly the days that it misses by. The two dates worked out for it are that far apart.
+- **Every plan gets an answer.** The solver always ends, and never panics or overflows, unless it runs out of memory.
+- **Any date in a window leaves a workable schedule** for all the other steps, and no date outside it does. No window is empty. The list that the views draw from has each step once, with its own window, and the to-do list has the unpinned ones in the order that their windows close.
+- **A date can be tried just when it's on offer,** for a step that isn't pinned. Pinning it never makes that plan impossible on that day.
+- **Pinned dates never move.** A pinned step is offered its own date and no other. Every change that any handler saves keeps every pin, apart from these:
+  - Pinning gives a date to one step, and only if it has none.
+  - Unpinning clears that step's pin, and removing a step loses that step alone.
+  - Undo and Redo replace the whole plan, and deleting a plan loses it, after a yes.
 
-The proofs are about calls that return. They don't show that the solver never panics.
+  The compiler checks that only their own controls and keyboard commands reach these, and that nothing else writes to storage, apart from adding or opening a plan.
+- **An impossible plan shows why.** A plan is only called impossible if no schedule works, and it then has at least one conflict. Each conflict is a closed loop of the plan's own requirements, which passes no step twice. Whatever dates are chosen, the days over those requirements, less any to spare, come to exactly the days that it misses by. The two dates worked out for it belong to one step, and are that far apart. Each date along a trail is the one before it, moved by its requirement. The steps and wires that are picked to be red are those of the conflict, and no others.
+- **The figure for the whole plan** is that of the worst conflict that's listed. Unless it's marked "at least", the plan has no worse one, listed or not. It's only marked so in the case given above.
+- **A renewal drops nothing.** It adds one unpinned step and changes no other. Every wait and age survives, on the renewal if it was taken over and otherwise where it was, and the only new wire is the one from the original. It's refused only if there's no room or nothing that it serves can go stale, and the plan is then as it was.
+- **A renewal does what was said.** If it's said to repair the plan, the renewed plan is workable, with the window that was given. If it's said to miss, the renewed plan has that figure.
+
+**Where the proofs stop**
+
+- They cover the answers, and not what a view draws from them, or which plan, step and date a control passes in.
+- Apart from the solver, the list of windows and the picking of what's red, they're about calls that return. Renewals, trails, layout and views aren't proved free of panics.
+- The claim about handlers compares each change with the plan that desk.stet read just before it, and trusts that file to say which kind of change it is. It also rests on Stet's experimental model of a page.
 
 **Only tested**
 
-- That the solver gives an answer. It's compared with trying every schedule on generated plans of three steps, and run on one of 80.
-- That a conflict names no needless requirement, and that easing any one of them by the days missed clears that conflict. Another may remain. The page lists those that it finds, which may not be all there are.
-- How a renewal rewires a plan, and what it says that it would mend.
-- All that the page shows and does: the wording, the dates along a trail, the highlighting, the timeline, dragging, the forms, Undo, saving, files, two tabs at once, and the turn of midnight. Undo goes back to an earlier plan, with the pins that it had.
+- That the views put each window, trial and red mark in the right place. Ten generated plans are read back from the page, besides the examples.
+- That the forms forecast the change that they then make, and that a renewal is only said to help when it would.
+- That when later dates would mend a plan, its figure is just how many days its pins and deadlines would have to slip.
+- That easing any one requirement of a conflict by the days missed clears that conflict. Another may remain. The page lists those that it finds, which may not be all there are.
+- That Undo and Redo bring back the right plan, with the pins that it had.
+- All else that the page shows and does: the wording, the timeline, the table, dragging, saving, files, two tabs at once, and the turn of midnight, which takes up to 30 seconds to be noticed.
 
-If two tabs save within a few milliseconds of each other, one's change can be lost.
+In case a definition is wrong, the solver is also compared with plain models that share no code with it. Those try every schedule on generated plans of three steps, walk every loop on plans of up to 7, and push steps later on plans of up to 12 and on three of 80.
+
+A date isn't pinned if another tab has just pinned that step, or has saved a change during the trial, and the page says so. If two tabs save within a few milliseconds of each other, one's change can still be lost.
 
 ## How it works
 
-Every requirement becomes a limit of the form "this is at most n days after that" (requirements.stet). network.stet keeps the tightest chain of limits between every two steps, adding one limit at a time. A window's ends are a step's chains to and from the calendar, and a limit that would close a negative loop is a conflict. Since the chains themselves are kept, they also answer "Why not sooner?".
+Every requirement becomes a limit of the form "this is at most n days after that" (requirements.stet). network.stet keeps the tightest chain of limits between every two steps, adding one limit at a time. A window's ends are a step's chains to and from the calendar, and a limit that would close a negative loop is a conflict. Since the chains themselves are kept, they also answer "Why not sooner?". If a loop could run through two limits that were refused, schedule.stet makes a second pass in which pins and deadlines may slip, to find the worst.
 
 desk.stet holds the open plan and makes every change to it, sketching.stet follows the pointer on the board, and app.stet puts the views together.
 
