@@ -1,4 +1,4 @@
-import ./helpers { drawn_plans, garage, today }
+import ./helpers { drawn_plans, garage, plan_of, today }
 import ./model
 
 // The survey was ready 30 days ago and is good for 60, but the permit is at least 35 days off.
@@ -80,4 +80,26 @@ test "a renewal is said to repair a plan just when the model finds that it does"
       }
     }
   }
+}
+
+test "a renewal isn't said to help if its “at least” hides a worse conflict" {
+  var plan = plan_of(
+    [
+      Details { name: "Survey", takes: 4, deadline: today - 94 },
+      Details { name: "Permit", takes: 1, deadline: today + 122 },
+      Details { name: "Hearing" },
+    ],
+    [
+      Link { from: 3, to: 2, wait: 88, max_age: 131 },
+      Link { from: 1, to: 3, max_age: 0 },
+      Link { from: 1, to: 2, wait: 125, max_age: 128 },
+    ],
+  )
+  plan.set_pin(1, today - 23)
+  plan.set_pin(3, today - 16)
+  slow = Renewal { ..new_survey(false), takes: 60 }
+  :impossible(now) = solve(plan, today) else panic("the plan is workable")
+  :misses(left) = prospect(plan, slow, today) else panic("the renewal repairs it")
+  expect (now.miss, left.miss, model.worst_loop(renewed(plan, slow), today)) == (78, 76, 114)
+  expect not is_progress(now, left)
 }
