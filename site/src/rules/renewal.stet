@@ -2,7 +2,7 @@
 import ./agenda { Entry }
 import ./placing { spot_before }
 import ./plan { Day, Days, Details, Link, Name, Plan, Step, StepId, keeps_pins }
-import ./schedule { Impasse, can_fall_on, solve }
+import ./schedule { Conflict, Impasse, can_fall_on, solve }
 
 pub data Renewal {
   original: StepId,
@@ -149,4 +149,15 @@ pub fn prospect(plan: Plan, renewal: Renewal, today: Day) -> Prospect {
 // A renewal that's slow can trade two conflicts for one that's worse, and that's no help.
 pub fn is_progress(now: Impasse, left: Impasse) -> Bool {
   left.conflicts.size < now.conflicts.size and left.miss <= now.miss
+}
+
+// The harm that must never happen is that a renewal is said to help, and leaves a conflict that's
+// worse than the plan's figure was, whether or not that one would be listed.
+pub proof fn help_does_no_harm(plan: Plan, renewal: Renewal, today: Day, conflict: Conflict) {
+  require conflict.belongs_to(renewed(plan, renewal), today)
+  claim if solve(plan, today) is :impossible(now)
+      and prospect(plan, renewal, today) is :misses(left)
+      and is_progress(now, left) {
+    -conflict.chain.most <= now.miss
+  }
 }
