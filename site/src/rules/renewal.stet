@@ -146,9 +146,10 @@ pub fn prospect(plan: Plan, renewal: Renewal, today: Day) -> Prospect {
   }
 }
 
-// A renewal that's slow can trade two conflicts for one that's worse, and that's no help.
+// A renewal that's slow can trade two conflicts for one that's worse, and that's no help. A figure
+// that isn't exact may be hiding such a one.
 pub fn is_progress(now: Impasse, left: Impasse) -> Bool {
-  left.conflicts.size < now.conflicts.size and left.miss <= now.miss
+  left.conflicts.size < now.conflicts.size and left.is_exact and left.miss <= now.miss
 }
 
 // The harm that must never happen is that a renewal is said to help, and leaves a conflict that's
