@@ -14,11 +14,13 @@ import ./words
 
 pub view Inspector(step: Step) {
   live entry = entry_for(desk.entries, step.id)
-  live suggested: Int = if desk.trial is some(trial) and trial.id == step.id {
+  live tried: Int? = if desk.trial is some(trial) and trial.id == step.id {
     trial.day
   } else {
-    @entry?.window.earliest else clock.today
+    none
   }
+
+  live suggested: Int = @tried else @entry?.window.earliest else clock.today
 
   <article class="inspector" data-kind={step.details.kind}>
     <header>
@@ -34,7 +36,7 @@ pub view Inspector(step: Step) {
       <Pinned step={step} pin={pin}/>
     } else {
       <Offer entry={@entry}/>
-      <PinForm key={@suggested} step={step} suggested={@suggested}/>
+      <PinForm key={@tried} step={step} suggested={@suggested}/>
       if @entry is some(entry) { <Why entry={entry}/> }
     }
     <Requirements step={step}/>

@@ -3,6 +3,7 @@ import widgets/dialog { Dialog }
 import ./controls { Field }
 import ./desk
 import ./editors
+import ./following { Follow }
 import ./pinning { Forecast }
 import ./rules/plan { Days, Link, Plan, StepId }
 import ./words
@@ -15,10 +16,13 @@ pub view LinkDialog(first: StepId?, second: StepId?) {
     none
   }
 
+  live stored_wait: Days? = if @original is some(link) and link.wait > 0 { link.wait } else { none }
+  live stored_age: Days? = @original?.max_age
+
   var from = first
   var to = second
-  var wait: Days? = if @original is some(link) and link.wait > 0 { link.wait } else { none }
-  var max_age: Days? = if @original is some(link) { link.max_age } else { none }
+  var wait = @stored_wait
+  var max_age = @stored_age
 
   live link: Link? = if @from is some(from) and @to is some(to) and from != to {
     Link { from, to, wait: @wait else 0, max_age: @max_age }
@@ -34,6 +38,8 @@ pub view LinkDialog(first: StepId?, second: StepId?) {
     editors.close()
   }
 
+  <Follow field={edit @wait} value={@stored_wait}/>
+  <Follow field={edit @max_age} value={@stored_age}/>
   <Dialog aria-label="Requirement" on.close={editors.close()}>
     <form on.submit={if @link is not none { finish(@link) }}>
       <h2>"Requirement"</h2>

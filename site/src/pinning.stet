@@ -3,6 +3,7 @@ import icons { Icon }
 import time
 import ./clock
 import ./desk
+import ./following { Follow }
 import ./rules/plan { Day, Days, Details, Plan, Step, day_of }
 import ./rules/schedule { solve }
 import ./rules/trial { with_pin }
@@ -22,9 +23,11 @@ pub view Forecast(plan: Plan) {
 
 // A real date may be outside the window, so any date can be pinned, after a warning.
 pub view PinForm(step: Step, suggested: Int) {
-  var date: time.Date? = time.Date.from_day_number(suggested)
+  live suggested_date: time.Date? = time.Date.from_day_number(suggested)
+  var date = @suggested_date
   live day: Day? = if @date is some(date) { day_of(date) } else { none }
 
+  <Follow field={edit @date} value={@suggested_date}/>
   <form on.submit={if @day is some(day) { desk.pin(step.id, day) }}>
     <label>
       "Date to pin"

@@ -5,6 +5,7 @@ import widgets/dialog { Dialog }
 import widgets/menus { Menu, MenuItem, RadioItem }
 import ./clock
 import ./desk
+import ./following { Follow }
 import ./rules/examples { Example }
 import ./rules/plan { Name, Plan }
 
@@ -38,13 +39,13 @@ pub view PlanMenu() {
   match @naming {
     some(:new_plan) => <NameDialog
       title="New plan"
-      first=""
+      stored=""
       on.name={desk.add_job(Plan(value))}
       on.close={@naming = none}
     />
     some(:this_plan) => <NameDialog
       title="Rename this plan"
-      first={desk.plan.name}
+      stored={desk.plan.name}
       on.name={rename(value)}
       on.close={@naming = none}
     />
@@ -69,8 +70,8 @@ action delete_plan() {
   }
 }
 
-view NameDialog(title: Str, first: Str, on.name: Name, on.close) {
-  var typed: Text = first
+view NameDialog(title: Str, stored: Text, on.name: Name, on.close) {
+  var typed: Text = stored
   live name = Name.of(unicode.trim(@typed))
 
   fn submit() {
@@ -78,6 +79,7 @@ view NameDialog(title: Str, first: Str, on.name: Name, on.close) {
     on.close()
   }
 
+  <Follow field={edit @typed} value={stored}/>
   <Dialog aria-label={title} on.close={on.close()}>
     <form on.submit={submit()}>
       <h2>{title}</h2>

@@ -7,22 +7,20 @@ import ./card { KindIcon }
 import ./controls { Field }
 import ./desk
 import ./editors
+import ./following { Follow }
 import ./pinning { Forecast, first_date, last_date }
 import ./rules/plan { Day, Days, Details, Kind, Name, Plan, Spot, Step, StepId, day_of }
 
 // `step` is none for a new one, which goes at `spot`. If it was drawn at the end of a wire from
 // `after`, the wire's terms are asked for next.
 pub view StepDialog(step: Step?, spot: Spot, after: StepId? = none) {
-  var name: Text = step?.details.name else ""
-  var kind = step?.details.kind else Kind.document
-  var takes: Days? = if step is some(known) and known.details.takes > 0 {
-    known.details.takes
-  } else {
-    none
-  }
+  live stored = fields_of(step?.details)
 
-  var not_before = date_of(step?.details.not_before)
-  var deadline = date_of(step?.details.deadline)
+  var name = @stored.name
+  var kind = @stored.kind
+  var takes = @stored.takes
+  var not_before = @stored.not_before
+  var deadline = @stored.deadline
 
   live details = read_details(@name, @kind, @takes, @not_before, @deadline)
   live title = if step is none { "Add a step" } else { "Edit step" }
@@ -39,6 +37,11 @@ pub view StepDialog(step: Step?, spot: Spot, after: StepId? = none) {
     if after is not none { editors.open(:link(after, saved)) } else { editors.close() }
   }
 
+  <Follow field={edit @name} value={@stored.name}/>
+  <Follow field={edit @kind} value={@stored.kind}/>
+  <Follow field={edit @takes} value={@stored.takes}/>
+  <Follow field={edit @not_before} value={@stored.not_before}/>
+  <Follow field={edit @deadline} value={@stored.deadline}/>
   <Dialog aria-label={@title} on.close={editors.close()}>
     <form on.submit={save()}>
       <h2>{@title}</h2>
@@ -75,6 +78,25 @@ pub view StepDialog(step: Step?, spot: Spot, after: StepId? = none) {
       </footer>
     </form>
   </Dialog>
+}
+
+data Fields {
+  name: Text = "",
+  kind: Kind = :document,
+  takes: Days? = none,
+  not_before: time.Date? = none,
+  deadline: time.Date? = none,
+}
+
+fn fields_of(stored: Details?) -> Fields {
+  details = stored else return Fields {}
+  Fields {
+    name: details.name,
+    kind: details.kind,
+    takes: if details.takes > 0 { details.takes } else { none },
+    not_before: date_of(details.not_before),
+    deadline: date_of(details.deadline),
+  }
 }
 
 fn date_of(day: Day?) -> time.Date? { day.map(number => time.Date.from_day_number(number)) }
