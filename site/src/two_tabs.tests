@@ -1,6 +1,6 @@
 // Two tabs that are open on the same plans.
 import test_tabs { BrowserTab, css, open_tab }
-import ./helpers { choose, saved_plans, select, windows }
+import ./helpers { add_step, choose, pin, saved_plans, select, verdict, windows }
 
 with test_tabs
 
@@ -78,4 +78,41 @@ test "a form that's open across another tab's edit saves what it would have if o
 
   for entry in [theirs] + hers { save_entry(alone, entry) }
   expect saved_plans(tab) == saved_plans(alone)
+}
+
+// A tab that's frozen in the background doesn't hear of what another saves.
+fn miss(tab: BrowserTab, other: BrowserTab) {
+  tab.store(:local, "permit-plans", saved_plans(other), is_heard: false)
+}
+
+test "a date that the form says would fit isn't pinned once another tab has ruled it out" {
+  (tab, other) = (open_tab("/"), open_tab("/", browser: "other"))
+  select(tab, "Zoning hearing")
+  tab.type("Date to pin", "2027-04-24")
+  pin(other, "Neighbor notice", "2027-03-01")
+  miss(tab, other)
+  expect tab.texts(css(".forecast")) == ["Everything would fit."]
+  tab.click("Pin")
+  expect verdict(tab).starts_with("Everything fits.")
+  expect tab.texts(css(".forecast")) == ["The plan would miss by 24 days."]
+}
+
+test "removing a step doesn't remove the one that another tab has put in its place" {
+  (tab, other) = (open_tab("/"), open_tab("/", browser: "other"))
+  select(tab, "Building permit")
+  select(other, "Building permit")
+  other.click("Remove step")
+  add_step(other, "Bond", "3")
+  miss(tab, other)
+  tab.click("Remove step")
+  expect tab.texts(css(".timeline .name")).has("Bond")
+}
+
+test "a tab that she comes back to shows what was saved while she was away" {
+  (tab, other) = (open_tab("/"), open_tab("/", browser: "other"))
+  tab.hide()
+  pin(other, "Neighbor notice", "2027-03-01")
+  miss(tab, other)
+  tab.show()
+  expect windows(tab)[1..3] == ["Mar 1", "Mar 11 – Mar 31"]
 }
