@@ -1,5 +1,5 @@
 // Two tabs that are open on the same plans.
-import test_tabs { BrowserTab, css, open_tab }
+import test_tabs { BrowserTab, css, open_tab, role }
 import ./helpers { add_step, choose, pin, saved_plans, select, verdict, windows }
 
 with test_tabs
@@ -115,4 +115,35 @@ test "a tab that she comes back to shows what was saved while she was away" {
   miss(tab, other)
   tab.show()
   expect windows(tab)[1..3] == ["Mar 1", "Mar 11 – Mar 31"]
+}
+
+// Each way to change a plan, as the buttons to press once the boundary survey is selected.
+const changes: List<List<Text>> = [
+  ["Unpin"],
+  ["Remove step"],
+  ["Record"],
+  ["Open Soils report", "Pin"],
+  ["Try a date for Soils report", "Pin it"],
+  ["Edit step", "Filing", "Save"],
+  [title_link, "Remove"],
+  ["Tidy the board"],
+  ["Undo"],
+]
+
+test "no change is made to a plan that she hasn't seen, and a form stays open to try again" {
+  set_time_limit(120s)
+  buttons = changes[each(0..9)]
+  (tab, other) = (open_tab("/"), open_tab("/", browser: "other"))
+  pin(tab, "Title report", "2027-06-01")
+  select(tab, "Boundary survey")
+  tab.type("Ready on", "2027-02-20")
+  for button in buttons[..buttons.size - 1] { tab.click(button) }
+  had_form = tab.is_visible(role(:dialog))
+
+  add_step(other, "Bond", "3")
+  miss(tab, other)
+  tab.click(buttons[buttons.size - 1])
+  expect saved_plans(tab) == saved_plans(other)
+  expect tab.is_visible("Another tab has changed this plan, so check it and try again.")
+  expect tab.count(css(".step-card")) == 8 and tab.is_visible(role(:dialog)) == had_form
 }
