@@ -61,23 +61,35 @@ task keep_first_binder {
   if @store.found is none and not @store.is_unreadable { @store.set(@first_binder) }
 }
 
-// Makes a change as one step that can be undone. It has to leave every pin as it is.
-pub fn change(make_change: fn(edit Plan)) { revise(:drawing, make_change) }
+// A tab that's frozen in the background doesn't hear of what another saves.
+task catch_up_on_return {
+  loop {
+    await Window.wait_for(["visibilitychange", "pageshow", "focus"])
+    @store.read_again()
+  }
+}
+
+// Makes a change as one step that can be undone. It has to leave every pin as it is. Returns false
+// if another tab got there first, so that a form can stay open.
+pub fn change(make_change: fn(edit Plan)) -> ignorable Bool { revise(:drawing, make_change) }
 
 pub fn undo() { revise(:retracing, draft => @history.undo(edit draft)) }
 
 pub fn redo() { revise(:retracing, draft => @history.redo(edit draft)) }
 
-// Begins from the newest saved plan, so that a pin that another tab has just made isn't lost.
-fn revise(purpose: Purpose, make_change: fn(edit Plan)) {
-  id = @job.id
+// She chose the change by what's on the screen, so it's only made if that's still what's saved.
+fn revise(purpose: Purpose, make_change: fn(edit Plan)) -> ignorable Bool {
+  seen = copy @job
   @store.read_again()
-  if @job.id != id { return }
+  if @job != seen {
+    toasts.show("Another tab has changed this plan, so check it and try again.", kind: :warning)
+    return false
+  }
 
-  before = copy @plan
-  var draft = copy before
+  var draft = copy seen.plan
   make_change(edit draft)
-  save(id, purpose, before, draft)
+  save(seen.id, purpose, seen.plan, draft)
+  true
 }
 
 fn save(id: Int, purpose: Purpose, before: Plan, after: Plan) {
@@ -116,22 +128,12 @@ pub fn select(id: StepId?) {
 pub fn show_conflict(number: Int) { @conflict_number = number }
 
 pub fn remove_step(id: StepId) {
-  revise(:removing(id), draft => draft.remove_step(id))
-  @selected_id = none
+  if revise(:removing(id), draft => draft.remove_step(id)) { @selected_id = none }
 }
 
-// Another tab may have pinned or removed the step since this one last heard.
-pub fn pin(id: StepId, day: Day) {
-  var is_pinned = false
-  revise(:pinning(id), draft => is_pinned = pin_if_free(edit draft, id, day))
-  if not is_pinned { warn_of_other_tab() }
-}
+pub fn pin(id: StepId, day: Day) { revise(:pinning(id), draft => pin_if_free(edit draft, id, day)) }
 
 pub fn unpin(id: StepId) { revise(:unpinning(id), draft => draft.set_pin(id, none)) }
-
-fn warn_of_other_tab() {
-  toasts.show("Another tab has just made a change, so that date wasn’t pinned.", kind: :warning)
-}
 
 pub fn try_date(id: StepId, day: Int) {
   @asked_trial = Day.of(day).map(valid => Trial { id, day: valid })
@@ -141,8 +143,6 @@ pub fn try_date(id: StepId, day: Int) {
 pub fn end_trial() { @asked_trial = none }
 
 pub fn pin_trial() {
-  // A change in another tab ends the trial, since its date may no longer be on offer.
-  @store.read_again()
-  Trial { id, day } = copy @trial else return warn_of_other_tab()
+  Trial { id, day } = copy @trial else return
   pin(id, day)
 }

@@ -34,8 +34,7 @@ pub view LinkDialog(first: StepId?, second: StepId?) {
 
   fn finish(entered: Link?) {
     was = @original
-    desk.change(draft => rewire(edit draft, was, entered))
-    editors.close()
+    if desk.change(draft => rewire(edit draft, was, entered)) { editors.close() }
   }
 
   <Follow field={edit @wait} value={@stored_wait}/>

@@ -14,6 +14,15 @@ type Naming = new_plan | this_plan
 pub view PlanMenu() {
   var naming: Naming? = none
 
+  fn start_plan(name: Name) {
+    desk.add_job(Plan(name))
+    @naming = none
+  }
+
+  fn rename(name: Name) {
+    if desk.change(draft => draft.rename(name)) { @naming = none }
+  }
+
   <Menu class="plan-menu" popup_label="Plans">
     view label() {
       <Icon name={icons.folder_open}/> <span>{desk.plan.name}</span> <Icon
@@ -40,7 +49,7 @@ pub view PlanMenu() {
     some(:new_plan) => <NameDialog
       title="New plan"
       stored=""
-      on.name={desk.add_job(Plan(value))}
+      on.name={start_plan(value)}
       on.close={@naming = none}
     />
     some(:this_plan) => <NameDialog
@@ -52,8 +61,6 @@ pub view PlanMenu() {
     none => {}
   }
 }
-
-fn rename(name: Name) { desk.change(draft => draft.rename(name)) }
 
 action delete_plan() {
   skip if running
@@ -74,14 +81,9 @@ view NameDialog(title: Str, stored: Text, on.name: Name, on.close) {
   var typed: Text = stored
   live name = Name.of(unicode.trim(@typed))
 
-  fn submit() {
-    on.name(copy @name else return)
-    on.close()
-  }
-
   <Follow field={edit @typed} value={stored}/>
   <Dialog aria-label={title} on.close={on.close()}>
-    <form on.submit={submit()}>
+    <form on.submit={on.name(copy @name else return)}>
       <h2>{title}</h2>
       <label>"Name of the job" <input autofocus maxlength="60" value={edit @typed}/></label>
       <footer>

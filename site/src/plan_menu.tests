@@ -66,6 +66,8 @@ test "a pin that this tab hasn't heard of yet survives its next change, and its 
   expect windows(tab)[3] == "Mar 11"
   tab.store(:local, "permit-plans", saved.replace(`"pin":20887`, `"pin":20889`), is_heard: false)
   pin(tab, "Neighbor notice", "2027-03-03")
+  expect windows(tab)[1] == "Mar 1 – Apr 14" and windows(tab)[3] == "Mar 12"
+  tab.click("Pin")
   expect windows(tab)[1] == "Mar 3" and windows(tab)[3] == "Mar 12"
 }
 
@@ -83,7 +85,7 @@ test "pinning a step that another tab has just pinned leaves that date where it 
   pin_unheard(tab, "Soils report", "2027-03-10")
   tab.click("Pin")
   expect windows(tab)[3] == "Mar 10"
-  expect tab.is_visible("Another tab has just made a change, so that date wasn’t pinned.")
+  expect tab.is_visible("Another tab has changed this plan, so check it and try again.")
 }
 
 test "a tried date isn't pinned once another tab's pin has taken it off offer" {
@@ -92,7 +94,7 @@ test "a tried date isn't pinned once another tab's pin has taken it off offer" {
   pin_unheard(tab, "Neighbor notice", "2027-03-01")
   tab.click("Pin it")
   expect windows(tab)[1..3] == ["Mar 1", "Mar 11 – Mar 31"]
-  expect tab.is_visible("Another tab has just made a change, so that date wasn’t pinned.")
+  expect tab.is_visible("Another tab has changed this plan, so check it and try again.")
 }
 
 test "saved plans that can't be read are reported, and kept" {

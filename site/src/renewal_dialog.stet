@@ -91,7 +91,7 @@ fn describe(found: Prospect) -> Text {
 
 fn add(entered: Renewal) {
   var added: StepId? = none
-  desk.change(draft => added = renew(edit draft, entered))
+  if not desk.change(draft => added = renew(edit draft, entered)) { return }
   if added is none {
     toasts.show("The renewal couldn’t be added.", kind: :warning)
   }

@@ -28,7 +28,7 @@ pub view StepDialog(step: Step?, spot: Spot, after: StepId? = none) {
   fn save() {
     entered = copy @details else return
     var saved: StepId? = none
-    desk.change(draft => saved = put(edit draft, step?.id, entered, spot))
+    if not desk.change(draft => saved = put(edit draft, step?.id, entered, spot)) { return }
     if saved is none {
       return toasts.show("There’s no room for another step.", kind: :warning)
     }

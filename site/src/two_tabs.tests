@@ -49,7 +49,7 @@ fn open_form(tab: BrowserTab, form: Form) {
   // It's the title report, whatever that's called by now.
   tab.click(css(".timeline li:nth-child(6) .name"))
   match form {
-    :step => tab.click("Edit step")
+    :step => tab.press("e")
     :link => tab.click(css(".serves .requirement"))
     :plan_name => choose(tab, "Rename this plan…")
   }
@@ -126,13 +126,14 @@ const changes: List<List<Text>> = [
   ["Try a date for Soils report", "Pin it"],
   ["Edit step", "Filing", "Save"],
   [title_link, "Remove"],
+  ["Alder Street addition", "Rename this plan…", "Save"],
   ["Tidy the board"],
   ["Undo"],
 ]
 
 test "no change is made to a plan that she hasn't seen, and a form stays open to try again" {
   set_time_limit(120s)
-  buttons = changes[each(0..9)]
+  buttons = changes[each(0..10)]
   (tab, other) = (open_tab("/"), open_tab("/", browser: "other"))
   pin(tab, "Title report", "2027-06-01")
   select(tab, "Boundary survey")

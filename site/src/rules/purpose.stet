@@ -24,7 +24,7 @@ spec fn is_in_step(before: Plan, after: Plan) -> Bool {
 }
 
 // Returns false, and changes nothing, if the step is pinned already or has gone.
-pub fn pin_if_free(edit plan: Plan, id: StepId, day: Day) -> Bool {
+pub fn pin_if_free(edit plan: Plan, id: StepId, day: Day) -> ignorable Bool {
   claim Purpose.pinning(id).allows(old plan, plan)
   claim result == any step in (old plan).steps { step.id == id and step.pin is none }
   claim if result { plan.step(id)?.pin == day } else { identical(plan, old plan) }
