@@ -1,6 +1,8 @@
 // Two tabs that are open on the same plans.
 import test_tabs { BrowserTab, css, open_tab, role }
-import ./helpers { add_step, choose, pin, saved_plans, select, verdict, windows }
+import ./helpers {
+  add_step, choose, first_windows, pin, saved_plans, select, start_plan, verdict, windows,
+}
 
 with test_tabs
 
@@ -147,4 +149,13 @@ test "no change is made to a plan that she hasn't seen, and a form stays open to
   expect saved_plans(tab) == saved_plans(other)
   expect tab.is_visible("Another tab has changed this plan, so check it and try again.")
   expect tab.count(css(".step-card")) == 8 and tab.is_visible(role(:dialog)) == had_form
+}
+
+test "a step that's removed by mistake can be brought back after work on another plan" {
+  (tab, other) = (open_tab("/"), open_tab("/"))
+  select(tab, "Boundary survey")
+  tab.press("delete")
+  start_plan(other, "Elm Court")
+  tab.press("ctrl+z")
+  expect windows(tab) == first_windows
 }
