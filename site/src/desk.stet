@@ -4,7 +4,7 @@ import extra/undo
 import widgets/toasts
 import ./clock
 import ./rules/agenda { Entry, agenda_of }
-import ./rules/binder { Binder }
+import ./rules/binder { Binder, Job }
 import ./rules/examples { Example }
 import ./rules/plan { Day, Plan, Step, StepId }
 import ./rules/purpose { Purpose, pin_if_free }
@@ -13,7 +13,7 @@ import ./rules/trial { Trial, if_offered, with_pin }
 
 var first_binder = Binder(Example.addition.plan(clock.today))
 
-live store = storage.slot("permit-plans", @first_binder, on.outside_change: forget_history())
+live store = storage.slot("permit-plans", @first_binder, on.outside_change: hear_other_tab())
 
 live last_opened = storage.slot("last-opened-plan", 1)
 
@@ -28,6 +28,9 @@ pub live jobs = @store.value.jobs
 pub live job = @store.value.job(@open_id)
 pub live plan = @job.plan
 pub live is_unreadable = @store.is_unreadable
+
+// The open job as this tab last left it, which is what the history leads back from.
+var known_job = @job
 
 live solved = agenda_of(@plan, clock.today)
 
@@ -96,11 +99,17 @@ fn save(id: Int, purpose: Purpose, before: Plan, after: Plan) {
   if purpose != :retracing and after != before { @history.record(before) }
   @asked_trial = none
   @store.change(binder => binder.replace(id, after))
+  @known_job = Job { id, plan: after }
+}
+
+fn hear_other_tab() {
+  if @known_job != @job { forget_history() }
 }
 
 // Undo would otherwise bring back a plan over another one, or over another tab's work.
 fn forget_history() {
   @history.clear()
+  @known_job = @job
   @asked_trial = none
 }
 
