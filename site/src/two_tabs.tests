@@ -1,7 +1,8 @@
 // Two tabs that are open on the same plans.
 import test_tabs { BrowserTab, css, open_tab, role }
 import ./helpers {
-  add_step, choose, first_windows, pin, saved_plans, select, start_plan, verdict, windows,
+  add_step, choose, first_windows, open_plan_name, pin, saved_plans, select, start_plan, verdict,
+  windows,
 }
 
 with test_tabs
@@ -158,4 +159,16 @@ test "a step that's removed by mistake can be brought back after work on another
   start_plan(other, "Elm Court")
   tab.press("ctrl+z")
   expect windows(tab) == first_windows
+}
+
+test "a new name for a plan that another tab deletes isn't given to the next one" {
+  tab = open_tab("/")
+  start_plan(tab, "Elm")
+  other = open_tab("/")
+  choose(tab, "Rename this plan…")
+  tab.type("Name of the job", "Elm Court")
+  choose(other, "Delete this plan…")
+  other.click("Delete")
+  tab.press("enter")
+  expect open_plan_name(other) == "Alder Street addition"
 }
