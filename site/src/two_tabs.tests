@@ -1,9 +1,11 @@
 // Two tabs that are open on the same plans.
+import json
 import test_tabs { BrowserTab, css, open_tab, role }
 import ./helpers {
   add_step, choose, first_windows, open_plan_name, pin, saved_plans, select, start_plan, verdict,
   windows,
 }
+import ./rules/binder { Binder }
 
 with test_tabs
 
@@ -171,4 +173,44 @@ test "a new name for a plan that another tab deletes isn't given to the next one
   other.click("Delete")
   tab.press("enter")
   expect open_plan_name(other) == "Alder Street addition"
+}
+
+// What takes the place of a plan or a step may have steps with the same ids.
+test "no form or selection outlives the plan or the step that it was for" {
+  set_time_limit(120s)
+  (form, is_whole_plan) = each(
+    (Form.step, true),
+    (Form.link, true),
+    (Form.plan_name, true),
+    (Form.step, false),
+    (Form.link, false),
+  )
+  tab = open_tab("/")
+  open_form(tab, form)
+  expect tab.count(css("dialog, .inspector")) == 2
+
+  first = saved_plans(tab)
+  var binder = json.try_decode<Binder>(first) else panic("the saved plans can't be read")
+  var plan = binder.job(1).plan
+  if is_whole_plan {
+    _ = binder.add(plan)
+    binder.remove(1)
+  } else {
+    plan.remove_step(6)
+    binder.replace(1, plan)
+  }
+
+  for saved in [json.encode(binder), first] {
+    tab.store(:local, "permit-plans", saved)
+    expect tab.count(css("dialog, .inspector")) == 0
+  }
+}
+
+test "a requirement can't be moved to a step that another tab has removed" {
+  (tab, other) = (open_tab("/"), open_tab("/"))
+  tab.click(title_link)
+  tab.type("Earlier step", "Soils report")
+  select(other, "Soils report")
+  other.press("delete")
+  expect tab.is_disabled("Save")
 }
