@@ -103,7 +103,9 @@ fn save(id: Int, purpose: Purpose, before: Plan, after: Plan) {
 }
 
 fn hear_other_tab() {
-  if @known_job != @job { forget_history() }
+  // The selected step's id may come to mean another step.
+  if @job.id != @known_job.id or @selected is none { @selected_id = none }
+  if @job != @known_job { forget_history() }
 }
 
 // Undo would otherwise bring back a plan over another one, or over another tab's work.

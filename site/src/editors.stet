@@ -14,13 +14,31 @@ pub type Editor =
   | link(from: StepId?, to: StepId?)
   | renewal(suggested: Renewal)
 
-// An editor belongs to the job that it was opened on, which another tab may delete meanwhile.
+fn Editor.steps(self) -> List<StepId> {
+  ids: List<StepId?> = match self {
+    :new_step(_, _) => []
+    :step(id) => [id]
+    :link(from, to) => [from, to]
+    :renewal(suggested) => [suggested.original]
+  }
+
+  ids.filter_map(id => id)
+}
+
+// An editor belongs to the job and the steps that it was opened on, which another tab may remove.
 var opened: (Int, Editor)? = none
 
-pub live current: Editor? = if @opened is some((job_id, editor)) and job_id == desk.job.id {
+pub live current: Editor? = if @opened is some((job_id, editor)) and job_id == desk.job.id and editor.steps().all(id => desk.plan.step(id) is not none) {
   editor
 } else {
   none
+}
+
+// Otherwise it would open again on the next step to be given that id.
+task close_for_good {
+  run while @opened is not none and @current is none
+
+  close()
 }
 
 pub fn open(editor: Editor) {

@@ -24,7 +24,10 @@ pub view LinkDialog(first: StepId?, second: StepId?) {
   var wait = @stored_wait
   var max_age = @stored_age
 
-  live link: Link? = if @from is some(from) and @to is some(to) and from != to {
+  live link: Link? = if @from is some(from)
+      and @to is some(to)
+      and from != to
+      and [from, to].all(id => desk.plan.step(id) is not none) {
     Link { from, to, wait: @wait else 0, max_age: @max_age }
   } else {
     none

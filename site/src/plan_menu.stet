@@ -14,6 +14,13 @@ type Naming = new_plan | this_plan
 pub view PlanMenu() {
   var naming: Naming? = none
 
+  // Another tab may delete the plan that's being renamed.
+  task stop_renaming {
+    restart on desk.job.id
+
+    if @naming == :this_plan { @naming = none }
+  }
+
   fn start_plan(name: Name) {
     desk.add_job(Plan(name))
     @naming = none
