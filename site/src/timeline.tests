@@ -79,6 +79,23 @@ test "at midnight the windows move on, a trial of yesterday ends, and the pin st
   expect windows(tab)[0] == "Feb 9"
 }
 
+test "yesterday is off offer just after midnight, however the page's timer falls" {
+  tab = open_blank_tab()
+  tab.set_time_zone("Pacific/Kiritimati")
+  tab.visit("/")
+  wait(59m)
+  late = each(20s, 5s, 45s)
+  wait(late)
+  tab.reload()
+  tab.press_in("Try a date for Neighbor notice", "enter")
+
+  // The test's clock began a moment after 11.
+  wait(58s - late)
+  expect tab.is_visible("Pin it")
+  wait(4s)
+  expect not tab.is_visible("Pin it") and windows(tab)[1] == "Mar 2 – Apr 14"
+}
+
 test "bars are drawn on their dates, and a drag past the end stops at the last one" {
   tab = open_tab("/")
   bars = tab.bounding_boxes(css(".timeline .window"))
