@@ -9,9 +9,10 @@ fn read_today() -> Day {
   day_of(date) else panic("the device's date isn't between 2000 and 2199")
 }
 
+// A timer for midnight would be late if the device slept, so this just keeps looking.
 task follow_the_date {
   loop {
-    await sleep(30s)
+    await sleep(1s)
     @today = read_today()
   }
 }
