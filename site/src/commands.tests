@@ -50,3 +50,20 @@ test "N opens a blank form for a step" {
   tab.press("n")
   expect tab.is_focused("Name") and tab.value("Name") == ""
 }
+
+test "Delete in the menu of plans doesn't remove the selected step behind it" {
+  tab = open_tab("/")
+  select(tab, "Boundary survey")
+  tab.click(css(".plan-menu"))
+  tab.press("delete")
+  expect windows(tab) == first_windows
+}
+
+test "Enter that's held a little long tries a date, and doesn't pin it" {
+  tab = open_tab("/")
+  tab.focus("Try a date for Soils report")
+  tab.key_down("enter")
+  tab.key_repeat("enter")
+  tab.key_up("enter")
+  expect tab.is_visible("Pin it") and tab.is_disabled("Undo")
+}
