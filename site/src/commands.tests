@@ -1,5 +1,5 @@
 import test_tabs { css, open_tab, role }
-import ./helpers { first_windows, select, windows }
+import ./helpers { first_windows, pin, saved_plans, select, windows }
 
 with test_tabs
 
@@ -66,4 +66,22 @@ test "Enter that's held a little long tries a date, and doesn't pin it" {
   tab.key_repeat("enter")
   tab.key_up("enter")
   expect tab.is_visible("Pin it") and tab.is_disabled("Undo")
+}
+
+test "no shortcut reaches the plan from behind a menu or a dialog" {
+  set_time_limit(120s)
+  tab = open_tab("/")
+  pin(tab, "Soils report", "2027-03-10")
+  pin(tab, "Title report", "2027-06-01")
+  tab.press("ctrl+z")
+  before = saved_plans(tab)
+  tab.click(each("Alder Street addition", "Keyboard shortcuts"))
+  for key in ["delete", "ctrl+z", "ctrl+shift+z", "t", "n", "e"] {
+    tab.press(key)
+    expect saved_plans(tab) == before and tab.count(css("form:has(h2)")) == 0
+  }
+
+  tab.press("escape")
+  tab.press("ctrl+z")
+  expect windows(tab) == first_windows
 }
