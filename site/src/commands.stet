@@ -35,6 +35,9 @@ var listener = shortcuts.Listener()
 var shows_help = false
 
 pub fn press(event: KeyEvent) {
+  // A dialog keeps its keys to itself, but a menu lets through those that it has no use for.
+  if not Window.find("[role=menu]", "role").is_empty() { return }
+
   if @listener.press(event, @commands) is some(chosen) { run(chosen) }
 }
 

@@ -108,6 +108,7 @@ view Slider(entry: Entry, day: Day?, axis: Axis) {
     on.input={desk.try_date(id, first + value)}
     on.click={if desk.trial?.id != id { desk.try_date(id, first) }}
     on.keydown.enter={
+      if event.repeat { return }
       if desk.trial?.id == id { desk.pin_trial() } else { desk.try_date(id, first) }
     }
   />
