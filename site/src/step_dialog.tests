@@ -1,5 +1,5 @@
 import test_tabs { css, open_tab, role }
-import ./helpers { add_step, first_windows, select, start_plan, verdict, windows }
+import ./helpers { add_step, first_windows, pin, select, start_plan, verdict, windows }
 
 with test_tabs
 
@@ -11,6 +11,15 @@ test "steps are added to a blank sheet, with and without a deadline" {
   add_step(tab, "Permit", "7", ready_by: "2027-03-08")
   expect windows(tab) == ["Mar 1 or later", "Mar 1 only"]
   expect tab.texts(css(".inspector h2")) == ["Permit"]
+}
+
+test "the top line doesn't deny a deadline that a pinned step has" {
+  tab = open_tab("/")
+  start_plan(tab, "Elm Court")
+  add_step(tab, "Survey", "10")
+  add_step(tab, "Permit", "7", ready_by: "2027-04-01")
+  pin(tab, "Permit", "2027-03-05")
+  expect verdict(tab) == "Everything fits. Nothing that’s still to do has a last day."
 }
 
 test "editing a step keeps what wasn't touched, and its pin" {
