@@ -7,7 +7,7 @@ test "steps are added to a blank sheet, with and without a deadline" {
   tab = open_tab("/")
   start_plan(tab, "Elm Court")
   add_step(tab, "Survey", "10")
-  expect verdict(tab) == "Everything fits. No window closes, since nothing has a deadline."
+  expect verdict(tab) == "Everything fits. Nothing that’s still to do has a last day."
   add_step(tab, "Permit", "7", ready_by: "2027-03-08")
   expect windows(tab) == ["Mar 1 or later", "Mar 1 only"]
   expect tab.texts(css(".inspector h2")) == ["Permit"]

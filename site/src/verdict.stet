@@ -31,6 +31,6 @@ fn shortfall(impasse: Impasse) -> Text {
 fn most_pressing(entries: [Entry], today: Day) -> Text {
   to_do = agenda.to_do(entries)
   next = to_do.first() else return "Every date is pinned."
-  latest = next.window.latest else return "No window closes, since nothing has a deadline."
+  latest = next.window.latest else return "Nothing that’s still to do has a last day."
   "Most pressing: {next.step.details.name}, by {words.date(latest, today)} ({words.from_today(latest, today)})."
 }
