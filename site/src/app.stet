@@ -31,9 +31,9 @@ claim never uses desk.save except [
 claim never uses desk.pin except [pinning.PinForm, desk.pin_trial]
 claim never uses desk.pin_trial except [timeline.Slider, timeline.TrialBar]
 claim never uses desk.unpin except [inspector.UnpinButton]
-claim never uses desk.remove_step except [inspector.RemoveButton, commands.run]
-claim never uses desk.undo except [masthead.HistoryButtons, commands.run]
-claim never uses desk.redo except [masthead.HistoryButtons, commands.run]
+claim never uses desk.remove_step except [inspector.RemoveButton, commands.press]
+claim never uses desk.undo except [masthead.HistoryButtons, commands.press]
+claim never uses desk.redo except [masthead.HistoryButtons, commands.press]
 
 // There's no other way to change a saved plan, apart from deleting it, which asks first.
 claim never uses Storage.set except [

@@ -53,7 +53,11 @@ pub view Board() {
       </p>
     }
     <div class="tools">
-      <IconButton icon={icons.wand_sparkles} label="Tidy the board" on.click={commands.run(:tidy)}/>
+      <IconButton
+        icon={icons.wand_sparkles}
+        label="Tidy the board"
+        on.click={commands.tidy_board()}
+      />
       <IconButton icon={icons.minus} label="Zoom out" on.click={sketching.zoom(0.8)}/>
       <IconButton icon={icons.plus} label="Zoom in" on.click={sketching.zoom(1.25)}/>
       <IconButton icon={icons.maximize} label="Show all" on.click={sketching.show_all()}/>

@@ -7,16 +7,7 @@ import ./rules/placing { next_spot }
 import ./rules/tidy { tidy }
 import ./sketching
 
-pub type Action =
-  | add_step
-  | edit_step
-  | remove_step
-  | undo
-  | redo
-  | tidy
-  | show_all
-  | back_out
-  | help
+type Action = add_step | edit_step | remove_step | undo | redo | tidy | show_all | back_out | help
 
 // As a constant, this would stop the claims in app.stet from being proved.
 live commands: List<Command<Action>> = [
@@ -41,24 +32,31 @@ pub fn press(event: KeyEvent) {
   if @listener.press(event, @commands) is some(chosen) { run(chosen) }
 }
 
-pub fn run(chosen: Action) {
+fn run(chosen: Action) {
   // A drag is abandoned first, since the plan or the board is about to change under it.
   was_dragging = sketching.let_go()
   match chosen {
-    :add_step => editors.open(:new_step(next_spot(desk.plan.steps), none))
+    :add_step => add_step()
     :edit_step => editors.open(:step(desk.selected?.id else return))
     :remove_step => desk.remove_step(desk.selected?.id else return)
     :undo => desk.undo()
     :redo => desk.redo()
-    :tidy => {
-      desk.change(draft => tidy(edit draft))
-      sketching.show_all()
-    }
+    :tidy => tidy_board()
     :show_all => sketching.show_all()
     :back_out => if not was_dragging { back_out() }
-    :help => @shows_help = true
+    :help => show_help()
   }
 }
+
+// Buttons call these and not `run`, which can also remove a step or undo a pin.
+pub fn add_step() { editors.open(:new_step(next_spot(desk.plan.steps), none)) }
+
+pub fn tidy_board() {
+  desk.change(draft => tidy(edit draft))
+  sketching.show_all()
+}
+
+pub fn show_help() { @shows_help = true }
 
 fn back_out() {
   if desk.trial is none { desk.select(none) } else { desk.end_trial() }

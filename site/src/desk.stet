@@ -142,7 +142,9 @@ pub fn remove_step(id: StepId) {
   if revise(:removing(id), draft => draft.remove_step(id)) { @selected_id = none }
 }
 
-pub fn pin(id: StepId, day: Day) { revise(:pinning(id), draft => pin_if_free(edit draft, id, day)) }
+pub fn pin(id: StepId, day: Day) {
+  revise(:pinning(id), draft => pin_if_free(edit draft, id, day))
+}
 
 pub fn unpin(id: StepId) { revise(:unpinning(id), draft => draft.set_pin(id, none)) }
 

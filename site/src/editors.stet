@@ -28,7 +28,9 @@ fn Editor.steps(self) -> List<StepId> {
 // An editor belongs to the job and the steps that it was opened on, which another tab may remove.
 var opened: (Int, Editor)? = none
 
-pub live current: Editor? = if @opened is some((job_id, editor)) and job_id == desk.job.id and editor.steps().all(id => desk.plan.step(id) is not none) {
+pub live current: Editor? = if @opened is some((job_id, editor))
+    and job_id == desk.job.id
+    and editor.steps().all(id => desk.plan.step(id) is not none) {
   editor
 } else {
   none

@@ -15,11 +15,11 @@ pub view Masthead() {
         class="wide-only"
         icon={icons.keyboard}
         label="Keyboard shortcuts"
-        on.click={commands.run(:help)}
+        on.click={commands.show_help()}
       />
       <FileButtons/>
       <HistoryButtons/>
-      <button class="primary" on.click={commands.run(:add_step)}>
+      <button class="primary" on.click={commands.add_step()}>
         <Icon name={icons.plus}/>"Add step"
       </button>
     </div>
