@@ -17,6 +17,12 @@ test "pins, and which plan is open, outlast a reload" {
   expect windows(tab)[3] == "Mar 10"
 }
 
+test "a pin is saved in the one area that outlasts a crash of the browser" {
+  tab = open_tab("/")
+  pin(tab, "Soils report", "2027-03-10")
+  expect (tab.stored(:unsent, "permit-plans") else "").contains(`"pin":20887`)
+}
+
 test "Undo doesn't reach from one plan into another" {
   tab = open_tab("/")
   pin(tab, "Soils report", "2027-03-10")
