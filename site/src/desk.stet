@@ -13,7 +13,11 @@ import ./rules/trial { Trial, if_offered, with_pin }
 
 var first_binder = Binder(Example.addition.plan(clock.today))
 
-live store = storage.slot("permit-plans", @first_binder, on.outside_change: hear_other_tab())
+// Earlier versions of the page saved here. It's only read, until there's something in `store`.
+live earlier_store = storage.slot("permit-plans", @first_binder)
+
+// In any other area, a browser that's killed can lose a minute of saves.
+live store = storage.slot("permit-plans", @earlier_store.value, area: :unsent, on.outside_change: hear_other_tab())
 
 live last_opened = storage.slot("last-opened-plan", 1)
 
@@ -27,7 +31,7 @@ var conflict_number = 0
 pub live jobs = @store.value.jobs
 pub live job = @store.value.job(@open_id)
 pub live plan = @job.plan
-pub live is_unreadable = @store.is_unreadable
+pub live is_unreadable = @store.is_unreadable or (@store.found is none and @earlier_store.is_unreadable)
 
 // The open job as this tab last left it, which is what the history leads back from.
 var known_job = @job
@@ -61,7 +65,7 @@ pub live can_redo = @history.can_redo()
 
 // The example is dated from the first visit, so it's saved at once, or its pin would move each day.
 task keep_first_binder {
-  if @store.found is none and not @store.is_unreadable { @store.set(@first_binder) }
+  if @store.found is none and not @is_unreadable { @store.set(copy @store.value) }
 }
 
 // A tab that's frozen in the background doesn't hear of what another saves.

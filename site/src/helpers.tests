@@ -12,7 +12,7 @@ pub fn windows(tab: BrowserTab) -> List<Text> { tab.texts(css(".timeline .dates"
 pub fn verdict(tab: BrowserTab) -> Text { tab.texts(css(".verdict")).join("") }
 
 pub fn saved_plans(tab: BrowserTab) -> Text {
-  tab.stored(:local, "permit-plans") else panic("nothing is saved")
+  tab.stored(:unsent, "permit-plans") else panic("nothing is saved")
 }
 
 pub fn card(name: Str) -> Text { css(".face[aria-label='{name}']") }

@@ -1,6 +1,6 @@
 import test_tabs { BrowserTab, css, open_blank_tab, open_tab, role }
 import ./helpers {
-  choose, first_windows, open_plan_name, pin, select, start_plan, verdict, windows,
+  choose, first_windows, open_plan_name, pin, saved_plans, select, start_plan, verdict, windows,
 }
 
 with test_tabs
@@ -66,11 +66,11 @@ test "two tabs keep each other's pins, and neither can undo the other's" {
 test "a pin that this tab hasn't heard of yet survives its next change, and its Undo" {
   tab = open_tab("/")
   pin(tab, "Soils report", "2027-03-10")
-  saved = tab.stored(:local, "permit-plans") else ""
-  tab.store(:local, "permit-plans", saved.replace(`"pin":20887`, `"pin":20888`), is_heard: false)
+  saved = saved_plans(tab)
+  tab.store(:unsent, "permit-plans", saved.replace(`"pin":20887`, `"pin":20888`), is_heard: false)
   tab.click("Undo")
   expect windows(tab)[3] == "Mar 11"
-  tab.store(:local, "permit-plans", saved.replace(`"pin":20887`, `"pin":20889`), is_heard: false)
+  tab.store(:unsent, "permit-plans", saved.replace(`"pin":20887`, `"pin":20889`), is_heard: false)
   pin(tab, "Neighbor notice", "2027-03-03")
   expect windows(tab)[1] == "Mar 1 – Apr 14" and windows(tab)[3] == "Mar 12"
   tab.click("Pin")
@@ -81,7 +81,7 @@ test "a pin that this tab hasn't heard of yet survives its next change, and its 
 fn pin_unheard(tab: BrowserTab, name: Str, date: Str) {
   other = open_tab("/", browser: "other")
   pin(other, name, date)
-  tab.store(:local, "permit-plans", other.stored(:local, "permit-plans") else "", is_heard: false)
+  tab.store(:unsent, "permit-plans", saved_plans(other), is_heard: false)
 }
 
 test "pinning a step that another tab has just pinned leaves that date where it is" {
@@ -104,12 +104,34 @@ test "a tried date isn't pinned once another tab's pin has taken it off offer" {
 }
 
 test "saved plans that can't be read are reported, and kept" {
+  tab = open_tab("/")
+  tab.store(:unsent, "permit-plans", `{"jobs":[],"next_id":2}`)
+  tab.reload()
+  expect tab.has_text(role(:alert), "couldn’t be read")
+  pin(tab, "Soils report", "2027-03-10")
+  expect tab.stored(:unsent, "permit-plans.unread") == `{"jobs":[],"next_id":2}`
+}
+
+test "so are those that an earlier version of the page saved" {
   tab = open_blank_tab()
   tab.store(:local, "permit-plans", `{"jobs":[],"next_id":2}`)
   tab.visit("/")
   expect tab.has_text(role(:alert), "couldn’t be read")
   pin(tab, "Soils report", "2027-03-10")
-  expect tab.stored(:local, "permit-plans.unread") == `{"jobs":[],"next_id":2}`
+  expect tab.stored(:local, "permit-plans") == `{"jobs":[],"next_id":2}`
+}
+
+test "plans that an earlier version saved are carried over once, and left where they were" {
+  other = open_tab("/", browser: "other")
+  pin(other, "Soils report", "2027-03-10")
+  tab = open_blank_tab()
+  tab.store(:local, "permit-plans", saved_plans(other))
+  tab.visit("/")
+  expect saved_plans(tab) == saved_plans(other)
+  pin(tab, "Neighbor notice", "2027-03-03")
+  tab.reload()
+  expect windows(tab)[1] == "Mar 3" and windows(tab)[3] == "Mar 10"
+  expect tab.stored(:local, "permit-plans") == saved_plans(other)
 }
 
 test "when the browser can't save, the page says so and keeps the work while it's open" {

@@ -87,7 +87,7 @@ test "a form that's open across another tab's edit saves what it would have if o
 
 // A tab that's frozen in the background doesn't hear of what another saves.
 fn miss(tab: BrowserTab, other: BrowserTab) {
-  tab.store(:local, "permit-plans", saved_plans(other), is_heard: false)
+  tab.store(:unsent, "permit-plans", saved_plans(other), is_heard: false)
 }
 
 test "a date that the form says would fit isn't pinned once another tab has ruled it out" {
@@ -201,7 +201,7 @@ test "no form or selection outlives the plan or the step that it was for" {
   }
 
   for saved in [json.encode(binder), first] {
-    tab.store(:local, "permit-plans", saved)
+    tab.store(:unsent, "permit-plans", saved)
     expect tab.count(css("dialog, .inspector")) == 0
   }
 }

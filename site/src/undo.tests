@@ -17,7 +17,7 @@ fn saved_plan(tab: BrowserTab) -> Plan { saved_binder(tab).job(1).plan }
 fn save_from_another_tab(tab: BrowserTab, make_change: fn(edit Binder)) {
   var binder = saved_binder(tab)
   make_change(edit binder)
-  tab.store(:local, "permit-plans", json.encode(binder))
+  tab.store(:unsent, "permit-plans", json.encode(binder))
 }
 
 test "Undo and Redo retrace her changes, until another tab changes that same plan" {
