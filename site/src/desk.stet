@@ -17,7 +17,12 @@ var first_binder = Binder(Example.addition.plan(clock.today))
 live earlier_store = storage.slot("permit-plans", @first_binder)
 
 // In any other area, a browser that's killed can lose a minute of saves.
-live store = storage.slot("permit-plans", @earlier_store.value, area: :unsent, on.outside_change: hear_other_tab())
+live store = storage.slot(
+  "permit-plans",
+  @earlier_store.value,
+  area: :unsent,
+  on.outside_change: hear_other_tab(),
+)
 
 live last_opened = storage.slot("last-opened-plan", 1)
 
@@ -31,7 +36,9 @@ var conflict_number = 0
 pub live jobs = @store.value.jobs
 pub live job = @store.value.job(@open_id)
 pub live plan = @job.plan
-pub live is_unreadable = @store.is_unreadable or (@store.found is none and @earlier_store.is_unreadable)
+
+pub live is_unreadable =
+  @store.is_unreadable or (@store.found is none and @earlier_store.is_unreadable)
 
 // The open job as this tab last left it, which is what the history leads back from.
 var known_job = @job
