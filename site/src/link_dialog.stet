@@ -24,10 +24,7 @@ pub view LinkDialog(first: StepId?, second: StepId?) {
   var wait = @stored_wait
   var max_age = @stored_age
 
-  live link: Link? = if @from is some(from)
-      and @to is some(to)
-      and from != to
-      and [from, to].all(id => desk.plan.step(id) is not none) {
+  live link: Link? = if @from is some(from) and @to is some(to) and from != to {
     Link { from, to, wait: @wait else 0, max_age: @max_age }
   } else {
     none
@@ -88,6 +85,13 @@ pub view LinkDialog(first: StepId?, second: StepId?) {
 }
 
 view StepChoice(label: Str, edit id: StepId?) {
+  // Another tab may remove the step that's chosen, and give its id to a new one.
+  task forget_removed_step {
+    run while @id is some(chosen) and desk.plan.step(chosen) is none
+
+    @id = none
+  }
+
   <label>
     {label}
     <select aria-label={label} value={edit @id}>

@@ -213,4 +213,6 @@ test "a requirement can't be moved to a step that another tab has removed" {
   select(other, "Soils report")
   other.press("delete")
   expect tab.is_disabled("Save")
+  other.press("ctrl+z")
+  expect tab.is_disabled("Save")
 }
