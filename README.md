@@ -9,6 +9,15 @@ It's written in Stet, whose pages are experimental. It has only been tried in Ch
     stet prove          # proves the claims
     stet release        # writes the site to site/dist
 
+## Open questions for the owner
+
+1. **Should a renewal need what its original needed?** It doesn't, so a renewed plan review isn't held to a fresh soils report, and "That would repair the plan" can be too hopeful. The alternative is to offer the original's needs as boxes to tick.
+2. **Should a recorded ready date be a pin of its own?** It's kept as the days that the step took. So correcting the step's pin afterward moves that date, and its expiry, by as much. The alternative is to save the date itself.
+3. **Is "There are 3 conflicts" too definite?** It counts those that were found, which can depend on the order of wiring. It also has a part in whether a renewal is said to help. The alternative is to say "at least 3", and judge a renewal by days alone.
+4. **Is "at least N days" good enough?** In the case given below, the true figure is often higher. Finding it means trying every loop, which only small plans could afford.
+5. **Should removing a step ask first?** Undo brings it back, but not after a reload, or once another plan has been opened in that tab.
+6. **Should saved plans that can't be read be offered as a file?** Their text is kept in the browser, but the page has no way to get at it, and one bad plan hides them all.
+
 ## Using it
 
 1. **Draw the steps.** Double-click the board, or press Add step. Say how many days each one takes, and give it a deadline if it has one.
@@ -31,7 +40,7 @@ The brief left these open, so they're this page's own choices.
 - Each window stands alone. Choosing a date in one may narrow the others.
 - Any date can be pinned, even outside its window, because a real date is a fact. The form warns first.
 - **The days that a whole plan misses by** are those of its worst conflict, whatever order it was wired in. If there are several conflicts, and some waits and ages contradict each other on any dates, there's no quick way to be sure of the worst, so the page says "at least".
-- A renewal is said to help if it leaves fewer conflicts, and the plan misses by no more than before.
+- A renewal is said to help if it leaves fewer conflicts, and the plan is sure to miss by no more than before.
 - A renewal comes after its original is ready, and takes over the waits and ages of the uses that you tick. It doesn't inherit what the original itself needed, so wire those if the office asks for them again.
 - A plan has at most 80 steps, a count is at most 3,650 days, and dates that you enter run from 2000 to 2199.
 
@@ -43,36 +52,42 @@ The rules are in site/src/rules, which has no vars or views. "Workable" is defin
 
 - **Every plan gets an answer.** The solver always ends, and never panics or overflows, unless it runs out of memory.
 - **Any date in a window leaves a workable schedule** for all the other steps, and no date outside it does. No window is empty. The list that the views draw from has each step once, with its own window, and the to-do list has the unpinned ones in the order that their windows close.
-- **A date can be tried just when it's on offer,** for a step that isn't pinned. Pinning it never makes that plan impossible on that day.
+- **A date can be tried just when it's on offer,** for a step that isn't pinned, up to the end of 2199. Pinning it never makes that plan impossible on that day.
 - **Pinned dates never move.** A pinned step is offered its own date and no other. Every change that any handler saves keeps every pin, apart from these:
   - Pinning gives a date to one step, and only if it has none.
   - Unpinning clears that step's pin, and removing a step loses that step alone.
   - Undo and Redo replace the whole plan, and deleting a plan loses it, after a yes.
 
-  The compiler checks that only their own controls and keyboard commands reach these, and that nothing else writes to storage, apart from adding or opening a plan.
+  The compiler checks that only their own controls and keyboard commands reach these, and that nothing else writes to storage, apart from adding or opening a plan and the first visit's save. What those three write is only tested.
 - **An impossible plan shows why.** A plan is only called impossible if no schedule works, and it then has at least one conflict. Each conflict is a closed loop of the plan's own requirements, which passes no step twice. Whatever dates are chosen, the days over those requirements, less any to spare, come to exactly the days that it misses by. The two dates worked out for it belong to one step, and are that far apart. Each date along a trail is the one before it, moved by its requirement. The steps and wires that are picked to be red are those of the conflict, and no others.
 - **The figure for the whole plan** is that of the worst conflict that's listed. Unless it's marked "at least", the plan has no worse one, listed or not. It's only marked so in the case given above.
 - **A renewal drops nothing.** It adds one unpinned step and changes no other. Every wait and age survives, on the renewal if it was taken over and otherwise where it was, and the only new wire is the one from the original. It's refused only if there's no room or nothing that it serves can go stale, and the plan is then as it was.
-- **A renewal does what was said.** If it's said to repair the plan, the renewed plan is workable, with the window that was given. If it's said to miss, the renewed plan has that figure.
+- **A renewal does what was said.** If it's said to repair the plan, the renewed plan is workable, with the window that was given. If it's said to miss, the renewed plan has that figure. If it's said to help, it leaves no conflict that's worse than the plan's figure was, listed or not.
 
 **Where the proofs stop**
 
 - They cover the answers, and not what a view draws from them, or which plan, step and date a control passes in.
 - Apart from the solver, the list of windows and the picking of what's red, they're about calls that return. Renewals, trails, layout and views aren't proved free of panics.
-- The claim about handlers compares each change with the plan that desk.stet read just before it, and trusts that file to say which kind of change it is. It also rests on Stet's experimental model of a page.
+- The claim about handlers compares each change with the plan that desk.stet read just before it, and trusts that file to say which kind of change it is, and to store the result. It also rests on Stet's experimental model of a page.
 
 **Only tested**
 
 - That the views put each window, trial and red mark in the right place. Ten generated plans are read back from the page, besides the examples.
-- That the forms forecast the change that they then make, and that a renewal is only said to help when it would.
+- That the forms forecast the change that they then make, and that a renewal that mends one conflict of two is said to help.
 - That when later dates would mend a plan, its figure is just how many days its pins and deadlines would have to slip.
 - That easing any one requirement of a conflict by the days missed clears that conflict. Another may remain. The page lists those that it finds, which may not be all there are.
-- That Undo and Redo bring back the right plan, with the pins that it had.
-- All else that the page shows and does: the wording, the timeline, the table, dragging, saving, files, two tabs at once, and the turn of midnight, which takes up to 30 seconds to be noticed.
+- That Undo and Redo bring back the right plan, with the pins that it had. They're compared with a plain model on four runs of 30 steps.
+- All else that the page shows and does: the wording, the timeline, the table, dragging, saving, files, two tabs at once, and the turn of midnight, which takes up to a second to be noticed. A window with no end can only be tried as far as the timeline goes.
 
 In case a definition is wrong, the solver is also compared with plain models that share no code with it. Those try every schedule on generated plans of three steps, walk every loop on plans of up to 7, and push steps later on plans of up to 12 and on three of 80.
 
-A date isn't pinned if another tab has just pinned that step, or has saved a change during the trial, and the page says so. If two tabs save within a few milliseconds of each other, one's change can still be lost.
+## Saving, and several tabs
+
+- Plans are kept in Stet's `:unsent` area, which outlasts a crash of the browser. That's been tried by hand, since a page test can't kill its browser. Plans that an earlier version kept in `:local` are copied over once and left there, so that version doesn't see later changes, and the other way round.
+- A change is only made to the plan that's on the screen. A tab that has missed another's change to it catches up, saves nothing, and says so. It also catches up whenever you come back to it.
+- In an open form, the fields that you haven't changed follow another tab's edits, and the rest stay as you typed them. The form closes if its plan or step is removed.
+- Another tab's change to the same plan empties Undo and ends a trial. Its work on other plans doesn't.
+- If two tabs save within a few milliseconds of each other, one's change can be lost, since a browser has no lock on this storage.
 
 ## How it works
 
