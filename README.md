@@ -9,15 +9,6 @@ It's written in Stet, whose pages are experimental. It has only been tried in Ch
     stet prove          # proves the claims
     stet release        # writes the site to site/dist
 
-## Open questions for the owner
-
-1. **Should a renewal need what its original needed?** It doesn't, so a renewed plan review isn't held to a fresh soils report, and "That would repair the plan" can be too hopeful. The alternative is to offer the original's needs as boxes to tick.
-2. **Should a recorded ready date be a pin of its own?** It's kept as the days that the step took. So correcting the step's pin afterward moves that date, and its expiry, by as much. The alternative is to save the date itself.
-3. **Is "There are 3 conflicts" too definite?** It counts those that were found, which can depend on the order of wiring. It also has a part in whether a renewal is said to help. The alternative is to say "at least 3", and judge a renewal by days alone.
-4. **Is "at least N days" good enough?** In the case given below, the true figure is often higher. Finding it means trying every loop, which only small plans could afford.
-5. **Should removing a step ask first?** Undo brings it back, but not after a reload, or once another plan has been opened in that tab.
-6. **Should saved plans that can't be read be offered as a file?** Their text is kept in the browser, but the page has no way to get at it, and one bad plan hides them all.
-
 ## Using it
 
 1. **Draw the steps.** Double-click the board, or press Add step. Say how many days each one takes, and give it a deadline if it has one.
@@ -30,19 +21,31 @@ The menu at the top holds your plans and two examples, whose numbers are made up
 
 ## How days are counted
 
-The brief left these open, so they're this page's own choices.
-
 - All days are whole calendar days. Weekends and holidays count like any others.
-- A step's date is the day that it's ordered, filed or started. It's **ready** a set number of days later, which is taken to be exact.
+- A step's date is the day that it's ordered, filed or started. It's expected to be **ready** a set number of days later, its "Days it takes", which is taken to be exact.
 - A wait and an age both count from the day that the earlier step is ready to the later step's date. Both ends are allowed, so a document that's good for 30 days can be used on the 30th.
 - A deadline is for being ready, and "Not before" is for starting.
 - **A step that isn't pinned can't be before today,** since it hasn't happened. So windows shrink as days pass, and a plan that's left alone can become impossible.
 - Each window stands alone. Choosing a date in one may narrow the others.
 - Any date can be pinned, even outside its window, because a real date is a fact. The form warns first.
+- A plan has at most 80 steps, and dates that you enter run from 2000 to 2199. A count is a whole number of days from 0 to 3,650, and a field that's given anything else says so.
+
+## Real dates
+
+- **A pin or a recorded ready date changes only when you correct, clear, unpin or remove it,** or use Undo or Redo.
+- A pinned step's ready date is either expected or recorded, and its details say which. Once it's recorded, waits, ages and the deadline count from it, and "Days it takes" is just the office's quote.
+- A pin can be corrected without unpinning, and the recorded ready date stays. That has to be on the pinned day, or in the 3,650 days after it, and a change to either date that would break this is refused.
+- Unpin clears both dates, and Undo brings both back.
+- Removing a pinned step asks first. Any other step goes at once.
+
+## Conflicts and renewals
+
 - **The days that a whole plan misses by** are those of its worst conflict, whatever order it was wired in. If there are several conflicts, and some waits and ages contradict each other on any dates, there's no quick way to be sure of the worst, so the page says "at least".
+- Conflicts are shown worst first, and those that tie are in the order that they were found. There may be more than were found, so the top line says "at least 2 conflicts".
+- A renewal comes after its original is ready, and takes over the waits and ages of the uses that you tick.
+- It's also given each of the original's needs that has a maximum age, with the same wait and age, unless you untick that. The original keeps its own. Every forecast counts the ticked needs, and names them if the plan would fit with none of them.
+- Renew suggests serving the use in the conflict. It adds every other unpinned use that has a maximum age if that leaves a smaller figure, where fitting counts as 0.
 - A renewal is said to help if it leaves fewer conflicts, and the plan is sure to miss by no more than before.
-- A renewal comes after its original is ready, and takes over the waits and ages of the uses that you tick. It doesn't inherit what the original itself needed, so wire those if the office asks for them again.
-- A plan has at most 80 steps, a count is at most 3,650 days, and dates that you enter run from 2000 to 2199.
 
 ## The rules, and how they're kept
 
@@ -84,6 +87,8 @@ In case a definition is wrong, the solver is also compared with plain models tha
 ## Saving, and several tabs
 
 - Plans are kept in Stet's `:unsent` area, which outlasts a crash of the browser. That's been tried by hand, since a page test can't kill its browser. Plans that an earlier version kept in `:local` are copied over once and left there, so that version doesn't see later changes, and the other way round.
+- Saved plans and plan files keep recorded ready dates. Older ones have none recorded.
+- If the saved plans can't be read, the warning has a button that saves their text, unchanged, as a file.
 - A change is only made to the plan that's on the screen. A tab that has missed another's change to it catches up, saves nothing, and says so. It also catches up whenever you come back to it.
 - In an open form, the fields that you haven't changed follow another tab's edits, and the rest stay as you typed them. The form closes if its plan or step is removed.
 - Another tab's change to the same plan empties Undo and ends a trial. Its work on other plans doesn't.
