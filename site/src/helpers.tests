@@ -1,5 +1,10 @@
 // What the page tests share. Their clock begins on Monday, March 1, 2027.
-import test_tabs { BrowserTab, css, open_tab }
+import json
+import test_tabs { BrowserTab, css, open_blank_tab, open_tab }
+import ./rules/binder { Binder }
+import ./rules/plan { Day, Plan }
+
+pub const today: Day = 20_878
 
 // The windows of the Alder Street addition, worked out by hand.
 pub const first_windows: List<Text> = [
@@ -46,6 +51,13 @@ pub fn start_plan(tab: BrowserTab, name: Str) {
   choose(tab, "New plan…")
   tab.type("Name of the job", name)
   tab.click("Save")
+}
+
+pub fn open_plan(plan: Plan) -> BrowserTab {
+  tab = open_blank_tab()
+  tab.store(:local, "permit-plans", json.encode(Binder(plan)))
+  tab.visit("/")
+  tab
 }
 
 pub fn open_cafe() -> BrowserTab {

@@ -1,32 +1,20 @@
 // The claims stop where the views begin. These tests open generated plans, and check that each
 // answer is drawn on the step or the wire that it's about.
-import json
-import test_tabs { BrowserTab, css, open_blank_tab }
+import test_tabs { BrowserTab, css }
 import time
-import ./helpers { card, verdict }
-import ./rules/binder { Binder }
+import ./helpers { card, open_plan, today, verdict }
 import ./rules/chain { Limit }
 import ./rules/helpers as plans { drawn_plan }
 import ./rules/model
 import ./rules/network { Window }
-import ./rules/plan { Day, Link, Plan }
+import ./rules/plan { Link, Plan }
 import ./rules/schedule { solve }
 
 with test_tabs
 
-// March 1, 2027.
-const today: Day = 20_878
-
 const months: List<Text> = [
   "Jan", "Feb", "Mar", "Apr", "May", "Jun", "Jul", "Aug", "Sep", "Oct", "Nov", "Dec",
 ]
-
-fn open_plan(plan: Plan) -> BrowserTab {
-  tab = open_blank_tab()
-  tab.store(:local, "permit-plans", json.encode(Binder(plan)))
-  tab.visit("/")
-  tab
-}
 
 fn spelled(day: Int) -> Text {
   date = time.Date.from_day_number(day)
