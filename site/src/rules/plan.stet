@@ -19,7 +19,7 @@ pub table Kind | label: Str | verb: Str | done: Str {
   event        | "Event"    | "Start"   | "Started"
 }
 
-// A step's date is the day that it's ordered, filed or begun. It's ready `takes` days later.
+// A step's date is the day that it's ordered, filed or begun. It's expected `takes` days later.
 pub data Details {
   name: Name,
   kind: Kind = :document,
@@ -31,7 +31,15 @@ pub data Details {
 // The top left corner of a step's card.
 pub data Spot { x: Coordinate, y: Coordinate }
 
-pub data Step { key id: StepId, details: Details, spot: Spot, pin: Day? = none }
+// `pin` and `ready` are its real dates: the step's own, and the day that it was recorded as ready.
+pub data Step { key id: StepId, details: Details, spot: Spot, pin: Day? = none, ready: Day? = none }
+  where go_together(pin, ready)
+
+// Only a pinned step has a recorded ready date, and that's within `max_days` after the pin.
+pub fn go_together(pin: Day?, ready: Day?) -> Bool {
+  last = ready else return true
+  pin is some(first) and first <= last <= first + max_days
+}
 
 // Both numbers count from the day that `from` is ready to the date of `to`.
 pub data Link { from: StepId, to: StepId, wait: Days = 0, max_age: Days? = none }
@@ -54,14 +62,17 @@ pub type Plan {
       not @links[earlier].joins(@links[later].from, @links[later].to)
     }
   }
-  // Pinned dates never move. Only `set_pin` changes one, and only removing its step loses one.
-  claim every method except [set_pin, remove_step] { keeps_pins(old @steps, @steps) }
+  // Real dates never move. Only their setters change them, and only removing a step loses its own.
+  claim every method except [set_pin, set_ready, remove_step] {
+    keeps_real_dates(old @steps, @steps)
+  }
 
 pub Plan is Json
 
-pub spec fn keeps_pins(before: [Step], after: [Step]) -> Bool {
-  before.size <= after.size
-    and every i, step in before { after[i].id == step.id and after[i].pin == step.pin }
+pub spec fn keeps_real_dates(before: [Step], after: [Step]) -> Bool {
+  before.size <= after.size and every i, step in before {
+    after[i].id == step.id and after[i].pin == step.pin and after[i].ready == step.ready
+  }
 }
 
 fn has_id(steps: [Step], id: StepId) -> Bool { steps.any(step => step.id == id) }
@@ -87,7 +98,7 @@ pub fn Plan.link(self, from: StepId, to: StepId) -> Link? {
 pub fn Plan.good_through(self, step: Step) -> Int? {
   claim every link in @links {
     if link.from == step.id and step.pin is some(pin) and link.max_age is some(age) {
-      result is some(day) and day <= pin + step.details.takes + age
+      result is some(day) and day <= (step.ready else (pin + step.details.takes)) + age
     }
   }
 
@@ -140,13 +151,36 @@ pub fn Plan.move_step(edit self, id: StepId, spot: Spot) {
   @steps[@position_of(id) else return].spot = spot
 }
 
+// Unpinning clears both dates. Otherwise the ready date stays, and a pin that doesn't go with it
+// is refused.
 pub fn Plan.set_pin(edit self, id: StepId, pin: Day?) {
   claim @links == old @links and @steps.size == old @steps.size
   claim every i, step in old @steps {
-    @steps[i] == if step.id == id { Step { ..step, pin } } else { step }
+    @steps[i]
+      == if step.id == id and pin is none {
+        Step { ..step, pin: none, ready: none }
+      } else if step.id == id and go_together(pin, step.ready) {
+        Step { ..step, pin }
+      } else {
+        step
+      }
   }
 
-  @steps[@position_of(id) else return].pin = pin
+  edit step = @steps[@position_of(id) else return]
+  if pin is none { step.ready = none }
+  if go_together(pin, step.ready) { step.pin = pin }
+}
+
+// A date that doesn't go with the step's pin is refused.
+pub fn Plan.set_ready(edit self, id: StepId, ready: Day?) {
+  claim @links == old @links and @steps.size == old @steps.size
+  claim every i, step in old @steps {
+    @steps[i]
+      == if step.id == id and go_together(step.pin, ready) { Step { ..step, ready } } else { step }
+  }
+
+  edit step = @steps[@position_of(id) else return]
+  if go_together(step.pin, ready) { step.ready = ready }
 }
 
 pub fn Plan.remove_step(edit self, id: StepId) {

@@ -1,17 +1,27 @@
-// What a change to a plan is for, and what that lets it do to the pins.
-import ./plan { Day, Plan, StepId, keeps_pins }
+// What a change to a plan is for, and what that lets it do to the pins and recorded ready dates.
+import ./plan { Day, Plan, Step, StepId, keeps_real_dates }
 
-// Retracing is Undo or Redo, which bring back a whole plan with the pins that it had.
-pub type Purpose = drawing | pinning(StepId) | unpinning(StepId) | removing(StepId) | retracing
+// Retracing is Undo or Redo, which bring back a whole plan with the real dates that it had.
+pub type Purpose =
+  | drawing
+  | pinning(StepId)
+  | recording(StepId)
+  | unpinning(StepId)
+  | removing(StepId)
+  | retracing
 
 pub spec fn Purpose.allows(self, before: Plan, after: Plan) -> Bool {
   match self {
-    :drawing => keeps_pins(before.steps, after.steps)
+    :drawing => keeps_real_dates(before.steps, after.steps)
     :pinning(id) => is_in_step(before, after) and every i, step in before.steps {
-      after.steps[i].pin == step.pin or (step.id == id and step.pin is none)
+      after.steps[i].ready == step.ready
+        and (after.steps[i].pin == step.pin or (step.id == id and step.pin is none))
+    }
+    :recording(id) => is_in_step(before, after) and every i, step in before.steps {
+      after.steps[i].pin == step.pin and (after.steps[i].ready == step.ready or step.id == id)
     }
     :unpinning(id) => is_in_step(before, after) and every i, step in before.steps {
-      after.steps[i].pin == if step.id == id { none } else { step.pin }
+      after.steps[i] == if step.id == id { Step { ..step, pin: none, ready: none } } else { step }
     }
     :removing(id) => after.steps == before.steps.filter(step => step.id != id)
     :retracing => true

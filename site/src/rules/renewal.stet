@@ -1,7 +1,7 @@
 // A renewal is a second copy of a document, which takes over where the first would have gone stale.
 import ./agenda { Entry }
 import ./placing { spot_before }
-import ./plan { Day, Days, Details, Link, Name, Plan, Step, StepId, keeps_pins }
+import ./plan { Day, Days, Details, Link, Name, Plan, Step, StepId, keeps_real_dates }
 import ./schedule { Conflict, Impasse, can_fall_on, solve }
 
 pub data Renewal {
@@ -50,7 +50,7 @@ pub spec fn Renewal.is_tied_by(self, id: StepId, tie: Link, links: [Link]) -> Bo
 // Returns the renewal's id. It's none if the plan is full, or nothing that it serves can go stale.
 pub fn renew(edit plan: Plan, renewal: Renewal) -> StepId? {
   spec before = old plan
-  claim keeps_pins(before.steps, plan.steps)
+  claim keeps_real_dates(before.steps, plan.steps)
   claim (result is not none)
     == (before.has_room()
       and any link in before.links { renewal.takes_over(link) and link.max_age is not none })

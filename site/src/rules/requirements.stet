@@ -12,18 +12,23 @@ pub spec fn is_workable(plan: Plan, today: Day, schedule: Schedule) -> Bool {
     and every link in plan.links { suits_link(plan, link, schedule) }
 }
 
+// The office's quote only counts until a ready date has been recorded.
+pub spec fn days_until_ready(step: Step) -> Int {
+  if step.pin is some(pin) and step.ready is some(ready) { ready - pin } else { step.details.takes }
+}
+
 // A step that isn't pinned hasn't happened yet, so it can't be in the past.
 pub spec fn suits_step(step: Step, today: Day, day: Int) -> Bool {
   (if step.pin is some(pinned) { day == pinned } else { day >= today })
     and (if step.details.not_before is some(first) { day >= first })
-    and if step.details.deadline is some(last) { day + step.details.takes <= last }
+    and if step.details.deadline is some(last) { day + days_until_ready(step) <= last }
 }
 
 pub spec fn suits_link(plan: Plan, link: Link, schedule: Schedule) -> Bool {
   every i, source in plan.steps {
     every j, target in plan.steps {
       if source.id == link.from and target.id == link.to {
-        age = schedule.day_of(j) - (schedule.day_of(i) + source.details.takes)
+        age = schedule.day_of(j) - (schedule.day_of(i) + days_until_ready(source))
         age >= link.wait and if link.max_age is some(max_age) { age <= max_age }
       }
     }
@@ -51,8 +56,9 @@ pub spec fn is_stated_by_step(
       and ((is_floor and limit.most == -day) or (is_ceiling and limit.most == day))
     :today => step.pin is none and is_floor and limit.most == -today
     :not_before => step.details.not_before is some(day) and is_floor and limit.most == -day
-    :deadline =>
-      step.details.deadline is some(day) and is_ceiling and limit.most + step.details.takes == day
+    :deadline => step.details.deadline is some(day)
+      and is_ceiling
+      and limit.most + days_until_ready(step) == day
     :wait | :max_age => false
   }
 }
@@ -61,10 +67,10 @@ pub spec fn is_stated_by_link(plan: Plan, link: Link, limit: Limit) -> Bool {
   from = plan.steps.get(limit.from) else return false
   to = plan.steps.get(limit.to) else return false
   match limit.cause {
-    :wait => link.joins(to.id, from.id) and -limit.most == to.details.takes + link.wait
+    :wait => link.joins(to.id, from.id) and -limit.most == days_until_ready(to) + link.wait
     :max_age => link.joins(from.id, to.id)
       and link.max_age is some(age)
-      and limit.most == from.details.takes + age
+      and limit.most == days_until_ready(from) + age
     else => false
   }
 }

@@ -191,6 +191,21 @@ pub proof fn pins_stay_put(plan: Plan, today: Day, position: Size) {
   }
 }
 
+// She's never offered a day on which a document that she has recorded is stale, or its wait isn't
+// over, whatever its pin and its quote are. Nor does a plan fit if it came after its deadline.
+pub proof fn ready_dates_count(plan: Plan, today: Day, source: Size, target: Size, day: Int) {
+  require source < plan.steps.size and target < plan.steps.size
+  claim if plan.steps[source].ready is some(ready)
+      and solve(plan, today) is :workable(windows)
+      and windows[target].offers(day) {
+    ready <= (plan.steps[source].details.deadline else ready) and every link in plan.links {
+      if link.joins(plan.steps[source].id, plan.steps[target].id) {
+        day >= ready + link.wait and if link.max_age is some(age) { day <= ready + age }
+      }
+    }
+  }
+}
+
 // The harm that must never happen is that she pins a date that was offered, and the plan breaks.
 pub proof fn offers_are_safe(plan: Plan, pinned: Plan, today: Day, position: Size, day: Day) {
   require position < plan.steps.size
