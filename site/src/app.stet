@@ -15,21 +15,23 @@ import ./pinning
 import ./timeline
 import ./inspector
 
-// Pinned dates never move. These claims cover every handler, including those that are added later.
+// Real dates never move. These claims cover every handler, including those that are added later.
 claim before desk.save(_, purpose, was, now) { purpose.allows(was, now) }
 
 claim never uses desk.save except [
   desk.change,
   desk.pin,
+  desk.record_ready,
   desk.unpin,
   desk.remove_step,
   desk.undo,
   desk.redo,
 ]
 
-// Only the controls that are meant to can touch a pin.
+// Only the controls that are meant to can touch a pin or a recorded ready date.
 claim never uses desk.pin except [pinning.PinForm, desk.pin_trial]
 claim never uses desk.pin_trial except [timeline.Slider, timeline.TrialBar]
+claim never uses desk.record_ready except [pinning.ReadyForm]
 claim never uses desk.unpin except [inspector.UnpinButton]
 claim never uses desk.remove_step except [inspector.RemoveButton, commands.press]
 claim never uses desk.undo except [masthead.HistoryButtons, commands.press]

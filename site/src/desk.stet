@@ -83,8 +83,8 @@ task catch_up_on_return {
   }
 }
 
-// Makes a change as one step that can be undone. It has to leave every pin as it is. Returns false
-// if another tab got there first, so that a form can stay open.
+// Makes a change as one step that can be undone. It has to leave every real date as it is. Returns
+// false if another tab got there first, so that a form can stay open.
 pub fn change(make_change: fn(edit Plan)) -> ignorable Bool { revise(:drawing, make_change) }
 
 pub fn undo() { revise(:retracing, draft => @history.undo(edit draft)) }
@@ -155,6 +155,11 @@ pub fn remove_step(id: StepId) {
 
 pub fn pin(id: StepId, day: Day) {
   revise(:pinning(id), draft => pin_if_free(edit draft, id, day))
+}
+
+// With none, it clears the date that was recorded.
+pub fn record_ready(id: StepId, day: Day?) {
+  revise(:recording(id), draft => draft.set_ready(id, day))
 }
 
 pub fn unpin(id: StepId) { revise(:unpinning(id), draft => draft.set_pin(id, none)) }

@@ -49,7 +49,7 @@ view Pinned(step: Step, pin: Day) {
     <strong>{words.date(pin, clock.today)}</strong>
     <UnpinButton id={step.id}/>
   </div>
-  <ReadyForm key={(pin, step.details.takes)} step={step} pin={pin}/>
+  <ReadyForm step={step} pin={pin}/>
 }
 
 // These two are views of their own, so that the claims in app.stet can let off just them.

@@ -2,3 +2,4 @@ form { display: grid; grid-template-columns: 1fr auto; gap: 0.3rem 0.5rem; align
 form > button { align-self: end }
 .forecast { grid-column: 1 / -1; color: var(--fits); font-size: 0.88rem; font-weight: 600 }
 .forecast.impossible { color: var(--conflict) }
+.ready p { grid-column: 1 / -1; display: flex; gap: 0.5rem; align-items: center; justify-content: space-between; margin: 0; font-size: 0.88rem }

@@ -4,7 +4,7 @@ import time
 import ./clock
 import ./desk
 import ./following { Follow }
-import ./rules/plan { Day, Days, Details, Plan, Step, day_of }
+import ./rules/plan { Day, Plan, Step, day_of }
 import ./rules/schedule { solve }
 import ./rules/trial { with_pin }
 import ./words
@@ -38,23 +38,42 @@ pub view PinForm(step: Step, suggested: Int) {
   </form>
 }
 
-// Offices seldom take just as long as they said, so this sets the turnaround from the real date.
+// Why the date that's been entered can't be saved, when it would leave the step with these two.
+fn refusal_of(entered: time.Date?, pin: Day?, ready: Day?) -> Text? {
+  if day_of(try entered) is none { return "Give a date from 2000 to 2199." }
+  words.clash(try pin, try ready, clock.today)
+}
+
+// Offices seldom take just as long as they said, so the real date can be recorded.
 pub view ReadyForm(step: Step, pin: Day) {
-  var date: time.Date? = time.Date.from_day_number(pin + step.details.takes)
-  live takes: Days? = if @date is some(date) { Days.of(date.day_number() - pin) } else { none }
+  live ready = pin + step.turnaround()
+  live ready_date: time.Date? = time.Date.from_day_number(@ready)
+  var date = @ready_date
+  live day: Day? = if @date is some(date) { day_of(date) } else { none }
+  live refusal = refusal_of(@date, pin, @day)
 
-  fn record() {
-    (id, details) = (step.id, Details { ..step.details, takes: @takes else return })
-    desk.change(draft => draft.set_details(id, details))
-  }
-
-  <form on.submit={record()}>
-    <label>"Ready on" <input type="date" required value={edit @date}/></label>
-    <button disabled={@takes is none or @takes == step.details.takes}>"Record"</button>
-    if @date is not none and @takes is none {
-      <output class="forecast impossible">
-        "That has to be in the ten years from the pinned date."
-      </output>
-    }
+  <Follow field={edit @date} value={@ready_date}/>
+  <form class="ready" on.submit={if @day is not none { desk.record_ready(step.id, @day) }}>
+    <p>
+      if step.ready is none {
+        <span>"Expected to be ready on {words.date(@ready, clock.today)}"</span>
+      } else {
+        <b>"Recorded as ready on {words.date(@ready, clock.today)}"</b>
+        <button
+          type="button"
+          class="small"
+          aria-label="Clear the ready date"
+          on.click={desk.record_ready(step.id, none)}
+        >
+          "Clear"
+        </button>
+      }
+    </p>
+    <label>
+      "Ready on"
+      <input type="date" min={first_date} max={last_date} required value={edit @date}/>
+    </label>
+    <button disabled={@day is none or @day == step.ready or @refusal is not none}>"Record"</button>
+    if @refusal is some(reason) { <output class="forecast impossible">{reason}</output> }
   </form>
 }

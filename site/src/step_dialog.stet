@@ -1,4 +1,4 @@
-// The form for adding a step, or changing one. It has no say over a pin.
+// The form for adding a step, or changing one. It has no say over a real date.
 import time
 import unicode
 import widgets/dialog { Dialog }
@@ -24,6 +24,11 @@ pub view StepDialog(step: Step?, spot: Spot, after: StepId? = none) {
 
   live details = read_details(@name, @kind, @takes, @not_before, @deadline)
   live title = if step is none { "Add a step" } else { "Edit step" }
+  live takes_hint: Text = if step?.ready is none {
+    "From the day it’s {unicode.lower(@kind.done)} to the day it’s ready. Its age counts from then."
+  } else {
+    "The office’s quote. Its recorded ready date counts instead, and doesn’t move."
+  }
 
   fn save() {
     entered = copy @details else return
@@ -55,10 +60,7 @@ pub view StepDialog(step: Step?, spot: Spot, after: StepId? = none) {
           </button>
         }
       </div>
-      <Field
-        label="Days it takes"
-        hint="From the day it’s {unicode.lower(@kind.done)} to the day it’s ready. Its age counts from then."
-      >
+      <Field label="Days it takes" hint={@takes_hint}>
         <input inputmode="numeric" placeholder="0" value={edit @takes}/>
       </Field>
       <div class="pair">

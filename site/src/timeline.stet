@@ -54,6 +54,7 @@ fn tick_label(date: time.Date) -> Text {
 view Row(entry: Entry, tried: Entry, axis: Axis) {
   details = entry.step.details
   last = tried.window.latest else axis.last
+  ready = last + entry.step.turnaround()
 
   <li
     data-kind={details.kind}
@@ -70,9 +71,9 @@ view Row(entry: Entry, tried: Entry, axis: Axis) {
     <div class="track">
       <WindowBar class="untried" window={entry.window} axis={axis}/>
       if desk.plan.good_through(tried.step) is some(day) {
-        <Bar class="life" axis={axis} first={last + details.takes} last={day}/>
+        <Bar class="life" axis={axis} first={ready} last={day}/>
       }
-      <Bar class="turnaround" axis={axis} first={last} last={last + details.takes}/>
+      <Bar class="turnaround" axis={axis} first={last} last={ready}/>
       <WindowBar class="window" window={tried.window} axis={axis}/>
       if details.deadline is some(day) {
         <span class="deadline" style.left="{axis.percent(day + 1)}%">

@@ -1,5 +1,5 @@
 import test_tabs { css, open_blank_tab, open_tab, wait }
-import ./helpers { first_windows, verdict, windows }
+import ./helpers { first_windows, select, verdict, windows }
 
 with test_tabs
 
@@ -121,6 +121,18 @@ test "a pinned document's life is drawn from the day it's ready to its first exp
   // The survey is good from February 23 through April 24, which is also the hearing's last day.
   expect (life.x + life.width - hearing.x - hearing.width).abs() < 1.0
   expect (life.width - hearing.width * 61.0 / 45.0).abs() < 1.0
+}
+
+test "it's drawn from a recorded ready date, where the bar before it ends" {
+  tab = open_tab("/")
+  select(tab, "Boundary survey")
+  tab.type("Ready on", "2027-03-01")
+  tab.click("Record")
+  (turnaround, today) =
+    (tab.bounding_boxes(css(".timeline .turnaround"))[0], tab.bounding_box(css(".today")))
+  day_width = turnaround.width / 21.0
+  expect (tab.bounding_box(css(".timeline .life")).x - today.x).abs() < 1.0
+  expect (turnaround.x + turnaround.width - day_width - today.x).abs() < 1.0
 }
 
 test "today, a turnaround and a deadline are drawn on their dates" {

@@ -3,7 +3,7 @@ import locale
 import time
 import ./rules/agenda { Entry }
 import ./rules/chain { Limit }
-import ./rules/plan { Day, Link, Plan, Step, StepId }
+import ./rules/plan { Day, Link, Plan, Step, StepId, go_together, max_days }
 import ./rules/schedule { Impasse, Outcome }
 
 pub fn days(count: Int) -> Text { count.with_noun("day", "days") }
@@ -58,32 +58,40 @@ pub fn requirement(plan: Plan, limit: Limit, today: Day) -> Text {
     :today => "Not pinned, so it can’t be before today."
     :not_before => "Not allowed before this date."
     :deadline => {
-      takes = plan.steps[limit.to].details.takes
+      takes = plan.steps[limit.to].turnaround()
       due = date(limit.most + takes, today)
       if takes == 0 {
         "Its deadline is {due}."
+      } else if plan.steps[limit.to].ready is some(ready) {
+        "Took {days(takes)}, until {date(ready, today)}, and has to be ready by {due}."
       } else {
         "Takes {days(takes)}, and has to be ready by {due}."
       }
     }
-    :wait => wait_sentence(plan.steps[limit.to], plan.steps[limit.from], -limit.most)
-    :max_age => age_sentence(plan.steps[limit.from], plan.steps[limit.to], limit.most)
+    :wait => wait_sentence(plan.steps[limit.to], plan.steps[limit.from], -limit.most, today)
+    :max_age => age_sentence(plan.steps[limit.from], plan.steps[limit.to], limit.most, today)
   }
 }
 
-fn wait_sentence(source: Step, target: Step, total: Int) -> Text {
-  (first, second, takes) = (source.details.name, target.details.name, source.details.takes)
+// A recorded date is named, since its days may not be those on the step's card.
+fn turnaround(step: Step, today: Day) -> Text {
+  ready = step.ready else return "takes {days(step.details.takes)}"
+  "took {days(step.turnaround())}, until {date(ready, today)}"
+}
+
+fn wait_sentence(source: Step, target: Step, total: Int, today: Day) -> Text {
+  (first, second, takes) = (source.details.name, target.details.name, source.turnaround())
   match (takes, total - takes) {
     (0, 0) => "{second} can’t come before {first}."
     (0, wait) => "{second} waits {days(wait)} after {first}."
-    (_, 0) => "{first} takes {days(takes)}, and {second} comes after that."
-    (_, wait) => "{first} takes {days(takes)}, and {second} waits {wait} more."
+    (_, 0) => "{first} {turnaround(source, today)}, and {second} comes after that."
+    (_, wait) => "{first} {turnaround(source, today)}, and {second} waits {wait} more."
   }
 }
 
-fn age_sentence(source: Step, target: Step, total: Int) -> Text {
-  takes = source.details.takes
-  lead = if takes == 0 { "" } else { " takes {days(takes)}, and then" }
+fn age_sentence(source: Step, target: Step, total: Int, today: Day) -> Text {
+  takes = source.turnaround()
+  lead = if takes == 0 { "" } else { " {turnaround(source, today)}, and then" }
   "{source.details.name}{lead} can be at most {days(total - takes)} old for {target.details.name}."
 }
 
@@ -96,6 +104,13 @@ pub fn miss(impasse: Impasse) -> Text {
 pub fn forecast(outcome: Outcome) -> Text {
   :impossible(impasse) = outcome else return "Everything would fit."
   "The plan would miss by {miss(impasse)}."
+}
+
+// Why a step can't have both of these dates. It's none if it can.
+pub fn clash(pin: Day, ready: Day, today: Day) -> Text? {
+  if go_together(pin, ready) { return none }
+  gap = if ready < pin { "before" } else { "over {days(max_days)} after" }
+  "The ready date, {date(ready, today)}, can’t be {gap} the pin, {date(pin, today)}."
 }
 
 pub fn day_or_count(day: Int, is_counted: Bool, today: Day) -> Text {

@@ -21,7 +21,7 @@ pub fn axis_for(entries: [Entry], today: Day) -> Axis {
 
 // A window with no end gets a month, so that there's something to drag along.
 fn last_day_shown(entry: Entry) -> Int {
-  ready = (entry.window.latest else (entry.window.earliest + 30)) + entry.step.details.takes
+  ready = (entry.window.latest else (entry.window.earliest + 30)) + entry.step.turnaround()
   max(ready, entry.step.details.deadline else ready)
 }
 

@@ -37,6 +37,7 @@ pub type Which = Int where 1 <= it <= 3
 pub type Stroke =
   | takes(Which, Few)
   | pin(Which, Near)
+  | ready(Which, Near, Few)
   | not_before(Which, Near)
   | deadline(Which, Near)
   | wait(Which, Which, Few)
@@ -51,13 +52,17 @@ pub fn small_plan(strokes: [Stroke]) -> Plan {
       :deadline(id, day) => steps[id - 1].deadline = today + day
       :wait(from, to, wait) => links.push(Link { from, to, wait })
       :max_age(from, to, max_age) => links.push(Link { from, to, wait: max_age / 2, max_age })
-      :pin(_, _) => {}
+      :pin(_, _) | :ready(_, _, _) => {}
     }
   }
 
   var plan = plan_of(steps, links)
   for stroke in strokes {
     if stroke is :pin(id, day) { plan.set_pin(id, today + day) }
+    if stroke is :ready(id, day, took) {
+      plan.set_pin(id, today + day)
+      plan.set_ready(id, today + day + took)
+    }
   }
 
   plan
@@ -98,6 +103,14 @@ pub fn drawn_plan(seed: Int, size: Size, slips: Size, from_day: Day = today) -> 
     link.wait = max(0, age - rng.below(40) + if is_stale { -slip } else { slip })
     if is_stale { link.max_age = max(link.wait, age + rng.below(20) - slip) }
     plan.wire(link)
+  }
+
+  // Half of the pinned steps have their ready dates recorded, and quotes that no longer count.
+  for step in copy plan.steps {
+    if step.pin is some(pin) and rng.chance(0.5) {
+      plan.set_ready(step.id, pin + step.details.takes)
+      plan.set_details(step.id, Details { ..step.details, takes: rng.below(60) })
+    }
   }
 
   plan

@@ -1,8 +1,14 @@
 // Slow, plain answers that are read straight off a plan. They share no code with the solver.
-import ./plan { Plan, StepId }
+import ./plan { Plan, Step, StepId }
 
 fn place_of(plan: Plan, id: StepId) -> Size {
   plan.steps.find_where(step => step.id == id) else panic("a link names no step")
+}
+
+// A step that's made to slip past its pin takes its recorded ready date with it.
+fn ready_after(step: Step) -> Int {
+  ready = step.ready else return step.details.takes
+  ready - (step.pin else panic("only a pinned step has a ready date"))
 }
 
 fn first_days(plan: Plan, today: Int) -> List<Int> {
@@ -17,7 +23,7 @@ fn pushed(plan: Plan, take days: List<Int>) -> List<Int>? {
   for _ in 0..=plan.steps.size {
     before = copy days
     for (link, from, to) in wires {
-      takes = plan.steps[from].details.takes
+      takes = ready_after(plan.steps[from])
       days[to] = max(days[to], days[from] + takes + link.wait)
       if link.max_age is some(age) { days[from] = max(days[from], days[to] - age - takes) }
     }
@@ -33,7 +39,7 @@ fn lateness(plan: Plan, days: [Int]) -> Int {
   var most = 0
   for i, step in plan.steps {
     if step.pin is some(pin) { most = max(most, days[i] - pin) }
-    if step.details.deadline is some(last) { most = max(most, days[i] + step.details.takes - last) }
+    if step.details.deadline is some(last) { most = max(most, days[i] + ready_after(step) - last) }
   }
 
   most
@@ -72,11 +78,11 @@ fn worst_beyond(plan: Plan, path: [Size], days: Int, first_day: Int) -> Int {
   var worst = 0, moves = List<(StepId, Int)>()
   if step.pin is some(pin) { worst = max(worst, first_day + days - pin) }
   if step.details.deadline is some(last) {
-    worst = max(worst, first_day + days + step.details.takes - last)
+    worst = max(worst, first_day + days + ready_after(step) - last)
   }
 
   for link in plan.links {
-    takes: Int = plan.steps[place_of(plan, link.from)].details.takes
+    takes = ready_after(plan.steps[place_of(plan, link.from)])
     if link.from == step.id { moves.push((link.to, takes + link.wait)) }
     if link.to == step.id and link.max_age is some(age) { moves.push((link.from, -takes - age)) }
   }

@@ -79,9 +79,15 @@ fn has_id(steps: [Step], id: StepId) -> Bool { steps.any(step => step.id == id) 
 
 pub fn Link.joins(self, from: StepId, to: StepId) -> Bool { @from == from and @to == to }
 
+// The days from the step's date until it's ready, which are the quote's unless that's been
+// recorded.
+pub fn Step.turnaround(self) -> Days {
+  if @pin is some(pin) and @ready is some(ready) { ready - pin } else { @details.takes }
+}
+
 // It's only known once the step is pinned, and if the link has a maximum age.
 pub fn Step.last_good_day(self, link: Link) -> Int? {
-  (try @pin) + @details.takes + (try link.max_age)
+  (try @pin) + @turnaround() + (try link.max_age)
 }
 
 pub fn Plan.new(name: Name) -> Plan { Plan { name } }

@@ -52,3 +52,14 @@ test "dates run from 2000 to 2199" {
     expect time.Date.parse(text).map(day_of) is some(none)
   }
 }
+
+test "a file's ready date is refused if it has no pin, or doesn't go with its pin" {
+  var plan = three_steps()
+  plan.set_pin(1, 20_000)
+  plan.set_ready(1, 20_010)
+  saved = json.encode(plan)
+  expect json.try_decode<Plan>(saved) == plan and plan.steps[0].ready == 20_010
+  for pin in ["null", "20011", "16359"] {
+    expect json.try_decode<Plan>(saved.replace(`"pin":20000`, `"pin":` + pin)) is none
+  }
+}

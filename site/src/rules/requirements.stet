@@ -142,7 +142,7 @@ fn step_limits(step: Step, point: Size, calendar: Size, today: Day) -> List<Limi
     limits.push(Limit {
       from: calendar,
       to: point,
-      most: day - step.details.takes,
+      most: day - step.turnaround(),
       cause: :deadline,
     })
   }
@@ -160,7 +160,7 @@ fn link_limits(plan: Plan, link: Link) -> List<Limit> {
 
   source = plan.position_of(link.from) else panic("a link comes from no step")
   target = plan.position_of(link.to) else panic("a link goes to no step")
-  takes = plan.steps[source].details.takes
+  takes = plan.steps[source].turnaround()
   wait = Limit { from: target, to: source, most: -(takes + link.wait), cause: :wait }
   max_age = link.max_age else return [wait]
   [wait, Limit { from: source, to: target, most: takes + max_age, cause: :max_age }]

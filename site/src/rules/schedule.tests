@@ -50,17 +50,19 @@ test "steps that wait for each other conflict, unless the waits are nothing" {
 
 test "an empty plan is workable" { expect solve(Plan("Empty"), today) == :workable([]) }
 
+fn ready_day(step: Step, day: Int) -> Int { step.ready else (day + step.details.takes) }
+
 // The model reads the brief's rules straight off the plan, and shares no code with the solver.
 fn model_allows(plan: Plan, days: [Int]) -> Bool {
   for i, step in plan.steps {
     if step.pin is some(pin) and days[i] != pin { return false }
     if step.pin is none and days[i] < today { return false }
     if step.details.not_before is some(first) and days[i] < first { return false }
-    if step.details.deadline is some(last) and days[i] + step.details.takes > last { return false }
+    if step.details.deadline is some(last) and ready_day(step, days[i]) > last { return false }
   }
 
   plan.links.all(link => {
-    age = days[link.to - 1] - days[link.from - 1] - plan.steps[link.from - 1].details.takes
+    age = days[link.to - 1] - ready_day(plan.steps[link.from - 1], days[link.from - 1])
     age >= link.wait and age <= (link.max_age else age)
   })
 }
