@@ -21,6 +21,7 @@ claim before desk.save(_, purpose, was, now) { purpose.allows(was, now) }
 claim never uses desk.save except [
   desk.change,
   desk.pin,
+  desk.correct_pin,
   desk.record_ready,
   desk.unpin,
   desk.remove_step,
@@ -31,6 +32,7 @@ claim never uses desk.save except [
 // Only the controls that are meant to can touch a pin or a recorded ready date.
 claim never uses desk.pin except [pinning.PinForm, desk.pin_trial]
 claim never uses desk.pin_trial except [timeline.Slider, timeline.TrialBar]
+claim never uses desk.correct_pin except [pinning.CorrectionForm]
 claim never uses desk.record_ready except [pinning.ReadyForm]
 claim never uses desk.unpin except [inspector.UnpinButton]
 claim never uses desk.remove_step except [inspector.RemoveButton, commands.press]

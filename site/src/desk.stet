@@ -157,12 +157,14 @@ pub fn pin(id: StepId, day: Day) {
   revise(:pinning(id), draft => pin_if_free(edit draft, id, day))
 }
 
+pub fn correct_pin(id: StepId, day: Day) { revise(:correcting(id), draft => draft.set_pin(id, day)) }
+
 // With none, it clears the date that was recorded.
 pub fn record_ready(id: StepId, day: Day?) {
   revise(:recording(id), draft => draft.set_ready(id, day))
 }
 
-pub fn unpin(id: StepId) { revise(:unpinning(id), draft => draft.set_pin(id, none)) }
+pub fn unpin(id: StepId) -> Bool { revise(:unpinning(id), draft => draft.set_pin(id, none)) }
 
 pub fn try_date(id: StepId, day: Int) {
   @asked_trial = Day.of(day).map(valid => Trial { id, day: valid })

@@ -82,3 +82,8 @@ pub fn begin_wire(tab: BrowserTab, from: Str, to: Str, wait: Str = "", max_age: 
   tab.type("Minimum wait", wait)
   tab.type("Maximum age", max_age)
 }
+
+pub fn upload(tab: BrowserTab, contents: [u8]) {
+  tab.add_file("plan.json", "application/json", contents)
+  tab.type(css("input[type=file]"), "plan.json")
+}

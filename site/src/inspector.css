@@ -15,6 +15,7 @@ header h2 { grid-area: 2 / 1 / 3 / 3; margin: 0; font: 700 1.55rem/1.2 var(--fon
 
 .offer :is(small, strong) { grid-column: 1 }
 .offer strong { font: 700 1.4rem var(--font-heading) }
+.offer .both { grid-column: 1 / -1 }
 .offer button { grid-area: 1 / 2 / 3 }
 p { margin: 0; font-size: 0.88rem }
 

@@ -1,11 +1,12 @@
 // All about the selected step: its window, its real dates, and why the window ends where it does.
 import icons { Icon }
+import widgets/toasts
 import ./card { KindIcon }
 import ./clock
 import ./desk
 import ./editors
 import ./controls { IconButton }
-import ./pinning { PinForm, ReadyForm }
+import ./pinning { CorrectionForm, PinForm, ReadyForm }
 import ./reasons { Reasons }
 import ./rules/agenda { Entry, entry_for }
 import ./rules/plan { Day, Link, Step, StepId }
@@ -47,14 +48,25 @@ view Pinned(step: Step, pin: Day) {
   <div class="offer pinned">
     <small>"Pinned, {words.from_today(pin, clock.today)}"</small>
     <strong>{words.date(pin, clock.today)}</strong>
-    <UnpinButton id={step.id}/>
+    <UnpinButton step={step}/>
+    if step.ready is not none {
+      <small class="both">"Unpin clears the ready date too."</small>
+    }
   </div>
+  <CorrectionForm step={step} pin={pin}/>
   <ReadyForm step={step} pin={pin}/>
 }
 
 // These two are views of their own, so that the claims in app.stet can let off just them.
-view UnpinButton(id: StepId) {
-  <button class="small" on.click={desk.unpin(id)}><Icon name={icons.pin_off}/>"Unpin"</button>
+view UnpinButton(step: Step) {
+  fn unpin() {
+    had_both = step.ready is not none
+    if desk.unpin(step.id) and had_both {
+      toasts.show("The pin and the ready date are both cleared. Undo brings them back.")
+    }
+  }
+
+  <button class="small" on.click={unpin()}><Icon name={icons.pin_off}/>"Unpin"</button>
 }
 
 view RemoveButton(id: StepId) {

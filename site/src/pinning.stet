@@ -44,6 +44,26 @@ fn refusal_of(entered: time.Date?, pin: Day?, ready: Day?) -> Text? {
   words.clash(try pin, try ready, clock.today)
 }
 
+// Changes a pin without unpinning, so that a recorded ready date stays.
+pub view CorrectionForm(step: Step, pin: Day) {
+  live pinned_date: time.Date? = time.Date.from_day_number(pin)
+  var date = @pinned_date
+  live day: Day? = if @date is some(date) { day_of(date) } else { none }
+  live refusal = refusal_of(@date, @day, step.ready)
+  live correction: Day? = if @day != pin and @refusal is none { @day } else { none }
+
+  <Follow field={edit @date} value={@pinned_date}/>
+  <form on.submit={if @correction is some(day) { desk.correct_pin(step.id, day) }}>
+    <label>
+      "Pinned date"
+      <input type="date" min={first_date} max={last_date} required value={edit @date}/>
+    </label>
+    <button disabled={@correction is none}>"Correct"</button>
+    if @refusal is some(reason) { <output class="forecast impossible">{reason}</output> }
+    if @correction is some(day) { <Forecast plan={with_pin(desk.plan, step.id, day)}/> }
+  </form>
+}
+
 // Offices seldom take just as long as they said, so the real date can be recorded.
 pub view ReadyForm(step: Step, pin: Day) {
   live ready = pin + step.turnaround()

@@ -1,5 +1,5 @@
-import test_tabs { BrowserTab, css }
-import ./helpers { open_plan, pin, select, today, trail, verdict, windows }
+import test_tabs { BrowserTab, css, open_tab }
+import ./helpers { open_plan, pin, saved_plans, upload, select, today, trail, verdict, windows }
 import ./rules/helpers as plans { plan_of }
 import ./rules/plan { Details, Link }
 
@@ -95,4 +95,93 @@ test "an expiry, a deadline and their reasons count from the recorded date" {
   expect verdict(tab) == "Nothing fits. The plan misses by 2 days."
   expect trail(tab, ".capping")
     == ["Jan 28 | Survey | Took 33 days, until Mar 4, and has to be ready by Mar 2."]
+}
+
+// The survey came on February 19, and its pin has been corrected to February 4.
+fn open_corrected_survey() -> BrowserTab {
+  tab = open_survey()
+  record_ready(tab, "2027-02-19")
+  tab.type("Pinned date", "2027-02-04")
+  tab.click("Correct")
+  tab
+}
+
+fn expect_corrected_survey(tab: BrowserTab) {
+  select(tab, "Survey")
+  expect ready_status(tab) == "Recorded as ready on Feb 19"
+  expect windows(tab) == ["Feb 4", "Mar 1 – Apr 20"]
+}
+
+test "a recorded ready date outlasts a correction of the pin, a reload and a file" {
+  tab = open_corrected_survey()
+  expect_corrected_survey(tab)
+  tab.reload()
+  expect_corrected_survey(tab)
+  tab.click("Save this plan as a file")
+  other = open_tab("/", browser: "colleague")
+  upload(other, tab.downloads()[0].body)
+  expect_corrected_survey(other)
+}
+
+test "a pin that doesn't go with the ready date is refused, with the reason" {
+  tab = open_corrected_survey()
+  before = saved_plans(tab)
+  for (date, reason) in [
+    ("2027-02-20", "The ready date, Feb 19, can’t be before the pin, Feb 20."),
+    ("2017-02-20", "The ready date, Feb 19, can’t be over 3,650 days after the pin, Feb 20, 2017."),
+  ] {
+    tab.type("Pinned date", date)
+    tab.press_in("Pinned date", "enter")
+    expect tab.texts(css(".forecast")) == [reason] and tab.is_disabled("Correct")
+    expect saved_plans(tab) == before
+  }
+
+  for date in ["2027-02-19", "2017-02-21"] {
+    tab.type("Pinned date", date)
+    expect tab.texts(css(".forecast")) == ["Everything would fit."] and tab.is_enabled("Correct")
+  }
+}
+
+test "a new quote only counts once the recorded date is cleared" {
+  tab = open_corrected_survey()
+  quote(tab, "20")
+  expect_corrected_survey(tab)
+  tab.click("Clear the ready date")
+  expect ready_status(tab) == "Expected to be ready on Feb 24"
+  expect windows(tab) == ["Feb 4", "Mar 1 – Apr 25"]
+}
+
+test "a correction is forecast, and an expected ready date goes along with it" {
+  tab = open_survey()
+  expect tab.is_disabled("Correct") and tab.count(css(".forecast")) == 0
+  tab.type("Pinned date", "2026-12-14")
+  expect tab.texts(css(".forecast")) == ["The plan would miss by 3 days."]
+  tab.click("Correct")
+  expect verdict(tab) == "Nothing fits. The plan misses by 3 days."
+  expect ready_status(tab) == "Expected to be ready on Dec 28, 2026"
+}
+
+test "Unpin clears both dates and says so, and Undo brings both back" {
+  tab = open_corrected_survey()
+  expect tab.is_visible("Unpin clears the ready date too.")
+  tab.click("Unpin")
+  expect tab.is_visible("The pin and the ready date are both cleared. Undo brings them back.")
+  expect windows(tab) == ["Mar 1 or later", "Mar 15 or later"] and ready_status(tab) == ""
+  tab.click("Undo")
+  expect_corrected_survey(tab)
+}
+
+// The page wrote this before it kept ready dates, once February 19 had been recorded.
+const older_plan = `{"name":"Test","steps":[{"id":1,"details":{"name":"Survey","kind":"document","takes":20},"spot":{"x":0,"y":0},"pin":20848},{"id":2,"details":{"name":"Permit","kind":"document","takes":0},"spot":{"x":300,"y":0}}],"links":[{"from":1,"to":2,"wait":0,"max_age":60}]}`
+
+test "an older plan or file has the same pins and windows, and no ready date recorded" {
+  (tab, other) = (open_tab("/"), open_tab("/", browser: "colleague"))
+  tab.store(:unsent, "permit-plans", `{"jobs":[{"id":1,"plan":` + older_plan + `}],"next_id":2}`)
+  tab.reload()
+  upload(other, older_plan)
+  for opened in [tab, other] {
+    select(opened, "Survey")
+    expect windows(opened) == ["Jan 30", "Mar 1 – Apr 20"]
+    expect ready_status(opened) == "Expected to be ready on Feb 19"
+  }
 }

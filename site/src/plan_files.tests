@@ -1,12 +1,7 @@
-import test_tabs { BrowserTab, css, open_tab, wait }
-import ./helpers { first_windows, open_plan_name, pin, windows }
+import test_tabs { css, open_tab, wait }
+import ./helpers { first_windows, open_plan_name, pin, upload, windows }
 
 with test_tabs
-
-fn upload(tab: BrowserTab, contents: [u8]) {
-  tab.add_file("plan.json", "application/json", contents)
-  tab.type(css("input[type=file]"), "plan.json")
-}
 
 test "a saved file opens in another browser with the same windows, beside the plan that's there" {
   tab = open_tab("/")

@@ -24,6 +24,18 @@ test "renaming a step keeps the ready date that another tab recorded meanwhile" 
   expect windows(other)[2] == "Mar 11 – Apr 21"
 }
 
+test "a correction that's been typed is held to the ready date that another tab records" {
+  (tab, other) = (open_tab("/"), open_tab("/"))
+  select(tab, "Boundary survey")
+  tab.type("Pinned date", "2027-02-21")
+  expect tab.is_enabled("Correct")
+  select(other, "Boundary survey")
+  other.type("Ready on", "2027-02-20")
+  other.click("Record")
+  expect tab.value("Pinned date") == "2027-02-21" and tab.value("Ready on") == "2027-02-20"
+  expect tab.is_disabled("Correct")
+}
+
 test "a date that's been typed stays when another tab moves the start of its window" {
   (tab, other) = (open_tab("/"), open_tab("/"))
   select(tab, "Title report")
@@ -127,6 +139,8 @@ const changes: List<List<Text>> = [
   ["Unpin"],
   ["Remove step"],
   ["Record"],
+  ["Correct"],
+  ["Clear the ready date"],
   ["Open Soils report", "Pin"],
   ["Try a date for Soils report", "Pin it"],
   ["Edit step", "Filing", "Save"],
@@ -138,10 +152,12 @@ const changes: List<List<Text>> = [
 
 test "no change is made to a plan that she hasn't seen, and a form stays open to try again" {
   set_time_limit(120s)
-  buttons = changes[each(0..10)]
+  buttons = changes[each(0..12)]
   (tab, other) = (open_tab("/"), open_tab("/", browser: "other"))
   pin(tab, "Title report", "2027-06-01")
   select(tab, "Boundary survey")
+  tab.click("Record")
+  tab.type("Pinned date", "2027-02-08")
   tab.type("Ready on", "2027-02-20")
   for button in buttons[..buttons.size - 1] { tab.click(button) }
   had_form = tab.is_visible(role(:dialog))

@@ -4,7 +4,7 @@ import random
 import test_tabs { BrowserTab, open_tab }
 import ./helpers { card, saved_plans }
 import ./rules/binder { Binder }
-import ./rules/plan { Plan }
+import ./rules/plan { Plan, Step }
 
 with test_tabs
 
@@ -20,6 +20,10 @@ fn save_from_another_tab(tab: BrowserTab, make_change: fn(edit Binder)) {
   tab.store(:unsent, "permit-plans", json.encode(binder))
 }
 
+fn next_button(step: Step) -> Str {
+  if step.pin is none { "Pin" } else if step.ready is none { "Record" } else { "Unpin" }
+}
+
 test "Undo and Redo retrace her changes, until another tab changes that same plan" {
   set_time_limit(120s)
   var rng = random.new(each(0..4))
@@ -30,9 +34,11 @@ test "Undo and Redo retrace her changes, until another tab changes that same pla
   for turn in 0..30 {
     match rng.below(10) {
       0..=2 => {
-        step = copy versions[at].steps[rng.below(versions[at].steps.size)]
+        // The first step begins pinned, so favoring it brings ready dates into play.
+        position = if rng.chance(0.5) { 0 } else { rng.below(versions[at].steps.size) }
+        step = copy versions[at].steps[position]
         tab.press_in(card(step.details.name), "enter")
-        tab.press_in(if step.pin is none { "Pin" } else { "Unpin" }, "enter")
+        tab.press_in(next_button(step), "enter")
         versions.truncate(at + 1)
         versions.push(saved_plan(tab))
         at += 1

@@ -5,6 +5,7 @@ import ./plan { Day, Plan, Step, StepId, keeps_real_dates }
 pub type Purpose =
   | drawing
   | pinning(StepId)
+  | correcting(StepId)
   | recording(StepId)
   | unpinning(StepId)
   | removing(StepId)
@@ -16,6 +17,10 @@ pub spec fn Purpose.allows(self, before: Plan, after: Plan) -> Bool {
     :pinning(id) => is_in_step(before, after) and every i, step in before.steps {
       after.steps[i].ready == step.ready
         and (after.steps[i].pin == step.pin or (step.id == id and step.pin is none))
+    }
+    :correcting(id) => is_in_step(before, after) and every i, step in before.steps {
+      after.steps[i].ready == step.ready
+        and (after.steps[i].pin == step.pin or (step.id == id and after.steps[i].pin is not none))
     }
     :recording(id) => is_in_step(before, after) and every i, step in before.steps {
       after.steps[i].pin == step.pin and (after.steps[i].ready == step.ready or step.id == id)
