@@ -1,6 +1,7 @@
 import test_tabs { css, open_tab }
 import ./helpers {
-  add_step, begin_wire, open_cafe, pin, select, start_plan, trail, verdict, windows,
+  add_step, begin_wire, open_cafe, open_stale_survey, pin, select, start_plan, trail, verdict,
+  windows,
 }
 
 with test_tabs
@@ -99,4 +100,23 @@ test "the figure says “at least” when a worse conflict may not have been fou
   tab.click("Save")
   expect verdict(tab)
     == "Nothing fits. There are 2 conflicts, and the worst misses by at least 17 days."
+}
+
+test "the first conflict that's shown is the one that the top line gives" {
+  tab = open_stale_survey()
+  expect verdict(tab).ends_with("the worst misses by 15 days.")
+  expect tab.texts(css(".stamp")) == ["Misses by 15 days"]
+  tab.click("Next conflict")
+  expect tab.texts(css(".stamp")) == ["Misses by 5 days"]
+}
+
+test "the panel keeps its place until the conflicts change, and then goes back to the worst" {
+  tab = open_stale_survey()
+  tab.click("Next conflict")
+  tab.click("Tidy the board")
+  expect tab.is_visible("Conflict 2 of 2")
+  select(tab, "Survey")
+  tab.click("Unpin")
+  tab.click("Undo")
+  expect tab.is_visible("Conflict 1 of 2") and tab.texts(css(".stamp")) == ["Misses by 15 days"]
 }

@@ -2,7 +2,8 @@
 import json
 import test_tabs { BrowserTab, css, open_blank_tab, open_tab }
 import ./rules/binder { Binder }
-import ./rules/plan { Day, Plan }
+import ./rules/helpers as plans { plan_of }
+import ./rules/plan { Day, Days, Details, Link, Plan }
 
 pub const today: Day = 20_878
 
@@ -58,6 +59,16 @@ pub fn open_plan(plan: Plan) -> BrowserTab {
   tab.store(:local, "permit-plans", json.encode(Binder(plan)))
   tab.visit("/")
   tab
+}
+
+// The survey was ready 95 days ago, so it's 5 days too old for the zoning.
+pub fn open_stale_survey(permit_age: Days = 90) -> BrowserTab {
+  var plan = plan_of(
+    [Details { name: "Survey", takes: 5 }, Details { name: "Zoning", takes: 10 }, Details { name: "Permit" }],
+    [Link { from: 1, to: 2, max_age: 90 }, Link { from: 1, to: 3, max_age: permit_age }, Link { from: 2, to: 3 }],
+  )
+  plan.set_pin(1, today - 100)
+  open_plan(plan)
 }
 
 pub fn open_cafe() -> BrowserTab {
