@@ -29,6 +29,12 @@ pub spec fn is_worst_of(conflicts: [Conflict], days: Int) -> Bool {
     and every conflict in conflicts { -conflict.chain.most <= days }
 }
 
+pub spec fn is_worst_first(conflicts: [Conflict]) -> Bool {
+  every later in 0..conflicts.size {
+    every earlier in 0..later { conflicts[earlier].chain.most <= conflicts[later].chain.most }
+  }
+}
+
 fn worst_miss(conflicts: [Conflict]) -> Int {
   claim is_worst_of(conflicts, result) or (conflicts.is_empty() and result == 0)
 
@@ -77,6 +83,9 @@ pub fn solve(plan: Plan, today: Day) -> Outcome {
 
   // The plan's figure is that of the worst conflict that's shown.
   claim if result is :impossible(impasse) { is_worst_of(impasse.conflicts, impasse.miss) }
+
+  // No conflict is listed before a worse one.
+  claim if result is :impossible(impasse) { is_worst_first(impasse.conflicts) }
 
   // If it's called exact, the plan has no worse conflict, whether shown or not.
   claim if result is :impossible(impasse) and impasse.is_exact {
