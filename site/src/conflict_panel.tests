@@ -48,11 +48,12 @@ test "several conflicts are shown in turn, and mending the one that's shown goes
   tab = open_cafe()
   pin(tab, "Fit-out", "2027-06-02")
   expect verdict(tab) == "Nothing fits. There are 2 conflicts, and the worst misses by 17 days."
+  expect tab.is_visible("Conflict 1 of 2") and tab.texts(css(".stamp")) == ["Misses by 17 days"]
+  tab.click("Next conflict")
+  expect tab.is_visible("Conflict 2 of 2")
   expect trail(tab, ".capping")
     == ["May 30 | Fit-out | Takes 60 days, and has to be ready by Jul 29."]
   expect tab.texts(css(".step-card.blamed strong")) == ["Fit-out"]
-  tab.click("Next conflict")
-  expect tab.is_visible("Conflict 2 of 2") and tab.texts(css(".stamp")) == ["Misses by 17 days"]
   select(tab, "Fit-out")
   tab.click("Unpin")
   expect not tab.is_visible("Next conflict") and tab.texts(css(".stamp")) == ["Misses by 17 days"]

@@ -83,6 +83,13 @@ task catch_up_on_return {
   }
 }
 
+// Once the conflicts have changed, the one that she had turned to is no guide to the new ones.
+task show_the_worst {
+  restart on @conflicts
+
+  @conflict_number = 0
+}
+
 // Makes a change as one step that can be undone. It has to leave every real date as it is. Returns
 // false if another tab got there first, so that a form can stay open.
 pub fn change(make_change: fn(edit Plan)) -> ignorable Bool { revise(:drawing, make_change) }

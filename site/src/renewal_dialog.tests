@@ -60,7 +60,6 @@ test "no renewal is offered for a conflict in which nothing goes stale" {
 test "a renewal that mends one conflict of two says that it would help" {
   tab = open_cafe()
   pin(tab, "Fit-out", "2027-06-02")
-  tab.click("Next conflict")
   expect tab.texts(css(".outlook")) == ["That would help, but the plan would still miss by 3 days."]
 }
 

@@ -115,7 +115,11 @@ pub fn solve(plan: Plan, today: Day) -> Outcome {
     chain_binds(impasse.conflicts[0].chain, schedule)
   }
 
-  :impossible(impasse)
+  // The sort is stable, so conflicts that tie stay in the order that they were found.
+  :impossible(Impasse {
+    ..impasse,
+    conflicts: impasse.conflicts.sorted_by(conflict => conflict.chain.most),
+  })
 }
 
 // A limit that conflicts is left out and returned, so that the conflicts beyond it are found too.

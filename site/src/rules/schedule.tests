@@ -39,7 +39,13 @@ test "a document is still good on its last day" {
 }
 
 test "separate conflicts are each reported" {
-  expect misses(garage(review_takes: 70, deadline: today + 80)) == [12, 15]
+  expect misses(garage(review_takes: 70, deadline: today + 80)) == [15, 12]
+}
+
+test "conflicts that tie stay in the order that they were found" {
+  plan = plan_of([2, 7, 2, 7].map(takes => Details { name: "Step", takes, deadline: today }), [])
+  :impossible(impasse) = solve(plan, today) else panic("the plan is workable")
+  expect impasse.conflicts.map(conflict => conflict.chain.limits[0].to) == [1, 3, 0, 2]
 }
 
 test "steps that wait for each other conflict, unless the waits are nothing" {
@@ -209,7 +215,7 @@ test "a conflict counts the requirements that were wired after it, in whatever o
 test "the worst conflict is found even when it runs through two others" {
   // With the appeal, the review misses by 30 days and the notice by 5, and neither is the worst.
   plan = early_permit([Link { from: 3, to: 5 }] + hearing_links)
-  expect misses(plan) == [5, 30, 40]
+  expect misses(plan) == [40, 30, 5]
   expect figure(plan) == (40, true)
 }
 
