@@ -47,7 +47,8 @@ test "a step that's pinned in the past needs the ones before it pinned too" {
 test "several conflicts are shown in turn, and mending the one that's shown goes back to the other" {
   tab = open_cafe()
   pin(tab, "Fit-out", "2027-06-02")
-  expect verdict(tab) == "Nothing fits. There are 2 conflicts, and the worst misses by 17 days."
+  expect verdict(tab)
+    == "Nothing fits. There are at least 2 conflicts, and the worst misses by 17 days."
   expect tab.is_visible("Conflict 1 of 2") and tab.texts(css(".stamp")) == ["Misses by 17 days"]
   tab.click("Next conflict")
   expect tab.is_visible("Conflict 2 of 2")
@@ -100,12 +101,13 @@ test "the figure says “at least” when a worse conflict may not have been fou
   expect tab.texts(css("dialog .forecast")) == ["The plan would miss by at least 17 days."]
   tab.click("Save")
   expect verdict(tab)
-    == "Nothing fits. There are 2 conflicts, and the worst misses by at least 17 days."
+    == "Nothing fits. There are at least 2 conflicts, and the worst misses by at least 17 days."
 }
 
 test "the first conflict that's shown is the one that the top line gives" {
   tab = open_stale_survey()
-  expect verdict(tab).ends_with("the worst misses by 15 days.")
+  expect verdict(tab)
+    == "Nothing fits. There are at least 2 conflicts, and the worst misses by 15 days."
   expect tab.texts(css(".stamp")) == ["Misses by 15 days"]
   tab.click("Next conflict")
   expect tab.texts(css(".stamp")) == ["Misses by 5 days"]

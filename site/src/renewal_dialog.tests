@@ -68,7 +68,8 @@ test "a renewal that leaves fewer conflicts but a worse one isn't said to help" 
   select(tab, "Boundary survey")
   tab.click("Unpin")
   pin(tab, "Boundary survey", "2026-10-01")
-  expect verdict(tab) == "Nothing fits. There are 2 conflicts, and the worst misses by 87 days."
+  expect verdict(tab)
+    == "Nothing fits. There are at least 2 conflicts, and the worst misses by 87 days."
   tab.click("Renew Boundary survey")
   tab.click("Use it for Building permit")
   tab.type("Days it takes", "200")

@@ -25,7 +25,7 @@ pub view Verdict() {
 fn shortfall(impasse: Impasse) -> Text {
   count = impasse.conflicts.size
   if count == 1 { return "The plan misses by {words.miss(impasse)}." }
-  "There are {count} conflicts, and the worst misses by {words.miss(impasse)}."
+  "There are at least {count} conflicts, and the worst misses by {words.miss(impasse)}."
 }
 
 fn most_pressing(entries: [Entry], today: Day) -> Text {
