@@ -1,5 +1,7 @@
-import test_tabs { css, open_tab }
-import ./helpers { open_cafe, pin, select, verdict, windows }
+import test_tabs { BrowserTab, css, open_tab }
+import ./helpers { open_cafe, open_plan, pin, select, today, verdict, windows }
+import ./rules/helpers as plans { plan_of }
+import ./rules/plan { Details, Link }
 
 with test_tabs
 
@@ -76,4 +78,26 @@ test "a renewal that leaves fewer conflicts but a worse one isn't said to help" 
   expect tab.texts(css("dialog .outlook")) == ["The plan would still miss by 127 days."]
   tab.click("Add renewal")
   expect verdict(tab) == "Nothing fits. The plan misses by 127 days."
+}
+
+// The review went stale 30 days ago, and the soils report that it needed did 100 days ago.
+fn open_stale_review() -> BrowserTab {
+  var plan = plan_of(
+    [
+      Details { name: "Soils report", takes: 10 },
+      Details { name: "Plan review", takes: 30 },
+      Details { name: "Permit", takes: 10, deadline: today + 60 },
+    ],
+    [Link { from: 1, to: 2, max_age: 90 }, Link { from: 2, to: 3, max_age: 120 }],
+  )
+  plan.set_pin(1, today - 200)
+  plan.set_pin(2, today - 180)
+  open_plan(plan)
+}
+
+test "a new review isn't said to repair the plan while the report that it needs is stale" {
+  tab = open_stale_review()
+  expect verdict(tab) == "Nothing fits. The plan misses by 30 days."
+  expect tab.texts(css(".outlook"))
+    == ["The plan would still miss by 100 days. It would fit if Soils report weren’t needed again."]
 }
