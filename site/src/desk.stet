@@ -164,7 +164,9 @@ pub fn pin(id: StepId, day: Day) {
   revise(:pinning(id), draft => pin_if_free(edit draft, id, day))
 }
 
-pub fn correct_pin(id: StepId, day: Day) { revise(:correcting(id), draft => draft.set_pin(id, day)) }
+pub fn correct_pin(id: StepId, day: Day) {
+  revise(:correcting(id), draft => draft.set_pin(id, day))
+}
 
 // With none, it clears the date that was recorded.
 pub fn record_ready(id: StepId, day: Day?) {

@@ -64,8 +64,16 @@ pub fn open_plan(plan: Plan) -> BrowserTab {
 // The survey was ready 95 days ago, so it's 5 days too old for the zoning.
 pub fn open_stale_survey(permit_age: Days = 90) -> BrowserTab {
   var plan = plan_of(
-    [Details { name: "Survey", takes: 5 }, Details { name: "Zoning", takes: 10 }, Details { name: "Permit" }],
-    [Link { from: 1, to: 2, max_age: 90 }, Link { from: 1, to: 3, max_age: permit_age }, Link { from: 2, to: 3 }],
+    [
+      Details { name: "Survey", takes: 5 },
+      Details { name: "Zoning", takes: 10 },
+      Details { name: "Permit" },
+    ],
+    [
+      Link { from: 1, to: 2, max_age: 90 },
+      Link { from: 1, to: 3, max_age: permit_age },
+      Link { from: 2, to: 3 },
+    ],
   )
   plan.set_pin(1, today - 100)
   open_plan(plan)

@@ -1,7 +1,9 @@
 // A renewal is a second copy of a document, which takes over where the first would have gone stale.
 import ./agenda { Entry }
+import ./chain { Schedule }
 import ./placing { spot_before }
 import ./plan { Day, Days, Details, Link, Name, Plan, Step, StepId, keeps_real_dates }
+import ./requirements { is_workable, suits_link }
 import ./schedule { Conflict, Impasse, can_fall_on, solve }
 
 pub data Renewal {
@@ -12,6 +14,8 @@ pub data Renewal {
   takes: Days,
   // Some offices only renew what hasn't expired yet.
   is_extension: Bool = false,
+  // The steps that the original needed fresh, and that the office won't ask for again.
+  waives: List<StepId> = [],
 }
 
 // The renewal that's suggested for a link, which takes as long as the original did.
@@ -23,6 +27,16 @@ pub fn suggest(plan: Plan, link: Link) -> Renewal? {
 
 pub spec fn Renewal.takes_over(self, link: Link) -> Bool {
   link.from == @original and @serves.has(link.to)
+}
+
+// Whether the link is a need of the original that the renewal has too.
+pub spec fn Renewal.inherits(self, link: Link) -> Bool {
+  link.to == @original and link.max_age is not none and not @waives.has(link.from)
+}
+
+pub spec fn Renewal.is_inherited(self, id: StepId, link: Link, links: [Link]) -> Bool {
+  was = Link { ..link, to: @original }
+  link.to == id and links.has(was) and @inherits(was)
 }
 
 // What becomes of a link, once the renewal has been added as `id`.
@@ -71,14 +85,23 @@ pub fn renew(edit plan: Plan, renewal: Renewal) -> StepId? {
     every link in before.links { plan.links.has(renewal.rewired(id, link)) }
   }
 
-  // The only new link is the one from the original, and none that was taken over is left behind.
+  // It needs whatever the original needed fresh, on the same terms, unless that was waived.
+  claim if result is some(id) {
+    every link in before.links {
+      if renewal.inherits(link) { plan.links.has(Link { ..link, to: id }) }
+    }
+  }
+
+  // The only other new link is from the original, and none that was taken over is left behind.
   claim if result is some(id) {
     plan.link(renewal.original, id) is some(tie) and renewal.is_tied_by(id, tie, before.links)
   }
 
   claim if result is some(id) {
     every link in plan.links {
-      link.joins(renewal.original, id) or renewal.is_carried_over(id, link, before.links)
+      link.joins(renewal.original, id)
+        or renewal.is_carried_over(id, link, before.links)
+        or renewal.is_inherited(id, link, before.links)
     }
   }
 
@@ -143,6 +166,26 @@ pub fn prospect(plan: Plan, renewal: Renewal, today: Day) -> Prospect {
   match solve(draft, today) {
     :workable(windows) => :fits(Entry { step, window: windows[position] })
     :impossible(impasse) => :misses(impasse)
+  }
+}
+
+// A renewal is never said to repair the plan by being filed on a document that's stale. Every
+// workable schedule of the renewed plan keeps each need that wasn't waived.
+pub proof fn repairs_keep_needs(
+  plan: Plan,
+  renewal: Renewal,
+  today: Day,
+  need: Link,
+  schedule: Schedule,
+) {
+  spec after = renewed(plan, renewal)
+
+  require plan.links.has(need) and need.to == renewal.original and not renewal.waives.has(need.from)
+
+  claim if need.max_age is not none
+      and prospect(plan, renewal, today) is :fits(entry)
+      and is_workable(after, today, schedule) {
+    suits_link(after, Link { ..need, to: entry.step.id }, schedule)
   }
 }
 
