@@ -1,4 +1,5 @@
 // The form for adding a renewal, which says what it would mend before it's added.
+import locale
 import unicode
 import widgets/dialog { Dialog }
 import widgets/toasts
@@ -7,13 +8,16 @@ import ./controls { Field }
 import ./desk
 import ./editors
 import ./rules/plan { Days, Name, StepId }
-import ./rules/renewal { Prospect, Renewal, is_progress, prospect, renew }
+import ./rules/renewal {
+  Prospect, Renewal, fresh_needs, is_progress, needs_in_the_way, prospect, renew,
+}
 import ./words
 
 pub view RenewalDialog(suggested: Renewal) {
   var name: Text = suggested.name
   var takes: Days? = suggested.takes
   var serves = suggested.serves
+  var waives = suggested.waives
   var is_extension = false
 
   live original = words.name_of(desk.plan, suggested.original)
@@ -26,15 +30,11 @@ pub view RenewalDialog(suggested: Renewal) {
       name,
       takes: @takes else 0,
       serves: @serves,
+      waives: @waives,
       is_extension: @is_extension,
     }
   } else {
     none
-  }
-
-  fn choose(id: StepId, is_served: Bool) {
-    @serves.retain(other => other != id)
-    if is_served { @serves.push(id) }
   }
 
   <Dialog aria-label="Add a renewal" on.close={editors.close()}>
@@ -53,9 +53,19 @@ pub view RenewalDialog(suggested: Renewal) {
             <input
               type="checkbox"
               checked={@serves.has(link.to)}
-              on.change={choose(link.to, checked)}
+              on.change={choose(edit @serves, link.to, checked)}
             />
             "Use it for {words.name_of(desk.plan, link.to)}"
+          </label>
+        }
+        for link in fresh_needs(desk.plan, suggested.original) key link.from {
+          <label>
+            <input
+              type="checkbox"
+              checked={not @waives.has(link.from)}
+              on.change={choose(edit @waives, link.from, not checked)}
+            />
+            "It needs {words.name_of(desk.plan, link.from)} again, {words.terms(link)} that’s ready"
           </label>
         }
         <label>
@@ -72,10 +82,26 @@ pub view RenewalDialog(suggested: Renewal) {
   </Dialog>
 }
 
+fn choose(edit chosen: List<StepId>, id: StepId, is_chosen: Bool) {
+  chosen.retain(other => other != id)
+  if is_chosen { chosen.push(id) }
+}
+
 pub view Outlook(renewal: Renewal) {
   live found = prospect(desk.plan, renewal, clock.today)
+  live in_the_way: List<StepId> = if @found is :misses(_) {
+    needs_in_the_way(desk.plan, renewal, clock.today)
+  } else {
+    []
+  }
 
-  <output class="outlook" class.fits={@found is :fits(_)}>{describe(@found)}</output>
+  <output class="outlook" class.fits={@found is :fits(_)}>
+    {describe(@found)}
+    if not @in_the_way.is_empty() {
+      names = locale.list(@in_the_way.map(id => words.name_of(desk.plan, id)))
+      " It would fit if {names} weren’t needed again."
+    }
+  </output>
 }
 
 fn describe(found: Prospect) -> Text {

@@ -1,5 +1,7 @@
 import test_tabs { BrowserTab, css, open_tab }
-import ./helpers { open_cafe, open_plan, pin, select, today, verdict, windows }
+import ./helpers {
+  add_step, begin_wire, open_cafe, open_plan, pin, select, today, verdict, windows,
+}
 import ./rules/helpers as plans { plan_of }
 import ./rules/plan { Details, Link }
 
@@ -100,4 +102,64 @@ test "a new review isn't said to repair the plan while the report that it needs 
   expect verdict(tab) == "Nothing fits. The plan misses by 30 days."
   expect tab.texts(css(".outlook"))
     == ["The plan would still miss by 100 days. It would fit if Soils report weren’t needed again."]
+}
+
+const soils_need = "It needs Soils report again, at most 90 days after that’s ready"
+
+fn outlook(tab: BrowserTab) -> Text { tab.texts(css("dialog .outlook")).join("") }
+
+test "a need is ticked at first, and the renewal goes without it once it's unticked" {
+  tab = open_stale_review()
+  tab.click("Renew Plan review")
+  expect tab.is_checked(soils_need) and tab.value("Days it takes") == "30"
+  expect outlook(tab)
+    == "The plan would still miss by 100 days. It would fit if Soils report weren’t needed again."
+  tab.click(soils_need)
+  expect outlook(tab) == "That would repair the plan. Its window would be Mar 1 – Mar 21."
+  tab.click("Add renewal")
+  expect tab.texts(css(".needs b")) == ["Plan review"]
+  expect tab.texts(css(".offer strong")) == ["Mar 1 – Mar 21"]
+}
+
+test "a need that's kept can be renewed in its turn, and the original keeps its own" {
+  tab = open_stale_review()
+  tab.click("Renew Plan review")
+  tab.click("Add renewal")
+  expect verdict(tab) == "Nothing fits. The plan misses by 100 days."
+  tab.click("Renew Soils report")
+  expect tab.is_checked("Use it for Plan review renewal")
+    and not tab.is_checked("Use it for Plan review")
+  tab.click("Add renewal")
+  (names, dates) = (tab.texts(css(".timeline .name")), windows(tab))
+  expect List.filled_by(names.size, i => "{names[i]}: {dates[i]}").sorted() == [
+    "Permit: Apr 10 – Apr 20",
+    "Plan review renewal: Mar 11 – Mar 21",
+    "Plan review: Sep 2, 2026",
+    "Soils report renewal: Mar 1 – Mar 11",
+    "Soils report: Aug 13, 2026",
+  ]
+  tab.click("Open Plan review")
+  expect tab.texts(css(".needs b")) == ["Soils report"]
+}
+
+test "the forecast names every ticked need, and only if the plan would fit without them" {
+  set_time_limit(120s)
+  (tab, other) = (open_stale_review(), open_tab("/"))
+  tab.click("Renew Plan review")
+
+  // These are wired while the form is open. Only the one with a maximum age gets a box.
+  for (name, max_age) in [("Title", "30"), ("Fee", "")] {
+    add_step(other, name, "")
+    pin(other, name, "2026-09-01")
+    begin_wire(other, name, "Plan review", max_age: max_age)
+    other.click("Save")
+  }
+
+  expect tab.count(css("dialog input[type=checkbox]")) == 4
+  expect outlook(tab)
+    .ends_with("151 days. It would fit if Soils report and Title weren’t needed again.")
+  tab.click(soils_need)
+  expect outlook(tab).ends_with("151 days. It would fit if Title weren’t needed again.")
+  tab.type("Days it takes", "51")
+  expect outlook(tab) == "The plan would still miss by 151 days."
 }

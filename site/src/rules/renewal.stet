@@ -61,6 +61,19 @@ pub spec fn Renewal.is_tied_by(self, id: StepId, tie: Link, links: [Link]) -> Bo
   }
 }
 
+// What a step needs that has a maximum age, which the office may ask of its renewal too.
+pub fn fresh_needs(plan: Plan, id: StepId) -> List<Link> {
+  plan.links.filter(link => link.to == id and link.max_age is not none)
+}
+
+fn kept_needs(plan: Plan, renewal: Renewal) -> List<Link> {
+  claim every link: Link {
+    result.has(link) == (plan.links.has(link) and renewal.inherits(link))
+  }
+
+  fresh_needs(plan, renewal.original).filter(link => not renewal.waives.has(link.from))
+}
+
 // Returns the renewal's id. It's none if the plan is full, or nothing that it serves can go stale.
 pub fn renew(edit plan: Plan, renewal: Renewal) -> StepId? {
   spec before = old plan
@@ -107,6 +120,7 @@ pub fn renew(edit plan: Plan, renewal: Renewal) -> StepId? {
 
   kind = (try plan.step(renewal.original)).details.kind
   links = plan.links.filter(link => link.from == renewal.original and renewal.serves.has(link.to))
+  needs = kept_needs(plan, renewal)
   shortest_life = try links.filter_map(link => link.max_age).min()
   spot = spot_before(plan.steps, (try plan.step(links[0].to)).spot)
   id = try plan.add_step(Details { name: renewal.name, kind, takes: renewal.takes }, spot)
@@ -130,6 +144,8 @@ pub fn renew(edit plan: Plan, renewal: Renewal) -> StepId? {
     prove plan.links.has(link)
     cases link.from == id
   }
+
+  for need in needs { plan.wire(Link { ..need, to: id }) }
 
   max_age = if renewal.is_extension { some(shortest_life) } else { none }
   plan.wire(Link { from: renewal.original, to: id, max_age })
@@ -167,6 +183,14 @@ pub fn prospect(plan: Plan, renewal: Renewal, today: Day) -> Prospect {
     :workable(windows) => :fits(Entry { step, window: windows[position] })
     :impossible(impasse) => :misses(impasse)
   }
+}
+
+// The steps that a renewal needs again, if the plan would fit were they all waived.
+pub fn needs_in_the_way(plan: Plan, renewal: Renewal, today: Day) -> List<StepId> {
+  sources = kept_needs(plan, renewal).map(link => link.from)
+  if sources.is_empty() { return [] }
+  bare = Renewal { ..renewal, waives: renewal.waives + sources }
+  if prospect(plan, bare, today) is :fits(_) { sources } else { [] }
 }
 
 // A renewal is never said to repair the plan by being filed on a document that's stale. Every

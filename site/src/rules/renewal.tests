@@ -70,10 +70,14 @@ test "a renewal is said to repair a plan just when the model finds that it does"
     for link in plan.links.filter(each => each.max_age is not none) {
       renewal = Renewal { ..suggest(plan, link) else panic("its step is there"), is_extension }
       var after = copy plan
-      id = renew(edit after, renewal)
-      expect id is some(added) and after.link(added, link.to) == Link { ..link, from: added }
+      added = renew(edit after, renewal) else panic("there's room")
+      expect after.link(added, link.to) == Link { ..link, from: added }
+      for need in plan.links.filter(each => each.to == link.from and each.max_age is not none) {
+        expect after.links.has(need) and after.links.has(Link { ..need, to: added })
+      }
+
       match prospect(plan, renewal, today) {
-        :fits(entry) => expect entry.step.id == id
+        :fits(entry) => expect entry.step.id == added
           and model.fits_with(after, today, plan.steps.size, entry.window.earliest)
         :misses(_) => expect not model.fits(after, today)
         :refused => expect false
