@@ -1,6 +1,7 @@
 import test_tabs { BrowserTab, css, open_tab }
 import ./helpers {
-  add_step, begin_wire, open_cafe, open_plan, pin, select, today, verdict, windows,
+  add_step, begin_wire, open_cafe, open_plan, open_stale_survey, pin, select, today, verdict,
+  windows,
 }
 import ./rules/helpers as plans { plan_of }
 import ./rules/plan { Details, Link }
@@ -162,4 +163,24 @@ test "the forecast names every ticked need, and only if the plan would fit witho
   expect outlook(tab).ends_with("151 days. It would fit if Title weren’t needed again.")
   tab.type("Days it takes", "51")
   expect outlook(tab) == "The plan would still miss by 151 days."
+}
+
+test "one renewal is suggested for both uses of a stale survey, on either conflict" {
+  tab = open_stale_survey()
+  if each(false, true) { tab.click("Next conflict") }
+  expect tab.texts(css(".outlook"))
+    == ["That would repair the plan. Its window would be Mar 1 or later."]
+  tab.click("Renew Survey")
+  expect tab.is_checked("Use it for Zoning") and tab.is_checked("Use it for Permit")
+  tab.click("Add renewal")
+  expect windows(tab).sorted()
+    == ["Mar 1 or later", "Mar 16 or later", "Mar 6 or later", "Nov 21, 2026"]
+}
+
+test "a use that the original is still good for is left with it" {
+  tab = open_stale_survey(permit_age: 180)
+  expect verdict(tab) == "Nothing fits. The plan misses by 5 days."
+  tab.click("Renew Survey")
+  expect tab.is_checked("Use it for Zoning") and not tab.is_checked("Use it for Permit")
+  expect outlook(tab) == "That would repair the plan. Its window would be Mar 1 – May 10."
 }
