@@ -107,3 +107,35 @@ test "a renewal isn't said to help if its “at least” hides a worse conflict"
   expect (now.miss, left.miss, model.worst_loop(renewed(plan, slow), today)) == (78, 76, 114)
   expect not is_progress(now, left)
 }
+
+// The figure that the page would show for the renewed plan, where fitting counts as 0.
+fn figure_after(plan: Plan, renewal: Renewal) -> Int {
+  after = renewed(plan, renewal)
+  if model.fits(after, today) { return 0 }
+  if model.days_late(after, today) is some(days) { return days }
+  :impossible(impasse) = solve(after, today) else panic("the plan is workable")
+  impasse.miss
+}
+
+test "the other unpinned uses are suggested too, just when that leaves a smaller figure" (
+  seed: Int,
+) {
+  set_time_limit(120s)
+  for plan in drawn_plans(seed, 7) {
+    for link in plan.links.filter(each => each.max_age is not none) {
+      var uses: List<StepId> = [link.to]
+      for step in plan.steps {
+        if step.id != link.to
+            and step.pin is none
+            and plan.link(link.from, step.id)?.max_age is not none {
+          uses.push(step.id)
+        }
+      }
+
+      suggested = suggest(plan, link) else panic("its step is there")
+      for_one = figure_after(plan, Renewal { ..suggested, serves: [link.to] })
+      for_all = figure_after(plan, Renewal { ..suggested, serves: uses })
+      expect suggested.serves.sorted() == if for_all < for_one { uses.sorted() } else { [link.to] }
+    }
+  }
+}
