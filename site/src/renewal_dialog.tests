@@ -76,7 +76,7 @@ test "a renewal that leaves fewer conflicts but a worse one isn't said to help" 
   expect verdict(tab)
     == "Nothing fits. There are at least 2 conflicts, and the worst misses by 87 days."
   tab.click("Renew Boundary survey")
-  tab.click("Use it for Building permit")
+  expect tab.is_checked("Use it for Building permit")
   tab.type("Days it takes", "200")
   expect tab.texts(css("dialog .outlook")) == ["The plan would still miss by 127 days."]
   tab.click("Add renewal")

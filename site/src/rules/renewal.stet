@@ -18,11 +18,25 @@ pub data Renewal {
   waives: List<StepId> = [],
 }
 
-// The renewal that's suggested for a link, which takes as long as the original did.
-pub fn suggest(plan: Plan, link: Link) -> Renewal? {
+// The renewal that's suggested for a link, which takes as long as the original's quote. It serves
+// the other unpinned uses that can go stale too, if that leaves a smaller figure.
+pub fn suggest(plan: Plan, link: Link, today: Day) -> Renewal? {
   original = try plan.step(link.from)
   name = Name.of("{original.details.name} renewal") else "Renewal"
-  Renewal { original: link.from, serves: [link.to], name, takes: original.details.takes }
+  for_one = Renewal { original: link.from, serves: [link.to], name, takes: original.details.takes }
+  others = plan.links
+    .filter(use => use.from == link.from and use.to != link.to and use.max_age is not none)
+    .map(use => use.to)
+    .filter(id => plan.step(id)?.pin is none)
+  if others.is_empty() { return for_one }
+
+  for_all = Renewal { ..for_one, serves: for_one.serves + others }
+  :misses(left) = prospect(plan, for_one, today) else return for_one
+  match prospect(plan, for_all, today) {
+    :fits(_) => for_all
+    :misses(left_by_all) if left_by_all.miss < left.miss => for_all
+    else => for_one
+  }
 }
 
 pub spec fn Renewal.takes_over(self, link: Link) -> Bool {

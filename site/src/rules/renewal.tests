@@ -68,7 +68,11 @@ test "a renewal is said to repair a plan just when the model finds that it does"
   set_time_limit(120s)
   for plan in drawn_plans(seed, 8) {
     for link in plan.links.filter(each => each.max_age is not none) {
-      renewal = Renewal { ..suggest(plan, link) else panic("its step is there"), is_extension }
+      renewal = Renewal {
+        ..suggest(plan, link, today) else panic("its step is there"),
+        is_extension,
+      }
+
       var after = copy plan
       added = renew(edit after, renewal) else panic("there's room")
       expect after.link(added, link.to) == Link { ..link, from: added }
@@ -132,7 +136,7 @@ test "the other unpinned uses are suggested too, just when that leaves a smaller
         }
       }
 
-      suggested = suggest(plan, link) else panic("its step is there")
+      suggested = suggest(plan, link, today) else panic("its step is there")
       for_one = figure_after(plan, Renewal { ..suggested, serves: [link.to] })
       for_all = figure_after(plan, Renewal { ..suggested, serves: uses })
       expect suggested.serves.sorted() == if for_all < for_one { uses.sorted() } else { [link.to] }
