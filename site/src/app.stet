@@ -29,6 +29,11 @@ claim never uses desk.save except [
   desk.redo,
 ]
 
+// A pinned step is only removed after a yes.
+claim before desk.save(_, purpose, was, _) {
+  if purpose is :removing(id) and was.step(id)?.pin is not none { dialog.confirm returned true }
+}
+
 // Only the controls that are meant to can touch a pin or a recorded ready date.
 claim never uses desk.pin except [pinning.PinForm, desk.pin_trial]
 claim never uses desk.pin_trial except [timeline.Slider, timeline.TrialBar]

@@ -1,5 +1,5 @@
-import test_tabs { css, open_tab, role }
-import ./helpers { first_windows, pin, saved_plans, select, windows }
+import test_tabs { BrowserTab, css, open_tab, role }
+import ./helpers { first_windows, open_stale_survey, pin, saved_plans, select, windows }
 
 with test_tabs
 
@@ -84,4 +84,32 @@ test "no shortcut reaches the plan from behind a menu or a dialog" {
   tab.press("escape")
   tab.press("ctrl+z")
   expect windows(tab) == first_windows
+}
+
+fn remove_selected(tab: BrowserTab, is_by_key: Bool) {
+  if is_by_key { tab.press("delete") } else { tab.click("Remove step") }
+}
+
+test "removing a pinned step asks first, by button or by key, and removing another doesn't" {
+  set_time_limit(120s)
+  is_by_key = each(false, true)
+  tab = open_stale_survey()
+  before = saved_plans(tab)
+  select(tab, "Survey")
+  remove_selected(tab, is_by_key)
+  expect tab.is_visible("Remove “Survey”?") and tab.is_visible("Its pinned date goes with it.")
+  tab.press("delete")
+  tab.click("Cancel")
+  expect saved_plans(tab) == before and tab.is_disabled("Undo")
+
+  select(tab, "Zoning")
+  remove_selected(tab, is_by_key)
+  expect tab.texts(css(".step-card strong")) == ["Survey", "Permit"]
+
+  select(tab, "Survey")
+  tab.click("Record")
+  remove_selected(tab, is_by_key)
+  expect tab.is_visible("Its pinned date and its ready date go with it.")
+  tab.click("Remove")
+  expect tab.texts(css(".step-card strong")) == ["Permit"]
 }

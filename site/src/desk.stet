@@ -1,6 +1,7 @@
 // The plan that's open, what follows from it, and every way to change it.
 import storage
 import extra/undo
+import widgets/dialog
 import widgets/toasts
 import ./clock
 import ./rules/agenda { Entry, agenda_of }
@@ -98,9 +99,12 @@ pub fn undo() { revise(:retracing, draft => @history.undo(edit draft)) }
 
 pub fn redo() { revise(:retracing, draft => @history.redo(edit draft)) }
 
-// She chose the change by what's on the screen, so it's only made if that's still what's saved.
 fn revise(purpose: Purpose, make_change: fn(edit Plan)) -> ignorable Bool {
-  seen = copy @job
+  revise_seen(copy @job, purpose, make_change)
+}
+
+// She chose the change by what was on the screen, so it's only made if that's still what's saved.
+fn revise_seen(seen: Job, purpose: Purpose, make_change: fn(edit Plan)) -> ignorable Bool {
   @store.read_again()
   if @job != seen {
     toasts.show("Another tab has changed this plan, so check it and try again.", kind: :warning)
@@ -156,8 +160,20 @@ pub fn select(id: StepId?) {
 
 pub fn show_conflict(number: Int) { @conflict_number = number }
 
-pub fn remove_step(id: StepId) {
-  if revise(:removing(id), draft => draft.remove_step(id)) { @selected_id = none }
+pub action remove_step(id: StepId) {
+  skip if running
+
+  // Another tab may change the plan while the question is open, so a yes is only for this one.
+  seen = copy @job
+  step = seen.plan.step(id) else return
+  if step.pin is not none {
+    dates = if step.ready is none { "Its pinned date goes" } else { "Its pinned date and its ready date go" }
+    if not await dialog.confirm("Remove “{step.details.name}”?", detail: "{dates} with it.", accept: "Remove", is_destructive: true) {
+      return
+    }
+  }
+
+  if revise_seen(seen, :removing(id), draft => draft.remove_step(id)) { @selected_id = none }
 }
 
 pub fn pin(id: StepId, day: Day) {

@@ -76,6 +76,7 @@ test "removing a step frees the others, and Undo brings it back with its links a
   tab = open_tab("/")
   select(tab, "Boundary survey")
   tab.click("Remove step")
+  tab.click("Remove")
   expect windows(tab)[..2] == ["Mar 1 – May 3", "Mar 11 – May 13"]
   tab.click("Undo")
   expect windows(tab) == first_windows

@@ -125,6 +125,21 @@ test "removing a step doesn't remove the one that another tab has put in its pla
   expect tab.texts(css(".timeline .name")).has("Bond")
 }
 
+test "a yes doesn't remove the step that another tab has put in the place of the one asked about" {
+  (tab, other) = (open_tab("/"), open_tab("/"))
+  pin(tab, "Building permit", "2027-06-01")
+  tab.click("Remove step")
+  select(other, "Building permit")
+  other.click("Remove step")
+  other.click("Remove")
+  add_step(other, "Bond", "3")
+  pin(other, "Bond", "2027-03-05")
+  before = saved_plans(other)
+  tab.click("Remove")
+  expect saved_plans(tab) == before
+  expect tab.is_visible("Another tab has changed this plan, so check it and try again.")
+}
+
 test "a tab that she comes back to shows what was saved while she was away" {
   (tab, other) = (open_tab("/"), open_tab("/", browser: "other"))
   tab.hide()
@@ -137,7 +152,8 @@ test "a tab that she comes back to shows what was saved while she was away" {
 // Each way to change a plan, as the buttons to press once the boundary survey is selected.
 const changes: List<List<Text>> = [
   ["Unpin"],
-  ["Remove step"],
+  ["Open Soils report", "Remove step"],
+  ["Remove step", "Remove"],
   ["Record"],
   ["Correct"],
   ["Clear the ready date"],
@@ -152,7 +168,7 @@ const changes: List<List<Text>> = [
 
 test "no change is made to a plan that she hasn't seen, and a form stays open to try again" {
   set_time_limit(120s)
-  buttons = changes[each(0..12)]
+  buttons = changes[each(0..13)]
   (tab, other) = (open_tab("/"), open_tab("/", browser: "other"))
   pin(tab, "Title report", "2027-06-01")
   select(tab, "Boundary survey")
@@ -160,20 +176,21 @@ test "no change is made to a plan that she hasn't seen, and a form stays open to
   tab.type("Pinned date", "2027-02-08")
   tab.type("Ready on", "2027-02-20")
   for button in buttons[..buttons.size - 1] { tab.click(button) }
-  had_form = tab.is_visible(role(:dialog))
+  had_form = tab.is_visible(css("dialog form"))
 
   add_step(other, "Bond", "3")
   miss(tab, other)
   tab.click(buttons[buttons.size - 1])
   expect saved_plans(tab) == saved_plans(other)
   expect tab.is_visible("Another tab has changed this plan, so check it and try again.")
-  expect tab.count(css(".step-card")) == 8 and tab.is_visible(role(:dialog)) == had_form
+  expect tab.count(css(".step-card")) == 8 and tab.is_visible(css("dialog form")) == had_form
 }
 
 test "a step that's removed by mistake can be brought back after work on another plan" {
   (tab, other) = (open_tab("/"), open_tab("/"))
   select(tab, "Boundary survey")
   tab.press("delete")
+  tab.click("Remove")
   start_plan(other, "Elm Court")
   tab.press("ctrl+z")
   expect windows(tab) == first_windows
