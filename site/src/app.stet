@@ -8,6 +8,7 @@ import ./commands
 import ./desk
 import ./editors { OpenEditor }
 import ./masthead { Masthead }
+import ./plan_files { UnreadablePlans }
 import ./schedule_pane { SchedulePane }
 import ./sidebar { Sidebar }
 import ./verdict { Verdict }
@@ -67,11 +68,7 @@ view Page() {
     <Masthead/>
     <main>
       <div>
-        if desk.is_unreadable {
-          <p class="alert danger" role="alert">
-            "The plans saved in this browser couldn’t be read, so this is the example. A copy of them is kept if you go on."
-          </p>
-        }
+        if desk.is_unreadable { <UnreadablePlans/> }
         <Verdict/>
       </div>
       <Workspace/>

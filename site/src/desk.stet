@@ -12,14 +12,16 @@ import ./rules/purpose { Purpose, pin_if_free }
 import ./rules/schedule { Conflict }
 import ./rules/trial { Trial, if_offered, with_pin }
 
+const plans_key = "permit-plans"
+
 var first_binder = Binder(Example.addition.plan(clock.today))
 
 // Earlier versions of the page saved here. It's only read, until there's something in `store`.
-live earlier_store = storage.slot("permit-plans", @first_binder)
+live earlier_store = storage.slot(plans_key, @first_binder)
 
 // In any other area, a browser that's killed can lose a minute of saves.
 live store = storage.slot(
-  "permit-plans",
+  plans_key,
   @earlier_store.value,
   area: :unsent,
   on.outside_change: hear_other_tab(),
@@ -40,6 +42,9 @@ pub live plan = @job.plan
 
 pub live is_unreadable =
   @store.is_unreadable or (@store.found is none and @earlier_store.is_unreadable)
+
+// What's saved, just as it stands, for when that can't be read.
+pub fn unreadable_text() -> Text? { Storage.get(if @store.is_unreadable { :unsent } else { :local }, plans_key) }
 
 // The open job as this tab last left it, which is what the history leads back from.
 var known_job = @job

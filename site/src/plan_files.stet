@@ -42,3 +42,17 @@ action open_file(file: File) {
 
   desk.add_job(opened)
 }
+
+pub view UnreadablePlans() {
+  <p class="alert danger" role="alert">
+    "The plans saved in this browser couldn’t be read, so this is the example. A copy of them is kept if you go on. "
+    <button class="small" on.click={save_unreadable_text()}>
+      <Icon name={icons.file_down}/>"Save them as a file"
+    </button>
+  </p>
+}
+
+fn save_unreadable_text() {
+  text = desk.unreadable_text() else return
+  Files.download(File([text], "Unreadable plans.txt"))
+}
