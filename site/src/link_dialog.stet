@@ -1,6 +1,6 @@
 // The form for a requirement between two steps.
 import widgets/dialog { Dialog }
-import ./controls { Field }
+import ./controls { DaysField }
 import ./desk
 import ./editors
 import ./following { Follow }
@@ -47,20 +47,21 @@ pub view LinkDialog(first: StepId?, second: StepId?) {
         <StepChoice label="Later step" id={edit @to}/>
       </div>
       <div class="pair">
-        <Field label="Minimum wait" hint="Days that must pass once the earlier step is ready.">
-          <input
-            autofocus={first is not none and second is not none}
-            inputmode="numeric"
-            placeholder="0"
-            value={edit @wait}
-          />
-        </Field>
-        <Field
+        <DaysField
+          id="wait"
+          label="Minimum wait"
+          hint="Days that must pass once the earlier step is ready."
+          autofocus={first is not none and second is not none}
+          placeholder="0"
+          days={edit @wait}
+        />
+        <DaysField
+          id="max-age"
           label="Maximum age"
           hint="Days that it stays good for. Leave blank if it doesn’t expire."
-        >
-          <input inputmode="numeric" placeholder="No limit" value={edit @max_age}/>
-        </Field>
+          placeholder="No limit"
+          days={edit @max_age}
+        />
       </div>
       <p class="reading">
         if @link is some(link) {

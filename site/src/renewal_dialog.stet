@@ -4,7 +4,7 @@ import unicode
 import widgets/dialog { Dialog }
 import widgets/toasts
 import ./clock
-import ./controls { Field }
+import ./controls { DaysField }
 import ./desk
 import ./editors
 import ./rules/plan { Days, Name, StepId }
@@ -44,9 +44,7 @@ pub view RenewalDialog(suggested: Renewal) {
         "A fresh copy takes over, with the same waits and maximum ages. No pinned date moves."
       </p>
       <label>"Name" <input maxlength="60" value={edit @name}/></label>
-      <Field label="Days it takes" hint="An update is often quicker than the original was.">
-        <input autofocus inputmode="numeric" placeholder="0" value={edit @takes}/>
-      </Field>
+      <DaysField id="takes" label="Days it takes" hint="An update is often quicker than the original was." autofocus placeholder="0" days={edit @takes}/>
       <div class="stack">
         for link in @uses key link.to {
           <label>

@@ -4,7 +4,7 @@ import unicode
 import widgets/dialog { Dialog }
 import widgets/toasts
 import ./card { KindIcon }
-import ./controls { Field }
+import ./controls { DaysField, Field }
 import ./desk
 import ./editors
 import ./following { Follow }
@@ -60,9 +60,13 @@ pub view StepDialog(step: Step?, spot: Spot, after: StepId? = none) {
           </button>
         }
       </div>
-      <Field label="Days it takes" hint={@takes_hint}>
-        <input inputmode="numeric" placeholder="0" value={edit @takes}/>
-      </Field>
+      <DaysField
+        id="takes"
+        label="Days it takes"
+        hint={@takes_hint}
+        placeholder="0"
+        days={edit @takes}
+      />
       <div class="pair">
         <Field label="Not before" hint="Optional">
           <input type="date" min={first_date} max={last_date} value={edit @not_before}/>
