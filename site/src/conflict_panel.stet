@@ -48,8 +48,8 @@ pub view ConflictPanel(conflict: Conflict) {
 }
 
 view Repairs(conflict: Conflict) {
-  live renewals =
-    blame_for(desk.plan, conflict).stale_links.filter_map(link => suggest(desk.plan, link, clock.today))
+  live renewals = blame_for(desk.plan, conflict).stale_links
+    .filter_map(link => suggest(desk.plan, link, clock.today))
 
   for renewal in @renewals key renewal.original {
     <div class="repair">

@@ -20,12 +20,8 @@ var first_binder = Binder(Example.addition.plan(clock.today))
 live earlier_store = storage.slot(plans_key, @first_binder)
 
 // In any other area, a browser that's killed can lose a minute of saves.
-live store = storage.slot(
-  plans_key,
-  @earlier_store.value,
-  area: :unsent,
-  on.outside_change: hear_other_tab(),
-)
+live store =
+  storage.slot(plans_key, @earlier_store.value, area: :unsent, on.outside_change: hear_other_tab())
 
 live last_opened = storage.slot("last-opened-plan", 1)
 
@@ -44,7 +40,9 @@ pub live is_unreadable =
   @store.is_unreadable or (@store.found is none and @earlier_store.is_unreadable)
 
 // What's saved, just as it stands, for when that can't be read.
-pub fn unreadable_text() -> Text? { Storage.get(if @store.is_unreadable { :unsent } else { :local }, plans_key) }
+pub fn unreadable_text() -> Text? {
+  Storage.get(if @store.is_unreadable { :unsent } else { :local }, plans_key)
+}
 
 // The open job as this tab last left it, which is what the history leads back from.
 var known_job = @job
@@ -172,8 +170,18 @@ pub action remove_step(id: StepId) {
   seen = copy @job
   step = seen.plan.step(id) else return
   if step.pin is not none {
-    dates = if step.ready is none { "Its pinned date goes" } else { "Its pinned date and its ready date go" }
-    if not await dialog.confirm("Remove “{step.details.name}”?", detail: "{dates} with it.", accept: "Remove", is_destructive: true) {
+    dates = if step.ready is none {
+      "Its pinned date goes"
+    } else {
+      "Its pinned date and its ready date go"
+    }
+
+    if not await dialog.confirm(
+      "Remove “{step.details.name}”?",
+      detail: "{dates} with it.",
+      accept: "Remove",
+      is_destructive: true,
+    ) {
       return
     }
   }

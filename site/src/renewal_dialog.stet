@@ -44,7 +44,14 @@ pub view RenewalDialog(suggested: Renewal) {
         "A fresh copy takes over, with the same waits and maximum ages. No pinned date moves."
       </p>
       <label>"Name" <input maxlength="60" value={edit @name}/></label>
-      <DaysField id="takes" label="Days it takes" hint="An update is often quicker than the original was." autofocus placeholder="0" days={edit @takes}/>
+      <DaysField
+        id="takes"
+        label="Days it takes"
+        hint="An update is often quicker than the original was."
+        autofocus
+        placeholder="0"
+        days={edit @takes}
+      />
       <div class="stack">
         for link in @uses key link.to {
           <label>
