@@ -159,7 +159,19 @@ pub fn renew(edit plan: Plan, renewal: Renewal) -> StepId? {
     cases link.from == id
   }
 
-  for need in needs { plan.wire(Link { ..need, to: id }) }
+  spec carried = plan.links
+  for at, need in needs {
+    invariant every other: Link {
+      plan.links.has(other)
+        == if other.to == id {
+          needs[..at].has(Link { ..other, to: renewal.original })
+        } else {
+          carried.has(other)
+        }
+    }
+
+    plan.wire(Link { ..need, to: id })
+  }
 
   max_age = if renewal.is_extension { some(shortest_life) } else { none }
   plan.wire(Link { from: renewal.original, to: id, max_age })
@@ -199,12 +211,18 @@ pub fn prospect(plan: Plan, renewal: Renewal, today: Day) -> Prospect {
   }
 }
 
+fn Renewal.waiving(self, ids: [StepId]) -> Renewal { Renewal { ..self, waives: @waives + ids } }
+
 // The steps that a renewal needs again, if the plan would fit were they all waived.
 pub fn needs_in_the_way(plan: Plan, renewal: Renewal, today: Day) -> List<StepId> {
+  claim if not result.is_empty() {
+    result == kept_needs(plan, renewal).map(link => link.from)
+      and solve(renewed(plan, renewal.waiving(result)), today) is :workable(_)
+  }
+
   sources = kept_needs(plan, renewal).map(link => link.from)
   if sources.is_empty() { return [] }
-  bare = Renewal { ..renewal, waives: renewal.waives + sources }
-  if prospect(plan, bare, today) is :fits(_) { sources } else { [] }
+  if prospect(plan, renewal.waiving(sources), today) is :fits(_) { sources } else { [] }
 }
 
 // A renewal is never said to repair the plan by being filed on a document that's stale. Every

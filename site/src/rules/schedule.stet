@@ -217,6 +217,19 @@ pub proof fn ready_dates_count(plan: Plan, today: Day, source: Size, target: Siz
       }
     }
   }
+
+  prove if solve(plan, today) is :workable(windows) and windows[target].offers(day) {
+    can_fall_on(plan, today, target, day)
+  }
+
+  prove every link in plan.links {
+    if can_fall_on(plan, today, target, day)
+        and plan.steps[source].ready is some(ready)
+        and link.joins(plan.steps[source].id, plan.steps[target].id)
+        and link.max_age is some(age) {
+      day <= ready + age
+    }
+  }
 }
 
 // The harm that must never happen is that she pins a date that was offered, and the plan breaks.

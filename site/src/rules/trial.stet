@@ -34,7 +34,7 @@ pub proof fn trials_are_safe(plan: Plan, today: Day, asked: Trial) {
   }
 
   trials_are_offers(plan, today, asked)
-  if plan.position_of(asked.id) is some(position) {
+  if plan.position_of(asked.id) is some(position) and plan.steps[position].pin is none {
     offers_are_safe(plan, with_pin(plan, asked.id, asked.day), today, position, asked.day)
   }
 }
