@@ -5,7 +5,7 @@ import ./desk
 import ./editors
 import ./reasons { Reasons }
 import ./renewal_dialog { Outlook }
-import ./rules/blame { blame_for }
+import ./rules/blame { blame_for, rests_on_a_pin }
 import ./rules/renewal { suggest }
 import ./rules/schedule { Conflict }
 import ./rules/trail { squeeze }
@@ -30,7 +30,8 @@ pub view ConflictPanel(conflict: Conflict) {
       </h2>
       if @found.origin is some(origin) {
         <p class="origin muted">
-          "No choice of dates would help. Day 0 is the date of {desk.plan.steps[origin].details.name}."
+          if not rests_on_a_pin(desk.plan, conflict) { "No choice of dates would help. " }
+          "Day 0 is the date of {desk.plan.steps[origin].details.name}."
         </p>
       }
       <Repairs conflict={conflict}/>

@@ -185,3 +185,26 @@ test "an older plan or file has the same pins and windows, and no ready date rec
     expect ready_status(opened) == "Expected to be ready on Feb 19"
   }
 }
+
+test "a conflict isn't said to be beyond any dates if correcting a pin would mend it" {
+  var plan = plan_of(
+    [Details { name: "Survey" }, Details { name: "Review" }, Details { name: "Permit" }],
+    [Link { from: 1, to: 2 }, Link { from: 2, to: 3 }, Link { from: 1, to: 3, max_age: 15 }],
+  )
+  plan.set_pin(2, today + 10)
+  plan.set_ready(2, today + 30)
+  tab = open_plan(plan)
+  expect tab.texts(css(".origin")) == ["Day 0 is the date of Survey."]
+  select(tab, "Review")
+  tab.type("Pinned date", "2027-03-16")
+  expect tab.texts(css(".forecast")) == ["Everything would fit."]
+}
+
+test "it still is if its days all count from the one recorded date" {
+  tab = open_corrected_survey()
+  tab.click(css(".serves .requirement"))
+  tab.type("Minimum wait", "61")
+  tab.click("Save")
+  expect tab.texts(css(".origin"))
+    == ["No choice of dates would help. Day 0 is the date of Survey."]
+}

@@ -58,6 +58,18 @@ proof fn link_is_found(plan: Plan, today: Day, limit: Limit, link: Link) {
   claim (link_behind(plan, limit) == link) == is_stated_by_link(plan, link, limit)
 }
 
+// Whether the conflict counts the days from some step's pin to its recorded ready date, so that
+// correcting that pin would change it. A wait and an age that both count from that date cancel out.
+pub fn rests_on_a_pin(plan: Plan, conflict: Conflict) -> Bool {
+  limits = conflict.chain.limits
+  limits.any(
+    into => plan.steps.get(into.to)?.ready is not none
+      and limits.any(
+        out => out.from == into.to and (into.cause == :wait) != (out.cause == :max_age)
+      )
+  )
+}
+
 // A wait's limit runs against its link's direction.
 fn link_behind(plan: Plan, limit: Limit) -> Link? {
   (from, to) = ((try plan.steps.get(limit.from)).id, (try plan.steps.get(limit.to)).id)
