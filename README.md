@@ -41,9 +41,10 @@ The menu at the top holds your plans and two examples, whose numbers are made up
 ## Conflicts and renewals
 
 - **The days that a whole plan misses by** are those of its worst conflict, whatever order it was wired in. If there are several conflicts, and some waits and ages contradict each other on any dates, there's no quick way to be sure of the worst, so the page says "at least".
-- Conflicts are shown worst first, and those that tie are in the order that they were found. There may be more than were found, so the top line says "at least 2 conflicts".
+- A conflict that runs through a step with a recorded ready date counts the days that it really took. So, as with any pinned step, a shortfall before it and another after it add up.
+- Conflicts are shown worst first, and those that tie are in the order that they were found. The panel goes back to the worst whenever they change. There may be more than were found, so the top line says "at least 2 conflicts".
 - A renewal comes after its original is ready, and takes over the waits and ages of the uses that you tick.
-- It's also given each of the original's needs that has a maximum age, with the same wait and age, unless you untick that. The original keeps its own. Every forecast counts the ticked needs, and names them if the plan would fit with none of them.
+- It's also given each of the original's needs that has a maximum age, with the same wait and age, unless you untick that. The original keeps its own. An extension's wire from its original counts as such a need, if the extension is renewed in turn. Every forecast counts the ticked needs, and names them if the plan would fit with none of them.
 - Renew suggests serving the use in the conflict. It adds every other unpinned use that has a maximum age if that leaves a smaller figure, where fitting counts as 0.
 - A renewal is said to help if it leaves fewer conflicts, and the plan is sure to miss by no more than before.
 
@@ -56,16 +57,18 @@ The rules are in site/src/rules, which has no vars or views. "Workable" is defin
 - **Every plan gets an answer.** The solver always ends, and never panics or overflows, unless it runs out of memory.
 - **Any date in a window leaves a workable schedule** for all the other steps, and no date outside it does. No window is empty. The list that the views draw from has each step once, with its own window, and the to-do list has the unpinned ones in the order that their windows close.
 - **A date can be tried just when it's on offer,** for a step that isn't pinned, up to the end of 2199. Pinning it never makes that plan impossible on that day.
-- **Pinned dates never move.** A pinned step is offered its own date and no other. Every change that any handler saves keeps every pin, apart from these:
-  - Pinning gives a date to one step, and only if it has none.
-  - Unpinning clears that step's pin, and removing a step loses that step alone.
+- **A recorded ready date is what counts.** No step is offered a day before its wait from that date is over, or after its maximum age, whatever the pin and the quote are. No plan fits if that date is after its step's deadline.
+- **Pins and recorded ready dates never move.** A pinned step is offered its own date and no other. Every change that any handler saves keeps all of them, apart from these:
+  - Pinning gives a date to one step, and only if it has none. Correcting changes one step's pin, and no ready date.
+  - Recording or clearing changes one step's ready date, and no pin.
+  - Unpinning clears both of that step's dates. Removing a step loses that step alone, and comes after a yes if it's pinned.
   - Undo and Redo replace the whole plan, and deleting a plan loses it, after a yes.
 
   The compiler checks that only their own controls and keyboard commands reach these, and that nothing else writes to storage, apart from adding or opening a plan and the first visit's save. What those three write is only tested.
 - **An impossible plan shows why.** A plan is only called impossible if no schedule works, and it then has at least one conflict. Each conflict is a closed loop of the plan's own requirements, which passes no step twice. Whatever dates are chosen, the days over those requirements, less any to spare, come to exactly the days that it misses by. The two dates worked out for it belong to one step, and are that far apart. Each date along a trail is the one before it, moved by its requirement. The steps and wires that are picked to be red are those of the conflict, and no others.
-- **The figure for the whole plan** is that of the worst conflict that's listed. Unless it's marked "at least", the plan has no worse one, listed or not. It's only marked so in the case given above.
-- **A renewal drops nothing.** It adds one unpinned step and changes no other. Every wait and age survives, on the renewal if it was taken over and otherwise where it was, and the only new wire is the one from the original. It's refused only if there's no room or nothing that it serves can go stale, and the plan is then as it was.
-- **A renewal does what was said.** If it's said to repair the plan, the renewed plan is workable, with the window that was given. If it's said to miss, the renewed plan has that figure. If it's said to help, it leaves no conflict that's worse than the plan's figure was, listed or not.
+- **The figure for the whole plan** is that of the worst conflict that's listed, and none is listed before a worse one. Unless it's marked "at least", the plan has no worse one, listed or not. It's only marked so in the case given above.
+- **A renewal drops nothing.** It adds one unpinned step and changes no other. Every wait and age survives, on the renewal if it was taken over and otherwise where it was, and it's given each ticked need with the same wait and age. The only other new wire is the one from the original. It's refused only if there's no room or nothing that it serves can go stale, and the plan is then as it was.
+- **A renewal does what was said.** If it's said to repair the plan, the renewed plan is workable, with the window that was given, and each of its schedules keeps every ticked need. If it's said that it would fit without those, it would. If it's said to miss, the renewed plan has that figure. If it's said to help, it leaves no conflict that's worse than the plan's figure was, listed or not.
 
 **Where the proofs stop**
 
@@ -77,9 +80,11 @@ The rules are in site/src/rules, which has no vars or views. "Workable" is defin
 
 - That the views put each window, trial and red mark in the right place. Ten generated plans are read back from the page, besides the examples.
 - That the forms forecast the change that they then make, and that a renewal that mends one conflict of two is said to help.
-- That when later dates would mend a plan, its figure is just how many days its pins and deadlines would have to slip.
+- That Renew suggests the right uses, which is compared with a model on generated plans, and that the forecast names the ticked needs whenever the plan would fit without them.
+- That when later dates would mend a plan, its figure is just how many days its real dates and deadlines would have to slip.
+- That conflicts which tie keep their order, and that plans and files from before ready dates were kept open with the same pins and windows.
 - That easing any one requirement of a conflict by the days missed clears that conflict. Another may remain. The page lists those that it finds, which may not be all there are.
-- That Undo and Redo bring back the right plan, with the pins that it had. They're compared with a plain model on four runs of 30 steps.
+- That Undo and Redo bring back the right plan, with the real dates that it had. They're compared with a plain model on four runs of 30 steps.
 - All else that the page shows and does: the wording, the timeline, the table, dragging, saving, files, two tabs at once, and the turn of midnight, which takes up to a second to be noticed. A window with no end can only be tried as far as the timeline goes.
 
 In case a definition is wrong, the solver is also compared with plain models that share no code with it. Those try every schedule on generated plans of three steps, walk every loop on plans of up to 7, and push steps later on plans of up to 12 and on three of 80.
@@ -87,8 +92,8 @@ In case a definition is wrong, the solver is also compared with plain models tha
 ## Saving, and several tabs
 
 - Plans are kept in Stet's `:unsent` area, which outlasts a crash of the browser. That's been tried by hand, since a page test can't kill its browser. Plans that an earlier version kept in `:local` are copied over once and left there, so that version doesn't see later changes, and the other way round.
-- Saved plans and plan files keep recorded ready dates. Older ones have none recorded.
-- If the saved plans can't be read, the warning has a button that saves their text, unchanged, as a file.
+- Saved plans and plan files keep recorded ready dates. Older ones have none recorded, so a date that was entered back then shows as expected, until it's recorded again. An earlier version of the page, after a rollback or in a tab that's still open, drops recorded dates when it saves, and refuses a file that has any.
+- If the saved plans can't be read, the warning has a button that saves their text, unchanged, as a file. The warning goes at the next change that's saved.
 - A change is only made to the plan that's on the screen. A tab that has missed another's change to it catches up, saves nothing, and says so. It also catches up whenever you come back to it.
 - In an open form, the fields that you haven't changed follow another tab's edits, and the rest stay as you typed them. The form closes if its plan or step is removed.
 - Another tab's change to the same plan empties Undo and ends a trial. Its work on other plans doesn't.
@@ -96,7 +101,7 @@ In case a definition is wrong, the solver is also compared with plain models tha
 
 ## How it works
 
-Every requirement becomes a limit of the form "this is at most n days after that" (requirements.stet). network.stet keeps the tightest chain of limits between every two steps, adding one limit at a time. A window's ends are a step's chains to and from the calendar, and a limit that would close a negative loop is a conflict. Since the chains themselves are kept, they also answer "Why not sooner?". If a loop could run through two limits that were refused, schedule.stet makes a second pass in which pins and deadlines may slip, to find the worst.
+Every requirement becomes a limit of the form "this is at most n days after that" (requirements.stet). A recorded ready date goes in as the days from its step's pin. network.stet keeps the tightest chain of limits between every two steps, adding one limit at a time. A window's ends are a step's chains to and from the calendar, and a limit that would close a negative loop is a conflict. Since the chains themselves are kept, they also answer "Why not sooner?". If a loop could run through two limits that were refused, schedule.stet makes a second pass in which pins and deadlines may slip, to find the worst.
 
 desk.stet holds the open plan and makes every change to it, sketching.stet follows the pointer on the board, and app.stet puts the views together.
 
