@@ -22,7 +22,7 @@ The menu at the top holds your plans and two examples, whose numbers are made up
 ## How days are counted
 
 - All days are whole calendar days. Weekends and holidays count like any others.
-- A step's date is the day that it's ordered, filed or started. It's expected to be **ready** a set number of days later, its "Days it takes", which is taken to be exact.
+- A step's date is the day that it's ordered, filed or started. It's expected to be **ready** a set number of days later, its "Days it takes". Windows count just that, and safe windows count its whole range.
 - A wait and an age both count from the day that the earlier step is ready to the later step's date. Both ends are allowed, so a document that's good for 30 days can be used on the 30th.
 - A deadline is for being ready, and "Not before" is for starting.
 - **A step that isn't pinned can't be before today,** since it hasn't happened. So windows shrink as days pass, and a plan that's left alone can become impossible.
@@ -38,6 +38,25 @@ The menu at the top holds your plans and two examples, whose numbers are made up
 - Unpin clears both dates, and Undo brings both back.
 - Removing a pinned step asks first. Any other step goes at once.
 
+## Ranges and safe windows
+
+- "At quickest" and "At slowest" give a step a **range**. A blank means the same as "Days it takes", so three equal counts aren't a range. Counts out of order are refused.
+- A recorded ready date replaces the whole range, even if it's outside it. The plan still shows both windows.
+- A schedule is **safe** if its dates, unchanged, meet every requirement however long each step takes within its range. So waits and deadlines count the slowest days, and maximum ages the quickest. A step's **safe window** is all the dates that it has in safe schedules.
+- **Safe dates are fixed beforehand, so a plan with none may still work if you wait and see.**
+- A plan with a range shows both windows, and a trial tightens both. Where there are safe windows, "Most pressing" and the to-do list go by them. "Good through" counts from the expected ready day.
+- If a plan fits but no schedule is safe, its windows stay, and the top line warns and offers the conflicts. An impossible plan shows only its ordinary conflicts.
+- Every forecast that a plan with a range would fit says whether a safe schedule would remain, or else what it would miss by.
+- A plan with no range or mark has no safe windows, and its spreadsheet has no columns for them.
+
+## Still waiting
+
+- The sidebar asks "Has it come?" of each pinned step that can take a day or more at its slowest, has no recorded ready date, and was expected before today. Until you record its date or mark it "Still waiting", it counts as having come when expected. Either answer ends the question.
+- Any pinned step with no recorded ready date can be marked in its details. Recording or unpinning clears the mark, and correcting the pin doesn't.
+- A marked step can't be ready before today. Any of its quickest, expected and slowest ready days that has passed becomes today, as the days go by.
+- A marked step whose slowest day has passed is **overdue**, with or without a range. While any is, nothing is called safe, and the page names the worst in place of safe windows and safe figures. Of two that tie, that's the one that was added first.
+- No range, mark or passing day moves a pin or a recorded ready date.
+
 ## Conflicts and renewals
 
 - **The days that a whole plan misses by** are those of its worst conflict, whatever order it was wired in. If there are several conflicts, and some waits and ages contradict each other on any dates, there's no quick way to be sure of the worst, so the page says "at least".
@@ -47,6 +66,7 @@ The menu at the top holds your plans and two examples, whose numbers are made up
 - It's also given each of the original's needs that has a maximum age, with the same wait and age, unless you untick that. The original keeps its own. An extension's wire from its original counts as such a need, if the extension is renewed in turn. Every forecast counts the ticked needs, and names them if the plan would fit with none of them.
 - Renew suggests serving the use in the conflict. It adds every other unpinned use that has a maximum age if that leaves a smaller figure, where fitting counts as 0.
 - A renewal is said to help if it leaves fewer conflicts, and the plan is sure to miss by no more than before.
+- A renewal starts with its original's range. For a safe schedule's conflict, the suggestion and "helps" go by the safe figures. A renewal that would leave nothing fitting has no safe figure, so it never helps, and counts as worse than one that has.
 
 ## The rules, and how they're kept
 
