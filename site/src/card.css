@@ -23,7 +23,8 @@
 :is(.face, .wire-label):focus-visible { outline: 3px solid var(--ring); outline-offset: 3px }
 
 .face small { display: flex; gap: 4px; align-items: center; color: var(--kind); font-size: 12px; font-weight: 600 }
-.face small span { margin-left: auto; color: var(--muted-foreground); font-weight: 400 }
+.face small span { margin-left: auto; color: var(--muted-foreground); font-weight: 400; white-space: nowrap }
+.face small .long { font-size: 10.5px; line-height: 1; text-align: end; white-space: normal }
 
 .face strong {
   overflow: hidden;

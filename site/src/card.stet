@@ -5,7 +5,7 @@ import ./desk
 import ./editors
 import ./rules/agenda { entry_for }
 import ./rules/layout { Wire }
-import ./rules/plan { Kind, Step }
+import ./rules/plan { Details, Kind, Step }
 import ./sketching
 import ./words
 
@@ -43,7 +43,7 @@ pub view Card(step: Step, is_blamed: Bool) {
       <small>
         <KindIcon kind={step.details.kind}/>
         {step.details.kind.label}
-        if step.details.takes > 0 { <span>"takes {step.details.takes} d"</span> }
+        <Quote details={step.details}/>
       </small>
       <strong class.long={step.details.name.char_count() > 19}>{step.details.name}</strong>
       <span class="when">
@@ -68,6 +68,15 @@ pub view Card(step: Step, is_blamed: Bool) {
       on.pointermove={}
     ></button>
   </div>
+}
+
+view Quote(details: Details) {
+  if details.has_range() {
+    range = "{details.takes} d ({details.quote(:quickest)}–{details.quote(:slowest)})"
+    <span class.long={range.char_count() > 12}>{range}</span>
+  } else if details.takes > 0 {
+    <span>"takes {details.takes} d"</span>
+  }
 }
 
 pub view WireLabel(wire: Wire, is_blamed: Bool, is_stale: Bool) {

@@ -1,6 +1,7 @@
 // Small controls that several parts of the page use.
 import icons { Icon }
 import ./rules/plan { Days, max_days }
+import ./words
 
 // A button that shows only an icon, and has its label as a tooltip.
 pub view IconButton(icon: icons.Drawing, label: Str, ...button) {
@@ -32,4 +33,27 @@ pub view DaysField(id: Literal, label: Str, hint: Str, edit days: Days?, ...inpu
       "Give a whole number of days, from 0 to {max_days}."
     </small>
   </div>
+}
+
+// The two ends of a range around `takes`, and why they can't be saved if they're out of order.
+pub view RangeFields(edit quickest: Days?, takes: Days, edit slowest: Days?) {
+  <div class="pair">
+    <DaysField
+      id="quickest"
+      label="At quickest"
+      hint="Optional"
+      placeholder="{takes}"
+      days={edit @quickest}
+    />
+    <DaysField
+      id="slowest"
+      label="At slowest"
+      hint="Optional"
+      placeholder="{takes}"
+      days={edit @slowest}
+    />
+  </div>
+  if words.disorder(@quickest, takes, @slowest) is some(reason) {
+    <output class="refusal">{reason}</output>
+  }
 }

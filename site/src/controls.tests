@@ -12,6 +12,8 @@ test "every field for days says what it takes, and its form neither forecasts no
   set_time_limit(120s)
   (opener, label) = each(
     ("Add step", "Days it takes"),
+    ("Add step", "At quickest"),
+    ("Add step", "At slowest"),
     (insurance_link, "Minimum wait"),
     (insurance_link, "Maximum age"),
     ("Renew Asbestos survey", "Days it takes"),
@@ -20,6 +22,7 @@ test "every field for days says what it takes, and its form neither forecasts no
   before = saved_plans(tab)
   tab.click(opener)
   if opener == "Add step" { tab.type("Name", "Bond") }
+  if label == "At quickest" { tab.type("Days it takes", "3650") }
   for count in ["-1", "1.5", "3651", "soon"] {
     tab.type(label, count)
     tab.click(css("dialog .primary"))

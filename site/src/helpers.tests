@@ -106,3 +106,11 @@ pub fn upload(tab: BrowserTab, contents: [u8]) {
   tab.add_file("plan.json", "application/json", contents)
   tab.type(css("input[type=file]"), "plan.json")
 }
+
+pub fn give_range(tab: BrowserTab, name: Str, quickest: Str = "", slowest: Str = "") {
+  select(tab, name)
+  tab.click("Edit step")
+  tab.type("At quickest", quickest)
+  tab.type("At slowest", slowest)
+  tab.click("Save")
+}

@@ -4,12 +4,14 @@ import unicode
 import widgets/dialog { Dialog }
 import widgets/toasts
 import ./card { KindIcon }
-import ./controls { DaysField, Field }
+import ./controls { DaysField, Field, RangeFields }
 import ./desk
 import ./editors
 import ./following { Follow }
 import ./pinning { Forecast, first_date, last_date }
-import ./rules/plan { Day, Days, Details, Kind, Name, Plan, Spot, Step, StepId, day_of }
+import ./rules/plan {
+  Day, Days, Details, Kind, Name, Plan, Spot, Step, StepId, are_in_order, day_of,
+}
 
 // `step` is none for a new one, which goes at `spot`. If it was drawn at the end of a wire from
 // `after`, the wire's terms are asked for next.
@@ -19,10 +21,21 @@ pub view StepDialog(step: Step?, spot: Spot, after: StepId? = none) {
   var name = @stored.name
   var kind = @stored.kind
   var takes = @stored.takes
+  var quickest = @stored.quickest
+  var slowest = @stored.slowest
   var not_before = @stored.not_before
   var deadline = @stored.deadline
 
-  live details = read_details(@name, @kind, @takes, @not_before, @deadline)
+  live details = read_details(Fields {
+    name: @name,
+    kind: @kind,
+    takes: @takes,
+    quickest: @quickest,
+    slowest: @slowest,
+    not_before: @not_before,
+    deadline: @deadline,
+  })
+
   live title = if step is none { "Add a step" } else { "Edit step" }
   live takes_hint: Text = if step?.ready is none {
     "From the day it’s {unicode.lower(@kind.done)} to the day it’s ready. Its age counts from then."
@@ -45,6 +58,8 @@ pub view StepDialog(step: Step?, spot: Spot, after: StepId? = none) {
   <Follow field={edit @name} value={@stored.name}/>
   <Follow field={edit @kind} value={@stored.kind}/>
   <Follow field={edit @takes} value={@stored.takes}/>
+  <Follow field={edit @quickest} value={@stored.quickest}/>
+  <Follow field={edit @slowest} value={@stored.slowest}/>
   <Follow field={edit @not_before} value={@stored.not_before}/>
   <Follow field={edit @deadline} value={@stored.deadline}/>
   <Dialog aria-label={@title} on.close={editors.close()}>
@@ -67,6 +82,7 @@ pub view StepDialog(step: Step?, spot: Spot, after: StepId? = none) {
         placeholder="0"
         days={edit @takes}
       />
+      <RangeFields quickest={edit @quickest} takes={@takes else 0} slowest={edit @slowest}/>
       <div class="pair">
         <Field label="Not before" hint="Optional">
           <input type="date" min={first_date} max={last_date} value={edit @not_before}/>
@@ -90,6 +106,8 @@ data Fields {
   name: Text = "",
   kind: Kind = :document,
   takes: Days? = none,
+  quickest: Days? = none,
+  slowest: Days? = none,
   not_before: time.Date? = none,
   deadline: time.Date? = none,
 }
@@ -100,6 +118,8 @@ fn fields_of(stored: Details?) -> Fields {
     name: details.name,
     kind: details.kind,
     takes: if details.takes > 0 { details.takes } else { none },
+    quickest: details.quickest,
+    slowest: details.slowest,
     not_before: date_of(details.not_before),
     deadline: date_of(details.deadline),
   }
@@ -107,15 +127,19 @@ fn fields_of(stored: Details?) -> Fields {
 
 fn date_of(day: Day?) -> time.Date? { day.map(number => time.Date.from_day_number(number)) }
 
-// It's none while the name is blank, or a date is outside the calendar.
-fn read_details(
-  name: Str,
-  kind: Kind,
-  takes: Days?,
-  not_before: time.Date?,
-  deadline: time.Date?,
-) -> Details? {
-  var details = Details { name: try Name.of(unicode.trim(name)), kind, takes: takes else 0 }
+// It's none while the name is blank, the counts are out of order, or a date is outside the
+// calendar.
+fn read_details(entered: Fields) -> Details? {
+  Fields { name, kind, takes, quickest, slowest, not_before, deadline } = entered
+  if not are_in_order(quickest, takes else 0, slowest) { return none }
+  var details = Details {
+    name: try Name.of(unicode.trim(name)),
+    kind,
+    takes: takes else 0,
+    quickest,
+    slowest,
+  }
+
   if not_before is some(date) { details.not_before = try day_of(date) }
   if deadline is some(date) { details.deadline = try day_of(date) }
   details

@@ -1,5 +1,7 @@
 import test_tabs { css, open_tab, role }
-import ./helpers { add_step, first_windows, pin, select, start_plan, verdict, windows }
+import ./helpers {
+  add_step, first_windows, give_range, pin, saved_plans, select, start_plan, verdict, windows,
+}
 
 with test_tabs
 
@@ -80,4 +82,30 @@ test "removing a step frees the others, and Undo brings it back with its links a
   expect windows(tab)[..2] == ["Mar 1 – May 3", "Mar 11 – May 13"]
   tab.click("Undo")
   expect windows(tab) == first_windows
+}
+
+test "a card shows its range, in which a blank is the days it takes, and Undo and Redo cover it" {
+  tab = open_tab("/")
+  give_range(tab, "Boundary survey", slowest: "25")
+  expect tab.texts(css(".step-card small"))[0] == "Document 14 d (14–25)"
+  give_range(tab, "Boundary survey", quickest: "0", slowest: "25")
+  give_range(tab, "Boundary survey", quickest: "14", slowest: "14")
+  expect tab.texts(css(".step-card small"))[0] == "Document takes 14 d"
+  for button in ["Undo", "Undo", "Redo", "Edit step"] { tab.click(button) }
+  expect tab.texts(css(".step-card small"))[0] == "Document 14 d (0–25)"
+  expect tab.value("At quickest") == "0" and tab.value("At slowest") == "25"
+  expect windows(tab) == first_windows
+}
+
+test "counts that are out of order are refused, with the reason and no forecast" {
+  tab = open_tab("/")
+  before = saved_plans(tab)
+  for (quickest, slowest, reason) in [
+    ("15", "25", "“At quickest” can’t be more than “Days it takes”, which is 14."),
+    ("10", "13", "“At slowest” can’t be less than “Days it takes”, which is 14."),
+  ] {
+    give_range(tab, "Boundary survey", quickest: quickest, slowest: slowest)
+    expect tab.texts(css("dialog output")) == [reason] and saved_plans(tab) == before
+    tab.click("Cancel")
+  }
 }

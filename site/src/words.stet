@@ -3,7 +3,7 @@ import locale
 import time
 import ./rules/agenda { Entry }
 import ./rules/chain { Limit }
-import ./rules/plan { Day, Link, Plan, Step, StepId, go_together, max_days }
+import ./rules/plan { Day, Days, Link, Plan, Step, StepId, go_together, max_days }
 import ./rules/schedule { Impasse, Outcome }
 
 pub fn days(count: Int) -> Text { count.with_noun("day", "days") }
@@ -111,6 +111,17 @@ pub fn clash(pin: Day, ready: Day, today: Day) -> Text? {
   if go_together(pin, ready) { return none }
   gap = if ready < pin { "before" } else { "over {days(max_days)} after" }
   "The ready date, {date(ready, today)}, can’t be {gap} the pin, {date(pin, today)}."
+}
+
+// Why a step can't have these three counts. It's none if it can.
+pub fn disorder(quickest: Days?, takes: Days, slowest: Days?) -> Text? {
+  if (quickest else takes) > takes {
+    "“At quickest” can’t be more than “Days it takes”, which is {takes}."
+  } else if (slowest else takes) < takes {
+    "“At slowest” can’t be less than “Days it takes”, which is {takes}."
+  } else {
+    none
+  }
 }
 
 pub fn day_or_count(day: Int, is_counted: Bool, today: Day) -> Text {

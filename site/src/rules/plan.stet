@@ -19,14 +19,33 @@ pub table Kind | label: Str | verb: Str | done: Str {
   event        | "Event"    | "Start"   | "Started"
 }
 
-// A step's date is the day that it's ordered, filed or begun. It's expected `takes` days later.
+// A step's date is the day that it's ordered, filed or begun. It's expected `takes` days later,
+// and `quickest` and `slowest` are the ends of its range, where those differ from that.
 pub data Details {
   name: Name,
   kind: Kind = :document,
   takes: Days = 0,
+  quickest: Days? = none,
+  slowest: Days? = none,
   not_before: Day? = none,
   deadline: Day? = none,  // The last day on which it may be ready.
+} where are_in_order(quickest, takes, slowest)
+
+pub fn are_in_order(quickest: Days?, takes: Days, slowest: Days?) -> Bool {
+  (quickest else takes) <= takes <= (slowest else takes)
 }
+
+pub type Pace = quickest | expected | slowest
+
+pub fn Details.quote(self, pace: Pace) -> Days {
+  match pace {
+    :quickest => @quickest else @takes
+    :expected => @takes
+    :slowest => @slowest else @takes
+  }
+}
+
+pub fn Details.has_range(self) -> Bool { @quote(:quickest) < @quote(:slowest) }
 
 // The top left corner of a step's card.
 pub data Spot { x: Coordinate, y: Coordinate }

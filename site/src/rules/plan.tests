@@ -63,3 +63,13 @@ test "a file's ready date is refused if it has no pin, or doesn't go with its pi
     expect json.try_decode<Plan>(saved.replace(`"pin":20000`, `"pin":` + pin)) is none
   }
 }
+
+test "a file's range is refused if it's out of order" {
+  var plan = three_steps()
+  plan.set_details(1, Details { name: "Survey", quickest: 10, takes: 14, slowest: 25 })
+  saved = json.encode(plan)
+  expect json.try_decode<Plan>(saved) == plan
+  for takes in ["9", "26"] {
+    expect json.try_decode<Plan>(saved.replace(`"takes":14`, `"takes":` + takes)) is none
+  }
+}
