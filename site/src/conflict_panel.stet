@@ -30,7 +30,9 @@ pub view ConflictPanel(conflict: Conflict) {
       </h2>
       if @found.origin is some(origin) {
         <p class="origin muted">
-          if not rests_on_a_pin(desk.plan, conflict) { "No choice of dates would help. " }
+          if not rests_on_a_pin(desk.plan, clock.today, conflict) {
+            "No choice of dates would help. "
+          }
           "Day 0 is the date of {desk.plan.steps[origin].details.name}."
         </p>
       }

@@ -4,10 +4,11 @@ import icons { Icon }
 import locale
 import time
 import extra/data_table { column }
+import ./clock
 import ./desk
 import ./rules/date_sheet { date_row, to_csv }
 
-live rows = desk.entries.map(entry => date_row(desk.plan, entry))
+live rows = desk.entries.map(entry => date_row(desk.plan, entry, clock.today))
 
 pub view DatesTable() {
   live columns = [

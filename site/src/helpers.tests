@@ -1,6 +1,7 @@
 // What the page tests share. Their clock begins on Monday, March 1, 2027.
 import json
 import test_tabs { BrowserTab, css, open_blank_tab, open_tab }
+import time
 import ./rules/binder { Binder }
 import ./rules/helpers as plans { plan_of }
 import ./rules/plan { Day, Days, Details, Link, Plan }
@@ -113,4 +114,40 @@ pub fn give_range(tab: BrowserTab, name: Str, quickest: Str = "", slowest: Str =
   tab.type("At quickest", quickest)
   tab.type("At slowest", slowest)
   tab.click("Save")
+}
+
+const months: List<Text> = [
+  "Jan", "Feb", "Mar", "Apr", "May", "Jun", "Jul", "Aug", "Sep", "Oct", "Nov", "Dec",
+]
+
+pub fn spelled(day: Int) -> Text {
+  date = time.Date.from_day_number(day)
+  year = if date.year == 2027 { "" } else { ", {date.year}" }
+  "{months[date.month - 1]} {date.day}{year}"
+}
+
+// A window whose ends are these many days from today.
+pub fn span(first: Int, last: Int) -> Text { "{spelled(today + first)} – {spelled(today + last)}" }
+
+// The same for a date that's typed.
+pub fn typed(days: Int) -> Text { "{time.Date.from_day_number(today + days)}" }
+
+// The review was expected 15 days ago.
+pub fn late_review(deadline: Int) -> Plan {
+  var plan = plan_of(
+    [
+      Details { name: "Review", takes: 30 },
+      Details { name: "Permit", takes: 10, deadline: today + deadline },
+    ],
+    [Link { from: 1, to: 2, wait: 10 }],
+  )
+  plan.set_pin(1, today - 45)
+  plan
+}
+
+// The tab is closed meanwhile, since its clock would tick every second.
+pub fn come_back(tab: BrowserTab, days_later: Int) -> BrowserTab {
+  tab.close()
+  test_tabs.wait(24h * days_later)
+  open_tab("/")
 }

@@ -127,7 +127,8 @@ view Requirement(link: Link, other: StepId) {
     <b>{words.name_of(desk.plan, other)}</b>
     <small>
       "{words.terms(link)} it’s ready"
-      if desk.plan.step(link.from) is some(source) and source.last_good_day(link) is some(day) {
+      if desk.plan.step(link.from) is some(source)
+          and source.last_good_day(link, clock.today) is some(day) {
         ", "
         <span class="expiry">"so by {words.date(day, clock.today)}"</span>
       }

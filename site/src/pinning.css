@@ -3,3 +3,4 @@ form > button { align-self: end }
 .forecast { grid-column: 1 / -1; color: var(--fits); font-size: 0.88rem; font-weight: 600 }
 .forecast.impossible { color: var(--conflict) }
 .ready p { grid-column: 1 / -1; display: flex; gap: 0.5rem; align-items: center; justify-content: space-between; margin: 0; font-size: 0.88rem }
+.waiting { grid-column: 1 / -1; justify-self: start }

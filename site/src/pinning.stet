@@ -64,9 +64,10 @@ pub view CorrectionForm(step: Step, pin: Day) {
   </form>
 }
 
-// Offices seldom take just as long as they said, so the real date can be recorded.
+// Offices seldom take just as long as they said, so the real date can be recorded. Until then, she
+// can say that it hasn't come.
 pub view ReadyForm(step: Step, pin: Day) {
-  live ready = pin + step.turnaround()
+  live ready = pin + step.turnaround(clock.today)
   live ready_date: time.Date? = time.Date.from_day_number(@ready)
   var date = @ready_date
   live day: Day? = if @date is some(date) { day_of(date) } else { none }
@@ -95,5 +96,15 @@ pub view ReadyForm(step: Step, pin: Day) {
     </label>
     <button disabled={@day is none or @day == step.ready or @refusal is not none}>"Record"</button>
     if @refusal is some(reason) { <output class="forecast impossible">{reason}</output> }
+    if step.ready is none {
+      <label class="waiting">
+        <input
+          type="checkbox"
+          checked={step.is_waiting}
+          on.change={desk.change(draft => draft.set_waiting(step.id, checked))}
+        />
+        "Still waiting"
+      </label>
+    }
   </form>
 }

@@ -1,8 +1,7 @@
 // The claims stop where the views begin. These tests open generated plans, and check that each
 // answer is drawn on the step or the wire that it's about.
 import test_tabs { BrowserTab, css }
-import time
-import ./helpers { card, open_plan, today, verdict }
+import ./helpers { card, open_plan, spelled, today, verdict }
 import ./rules/chain { Limit }
 import ./rules/helpers as plans { drawn_plan }
 import ./rules/model
@@ -11,16 +10,6 @@ import ./rules/plan { Link, Plan }
 import ./rules/schedule { solve }
 
 with test_tabs
-
-const months: List<Text> = [
-  "Jan", "Feb", "Mar", "Apr", "May", "Jun", "Jul", "Aug", "Sep", "Oct", "Nov", "Dec",
-]
-
-fn spelled(day: Int) -> Text {
-  date = time.Date.from_day_number(day)
-  year = if date.year == 2027 { "" } else { ", {date.year}" }
-  "{months[date.month - 1]} {date.day}{year}"
-}
 
 fn spelled_window(window: Window) -> Text {
   first = spelled(window.earliest)

@@ -54,7 +54,7 @@ fn tick_label(date: time.Date) -> Text {
 view Row(entry: Entry, tried: Entry, axis: Axis) {
   details = entry.step.details
   last = tried.window.latest else axis.last
-  ready = last + entry.step.turnaround()
+  ready = last + entry.step.turnaround(clock.today)
 
   <li
     data-kind={details.kind}
@@ -70,7 +70,7 @@ view Row(entry: Entry, tried: Entry, axis: Axis) {
     </button>
     <div class="track">
       <WindowBar class="untried" window={entry.window} axis={axis}/>
-      if desk.plan.good_through(tried.step) is some(day) {
+      if desk.plan.good_through(tried.step, clock.today) is some(day) {
         <Bar class="life" axis={axis} first={ready} last={day}/>
       }
       <Bar class="turnaround" axis={axis} first={last} last={ready}/>

@@ -57,42 +57,44 @@ pub fn requirement(plan: Plan, limit: Limit, today: Day) -> Text {
     :pin => "Pinned to this date."
     :today => "Not pinned, so it can’t be before today."
     :not_before => "Not allowed before this date."
-    :deadline => {
-      takes = plan.steps[limit.to].turnaround()
-      due = date(limit.most + takes, today)
-      if takes == 0 {
-        "Its deadline is {due}."
-      } else if plan.steps[limit.to].ready is some(ready) {
-        "Took {days(takes)}, until {date(ready, today)}, and has to be ready by {due}."
-      } else {
-        "Takes {days(takes)}, and has to be ready by {due}."
-      }
-    }
+    :deadline => deadline_sentence(plan.steps[limit.to], limit.most, today)
     :wait => wait_sentence(plan.steps[limit.to], plan.steps[limit.from], -limit.most, today)
     :max_age => age_sentence(plan.steps[limit.from], plan.steps[limit.to], limit.most, today)
   }
 }
 
-// A recorded date is named, since its days may not be those on the step's card.
-fn turnaround(step: Step, today: Day) -> Text {
-  ready = step.ready else return "takes {days(step.details.takes)}"
-  "took {days(step.turnaround())}, until {date(ready, today)}"
+// Says why, if the days may not be those on the step's card. It's none if there's nothing to count.
+fn turnaround(step: Step, today: Day) -> Text? {
+  takes = step.turnaround(today)
+  if takes == 0 { return none }
+  if step.ready is some(ready) { return "took {days(takes)}, until {date(ready, today)}" }
+  if step.days_past(today, :expected) > 0 {
+    return "is marked “Still waiting”, so it takes {days(takes)}, until today"
+  }
+
+  "takes {days(takes)}"
+}
+
+fn deadline_sentence(step: Step, last_day: Int, today: Day) -> Text {
+  due = date(last_day + step.turnaround(today), today)
+  lead = turnaround(step, today) else return "Its deadline is {due}."
+  "{lead[..1].upper_ascii()}{lead[1..]}, and has to be ready by {due}."
 }
 
 fn wait_sentence(source: Step, target: Step, total: Int, today: Day) -> Text {
-  (first, second, takes) = (source.details.name, target.details.name, source.turnaround())
-  match (takes, total - takes) {
-    (0, 0) => "{second} can’t come before {first}."
-    (0, wait) => "{second} waits {days(wait)} after {first}."
-    (_, 0) => "{first} {turnaround(source, today)}, and {second} comes after that."
-    (_, wait) => "{first} {turnaround(source, today)}, and {second} waits {wait} more."
+  (first, second) = (source.details.name, target.details.name)
+  match (turnaround(source, today), total - source.turnaround(today)) {
+    (none, 0) => "{second} can’t come before {first}."
+    (none, wait) => "{second} waits {days(wait)} after {first}."
+    (some(lead), 0) => "{first} {lead}, and {second} comes after that."
+    (some(lead), wait) => "{first} {lead}, and {second} waits {wait} more."
   }
 }
 
 fn age_sentence(source: Step, target: Step, total: Int, today: Day) -> Text {
-  takes = source.turnaround()
-  lead = if takes == 0 { "" } else { " {turnaround(source, today)}, and then" }
-  "{source.details.name}{lead} can be at most {days(total - takes)} old for {target.details.name}."
+  age = total - source.turnaround(today)
+  lead = turnaround(source, today).map(takes => " {takes}, and then") else ""
+  "{source.details.name}{lead} can be at most {days(age)} old for {target.details.name}."
 }
 
 // The days that a whole plan misses by.

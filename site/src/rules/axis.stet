@@ -12,7 +12,7 @@ pub data Axis { first: Int, last: Int } where first < last
 
 pub fn axis_for(entries: [Entry], today: Day) -> Axis {
   start = entries.map(entry => entry.window.earliest).min() else today
-  end = entries.map(last_day_shown).max() else today
+  end = entries.map(entry => last_day_shown(entry, today)).max() else today
   first = start.clamp(today - most_past_days, today)
   last = max(end, today + least_future_days)
   margin = (last - first) / 30 + 1
@@ -20,8 +20,8 @@ pub fn axis_for(entries: [Entry], today: Day) -> Axis {
 }
 
 // A window with no end gets a month, so that there's something to drag along.
-fn last_day_shown(entry: Entry) -> Int {
-  ready = (entry.window.latest else (entry.window.earliest + 30)) + entry.step.turnaround()
+fn last_day_shown(entry: Entry, today: Day) -> Int {
+  ready = (entry.window.latest else (entry.window.earliest + 30)) + entry.step.turnaround(today)
   max(ready, entry.step.details.deadline else ready)
 }
 

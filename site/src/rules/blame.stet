@@ -35,18 +35,18 @@ pub proof fn blame_is_exact(plan: Plan, today: Day, conflict: Conflict) {
   }
 
   claim every link in plan.links {
-    blame.links.has(link) == any limit in limits { is_stated_by_link(plan, link, limit) }
+    blame.links.has(link) == any limit in limits { is_stated_by_link(plan, today, link, limit) }
   }
 
   claim every link in plan.links {
     blame.stale_links.has(link) == any limit in limits {
-      limit.cause == :max_age and is_stated_by_link(plan, link, limit)
+      limit.cause == :max_age and is_stated_by_link(plan, today, link, limit)
     }
   }
 
   prove every limit in limits {
     every link in plan.links {
-      (link_behind(plan, limit) == link) == is_stated_by_link(plan, link, limit)
+      (link_behind(plan, limit) == link) == is_stated_by_link(plan, today, link, limit)
     }
   } by {
     link_is_found(plan, today, limit, link)
@@ -55,15 +55,17 @@ pub proof fn blame_is_exact(plan: Plan, today: Day, conflict: Conflict) {
 
 proof fn link_is_found(plan: Plan, today: Day, limit: Limit, link: Link) {
   require is_stated(plan, today, limit) and plan.links.has(link)
-  claim (link_behind(plan, limit) == link) == is_stated_by_link(plan, link, limit)
+  claim (link_behind(plan, limit) == link) == is_stated_by_link(plan, today, link, limit)
 }
 
-// Whether the conflict counts the days from some step's pin to its recorded ready date, so that
-// correcting that pin would change it. A wait and an age that both count from that date cancel out.
-pub fn rests_on_a_pin(plan: Plan, conflict: Conflict) -> Bool {
+// Whether the conflict counts the days from some step's pin to its recorded ready date, or to
+// today, so that correcting that pin would change it. A wait and an age that both count from that
+// date cancel out.
+pub fn rests_on_a_pin(plan: Plan, today: Day, conflict: Conflict) -> Bool {
   limits = conflict.chain.limits
   limits.any(
-    into => plan.steps.get(into.to)?.ready is not none
+    into => plan.steps.get(into.to) is some(step)
+      and (step.ready is not none or step.days_past(today, :expected) > 0)
       and limits.any(
         out => out.from == into.to and (into.cause == :wait) != (out.cause == :max_age)
       )

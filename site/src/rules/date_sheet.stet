@@ -3,7 +3,7 @@ import csv
 import fields
 import time { Date }
 import ./agenda { Entry }
-import ./plan { Plan, StepId }
+import ./plan { Day, Plan, StepId }
 
 pub data DateRow {
   id: StepId,
@@ -17,7 +17,7 @@ pub data DateRow {
 
 pub DateRow is fields.Fields
 
-pub fn date_row(plan: Plan, entry: Entry) -> DateRow {
+pub fn date_row(plan: Plan, entry: Entry, today: Day) -> DateRow {
   (step, window) = (entry.step, entry.window)
   DateRow {
     id: step.id,
@@ -26,7 +26,7 @@ pub fn date_row(plan: Plan, entry: Entry) -> DateRow {
     latest: date_of(window.latest),
     leeway: window.latest.map(day => day - window.earliest),
     pinned: date_of(step.pin),
-    good_through: date_of(plan.good_through(step)),
+    good_through: date_of(plan.good_through(step, today)),
   }
 }
 

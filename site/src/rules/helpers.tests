@@ -38,6 +38,7 @@ pub type Stroke =
   | takes(Which, Few)
   | pin(Which, Near)
   | ready(Which, Near, Few)
+  | waiting(Which, Few)
   | not_before(Which, Near)
   | deadline(Which, Near)
   | wait(Which, Which, Few)
@@ -52,7 +53,7 @@ pub fn small_plan(strokes: [Stroke]) -> Plan {
       :deadline(id, day) => steps[id - 1].deadline = today + day
       :wait(from, to, wait) => links.push(Link { from, to, wait })
       :max_age(from, to, max_age) => links.push(Link { from, to, wait: max_age / 2, max_age })
-      :pin(_, _) | :ready(_, _, _) => {}
+      :pin(_, _) | :ready(_, _, _) | :waiting(_, _) => {}
     }
   }
 
@@ -63,6 +64,11 @@ pub fn small_plan(strokes: [Stroke]) -> Plan {
       plan.set_pin(id, today + day)
       plan.set_ready(id, today + day + took)
     }
+
+    if stroke is :waiting(id, days) {
+      plan.set_pin(id, today + days - 2)
+      plan.set_waiting(id, true)
+    }
   }
 
   plan
@@ -71,7 +77,13 @@ pub fn small_plan(strokes: [Stroke]) -> Plan {
 // A plan that's drawn around a hidden schedule, and so fits unless it has `slips`: requirements
 // that are tighter than that schedule allows. Its ids, its list and its cards are in three
 // different orders, so that a mix-up between them shows.
-pub fn drawn_plan(seed: Int, size: Size, slips: Size, from_day: Day = today) -> Plan {
+pub fn drawn_plan(
+  seed: Int,
+  size: Size,
+  slips: Size,
+  from_day: Day = today,
+  marks: F64 = 0.0,
+) -> Plan {
   var rng = random.new(seed), plan = Plan("Drawn"), days = List<Int>()
   count = 3 * size
   var slipped = List.filled_by(count, i => if i < slips { rng.between(10, 90) } else { 0 })
@@ -113,15 +125,26 @@ pub fn drawn_plan(seed: Int, size: Size, slips: Size, from_day: Day = today) -> 
     }
   }
 
+  // She's still waiting for some of the others, which may cost the plan its hidden schedule.
+  for step in copy plan.steps { plan.set_waiting(step.id, rng.chance(marks)) }
+
   plan
 }
 
-// Twenty plans of 2 to `most_steps` steps. A third of them have no slips, and the rest have a few.
+// Thirty plans of 2 to `most_steps` steps. A third of them have no slips, and the rest have a few.
+// The last ten have marks.
 pub fn drawn_plans(seed: Int, most_steps: Size) -> List<Plan> {
   var rng = random.new(seed), plans = List<Plan>()
-  for i in 0..20 {
+  for i in 0..30 {
     size = 2 + rng.below(most_steps - 1)
-    plans.push(drawn_plan(rng.below(1 << 40), size, i % 3 * (1 + size / 2)))
+    plans.push(
+      drawn_plan(
+        rng.below(1 << 40),
+        size,
+        i % 3 * (1 + size / 2),
+        marks: if i < 20 { 0.0 } else { 0.7 },
+      )
+    )
   }
 
   plans

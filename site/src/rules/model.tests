@@ -5,10 +5,11 @@ fn place_of(plan: Plan, id: StepId) -> Size {
   plan.steps.find_where(step => step.id == id) else panic("a link names no step")
 }
 
-// A step that's made to slip past its pin takes its recorded ready date with it.
-fn ready_after(step: Step) -> Int {
-  ready = step.ready else return step.details.takes
-  ready - (step.pin else panic("only a pinned step has a ready date"))
+// A step that's made to slip past its pin takes its ready day with it.
+fn ready_after(step: Step, today: Int) -> Int {
+  pin = step.pin else return step.details.takes
+  ready: Int = step.ready else (pin + step.details.takes)
+  (if step.is_waiting and ready < today { today } else { ready }) - pin
 }
 
 fn first_days(plan: Plan, today: Int) -> List<Int> {
@@ -18,12 +19,12 @@ fn first_days(plan: Plan, today: Int) -> List<Int> {
 }
 
 // Pushes steps later until every wait and age is met. It's none if that would go on forever.
-fn pushed(plan: Plan, take days: List<Int>) -> List<Int>? {
+fn pushed(plan: Plan, today: Int, take days: List<Int>) -> List<Int>? {
   wires = plan.links.map(link => (link, place_of(plan, link.from), place_of(plan, link.to)))
   for _ in 0..=plan.steps.size {
     before = copy days
     for (link, from, to) in wires {
-      takes = ready_after(plan.steps[from])
+      takes = ready_after(plan.steps[from], today)
       days[to] = max(days[to], days[from] + takes + link.wait)
       if link.max_age is some(age) { days[from] = max(days[from], days[to] - age - takes) }
     }
@@ -35,54 +36,58 @@ fn pushed(plan: Plan, take days: List<Int>) -> List<Int>? {
 }
 
 // The most days that any step is past its pin, or is ready after its deadline.
-fn lateness(plan: Plan, days: [Int]) -> Int {
+fn lateness(plan: Plan, today: Int, days: [Int]) -> Int {
   var most = 0
   for i, step in plan.steps {
     if step.pin is some(pin) { most = max(most, days[i] - pin) }
-    if step.details.deadline is some(last) { most = max(most, days[i] + ready_after(step) - last) }
+    if step.details.deadline is some(last) {
+      most = max(most, days[i] + ready_after(step, today) - last)
+    }
   }
 
   most
 }
 
 pub fn fits(plan: Plan, today: Int) -> Bool {
-  pushed(plan, first_days(plan, today)) is some(days) and lateness(plan, days) == 0
+  pushed(plan, today, first_days(plan, today)) is some(days) and lateness(plan, today, days) == 0
 }
 
 // Whether it fits with the step at `position` on `day`.
 pub fn fits_with(plan: Plan, today: Int, position: Size, day: Int) -> Bool {
   var start = first_days(plan, today)
   start[position] = max(start[position], day)
-  pushed(plan, start) is some(days) and days[position] == day and lateness(plan, days) == 0
+  pushed(plan, today, start) is some(days)
+    and days[position] == day
+    and lateness(plan, today, days) == 0
 }
 
 // The most days that a pin or a deadline has to be overrun by. It's none if the waits and ages
 // contradict each other, so that no overrun would do.
 pub fn days_late(plan: Plan, today: Int) -> Int? {
-  lateness(plan, try pushed(plan, first_days(plan, today)))
+  lateness(plan, today, try pushed(plan, today, first_days(plan, today)))
 }
 
 // The most days that any loop of requirements misses by, found by walking every one.
 pub fn worst_loop(plan: Plan, today: Int) -> Int {
   var worst = 0
   for start, day in first_days(plan, today) {
-    worst = max(worst, worst_beyond(plan, [start], 0, day))
+    worst = max(worst, worst_beyond(plan, today, [start], 0, day))
   }
 
   worst
 }
 
 // The last step of `path` is at least `days` after its first, which can't be before `first_day`.
-fn worst_beyond(plan: Plan, path: [Size], days: Int, first_day: Int) -> Int {
+fn worst_beyond(plan: Plan, today: Int, path: [Size], days: Int, first_day: Int) -> Int {
   step = plan.steps[path[path.size - 1]]
   var worst = 0, moves = List<(StepId, Int)>()
   if step.pin is some(pin) { worst = max(worst, first_day + days - pin) }
   if step.details.deadline is some(last) {
-    worst = max(worst, first_day + days + ready_after(step) - last)
+    worst = max(worst, first_day + days + ready_after(step, today) - last)
   }
 
   for link in plan.links {
-    takes = ready_after(plan.steps[place_of(plan, link.from)])
+    takes = ready_after(plan.steps[place_of(plan, link.from)], today)
     if link.from == step.id { moves.push((link.to, takes + link.wait)) }
     if link.to == step.id and link.max_age is some(age) { moves.push((link.from, -takes - age)) }
   }
@@ -91,7 +96,7 @@ fn worst_beyond(plan: Plan, path: [Size], days: Int, first_day: Int) -> Int {
     next = place_of(plan, id)
     if next == path[0] { worst = max(worst, days + more) }
     if not path.has(next) {
-      worst = max(worst, worst_beyond(plan, path + [next], days + more, first_day))
+      worst = max(worst, worst_beyond(plan, today, path + [next], days + more, first_day))
     }
   }
 

@@ -51,8 +51,17 @@ pub fn Details.has_range(self) -> Bool { @quote(:quickest) < @quote(:slowest) }
 pub data Spot { x: Coordinate, y: Coordinate }
 
 // `pin` and `ready` are its real dates: the step's own, and the day that it was recorded as ready.
-pub data Step { key id: StepId, details: Details, spot: Spot, pin: Day? = none, ready: Day? = none }
-  where go_together(pin, ready)
+pub data Step {
+  key id: StepId,
+  details: Details,
+  spot: Spot,
+  pin: Day? = none,
+  ready: Day? = none,
+  is_waiting: Bool = false,  // She has marked it "Still waiting".
+} where go_together(pin, ready) and (not is_waiting or (pin is not none and ready is none))
+
+// An earlier version of the page refuses a file with a field that it doesn't know.
+pub Step is Json { omits_defaults = true }
 
 // Only a pinned step has a recorded ready date, and that's within `max_days` after the pin.
 pub fn go_together(pin: Day?, ready: Day?) -> Bool {
@@ -99,14 +108,23 @@ fn has_id(steps: [Step], id: StepId) -> Bool { steps.any(step => step.id == id) 
 pub fn Link.joins(self, from: StepId, to: StepId) -> Bool { @from == from and @to == to }
 
 // The days from the step's date until it's ready, which are the quote's unless that's been
-// recorded.
-pub fn Step.turnaround(self) -> Days {
-  if @pin is some(pin) and @ready is some(ready) { ready - pin } else { @details.takes }
+// recorded, or she has already waited for longer.
+pub fn Step.turnaround(self, today: Day, pace: Pace = :expected) -> Int {
+  quote = @details.quote(pace)
+  pin = @pin else return quote
+  if @ready is some(ready) { return ready - pin }
+  if @is_waiting { max(quote, today - pin) } else { quote }
+}
+
+// How long ago a step that she's still waiting for should have come, at this pace. Otherwise
+// it's 0.
+pub fn Step.days_past(self, today: Day, pace: Pace) -> Int {
+  if @is_waiting { @turnaround(today, pace: pace) - @details.quote(pace) } else { 0 }
 }
 
 // It's only known once the step is pinned, and if the link has a maximum age.
-pub fn Step.last_good_day(self, link: Link) -> Int? {
-  (try @pin) + @turnaround() + (try link.max_age)
+pub fn Step.last_good_day(self, link: Link, today: Day) -> Int? {
+  (try @pin) + @turnaround(today) + (try link.max_age)
 }
 
 pub fn Plan.new(name: Name) -> Plan { Plan { name } }
@@ -120,18 +138,25 @@ pub fn Plan.link(self, from: StepId, to: StepId) -> Link? {
 }
 
 // The last day on which a pinned step is still good for all its uses.
-pub fn Plan.good_through(self, step: Step) -> Int? {
+pub fn Plan.good_through(self, step: Step, today: Day) -> Int? {
   claim every link in @links {
     if link.from == step.id and step.pin is some(pin) and link.max_age is some(age) {
-      result is some(day) and day <= (step.ready else (pin + step.details.takes)) + age
+      expected = pin + step.details.takes
+      ready = step.ready else if step.is_waiting and expected < today { today } else { expected }
+      result is some(day) and day <= ready + age
     }
   }
 
   claim if result is some(day) {
-    any link in @links { link.from == step.id and step.last_good_day(link) == day }
+    any link in @links {
+      link.from == step.id and step.last_good_day(link, today) == day
+    }
   }
 
-  @links.filter(link => link.from == step.id).filter_map(link => step.last_good_day(link)).min()
+  @links
+    .filter(link => link.from == step.id)
+    .filter_map(link => step.last_good_day(link, today))
+    .min()
 }
 
 pub fn Plan.is_full(self) -> Bool { @steps.size >= max_steps }
@@ -176,14 +201,14 @@ pub fn Plan.move_step(edit self, id: StepId, spot: Spot) {
   @steps[@position_of(id) else return].spot = spot
 }
 
-// Unpinning clears both dates. Otherwise the ready date stays, and a pin that doesn't go with it
-// is refused.
+// Unpinning clears both dates and the mark. Otherwise the ready date stays, and a pin that doesn't
+// go with it is refused.
 pub fn Plan.set_pin(edit self, id: StepId, pin: Day?) {
   claim @links == old @links and @steps.size == old @steps.size
   claim every i, step in old @steps {
     @steps[i]
       == if step.id == id and pin is none {
-        Step { ..step, pin: none, ready: none }
+        Step { ..step, pin: none, ready: none, is_waiting: false }
       } else if step.id == id and go_together(pin, step.ready) {
         Step { ..step, pin }
       } else {
@@ -192,20 +217,42 @@ pub fn Plan.set_pin(edit self, id: StepId, pin: Day?) {
   }
 
   edit step = @steps[@position_of(id) else return]
-  if pin is none { step.ready = none }
+  if pin is none { step = Step { ..step, ready: none, is_waiting: false } }
   if go_together(pin, step.ready) { step.pin = pin }
 }
 
-// A date that doesn't go with the step's pin is refused.
+// A date that doesn't go with the step's pin is refused, and one that does ends the waiting.
 pub fn Plan.set_ready(edit self, id: StepId, ready: Day?) {
   claim @links == old @links and @steps.size == old @steps.size
   claim every i, step in old @steps {
     @steps[i]
-      == if step.id == id and go_together(step.pin, ready) { Step { ..step, ready } } else { step }
+      == if step.id == id and go_together(step.pin, ready) {
+        Step { ..step, ready, is_waiting: step.is_waiting and ready is none }
+      } else {
+        step
+      }
   }
 
   edit step = @steps[@position_of(id) else return]
-  if go_together(step.pin, ready) { step.ready = ready }
+  if not go_together(step.pin, ready) { return }
+  if ready is not none { step.is_waiting = false }
+  step.ready = ready
+}
+
+// Only a pinned step with no recorded ready date can be marked.
+pub fn Plan.set_waiting(edit self, id: StepId, is_waiting: Bool) {
+  claim @links == old @links and @steps.size == old @steps.size
+  claim every i, step in old @steps {
+    @steps[i]
+      == if step.id == id and step.pin is not none and step.ready is none {
+        Step { ..step, is_waiting }
+      } else {
+        step
+      }
+  }
+
+  edit step = @steps[@position_of(id) else return]
+  if step.pin is not none and step.ready is none { step.is_waiting = is_waiting }
 }
 
 pub fn Plan.remove_step(edit self, id: StepId) {

@@ -26,7 +26,12 @@ pub spec fn Purpose.allows(self, before: Plan, after: Plan) -> Bool {
       after.steps[i].pin == step.pin and (after.steps[i].ready == step.ready or step.id == id)
     }
     :unpinning(id) => is_in_step(before, after) and every i, step in before.steps {
-      after.steps[i] == if step.id == id { Step { ..step, pin: none, ready: none } } else { step }
+      after.steps[i]
+        == if step.id == id {
+          Step { ..step, pin: none, ready: none, is_waiting: false }
+        } else {
+          step
+        }
     }
     :removing(id) => after.steps == before.steps.filter(step => step.id != id)
     :retracing => true

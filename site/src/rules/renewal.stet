@@ -241,7 +241,7 @@ pub proof fn repairs_keep_needs(
   claim if need.max_age is not none
       and prospect(plan, renewal, today) is :fits(entry)
       and is_workable(after, today, schedule) {
-    suits_link(after, Link { ..need, to: entry.step.id }, schedule)
+    suits_link(after, today, Link { ..need, to: entry.step.id }, schedule)
   }
 }
 

@@ -9,26 +9,33 @@ part proofs/requirements
 pub spec fn is_workable(plan: Plan, today: Day, schedule: Schedule) -> Bool {
   schedule.days.size == plan.steps.size
     and (every i, step in plan.steps { suits_step(step, today, schedule.days[i]) })
-    and every link in plan.links { suits_link(plan, link, schedule) }
+    and every link in plan.links { suits_link(plan, today, link, schedule) }
 }
 
-// The office's quote only counts until a ready date has been recorded.
-pub spec fn days_until_ready(step: Step) -> Int {
-  if step.pin is some(pin) and step.ready is some(ready) { ready - pin } else { step.details.takes }
+// The office's quote only counts until a ready date has been recorded. A step that she's still
+// waiting for can't be ready before today.
+pub spec fn days_until_ready(step: Step, today: Day) -> Int {
+  if step.pin is some(pin) and step.ready is some(ready) { return ready - pin }
+  quote = step.details.takes
+  if step.is_waiting and step.pin is some(pin) and pin + quote < today {
+    today - pin
+  } else {
+    quote
+  }
 }
 
 // A step that isn't pinned hasn't happened yet, so it can't be in the past.
 pub spec fn suits_step(step: Step, today: Day, day: Int) -> Bool {
   (if step.pin is some(pinned) { day == pinned } else { day >= today })
     and (if step.details.not_before is some(first) { day >= first })
-    and if step.details.deadline is some(last) { day + days_until_ready(step) <= last }
+    and if step.details.deadline is some(last) { day + days_until_ready(step, today) <= last }
 }
 
-pub spec fn suits_link(plan: Plan, link: Link, schedule: Schedule) -> Bool {
+pub spec fn suits_link(plan: Plan, today: Day, link: Link, schedule: Schedule) -> Bool {
   every i, source in plan.steps {
     every j, target in plan.steps {
       if source.id == link.from and target.id == link.to {
-        age = schedule.day_of(j) - (schedule.day_of(i) + days_until_ready(source))
+        age = schedule.day_of(j) - (schedule.day_of(i) + days_until_ready(source, today))
         age >= link.wait and if link.max_age is some(max_age) { age <= max_age }
       }
     }
@@ -39,7 +46,7 @@ pub spec fn suits_link(plan: Plan, link: Link, schedule: Schedule) -> Bool {
 // blames the right requirements, by the right number of days.
 pub spec fn is_stated(plan: Plan, today: Day, limit: Limit) -> Bool {
   (any i, step in plan.steps { is_stated_by_step(step, i, plan.steps.size, today, limit) })
-    or any link in plan.links { is_stated_by_link(plan, link, limit) }
+    or any link in plan.links { is_stated_by_link(plan, today, link, limit) }
 }
 
 pub spec fn is_stated_by_step(
@@ -58,19 +65,19 @@ pub spec fn is_stated_by_step(
     :not_before => step.details.not_before is some(day) and is_floor and limit.most == -day
     :deadline => step.details.deadline is some(day)
       and is_ceiling
-      and limit.most + days_until_ready(step) == day
+      and limit.most + days_until_ready(step, today) == day
     :wait | :max_age => false
   }
 }
 
-pub spec fn is_stated_by_link(plan: Plan, link: Link, limit: Limit) -> Bool {
+pub spec fn is_stated_by_link(plan: Plan, today: Day, link: Link, limit: Limit) -> Bool {
   from = plan.steps.get(limit.from) else return false
   to = plan.steps.get(limit.to) else return false
   match limit.cause {
-    :wait => link.joins(to.id, from.id) and -limit.most == days_until_ready(to) + link.wait
+    :wait => link.joins(to.id, from.id) and -limit.most == days_until_ready(to, today) + link.wait
     :max_age => link.joins(from.id, to.id)
       and link.max_age is some(age)
-      and limit.most == days_until_ready(from) + age
+      and limit.most == days_until_ready(from, today) + age
     else => false
   }
 }
@@ -103,10 +110,11 @@ pub fn limits_of(plan: Plan, today: Day) -> List<Limit> {
   }
 
   for at, link in plan.links {
-    invariant has_step_limits(limits, plan, today, calendar) and has_link_limits(limits, plan, at)
+    invariant has_step_limits(limits, plan, today, calendar)
+      and has_link_limits(limits, plan, today, at)
     invariant means_the_same(limits, plan, today, calendar, at)
 
-    limits.append(link_limits(plan, link))
+    limits.append(link_limits(plan, today, link))
   }
 
   limits.sort_by(limit => Int(limit.cause))
@@ -142,7 +150,7 @@ fn step_limits(step: Step, point: Size, calendar: Size, today: Day) -> List<Limi
     limits.push(Limit {
       from: calendar,
       to: point,
-      most: day - step.turnaround(),
+      most: day - step.turnaround(today),
       cause: :deadline,
     })
   }
@@ -150,17 +158,19 @@ fn step_limits(step: Step, point: Size, calendar: Size, today: Day) -> List<Limi
   limits
 }
 
-fn link_limits(plan: Plan, link: Link) -> List<Limit> {
-  claim every limit in result { is_stated_by_link(plan, link, limit) }
+fn link_limits(plan: Plan, today: Day, link: Link) -> List<Limit> {
+  claim every limit in result { is_stated_by_link(plan, today, link, limit) }
   claim every limit: Limit {
-    if is_stated_by_link(plan, link, limit) { result.has(limit) }
+    if is_stated_by_link(plan, today, link, limit) { result.has(limit) }
   }
 
-  claim every schedule: Schedule { schedule.keeps(result) == suits_link(plan, link, schedule) }
+  claim every schedule: Schedule {
+    schedule.keeps(result) == suits_link(plan, today, link, schedule)
+  }
 
   source = plan.position_of(link.from) else panic("a link comes from no step")
   target = plan.position_of(link.to) else panic("a link goes to no step")
-  takes = plan.steps[source].turnaround()
+  takes = plan.steps[source].turnaround(today)
   wait = Limit { from: target, to: source, most: -(takes + link.wait), cause: :wait }
   max_age = link.max_age else return [wait]
   [wait, Limit { from: source, to: target, most: takes + max_age, cause: :max_age }]

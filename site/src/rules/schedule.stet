@@ -98,7 +98,7 @@ pub fn solve(plan: Plan, today: Day) -> Outcome {
   // dates.
   claim if result is :impossible(impasse) and not impasse.is_exact {
     impasse.conflicts.size > 1 and every schedule: Schedule {
-      not (every link in plan.links { suits_link(plan, link, schedule) })
+      not (every link in plan.links { suits_link(plan, today, link, schedule) })
     }
   }
 

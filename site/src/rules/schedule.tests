@@ -56,7 +56,10 @@ test "steps that wait for each other conflict, unless the waits are nothing" {
 
 test "an empty plan is workable" { expect solve(Plan("Empty"), today) == :workable([]) }
 
-fn ready_day(step: Step, day: Int) -> Int { step.ready else (day + step.details.takes) }
+fn ready_day(step: Step, day: Int) -> Int {
+  expected = day + step.details.takes
+  step.ready else if step.is_waiting { max(expected, today) } else { expected }
+}
 
 // The model reads the brief's rules straight off the plan, and shares no code with the solver.
 fn model_allows(plan: Plan, days: [Int]) -> Bool {

@@ -7,7 +7,8 @@ spec fn means_the_same(limits: [Limit], plan: Plan, today: Day, steps: Int, link
       schedule.keeps(limits)
         == ((every i, step in plan.steps {
           i >= steps or suits_step(step, today, schedule.day_of(i))
-        }) and every i, link in plan.links { i >= links or suits_link(plan, link, schedule) })
+        })
+          and every i, link in plan.links { i >= links or suits_link(plan, today, link, schedule) })
     }
   }
 }
@@ -22,10 +23,10 @@ spec fn has_step_limits(limits: [Limit], plan: Plan, today: Day, count: Int) -> 
   }
 }
 
-spec fn has_link_limits(limits: [Limit], plan: Plan, count: Int) -> Bool {
+spec fn has_link_limits(limits: [Limit], plan: Plan, today: Day, count: Int) -> Bool {
   every i, link in plan.links {
     every limit: Limit {
-      if i < count and is_stated_by_link(plan, link, limit) { limits.has(limit) }
+      if i < count and is_stated_by_link(plan, today, link, limit) { limits.has(limit) }
     }
   }
 }

@@ -1,0 +1,67 @@
+import test_tabs { BrowserTab, css, open_tab }
+import ./helpers {
+  come_back, late_review, open_plan, saved_plans, select, span, trail, typed, upload, verdict,
+  windows,
+}
+
+with test_tabs
+
+fn open_marked_review(deadline: Int) -> BrowserTab {
+  tab = open_plan(late_review(deadline))
+  select(tab, "Review")
+  tab.click("Still waiting")
+  tab
+}
+
+test "a marked step can't be ready before today, and the conflict says so" {
+  tab = open_marked_review(12)
+  expect verdict(tab) == "Nothing fits. The plan misses by 8 days."
+  expect trail(tab, ".pushing") == [
+    "Jan 15 | Review | Pinned to this date.",
+    "Mar 11 | Permit | Review is marked “Still waiting”, so it takes 45 days, until today, and Permit waits 10 more.",
+  ]
+  tab.click("Still waiting")
+  expect windows(tab) == ["Jan 15", span(0, 2)] and not saved_plans(tab).contains("waiting")
+  tab.click("Undo")
+  expect verdict(come_back(tab, 1)) == "Nothing fits. The plan misses by 9 days."
+}
+
+test "its own deadline and its expiry count from today too" {
+  tab = open_marked_review(40)
+  tab.click(css(".serves .requirement"))
+  tab.type("Maximum age", "20")
+  tab.click("Save")
+  expect tab.texts(css(".expiry")) == ["so by Mar 21"] and windows(tab)[1] == span(10, 20)
+  tab.click("Edit step")
+  tab.type("Ready by", typed(-2))
+  tab.click("Save")
+  expect trail(tab, ".capping") == [
+    "Jan 13 | Review | Is marked “Still waiting”, so it takes 45 days, until today, and has to be ready by Feb 27.",
+  ]
+}
+
+test "a mark outlasts a correction of the pin, Undo and Redo, a reload and a file" {
+  tab = open_marked_review(40)
+  tab.click("Undo")
+  expect not tab.is_checked("Still waiting")
+  tab.click("Redo")
+  tab.type("Pinned date", typed(-44))
+  tab.click("Correct")
+  tab.reload()
+  tab.click("Save this plan as a file")
+  other = open_tab("/", browser: "colleague")
+  upload(other, tab.downloads()[0].body)
+  for opened in [tab, other] {
+    select(opened, "Review")
+    expect opened.is_checked("Still waiting") and windows(opened) == ["Jan 16", span(10, 30)]
+  }
+}
+
+test "recording or unpinning clears the mark for good" {
+  tab = open_marked_review(40)
+  (clearing, going_back) = each(("Record", "Clear the ready date"), ("Unpin", "Pin"))
+  tab.click(clearing)
+  expect not tab.is_visible("Still waiting")
+  tab.click(going_back)
+  expect not tab.is_checked("Still waiting")
+}
