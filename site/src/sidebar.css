@@ -10,6 +10,14 @@ aside {
   background: var(--sheet);
 }
 
+.questions > div {
+  margin-top: 0.5rem;
+  padding: 0.5rem 0.7rem;
+  border-radius: var(--radius);
+  background: var(--paper);
+  overflow-wrap: anywhere;
+}
+
 .to-do { margin: 0; padding: 0; list-style: none }
 .to-do li { margin: 0 }
 

@@ -2,9 +2,11 @@
 import ./clock
 import ./desk
 import ./inspector { Inspector }
+import ./pinning { ReadyForm }
 import ./rules/agenda { Entry }
 import ./rules/examples { Example }
 import ./rules/plan { Day }
+import ./rules/waiting { unanswered }
 import ./words
 
 pub view Sidebar() {
@@ -18,10 +20,28 @@ pub view Sidebar() {
     if desk.selected is some(step) {
       <Inspector key={step.id} step={step}/>
     } else {
+      <HasItCome/>
       <ToDo/>
       <Guide/>
     }
   </aside>
+}
+
+view HasItCome() {
+  live steps = unanswered(desk.plan, clock.today)
+
+  if not @steps.is_empty() {
+    <section class="questions">
+      <h3>"Has it come?"</h3>
+      for step in @steps key (desk.job.id, step.id) {
+        pin = step.pin else continue
+        <div role="group" aria-label="Has {step.details.name} come?">
+          <b>{step.details.name}</b>
+          <ReadyForm step={step} pin={pin}/>
+        </div>
+      }
+    </section>
+  }
 }
 
 view ToDo() {

@@ -1,8 +1,10 @@
 import test_tabs { BrowserTab, css, open_tab }
 import ./helpers {
-  come_back, late_review, open_plan, saved_plans, select, span, trail, typed, upload, verdict,
-  windows,
+  come_back, late_review, open_plan, saved_plans, select, span, today, trail, typed, upload,
+  verdict, windows,
 }
+import ./rules/helpers as plans { plan_of }
+import ./rules/plan { Details }
 
 with test_tabs
 
@@ -64,4 +66,34 @@ test "recording or unpinning clears the mark for good" {
   expect not tab.is_visible("Still waiting")
   tab.click(going_back)
   expect not tab.is_checked("Still waiting")
+}
+
+fn questions(tab: BrowserTab) -> List<Text> { tab.texts(css(".questions b")) }
+
+test "the sidebar asks of just the pinned steps that take time and were expected before today" {
+  var plan = plan_of(
+    [
+      Details { name: "Due yesterday", takes: 9, slowest: 30 },
+      Details { name: "Due today", quickest: 2, takes: 10 },
+      Details { name: "Instant" },
+      Details { name: "Usually instant", slowest: 1 },
+      Details { name: "Recorded", takes: 5 },
+      Details { name: "Not pinned", takes: 5 },
+    ],
+    [],
+  )
+  for id in 1..=5 { plan.set_pin(id, today - 10) }
+  plan.set_ready(5, today - 3)
+  expect questions(open_plan(plan)) == ["Due yesterday", "Usually instant"]
+}
+
+test "a step counts as having come until she answers, and either answer ends the question" {
+  tab = open_plan(late_review(12))
+  expect questions(tab) == ["Review"] and windows(tab) == ["Jan 15", span(0, 2)]
+  tab.click("Still waiting")
+  expect questions(tab) == [] and tab.texts(css(".stamp")) == ["Misses by 8 days"]
+  tab.press("ctrl+z")
+  tab.type("Ready on", typed(-9))
+  tab.click("Record")
+  expect questions(tab) == [] and windows(tab) == ["Jan 15", span(1, 2)]
 }
