@@ -1,14 +1,17 @@
 // A workable plan's steps with their windows, in the orders that the page lists them in.
 import ./network { Window }
 import ./plan { Day, Plan, Step, StepId }
+import ./requirements { Basis }
 import ./schedule { Outcome, can_fall_on, solve }
 
 pub data Entry { step: Step, window: Window }
 
 // The step is one of the plan's, and the window holds just the dates that work for that step.
-pub spec fn Entry.is_true_of(self, plan: Plan, today: Day) -> Bool {
+pub spec fn Entry.is_true_of(self, plan: Plan, today: Day, basis: Basis) -> Bool {
   any i, step in plan.steps {
-    step == @step and every day: Int { @window.offers(day) == can_fall_on(plan, today, i, day) }
+    step == @step and every day: Int {
+      @window.offers(day) == can_fall_on(plan, today, basis, i, day)
+    }
   }
 }
 
@@ -17,20 +20,20 @@ pub spec fn Entry.is_true_of(self, plan: Plan, today: Day) -> Bool {
 pub data Agenda { outcome: Outcome, entries: List<Entry> }
 
 // The entries are in the order that the cards are read on the board.
-pub fn agenda_of(plan: Plan, today: Day) -> Agenda {
+pub fn agenda_of(plan: Plan, today: Day, basis: Basis = :expected) -> Agenda {
   claim never panics
   claim terminates
-  claim result.outcome == solve(plan, today)
+  claim result.outcome == solve(plan, today, basis: basis)
 
   // Each step is listed once, beside its own window.
-  claim every entry in result.entries { entry.is_true_of(plan, today) }
+  claim every entry in result.entries { entry.is_true_of(plan, today, basis) }
   claim if result.outcome is :workable(_) {
     is_permutation(result.entries.map(entry => entry.step), plan.steps)
   } else {
     result.entries.is_empty()
   }
 
-  outcome = solve(plan, today)
+  outcome = solve(plan, today, basis: basis)
   :workable(windows) = outcome else return Agenda { outcome, entries: [] }
   entries = List.filled_by(windows.size, i => Entry { step: plan.steps[i], window: windows[i] })
   Agenda { outcome, entries: entries.sorted_by(entry => (entry.step.spot.x, entry.step.spot.y)) }

@@ -1,7 +1,7 @@
 // The steps and links of a plan that a conflict runs through.
 import ./chain { Limit }
 import ./plan { Day, Link, Plan, StepId }
-import ./requirements { is_stated, is_stated_by_link }
+import ./requirements { Basis, is_stated, is_stated_by_link }
 import ./schedule { Conflict }
 
 pub data Blame {
@@ -25,8 +25,8 @@ pub fn blame_for(plan: Plan, conflict: Conflict) -> Blame {
 }
 
 // The steps and links that are blamed are those of the conflict, and no others.
-pub proof fn blame_is_exact(plan: Plan, today: Day, conflict: Conflict) {
-  require conflict.belongs_to(plan, today)
+pub proof fn blame_is_exact(plan: Plan, today: Day, basis: Basis, conflict: Conflict) {
+  require conflict.belongs_to(plan, today, basis)
 
   spec blame = blame_for(plan, conflict)
   spec limits = conflict.chain.limits
@@ -35,27 +35,28 @@ pub proof fn blame_is_exact(plan: Plan, today: Day, conflict: Conflict) {
   }
 
   claim every link in plan.links {
-    blame.links.has(link) == any limit in limits { is_stated_by_link(plan, today, link, limit) }
+    blame.links.has(link)
+      == any limit in limits { is_stated_by_link(plan, today, basis, link, limit) }
   }
 
   claim every link in plan.links {
     blame.stale_links.has(link) == any limit in limits {
-      limit.cause == :max_age and is_stated_by_link(plan, today, link, limit)
+      limit.cause == :max_age and is_stated_by_link(plan, today, basis, link, limit)
     }
   }
 
   prove every limit in limits {
     every link in plan.links {
-      (link_behind(plan, limit) == link) == is_stated_by_link(plan, today, link, limit)
+      (link_behind(plan, limit) == link) == is_stated_by_link(plan, today, basis, link, limit)
     }
   } by {
-    link_is_found(plan, today, limit, link)
+    link_is_found(plan, today, basis, limit, link)
   }
 }
 
-proof fn link_is_found(plan: Plan, today: Day, limit: Limit, link: Link) {
-  require is_stated(plan, today, limit) and plan.links.has(link)
-  claim (link_behind(plan, limit) == link) == is_stated_by_link(plan, today, link, limit)
+proof fn link_is_found(plan: Plan, today: Day, basis: Basis, limit: Limit, link: Link) {
+  require is_stated(plan, today, basis, limit) and plan.links.has(link)
+  claim (link_behind(plan, limit) == link) == is_stated_by_link(plan, today, basis, link, limit)
 }
 
 // Whether the conflict counts the days from some step's pin to its recorded ready date, or to

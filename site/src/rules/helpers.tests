@@ -149,3 +149,19 @@ pub fn drawn_plans(seed: Int, most_steps: Size) -> List<Plan> {
 
   plans
 }
+
+// Gives most steps a range, whose ends are up to `spread` days from the days that it takes.
+pub fn with_ranges(take plan: Plan, seed: Int, spread: Size) -> Plan {
+  var rng = random.new(seed)
+  for step in copy plan.steps {
+    var details = step.details
+    if rng.chance(0.7) {
+      details.quickest = max(0, details.takes - 1 - rng.below(spread))
+    }
+
+    if rng.chance(0.7) { details.slowest = details.takes + 1 + rng.below(spread) }
+    plan.set_details(step.id, details)
+  }
+
+  plan
+}

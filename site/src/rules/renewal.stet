@@ -197,7 +197,7 @@ pub fn prospect(plan: Plan, renewal: Renewal, today: Day) -> Prospect {
     solve(after, today) is :workable(_)
       and entry.step == after.steps[plan.steps.size]
       and every day: Int {
-        entry.window.offers(day) == can_fall_on(after, today, plan.steps.size, day)
+        entry.window.offers(day) == can_fall_on(after, today, :expected, plan.steps.size, day)
       }
   }
 
@@ -240,8 +240,8 @@ pub proof fn repairs_keep_needs(
 
   claim if need.max_age is not none
       and prospect(plan, renewal, today) is :fits(entry)
-      and is_workable(after, today, schedule) {
-    suits_link(after, today, Link { ..need, to: entry.step.id }, schedule)
+      and is_workable(after, today, :expected, schedule) {
+    suits_link(after, today, :expected, Link { ..need, to: entry.step.id }, schedule)
   }
 }
 
@@ -254,7 +254,7 @@ pub fn is_progress(now: Impasse, left: Impasse) -> Bool {
 // The harm that must never happen is that a renewal is said to help, and leaves a conflict that's
 // worse than the plan's figure was, whether or not that one would be listed.
 pub proof fn help_does_no_harm(plan: Plan, renewal: Renewal, today: Day, conflict: Conflict) {
-  require conflict.belongs_to(renewed(plan, renewal), today)
+  require conflict.belongs_to(renewed(plan, renewal), today, :expected)
   claim if solve(plan, today) is :impossible(now)
       and prospect(plan, renewal, today) is :misses(left)
       and is_progress(now, left) {

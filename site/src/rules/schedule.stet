@@ -2,7 +2,7 @@
 import ./chain { Chain, Limit, Schedule, chain_binds, is_simple, max_points, overruns_add_up }
 import ./network { Network, Window, grid_is_tightest }
 import ./plan { Day, Plan, Step }
-import ./requirements { calendar_point, is_stated, is_workable, limits_of, suits_link }
+import ./requirements { Basis, calendar_point, is_stated, is_workable, limits_of, suits_link }
 
 part proofs/schedule
 
@@ -47,17 +47,17 @@ pub data Impasse { conflicts: List<Conflict>, miss: Int, is_exact: Bool }
 
 pub type Outcome = workable(windows: List<Window>) | impossible(Impasse)
 
-pub spec fn can_fall_on(plan: Plan, today: Day, position: Size, day: Int) -> Bool {
+pub spec fn can_fall_on(plan: Plan, today: Day, basis: Basis, position: Size, day: Int) -> Bool {
   any schedule: Schedule {
-    is_workable(plan, today, schedule) and schedule.day_of(position) == day
+    is_workable(plan, today, basis, schedule) and schedule.day_of(position) == day
   }
 }
 
-pub spec fn Conflict.belongs_to(self, plan: Plan, today: Day) -> Bool {
-  every limit in @chain.limits { is_stated(plan, today, limit) }
+pub spec fn Conflict.belongs_to(self, plan: Plan, today: Day, basis: Basis) -> Bool {
+  every limit in @chain.limits { is_stated(plan, today, basis, limit) }
 }
 
-pub fn solve(plan: Plan, today: Day) -> Outcome {
+pub fn solve(plan: Plan, today: Day, basis: Basis = :expected) -> Outcome {
   // Every plan gets an answer.
   claim never panics
   claim terminates
@@ -65,7 +65,9 @@ pub fn solve(plan: Plan, today: Day) -> Outcome {
   // Every date in a window leaves a workable schedule, and no date outside it does.
   claim if result is :workable(windows) {
     windows.size == plan.steps.size and every i, window in windows {
-      every day: Int { window.offers(day) == can_fall_on(plan, today, i, day) }
+      every day: Int {
+        window.offers(day) == can_fall_on(plan, today, basis, i, day)
+      }
     }
   }
 
@@ -77,8 +79,8 @@ pub fn solve(plan: Plan, today: Day) -> Outcome {
   // A plan is only called impossible if it is, and its conflicts are made of its own requirements.
   claim if result is :impossible(impasse) {
     not impasse.conflicts.is_empty()
-      and (every conflict in impasse.conflicts { conflict.belongs_to(plan, today) })
-      and every schedule: Schedule { not is_workable(plan, today, schedule) }
+      and (every conflict in impasse.conflicts { conflict.belongs_to(plan, today, basis) })
+      and every schedule: Schedule { not is_workable(plan, today, basis, schedule) }
   }
 
   // The plan's figure is that of the worst conflict that's shown.
@@ -90,7 +92,7 @@ pub fn solve(plan: Plan, today: Day) -> Outcome {
   // If it's called exact, the plan has no worse conflict, whether shown or not.
   claim if result is :impossible(impasse) and impasse.is_exact {
     every conflict: Conflict {
-      if conflict.belongs_to(plan, today) { -conflict.chain.most <= impasse.miss }
+      if conflict.belongs_to(plan, today, basis) { -conflict.chain.most <= impasse.miss }
     }
   }
 
@@ -98,11 +100,11 @@ pub fn solve(plan: Plan, today: Day) -> Outcome {
   // dates.
   claim if result is :impossible(impasse) and not impasse.is_exact {
     impasse.conflicts.size > 1 and every schedule: Schedule {
-      not (every link in plan.links { suits_link(plan, today, link, schedule) })
+      not (every link in plan.links { suits_link(plan, today, basis, link, schedule) })
     }
   }
 
-  limits = limits_of(plan, today)
+  limits = limits_of(plan, today, basis)
   (network, refused) = add_all(limits, calendar_point(plan) + 1)
   if refused.is_empty() {
     return :workable(List.filled_by(plan.steps.size, point => network.window(point)))
@@ -197,19 +199,27 @@ fn conflicts_with(network: Network, limits: [Limit]) -> List<Conflict> {
 }
 
 // A pinned step is offered its own date, and no other.
-pub proof fn pins_stay_put(plan: Plan, today: Day, position: Size) {
+pub proof fn pins_stay_put(plan: Plan, today: Day, basis: Basis, position: Size) {
   require position < plan.steps.size
-  claim if plan.steps[position].pin is some(pinned) and solve(plan, today) is :workable(windows) {
+  claim if plan.steps[position].pin is some(pinned)
+      and solve(plan, today, basis: basis) is :workable(windows) {
     every day: Int { windows[position].offers(day) == (day == pinned) }
   }
 }
 
 // She's never offered a day on which a document that she has recorded is stale, or its wait isn't
 // over, whatever its pin and its quote are. Nor does a plan fit if it came after its deadline.
-pub proof fn ready_dates_count(plan: Plan, today: Day, source: Size, target: Size, day: Int) {
+pub proof fn ready_dates_count(
+  plan: Plan,
+  today: Day,
+  basis: Basis,
+  source: Size,
+  target: Size,
+  day: Int,
+) {
   require source < plan.steps.size and target < plan.steps.size
   claim if plan.steps[source].ready is some(ready)
-      and solve(plan, today) is :workable(windows)
+      and solve(plan, today, basis: basis) is :workable(windows)
       and windows[target].offers(day) {
     ready <= (plan.steps[source].details.deadline else ready) and every link in plan.links {
       if link.joins(plan.steps[source].id, plan.steps[target].id) {
@@ -218,12 +228,12 @@ pub proof fn ready_dates_count(plan: Plan, today: Day, source: Size, target: Siz
     }
   }
 
-  prove if solve(plan, today) is :workable(windows) and windows[target].offers(day) {
-    can_fall_on(plan, today, target, day)
+  prove if solve(plan, today, basis: basis) is :workable(windows) and windows[target].offers(day) {
+    can_fall_on(plan, today, basis, target, day)
   }
 
   prove every link in plan.links {
-    if can_fall_on(plan, today, target, day)
+    if can_fall_on(plan, today, basis, target, day)
         and plan.steps[source].ready is some(ready)
         and link.joins(plan.steps[source].id, plan.steps[target].id)
         and link.max_age is some(age) {
@@ -233,17 +243,27 @@ pub proof fn ready_dates_count(plan: Plan, today: Day, source: Size, target: Siz
 }
 
 // The harm that must never happen is that she pins a date that was offered, and the plan breaks.
-pub proof fn offers_are_safe(plan: Plan, pinned: Plan, today: Day, position: Size, day: Day) {
+pub proof fn offers_are_safe(
+  plan: Plan,
+  pinned: Plan,
+  today: Day,
+  basis: Basis,
+  position: Size,
+  day: Day,
+) {
   require position < plan.steps.size
   require pinned.links == plan.links and pinned.steps.size == plan.steps.size
   require every i, step in plan.steps {
     pinned.steps[i] == if i == position { Step { ..step, pin: day } } else { step }
   }
 
-  claim if solve(plan, today) is :workable(windows) and windows[position].offers(day) {
-    solve(pinned, today) is :workable(_)
+  claim if solve(plan, today, basis: basis) is :workable(windows)
+      and windows[position].offers(day) {
+    solve(pinned, today, basis: basis) is :workable(_)
   }
 
   // The schedule that had the step on that day still works once it's pinned there.
-  prove if can_fall_on(plan, today, position, day) { can_fall_on(pinned, today, position, day) }
+  prove if can_fall_on(plan, today, basis, position, day) {
+    can_fall_on(pinned, today, basis, position, day)
+  }
 }

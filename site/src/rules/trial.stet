@@ -20,7 +20,7 @@ pub fn with_pin(take draft: Plan, id: StepId, day: Day?) -> Plan {
 // A date can be tried just when its step isn't pinned, and some workable schedule has it there.
 pub proof fn trials_are_offers(plan: Plan, today: Day, asked: Trial) {
   spec is_on_offer = any i, step in plan.steps {
-    step.id == asked.id and step.pin is none and can_fall_on(plan, today, i, asked.day)
+    step.id == asked.id and step.pin is none and can_fall_on(plan, today, :expected, i, asked.day)
   }
 
   claim if_offered(agenda_of(plan, today).entries, asked)
@@ -35,6 +35,13 @@ pub proof fn trials_are_safe(plan: Plan, today: Day, asked: Trial) {
 
   trials_are_offers(plan, today, asked)
   if plan.position_of(asked.id) is some(position) and plan.steps[position].pin is none {
-    offers_are_safe(plan, with_pin(plan, asked.id, asked.day), today, position, asked.day)
+    offers_are_safe(
+      plan,
+      with_pin(plan, asked.id, asked.day),
+      today,
+      :expected,
+      position,
+      asked.day,
+    )
   }
 }
