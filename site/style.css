@@ -14,6 +14,7 @@
   --wire: light-dark(#6b7280, #93a1b3);
   --expiry: light-dark(#9a5b00, #f0b657);
   --conflict: light-dark(#bf2b22, #ff8a7e);
+  --risk: light-dark(#8a6100, #f2cf5b);
   --fits: light-dark(#1c7049, #6bd3a0);
 }
 

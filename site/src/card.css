@@ -48,6 +48,28 @@
 .pinned .when { font-weight: 700 }
 .pinned .face { background: color-mix(in srgb, var(--kind) 11%, var(--sheet)) }
 
+/* Its height, on one line, is in rules/layout.stet too. */
+.strip {
+  --tone: var(--risk);
+  position: absolute;
+  inset: 100% 4px auto;
+  margin: 0;
+  padding: 2px 2px 3px 7px;
+  border: 1px solid color-mix(in srgb, var(--tone) 45%, var(--sheet));
+  border-top: 0;
+  border-radius: 0 0 7px 7px;
+  background: color-mix(in srgb, var(--tone) 10%, var(--sheet));
+  color: var(--tone);
+  font-size: 12.5px;
+  font-weight: 600;
+  line-height: 14px;
+  overflow-wrap: anywhere;
+}
+
+.strip.safe { --tone: var(--fits) }
+.strip.waiting { --tone: var(--kind) }
+.strip.long { font-size: 10px }
+
 .outlet {
   all: unset;
   position: absolute;

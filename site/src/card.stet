@@ -60,6 +60,7 @@ pub view Card(step: Step, is_blamed: Bool) {
         }
       </span>
     </button>
+    <Strip step={step}/>
     <button
       class="outlet"
       aria-label="Wire {step.details.name} to a later step"
@@ -68,6 +69,20 @@ pub view Card(step: Step, is_blamed: Bool) {
       on.pointermove={}
     ></button>
   </div>
+}
+
+// It hangs under the card, so that cards are the same size with a range as without.
+view Strip(step: Step) {
+  days_overdue = step.days_past(clock.today, :slowest)
+
+  if days_overdue > 0 {
+    <p class="strip">"{words.days(days_overdue)} overdue"</p>
+  } else if step.is_waiting {
+    <p class="strip waiting">"Still waiting"</p>
+  } else if step.pin is none and desk.tried_safety is some(safety) {
+    text = words.safe_window(safety, step.id, clock.today)
+    <p class="strip" class.safe={safety is :safe(_)} class.long={text.char_count() > 26}>{text}</p>
+  }
 }
 
 view Quote(details: Details) {

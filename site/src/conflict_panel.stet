@@ -41,11 +41,11 @@ pub view ConflictPanel(conflict: Conflict) {
     </div>
     <div>
       <h3>"Not before {earliest}"</h3>
-      <Reasons class="pushing" stops={@found.pushing} is_counted={is_counted}/>
+      <Reasons class="pushing" stops={@found.pushing} basis={:expected} is_counted={is_counted}/>
     </div>
     <div>
       <h3>"Not after {latest}"</h3>
-      <Reasons class="capping" stops={@found.capping} is_counted={is_counted}/>
+      <Reasons class="capping" stops={@found.capping} basis={:expected} is_counted={is_counted}/>
     </div>
   </section>
 }

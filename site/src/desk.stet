@@ -9,6 +9,7 @@ import ./rules/binder { Binder, Job }
 import ./rules/examples { Example }
 import ./rules/plan { Day, Plan, Step, StepId }
 import ./rules/purpose { Purpose, pin_if_free }
+import ./rules/safety { Safety, safety_of }
 import ./rules/schedule { Conflict }
 import ./rules/trial { Trial, if_offered, with_pin }
 
@@ -58,6 +59,18 @@ pub live tried_entries: List<Entry> = if @trial is some(trial) {
   agenda_of(with_pin(@plan, trial.id, trial.day), clock.today).entries
 } else {
   @entries
+}
+
+pub live safety: Safety? = if @outcome is :workable(_) {
+  safety_of(@plan, clock.today)
+} else {
+  none
+}
+
+pub live tried_safety: Safety? = if @trial is some(trial) {
+  safety_of(with_pin(@plan, trial.id, trial.day), clock.today)
+} else {
+  @safety
 }
 
 pub live conflicts: List<Conflict> = if @outcome is :impossible(impasse) {

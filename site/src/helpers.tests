@@ -151,3 +151,16 @@ pub fn come_back(tab: BrowserTab, days_later: Int) -> BrowserTab {
   test_tabs.wait(24h * days_later)
   open_tab("/")
 }
+
+// The permit needs the survey to be at most 30 days old, and has to be ready in 100.
+pub fn ranged_survey(not_before: Day? = today + 60) -> Plan {
+  plan_of(
+    [
+      Details { name: "Survey", quickest: 10, takes: 14, slowest: 25 },
+      Details { name: "Permit", takes: 10, slowest: 20, not_before, deadline: today + 100 },
+    ],
+    [Link { from: 1, to: 2, max_age: 30 }],
+  )
+}
+
+pub fn strips(tab: BrowserTab) -> List<Text> { tab.texts(css(".step-card .strip")) }

@@ -19,6 +19,20 @@ header h2 { grid-area: 2 / 1 / 3 / 3; margin: 0; font: 700 1.55rem/1.2 var(--fon
 .offer button { grid-area: 1 / 2 / 3 }
 p { margin: 0; font-size: 0.88rem }
 
+.safe-offer {
+  --tone: var(--risk);
+  display: grid;
+  margin-top: -0.5rem;
+  padding: 0.4rem 0.8rem;
+  border: 1.5px solid var(--tone);
+  border-radius: var(--radius);
+  overflow-wrap: anywhere;
+}
+
+.safe-offer.safe { --tone: var(--fits) }
+.safe-offer b { color: var(--tone); font: 700 1.2rem var(--font-heading) }
+[data-basis="safe"] h3 { color: var(--fits) }
+
 .requirement {
   display: grid;
   grid-template-columns: 100%;

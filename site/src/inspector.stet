@@ -10,6 +10,8 @@ import ./pinning { CorrectionForm, PinForm, ReadyForm }
 import ./reasons { Reasons }
 import ./rules/agenda { Entry, entry_for }
 import ./rules/plan { Day, Link, Step, StepId }
+import ./rules/requirements { Basis }
+import ./rules/safety { Safety }
 import ./rules/trail
 import ./words
 
@@ -37,8 +39,12 @@ pub view Inspector(step: Step) {
       <Pinned step={step} pin={pin}/>
     } else {
       <Offer entry={@entry}/>
+      if desk.safety is some(safety) { <SafeOffer safety={safety} id={step.id}/> }
       <PinForm key={@tried} step={step} suggested={@suggested}/>
-      if @entry is some(entry) { <Why entry={entry}/> }
+      if @entry is some(entry) { <Why entry={entry} basis={:expected}/> }
+      if desk.safety is some(:safe(entries)) and entry_for(entries, step.id) is some(safe) {
+        <Why entry={safe} basis={:safe}/>
+      }
     }
     <Requirements step={step}/>
   </article>
@@ -84,15 +90,30 @@ view Offer(entry: Entry?) {
   </div>
 }
 
-view Why(entry: Entry) {
-  <section>
-    <h3>"Why not sooner?"</h3>
-    <Reasons class="sooner" stops={trail.not_before(entry.window.from_below.limits)}/>
+view SafeOffer(safety: Safety, id: StepId) {
+  <div class="safe-offer" class.safe={safety is :safe(_)}>
+    <b>{words.safe_window(safety, id, clock.today)}</b>
+    <small>
+      match safety {
+        :safe(_) => "These days work however early or late each step is, within its range."
+        :misses(impasse) => "A safe schedule misses by {words.miss(impasse)}."
+        :overdue(_) => "Nothing is safe until it comes, or its range is widened."
+      }
+    </small>
+  </div>
+}
+
+view Why(entry: Entry, basis: Basis) {
+  lead = if basis == :safe { "Why isn’t it safe" } else { "Why not" }
+
+  <section data-basis={basis}>
+    <h3>"{lead} sooner?"</h3>
+    <Reasons class="sooner" stops={trail.not_before(entry.window.from_below.limits)} basis={basis}/>
   </section>
-  <section>
-    <h3>"Why not later?"</h3>
+  <section data-basis={basis}>
+    <h3>"{lead} later?"</h3>
     if entry.window.from_above is some(chain) {
-      <Reasons class="later" stops={trail.not_after(chain.limits)}/>
+      <Reasons class="later" stops={trail.not_after(chain.limits)} basis={basis}/>
     } else {
       <p class="muted">"No deadline or pinned date limits how late it can be."</p>
     }

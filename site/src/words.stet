@@ -1,9 +1,11 @@
 // How dates, windows and requirements are put into words.
 import locale
 import time
-import ./rules/agenda { Entry }
+import ./rules/agenda { Entry, entry_for }
 import ./rules/chain { Limit }
-import ./rules/plan { Day, Days, Link, Plan, Step, StepId, go_together, max_days }
+import ./rules/plan { Day, Days, Link, Pace, Plan, Step, StepId, go_together, max_days }
+import ./rules/requirements { Basis }
+import ./rules/safety { Safety }
 import ./rules/schedule { Impasse, Outcome }
 
 pub fn days(count: Int) -> Text { count.with_noun("day", "days") }
@@ -34,6 +36,19 @@ pub fn window(entry: Entry, today: Day) -> Text {
   if latest == entry.window.earliest { "{first} only" } else { "{first} – {date(latest, today)}" }
 }
 
+// A step's safe window, or else why it has none.
+pub fn safe_window(safety: Safety, id: StepId, today: Day) -> Text {
+  if safety is :safe(entries) and entry_for(entries, id) is some(entry) {
+    return "Safe {window(entry, today)}"
+  }
+
+  why_not_safe(safety)
+}
+
+pub fn why_not_safe(safety: Safety) -> Text {
+  if safety is :overdue(worst) { "{worst.step.details.name} is overdue" } else { "No safe window" }
+}
+
 pub fn name_of(plan: Plan, id: StepId) -> Text { plan.step(id)?.details.name else "a removed step" }
 
 // What a link asks of the later step, counting from the day that the earlier one is ready.
@@ -52,38 +67,41 @@ pub fn link_sentence(plan: Plan, link: Link) -> Text {
 
 // The requirement that a limit stands for. The numbers come from the limit itself, so the sentence
 // says just what was counted.
-pub fn requirement(plan: Plan, limit: Limit, today: Day) -> Text {
+pub fn requirement(plan: Plan, limit: Limit, today: Day, basis: Basis) -> Text {
   match limit.cause {
     :pin => "Pinned to this date."
     :today => "Not pinned, so it can’t be before today."
     :not_before => "Not allowed before this date."
-    :deadline => deadline_sentence(plan.steps[limit.to], limit.most, today)
-    :wait => wait_sentence(plan.steps[limit.to], plan.steps[limit.from], -limit.most, today)
-    :max_age => age_sentence(plan.steps[limit.from], plan.steps[limit.to], limit.most, today)
+    :deadline => deadline_sentence(plan.steps[limit.to], limit.most, today, basis.late)
+    :wait =>
+      wait_sentence(plan.steps[limit.to], plan.steps[limit.from], -limit.most, today, basis.late)
+    :max_age =>
+      age_sentence(plan.steps[limit.from], plan.steps[limit.to], limit.most, today, basis.early)
   }
 }
 
 // Says why, if the days may not be those on the step's card. It's none if there's nothing to count.
-fn turnaround(step: Step, today: Day) -> Text? {
-  takes = step.turnaround(today)
-  if takes == 0 { return none }
+fn turnaround(step: Step, today: Day, pace: Pace) -> Text? {
+  takes = step.turnaround(today, pace: pace)
+  is_an_end = pace != :expected and step.details.has_range() and step.ready is none
+  if takes == 0 and not is_an_end { return none }
   if step.ready is some(ready) { return "took {days(takes)}, until {date(ready, today)}" }
-  if step.days_past(today, :expected) > 0 {
+  if step.days_past(today, pace) > 0 {
     return "is marked “Still waiting”, so it takes {days(takes)}, until today"
   }
 
-  "takes {days(takes)}"
+  if is_an_end { "takes {days(takes)} at {pace.name}" } else { "takes {days(takes)}" }
 }
 
-fn deadline_sentence(step: Step, last_day: Int, today: Day) -> Text {
-  due = date(last_day + step.turnaround(today), today)
-  lead = turnaround(step, today) else return "Its deadline is {due}."
+fn deadline_sentence(step: Step, last_day: Int, today: Day, pace: Pace) -> Text {
+  due = date(last_day + step.turnaround(today, pace: pace), today)
+  lead = turnaround(step, today, pace) else return "Its deadline is {due}."
   "{lead[..1].upper_ascii()}{lead[1..]}, and has to be ready by {due}."
 }
 
-fn wait_sentence(source: Step, target: Step, total: Int, today: Day) -> Text {
+fn wait_sentence(source: Step, target: Step, total: Int, today: Day, pace: Pace) -> Text {
   (first, second) = (source.details.name, target.details.name)
-  match (turnaround(source, today), total - source.turnaround(today)) {
+  match (turnaround(source, today, pace), total - source.turnaround(today, pace: pace)) {
     (none, 0) => "{second} can’t come before {first}."
     (none, wait) => "{second} waits {days(wait)} after {first}."
     (some(lead), 0) => "{first} {lead}, and {second} comes after that."
@@ -91,9 +109,9 @@ fn wait_sentence(source: Step, target: Step, total: Int, today: Day) -> Text {
   }
 }
 
-fn age_sentence(source: Step, target: Step, total: Int, today: Day) -> Text {
-  age = total - source.turnaround(today)
-  lead = turnaround(source, today).map(takes => " {takes}, and then") else ""
+fn age_sentence(source: Step, target: Step, total: Int, today: Day, pace: Pace) -> Text {
+  age = total - source.turnaround(today, pace: pace)
+  lead = turnaround(source, today, pace).map(takes => " {takes}, and then") else ""
   "{source.details.name}{lead} can be at most {days(age)} old for {target.details.name}."
 }
 

@@ -4,6 +4,9 @@ import ./plan { Link, Spot, Step, StepId }
 pub const card_width = 184.0
 pub const card_height = 80.0
 
+// A card may have a strip under it, for its safe window or its mark.
+const strip_height = 20.0
+
 const label_width = 84.0
 const label_height = 40.0
 
@@ -98,9 +101,10 @@ fn Curve.crossings(self, cards: [Area]) -> Int {
 
 pub data Wire { link: Link, curve: Curve, label: Point }
 
-pub fn wires(steps: [Step], links: [Link]) -> List<Wire> {
+pub fn wires(steps: [Step], links: [Link], has_strips: Bool = false) -> List<Wire> {
   spots = Map.of(steps, step => (step.id, step.spot))
-  cards = steps.map(step => card_at(step.spot).grown(6.0))
+  height = card_height + if has_strips { strip_height } else { 0.0 }
+  cards = steps.map(step => Area { ..card_at(step.spot), height }.grown(6.0))
   var taken = copy cards, routed = List<Wire>()
   for link in links {
     curve = clearest_curve(outlet(spots[link.from]), inlet(link, links, spots), cards)

@@ -1,8 +1,10 @@
 // Which dates are safe, however early or late the offices are within their ranges.
+import ./agenda { Entry, agenda_of }
 import ./chain { Schedule }
 import ./plan { Day, Plan, Step }
 import ./requirements { days_until_ready, is_workable }
-import ./schedule { solve }
+import ./schedule { Impasse, solve }
+import ./waiting { Overdue, days_overdue, most_overdue }
 
 // Whether a step whose date is `day` may turn out to be ready on `ready`.
 spec fn may_be_ready(step: Step, today: Day, day: Int, ready: Int) -> Bool {
@@ -47,7 +49,54 @@ pub spec fn is_safe(plan: Plan, today: Day, dates: Schedule) -> Bool {
   }
 }
 
+pub spec fn is_safe_on(plan: Plan, today: Day, position: Size, day: Int) -> Bool {
+  any dates: Schedule {
+    is_safe(plan, today, dates) and dates.day_of(position) == day
+  }
+}
+
 // It's enough to allow for every step being at its quickest, and every step being at its slowest.
 pub proof fn the_ends_decide(plan: Plan, today: Day, dates: Schedule) {
   claim is_workable(plan, today, :safe, dates) == is_safe(plan, today, dates)
+}
+
+pub type Safety = safe(entries: List<Entry>) | misses(Impasse) | overdue(Overdue)
+
+// What to say of a plan that fits. It's none if every step takes just the days that it's expected
+// to.
+pub fn safety_of(plan: Plan, today: Day) -> Safety? {
+  spec is_overdue = any step in plan.steps { days_overdue(step, today) > 0 }
+  claim never panics
+  claim terminates
+  claim (result is some(:overdue(_))) == is_overdue
+  claim if result is some(:overdue(worst)) { most_overdue(plan, today) == worst }
+  claim (result is none)
+    == (not is_overdue and every step in plan.steps { not step.details.has_range() })
+
+  // Any date in a safe window leaves a safe schedule, and no date outside it does.
+  claim if result is some(:safe(entries)) {
+    is_permutation(entries.map(entry => entry.step), plan.steps) and every entry in entries {
+      any i, step in plan.steps {
+        step == entry.step
+          and every day: Int { entry.window.offers(day) == is_safe_on(plan, today, i, day) }
+      }
+    }
+  }
+
+  claim if result is some(:misses(impasse)) {
+    solve(plan, today, basis: :safe) == :impossible(impasse)
+      and every dates: Schedule { not is_safe(plan, today, dates) }
+  }
+
+  if most_overdue(plan, today) is some(worst) { return :overdue(worst) }
+  if not plan.steps.any(step => step.details.has_range()) { return none }
+
+  prove every dates: Schedule {
+    is_workable(plan, today, :safe, dates) == is_safe(plan, today, dates)
+  } by {
+    the_ends_decide(plan, today, dates)
+  }
+
+  found = agenda_of(plan, today, basis: :safe)
+  if found.outcome is :impossible(impasse) { :misses(impasse) } else { :safe(found.entries) }
 }

@@ -20,3 +20,22 @@ pub fn unanswered(plan: Plan, today: Day) -> List<Step> {
       and pin + step.turnaround(today) < today
   )
 }
+
+// The days since the slowest ready day of a step that she's still waiting for, if that has passed.
+pub spec fn days_overdue(step: Step, today: Day) -> Int {
+  slowest = step.details.slowest else step.details.takes
+  if step.is_waiting and step.pin is some(pin) { max(0, today - (pin + slowest)) } else { 0 }
+}
+
+pub data Overdue { step: Step, days: Int }
+
+pub fn most_overdue(plan: Plan, today: Day) -> Overdue? {
+  claim every step in plan.steps { days_overdue(step, today) <= (result?.days else 0) }
+  claim if result is some(worst) {
+    plan.steps.has(worst.step) and worst.days > 0 and worst.days == days_overdue(worst.step, today)
+  }
+
+  step = try plan.steps.max_by(each => each.days_past(today, :slowest))
+  days = step.days_past(today, :slowest)
+  if days > 0 { Overdue { step, days } } else { none }
+}

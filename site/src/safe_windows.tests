@@ -1,0 +1,78 @@
+import test_tabs { BrowserTab, css, open_tab }
+import ./helpers {
+  come_back, first_windows, give_range, late_review, open_plan, ranged_survey, select, span, strips,
+  today, trail, typed, upload, verdict, windows,
+}
+
+with test_tabs
+
+fn safe(first: Int, last: Int) -> Text { "Safe {span(first, last)}" }
+
+test "both windows are shown, and are the same after a reload and from a file" {
+  tab = open_plan(ranged_survey())
+  tab.reload()
+  tab.click("Save this plan as a file")
+  other = open_tab("/", browser: "colleague")
+  upload(other, tab.downloads()[0].body)
+  for opened in [tab, other] {
+    expect opened.texts(css(".when")) == [span(16, 76), span(60, 90)]
+    expect strips(opened) == [safe(20, 55), safe(60, 80)]
+  }
+}
+
+test "the details say why the safe window can't be sooner or later" {
+  tab = open_plan(ranged_survey())
+  select(tab, "Survey")
+  expect tab.texts(css(".offer strong, .safe-offer b")) == [span(16, 76), safe(20, 55)]
+  expect trail(tab, "[data-basis=safe] .sooner") == [
+    "Apr 30 | Permit | Not allowed before this date.",
+    "Mar 21 | Survey | Survey takes 10 days at quickest, and then can be at most 30 days old for Permit.",
+  ]
+  expect trail(tab, "[data-basis=safe] .later") == [
+    "May 20 | Permit | Takes 20 days at slowest, and has to be ready by Jun 9.",
+    "Apr 25 | Survey | Survey takes 25 days at slowest, and Permit comes after that.",
+  ]
+  expect trail(tab, "[data-basis=expected] .later")[1]
+    == "May 16 | Survey | Survey takes 14 days, and Permit comes after that."
+}
+
+test "a slow review leaves Alder Street's windows as they were, and gives it safe ones" {
+  tab = open_tab("/")
+  expect not tab.screen().lower_ascii().contains("safe")
+  give_range(tab, "Plan review", slowest: "75")
+  expect windows(tab) == first_windows
+  expect strips(tab)
+    == [safe(0, 33), safe(10, 43), safe(0, 44), safe(32, 65), safe(72, 135), safe(107, 140)]
+}
+
+test "a mark brings each ready day up to today, until the step is overdue" {
+  set_time_limit(120s)
+  var plan = ranged_survey(not_before: none)
+  plan.set_pin(1, today - 20)
+  tab = open_plan(plan)
+  expect tab.texts(css(".questions b")) == ["Survey"]
+  expect windows(tab)[1] == span(0, 24) and strips(tab) == [safe(5, 20)]
+  tab.click("Still waiting")
+  expect windows(tab)[1] == span(0, 30) and strips(tab) == ["Still waiting", safe(5, 30)]
+  select(tab, "Survey")
+  tab.type("Ready on", typed(-2))
+  tab.click("Record")
+  expect windows(tab)[1] == span(0, 28) and strips(tab) == [safe(0, 28)]
+  tab.click("Undo")
+
+  due = come_back(tab, 5)
+  expect windows(due)[1] == span(5, 35) and strips(due) == ["Still waiting", safe(5, 35)]
+  late = come_back(due, 1)
+  expect windows(late) == ["Feb 9", span(6, 36)]
+  expect strips(late) == ["1 day overdue", "Survey is overdue"]
+}
+
+test "a step with no range can be overdue too, until it's given a slowest that hasn't passed" {
+  tab = open_plan(late_review(40))
+  tab.click("Still waiting")
+  select(tab, "Permit")
+  expect tab.texts(css(".offer strong, .safe-offer b")) == [span(10, 30), "Review is overdue"]
+  expect strips(tab) == ["15 days overdue", "Review is overdue"]
+  give_range(tab, "Review", slowest: "60")
+  expect windows(tab) == ["Jan 15", span(10, 30)] and strips(tab) == ["Still waiting", safe(25, 30)]
+}
