@@ -1,1 +1,3 @@
 .dates-table { margin: 0.4rem 1rem 1rem; font-size: 0.88rem }
+.safe { color: var(--fits); font-weight: 600 }
+.not-safe { color: var(--risk) }

@@ -164,3 +164,16 @@ pub fn ranged_survey(not_before: Day? = today + 60) -> Plan {
 }
 
 pub fn strips(tab: BrowserTab) -> List<Text> { tab.texts(css(".step-card .strip")) }
+
+// The title's window closes first, but the soils report's safe one does.
+pub fn open_title_and_soils() -> BrowserTab {
+  open_plan(
+    plan_of(
+      [
+        Details { name: "Title", takes: 10, deadline: today + 30 },
+        Details { name: "Soils", takes: 10, slowest: 40, deadline: today + 50 },
+      ],
+      [],
+    )
+  )
+}

@@ -76,3 +76,15 @@ test "a step with no range can be overdue too, until it's given a slowest that h
   give_range(tab, "Review", slowest: "60")
   expect windows(tab) == ["Jan 15", span(10, 30)] and strips(tab) == ["Still waiting", safe(25, 30)]
 }
+
+test "the timeline has both windows, and trying a date tightens both" {
+  tab = open_plan(ranged_survey())
+  expect tab.texts(css(".safe-dates")) == [safe(20, 55), safe(60, 80)]
+  tab.type("Try a date for Survey", "{55 - 16}")
+  expect windows(tab)[1] == span(69, 90) and tab.count(css(".track .safe-window")) == 2
+  expect tab.texts(css(".safe-dates")) == ["Safe Apr 25", "Safe May 20 only"]
+  expect strips(tab) == tab.texts(css(".safe-dates"))
+  tab.type("Try a date for Survey", "{56 - 16}")
+  expect windows(tab)[1] == span(70, 90) and tab.count(css(".track .safe-window")) == 0
+  expect tab.texts(css(".safe-dates")) == ["No safe window", "No safe window"]
+}

@@ -76,6 +76,13 @@ li.selected .name { font-weight: 700 }
   transition: left 0.15s, width 0.15s;
 }
 
+.with-safe { --dates-width: 11rem }
+.with-safe li { padding-block: 0.1rem; line-height: 1.2 }
+.safe-window { min-width: 4px; height: 0.4rem; border: 2px solid var(--fits); border-top: 0; transition: left 0.15s, width 0.15s }
+.track > .safe-window { top: calc(50% + 0.74rem) }
+.safe-dates { padding-right: 1rem; color: var(--risk); font-size: 0.78rem; font-weight: 600; text-align: end; overflow-wrap: anywhere }
+.safe-dates.safe { color: var(--fits) }
+
 .untried { opacity: 0.18 }
 .endless { mask-image: linear-gradient(to left, transparent, black 3rem) }
 .pinned .window { height: 1.2rem; border-radius: 2px; background: var(--foreground) }
@@ -128,7 +135,12 @@ li.selected .name { font-weight: 700 }
 .trial { display: flex; gap: 0.5rem; align-items: center; justify-content: end; min-height: 2.2rem; font-size: 0.85rem }
 .trial button { flex: none }
 
+@media screen and (width > 600px) {
+  .with-safe :is(.name, .track), .with-safe .dates:last-child { grid-row: span 2 }
+}
+
 @media screen and (max-width: 600px) {
+  .safe-dates { grid-column: 1 / -1 }
   li { grid-template-columns: 1fr auto; padding-top: 0.3rem }
   .track { grid-area: 2 / 1 / 3 / 3; margin-inline: 1rem 1.6rem }
   .name, .dates { z-index: 2 }

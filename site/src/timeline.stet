@@ -13,7 +13,7 @@ import ./words
 pub view Timeline() {
   live axis = axis_for(desk.entries, clock.today)
 
-  <div class="timeline">
+  <div class="timeline" class.with-safe={desk.safety is not none}>
     <Calendar axis={@axis}/>
     <ol>
       for entry in desk.entries key entry.step.id {
@@ -31,6 +31,7 @@ pub view Timeline() {
 view Legend() {
   <p class="legend" aria-hidden="true">
     <span><i class="window"></i>"Window"</span>
+    if desk.safety is some(:safe(_)) { <span><i class="safe-window"></i>"Safe window"</span> }
     <span><i class="turnaround"></i>"Until it’s ready"</span>
     <span><i class="life"></i>"Good for all its uses"</span>
     <span><Icon name={icons.flag}/>"Deadline"</span>
@@ -75,6 +76,11 @@ view Row(entry: Entry, tried: Entry, axis: Axis) {
       }
       <Bar class="turnaround" axis={axis} first={last} last={ready}/>
       <WindowBar class="window" window={tried.window} axis={axis}/>
+      if entry.step.pin is none
+          and desk.tried_safety is some(:safe(entries))
+          and entry_for(entries, entry.step.id) is some(safe) {
+        <WindowBar class="safe-window" window={safe.window} axis={axis}/>
+      }
       if details.deadline is some(day) {
         <span class="deadline" style.left="{axis.percent(day + 1)}%">
           <Icon name={icons.flag}/>
@@ -88,6 +94,11 @@ view Row(entry: Entry, tried: Entry, axis: Axis) {
       if entry.step.pin is not none { <Icon name={icons.pin}/> }
       {words.window(tried, clock.today)}
     </span>
+    if entry.step.pin is none and desk.tried_safety is some(safety) {
+      <span class="safe-dates" class.safe={safety is :safe(_)}>
+        {words.safe_window(safety, entry.step.id, clock.today)}
+      </span>
+    }
   </li>
 }
 

@@ -2,8 +2,9 @@
 import csv
 import fields
 import time { Date }
-import ./agenda { Entry }
+import ./agenda { Entry, entry_for }
 import ./plan { Day, Plan, StepId }
+import ./safety { Safety }
 
 pub data DateRow {
   id: StepId,
@@ -13,12 +14,15 @@ pub data DateRow {
   leeway: Int?,  // The days between those two.
   pinned: Date?,
   good_through: Date?,
+  safe_earliest: Date?,
+  safe_latest: Date?,
 }
 
 pub DateRow is fields.Fields
 
-pub fn date_row(plan: Plan, entry: Entry, today: Day) -> DateRow {
+pub fn date_row(plan: Plan, entry: Entry, safety: Safety?, today: Day) -> DateRow {
   (step, window) = (entry.step, entry.window)
+  safe = if safety is some(:safe(entries)) { entry_for(entries, step.id) } else { none }
   DateRow {
     id: step.id,
     name: step.details.name,
@@ -27,25 +31,38 @@ pub fn date_row(plan: Plan, entry: Entry, today: Day) -> DateRow {
     leeway: window.latest.map(day => day - window.earliest),
     pinned: date_of(step.pin),
     good_through: date_of(plan.good_through(step, today)),
+    safe_earliest: date_of(safe?.window.earliest),
+    safe_latest: date_of(safe?.window.latest),
   }
 }
 
 fn date_of(day: Int?) -> Date? { day.map(number => Date.from_day_number(number)) }
 
-// It begins with a byte-order mark, without which Excel garbles accents.
-pub fn to_csv(rows: [DateRow]) -> Text {
+// It begins with a byte-order mark, without which Excel garbles accents. `why_not_safe` stands in
+// for a safe window that's missing, and without it there are no columns for those.
+pub fn to_csv(rows: [DateRow], why_not_safe: Text?) -> Text {
   var writer = csv.Writer.for_people(',')
-  writer.write_row(["Step", "Earliest", "Latest", "Days of leeway", "Pinned", "Good through"])
+  var titles: List<Text> = [
+    "Step", "Earliest", "Latest", "Days of leeway", "Pinned", "Good through",
+  ]
+  if why_not_safe is not none { titles += ["Safe from", "Safe through"] }
+  writer.write_row(titles)
   for row in rows {
     leeway = row.leeway.map(days => "{days}") else ""
-    writer.write_row([
+    var cells: List<Text> = [
       row.name,
       cell(row.earliest),
       cell(row.latest),
       leeway,
       cell(row.pinned),
       cell(row.good_through),
-    ])
+    ]
+    if why_not_safe is some(reason) {
+      cells.push(if row.safe_earliest is none { reason } else { cell(row.safe_earliest) })
+      cells.push(cell(row.safe_latest))
+    }
+
+    writer.write_row(cells)
   }
 
   "\u{feff}{writer.take_text()}"
