@@ -4,11 +4,12 @@ import extra/undo
 import widgets/dialog
 import widgets/toasts
 import ./clock
-import ./rules/agenda { Entry, agenda_of }
+import ./rules/agenda { Entry, agenda_of, to_do }
 import ./rules/binder { Binder, Job }
 import ./rules/examples { Example }
 import ./rules/plan { Day, Plan, Step, StepId }
 import ./rules/purpose { Purpose, pin_if_free }
+import ./rules/requirements { Basis }
 import ./rules/safety { Safety, safety_of }
 import ./rules/schedule { Conflict }
 import ./rules/trial { Trial, if_offered, with_pin }
@@ -66,6 +67,10 @@ pub live safety: Safety? = if @outcome is :workable(_) {
 } else {
   none
 }
+
+// What's still to do goes by the safe windows, where there are any.
+pub live pressing = if @safety is some(:safe(safe)) { to_do(safe) } else { to_do(@entries) }
+pub live pressing_basis: Basis = if @safety is some(:safe(_)) { :safe } else { :expected }
 
 pub live tried_safety: Safety? = if @trial is some(trial) {
   safety_of(with_pin(@plan, trial.id, trial.day), clock.today)

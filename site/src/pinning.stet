@@ -5,6 +5,7 @@ import ./clock
 import ./desk
 import ./following { Follow }
 import ./rules/plan { Day, Plan, Step, day_of }
+import ./rules/safety { Safety, is_at_risk, safety_of }
 import ./rules/schedule { solve }
 import ./rules/trial { with_pin }
 import ./words
@@ -15,9 +16,14 @@ pub const last_date = "2199-12-31"
 // Says what would come of a plan that hasn't been saved yet.
 pub view Forecast(plan: Plan) {
   live outcome = solve(plan, clock.today)
+  live safety: Safety? = if @outcome is :workable(_) { safety_of(plan, clock.today) } else { none }
 
-  <output class="forecast" class.impossible={@outcome is :impossible(_)}>
-    {words.forecast(@outcome)}
+  <output
+    class="forecast"
+    class.impossible={@outcome is :impossible(_)}
+    class.at-risk={is_at_risk(@safety)}
+  >
+    {words.forecast(@outcome, @safety)}
   </output>
 }
 

@@ -1,7 +1,7 @@
 import test_tabs { BrowserTab, css, open_tab }
 import ./helpers {
-  come_back, first_windows, give_range, late_review, open_plan, ranged_survey, select, span, strips,
-  today, trail, typed, upload, verdict, windows,
+  come_back, first_windows, give_range, late_review, open_plan, open_title_and_soils, ranged_survey,
+  select, span, strips, today, trail, typed, upload, verdict, windows,
 }
 
 with test_tabs
@@ -16,6 +16,9 @@ test "both windows are shown, and are the same after a reload and from a file" {
   upload(other, tab.downloads()[0].body)
   for opened in [tab, other] {
     expect opened.texts(css(".when")) == [span(16, 76), span(60, 90)]
+    expect verdict(opened)
+      == "Everything fits. Most pressing, going by safe windows: Survey, by Apr 25 (in 55 days)."
+    expect opened.texts(css(".to-do small"))[0] == "Too early. Its safe window opens in 20 days."
     expect strips(opened) == [safe(20, 55), safe(60, 80)]
   }
 }
@@ -87,4 +90,39 @@ test "the timeline has both windows, and trying a date tightens both" {
   tab.type("Try a date for Survey", "{56 - 16}")
   expect windows(tab)[1] == span(70, 90) and tab.count(css(".track .safe-window")) == 0
   expect tab.texts(css(".safe-dates")) == ["No safe window", "No safe window"]
+}
+
+test "the to-do list goes by safe windows and says so, until there are none" {
+  tab = open_title_and_soils()
+  expect tab.texts(css(".basis, .to-do b, .to-do small")) == [
+    "Going by safe windows",
+    "Soils",
+    "Order it within 10 days.",
+    "Title",
+    "Order it within 20 days.",
+  ]
+  give_range(tab, "Soils", slowest: "51")
+  tab.click("Close")
+  expect tab.texts(css(".basis, .to-do b")) == ["Title", "Soils"]
+}
+
+test "a pin just outside the safe window is forecast to cost a day, and the top line then warns of it" {
+  tab = open_plan(ranged_survey())
+  select(tab, "Survey")
+  for (days, ending) in [
+    ([20, 55], "and a safe schedule would remain."),
+    ([19, 56], "but a safe schedule would miss by 1 day."),
+  ] {
+    for day in days {
+      tab.type("Date to pin", typed(day))
+      expect tab.texts(css(".forecast")) == ["Everything would fit, {ending}"]
+    }
+  }
+
+  tab.click("Pin")
+  expect windows(tab)[1] == span(70, 90) and strips(tab) == ["No safe window"]
+  expect verdict(tab).starts_with(
+    "It fits, but no schedule is safe. A safe schedule misses by 1 day. Most pressing: Permit, by May 30"
+  )
+  expect tab.count(css(".impossible, .blamed")) == 0
 }

@@ -6,6 +6,7 @@ import ./pinning { ReadyForm }
 import ./rules/agenda { Entry }
 import ./rules/examples { Example }
 import ./rules/plan { Day }
+import ./rules/requirements { Basis }
 import ./rules/waiting { unanswered }
 import ./words
 
@@ -45,17 +46,18 @@ view HasItCome() {
 }
 
 view ToDo() {
-  live entries = agenda.to_do(desk.entries)
+  live entries = desk.pressing
 
   if not @entries.is_empty() {
     <section>
       <h3>"Still to do, most pressing first"</h3>
+      if desk.pressing_basis == :safe { <p class="basis">"Going by safe windows"</p> }
       <ol class="to-do">
         for entry in @entries key entry.step.id {
           <li data-kind={entry.step.details.kind} class.early={entry.window.earliest > clock.today}>
             <button class="plain" on.click={desk.select(entry.step.id)}>
               <b>{entry.step.details.name}</b>
-              <small>{advice(entry, clock.today)}</small>
+              <small>{advice(entry, clock.today, desk.pressing_basis)}</small>
             </button>
           </li>
         }
@@ -64,10 +66,11 @@ view ToDo() {
   }
 }
 
-fn advice(entry: Entry, today: Day) -> Text {
+fn advice(entry: Entry, today: Day, basis: Basis) -> Text {
   (verb, window) = (entry.step.details.kind.verb, entry.window)
   if window.earliest > today {
-    return "Too early. Its window opens {words.from_today(window.earliest, today)}."
+    noun = if basis == :safe { "safe window" } else { "window" }
+    return "Too early. Its {noun} opens {words.from_today(window.earliest, today)}."
   }
 
   latest = window.latest else return "{verb} it any time."

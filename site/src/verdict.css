@@ -11,5 +11,6 @@
   font-size: 0.93rem;
 }
 
+.at-risk { --tone: var(--risk); background: light-dark(#fdf5d3, #38351f) }
 .impossible { --tone: var(--conflict) }
 b, .verdict :global(svg) { flex: none; color: var(--tone) }

@@ -4,33 +4,60 @@ import ./clock
 import ./desk
 import ./rules/agenda { Entry }
 import ./rules/plan { Day }
+import ./rules/requirements { Basis }
+import ./rules/safety { is_at_risk }
 import ./rules/schedule { Impasse }
+import ./rules/waiting { Overdue, most_overdue }
 import ./words
 
 pub view Verdict() {
-  <p class="verdict" class.impossible={desk.outcome is :impossible(_)} role="status">
+  live next = most_pressing(desk.pressing, clock.today, desk.pressing_basis)
+
+  <p
+    class="verdict"
+    class.impossible={desk.outcome is :impossible(_)}
+    class.at-risk={is_at_risk(desk.safety)}
+    role="status"
+  >
     if desk.outcome is :impossible(impasse) {
       <Icon name={icons.triangle_alert}/>
-      <span><b>"Nothing fits."</b> " {shortfall(impasse)}"</span>
+      <span>
+        <b>"Nothing fits."</b>
+        " {shortfall("The plan", impasse)}"
+        if most_overdue(desk.plan, clock.today) is some(worst) { " {lateness(worst)}" }
+      </span>
+    } else if desk.safety is some(:misses(impasse)) {
+      <Icon name={icons.shield_alert}/>
+      <span>
+        <b>"It fits, but no schedule is safe."</b>
+        " {shortfall("A safe schedule", impasse)} {@next}"
+      </span>
+    } else if desk.safety is some(:overdue(worst)) {
+      <Icon name={icons.hourglass}/>
+      <span><b>"It fits for now."</b> " {lateness(worst)} {@next}"</span>
     } else if desk.plan.steps.is_empty() {
       <Icon name={icons.pencil}/>
       <span><b>"A blank sheet."</b> " Add the first step."</span>
     } else {
       <Icon name={icons.circle_check}/>
-      <span><b>"Everything fits."</b> " {most_pressing(desk.entries, clock.today)}"</span>
+      <span><b>"Everything fits."</b> " {@next}"</span>
     }
   </p>
 }
 
-fn shortfall(impasse: Impasse) -> Text {
+fn lateness(worst: Overdue) -> Text {
+  "{worst.step.details.name} is {words.days(worst.days)} overdue."
+}
+
+fn shortfall(subject: Str, impasse: Impasse) -> Text {
   count = impasse.conflicts.size
-  if count == 1 { return "The plan misses by {words.miss(impasse)}." }
+  if count == 1 { return "{subject} misses by {words.miss(impasse)}." }
   "There are at least {count} conflicts, and the worst misses by {words.miss(impasse)}."
 }
 
-fn most_pressing(entries: [Entry], today: Day) -> Text {
-  to_do = agenda.to_do(entries)
+fn most_pressing(to_do: [Entry], today: Day, basis: Basis) -> Text {
   next = to_do.first() else return "Every date is pinned."
   latest = next.window.latest else return "Nothing that’s still to do has a last day."
-  "Most pressing: {next.step.details.name}, by {words.date(latest, today)} ({words.from_today(latest, today)})."
+  lead = if basis == :safe { "Most pressing, going by safe windows" } else { "Most pressing" }
+  "{lead}: {next.step.details.name}, by {words.date(latest, today)} ({words.from_today(latest, today)})."
 }

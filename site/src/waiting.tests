@@ -17,7 +17,7 @@ fn open_marked_review(deadline: Int) -> BrowserTab {
 
 test "a marked step can't be ready before today, and the conflict says so" {
   tab = open_marked_review(12)
-  expect verdict(tab) == "Nothing fits. The plan misses by 8 days."
+  expect verdict(tab) == "Nothing fits. The plan misses by 8 days. Review is 15 days overdue."
   expect trail(tab, ".pushing") == [
     "Jan 15 | Review | Pinned to this date.",
     "Mar 11 | Permit | Review is marked “Still waiting”, so it takes 45 days, until today, and Permit waits 10 more.",
@@ -25,7 +25,8 @@ test "a marked step can't be ready before today, and the conflict says so" {
   tab.click("Still waiting")
   expect windows(tab) == ["Jan 15", span(0, 2)] and not saved_plans(tab).contains("waiting")
   tab.click("Undo")
-  expect verdict(come_back(tab, 1)) == "Nothing fits. The plan misses by 9 days."
+  expect verdict(come_back(tab, 1))
+    == "Nothing fits. The plan misses by 9 days. Review is 16 days overdue."
 }
 
 test "its own deadline and its expiry count from today too" {
@@ -96,4 +97,23 @@ test "a step counts as having come until she answers, and either answer ends the
   tab.type("Ready on", typed(-9))
   tab.click("Record")
   expect questions(tab) == [] and windows(tab) == ["Jan 15", span(1, 2)]
+}
+
+test "the top line and a forecast name the step that's most overdue, and each card has its own days" {
+  var plan = plan_of(
+    [Details { name: "Survey", takes: 1, slowest: 8 }, Details { name: "Title", takes: 5 }],
+    [],
+  )
+  for id in 1..=2 {
+    plan.set_pin(id, today - 10)
+    plan.set_waiting(id, true)
+  }
+
+  tab = open_plan(plan)
+  expect verdict(tab) == "It fits for now. Title is 5 days overdue. Every date is pinned."
+  expect tab.texts(css(".strip")) == ["2 days overdue", "5 days overdue"]
+  select(tab, "Title")
+  tab.type("Pinned date", typed(-5))
+  expect tab.texts(css(".forecast"))
+    == ["Everything would fit, but nothing is safe while Survey is overdue."]
 }

@@ -121,9 +121,19 @@ pub fn miss(impasse: Impasse) -> Text {
 }
 
 // What a change would lead to, for a form to show before it's sent.
-pub fn forecast(outcome: Outcome) -> Text {
-  :impossible(impasse) = outcome else return "Everything would fit."
+pub fn forecast(outcome: Outcome, safety: Safety?) -> Text {
+  :impossible(impasse) = outcome else return "Everything would fit{safe_clause(safety)}."
   "The plan would miss by {miss(impasse)}."
+}
+
+// Ends any sentence that says a plan would fit.
+pub fn safe_clause(safety: Safety?) -> Text {
+  match safety {
+    none => ""
+    some(:safe(_)) => ", and a safe schedule would remain"
+    some(:misses(impasse)) => ", but a safe schedule would miss by {miss(impasse)}"
+    some(:overdue(worst)) => ", but nothing is safe while {worst.step.details.name} is overdue"
+  }
 }
 
 // Why a step can't have both of these dates. It's none if it can.

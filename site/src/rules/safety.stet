@@ -100,3 +100,5 @@ pub fn safety_of(plan: Plan, today: Day) -> Safety? {
   found = agenda_of(plan, today, basis: :safe)
   if found.outcome is :impossible(impasse) { :misses(impasse) } else { :safe(found.entries) }
 }
+
+pub fn is_at_risk(found: Safety?) -> Bool { found is some(:misses(_)) | some(:overdue(_)) }
