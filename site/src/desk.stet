@@ -78,6 +78,9 @@ pub live tried_safety: Safety? = if @trial is some(trial) {
   @safety
 }
 
+// An impossible plan shows only its ordinary conflicts.
+pub live conflict_basis: Basis = if @safety is some(:misses(_)) { :safe } else { :expected }
+
 pub live conflicts: List<Conflict> = if @outcome is :impossible(impasse) {
   impasse.conflicts
 } else {

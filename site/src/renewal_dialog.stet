@@ -4,18 +4,22 @@ import unicode
 import widgets/dialog { Dialog }
 import widgets/toasts
 import ./clock
-import ./controls { DaysField }
+import ./controls { DaysField, RangeFields }
 import ./desk
 import ./editors
-import ./rules/plan { Days, Name, StepId }
+import ./rules/agenda { Entry, entry_for }
+import ./rules/plan { Days, Name, StepId, are_in_order }
 import ./rules/renewal {
-  Prospect, Renewal, fresh_needs, is_progress, needs_in_the_way, prospect, renew,
+  Prospect, Renewal, fresh_needs, is_progress, needs_in_the_way, prospect, renew, renewed,
 }
+import ./rules/safety { Safety, is_at_risk, safety_of }
 import ./words
 
 pub view RenewalDialog(suggested: Renewal) {
   var name: Text = suggested.name
   var takes: Days? = suggested.takes
+  var quickest = suggested.quickest
+  var slowest = suggested.slowest
   var serves = suggested.serves
   var waives = suggested.waives
   var is_extension = false
@@ -24,11 +28,14 @@ pub view RenewalDialog(suggested: Renewal) {
   live uses =
     desk.plan.links.filter(link => link.from == suggested.original and link.max_age is not none)
   live entered: Renewal? = if Name.of(unicode.trim(@name)) is some(name)
-      and not @serves.is_empty() {
+      and not @serves.is_empty()
+      and are_in_order(@quickest, @takes else 0, @slowest) {
     Renewal {
       ..suggested,
       name,
       takes: @takes else 0,
+      quickest: @quickest,
+      slowest: @slowest,
       serves: @serves,
       waives: @waives,
       is_extension: @is_extension,
@@ -52,6 +59,7 @@ pub view RenewalDialog(suggested: Renewal) {
         placeholder="0"
         days={edit @takes}
       />
+      <RangeFields quickest={edit @quickest} takes={@takes else 0} slowest={edit @slowest}/>
       <div class="stack">
         for link in @uses key link.to {
           <label>
@@ -94,30 +102,64 @@ fn choose(edit chosen: List<StepId>, id: StepId, is_chosen: Bool) {
 
 pub view Outlook(renewal: Renewal) {
   live found = prospect(desk.plan, renewal, clock.today)
-  live in_the_way: List<StepId> = if @found is :misses(_) {
-    needs_in_the_way(desk.plan, renewal, clock.today)
+  live safety: Safety? = if @found is :fits(_) { safety_after(renewal) } else { none }
+  live way_out: Text? = if @found is :misses(_) {
+    fit_without_needs(renewal)
+  } else if @safety is some(:misses(_)) {
+    safe_without_needs(renewal)
   } else {
-    []
+    none
   }
 
-  <output class="outlook" class.fits={@found is :fits(_)}>
-    {describe(@found)}
-    if not @in_the_way.is_empty() {
-      names = locale.list(@in_the_way.map(id => words.name_of(desk.plan, id)))
-      " It would fit if {names} weren’t needed again."
-    }
+  <output class="outlook" class.fits={@found is :fits(_)} class.at-risk={is_at_risk(@safety)}>
+    {describe(@found, @safety)}
+    if @way_out is some(sentence) { " {sentence}" }
   </output>
 }
 
-fn describe(found: Prospect) -> Text {
+fn safety_after(renewal: Renewal) -> Safety? { safety_of(renewed(desk.plan, renewal), clock.today) }
+
+fn describe(found: Prospect, safety: Safety?) -> Text {
+  fits_now = desk.conflict_basis == :safe
   match found {
-    :fits(entry) =>
-      "That would repair the plan. Its window would be {words.window(entry, clock.today)}."
+    :fits(_) if desk.safety is some(:misses(now)) and safety is some(:misses(left)) => {
+      lead = if is_progress(now, left) { "That would help, but a" } else { "A" }
+      "{lead} safe schedule would still miss by {words.miss(left)}."
+    }
+    :fits(entry) => {
+      lead = if fits_now { "Everything would fit" } else { "That would repair the plan" }
+      "{lead}{words.safe_clause(safety)}. Its window would be {both_windows(entry, safety)}."
+    }
+    :misses(left) if fits_now => "Nothing would fit, and the plan would miss by {words.miss(left)}."
     :misses(left) if desk.outcome is :impossible(now) and is_progress(now, left) =>
       "That would help, but the plan would still miss by {words.miss(left)}."
     :misses(left) => "The plan would still miss by {words.miss(left)}."
     :refused => "It can’t be added, since the plan is full or the original has changed."
   }
+}
+
+fn both_windows(entry: Entry, safety: Safety?) -> Text {
+  window = words.window(entry, clock.today)
+  if safety is some(:safe(entries)) and entry_for(entries, entry.step.id) is some(safe) {
+    return "{window}, and its safe one {words.window(safe, clock.today)}"
+  }
+
+  window
+}
+
+fn fit_without_needs(renewal: Renewal) -> Text? {
+  needs = needs_in_the_way(desk.plan, renewal, clock.today)
+  names = try names_of(needs)
+  "It would fit if {names} weren’t needed again{words.safe_clause(safety_after(renewal.waiving(needs)))}."
+}
+
+fn safe_without_needs(renewal: Renewal) -> Text? {
+  names = try names_of(needs_in_the_way(desk.plan, renewal, clock.today, basis: :safe))
+  "A safe schedule would remain if {names} weren’t needed again."
+}
+
+fn names_of(ids: [StepId]) -> Text? {
+  if ids.is_empty() { none } else { locale.list(ids.map(id => words.name_of(desk.plan, id))) }
 }
 
 fn add(entered: Renewal) {

@@ -1,7 +1,7 @@
 import test_tabs { BrowserTab, css, open_tab }
 import ./helpers {
-  add_step, begin_wire, open_cafe, open_plan, open_stale_survey, pin, select, today, verdict,
-  windows,
+  add_step, begin_wire, give_range, open_cafe, open_plan, open_stale_survey, pin, select, today,
+  verdict, windows,
 }
 import ./rules/helpers as plans { plan_of }
 import ./rules/plan { Details, Link }
@@ -183,4 +183,29 @@ test "a use that the original is still good for is left with it" {
   tab.click("Renew Survey")
   expect tab.is_checked("Use it for Zoning") and not tab.is_checked("Use it for Permit")
   expect outlook(tab) == "That would repair the plan. Its window would be Mar 1 – May 10."
+}
+
+test "a renewal starts with its original's range, and a repair says whether it's safe" {
+  tab = open_stale_review()
+  give_range(tab, "Plan review", quickest: "20", slowest: "55")
+  expect verdict(tab) == "Nothing fits. The plan misses by 30 days."
+    and tab.count(css(".strip")) == 0
+  tab.click("Renew Plan review")
+  expect tab.value("At quickest") == "20" and tab.value("At slowest") == "55"
+  expect outlook(tab).ends_with(
+    "It would fit if Soils report weren’t needed again, but a safe schedule would miss by 5 days."
+  )
+  tab.click(soils_need)
+  expect outlook(tab)
+    == "That would repair the plan, but a safe schedule would miss by 5 days. Its window would be Mar 1 – Mar 21."
+  tab.type("At slowest", "29")
+  expect tab.is_disabled("Add renewal")
+    and tab.texts(css("dialog output"))
+      == ["“At slowest” can’t be less than “Days it takes”, which is 30."]
+  tab.type("At slowest", "40")
+  expect outlook(tab)
+    == "That would repair the plan, and a safe schedule would remain. Its window would be Mar 1 – Mar 21, and its safe one Mar 1 – Mar 11."
+  tab.click("Add renewal")
+  expect tab.texts(css(".safe-offer b")) == ["Safe Mar 1 – Mar 11"]
+    and tab.is_visible("30 d (20–40)")
 }

@@ -2,8 +2,8 @@
 import ./agenda { Entry }
 import ./chain { Schedule }
 import ./placing { spot_before }
-import ./plan { Day, Days, Details, Link, Name, Plan, Step, StepId, keeps_real_dates }
-import ./requirements { is_workable, suits_link }
+import ./plan { Day, Days, Details, Link, Name, Plan, Step, StepId, are_in_order, keeps_real_dates }
+import ./requirements { Basis, is_workable, suits_link }
 import ./schedule { Conflict, Impasse, can_fall_on, solve }
 
 pub data Renewal {
@@ -12,18 +12,21 @@ pub data Renewal {
   serves: List<StepId>,
   name: Name,
   takes: Days,
+  quickest: Days? = none,
+  slowest: Days? = none,
   // Some offices only renew what hasn't expired yet.
   is_extension: Bool = false,
   // The steps that the original needed fresh, and that the office won't ask for again.
   waives: List<StepId> = [],
-}
+} where are_in_order(quickest, takes, slowest)
 
-// The renewal that's suggested for a link, which takes as long as the original's quote. It serves
+// The renewal that's suggested for a link, which has the original's quote and range. It serves
 // the other unpinned uses that can go stale too, if that leaves a smaller figure.
-pub fn suggest(plan: Plan, link: Link, today: Day) -> Renewal? {
+pub fn suggest(plan: Plan, link: Link, today: Day, basis: Basis = :expected) -> Renewal? {
   original = try plan.step(link.from)
   name = Name.of("{original.details.name} renewal") else "Renewal"
-  for_one = Renewal { original: link.from, serves: [link.to], name, takes: original.details.takes }
+  Details { takes, quickest, slowest, .. } = original.details
+  for_one = Renewal { original: link.from, serves: [link.to], name, takes, quickest, slowest }
   others = plan.links
     .filter(use => use.from == link.from and use.to != link.to and use.max_age is not none)
     .map(use => use.to)
@@ -31,11 +34,18 @@ pub fn suggest(plan: Plan, link: Link, today: Day) -> Renewal? {
   if others.is_empty() { return for_one }
 
   for_all = Renewal { ..for_one, serves: for_one.serves + others }
-  :misses(left) = prospect(plan, for_one, today) else return for_one
-  match prospect(plan, for_all, today) {
-    :fits(_) => for_all
-    :misses(left_by_all) if left_by_all.miss < left.miss => for_all
-    else => for_one
+  left = days_missed(plan, for_one, today, basis)
+  if left == 0 { return for_one }
+  left_by_all = days_missed(plan, for_all, today, basis) else return for_one
+  if left is some(days) and days <= left_by_all { for_one } else { for_all }
+}
+
+// Fitting counts as 0. A plan in which nothing fits has no safe figure.
+fn days_missed(plan: Plan, renewal: Renewal, today: Day, basis: Basis) -> Int? {
+  match prospect(plan, renewal, today, basis: basis) {
+    :fits(_) => 0
+    :misses(left) if basis == :expected or prospect(plan, renewal, today) is :fits(_) => left.miss
+    else => none
   }
 }
 
@@ -103,8 +113,13 @@ pub fn renew(edit plan: Plan, renewal: Renewal) -> StepId? {
       and plan.steps == before.steps + [added]
       and added.id == id
       and added.pin is none
-      and added.details
-        == Details { name: renewal.name, kind: added.details.kind, takes: renewal.takes }
+      and added.details == Details {
+        name: renewal.name,
+        kind: added.details.kind,
+        takes: renewal.takes,
+        quickest: renewal.quickest,
+        slowest: renewal.slowest,
+      }
   }
 
   // Every wait and age survives.
@@ -137,7 +152,16 @@ pub fn renew(edit plan: Plan, renewal: Renewal) -> StepId? {
   needs = kept_needs(plan, renewal)
   shortest_life = try links.filter_map(link => link.max_age).min()
   spot = spot_before(plan.steps, (try plan.step(links[0].to)).spot)
-  id = try plan.add_step(Details { name: renewal.name, kind, takes: renewal.takes }, spot)
+  id = try plan.add_step(
+    Details {
+      name: renewal.name,
+      kind,
+      takes: renewal.takes,
+      quickest: renewal.quickest,
+      slowest: renewal.slowest,
+    },
+    spot,
+  )
 
   // The renewal is held to the same waits and ages, so that no office's rule is dropped.
   for at, link in links {
@@ -188,41 +212,50 @@ pub fn renewed(take plan: Plan, renewal: Renewal) -> Plan {
 }
 
 // What would come of adding a renewal.
-pub fn prospect(plan: Plan, renewal: Renewal, today: Day) -> Prospect {
+pub fn prospect(plan: Plan, renewal: Renewal, today: Day, basis: Basis = :expected) -> Prospect {
   spec after = renewed(plan, renewal)
   claim (result is :refused) == (after == plan)
 
   // A renewal that's said to repair the plan does, on each day of the window that it was given.
   claim if result is :fits(entry) {
-    solve(after, today) is :workable(_)
+    solve(after, today, basis: basis) is :workable(_)
       and entry.step == after.steps[plan.steps.size]
       and every day: Int {
-        entry.window.offers(day) == can_fall_on(after, today, :expected, plan.steps.size, day)
+        entry.window.offers(day) == can_fall_on(after, today, basis, plan.steps.size, day)
       }
   }
 
-  claim if result is :misses(left) { solve(after, today) == :impossible(left) }
+  claim if result is :misses(left) { solve(after, today, basis: basis) == :impossible(left) }
 
   (draft, position) = (renewed(plan, renewal), plan.steps.size)
   step = draft.steps.get(position) else return :refused
-  match solve(draft, today) {
+  match solve(draft, today, basis: basis) {
     :workable(windows) => :fits(Entry { step, window: windows[position] })
     :impossible(impasse) => :misses(impasse)
   }
 }
 
-fn Renewal.waiving(self, ids: [StepId]) -> Renewal { Renewal { ..self, waives: @waives + ids } }
+pub fn Renewal.waiving(self, ids: [StepId]) -> Renewal { Renewal { ..self, waives: @waives + ids } }
 
 // The steps that a renewal needs again, if the plan would fit were they all waived.
-pub fn needs_in_the_way(plan: Plan, renewal: Renewal, today: Day) -> List<StepId> {
+pub fn needs_in_the_way(
+  plan: Plan,
+  renewal: Renewal,
+  today: Day,
+  basis: Basis = :expected,
+) -> List<StepId> {
   claim if not result.is_empty() {
     result == kept_needs(plan, renewal).map(link => link.from)
-      and solve(renewed(plan, renewal.waiving(result)), today) is :workable(_)
+      and solve(renewed(plan, renewal.waiving(result)), today, basis: basis) is :workable(_)
   }
 
   sources = kept_needs(plan, renewal).map(link => link.from)
   if sources.is_empty() { return [] }
-  if prospect(plan, renewal.waiving(sources), today) is :fits(_) { sources } else { [] }
+  if prospect(plan, renewal.waiving(sources), today, basis: basis) is :fits(_) {
+    sources
+  } else {
+    []
+  }
 }
 
 // A renewal is never said to repair the plan by being filed on a document that's stale. Every
@@ -231,6 +264,7 @@ pub proof fn repairs_keep_needs(
   plan: Plan,
   renewal: Renewal,
   today: Day,
+  basis: Basis,
   need: Link,
   schedule: Schedule,
 ) {
@@ -239,9 +273,9 @@ pub proof fn repairs_keep_needs(
   require plan.links.has(need) and need.to == renewal.original and not renewal.waives.has(need.from)
 
   claim if need.max_age is not none
-      and prospect(plan, renewal, today) is :fits(entry)
-      and is_workable(after, today, :expected, schedule) {
-    suits_link(after, today, :expected, Link { ..need, to: entry.step.id }, schedule)
+      and prospect(plan, renewal, today, basis: basis) is :fits(entry)
+      and is_workable(after, today, basis, schedule) {
+    suits_link(after, today, basis, Link { ..need, to: entry.step.id }, schedule)
   }
 }
 
@@ -253,10 +287,16 @@ pub fn is_progress(now: Impasse, left: Impasse) -> Bool {
 
 // The harm that must never happen is that a renewal is said to help, and leaves a conflict that's
 // worse than the plan's figure was, whether or not that one would be listed.
-pub proof fn help_does_no_harm(plan: Plan, renewal: Renewal, today: Day, conflict: Conflict) {
-  require conflict.belongs_to(renewed(plan, renewal), today, :expected)
-  claim if solve(plan, today) is :impossible(now)
-      and prospect(plan, renewal, today) is :misses(left)
+pub proof fn help_does_no_harm(
+  plan: Plan,
+  renewal: Renewal,
+  today: Day,
+  basis: Basis,
+  conflict: Conflict,
+) {
+  require conflict.belongs_to(renewed(plan, renewal), today, basis)
+  claim if solve(plan, today, basis: basis) is :impossible(now)
+      and prospect(plan, renewal, today, basis: basis) is :misses(left)
       and is_progress(now, left) {
     -conflict.chain.most <= now.miss
   }

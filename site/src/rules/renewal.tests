@@ -1,4 +1,4 @@
-import ./helpers { drawn_plans, garage, plan_of, today }
+import ./helpers { drawn_plans, garage, plan_of, today, with_ranges }
 import ./model
 
 // The survey was ready 30 days ago and is good for 60, but the permit is at least 35 days off.
@@ -139,6 +139,32 @@ test "the other unpinned uses are suggested too, just when that leaves a smaller
       suggested = suggest(plan, link, today) else panic("its step is there")
       for_one = figure_after(plan, Renewal { ..suggested, serves: [link.to] })
       for_all = figure_after(plan, Renewal { ..suggested, serves: uses })
+      expect suggested.serves.sorted() == if for_all < for_one { uses.sorted() } else { [link.to] }
+    }
+  }
+}
+
+// Leaving nothing that fits is worse than any figure.
+fn safe_figure_after(plan: Plan, renewal: Renewal) -> Int {
+  after = renewed(plan, renewal)
+  if not model.fits(after, today) { return Int.max_value() }
+  if model.days_late(after, today, is_safe: true) is some(days) { return days }
+  :impossible(impasse) = solve(after, today, basis: :safe) else panic("a schedule is safe")
+  impasse.miss
+}
+
+test "for a safe schedule's conflict, the suggestion goes by the safe figures" (seed: Int) {
+  set_time_limit(120s)
+  for drawn in drawn_plans(seed, 7).filter(each => model.fits(each, today)) {
+    plan = with_ranges(drawn, seed, 15)
+    ages = plan.links.filter(each => each.max_age is not none)
+    for link in ages {
+      uses = ages
+        .filter(use => use == link or (use.from == link.from and plan.step(use.to)?.pin is none))
+        .map(use => use.to)
+      suggested = suggest(plan, link, today, basis: :safe) else panic("its step is there")
+      for_one = safe_figure_after(plan, Renewal { ..suggested, serves: [link.to] })
+      for_all = safe_figure_after(plan, Renewal { ..suggested, serves: uses })
       expect suggested.serves.sorted() == if for_all < for_one { uses.sorted() } else { [link.to] }
     }
   }
