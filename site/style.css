@@ -22,6 +22,9 @@
 [data-kind="filing"] { --kind: light-dark(#2b65b0, #7cb0f2) }
 [data-kind="event"] { --kind: light-dark(#85499c, #c99be0) }
 
+/* A plan that fits has nothing in red, even while it shows why no schedule is safe. */
+.about-safety { --conflict: var(--risk) }
+
 h3 {
   margin: 0 0 0.5rem;
   color: var(--muted-foreground);

@@ -21,6 +21,7 @@ svg { position: absolute; width: 1px; height: 1px; max-width: none; overflow: vi
 .wire path { fill: none; stroke: currentColor; stroke-width: 1.8 }
 .wire.blamed { color: var(--conflict) }
 .wire.blamed path { stroke-width: 3.5 }
+.about-safety .wire.blamed path { stroke-dasharray: 9 4 }
 .drawing:has(.blamed) .wire:not(.blamed) { opacity: 0.4 }
 .wire .arrow { fill: currentColor; stroke: none }
 

@@ -29,7 +29,7 @@ pub view Board() {
 
   place = sketching.place
 
-  <section class="board" aria-label="Board">
+  <section class="board" class.about-safety={desk.conflict_basis == :safe} aria-label="Board">
     <div
       id="board"
       class="surface"

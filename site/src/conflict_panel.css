@@ -31,3 +31,4 @@ h2 span { white-space: nowrap }
 .repair button { height: auto; white-space: normal; overflow-wrap: anywhere }
 .pager { display: flex; gap: 0.6rem; align-items: center }
 .conflict :global(li:last-child .day) { color: var(--conflict) }
+.about-safety .stamp { border: 2px dashed; font-size: 1rem; letter-spacing: 0; text-transform: none; rotate: none }

@@ -1,4 +1,5 @@
-// Takes the timeline's place while nothing fits, and shows the two trails that can't both be kept.
+// Takes the timeline's place while nothing fits, or when she asks why no schedule is safe. It shows
+// the two trails that can't both be kept.
 import icons { Icon }
 import ./clock
 import ./desk
@@ -15,14 +16,19 @@ pub view ConflictPanel(conflict: Conflict) {
   live found = squeeze(conflict, desk.plan.steps.size)
 
   name = desk.plan.steps[@found.position].details.name
+  is_about_safety = desk.conflict_basis == :safe
   is_counted = @found.origin is not none
   earliest = words.day_or_count(@found.earliest(), is_counted, clock.today)
   latest = words.day_or_count(@found.latest(), is_counted, clock.today)
 
-  <section class="conflict" aria-label="Conflict">
+  <section class="conflict" class.about-safety={is_about_safety} aria-label="Conflict">
     <div class="summary">
-      <p class="stamp">"Misses by " <b>{words.days(conflict.miss())}</b></p>
+      <p class="stamp">
+        if is_about_safety { "A safe schedule misses by " } else { "Misses by " }
+        <b>{words.days(conflict.miss())}</b>
+      </p>
       <h2>
+        if is_about_safety { "To be safe, " }
         "{name} can’t be before "
         <span>{earliest}</span>
         ", and can’t be after "
@@ -30,8 +36,12 @@ pub view ConflictPanel(conflict: Conflict) {
       </h2>
       if @found.origin is some(origin) {
         <p class="origin muted">
-          if not rests_on_a_pin(desk.plan, clock.today, conflict) {
-            "No choice of dates would help. "
+          if not rests_on_a_pin(desk.plan, clock.today, desk.conflict_basis, conflict) {
+            if is_about_safety {
+              "No choice of dates would be safe. "
+            } else {
+              "No choice of dates would help. "
+            }
           }
           "Day 0 is the date of {desk.plan.steps[origin].details.name}."
         </p>
@@ -41,18 +51,28 @@ pub view ConflictPanel(conflict: Conflict) {
     </div>
     <div>
       <h3>"Not before {earliest}"</h3>
-      <Reasons class="pushing" stops={@found.pushing} basis={:expected} is_counted={is_counted}/>
+      <Reasons
+        class="pushing"
+        stops={@found.pushing}
+        basis={desk.conflict_basis}
+        is_counted={is_counted}
+      />
     </div>
     <div>
       <h3>"Not after {latest}"</h3>
-      <Reasons class="capping" stops={@found.capping} basis={:expected} is_counted={is_counted}/>
+      <Reasons
+        class="capping"
+        stops={@found.capping}
+        basis={desk.conflict_basis}
+        is_counted={is_counted}
+      />
     </div>
   </section>
 }
 
 view Repairs(conflict: Conflict) {
   live renewals = blame_for(desk.plan, conflict).stale_links
-    .filter_map(link => suggest(desk.plan, link, clock.today))
+    .filter_map(link => suggest(desk.plan, link, clock.today, basis: desk.conflict_basis))
 
   for renewal in @renewals key renewal.original {
     <div class="repair">

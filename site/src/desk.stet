@@ -33,6 +33,7 @@ var history = undo.History<Plan>.new(200)
 var asked_trial: Trial? = none
 var selected_id: StepId? = none
 var conflict_number = 0
+var shows_safe_conflicts = false
 
 pub live jobs = @store.value.jobs
 pub live job = @store.value.job(@open_id)
@@ -83,6 +84,8 @@ pub live conflict_basis: Basis = if @safety is some(:misses(_)) { :safe } else {
 
 pub live conflicts: List<Conflict> = if @outcome is :impossible(impasse) {
   impasse.conflicts
+} else if @shows_safe_conflicts and @safety is some(:misses(unsafe)) {
+  unsafe.conflicts
 } else {
   []
 }
@@ -113,6 +116,13 @@ task show_the_worst {
   restart on @conflicts
 
   @conflict_number = 0
+}
+
+// Otherwise they'd take the windows' place unasked, the next time that no schedule is safe.
+task close_safe_conflicts {
+  run while @shows_safe_conflicts and @conflict_basis != :safe
+
+  @shows_safe_conflicts = false
 }
 
 // Makes a change as one step that can be undone. It has to leave every real date as it is. Returns
@@ -166,6 +176,7 @@ pub fn open_job(id: Int) {
   @last_opened.set(id)
   @selected_id = none
   @conflict_number = 0
+  @shows_safe_conflicts = false
   forget_history()
 }
 
@@ -183,6 +194,11 @@ pub fn select(id: StepId?) {
 }
 
 pub fn show_conflict(number: Int) { @conflict_number = number }
+
+pub fn toggle_safe_conflicts() {
+  @shows_safe_conflicts = not @shows_safe_conflicts
+  @asked_trial = none
+}
 
 pub action remove_step(id: StepId) {
   skip if running

@@ -14,3 +14,4 @@
 .at-risk { --tone: var(--risk); background: light-dark(#fdf5d3, #38351f) }
 .impossible { --tone: var(--conflict) }
 b, .verdict :global(svg) { flex: none; color: var(--tone) }
+button { flex: none; max-width: 30%; height: auto; margin-left: auto; white-space: normal }

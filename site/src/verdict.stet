@@ -32,6 +32,9 @@ pub view Verdict() {
         <b>"It fits, but no schedule is safe."</b>
         " {shortfall("A safe schedule", impasse)} {@next}"
       </span>
+      <button class="small" on.click={desk.toggle_safe_conflicts()}>
+        if desk.conflict is none { "Show why" } else { "Back to the windows" }
+      </button>
     } else if desk.safety is some(:overdue(worst)) {
       <Icon name={icons.hourglass}/>
       <span><b>"It fits for now."</b> " {lateness(worst)} {@next}"</span>

@@ -61,16 +61,19 @@ proof fn link_is_found(plan: Plan, today: Day, basis: Basis, limit: Limit, link:
 
 // Whether the conflict counts the days from some step's pin to its recorded ready date, or to
 // today, so that correcting that pin would change it. A wait and an age that both count from that
-// date cancel out.
-pub fn rests_on_a_pin(plan: Plan, today: Day, conflict: Conflict) -> Bool {
+// date cancel out. A marked step's pin also decides how much of its range is still to come.
+pub fn rests_on_a_pin(plan: Plan, today: Day, basis: Basis, conflict: Conflict) -> Bool {
   limits = conflict.chain.limits
-  limits.any(
-    into => plan.steps.get(into.to) is some(step)
-      and (step.ready is not none or step.days_past(today, :expected) > 0)
-      and limits.any(
-        out => out.from == into.to and (into.cause == :wait) != (out.cause == :max_age)
-      )
-  )
+  limits.any(into => {
+    step = plan.steps.get(into.to) else return false
+    has_wait = into.cause == :wait
+    has_age = limits.any(out => out.from == into.to and out.cause == :max_age)
+    if basis == :safe and step.is_waiting and step.details.has_range() {
+      return has_wait or has_age
+    }
+
+    (step.ready is not none or step.days_past(today, :expected) > 0) and has_wait != has_age
+  })
 }
 
 // A wait's limit runs against its link's direction.
