@@ -1,7 +1,7 @@
 import test_tabs { BrowserTab, css, open_tab }
 import ./helpers {
-  come_back, first_windows, give_range, late_review, open_plan, open_title_and_soils, ranged_survey,
-  select, span, strips, today, trail, typed, upload, verdict, windows,
+  choose, come_back, first_windows, give_range, late_review, open_plan, open_title_and_soils,
+  ranged_survey, select, span, strips, today, trail, typed, upload, verdict, windows,
 }
 
 with test_tabs
@@ -125,4 +125,10 @@ test "a pin just outside the safe window is forecast to cost a day, and the top 
     "It fits, but no schedule is safe. A safe schedule misses by 1 day. Most pressing: Permit, by May 30"
   )
   expect tab.count(css(".impossible, .blamed")) == 0
+}
+
+test "the third example has safe windows" {
+  tab = open_tab("/")
+  choose(tab, "Example: Mill Lane townhouse")
+  expect strips(tab) == [safe(0, 30), safe(25, 55), safe(68, 118), safe(100, 130)]
 }

@@ -1,15 +1,17 @@
-// Two made-up jobs, dated from the day that they're opened. Their numbers are no real office's.
+// Three made-up jobs, dated from the day that they're opened. Their numbers are no real office's.
 import ./plan { Day, Details, Link, Plan, Spot, StepId }
 
 pub table Example | title: Str {
   addition        | "Alder Street addition"
   cafe            | "Harbor café"
+  townhouse       | "Mill Lane townhouse"
 }
 
 pub fn Example.plan(self, today: Day) -> Plan {
   match self {
     :addition => addition(today)
     :cafe => cafe(today)
+    :townhouse => townhouse(today)
   }
 }
 
@@ -64,5 +66,34 @@ fn cafe(today: Day) -> Plan {
   plan.wire(Link { from: permit, to: work, max_age: 180 })
   plan.set_pin(survey, Day.of(today - 75))
   plan.set_pin(review, Day.of(today - 30))
+  plan
+}
+
+// Its offices quote ranges, so it has safe windows.
+fn townhouse(today: Day) -> Plan {
+  var plan = Plan(Example.townhouse.title)
+  survey =
+    place(edit plan, 0, 0, Details { name: "Site survey", quickest: 10, takes: 14, slowest: 25 })
+  review = place(edit plan, 290, 0, Details {
+    name: "Design review",
+    kind: :filing,
+    quickest: 30,
+    takes: 40,
+    slowest: 70,
+  })
+
+  title =
+    place(edit plan, 290, 140, Details { name: "Title report", quickest: 2, takes: 5, slowest: 12 })
+  permit = place(edit plan, 580, 70, Details {
+    name: "Building permit",
+    kind: :filing,
+    takes: 10,
+    slowest: 20,
+    deadline: Day.of(today + 150),
+  })
+
+  plan.wire(Link { from: survey, to: review, max_age: 45 })
+  plan.wire(Link { from: review, to: permit, wait: 5, max_age: 60 })
+  plan.wire(Link { from: title, to: permit, max_age: 30 })
   plan
 }
