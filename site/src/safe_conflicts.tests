@@ -104,6 +104,8 @@ test "a range that's wider than a document's life is never safe, until its date 
   ]
   give_range(tab, "Review", slowest: "75")
   expect strips(tab) == ["Safe Mar 1 or later", "Safe May 15 or later"]
+  tab.type("Try a date for Permit", "{75 - 30}")
+  expect windows(tab)[1] == "May 15" and strips(tab)[0] == "Safe Mar 1 only"
   pin(tab, "Review", typed(-100))
   tab.type("Ready on", typed(-5))
   tab.click("Record")

@@ -11,7 +11,9 @@ import ./rules/plan { Day }
 import ./words
 
 pub view Timeline() {
-  live axis = axis_for(desk.entries, clock.today)
+  // A safe window can open long after the ordinary one, which may have no end to make room for.
+  live safe_entries: List<Entry> = if desk.safety is some(:safe(entries)) { entries } else { [] }
+  live axis = axis_for(desk.entries + @safe_entries, clock.today)
 
   <div class="timeline" class.with-safe={desk.safety is not none}>
     <Calendar axis={@axis}/>
