@@ -81,7 +81,7 @@ view Strip(step: Step) {
     <p class="strip waiting">"Still waiting"</p>
   } else if step.pin is none and desk.tried_safety is some(safety) {
     text = words.safe_window(safety, step.id, clock.today)
-    <p class="strip" class.safe={safety is :safe(_)} class.long={text.char_count() > 26}>{text}</p>
+    <p class="strip" class.safe={safety is :safe(_)} class.long={text.char_count() > 23}>{text}</p>
   }
 }
 

@@ -1,3 +1,6 @@
 .dates-table { margin: 0.4rem 1rem 1rem; font-size: 0.88rem }
 .safe { color: var(--fits); font-weight: 600 }
 .not-safe { color: var(--risk) }
+
+/* With eight columns, the titles would otherwise be cut short. */
+.dates-table :global(thead th *) { overflow: visible; white-space: normal }

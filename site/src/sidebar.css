@@ -18,6 +18,7 @@ aside {
   overflow-wrap: anywhere;
 }
 
+.basis { margin: 0 0 0.3rem; color: var(--fits); font-size: 0.88rem; font-weight: 600 }
 .to-do { margin: 0; padding: 0; list-style: none }
 .to-do li { margin: 0 }
 

@@ -76,7 +76,7 @@ li.selected .name { font-weight: 700 }
   transition: left 0.15s, width 0.15s;
 }
 
-.with-safe { --dates-width: 11rem }
+.with-safe { --dates-width: 12.5rem }
 .with-safe li { padding-block: 0.1rem; line-height: 1.2 }
 .safe-window { min-width: 4px; height: 0.4rem; border: 2px solid var(--fits); border-top: 0; transition: left 0.15s, width 0.15s }
 .track > .safe-window { top: calc(50% + 0.74rem) }
@@ -140,10 +140,10 @@ li.selected .name { font-weight: 700 }
 }
 
 @media screen and (max-width: 600px) {
-  .safe-dates { grid-column: 1 / -1 }
+  .safe-dates { grid-area: 2 / 1 / 3 / 3 }
   li { grid-template-columns: 1fr auto; padding-top: 0.3rem }
-  .track { grid-area: 2 / 1 / 3 / 3; margin-inline: 1rem 1.6rem }
-  .name, .dates { z-index: 2 }
+  .track { grid-area: 3 / 1 / 4 / 3; margin-inline: 1rem 1.6rem }
+  .name, .dates, .safe-dates { z-index: 2 }
   .today { border-left: 1px dotted var(--muted-foreground) }
   .trial { width: 100%; min-height: 3rem }
   .trial span { flex: 1 }
