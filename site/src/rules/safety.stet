@@ -1,9 +1,9 @@
 // Which dates are safe, however early or late the offices are within their ranges.
 import ./agenda { Entry, agenda_of }
 import ./chain { Schedule }
-import ./plan { Day, Plan, Step }
-import ./requirements { days_until_ready, is_workable }
-import ./schedule { Impasse, solve }
+import ./plan { Day, Pace, Plan, Step }
+import ./requirements { is_workable }
+import ./schedule { Impasse, can_fall_on, solve }
 import ./waiting { Overdue, days_overdue, most_overdue }
 
 // Whether a step whose date is `day` may turn out to be ready on `ready`.
@@ -55,9 +55,29 @@ pub spec fn is_safe_on(plan: Plan, today: Day, position: Size, day: Int) -> Bool
   }
 }
 
+spec fn ready_day(step: Step, today: Day, day: Int, pace: Pace) -> Int {
+  if step.ready is some(recorded) { return recorded }
+  quoted = day + step.details.quote(pace)
+  if step.is_waiting { max(quoted, today) } else { quoted }
+}
+
+spec fn ready_days(plan: Plan, today: Day, dates: Schedule, pace: Pace) -> Schedule {
+  Schedule {
+    days: range_list(0, plan.steps.size)
+      .map(i => ready_day(plan.steps[i], today, dates.day_of(i), pace)),
+  }
+}
+
 // It's enough to allow for every step being at its quickest, and every step being at its slowest.
 pub proof fn the_ends_decide(plan: Plan, today: Day, dates: Schedule) {
   claim is_workable(plan, today, :safe, dates) == is_safe(plan, today, dates)
+
+  spec early = ready_days(plan, today, dates, :quickest)
+  spec late = ready_days(plan, today, dates, :slowest)
+  prove may_happen(plan, today, dates, early) and may_happen(plan, today, dates, late)
+  prove if is_safe(plan, today, dates) {
+    works_out(plan, today, dates, early) and works_out(plan, today, dates, late)
+  }
 }
 
 pub type Safety = safe(entries: List<Entry>) | misses(Impasse) | overdue(Overdue)
@@ -102,3 +122,20 @@ pub fn safety_of(plan: Plan, today: Day) -> Safety? {
 }
 
 pub fn is_at_risk(found: Safety?) -> Bool { found is some(:misses(_)) | some(:overdue(_)) }
+
+// The harm that must never happen is that a date is called safe, and fails when every office is on
+// time.
+pub proof fn safe_dates_are_offered(plan: Plan, today: Day, position: Size, day: Int) {
+  require position < plan.steps.size
+  claim if solve(plan, today, basis: :safe) is :workable(safe) and safe[position].offers(day) {
+    solve(plan, today) is :workable(windows) and windows[position].offers(day)
+  }
+
+  prove every dates: Schedule {
+    if is_workable(plan, today, :safe, dates) { is_workable(plan, today, :expected, dates) }
+  }
+
+  prove if can_fall_on(plan, today, :safe, position, day) {
+    can_fall_on(plan, today, :expected, position, day)
+  }
+}

@@ -1,5 +1,7 @@
 // The pinned steps that haven't been recorded as ready when they should have been.
-import ./plan { Day, Plan, Step }
+import ./plan { Day, Link, Plan, Step }
+import ./requirements { Basis }
+import ./schedule { can_fall_on, solve }
 
 // The steps to ask "Has it come?" of. Marking one as still waiting is an answer too.
 pub fn unanswered(plan: Plan, today: Day) -> List<Step> {
@@ -38,4 +40,24 @@ pub fn most_overdue(plan: Plan, today: Day) -> Overdue? {
   step = try plan.steps.max_by(each => each.days_past(today, :slowest))
   days = step.days_past(today, :slowest)
   if days > 0 { Overdue { step, days } } else { none }
+}
+
+// The harm that must never happen is that she's told to file on something that hasn't come, as if
+// its wait had already begun.
+pub proof fn waits_are_still_to_come(
+  plan: Plan,
+  today: Day,
+  basis: Basis,
+  source: Size,
+  target: Size,
+  link: Link,
+  day: Int,
+) {
+  require source < plan.steps.size and target < plan.steps.size and plan.steps[source].is_waiting
+  require plan.links.has(link) and link.joins(plan.steps[source].id, plan.steps[target].id)
+  claim if solve(plan, today, basis: basis) is :workable(windows) and windows[target].offers(day) {
+    day >= today + link.wait
+  }
+
+  prove if can_fall_on(plan, today, basis, target, day) { day >= today + link.wait }
 }
