@@ -11,13 +11,13 @@ It's written in Stet, whose pages are experimental. It has only been tried in Ch
 
 ## Using it
 
-1. **Draw the steps.** Double-click the board, or press Add step. Say how many days each one takes, and give it a deadline if it has one.
+1. **Draw the steps.** Double-click the board, or press Add step. Say how many days each one takes, with the office's quickest and slowest if it quotes a range, and give it a deadline if it has one.
 2. **Wire them.** Drag from the dot on one card to a later one, and enter the office's minimum wait and maximum age.
-3. **Read the windows.** Drag along a bar to try a date, and the other windows tighten. Select a step to see why it can't be sooner or later.
-4. **Pin real dates** as things happen, and record the day that a document really came.
-5. **When nothing fits,** the conflicting chain turns red, and the page shows how many days it misses by. If a document goes stale in it, Renew adds a fresh copy, and says beforehand whether that repairs the plan.
+3. **Read the windows.** Drag along a bar to try a date, and the other windows tighten. Select a step to see why it can't be sooner or later. With a range, each step also has a safe window, in green.
+4. **Pin real dates** as things happen, and record the day that a document really came, or mark it "Still waiting".
+5. **When nothing fits,** the conflicting chain turns red, and the page shows how many days it misses by. If a document goes stale in it, Renew adds a fresh copy, and says beforehand whether that repairs the plan. If the plan fits but no schedule is safe, the top line turns amber, and "Show why" opens those conflicts.
 
-The menu at the top holds your plans and two examples, whose numbers are made up. A plan can be saved as a file, and its dates as a spreadsheet. Press `?` for the keys.
+The menu at the top holds your plans and three examples, whose numbers are made up. A plan can be saved as a file, and its dates as a spreadsheet. Press `?` for the keys.
 
 ## How days are counted
 
@@ -70,12 +70,14 @@ The menu at the top holds your plans and two examples, whose numbers are made up
 
 ## The rules, and how they're kept
 
-The rules are in site/src/rules, which has no vars or views. "Workable" is defined once, by `is_workable` in requirements.stet, and the solver is proved against that for every plan. The claims about handlers are at the top of app.stet.
+The rules are in site/src/rules, which has no vars or views. "Workable" is defined once, by `is_workable` in requirements.stet, and "safe" by `is_safe` in safety.stet. The solver is proved against those for every plan. The claims about handlers are at the top of app.stet.
 
 **Proved**
 
 - **Every plan gets an answer.** The solver always ends, and never panics or overflows, unless it runs out of memory.
 - **Any date in a window leaves a workable schedule** for all the other steps, and no date outside it does. No window is empty. The list that the views draw from has each step once, with its own window, and the to-do list has the unpinned ones in the order that their windows close.
+- **Any date in a safe window leaves a schedule that works however early or late each step is ready within its range,** and no date outside it does. It's in the ordinary window too. A plan is only said to have no safe schedule if it has none. What's said below of conflicts, figures and renewals holds for a safe schedule's as well.
+- **A step that's still awaited hasn't come.** Nothing that needs it is offered a day before today plus its wait. There are no safe windows or safe figures while a step is overdue, and the step that's named is the most overdue, with its days. "Has it come?" is asked of just the steps given above.
 - **A date can be tried just when it's on offer,** for a step that isn't pinned, up to the end of 2199. Pinning it never makes that plan impossible on that day.
 - **A recorded ready date is what counts.** No step is offered a day before its wait from that date is over, or after its maximum age, whatever the pin and the quote are. No plan fits if that date is after its step's deadline.
 - **Pins and recorded ready dates never move.** A pinned step is offered its own date and no other. Every change that any handler saves keeps all of them, apart from these:
@@ -87,32 +89,34 @@ The rules are in site/src/rules, which has no vars or views. "Workable" is defin
   The compiler checks that only their own controls and keyboard commands reach these, and that nothing else writes to storage, apart from adding or opening a plan and the first visit's save. What those three write is only tested.
 - **An impossible plan shows why.** A plan is only called impossible if no schedule works, and it then has at least one conflict. Each conflict is a closed loop of the plan's own requirements, which passes no step twice. Whatever dates are chosen, the days over those requirements, less any to spare, come to exactly the days that it misses by. The two dates worked out for it belong to one step, and are that far apart. Each date along a trail is the one before it, moved by its requirement. The steps and wires that are picked to be red are those of the conflict, and no others.
 - **The figure for the whole plan** is that of the worst conflict that's listed, and none is listed before a worse one. Unless it's marked "at least", the plan has no worse one, listed or not. It's only marked so in the case given above.
-- **A renewal drops nothing.** It adds one unpinned step and changes no other. Every wait and age survives, on the renewal if it was taken over and otherwise where it was, and it's given each ticked need with the same wait and age. The only other new wire is the one from the original. It's refused only if there's no room or nothing that it serves can go stale, and the plan is then as it was.
+- **A renewal drops nothing.** It adds one unpinned step, with the range that was asked for, and changes no other. Every wait and age survives, on the renewal if it was taken over and otherwise where it was, and it's given each ticked need with the same wait and age. The only other new wire is the one from the original. It's refused only if there's no room or nothing that it serves can go stale, and the plan is then as it was.
 - **A renewal does what was said.** If it's said to repair the plan, the renewed plan is workable, with the window that was given, and each of its schedules keeps every ticked need. If it's said that it would fit without those, it would. If it's said to miss, the renewed plan has that figure. If it's said to help, it leaves no conflict that's worse than the plan's figure was, listed or not.
 
 **Where the proofs stop**
 
 - They cover the answers, and not what a view draws from them, or which plan, step and date a control passes in.
-- Apart from the solver, the list of windows and the picking of what's red, they're about calls that return. Renewals, trails, layout and views aren't proved free of panics.
+- Apart from the solver, the lists of windows and safe windows, and the picking of what's red, they're about calls that return. Renewals, trails, layout and views aren't proved free of panics.
 - The claim about handlers compares each change with the plan that desk.stet read just before it, and trusts that file to say which kind of change it is, and to store the result. It also rests on Stet's experimental model of a page.
 
 **Only tested**
 
-- That the views put each window, trial and red mark in the right place. Ten generated plans are read back from the page, besides the examples.
+- That the views put each window, trial and red mark in the right place. Ten generated plans are read back from the page, besides the examples. Safe windows and marks are read back on plans that were worked out by hand.
 - That the forms forecast the change that they then make, and that a renewal that mends one conflict of two is said to help.
 - That Renew suggests the right uses, which is compared with a model on generated plans, and that the forecast names the ticked needs whenever the plan would fit without them.
+- That a plan with no range or mark keeps the conflicts and spreadsheet that it had, and that a range changes no ordinary window or conflict.
 - That when later dates would mend a plan, its figure is just how many days its real dates and deadlines would have to slip.
 - That conflicts which tie keep their order, and that plans and files from before ready dates were kept open with the same pins and windows.
 - That easing any one requirement of a conflict by the days missed clears that conflict. Another may remain. The page lists those that it finds, which may not be all there are.
 - That Undo and Redo bring back the right plan, with the real dates that it had. They're compared with a plain model on four runs of 30 steps.
 - All else that the page shows and does: the wording, the timeline, the table, dragging, saving, files, two tabs at once, and the turn of midnight, which takes up to a second to be noticed. A window with no end can only be tried as far as the timeline goes.
 
-In case a definition is wrong, the solver is also compared with plain models that share no code with it. Those try every schedule on generated plans of three steps, walk every loop on plans of up to 7, and push steps later on plans of up to 12 and on three of 80.
+In case a definition is wrong, the solver is also compared with plain models that share no code with it. Those try every schedule on generated plans of three steps, walk every loop on plans of up to 7, and push steps later on plans of up to 12 and on three of 80. They do the same for safe schedules, where the first and last try every day of every range.
 
 ## Saving, and several tabs
 
 - Plans are kept in Stet's `:unsent` area, which outlasts a crash of the browser. That's been tried by hand, since a page test can't kill its browser. Plans that an earlier version kept in `:local` are copied over once and left there, so that version doesn't see later changes, and the other way round.
 - Saved plans and plan files keep recorded ready dates. Older ones have none recorded, so a date that was entered back then shows as expected, until it's recorded again. An earlier version of the page, after a rollback or in a tab that's still open, drops recorded dates when it saves, and refuses a file that has any.
+- They keep ranges and marks too, and an earlier version treats those in the same way.
 - If the saved plans can't be read, the warning has a button that saves their text, unchanged, as a file. The warning goes at the next change that's saved.
 - A change is only made to the plan that's on the screen. A tab that has missed another's change to it catches up, saves nothing, and says so. It also catches up whenever you come back to it.
 - In an open form, the fields that you haven't changed follow another tab's edits, and the rest stay as you typed them. The form closes if its plan or step is removed.
@@ -121,7 +125,7 @@ In case a definition is wrong, the solver is also compared with plain models tha
 
 ## How it works
 
-Every requirement becomes a limit of the form "this is at most n days after that" (requirements.stet). A recorded ready date goes in as the days from its step's pin. network.stet keeps the tightest chain of limits between every two steps, adding one limit at a time. A window's ends are a step's chains to and from the calendar, and a limit that would close a negative loop is a conflict. Since the chains themselves are kept, they also answer "Why not sooner?". If a loop could run through two limits that were refused, schedule.stet makes a second pass in which pins and deadlines may slip, to find the worst.
+Every requirement becomes a limit of the form "this is at most n days after that" (requirements.stet). A recorded ready date goes in as the days from its step's pin, and so does today, for a marked step that's late. Safe windows come from a second run of the same solver, on the ends of the ranges. network.stet keeps the tightest chain of limits between every two steps, adding one limit at a time. A window's ends are a step's chains to and from the calendar, and a limit that would close a negative loop is a conflict. Since the chains themselves are kept, they also answer "Why not sooner?". If a loop could run through two limits that were refused, schedule.stet makes a second pass in which pins and deadlines may slip, to find the worst.
 
 desk.stet holds the open plan and makes every change to it, sketching.stet follows the pointer on the board, and app.stet puts the views together.
 
