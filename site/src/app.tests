@@ -1,6 +1,6 @@
 import json
 import test_tabs { css, open_blank_tab, open_tab }
-import ./helpers { open_cafe, verdict, windows }
+import ./helpers { open_cafe, open_plan, strips, verdict, windows }
 import ./rules/binder { Binder }
 import ./rules/plan { Details, Link, Plan, Spot, max_steps }
 
@@ -67,4 +67,21 @@ test "the largest plan can be worked on, and takes no more steps" {
   expect windows(tab)[79] == "Dec 24 only"
   tab.click("Add step")
   expect tab.is_visible("A plan can have up to 80 steps.")
+}
+
+test "so it can with a range on every step" {
+  set_time_limit(120s)
+  var plan = largest_plan()
+  for step in copy plan.steps {
+    plan.set_details(step.id, Details { ..step.details, quickest: 1, slowest: 2 + step.id % 2 })
+  }
+
+  // Forty of the steps before the last may each take a day longer.
+  tab = open_plan(plan)
+  expect strips(tab)[79] == "Safe Dec 3 – Dec 24"
+  tab.type("Try a date for Step 1", "21")
+  expect strips(tab)[79] == "Safe Dec 24 only"
+  tab.type("Try a date for Step 1", "22")
+  for button in ["Pin it", "Show why"] { tab.click(button) }
+  expect tab.texts(css(".stamp b")) == ["1 day"] and tab.count(css(".step-card.blamed")) == 80
 }
