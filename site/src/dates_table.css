@@ -2,5 +2,6 @@
 .safe { color: var(--fits); font-weight: 600 }
 .not-safe { color: var(--risk) }
 
-/* With eight columns, the titles would otherwise be cut short. */
-.dates-table :global(thead th *) { overflow: visible; white-space: normal }
+/* With eight columns, titles and cells would otherwise be cut short. */
+.dates-table :global(thead th *) { overflow: visible; white-space: normal; line-height: 1.15 }
+.dates-table :global(tbody td) { white-space: normal }
