@@ -197,6 +197,18 @@ pub fn renew(edit plan: Plan, renewal: Renewal) -> StepId? {
     plan.wire(Link { ..need, to: id })
   }
 
+  // Until it's tied to its original, each link is either one that was there or a need that's kept.
+  prove every link in plan.links {
+    if link.to == id {
+      renewal.is_inherited(id, link, before.links)
+    } else {
+      renewal.is_carried_over(id, link, before.links)
+    }
+  } by {
+    prove plan.links.has(link)
+    cases link.to == id
+  }
+
   max_age = if renewal.is_extension { some(shortest_life) } else { none }
   plan.wire(Link { from: renewal.original, to: id, max_age })
   prove plan.links.has(Link { from: renewal.original, to: id, max_age })

@@ -139,6 +139,8 @@ pub fn limits_of(plan: Plan, today: Day, basis: Basis) -> List<Limit> {
   for at, link in plan.links {
     invariant has_step_limits(limits, plan, today, basis, calendar)
       and has_link_limits(limits, plan, today, basis, at)
+
+    // So far, the limits say just what all the steps and the first few links do.
     invariant means_the_same(limits, plan, today, basis, calendar, at)
 
     limits.append(link_limits(plan, today, basis, link))

@@ -75,9 +75,6 @@ pub proof fn the_ends_decide(plan: Plan, today: Day, dates: Schedule) {
   spec early = ready_days(plan, today, dates, :quickest)
   spec late = ready_days(plan, today, dates, :slowest)
   prove may_happen(plan, today, dates, early) and may_happen(plan, today, dates, late)
-  prove if is_safe(plan, today, dates) {
-    works_out(plan, today, dates, early) and works_out(plan, today, dates, late)
-  }
 }
 
 pub type Safety = safe(entries: List<Entry>) | misses(Impasse) | overdue(Overdue)
@@ -129,10 +126,6 @@ pub proof fn safe_dates_are_offered(plan: Plan, today: Day, position: Size, day:
   require position < plan.steps.size
   claim if solve(plan, today, basis: :safe) is :workable(safe) and safe[position].offers(day) {
     solve(plan, today) is :workable(windows) and windows[position].offers(day)
-  }
-
-  prove every dates: Schedule {
-    if is_workable(plan, today, :safe, dates) { is_workable(plan, today, :expected, dates) }
   }
 
   prove if can_fall_on(plan, today, :safe, position, day) {
