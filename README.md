@@ -21,7 +21,7 @@ The menu at the top holds your plans and three examples, whose numbers are made 
 
 ## How days are counted
 
-- All days are whole calendar days. Weekends and holidays count like any others.
+- All days are whole calendar days. In waits, ages and windows, weekends and holidays count like any others.
 - A step's date is the day that it's ordered, filed or started. It's expected to be **ready** a set number of days later, its "Days it takes". Windows count just that, and safe windows count its whole range.
 - A wait and an age both count from the day that the earlier step is ready to the later step's date. Both ends are allowed, so a document that's good for 30 days can be used on the 30th.
 - A deadline is for being ready, and "Not before" is for starting.
@@ -29,6 +29,17 @@ The menu at the top holds your plans and three examples, whose numbers are made 
 - Each window stands alone. Choosing a date in one may narrow the others.
 - Any date can be pinned, even outside its window, because a real date is a fact. The form warns first.
 - A plan has at most 80 steps, and dates that you enter run from 2000 to 2199. A count is a whole number of days from 0 to 3,650, and a field that's given anything else says so.
+
+## A weekday to act on
+
+Offices are shut on Saturdays and Sundays, so the page suggests a weekday, for every kind of step. **Holidays aren't allowed for.**
+
+- "Most pressing" names the weekday. If a step's last day is at the weekend, it and the to-do list both count to the Friday before.
+- "Date to pin" starts at the first day of the window, or at the Monday after if that's at the weekend. A date that you're trying takes its place, and in an impossible plan it starts at today.
+- All three go by safe windows where there are any.
+- **A window that's all weekend keeps its own days,** since the Friday would be too early or already past, and the Monday too late. "Most pressing" then names its Saturday or Sunday, and "Date to pin" starts at its first day. That goes for a safe window too, even if the ordinary one has a weekday.
+- The list is in the order that the windows really close, and "Most pressing" is its first step. So a step that can only be on a Saturday comes before one that closes that Sunday and counts to Friday.
+- "Too early" counts to the day that the window really opens. A weekend date can be tried, pinned or recorded, and pinning a weekday may leave another step only a weekend.
 
 ## Real dates
 
