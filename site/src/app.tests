@@ -24,7 +24,7 @@ test "on a phone, a conflict is repaired by touch, and nothing spills over the s
 
   expect not tab.overflows_horizontally(css("html"))
   expect verdict(tab)
-    == "Everything fits. Most pressing: Asbestos survey renewal, by May 6 (in 66 days)."
+    == "Everything fits. Most pressing: Asbestos survey renewal, by Thu, May 6 (in 66 days)."
 }
 
 test "clicking and typing at random never breaks the page" {

@@ -17,7 +17,7 @@ test "both windows are shown, and are the same after a reload and from a file" {
   for opened in [tab, other] {
     expect opened.texts(css(".when")) == [span(16, 76), span(60, 90)]
     expect verdict(opened)
-      == "Everything fits. Most pressing, going by safe windows: Survey, by Apr 25 (in 55 days)."
+      == "Everything fits. Most pressing, going by safe windows: Survey, by Fri, Apr 23 (in 53 days)."
     expect opened.texts(css(".to-do small"))[0] == "Too early. Its safe window opens in 20 days."
     expect strips(opened) == [safe(20, 55), safe(60, 80)]
   }
@@ -99,7 +99,7 @@ test "the to-do list goes by safe windows and says so, until there are none" {
     "Soils",
     "Order it within 10 days.",
     "Title",
-    "Order it within 20 days.",
+    "Order it within 18 days.",
   ]
   give_range(tab, "Soils", slowest: "51")
   tab.click("Close")
@@ -122,7 +122,7 @@ test "a pin just outside the safe window is forecast to cost a day, and the top 
   tab.click("Pin")
   expect windows(tab)[1] == span(70, 90) and strips(tab) == ["No safe window"]
   expect verdict(tab).starts_with(
-    "It fits, but no schedule is safe. A safe schedule misses by 1 day. Most pressing: Permit, by May 30"
+    "It fits, but no schedule is safe. A safe schedule misses by 1 day. Most pressing: Permit, by Fri, May 28"
   )
   expect tab.count(css(".impossible, .blamed")) == 0
 }

@@ -8,6 +8,7 @@ import ./rules/examples { Example }
 import ./rules/plan { Day }
 import ./rules/requirements { Basis }
 import ./rules/waiting { unanswered }
+import ./rules/weekdays { last_day_to_act }
 import ./words
 
 pub view Sidebar() {
@@ -73,11 +74,11 @@ fn advice(entry: Entry, today: Day, basis: Basis) -> Text {
     return "Too early. Its {noun} opens {words.from_today(window.earliest, today)}."
   }
 
-  latest = window.latest else return "{verb} it any time."
-  if latest == today {
+  last = last_day_to_act(window) else return "{verb} it any time."
+  if last == today {
     "{verb} it today."
   } else {
-    "{verb} it within {words.days(latest - today)}."
+    "{verb} it within {words.days(last - today)}."
   }
 }
 

@@ -16,7 +16,8 @@ test "the first visit shows the example's windows" {
     "Title report", "Building permit",
   ]
   expect windows(tab) == first_windows
-  expect verdict(tab) == "Everything fits. Most pressing: Neighbor notice, by Apr 14 (in 44 days)."
+  expect verdict(tab)
+    == "Everything fits. Most pressing: Neighbor notice, by Wed, Apr 14 (in 44 days)."
 }
 
 test "trying a date tightens the other windows, and Cancel lets them go" {

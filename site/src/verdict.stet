@@ -8,6 +8,7 @@ import ./rules/requirements { Basis }
 import ./rules/safety { is_at_risk }
 import ./rules/schedule { Impasse }
 import ./rules/waiting { Overdue, most_overdue }
+import ./rules/weekdays { last_day_to_act }
 import ./words
 
 pub view Verdict() {
@@ -60,7 +61,7 @@ fn shortfall(subject: Str, impasse: Impasse) -> Text {
 
 fn most_pressing(to_do: [Entry], today: Day, basis: Basis) -> Text {
   next = to_do.first() else return "Every date is pinned."
-  latest = next.window.latest else return "Nothing that’s still to do has a last day."
+  last = last_day_to_act(next.window) else return "Nothing that’s still to do has a last day."
   lead = if basis == :safe { "Most pressing, going by safe windows" } else { "Most pressing" }
-  "{lead}: {next.step.details.name}, by {words.date(latest, today)} ({words.from_today(latest, today)})."
+  "{lead}: {next.step.details.name}, by {words.weekday_and_date(last, today)} ({words.from_today(last, today)})."
 }

@@ -17,6 +17,10 @@ pub fn date(day: Int, today: Day) -> Text {
   locale.date(shown, if is_this_year { :month_and_day } else { :medium })
 }
 
+pub fn weekday_and_date(day: Int, today: Day) -> Text {
+  "{locale.date(time.Date.from_day_number(day), :short_weekday)}, {date(day, today)}"
+}
+
 pub fn full_date(day: Int) -> Text { locale.date(time.Date.from_day_number(day), :full) }
 
 pub fn from_today(day: Int, today: Day) -> Text {

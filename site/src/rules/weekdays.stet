@@ -1,0 +1,37 @@
+// The days to suggest for acting on a step, given that offices are shut at the weekend. No window
+// changes, and holidays aren't allowed for.
+import ./network { Window }
+
+// Day 2 is Saturday, January 3, 1970.
+spec fn is_weekend(day: Int) -> Bool { (day - 2) % 7 == 0 or (day - 3) % 7 == 0 }
+
+spec fn has_weekday(window: Window) -> Bool {
+  any day: Int { window.offers(day) and not is_weekend(day) }
+}
+
+// From 0 for a Monday to 6 for a Sunday.
+fn days_since_monday(day: Int) -> Int { (day + 3).floor_mod(7) }
+
+// The day that "Most pressing" and the to-do list count to. It's none if the window has no end.
+pub fn last_day_to_act(window: Window) -> Int? {
+  claim (result is none) == (window.latest is none)
+
+  // It's the window's last weekday, or its last day if it has no weekday.
+  claim if result is some(last) and has_weekday(window) {
+    window.offers(last)
+      and not is_weekend(last)
+      and every day: Int { if window.offers(day) and day > last { is_weekend(day) } }
+  }
+
+  claim if not has_weekday(window) { result == window.latest }
+
+  latest = try window.latest
+  weekday = match days_since_monday(latest) {
+    5 => latest - 1
+    6 => latest - 2
+    else => latest
+  }
+
+  prove not is_weekend(weekday)
+  if window.offers(weekday) { weekday } else { latest }
+}

@@ -1,0 +1,118 @@
+// The weekdays that the page suggests. These tests set the date, since the day of the week matters.
+import clock { FakeClock }
+import test_tabs { BrowserTab, css, open_tab }
+import time
+import ./helpers { open_plan, verdict, windows }
+import ./rules/helpers as plans { plan_of }
+import ./rules/plan { Day, Details, Plan, day_of }
+
+with test_tabs
+
+fn date(text: Str) -> time.Date { time.Date.parse(text) else panic("that's no date") }
+
+fn day(text: Str) -> Day { day_of(date(text)) else panic("that's out of range") }
+
+fn clock_on(text: Str) -> FakeClock { FakeClock { ms: (date(text).start_of_day() + 9h).ms() } }
+
+fn to_do(tab: BrowserTab) -> List<Text> { tab.texts(css(".to-do b, .to-do small")) }
+
+fn survey(ready_by: Str) -> Plan {
+  plan_of([Details { name: "Survey", takes: 10, deadline: day(ready_by) }], [])
+}
+
+test "a last day at the weekend counts to the Friday before, and any other to itself"
+    with Clock = clock_on("2027-01-11") {
+  (ready_by, closes, named, days) = each(
+    ("2027-02-01", 22, "Fri, Jan 22", 11),
+    ("2027-02-02", 23, "Fri, Jan 22", 11),
+    ("2027-02-03", 24, "Fri, Jan 22", 11),
+    ("2027-02-04", 25, "Mon, Jan 25", 14),
+  )
+  tab = open_plan(survey(ready_by))
+  expect verdict(tab) == "Everything fits. Most pressing: Survey, by {named} (in {days} days)."
+  expect to_do(tab) == ["Survey", "Order it within {days} days."]
+
+  // The window itself is as it was.
+  expect tab.texts(css(".when")) == ["Jan 11 – Jan {closes}"]
+  expect windows(tab) == ["Jan 11 – Jan {closes}"]
+  for target in ["Dates", "Download CSV"] { tab.click(target) }
+  expect tab.downloads()[0].text().lines()[1]
+    == "Survey,2027-01-11,2027-01-{closes},{closes - 11},,"
+}
+
+test "on that Friday, it's due today" with Clock = clock_on("2027-01-22") {
+  tab = open_plan(survey("2027-02-03"))
+  expect windows(tab) == ["Jan 22 – Jan 24"]
+  expect verdict(tab) == "Everything fits. Most pressing: Survey, by Fri, Jan 22 (today)."
+  expect to_do(tab) == ["Survey", "Order it today."]
+}
+
+test "once that Friday has gone, they count to the real last day" {
+  (now, named, advice) = each(
+    ("2027-01-23", "tomorrow", "Order it within 1 day."),
+    ("2027-01-24", "today", "Order it today."),
+  )
+  with Clock = clock_on(now) {
+    tab = open_plan(survey("2027-02-03"))
+    expect verdict(tab) == "Everything fits. Most pressing: Survey, by Sun, Jan 24 ({named})."
+    expect to_do(tab) == ["Survey", advice]
+  }
+}
+
+test "a Friday before the window opens isn't named, and the list keeps its order"
+    with Clock = clock_on("2027-01-11") {
+  saturday = day("2027-01-23")
+  tab = open_plan(
+    plan_of(
+      [
+        Details { name: "Filing", kind: :filing, deadline: saturday + 1 },
+        Details { name: "Open house", kind: :event, not_before: saturday, deadline: saturday },
+      ],
+      [],
+    )
+  )
+  expect verdict(tab) == "Everything fits. Most pressing: Open house, by Sat, Jan 23 (in 12 days)."
+  expect to_do(tab) == [
+    "Open house",
+    "Too early. Its window opens in 12 days.",
+    "Filing",
+    "File it within 11 days.",
+  ]
+}
+
+test "they count back from a safe window's last day" with Clock = clock_on("2027-01-11") {
+  tab = open_plan(
+    plan_of(
+      [
+        Details { name: "Title", takes: 10, deadline: day("2027-02-06") },
+        Details { name: "Soils", takes: 10, slowest: 40, deadline: day("2027-03-05") },
+      ],
+      [],
+    )
+  )
+  expect windows(tab)[1] == "Jan 11 – Feb 23"
+  expect tab.texts(css(".safe-dates"))[1] == "Safe Jan 11 – Jan 24"
+  expect verdict(tab)
+    == "Everything fits. Most pressing, going by safe windows: Soils, by Fri, Jan 22 (in 11 days)."
+  expect to_do(tab) == ["Soils", "Order it within 11 days.", "Title", "Order it within 16 days."]
+}
+
+test "the year is given if the day that's named isn't in this one"
+    with Clock = clock_on("2027-01-09") {
+  (deadline, named) = each(
+    ("2028-01-09", "Fri, Jan 7, 2028 (in 363 days)"),
+    ("2028-01-02", "Fri, Dec 31 (in 356 days)"),
+  )
+  tab = open_plan(plan_of([Details { name: "Notice", kind: :event, deadline: day(deadline) }], []))
+  expect verdict(tab) == "Everything fits. Most pressing: Notice, by {named}."
+}
+
+test "Alder Street's notice counts to a Friday, and its soils report to a Tuesday"
+    with Clock = clock_on("2027-01-15") {
+  tab = open_tab("/")
+  expect windows(tab)[1] == "Jan 15 – Feb 28" and windows(tab)[3] == "Jan 15 – Mar 30"
+  expect verdict(tab)
+    == "Everything fits. Most pressing: Neighbor notice, by Fri, Feb 26 (in 42 days)."
+  expect to_do(tab)[..2] == ["Neighbor notice", "Start it within 42 days."]
+  expect to_do(tab)[4..6] == ["Soils report", "Order it within 74 days."]
+}
