@@ -13,6 +13,7 @@ import ./rules/plan { Day, Link, Step, StepId }
 import ./rules/requirements { Basis }
 import ./rules/safety { Safety }
 import ./rules/trail
+import ./rules/weekdays { first_day_to_act }
 import ./words
 
 pub view Inspector(step: Step) {
@@ -23,7 +24,9 @@ pub view Inspector(step: Step) {
     none
   }
 
-  live suggested: Int = @tried else @entry?.window.earliest else clock.today
+  // As in the to-do list, this goes by the safe window if there is one.
+  live first_day = entry_for(desk.pressing, step.id).map(found => first_day_to_act(found.window))
+  live suggested: Int = @tried else @first_day else clock.today
 
   <article class="inspector" data-kind={step.details.kind}>
     <header>

@@ -35,3 +35,24 @@ pub fn last_day_to_act(window: Window) -> Int? {
   prove not is_weekend(weekday)
   if window.offers(weekday) { weekday } else { latest }
 }
+
+// The day that "Date to pin" starts at.
+pub fn first_day_to_act(window: Window) -> Int {
+  // It's the window's first weekday, or its first day if it has no weekday.
+  claim if has_weekday(window) {
+    window.offers(result)
+      and not is_weekend(result)
+      and every day: Int { if window.offers(day) and day < result { is_weekend(day) } }
+  }
+
+  claim if not has_weekday(window) { result == window.earliest }
+
+  weekday = match days_since_monday(window.earliest) {
+    5 => window.earliest + 2
+    6 => window.earliest + 1
+    else => window.earliest
+  }
+
+  prove not is_weekend(weekday)
+  if window.offers(weekday) { weekday } else { window.earliest }
+}
