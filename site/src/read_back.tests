@@ -1,9 +1,10 @@
 // The claims stop where the views begin. These tests open generated plans, and check that each
 // answer is drawn on the step or the wire that it's about.
 import test_tabs { BrowserTab, css }
+import time
 import ./helpers { card, open_plan, spelled, today, verdict }
 import ./rules/chain { Limit }
-import ./rules/helpers as plans { drawn_plan }
+import ./rules/helpers as plans { drawn_plan, with_ranges }
 import ./rules/model
 import ./rules/network { Window }
 import ./rules/plan { Link, Plan }
@@ -93,5 +94,49 @@ test "each conflict in turn has its own steps and wires in red, and no others" {
     }
 
     if impasse.conflicts.size > 1 { tab.click("Next conflict") }
+  }
+}
+
+const day_names: List<Text> = ["Mon", "Tue", "Wed", "Thu", "Fri", "Sat", "Sun"]
+
+fn weekday(day: Int) -> Int { time.Date.from_day_number(day).weekday() }
+
+// The model tries every day for two years, and a step that still fits then has no last day.
+fn days_to_act(plan: Plan, position: Size, is_safe: Bool) -> (Int, Int?) {
+  days = List
+    .filled_by(730, i => today + i)
+    .filter(day => model.fits_with(plan, today, position, day, is_safe: is_safe))
+  weekdays = days.filter(day => weekday(day) <= 5)
+  choices = if weekdays.is_empty() { days } else { weekdays }
+  (choices[0], if days.has(today + 729) { none } else { choices.last() })
+}
+
+test "the top line, the to-do list and the date to pin give each step the model's weekdays" {
+  set_time_limit(120s)
+  (seed, is_ranged) = (each(0..4), each(false, true))
+  var plan = drawn_plan(seed, 7, 0, from_day: today)
+  if is_ranged { plan = with_ranges(plan, seed, 3) }
+  is_safe = is_ranged and model.fits(plan, today, is_safe: true)
+  tab = open_plan(plan)
+  (names, advice) = (tab.texts(css(".to-do b")), tab.texts(css(".to-do small")))
+  expect names.size == plan.steps.count(step => step.pin is none)
+  for row, name in names {
+    position = plan.steps.find_where(step => step.details.name == name) else panic("no such step")
+    (first, last_day) = days_to_act(plan, position, is_safe)
+    tab.press_in(card(name), "enter")
+    expect tab.value("Date to pin") == "{time.Date.from_day_number(first)}"
+
+    last = last_day else continue
+    if row == 0 {
+      expect verdict(tab).ends_with(
+        "{name}, by {day_names[weekday(last) - 1]}, {spelled(last)} (in {last - today} days)."
+      )
+    }
+
+    if model.fits_with(plan, today, position, today, is_safe: is_safe) {
+      expect advice[row].ends_with(" it within {last - today} days.")
+    } else {
+      expect advice[row].starts_with("Too early.")
+    }
   }
 }

@@ -75,11 +75,7 @@ fn advice(entry: Entry, today: Day, basis: Basis) -> Text {
   }
 
   last = last_day_to_act(window) else return "{verb} it any time."
-  if last == today {
-    "{verb} it today."
-  } else {
-    "{verb} it within {words.days(last - today)}."
-  }
+  if last == today { "{verb} it today." } else { "{verb} it within {words.days(last - today)}." }
 }
 
 view Guide() {

@@ -1,6 +1,9 @@
 // The days to suggest for acting on a step, given that offices are shut at the weekend. No window
 // changes, and holidays aren't allowed for.
 import ./network { Window }
+import ./plan { Day, Plan }
+import ./requirements { Basis }
+import ./schedule { can_fall_on, solve }
 
 // Day 2 is Saturday, January 3, 1970.
 spec fn is_weekend(day: Int) -> Bool { (day - 2) % 7 == 0 or (day - 3) % 7 == 0 }
@@ -18,9 +21,9 @@ pub fn last_day_to_act(window: Window) -> Int? {
 
   // It's the window's last weekday, or its last day if it has no weekday.
   claim if result is some(last) and has_weekday(window) {
-    window.offers(last)
-      and not is_weekend(last)
-      and every day: Int { if window.offers(day) and day > last { is_weekend(day) } }
+    window.offers(last) and not is_weekend(last) and every day: Int {
+      if window.offers(day) and day > last { is_weekend(day) }
+    }
   }
 
   claim if not has_weekday(window) { result == window.latest }
@@ -40,9 +43,9 @@ pub fn last_day_to_act(window: Window) -> Int? {
 pub fn first_day_to_act(window: Window) -> Int {
   // It's the window's first weekday, or its first day if it has no weekday.
   claim if has_weekday(window) {
-    window.offers(result)
-      and not is_weekend(result)
-      and every day: Int { if window.offers(day) and day < result { is_weekend(day) } }
+    window.offers(result) and not is_weekend(result) and every day: Int {
+      if window.offers(day) and day < result { is_weekend(day) }
+    }
   }
 
   claim if not has_weekday(window) { result == window.earliest }
@@ -55,4 +58,21 @@ pub fn first_day_to_act(window: Window) -> Int {
 
   prove not is_weekend(weekday)
   if window.offers(weekday) { weekday } else { window.earliest }
+}
+
+// The harm that must never happen is that she's pointed to a day that has gone, or to one that
+// breaks the plan, or on the safe basis leaves it unsafe.
+pub proof fn days_to_act_work(plan: Plan, today: Day, basis: Basis, position: Size) {
+  require position < plan.steps.size and plan.steps[position].pin is none
+  claim if solve(plan, today, basis: basis) is :workable(windows) {
+    first = first_day_to_act(windows[position])
+    last = last_day_to_act(windows[position]) else first
+    today <= first <= last
+      and can_fall_on(plan, today, basis, position, first)
+      and can_fall_on(plan, today, basis, position, last)
+  }
+
+  prove every day: Int {
+    if can_fall_on(plan, today, basis, position, day) { day >= today }
+  }
 }
