@@ -90,6 +90,7 @@ The rules are in site/src/rules, which has no vars or views. "Workable" is defin
 - **Any date in a safe window leaves a schedule that works however early or late each step is ready within its range,** and no date outside it does. It's in the ordinary window too. A plan is only said to have no safe schedule if it has none. What's said below of conflicts, figures and renewals holds for a safe schedule's as well.
 - **A step that's still awaited hasn't come.** Nothing that needs it is offered a day before today plus its wait. There are no safe windows or safe figures while a step is overdue, and the step that's named is the most overdue, with its days. "Has it come?" is asked of just the steps given above.
 - **A date can be tried just when it's on offer,** for a step that isn't pinned, up to the end of 2199. Pinning it never makes that plan impossible on that day.
+- **A suggested day works.** The days that are worked out for "Date to pin", "Most pressing" and the to-do list are the first and last weekdays of the window that they go by, or its own ends if it has no weekday. For a step that isn't pinned, neither is before today, and each leaves a workable schedule, or a safe one if it's from a safe window.
 - **A recorded ready date is what counts.** No step is offered a day before its wait from that date is over, or after its maximum age, whatever the pin and the quote are. No plan fits if that date is after its step's deadline.
 - **Pins and recorded ready dates never move.** A pinned step is offered its own date and no other. Every change that any handler saves keeps all of them, apart from these:
   - Pinning gives a date to one step, and only if it has none. Correcting changes one step's pin, and no ready date.
@@ -112,6 +113,7 @@ The rules are in site/src/rules, which has no vars or views. "Workable" is defin
 **Only tested**
 
 - That the views put each window, trial and red mark in the right place. Ten generated plans are read back from the page, besides the examples. Safe windows and marks are read back on plans that were worked out by hand.
+- That the top line, the to-do list and "Date to pin" show those suggested days, from the right window, so that the first two count to the same day. Eight generated plans are read back and compared with a model, besides those that were worked out by hand.
 - That the forms forecast the change that they then make, and that a renewal that mends one conflict of two is said to help.
 - That Renew suggests the right uses, which is compared with a model on generated plans, and that the forecast names the ticked needs whenever the plan would fit without them.
 - That a plan with no range or mark keeps the conflicts and spreadsheet that it had, and that a range changes no ordinary window or conflict.
@@ -136,7 +138,7 @@ In case a definition is wrong, the solver is also compared with plain models tha
 
 ## How it works
 
-Every requirement becomes a limit of the form "this is at most n days after that" (requirements.stet). A recorded ready date goes in as the days from its step's pin, and so does today, for a marked step that's late. Safe windows come from a second run of the same solver, on the ends of the ranges. network.stet keeps the tightest chain of limits between every two steps, adding one limit at a time. A window's ends are a step's chains to and from the calendar, and a limit that would close a negative loop is a conflict. Since the chains themselves are kept, they also answer "Why not sooner?". If a loop could run through two limits that were refused, schedule.stet makes a second pass in which pins and deadlines may slip, to find the worst.
+Every requirement becomes a limit of the form "this is at most n days after that" (requirements.stet). A recorded ready date goes in as the days from its step's pin, and so does today, for a marked step that's late. Safe windows come from a second run of the same solver, on the ends of the ranges. network.stet keeps the tightest chain of limits between every two steps, adding one limit at a time. A window's ends are a step's chains to and from the calendar, and a limit that would close a negative loop is a conflict. Since the chains themselves are kept, they also answer "Why not sooner?". If a loop could run through two limits that were refused, schedule.stet makes a second pass in which pins and deadlines may slip, to find the worst. weekdays.stet picks the days to suggest from a finished window, so the solver knows nothing of weekends.
 
 desk.stet holds the open plan and makes every change to it, sketching.stet follows the pointer on the board, and app.stet puts the views together.
 
