@@ -79,6 +79,9 @@ test "so it can with a range on every step" {
   // Forty of the steps before the last may each take a day longer.
   tab = open_plan(plan)
   expect strips(tab)[79] == "Safe Dec 3 – Dec 24"
+  expect verdict(tab).ends_with("Step 1, by Mon, Mar 22 (in 21 days).")
+  tab.click("Open Step 2")
+  expect tab.value("Date to pin") == "2027-03-05"
   tab.type("Try a date for Step 1", "21")
   expect strips(tab)[79] == "Safe Dec 24 only"
   tab.type("Try a date for Step 1", "22")
