@@ -86,29 +86,35 @@ The rules are in site/src/rules, which has no vars or views. "Workable" is defin
 **Proved**
 
 - **Every plan gets an answer.** The solver always ends, and never panics or overflows, unless it runs out of memory.
-- **Any date in a window leaves a workable schedule** for all the other steps, and no date outside it does. No window is empty. The list that the views draw from has each step once, with its own window, and the to-do list has the unpinned ones in the order that their windows close.
-- **Any date in a safe window leaves a schedule that works however early or late each step is ready within its range,** and no date outside it does. It's in the ordinary window too. A plan is only said to have no safe schedule if it has none. What's said below of conflicts, figures and renewals holds for a safe schedule's as well.
-- **A step that's still awaited hasn't come.** Nothing that needs it is offered a day before today plus its wait. There are no safe windows or safe figures while a step is overdue, and the step that's named is the most overdue, with its days. "Has it come?" is asked of just the steps given above.
-- **A date can be tried just when it's on offer,** for a step that isn't pinned, up to the end of 2199. Pinning it never makes that plan impossible on that day.
-- **A suggested day works.** The days that are worked out for "Date to pin", "Most pressing" and the to-do list are the first and last weekdays of the window that they go by, or its own ends if it has no weekday. For a step that isn't pinned, neither is before today, and each leaves a workable schedule, or a safe one if it's from a safe window.
-- **A recorded ready date is what counts.** No step is offered a day before its wait from that date is over, or after its maximum age, whatever the pin and the quote are. No plan fits if that date is after its step's deadline.
-- **Pins and recorded ready dates never move.** A pinned step is offered its own date and no other. Every change that any handler saves keeps all of them, apart from these:
+- **Any date in a window leaves a workable schedule** for all the other steps, and no date outside it does. No window is empty. Each step is listed once, with its own window, and the to-do list has the unpinned ones in the order that their windows close.
+- **Any date in a safe window leaves a schedule that works however early or late each step is ready within its range,** and no date outside it does. It's in the ordinary window too. A plan is only said to have no safe schedule if it has none. The rules below on conflicts, figures and renewals hold for safe schedules too.
+- **A step that's marked "Still waiting" hasn't come.** Nothing that needs it is offered a day before today plus its wait. While a step is overdue there are no safe windows or safe figures, and the most overdue step is named, with its days. "Has it come?" is asked of just the steps that "Still waiting" above describes.
+- **A date can be tried just when it's in an unpinned step's window,** up to the end of 2199. Pinning it leaves the plan workable that day, though it may leave no safe schedule.
+- **A suggested day works.** "Date to pin" gets its window's first weekday, and "Most pressing" and the to-do list get its last. A window with no weekday gives its own ends. Neither day is before today, and each leaves a workable schedule, or a safe one if it's from a safe window. An impossible plan has no such days.
+- **A recorded ready date is what counts,** whatever the step's pin and "Days it takes" are. Nothing that needs the step is offered a day before its wait from that date is over, or after its maximum age. No plan fits if that date is after the step's deadline.
+- **Pins and recorded ready dates never move.** A pinned step is offered its own date and no other. Every change to a plan keeps all of these dates, apart from the following:
   - Pinning gives a date to one step, and only if it has none. Correcting changes one step's pin, and no ready date.
   - Recording or clearing changes one step's ready date, and no pin.
-  - Unpinning clears both of that step's dates. Removing a step loses that step alone, and comes after a yes if it's pinned.
-  - Undo and Redo replace the whole plan, and deleting a plan loses it, after a yes.
+  - Unpinning clears both of that step's dates.
+  - Removing a step loses its dates and its wires, and no other step's dates. It asks first if the step is pinned.
+  - Undo and Redo replace the whole plan. Deleting a plan loses it, and asks first.
 
-  The compiler checks that only their own controls and keyboard commands reach these, and that nothing else writes to storage, apart from adding or opening a plan and the first visit's save. What those three write is only tested.
-- **An impossible plan shows why.** A plan is only called impossible if no schedule works, and it then has at least one conflict. Each conflict is a closed loop of the plan's own requirements, which passes no step twice. Whatever dates are chosen, the days over those requirements, less any to spare, come to exactly the days that it misses by. The two dates worked out for it belong to one step, and are that far apart. Each date along a trail is the one before it, moved by its requirement. The steps and wires that are picked to be red are those of the conflict, and no others.
-- **The figure for the whole plan** is that of the worst conflict that's listed, and none is listed before a worse one. Unless it's marked "at least", the plan has no worse one, listed or not. It's only marked so in the case given above.
-- **A renewal drops nothing.** It adds one unpinned step, with the range that was asked for, and changes no other. Every wait and age survives, on the renewal if it was taken over and otherwise where it was, and it's given each ticked need with the same wait and age. The only other new wire is the one from the original. It's refused only if there's no room or nothing that it serves can go stale, and the plan is then as it was.
-- **A renewal does what was said.** If it's said to repair the plan, the renewed plan is workable, with the window that was given, and each of its schedules keeps every ticked need. If it's said that it would fit without those, it would. If it's said to miss, the renewed plan has that figure. If it's said to help, it leaves no conflict that's worse than the plan's figure was, listed or not.
+  Only their own controls and keys can do these things. The page also saves when you add or open a plan, and on your first visit, and what it saves then is only tested.
+- **An impossible plan shows why.** A plan is only called impossible if no schedule works, and it then has at least one conflict.
+  - A conflict is a closed loop of the plan's own requirements, which passes no step twice. Added up, they fall short by exactly the days that it misses by, whatever dates are chosen.
+  - Its "Not before" and "Not after" dates belong to one step, and are that many days apart. Each date that leads to them is the one before it, moved by one requirement. So a pinned step along the way may be shown on a date that isn't its pin.
+  - The steps and wires that are picked to be red are those of the conflict, and no others.
+- **The days that a whole plan misses by** are those of the first conflict that's listed, and the list is worst first. The plan has no worse one, listed or not, unless it's said to miss by "at least" those days. That's only said if there are several conflicts, and some waits and ages contradict each other on any dates.
+- **Adding a renewal drops nothing.** It adds one unpinned step, with the range that was asked for, and changes no other. Every wait and age survives, on the renewal if it was taken over and otherwise where it was. The renewal is given each ticked need with the same wait and age, and the only other new wire is the one from the original. It's refused only if there's no room or nothing that it serves can go stale, and the plan is then as it was. Removing a renewal doesn't give its wires back to the original.
+- **A renewal does what was said.** If it's said to repair the plan, the renewed plan is workable with every ticked need, and the renewal has the window that was given. If it's said that the plan would fit without those needs, it would. If it's said to miss, the renewed plan has that figure. If it's said to help, no conflict that's left, listed or not, misses by more than the plan did.
 
 **Where the proofs stop**
 
-- They cover the answers, and not what a view draws from them, or which plan, step and date a control passes in.
-- Apart from the solver, the lists of windows and safe windows, and the picking of what's red, they're about calls that return. Renewals, trails, layout and views aren't proved free of panics.
-- The claim about handlers compares each change with the plan that desk.stet read just before it, and trusts that file to say which kind of change it is, and to store the result. It also rests on Stet's experimental model of a page.
+- **A workable or safe schedule may need a weekend or a holiday.** That goes for the schedule that a suggested weekday leaves, too.
+- **They take the plan's word for what has come.** A late step that isn't marked "Still waiting" counts as having come, even for safe windows once its slowest day has passed. A recorded ready date counts as certain, even if it's in the future.
+- They cover the answers that are worked out. Showing them is only tested, and so are reading today's date and passing in the right plan, step, date and counts from a form.
+- The solver, the lists of windows and safe windows, and the picking of what's red are proved never to panic. Renewals, a conflict's dates, layout and views aren't, so their rules hold whenever they give an answer.
+- That real dates never move is proved of each change that's handed over to be saved. It trusts desk.stet to say which kind of change that is, and to store it, and it rests on Stet's experimental model of a page. Two tabs that save at the same moment can still lose a change.
 
 **Only tested**
 
