@@ -1,12 +1,19 @@
-// What the page tests share. Their clock begins on Monday, March 1, 2027.
+// What the page tests share. Their clock begins on Monday, March 1, 2027, unless they set it.
+import clock { FakeClock }
 import json
 import test_tabs { BrowserTab, css, open_blank_tab, open_tab }
 import time
 import ./rules/binder { Binder }
 import ./rules/helpers as plans { plan_of }
-import ./rules/plan { Day, Days, Details, Link, Plan }
+import ./rules/plan { Day, Days, Details, Link, Plan, day_of }
 
 pub const today: Day = 20_878
+
+fn date_of(text: Str) -> time.Date { time.Date.parse(text) else panic("that's no date") }
+
+pub fn day(text: Str) -> Day { day_of(date_of(text)) else panic("that's out of range") }
+
+pub fn clock_on(text: Str) -> FakeClock { FakeClock { ms: (date_of(text).start_of_day() + 9h).ms() } }
 
 // The windows of the Alder Street addition, worked out by hand.
 pub const first_windows: List<Text> = [

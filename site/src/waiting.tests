@@ -1,10 +1,10 @@
 import test_tabs { BrowserTab, css, open_tab }
 import ./helpers {
-  come_back, late_review, open_plan, saved_plans, select, span, today, trail, typed, upload,
-  verdict, windows,
+  clock_on, come_back, day, late_review, open_plan, saved_plans, select, span, today, trail, typed,
+  upload, verdict, windows,
 }
 import ./rules/helpers as plans { plan_of }
-import ./rules/plan { Details }
+import ./rules/plan { Details, Link }
 
 with test_tabs
 
@@ -116,4 +116,42 @@ test "the top line and a forecast name the step that's most overdue, and each ca
   tab.type("Pinned date", typed(-5))
   expect tab.texts(css(".forecast"))
     == ["Everything would fit, but nothing is safe while Survey is overdue."]
+}
+
+fn open_december_review(ready_by: Str) -> BrowserTab {
+  var plan = plan_of(
+    [
+      Details { name: "Review", takes: 30, slowest: 35 },
+      Details { name: "Permit", deadline: day(ready_by) },
+    ],
+    [Link { from: 1, to: 2, wait: 40 }],
+  )
+  plan.set_pin(1, day("2026-12-01"))
+  open_plan(plan)
+}
+
+test "Enter on “Still waiting” doesn't answer the question, and Space does"
+    with Clock = clock_on("2027-01-11") {
+  tab = open_december_review("2027-02-15")
+  before = saved_plans(tab)
+  tab.press_in("Record", "tab")
+  expect tab.is_focused("Still waiting")
+  tab.press("enter")
+  expect saved_plans(tab) == before and questions(tab) == ["Review"]
+  tab.press("space")
+  expect verdict(tab) == "Nothing fits. The plan misses by 5 days. Review is 6 days overdue."
+}
+
+test "Enter after a click on the box leaves the mark, and Enter in “Ready on” records"
+    with Clock = clock_on("2027-01-11") {
+  tab = open_december_review("2027-03-15")
+  select(tab, "Review")
+  tab.click("Still waiting")
+  tab.press("enter")
+  expect verdict(tab).contains("Review is 6 days overdue.")
+  expect tab.is_checked("Still waiting") and not saved_plans(tab).contains("\"ready\"")
+  tab.type("Ready on", "2027-01-08")
+  tab.press("enter")
+  expect tab.is_visible("Recorded as ready on Jan 8") and not saved_plans(tab).contains("waiting")
+  expect windows(tab)[1] == "Feb 17 – Mar 15"
 }

@@ -1,18 +1,10 @@
 // The weekdays that the page suggests. These tests set the date, since the day of the week matters.
-import clock { FakeClock }
 import test_tabs { BrowserTab, css, open_tab }
-import time
-import ./helpers { choose, give_range, open_plan, select, verdict, windows }
+import ./helpers { choose, clock_on, day, give_range, open_plan, select, verdict, windows }
 import ./rules/helpers as plans { plan_of }
-import ./rules/plan { Day, Days, Details, Link, Plan, day_of }
+import ./rules/plan { Days, Details, Link, Plan }
 
 with test_tabs
-
-fn date(text: Str) -> time.Date { time.Date.parse(text) else panic("that's no date") }
-
-fn day(text: Str) -> Day { day_of(date(text)) else panic("that's out of range") }
-
-fn clock_on(text: Str) -> FakeClock { FakeClock { ms: (date(text).start_of_day() + 9h).ms() } }
 
 fn to_do(tab: BrowserTab) -> List<Text> { tab.texts(css(".to-do b, .to-do small")) }
 
