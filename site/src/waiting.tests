@@ -155,3 +155,47 @@ test "Enter after a click on the box leaves the mark, and Enter in “Ready on�
   expect tab.is_visible("Recorded as ready on Jan 8") and not saved_plans(tab).contains("waiting")
   expect windows(tab)[1] == "Feb 17 – Mar 15"
 }
+
+// The name of each control that Tab reaches in the sidebar.
+fn sidebar_controls(tab: BrowserTab) -> List<Text> {
+  var names = List<Text>()
+  tab.press_in(css("aside"), "tab")
+  while tab.count(css("aside :focus-within")) > 0 {
+    name = tab.name_of(css("aside :is(input, button):focus-within"))
+    if not names.has(name) { names.push(name) }
+    tab.press("tab")
+  }
+
+  names
+}
+
+// A claim says which form can record a date, but not which of its controls the browser sends it
+// from.
+test "of all the sidebar's controls, only “Ready on” and Record let a key record a ready date" {
+  set_time_limit(120s)
+  (is_selected, is_marked) = each((false, false), (true, false), (true, true))
+  var plan = late_review(40)
+  plan.set_waiting(1, is_marked)
+  tab = open_plan(plan)
+  before = saved_plans(tab)
+  if is_selected { select(tab, "Review") }
+
+  var recorders = List<Text>()
+  for name in sidebar_controls(tab) {
+    for key in ["enter", "shift+enter", "space"] {
+      tab.press_in(name, key)
+      if saved_plans(tab).contains("\"ready\"") { recorders.push("{key} on {name}") }
+      tab.store(:unsent, "permit-plans", before)
+      tab.reload()
+      if is_selected { select(tab, "Review") }
+    }
+  }
+
+  expect recorders == [
+    "enter on Ready on",
+    "shift+enter on Ready on",
+    "enter on Record",
+    "shift+enter on Record",
+    "space on Record",
+  ]
+}
