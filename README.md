@@ -64,6 +64,7 @@ Offices are shut on Saturdays and Sundays, so the page suggests a weekday, for e
 
 - The sidebar asks "Has it come?" of each pinned step that can take a day or more at its slowest, has no recorded ready date, and was expected before today. Until you record its date or mark it "Still waiting", it counts as having come when expected. Either answer ends the question.
 - Any pinned step with no recorded ready date can be marked in its details. Recording or unpinning clears the mark, and correcting the pin doesn't.
+- A click or Space ticks "Still waiting", and Enter on it does nothing. Only Record, or Enter in "Ready on", records a date.
 - A marked step can't be ready before today. Any of its quickest, expected and slowest ready days that has passed becomes today, as the days go by.
 - A marked step whose slowest day has passed is **overdue**, with or without a range. While any is, nothing is called safe, and the page names the worst in place of safe windows and safe figures. Of two that tie, that's the one that was added first.
 - No range, mark or passing day moves a pin or a recorded ready date.

@@ -3,5 +3,6 @@ form > button { align-self: end }
 .forecast { grid-column: 1 / -1; color: var(--fits); font-size: 0.88rem; font-weight: 600 }
 .forecast.at-risk { color: var(--risk) }
 .forecast.impossible { color: var(--conflict) }
+.ready { display: grid; gap: 0.3rem }
 .ready p { grid-column: 1 / -1; display: flex; gap: 0.5rem; align-items: center; justify-content: space-between; margin: 0; font-size: 0.88rem }
-.waiting { grid-column: 1 / -1; justify-self: start }
+.waiting { justify-self: start }

@@ -80,28 +80,33 @@ pub view ReadyForm(step: Step, pin: Day) {
   live refusal = refusal_of(@date, pin, @day)
 
   <Follow field={edit @date} value={@ready_date}/>
-  <form class="ready" on.submit={if @day is not none { desk.record_ready(step.id, @day) }}>
-    <p>
-      if step.ready is none {
-        <span>"Expected to be ready on {words.date(@ready, clock.today)}"</span>
-      } else {
-        <b>"Recorded as ready on {words.date(@ready, clock.today)}"</b>
-        <button
-          type="button"
-          class="small"
-          aria-label="Clear the ready date"
-          on.click={desk.record_ready(step.id, none)}
-        >
-          "Clear"
-        </button>
-      }
-    </p>
-    <label>
-      "Ready on"
-      <input type="date" min={first_date} max={last_date} required value={edit @date}/>
-    </label>
-    <button disabled={@day is none or @day == step.ready or @refusal is not none}>"Record"</button>
-    if @refusal is some(reason) { <output class="forecast impossible">{reason}</output> }
+  <div class="ready">
+    <form on.submit={if @day is not none { desk.record_ready(step.id, @day) }}>
+      <p>
+        if step.ready is none {
+          <span>"Expected to be ready on {words.date(@ready, clock.today)}"</span>
+        } else {
+          <b>"Recorded as ready on {words.date(@ready, clock.today)}"</b>
+          <button
+            type="button"
+            class="small"
+            aria-label="Clear the ready date"
+            on.click={desk.record_ready(step.id, none)}
+          >
+            "Clear"
+          </button>
+        }
+      </p>
+      <label>
+        "Ready on"
+        <input type="date" min={first_date} max={last_date} required value={edit @date}/>
+      </label>
+      <button disabled={@day is none or @day == step.ready or @refusal is not none}>
+        "Record"
+      </button>
+      if @refusal is some(reason) { <output class="forecast impossible">{reason}</output> }
+    </form>
+    // Inside the form, Enter on this box would send it, and so record the opposite answer.
     if step.ready is none {
       <label class="waiting">
         <input
@@ -112,5 +117,5 @@ pub view ReadyForm(step: Step, pin: Day) {
         "Still waiting"
       </label>
     }
-  </form>
+  </div>
 }
