@@ -1,5 +1,7 @@
 import test_tabs { BrowserTab, css, open_tab, role }
-import ./helpers { first_windows, open_stale_survey, pin, saved_plans, select, windows }
+import ./helpers {
+  clock_on, first_windows, open_cafe, open_stale_survey, pin, saved_plans, select, windows,
+}
 
 with test_tabs
 
@@ -112,4 +114,48 @@ test "removing a pinned step asks first, by button or by key, and removing anoth
   expect tab.is_visible("Its pinned date and its ready date go with it.")
   tab.click("Remove")
   expect tab.texts(css(".step-card strong")) == ["Permit"]
+}
+
+fn question(tab: BrowserTab) -> List<Text> { tab.texts(css("dialog :is(h2, p)")) }
+
+test "removing a renewal asks first, since the office's limit goes with it"
+    with Clock = clock_on("2027-01-11") {
+  tab = open_cafe()
+  for button in ["Renew Asbestos survey", "Add renewal"] { tab.click(button) }
+  renewed = saved_plans(tab)
+  tab.click("Remove step")
+  expect question(tab) == [
+    "Remove “Asbestos survey renewal”?",
+    "It can be at most 90 days old for Alteration permit. That limit goes too.",
+  ]
+  tab.click("Cancel")
+  expect saved_plans(tab) == renewed and tab.texts(css(".offer strong")) == ["Jan 11 – Mar 18"]
+  expect tab.count(css(".step-card")) == 6 and tab.count(css(".wire-label")) == 6
+  for button in ["Remove step", "Remove"] { tab.click(button) }
+  expect tab.count(css(".step-card")) == 5 and tab.count(css(".wire-label")) == 4
+  tab.click("Undo")
+  expect saved_plans(tab) == renewed
+}
+
+test "one question gives all the dates and limits that would go, and other steps go at once"
+    with Clock = clock_on("2027-01-11") {
+  (name, losses) = each(
+    ("Soils report", "It can be at most 45 days old for Plan review. That limit goes too."),
+    (
+      "Boundary survey",
+      "Its pinned date goes with it. It can be at most 60 days old for Zoning hearing and 180 days old for Building permit. Those limits go too.",
+    ),
+    ("Zoning hearing", ""),
+    ("Building permit", ""),
+  )
+  tab = open_tab("/")
+  select(tab, name)
+  remove_selected(tab, each(false, true))
+  if losses != "" {
+    expect question(tab) == ["Remove “{name}”?", losses]
+    tab.click("Remove")
+  }
+
+  names = tab.texts(css(".step-card strong"))
+  expect names.size == 6 and not names.has(name) and tab.count(css("dialog")) == 0
 }
