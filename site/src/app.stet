@@ -35,6 +35,15 @@ claim before desk.save(_, purpose, was, _) {
   if purpose is :removing(id) and was.step(id)?.pin is not none { dialog.confirm returned true }
 }
 
+// Nor does a removal cost a step that remains a maximum age, without one.
+claim before desk.save(_, purpose, was, now) {
+  if purpose is :removing(id) and any link in was.links {
+    link.max_age is not none and link.to != id and not now.links.has(link)
+  } {
+    dialog.confirm returned true
+  }
+}
+
 // Only the controls that are meant to can touch a pin or a recorded ready date.
 claim never uses desk.pin except [pinning.PinForm, desk.pin_trial]
 claim never uses desk.pin_trial except [timeline.Slider, timeline.TrialBar]

@@ -13,7 +13,9 @@ fn date_of(text: Str) -> time.Date { time.Date.parse(text) else panic("that's no
 
 pub fn day(text: Str) -> Day { day_of(date_of(text)) else panic("that's out of range") }
 
-pub fn clock_on(text: Str) -> FakeClock { FakeClock { ms: (date_of(text).start_of_day() + 9h).ms() } }
+pub fn clock_on(text: Str) -> FakeClock {
+  FakeClock { ms: (date_of(text).start_of_day() + 9h).ms() }
+}
 
 // The windows of the Alder Street addition, worked out by hand.
 pub const first_windows: List<Text> = [
