@@ -47,7 +47,12 @@ Offices are shut on Saturdays and Sundays, so the page suggests a weekday, for e
 - A pinned step's ready date is either expected or recorded, and its details say which. Once it's recorded, waits, ages and the deadline count from it, and "Days it takes" is just the office's quote.
 - A pin can be corrected without unpinning, and the recorded ready date stays. That has to be on the pinned day, or in the 3,650 days after it, and a change to either date that would break this is refused.
 - Unpin clears both dates, and Undo brings both back.
-- Removing a pinned step asks first. Any other step goes at once.
+
+## Removing a step
+
+- **Removing a step asks first if it's pinned, or if another step needs it with a maximum age.** One question gives the dates that would go, and names each such step with its days. Any other step goes at once.
+- A step takes its dates and all its wires with it, and Undo brings them back.
+- A renewal is removed like any other step, so **its wires don't go back to its original.**
 
 ## Ranges and safe windows
 
@@ -97,7 +102,7 @@ The rules are in site/src/rules, which has no vars or views. "Workable" is defin
   - Pinning gives a date to one step, and only if it has none. Correcting changes one step's pin, and no ready date.
   - Recording or clearing changes one step's ready date, and no pin.
   - Unpinning clears both of that step's dates.
-  - Removing a step loses its dates and its wires, and no other step's dates. It asks first if the step is pinned.
+  - Removing a step loses its dates and its wires, and no other step's dates. It asks first if the step is pinned, or if a step that remains would lose a maximum age. What the question says, and that other steps go at once, are only tested.
   - Undo and Redo replace the whole plan. Deleting a plan loses it, and asks first.
 
   Only their own controls and keys can do these things. The page also saves when you add or open a plan, and on your first visit, and what it saves then is only tested.

@@ -9,7 +9,7 @@ test "Delete removes the selected step, and the keys undo and redo that" {
   tab = open_tab("/")
   tab.press("delete")
   expect windows(tab) == first_windows
-  select(tab, "Title report")
+  select(tab, "Zoning hearing")
   tab.press("delete")
   expect windows(tab).size == 6
   tab.press("ctrl+z")
@@ -92,14 +92,19 @@ fn remove_selected(tab: BrowserTab, is_by_key: Bool) {
   if is_by_key { tab.press("delete") } else { tab.click("Remove step") }
 }
 
-test "removing a pinned step asks first, by button or by key, and removing another doesn't" {
+fn question(tab: BrowserTab) -> List<Text> { tab.texts(css("dialog :is(h2, p)")) }
+
+test "removing a pinned step asks first, by button or by key, and removing one that's only waited for doesn't" {
   set_time_limit(120s)
   is_by_key = each(false, true)
   tab = open_stale_survey()
   before = saved_plans(tab)
   select(tab, "Survey")
   remove_selected(tab, is_by_key)
-  expect tab.is_visible("Remove “Survey”?") and tab.is_visible("Its pinned date goes with it.")
+  expect question(tab) == [
+    "Remove “Survey”?",
+    "Its pinned date goes with it. It can be at most 90 days old for Zoning and 90 days old for Permit. Those limits go too.",
+  ]
   tab.press("delete")
   tab.click("Cancel")
   expect saved_plans(tab) == before and tab.is_disabled("Undo")
@@ -111,12 +116,15 @@ test "removing a pinned step asks first, by button or by key, and removing anoth
   select(tab, "Survey")
   tab.click("Record")
   remove_selected(tab, is_by_key)
-  expect tab.is_visible("Its pinned date and its ready date go with it.")
+  expect question(tab)[1]
+    == "Its pinned date and its ready date go with it. It can be at most 90 days old for Permit. That limit goes too."
   tab.click("Remove")
   expect tab.texts(css(".step-card strong")) == ["Permit"]
-}
 
-fn question(tab: BrowserTab) -> List<Text> { tab.texts(css("dialog :is(h2, p)")) }
+  pin(tab, "Permit", "2027-03-10")
+  remove_selected(tab, is_by_key)
+  expect question(tab) == ["Remove “Permit”?", "Its pinned date goes with it."]
+}
 
 test "removing a renewal asks first, since the office's limit goes with it"
     with Clock = clock_on("2027-01-11") {

@@ -13,6 +13,7 @@ import ./rules/requirements { Basis }
 import ./rules/safety { Safety, safety_of }
 import ./rules/schedule { Conflict }
 import ./rules/trial { Trial, if_offered, with_pin }
+import ./words
 
 const plans_key = "permit-plans"
 
@@ -206,16 +207,11 @@ pub action remove_step(id: StepId) {
   // Another tab may change the plan while the question is open, so a yes is only for this one.
   seen = copy @job
   step = seen.plan.step(id) else return
-  if step.pin is not none {
-    dates = if step.ready is none {
-      "Its pinned date goes"
-    } else {
-      "Its pinned date and its ready date go"
-    }
-
+  limits = seen.plan.expiring_uses(id)
+  if step.pin is not none or not limits.is_empty() {
     if not await dialog.confirm(
       "Remove “{step.details.name}”?",
-      detail: "{dates} with it.",
+      detail: words.losses(seen.plan, step, limits),
       accept: "Remove",
       is_destructive: true,
     ) {

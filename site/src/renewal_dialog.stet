@@ -25,8 +25,7 @@ pub view RenewalDialog(suggested: Renewal) {
   var is_extension = false
 
   live original = words.name_of(desk.plan, suggested.original)
-  live uses =
-    desk.plan.links.filter(link => link.from == suggested.original and link.max_age is not none)
+  live uses = desk.plan.expiring_uses(suggested.original)
   live entered: Renewal? = if Name.of(unicode.trim(@name)) is some(name)
       and not @serves.is_empty()
       and are_in_order(@quickest, @takes else 0, @slowest) {

@@ -152,7 +152,8 @@ test "a tab that she comes back to shows what was saved while she was away" {
 // Each way to change a plan, as the buttons to press once the boundary survey is selected.
 const changes: List<List<Text>> = [
   ["Unpin"],
-  ["Open Soils report", "Remove step"],
+  ["Open Zoning hearing", "Remove step"],
+  ["Open Soils report", "Remove step", "Remove"],
   ["Remove step", "Remove"],
   ["Record"],
   ["Correct"],
@@ -168,7 +169,7 @@ const changes: List<List<Text>> = [
 
 test "no change is made to a plan that she hasn't seen, and a form stays open to try again" {
   set_time_limit(120s)
-  buttons = changes[each(0..13)]
+  buttons = changes[each(0..14)]
   (tab, other) = (open_tab("/"), open_tab("/", browser: "other"))
   pin(tab, "Title report", "2027-06-01")
   select(tab, "Boundary survey")
@@ -245,6 +246,7 @@ test "a requirement can't be moved to a step that another tab has removed" {
   tab.type("Earlier step", "Soils report")
   select(other, "Soils report")
   other.press("delete")
+  other.click("Remove")
   expect tab.is_disabled("Save")
   other.press("ctrl+z")
   expect tab.is_disabled("Save")

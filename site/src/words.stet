@@ -140,6 +140,24 @@ pub fn safe_clause(safety: Safety?) -> Text {
   }
 }
 
+// What removing a step would lose: its real dates, and the maximum ages of these uses.
+pub fn losses(plan: Plan, step: Step, uses: [Link]) -> Text {
+  var sentences = List<Text>()
+  if step.ready is not none {
+    sentences.push("Its pinned date and its ready date go with it.")
+  } else if step.pin is not none {
+    sentences.push("Its pinned date goes with it.")
+  }
+
+  ages = uses.filter_map(use => "{days(try use.max_age)} old for {name_of(plan, use.to)}")
+  if not ages.is_empty() {
+    sentences.push("It can be at most {locale.list(ages)}.")
+    sentences.push(if ages.size == 1 { "That limit goes too." } else { "Those limits go too." })
+  }
+
+  sentences.join(" ")
+}
+
 // Why a step can't have both of these dates. It's none if it can.
 pub fn clash(pin: Day, ready: Day, today: Day) -> Text? {
   if go_together(pin, ready) { return none }

@@ -137,6 +137,11 @@ pub fn Plan.link(self, from: StepId, to: StepId) -> Link? {
   @links.first_where(link => link.joins(from, to))
 }
 
+// The links by which other steps need this one with a maximum age.
+pub fn Plan.expiring_uses(self, id: StepId) -> List<Link> {
+  @links.filter(link => link.from == id and link.max_age is not none)
+}
+
 // The last day on which a pinned step is still good for all its uses.
 pub fn Plan.good_through(self, step: Step, today: Day) -> Int? {
   claim every link in @links {
