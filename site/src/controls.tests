@@ -1,4 +1,4 @@
-import test_tabs { BrowserTab, css, open_tab }
+import test_tabs { BrowserTab, css, open_blank_tab, open_tab, role }
 import ./helpers { clock_on, open_cafe, saved_plans, select, windows }
 
 with test_tabs
@@ -76,4 +76,81 @@ test "so does a maximum age, when another later step is chosen" {
   tab.click("Save")
   expect_refused(tab, "Maximum age", "30 days")
   expect saved_plans(tab) == before
+}
+
+test "whatever else she does in a form, a refused count stays, and nothing is forecast or saved" {
+  set_time_limit(120s)
+  (opener, label) = each(
+    ("Edit step", "Days it takes"),
+    ("Edit step", "At quickest"),
+    ("Edit step", "At slowest"),
+    (insurance_link, "Minimum wait"),
+    (insurance_link, "Maximum age"),
+    ("Renew Asbestos survey", "Days it takes"),
+    ("Renew Asbestos survey", "At quickest"),
+    ("Renew Asbestos survey", "At slowest"),
+  )
+  tab = open_cafe()
+  before = saved_plans(tab)
+  select(tab, "Asbestos survey")
+  tab.click(opener)
+  tab.type(label, "600 days")
+  for control in tab.texts(css("dialog :is(label:has([type=checkbox]), .segmented button)")) {
+    for _ in 0..2 {
+      tab.click(role(if opener == "Edit step" { :button } else { :checkbox }, control))
+      expect_refused(tab, label, "600 days")
+    }
+  }
+
+  for (other, text) in [
+    ("Name", "Bond"),
+    ("Days it takes", "5"),
+    ("At quickest", "4"),
+    ("At slowest", "70"),
+    ("Not before", "2027-03-02"),
+    ("Ready by", "2027-09-01"),
+    ("Earlier step", "Landmarks review"),
+    ("Later step", "Fit-out"),
+    ("Minimum wait", "2"),
+    ("Maximum age", "80"),
+  ] {
+    if other == label or tab.count(role(:field, other)) == 0 { continue }
+    tab.click(role(:field, other))
+    tab.type(role(:field, other), text)
+    expect_refused(tab, label, "600 days")
+  }
+
+  tab.press_in(label, "enter")
+  tab.click(css("dialog .primary"))
+  expect_refused(tab, label, "600 days")
+  expect saved_plans(tab) == before
+  tab.type(label, "5")
+  tab.click(css("dialog .primary"))
+  expect saved_plans(tab) != before
+}
+
+test "a count may be in any digits, and has a comma only where that can't be a decimal mark" {
+  set_time_limit(120s)
+  (language, thousand) = each(("en-US", "at most 1,000 days"), ("de", ""))
+  tab = open_blank_tab()
+  tab.set_language(language)
+  tab.visit("/")
+  tab.click("Building permit comes at most 30 days after Title report is ready")
+  for (texts, terms) in [
+    ("60| 60 |+60|060|６０|٦٠|\u{200e}60\u{a0}", "at most 60 days"),
+    ("0|-0|−0", "at most 0 days"),
+    ("|  ", "any time"),
+    ("1,000", thousand),
+    ("6 0|60.|60.0|6,0|0,060|,060|1.000|1,0000|6e1|+|−1|99999999999999999999", ""),
+  ] {
+    for text in texts.split('|') {
+      tab.type("Maximum age", text)
+      if terms == "" {
+        expect_refused(tab, "Maximum age", text)
+      } else {
+        expect tab.texts(css(".reading"))
+          == ["Building permit comes {terms} after Title report is ready."]
+      }
+    }
+  }
 }
