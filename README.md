@@ -28,7 +28,8 @@ The menu at the top holds your plans and three examples, whose numbers are made 
 - **A step that isn't pinned can't be before today,** since it hasn't happened. So windows shrink as days pass, and a plan that's left alone can become impossible.
 - Each window stands alone. Choosing a date in one may narrow the others.
 - Any date can be pinned, even outside its window, because a real date is a fact. The form warns first.
-- A plan has at most 80 steps, and dates that you enter run from 2000 to 2199. A count is a whole number of days from 0 to 3,650, and a field that's given anything else says so.
+- A plan has at most 80 steps, and dates that you enter run from 2000 to 2199. A count is a whole number of days from 0 to 3,650.
+- **Text that isn't a count stays as you typed it** until you change it. Until then its field says so, and the form neither forecasts nor saves.
 
 ## A weekday to act on
 

@@ -38,9 +38,6 @@ dialog .pair { display: grid; grid-template-columns: 1fr 1fr; gap: 1rem; align-i
 dialog .pair > * { min-width: 0 }
 dialog footer .forecast { flex: 1; align-self: center }
 
-/* A count that's refused reads as a blank, which isn't what she wants forecast. */
-dialog:has(.days :invalid) :is(output, .reading) { visibility: hidden }
-
 @media (prefers-reduced-motion: reduce) {
   * { transition: none !important; animation: none !important }
 }

@@ -1,4 +1,3 @@
 .field { display: grid; gap: 0.25rem; align-content: start }
 small { line-height: 1.3 }
-.days:not(:has(:invalid)) .field-error { display: none }
 .refusal { color: var(--conflict); font-size: 0.88rem; font-weight: 600 }

@@ -1,6 +1,7 @@
 // Small controls that several parts of the page use.
 import icons { Icon }
-import ./rules/plan { Days, max_days }
+import ./counts { count_text, read_count, read_quote }
+import ./rules/plan { max_days }
 import ./words
 
 // A button that shows only an icon, and has its label as a tooltip.
@@ -15,45 +16,51 @@ pub view Field(label: Str, hint: Str, children: view()) {
   <div class="field"><label>{label} children()</label><small class="muted">{hint}</small></div>
 }
 
-// Text that isn't a count stops the form. The browser would only say "This isn't valid", so its
-// bubble is held back, and controls.css shows this view's own sentence.
-pub view DaysField(id: Literal, label: Str, hint: Str, edit days: Days?, ...input) {
-  <div class="days">
+pub view DaysField(id: Literal, label: Str, hint: Str, edit typed: Text, ...input) {
+  live is_refused = read_count(@typed) is none
+
+  <div>
     <Field label={label} hint={hint}>
       <input
         id={id}
         inputmode="numeric"
+        aria-invalid={@is_refused}
         aria-describedby="{id}-advice"
-        value={edit @days}
-        on.invalid.prevent={Window.focus(id)}
+        value={edit @typed}
         ...
       />
     </Field>
-    <small id="{id}-advice" class="field-error">
+    <small id="{id}-advice" class="field-error" hidden={not @is_refused}>
       "Give a whole number of days, from 0 to {max_days}."
     </small>
   </div>
 }
 
+// For a form that's sent while it can't be saved. It does nothing if no count is the reason.
+pub fn focus_refused_count() { Window.focus_match("input[aria-invalid=true]", 0) }
+
 // The two ends of a range around `takes`, and why they can't be saved if they're out of order.
-pub view RangeFields(edit quickest: Days?, takes: Days, edit slowest: Days?) {
+pub view RangeFields(edit quickest: Text, takes: Str, edit slowest: Text) {
+  live blank_means = count_text(read_count(takes).map(count => count.days else 0))
+
   <div class="pair">
     <DaysField
       id="quickest"
       label="At quickest"
       hint="Optional"
-      placeholder="{takes}"
-      days={edit @quickest}
+      placeholder={@blank_means}
+      typed={edit @quickest}
     />
     <DaysField
       id="slowest"
       label="At slowest"
       hint="Optional"
-      placeholder="{takes}"
-      days={edit @slowest}
+      placeholder={@blank_means}
+      typed={edit @slowest}
     />
   </div>
-  if words.disorder(@quickest, takes, @slowest) is some(reason) {
+  if read_quote(@quickest, takes, @slowest) is some(quote)
+      and words.disorder(quote.quickest, quote.takes, quote.slowest) is some(reason) {
     <output class="refusal">{reason}</output>
   }
 }

@@ -129,9 +129,10 @@ test "whatever else she does in a form, a refused count stays, and nothing is fo
   expect saved_plans(tab) != before
 }
 
-test "a count may be in any digits, and has a comma only where that can't be a decimal mark" {
+test "a count may be in any digits, and has a comma only if that isn't the page's decimal mark" {
   set_time_limit(120s)
-  (language, thousand) = each(("en-US", "at most 1,000 days"), ("de", ""))
+  (language, thousand) =
+    each(("en-US", "at most 1,000 days"), ("de", "at most 1,000 days"), ("en-DE", ""))
   tab = open_blank_tab()
   tab.set_language(language)
   tab.visit("/")

@@ -1,11 +1,12 @@
 // The form for a requirement between two steps.
 import widgets/dialog { Dialog }
-import ./controls { DaysField }
+import ./controls { DaysField, focus_refused_count }
+import ./counts { count_text, read_count }
 import ./desk
 import ./editors
 import ./following { Follow }
 import ./pinning { Forecast }
-import ./rules/plan { Days, Link, Plan, StepId }
+import ./rules/plan { Link, Plan, StepId }
 import ./words
 
 pub view LinkDialog(first: StepId?, second: StepId?) {
@@ -16,16 +17,29 @@ pub view LinkDialog(first: StepId?, second: StepId?) {
     none
   }
 
-  live stored_wait: Days? = if @original is some(link) and link.wait > 0 { link.wait } else { none }
-  live stored_age: Days? = @original?.max_age
+  live stored_wait: Text = if @original is some(link) and link.wait > 0 {
+    count_text(link.wait)
+  } else {
+    ""
+  }
+
+  live stored_age = count_text(@original?.max_age)
 
   var from = first
   var to = second
   var wait = @stored_wait
   var max_age = @stored_age
 
-  live link: Link? = if @from is some(from) and @to is some(to) and from != to {
-    Link { from, to, wait: @wait else 0, max_age: @max_age }
+  live ends: (StepId, StepId)? = if @from is some(from) and @to is some(to) and from != to {
+    (from, to)
+  } else {
+    none
+  }
+
+  live link: Link? = if @ends is some((from, to))
+      and read_count(@wait) is some(least)
+      and read_count(@max_age) is some(most) {
+    Link { from, to, wait: least.days else 0, max_age: most.days }
   } else {
     none
   }
@@ -40,7 +54,7 @@ pub view LinkDialog(first: StepId?, second: StepId?) {
   <Follow field={edit @wait} value={@stored_wait}/>
   <Follow field={edit @max_age} value={@stored_age}/>
   <Dialog aria-label="Requirement" on.close={editors.close()}>
-    <form on.submit={if @link is not none { finish(@link) }}>
+    <form on.submit={if @link is not none { finish(@link) } else { focus_refused_count() }}>
       <h2>"Requirement"</h2>
       <div class="pair">
         <StepChoice label="Earlier step" id={edit @from}/>
@@ -53,33 +67,33 @@ pub view LinkDialog(first: StepId?, second: StepId?) {
           hint="Days that must pass once the earlier step is ready."
           autofocus={first is not none and second is not none}
           placeholder="0"
-          days={edit @wait}
+          typed={edit @wait}
         />
         <DaysField
           id="max-age"
           label="Maximum age"
           hint="Days that it stays good for. Leave blank if it doesn’t expire."
           placeholder="No limit"
-          days={edit @max_age}
+          typed={edit @max_age}
         />
       </div>
-      <p class="reading">
-        if @link is some(link) {
+      if @link is some(link) {
+        <p class="reading">
           "{words.link_sentence(desk.plan, link)}."
           if @replaced is not none and @replaced != @original {
             " This replaces the requirement that’s between them now."
           }
-        } else {
-          "Choose two different steps."
-        }
-      </p>
-      if @link is not none { <Forecast plan={rewired(desk.plan, @original, @link)}/> }
+        </p>
+        <Forecast plan={rewired(desk.plan, @original, link)}/>
+      } else if @ends is none {
+        <p class="reading">"Choose two different steps."</p>
+      }
       <footer>
         if @original is not none {
           <button type="button" class="ghost remove" on.click={finish(none)}>"Remove"</button>
         }
         <button type="button" on.click={editors.close()}>"Cancel"</button>
-        <button class="primary" disabled={@link is none}>"Save"</button>
+        <button class="primary" disabled={@ends is none}>"Save"</button>
       </footer>
     </form>
   </Dialog>

@@ -4,11 +4,12 @@ import unicode
 import widgets/dialog { Dialog }
 import widgets/toasts
 import ./clock
-import ./controls { DaysField, RangeFields }
+import ./controls { DaysField, RangeFields, focus_refused_count }
+import ./counts { count_text, read_quote }
 import ./desk
 import ./editors
 import ./rules/agenda { Entry, entry_for }
-import ./rules/plan { Days, Name, StepId, are_in_order }
+import ./rules/plan { Name, StepId, are_in_order }
 import ./rules/renewal {
   Prospect, Renewal, fresh_needs, is_progress, needs_in_the_way, prospect, renew, renewed,
 }
@@ -17,24 +18,26 @@ import ./words
 
 pub view RenewalDialog(suggested: Renewal) {
   var name: Text = suggested.name
-  var takes: Days? = suggested.takes
-  var quickest = suggested.quickest
-  var slowest = suggested.slowest
+  var takes = count_text(suggested.takes)
+  var quickest = count_text(suggested.quickest)
+  var slowest = count_text(suggested.slowest)
   var serves = suggested.serves
   var waives = suggested.waives
   var is_extension = false
 
   live original = words.name_of(desk.plan, suggested.original)
   live uses = desk.plan.expiring_uses(suggested.original)
+  live quote = read_quote(@quickest, @takes, @slowest)
   live entered: Renewal? = if Name.of(unicode.trim(@name)) is some(name)
       and not @serves.is_empty()
-      and are_in_order(@quickest, @takes else 0, @slowest) {
+      and @quote is some(quote)
+      and are_in_order(quote.quickest, quote.takes, quote.slowest) {
     Renewal {
       ..suggested,
       name,
-      takes: @takes else 0,
-      quickest: @quickest,
-      slowest: @slowest,
+      takes: quote.takes,
+      quickest: quote.quickest,
+      slowest: quote.slowest,
       serves: @serves,
       waives: @waives,
       is_extension: @is_extension,
@@ -44,7 +47,7 @@ pub view RenewalDialog(suggested: Renewal) {
   }
 
   <Dialog aria-label="Add a renewal" on.close={editors.close()}>
-    <form on.submit={if @entered is some(entered) { add(entered) }}>
+    <form on.submit={if @entered is some(entered) { add(entered) } else { focus_refused_count() }}>
       <h2>"Renew {@original}"</h2>
       <p class="muted">
         "A fresh copy takes over, with the same waits and maximum ages. No pinned date moves."
@@ -56,9 +59,9 @@ pub view RenewalDialog(suggested: Renewal) {
         hint="An update is often quicker than the original was."
         autofocus
         placeholder="0"
-        days={edit @takes}
+        typed={edit @takes}
       />
-      <RangeFields quickest={edit @quickest} takes={@takes else 0} slowest={edit @slowest}/>
+      <RangeFields quickest={edit @quickest} takes={@takes} slowest={edit @slowest}/>
       <div class="stack">
         for link in @uses key link.to {
           <label>
@@ -88,7 +91,9 @@ pub view RenewalDialog(suggested: Renewal) {
       if @entered is some(entered) { <Outlook renewal={entered}/> }
       <footer>
         <button type="button" on.click={editors.close()}>"Cancel"</button>
-        <button class="primary" disabled={@entered is none}>"Add renewal"</button>
+        <button class="primary" disabled={@entered is none and @quote is not none}>
+          "Add renewal"
+        </button>
       </footer>
     </form>
   </Dialog>

@@ -4,14 +4,13 @@ import unicode
 import widgets/dialog { Dialog }
 import widgets/toasts
 import ./card { KindIcon }
-import ./controls { DaysField, Field, RangeFields }
+import ./controls { DaysField, Field, RangeFields, focus_refused_count }
+import ./counts { Quote, count_text, read_quote }
 import ./desk
 import ./editors
 import ./following { Follow }
 import ./pinning { Forecast, first_date, last_date }
-import ./rules/plan {
-  Day, Days, Details, Kind, Name, Plan, Spot, Step, StepId, are_in_order, day_of,
-}
+import ./rules/plan { Day, Details, Kind, Name, Plan, Spot, Step, StepId, are_in_order, day_of }
 
 // `step` is none for a new one, which goes at `spot`. If it was drawn at the end of a wire from
 // `after`, the wire's terms are asked for next.
@@ -44,7 +43,7 @@ pub view StepDialog(step: Step?, spot: Spot, after: StepId? = none) {
   }
 
   fn save() {
-    entered = copy @details else return
+    entered = copy @details else return focus_refused_count()
     var saved: StepId? = none
     if not desk.change(draft => saved = put(edit draft, step?.id, entered, spot)) { return }
     if saved is none {
@@ -80,9 +79,9 @@ pub view StepDialog(step: Step?, spot: Spot, after: StepId? = none) {
         label="Days it takes"
         hint={@takes_hint}
         placeholder="0"
-        days={edit @takes}
+        typed={edit @takes}
       />
-      <RangeFields quickest={edit @quickest} takes={@takes else 0} slowest={edit @slowest}/>
+      <RangeFields quickest={edit @quickest} takes={@takes} slowest={edit @slowest}/>
       <div class="pair">
         <Field label="Not before" hint="Optional">
           <input type="date" min={first_date} max={last_date} value={edit @not_before}/>
@@ -105,9 +104,9 @@ pub view StepDialog(step: Step?, spot: Spot, after: StepId? = none) {
 data Fields {
   name: Text = "",
   kind: Kind = :document,
-  takes: Days? = none,
-  quickest: Days? = none,
-  slowest: Days? = none,
+  takes: Text = "",
+  quickest: Text = "",
+  slowest: Text = "",
   not_before: time.Date? = none,
   deadline: time.Date? = none,
 }
@@ -117,9 +116,9 @@ fn fields_of(stored: Details?) -> Fields {
   Fields {
     name: details.name,
     kind: details.kind,
-    takes: if details.takes > 0 { details.takes } else { none },
-    quickest: details.quickest,
-    slowest: details.slowest,
+    takes: if details.takes > 0 { count_text(details.takes) } else { "" },
+    quickest: count_text(details.quickest),
+    slowest: count_text(details.slowest),
     not_before: date_of(details.not_before),
     deadline: date_of(details.deadline),
   }
@@ -127,18 +126,14 @@ fn fields_of(stored: Details?) -> Fields {
 
 fn date_of(day: Day?) -> time.Date? { day.map(number => time.Date.from_day_number(number)) }
 
-// It's none while the name is blank, the counts are out of order, or a date is outside the
-// calendar.
+// It's none while the name is blank, the counts are refused or out of order, or a date is outside
+// the calendar.
 fn read_details(entered: Fields) -> Details? {
-  Fields { name, kind, takes, quickest, slowest, not_before, deadline } = entered
-  if not are_in_order(quickest, takes else 0, slowest) { return none }
-  var details = Details {
-    name: try Name.of(unicode.trim(name)),
-    kind,
-    takes: takes else 0,
-    quickest,
-    slowest,
-  }
+  Fields { name, kind, not_before, deadline, .. } = entered
+  Quote { quickest, takes, slowest } =
+    try read_quote(entered.quickest, entered.takes, entered.slowest)
+  if not are_in_order(quickest, takes, slowest) { return none }
+  var details = Details { name: try Name.of(unicode.trim(name)), kind, takes, quickest, slowest }
 
   if not_before is some(date) { details.not_before = try day_of(date) }
   if deadline is some(date) { details.deadline = try day_of(date) }
