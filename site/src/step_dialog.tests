@@ -119,3 +119,25 @@ test "an open form keeps a range that another tab has given its step" {
   tab.click("Save")
   expect other.is_visible("50 d (30–75)")
 }
+
+test "a date that's half typed isn't taken for a blank, whatever she then clicks in the form" {
+  set_time_limit(120s)
+  label = each("Not before", "Ready by")
+  tab = open_tab("/")
+  before = saved_plans(tab)
+  select(tab, "Building permit")
+  tab.click("Edit step")
+  tab.type(label, "2027-07-01")
+  tab.press_in(label, "backspace")
+  for control in ["Document", "Filing", "Event", "Name", "Days it takes", "Save"] {
+    tab.click(control)
+    expect saved_plans(tab) == before and tab.count(css("dialog input:invalid")) == 1
+    expect not tab.is_visible(css("dialog output"))
+  }
+
+  tab.type(label, "")
+  tab.click("Event")
+  expect tab.texts(css("dialog output")) == ["Everything would fit."]
+  tab.click("Save")
+  expect tab.texts(css(".step-card small"))[6] == "Event takes 10 d"
+}
