@@ -29,7 +29,7 @@ The menu at the top holds your plans and three examples, whose numbers are made 
 - Each window stands alone. Choosing a date in one may narrow the others.
 - Any date can be pinned, even outside its window, because a real date is a fact. The form warns first.
 - A plan has at most 80 steps, and dates that you enter run from 2000 to 2199. A count is a whole number of days from 0 to 3,650.
-- **Text that isn't a count stays as you typed it** until you change it. Until then its field says so, and the form neither forecasts nor saves.
+- **Text that isn't a count stays as you typed it** until you change it. Until then its field says so, and the form neither forecasts nor saves. A step's date that's half typed stops its form too, and a click on a kind takes you back to that date.
 
 ## A weekday to act on
 

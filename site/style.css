@@ -38,6 +38,9 @@ dialog .pair { display: grid; grid-template-columns: 1fr 1fr; gap: 1rem; align-i
 dialog .pair > * { min-width: 0 }
 dialog footer .forecast { flex: 1; align-self: center }
 
+/* A date that's half typed reads as a blank, which isn't what she wants forecast. */
+dialog:has(input:invalid) .forecast { visibility: hidden }
+
 @media (prefers-reduced-motion: reduce) {
   * { transition: none !important; animation: none !important }
 }

@@ -1,4 +1,5 @@
 // The form for adding a step, or changing one. It has no say over a real date.
+import page
 import time
 import unicode
 import widgets/dialog { Dialog }
@@ -42,6 +43,13 @@ pub view StepDialog(step: Step?, spot: Spot, after: StepId? = none) {
     "The office’s quote. Its recorded ready date counts instead, and doesn’t move."
   }
 
+  // A date that's half typed has no text to keep, and would be emptied by a click that changed
+  // the page. So she's taken back to it, as she is by Save.
+  fn choose_kind(chosen: Kind) {
+    unfinished = "dialog input:invalid"
+    if page.exists(unfinished) { Window.focus_match(unfinished, 0) } else { @kind = chosen }
+  }
+
   fn save() {
     entered = copy @details else return focus_refused_count()
     var saved: StepId? = none
@@ -69,7 +77,7 @@ pub view StepDialog(step: Step?, spot: Spot, after: StepId? = none) {
       </label>
       <div class="segmented" role="group" aria-label="Kind">
         for each in Kind.all {
-          <button type="button" aria-pressed={each == @kind} on.click={@kind = each}>
+          <button type="button" aria-pressed={each == @kind} on.click={choose_kind(each)}>
             <KindIcon kind={each}/>{each.label}
           </button>
         }
