@@ -146,6 +146,7 @@ In case a definition is wrong, the solver is also compared with plain models tha
 - If the saved plans can't be read, the warning has a button that saves their text, unchanged, as a file. The warning goes at the next change that's saved.
 - A change is only made to the plan that's on the screen. A tab that has missed another's change to it catches up, saves nothing, and says so. It also catches up whenever you come back to it.
 - In an open form, the fields that you haven't changed follow another tab's edits, and the rest stay as you typed them. The form closes if its plan or step is removed.
+- The Renew form's name and three counts follow the original in that way, and its forecast and the renewal go by what it then shows. **Its ticks stay as they are.**
 - Another tab's change to the same plan empties Undo and ends a trial. Its work on other plans doesn't.
 - If two tabs save within a few milliseconds of each other, one's change can be lost, since a browser has no lock on this storage.
 

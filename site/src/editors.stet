@@ -5,7 +5,7 @@ import ./desk
 import ./link_dialog { LinkDialog }
 import ./rules/plan { Spot, StepId, max_steps }
 import ./renewal_dialog { RenewalDialog }
-import ./rules/renewal { Renewal }
+import ./rules/renewal { Renewal, renewal_of }
 import ./step_dialog { StepDialog }
 
 pub type Editor =
@@ -60,7 +60,9 @@ pub view OpenEditor() {
       <StepDialog key={id} step={step} spot={step.spot}/>
     }
     some(:link(from, to)) => <LinkDialog key={(from, to)} first={from} second={to}/>
-    some(:renewal(suggested)) => <RenewalDialog key={suggested.original} suggested={suggested}/>
+    some(:renewal(suggested)) => if desk.plan.step(suggested.original) is some(original) {
+      <RenewalDialog key={original.id} suggested={renewal_of(original, suggested.serves)}/>
+    }
     none => {}
   }
 }

@@ -1,7 +1,7 @@
-// Drawn runs of typing in one tab and saving in another, compared with a plain model of each field.
+// What an open form's fields hold while the plan changes under them.
 import json
 import random
-import test_tabs { BrowserTab, css, open_blank_tab }
+import test_tabs { BrowserTab, css, open_blank_tab, open_tab }
 import ./helpers { open_plan, saved_plans, select, today }
 import ./rules/binder { Binder }
 import ./rules/helpers as plans { plan_of }
@@ -80,11 +80,33 @@ test "a field follows another tab until she changes it, and its form goes by wha
 
   // The same form is opened afterward in another browser, and given what this one shows.
   alone = open_blank_tab(browser: "alone")
-  alone.store(:unsent, "permit-plans", saved_plans(tab))
+  alone.store(:local, "permit-plans", saved_plans(tab))
   alone.visit("/")
   open_form(alone, form, "Survey {stored[0]}")
   for field in fields { alone.type(field.label, tab.value(field.label)) }
   expect tab.texts(css("dialog output")) == alone.texts(css("dialog output"))
   for opened in [tab, alone] { opened.click(css("dialog .primary")) }
   expect saved_plans(tab) == saved_plans(alone) and tab.count(css("dialog")) == 0
+}
+
+test "a refused count stays when another tab changes the one that's saved" {
+  (form, field) =
+    each((Form.step, Field.takes), (Form.renewal, Field.slowest), (Form.link, Field.max_age))
+  var stored = Field.all.map(each => each.least)
+  tab = open_plan(survey_plan(stored))
+  open_form(tab, form, "Survey 1")
+  tab.type(field.label, "60 days")
+  stored[Int(field)] += 1
+  tab.store(:unsent, "permit-plans", json.encode(Binder(survey_plan(stored))))
+  expect tab.value(field.label) == "60 days" and tab.count(css("dialog output")) == 0
+}
+
+test "a real date's field follows again once its date is saved, so Undo puts it back" {
+  (label, button) = each(("Pinned date", "Correct"), ("Ready on", "Record"))
+  tab = open_tab("/")
+  select(tab, "Boundary survey")
+  before = tab.value(label)
+  tab.type(label, "2027-02-12")
+  for target in [button, "Undo"] { tab.click(target) }
+  expect tab.value(label) == before
 }

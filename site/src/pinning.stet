@@ -58,7 +58,7 @@ pub view CorrectionForm(step: Step, pin: Day) {
   live refusal = refusal_of(@date, @day, step.ready)
   live correction: Day? = if @day != pin and @refusal is none { @day } else { none }
 
-  <Follow field={edit @date} value={@pinned_date}/>
+  <Follow field={edit @date} value={@pinned_date} resumes/>
   <form on.submit={if @correction is some(day) { desk.correct_pin(step.id, day) }}>
     <label>
       "Pinned date"
@@ -79,7 +79,7 @@ pub view ReadyForm(step: Step, pin: Day) {
   live day: Day? = if @date is some(date) { day_of(date) } else { none }
   live refusal = refusal_of(@date, pin, @day)
 
-  <Follow field={edit @date} value={@ready_date}/>
+  <Follow field={edit @date} value={@ready_date} resumes/>
   <div class="ready">
     <form on.submit={if @day is not none { desk.record_ready(step.id, @day) }}>
       <p>

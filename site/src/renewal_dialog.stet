@@ -8,6 +8,7 @@ import ./controls { DaysField, RangeFields, focus_refused_count }
 import ./counts { count_text, read_quote }
 import ./desk
 import ./editors
+import ./following { Follow }
 import ./rules/agenda { Entry, entry_for }
 import ./rules/plan { Name, StepId, are_in_order }
 import ./rules/renewal {
@@ -16,6 +17,7 @@ import ./rules/renewal {
 import ./rules/safety { Safety, is_at_risk, safety_of }
 import ./words
 
+// The name and the counts follow `suggested` as the original changes. The ticks only start from it.
 pub view RenewalDialog(suggested: Renewal) {
   var name: Text = suggested.name
   var takes = count_text(suggested.takes)
@@ -46,6 +48,10 @@ pub view RenewalDialog(suggested: Renewal) {
     none
   }
 
+  <Follow field={edit @name} value={suggested.name}/>
+  <Follow field={edit @takes} value={count_text(suggested.takes)}/>
+  <Follow field={edit @quickest} value={count_text(suggested.quickest)}/>
+  <Follow field={edit @slowest} value={count_text(suggested.slowest)}/>
   <Dialog aria-label="Add a renewal" on.close={editors.close()}>
     <form on.submit={if @entered is some(entered) { add(entered) } else { focus_refused_count() }}>
       <h2>"Renew {@original}"</h2>

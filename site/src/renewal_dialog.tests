@@ -259,3 +259,15 @@ test "days that she has typed stay, while the name follows" with Clock = clock_o
   expect tab.value("Days it takes") == "5" and tab.value("Name") == "Site survey renewal"
   expect outlook(tab) == "That would repair the plan. Its window would be Jan 11 – Feb 21."
 }
+
+test "the ticks stay as they are when another tab's edit changes what would be suggested" {
+  (tab, other) = (open_stale_survey(permit_age: 180), open_tab("/"))
+  tab.click("Renew Survey")
+  tab.click("It has to be asked for before the original expires")
+  other.click("Permit comes at most 180 days after Survey is ready")
+  other.type("Maximum age", "90")
+  for button in ["Save", "Renew Survey"] { other.click(button) }
+  expect other.is_checked("Use it for Permit")
+  expect tab.is_checked("Use it for Zoning") and not tab.is_checked("Use it for Permit")
+  expect tab.is_checked("It has to be asked for before the original expires")
+}

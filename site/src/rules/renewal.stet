@@ -20,13 +20,17 @@ pub data Renewal {
   waives: List<StepId> = [],
 } where are_in_order(quickest, takes, slowest)
 
-// The renewal that's suggested for a link, which has the original's quote and range. It serves
-// the other unpinned uses that can go stale too, if that leaves a smaller figure.
-pub fn suggest(plan: Plan, link: Link, today: Day, basis: Basis = :expected) -> Renewal? {
-  original = try plan.step(link.from)
+// A renewal that's named after its original, and has its quote and range.
+pub fn renewal_of(original: Step, serves: [StepId]) -> Renewal {
   name = Name.of("{original.details.name} renewal") else "Renewal"
   Details { takes, quickest, slowest, .. } = original.details
-  for_one = Renewal { original: link.from, serves: [link.to], name, takes, quickest, slowest }
+  Renewal { original: original.id, serves, name, takes, quickest, slowest }
+}
+
+// The renewal that's suggested for a link. It serves the other unpinned uses that can go stale
+// too, if that leaves a smaller figure.
+pub fn suggest(plan: Plan, link: Link, today: Day, basis: Basis = :expected) -> Renewal? {
+  for_one = renewal_of(try plan.step(link.from), [link.to])
   others = plan.links
     .filter(use => use.from == link.from and use.to != link.to and use.max_age is not none)
     .map(use => use.to)
