@@ -1,6 +1,8 @@
 // The weekdays that the page suggests. These tests set the date, since the day of the week matters.
 import test_tabs { BrowserTab, css, open_tab }
-import ./helpers { choose, clock_on, day, give_range, open_plan, select, verdict, windows }
+import ./helpers {
+  add_step, choose, clock_on, day, give_range, open_plan, select, verdict, windows,
+}
 import ./rules/helpers as plans { plan_of }
 import ./rules/plan { Days, Details, Link, Plan }
 
@@ -86,6 +88,26 @@ test "a Friday before the window opens isn't named, and the list keeps its order
     "Filing",
     "File it within 11 days.",
   ]
+}
+
+test "a step that's due today comes before one that's due tomorrow, whichever window closes first"
+    with Clock = clock_on("2027-01-22") {
+  saturday = day("2027-01-23")
+  tab = open_plan(
+    plan_of(
+      [
+        Details { name: "Open house", kind: :event, not_before: saturday, deadline: saturday },
+        Details { name: "Title", takes: 10, deadline: day("2027-02-03") },
+      ],
+      [],
+    )
+  )
+  expect verdict(tab) == "Everything fits. Most pressing: Title, by Fri, Jan 22 (today)."
+  expect tab.texts(css(".to-do b")) == ["Title", "Open house"]
+  add_step(tab, "Soils", "10", ready_by: "2027-02-01")
+  tab.click("Close")
+  expect verdict(tab) == "Everything fits. Most pressing: Soils, by Fri, Jan 22 (today)."
+  expect tab.texts(css(".to-do b")) == ["Soils", "Title", "Open house"]
 }
 
 test "they count back from a safe window's last day" with Clock = clock_on("2027-01-11") {
