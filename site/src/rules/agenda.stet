@@ -3,6 +3,7 @@ import ./network { Window }
 import ./plan { Day, Plan, Step, StepId }
 import ./requirements { Basis }
 import ./schedule { Outcome, can_fall_on, solve }
+import ./weekdays { last_day_to_act }
 
 pub data Entry { step: Step, window: Window }
 
@@ -52,6 +53,14 @@ pub fn entry_for(all: [Entry], id: StepId) -> read Entry? {
 // The steps that are still to do, with the one whose window closes first at the top.
 pub fn to_do(all: [Entry]) -> List<Entry> {
   claim is_permutation(result, all.filter(entry => entry.step.pin is none))
+  claim every later in 0..result.size {
+    every earlier in 0..later {
+      if last_day_to_act(result[later].window) is some(last) {
+        last_day_to_act(result[earlier].window) is some(first) and first <= last
+      }
+    }
+  }
+
   claim every later in 0..result.size {
     every earlier in 0..later {
       if result[later].window.latest is some(last) {

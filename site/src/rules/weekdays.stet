@@ -1,5 +1,6 @@
 // The days to suggest for acting on a step, given that offices are shut at the weekend. No window
 // changes, and holidays aren't allowed for.
+import ./agenda { Entry, to_do }
 import ./network { Window }
 import ./plan { Day, Plan }
 import ./requirements { Basis }
@@ -74,5 +75,23 @@ pub proof fn days_to_act_work(plan: Plan, today: Day, basis: Basis, position: Si
 
   prove every day: Int {
     if can_fall_on(plan, today, basis, position, day) { day >= today }
+  }
+}
+
+// Nor may she lose a step by waiting for the day that "Most pressing" gives. Every step on the list
+// still has a day left then, which is a weekday if it ever had one.
+pub proof fn nothing_is_due_sooner(all: [Entry], row: Size, offered: Int) {
+  spec listed = to_do(all)
+
+  require row < listed.size and listed[row].window.offers(offered)
+
+  claim if last_day_to_act(listed[0].window) is some(given) {
+    any day: Int {
+      day >= given
+        and listed[row].window.offers(day)
+        and (is_weekend(offered) or not is_weekend(day))
+    }
+  } else {
+    listed[row].window.latest is none
   }
 }
