@@ -39,7 +39,8 @@ Offices are shut on Saturdays and Sundays, so the page suggests a weekday, for e
 - "Date to pin" starts at the first day of the window, or at the Monday after if that's at the weekend. A date that you're trying takes its place, and in an impossible plan it starts at today.
 - All three go by safe windows where there are any.
 - **A window that's all weekend keeps its own days,** since the Friday would be too early or already past, and the Monday too late. "Most pressing" then names its Saturday or Sunday, and "Date to pin" starts at its first day. That goes for a safe window too, even if the ordinary one has a weekday.
-- The list is in the order that the windows really close, and "Most pressing" is its first step. So a step that can only be on a Saturday comes before one that closes that Sunday and counts to Friday.
+- **The list goes by each step's last day to act,** the one that the top line would give for it, and "Most pressing" is its first step. So a step that closes on a Sunday and counts to Friday comes before one that can only be on that Saturday.
+- Steps that tie are in the order that their windows really close, then open, and then as on the board. Those with no last day are at the end.
 - "Too early" counts to the day that the window really opens. A weekend date can be tried, pinned or recorded, and pinning a weekday may leave another step only a weekend.
 
 ## Real dates
@@ -93,11 +94,12 @@ The rules are in site/src/rules, which has no vars or views. "Workable" is defin
 **Proved**
 
 - **Every plan gets an answer.** The solver always ends, and never panics or overflows, unless it runs out of memory.
-- **Any date in a window leaves a workable schedule** for all the other steps, and no date outside it does. No window is empty. Each step is listed once, with its own window, and the to-do list has the unpinned ones in the order that their windows close.
+- **Any date in a window leaves a workable schedule** for all the other steps, and no date outside it does. No window is empty. Each step is listed once, with its own window.
 - **Any date in a safe window leaves a schedule that works however early or late each step is ready within its range,** and no date outside it does. It's in the ordinary window too. A plan is only said to have no safe schedule if it has none. The rules below on conflicts, figures and renewals hold for safe schedules too.
 - **A step that's marked "Still waiting" hasn't come.** Nothing that needs it is offered a day before today plus its wait. While a step is overdue there are no safe windows or safe figures, and the most overdue step is named, with its days. "Has it come?" is asked of just the steps that "Still waiting" above describes.
 - **A date can be tried just when it's in an unpinned step's window,** up to the end of 2199. Pinning it leaves the plan workable that day, though it may leave no safe schedule.
 - **A suggested day works.** "Date to pin" gets its window's first weekday, and "Most pressing" and the to-do list get its last. A window with no weekday gives its own ends. Neither day is before today, and each leaves a workable schedule, or a safe one if it's from a safe window. An impossible plan has no such days.
+- **No step on the to-do list has to be acted on before the day that "Most pressing" gives.** Each still has a day of its window left then, which is a weekday if the window has any. The list has every unpinned step, in the order of their last days to act, and those that tie in the order that their windows close. The order of any that still tie is only tested.
 - **A recorded ready date is what counts,** whatever the step's pin and "Days it takes" are. Nothing that needs the step is offered a day before its wait from that date is over, or after its maximum age. No plan fits if that date is after the step's deadline.
 - **Pins and recorded ready dates never move.** A pinned step is offered its own date and no other. Every change to a plan keeps all of these dates, apart from the following:
   - Pinning gives a date to one step, and only if it has none. Correcting changes one step's pin, and no ready date.

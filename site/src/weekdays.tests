@@ -1,7 +1,7 @@
 // The weekdays that the page suggests. These tests set the date, since the day of the week matters.
 import test_tabs { BrowserTab, css, open_tab }
 import ./helpers {
-  add_step, choose, clock_on, day, give_range, open_plan, select, verdict, windows,
+  add_step, choose, clock_on, day, give_range, open_plan, pin, select, verdict, windows,
 }
 import ./rules/helpers as plans { plan_of }
 import ./rules/plan { Days, Details, Link, Plan }
@@ -69,7 +69,7 @@ test "once that Friday has gone, they count to the real last day" {
   }
 }
 
-test "a Friday before the window opens isn't named, and the list keeps its order"
+test "a Friday before the window opens isn't named, so that step comes after one that counts to it"
     with Clock = clock_on("2027-01-11") {
   saturday = day("2027-01-23")
   tab = open_plan(
@@ -81,13 +81,15 @@ test "a Friday before the window opens isn't named, and the list keeps its order
       [],
     )
   )
-  expect verdict(tab) == "Everything fits. Most pressing: Open house, by Sat, Jan 23 (in 12 days)."
+  expect verdict(tab) == "Everything fits. Most pressing: Filing, by Fri, Jan 22 (in 11 days)."
   expect to_do(tab) == [
-    "Open house",
-    "Too early. Its window opens in 12 days.",
     "Filing",
     "File it within 11 days.",
+    "Open house",
+    "Too early. Its window opens in 12 days.",
   ]
+  pin(tab, "Filing", "2027-01-22")
+  expect verdict(tab) == "Everything fits. Most pressing: Open house, by Sat, Jan 23 (in 12 days)."
 }
 
 test "a step that's due today comes before one that's due tomorrow, whichever window closes first"
@@ -108,6 +110,26 @@ test "a step that's due today comes before one that's due tomorrow, whichever wi
   tab.click("Close")
   expect verdict(tab) == "Everything fits. Most pressing: Soils, by Fri, Jan 22 (today)."
   expect tab.texts(css(".to-do b")) == ["Soils", "Title", "Open house"]
+}
+
+test "by safe windows too, ties go by closing, opening and the board, and no last day comes last"
+    with Clock = clock_on("2027-01-11") {
+  saturday = day("2027-01-23")
+  tab = open_plan(
+    plan_of(
+      [
+        Details { name: "No end" },
+        Details { name: "Saturday", not_before: saturday, slowest: 5, deadline: saturday + 5 },
+        Details { name: "Sunday", slowest: 9, deadline: saturday + 10 },
+        Details { name: "Opens later", not_before: saturday - 3, deadline: saturday - 1 },
+        Details { name: "Left", deadline: saturday - 1 },
+        Details { name: "Also Friday", deadline: saturday - 1 },
+      ],
+      [],
+    )
+  )
+  expect tab.texts(css(".to-do b"))
+    == ["Left", "Also Friday", "Opens later", "Sunday", "Saturday", "No end"]
 }
 
 test "they count back from a safe window's last day" with Clock = clock_on("2027-01-11") {

@@ -50,7 +50,7 @@ pub fn entry_for(all: [Entry], id: StepId) -> read Entry? {
   all.first_where(entry => entry.step.id == id)
 }
 
-// The steps that are still to do, with the one whose window closes first at the top.
+// The steps that are still to do, in the order of their last days to act.
 pub fn to_do(all: [Entry]) -> List<Entry> {
   claim is_permutation(result, all.filter(entry => entry.step.pin is none))
   claim every later in 0..result.size {
@@ -61,15 +61,24 @@ pub fn to_do(all: [Entry]) -> List<Entry> {
     }
   }
 
+  // Of two that tie, the one whose window really closes first comes first.
   claim every later in 0..result.size {
     every earlier in 0..later {
-      if result[later].window.latest is some(last) {
+      if last_day_to_act(result[earlier].window) == last_day_to_act(result[later].window)
+          and result[later].window.latest is some(last) {
         result[earlier].window.latest is some(first) and first <= last
       }
     }
   }
 
+  never_due = Int.max_value()
   all
     .filter(entry => entry.step.pin is none)
-    .sorted_by(entry => (entry.window.latest else Int.max_value(), entry.window.earliest))
+    .sorted_by(
+      entry => (
+        last_day_to_act(entry.window) else never_due,
+        entry.window.latest else never_due,
+        entry.window.earliest,
+      )
+    )
 }

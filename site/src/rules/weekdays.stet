@@ -94,4 +94,16 @@ pub proof fn nothing_is_due_sooner(all: [Entry], row: Size, offered: Int) {
   } else {
     listed[row].window.latest is none
   }
+
+  // That day is the step's own last day to act, if it has one.
+  if last_day_to_act(listed[0].window) is some(given) {
+    spec window = listed[row].window
+    if last_day_to_act(window) is some(last) {
+      prove last >= given and window.offers(last) and (is_weekend(offered) or not is_weekend(last))
+    } else {
+      spec start = max(given, offered)
+      spec day = if is_weekend(start) { start + 2 } else { start }
+      prove day >= given and window.offers(day) and not is_weekend(day)
+    }
+  }
 }
