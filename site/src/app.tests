@@ -1,6 +1,6 @@
 import json
 import test_tabs { css, open_blank_tab, open_tab }
-import ./helpers { open_cafe, open_plan, strips, verdict, windows }
+import ./helpers { card, open_cafe, open_plan, strips, verdict, windows }
 import ./rules/binder { Binder }
 import ./rules/plan { Details, Link, Plan, Spot, max_steps }
 
@@ -87,4 +87,20 @@ test "so it can with a range on every step" {
   tab.type("Try a date for Step 1", "22")
   for button in ["Pin it", "Show why"] { tab.click(button) }
   expect tab.texts(css(".stamp b")) == ["1 day"] and tab.count(css(".step-card.blamed")) == 80
+}
+
+test "the question names all 79 steps that would lose a limit, and can be answered on a phone" {
+  set_time_limit(120s)
+  var plan = largest_plan()
+  for id in 2..=max_steps { plan.wire(Link { from: 1, to: id, max_age: 3650 }) }
+  tab = open_plan(plan)
+  tab.resize(360, 740)
+  tab.press_in(card("Step 1"), "enter")
+  tab.press("delete")
+  for id in 2..=max_steps {
+    expect tab.has_text(css("dialog"), "3,650 days old for Step {id}")
+  }
+
+  tab.click("Remove")
+  expect tab.count(css(".step-card")) == 79
 }
