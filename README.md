@@ -108,7 +108,7 @@ The rules are in site/src/rules, which has no vars or views. "Workable" is defin
   - Removing a step loses its dates and its wires, and no other step's dates. It asks first if the step is pinned, or if a step that remains would lose a maximum age. What the question says, and that other steps go at once, are only tested.
   - Undo and Redo replace the whole plan. Deleting a plan loses it, and asks first.
 
-  Only their own controls and keys can do these things. The page also saves when you add or open a plan, and on your first visit, and what it saves then is only tested.
+  Only their own forms, buttons and shortcuts can do these things. Which keys send a form is only tested. The page also saves when you add or open a plan, and on your first visit, and what it saves then is only tested.
 - **An impossible plan shows why.** A plan is only called impossible if no schedule works, and it then has at least one conflict.
   - A conflict is a closed loop of the plan's own requirements, which passes no step twice. Added up, they fall short by exactly the days that it misses by, whatever dates are chosen.
   - Its "Not before" and "Not after" dates belong to one step, and are that many days apart. Each date that leads to them is the one before it, moved by one requirement. So a pinned step along the way may be shown on a date that isn't its pin.
@@ -123,12 +123,15 @@ The rules are in site/src/rules, which has no vars or views. "Workable" is defin
 - **They take the plan's word for what has come.** A late step that isn't marked "Still waiting" counts as having come, even for safe windows once its slowest day has passed. A recorded ready date counts as certain, even if it's in the future.
 - They cover the answers that are worked out. Showing them is only tested, and so are reading today's date and passing in the right plan, step, date and counts from a form.
 - The solver, the lists of windows and safe windows, and the picking of what's red are proved never to panic. Renewals, a conflict's dates, layout and views aren't, so their rules hold whenever they give an answer.
-- That real dates never move is proved of each change that's handed over to be saved. It trusts desk.stet to say which kind of change that is, and to store it, and it rests on Stet's experimental model of a page. Two tabs that save at the same moment can still lose a change.
+- That real dates never move, and that a removal asks first, are proved of each change that's handed over to be saved. They trust desk.stet to say which kind of change that is, and to store it, and they rest on Stet's experimental model of a page. Two tabs that save at the same moment can still lose a change.
 
 **Only tested**
 
 - That the views put each window, trial and red mark in the right place. Ten generated plans are read back from the page, besides the examples. Safe windows and marks are read back on plans that were worked out by hand.
 - That the top line, the to-do list and "Date to pin" show those suggested days, from the right window, so that the first two count to the same day. Eight generated plans are read back and compared with a model, besides those that were worked out by hand.
+- That no key records a ready date except on Record or in "Ready on". Enter and Space are tried on every control that the sidebar has for a pinned step.
+- That counts are read as they were typed, and that a refused one stays and stops its form. Each of the eight fields is tried with the rest of its form.
+- That a field follows another tab until you change it. The step, wire and Renew forms are each compared with a model on two runs of 40 edits.
 - That the forms forecast the change that they then make, and that a renewal that mends one conflict of two is said to help.
 - That Renew suggests the right uses, which is compared with a model on generated plans, and that the forecast names the ticked needs whenever the plan would fit without them.
 - That a plan with no range or mark keeps the conflicts and spreadsheet that it had, and that a range changes no ordinary window or conflict.
@@ -156,7 +159,7 @@ In case a definition is wrong, the solver is also compared with plain models tha
 
 Every requirement becomes a limit of the form "this is at most n days after that" (requirements.stet). A recorded ready date goes in as the days from its step's pin, and so does today, for a marked step that's late. Safe windows come from a second run of the same solver, on the ends of the ranges. network.stet keeps the tightest chain of limits between every two steps, adding one limit at a time. A window's ends are a step's chains to and from the calendar, and a limit that would close a negative loop is a conflict. Since the chains themselves are kept, they also answer "Why not sooner?". If a loop could run through two limits that were refused, schedule.stet makes a second pass in which pins and deadlines may slip, to find the worst. weekdays.stet picks the days to suggest from a finished window, so the solver knows nothing of weekends.
 
-desk.stet holds the open plan and makes every change to it, sketching.stet follows the pointer on the board, and app.stet puts the views together.
+desk.stet holds the open plan and makes every change to it, counts.stet reads the counts that forms keep as text, sketching.stet follows the pointer on the board, and app.stet puts the views together.
 
 It uses Stet's look, icons, panes, data table, gestures, undo, file button, dialogs, menus, tabs, toasts, tooltips and shortcuts. These parts were left:
 
