@@ -3,6 +3,7 @@ import test_tabs { css, open_blank_tab, open_tab }
 import ./helpers { card, open_cafe, open_plan, strips, verdict, windows }
 import ./rules/binder { Binder }
 import ./rules/plan { Details, Link, Plan, Spot, max_steps }
+import ./rules/sample_plans { today }
 
 with test_tabs
 
@@ -44,7 +45,7 @@ fn largest_plan() -> Plan {
     details = Details {
       name: "Step {i + 1}",
       takes: 2,
-      deadline: if i == max_steps - 1 { some(20_878 + 300) } else { none },
+      deadline: if i == max_steps - 1 { some(today + 300) } else { none },
     }
 
     id = plan.add_step(details, Spot { x: i / 8 * 290, y: i % 8 * 120 }) else panic("there's room")

@@ -2,10 +2,10 @@
 import json
 import random
 import test_tabs { BrowserTab, css, open_blank_tab, open_tab }
-import ./helpers { open_plan, saved_plans, select, today }
+import ./helpers { open_plan, saved_plans, select }
 import ./rules/binder { Binder }
-import ./rules/helpers as plans { plan_of }
 import ./rules/plan { Details, Link, Plan }
+import ./rules/sample_plans { plan_of, today }
 
 with test_tabs
 

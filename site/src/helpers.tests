@@ -1,13 +1,12 @@
-// What the page tests share. Their clock begins on Monday, March 1, 2027, unless they set it.
+// What the page tests share. Their clock begins on `today`, Monday, March 1, 2027. That constant
+// doesn't follow `clock_on`, so a test that sets the clock gives its dates by `day`.
 import clock { FakeClock }
 import json
 import test_tabs { BrowserTab, css, open_blank_tab, open_tab }
 import time
 import ./rules/binder { Binder }
-import ./rules/helpers as plans { plan_of }
 import ./rules/plan { Day, Days, Details, Link, Plan, day_of }
-
-pub const today: Day = 20_878
+import ./rules/sample_plans { plan_of, today }
 
 fn date_of(text: Str) -> time.Date { time.Date.parse(text) else panic("that's no date") }
 

@@ -1,7 +1,7 @@
 import test_tabs { BrowserTab, css, open_tab }
-import ./helpers { open_plan, pin, saved_plans, upload, select, today, trail, verdict, windows }
-import ./rules/helpers as plans { plan_of }
+import ./helpers { open_plan, pin, saved_plans, select, trail, upload, verdict, windows }
 import ./rules/plan { Details, Link }
+import ./rules/sample_plans { plan_of, today }
 
 with test_tabs
 

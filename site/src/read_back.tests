@@ -2,12 +2,12 @@
 // answer is drawn on the step or the wire that it's about.
 import test_tabs { BrowserTab, css }
 import time
-import ./helpers { card, open_plan, spelled, today, verdict }
+import ./helpers { card, open_plan, spelled, verdict }
 import ./rules/chain { Limit }
-import ./rules/helpers as plans { drawn_plan, with_ranges }
 import ./rules/model
 import ./rules/network { Window }
 import ./rules/plan { Link, Plan }
+import ./rules/sample_plans { drawn_plan, today, with_ranges }
 import ./rules/schedule { solve }
 
 with test_tabs
@@ -38,7 +38,7 @@ fn expect_windows(tab: BrowserTab, plan: Plan, tried: Size? = none) {
 
 test "each window is shown beside its own step, while a date is tried and once it's pinned" {
   set_time_limit(120s)
-  var plan = drawn_plan(each(0..4), 9, 0, from_day: today)
+  var plan = drawn_plan(each(0..4), 9, 0)
   tab = open_plan(plan)
   expect_windows(tab, plan)
   for i in 0..plan.steps.size {
@@ -73,7 +73,7 @@ fn is_behind(plan: Plan, link: Link, limit: Limit) -> Bool {
 
 test "each conflict in turn has its own steps and wires in red, and no others" {
   set_time_limit(120s)
-  plan = drawn_plan(each(0..6), 7, 9, from_day: today)
+  plan = drawn_plan(each(0..6), 7, 9)
   :impossible(impasse) = solve(plan, today) else panic("the plan is workable")
   tab = open_plan(plan)
   if impasse.is_exact {
@@ -114,7 +114,7 @@ fn days_to_act(plan: Plan, position: Size, is_safe: Bool) -> (Int, Int?) {
 test "the top line, the to-do list and the date to pin give each step the model's weekdays" {
   set_time_limit(120s)
   (seed, is_ranged) = (each(0..4), each(false, true))
-  var plan = drawn_plan(seed, 7, 0, from_day: today)
+  var plan = drawn_plan(seed, 7, 0)
   if is_ranged { plan = with_ranges(plan, seed, 3) }
   is_safe = is_ranged and model.fits(plan, today, is_safe: true)
   tab = open_plan(plan)

@@ -1,10 +1,10 @@
 import test_tabs { BrowserTab, css, open_tab }
 import ./helpers {
   add_step, begin_wire, clock_on, day, give_range, open_cafe, open_plan, open_stale_survey, pin,
-  select, today, verdict, windows,
+  select, verdict, windows,
 }
-import ./rules/helpers as plans { plan_of }
 import ./rules/plan { Details, Link }
+import ./rules/sample_plans { plan_of, today }
 
 with test_tabs
 

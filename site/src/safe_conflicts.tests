@@ -1,9 +1,9 @@
 import test_tabs { BrowserTab, css }
 import ./helpers {
-  give_range, open_plan, pin, ranged_survey, span, strips, today, trail, typed, verdict, windows,
+  give_range, open_plan, pin, ranged_survey, span, strips, trail, typed, verdict, windows,
 }
-import ./rules/helpers as plans { plan_of }
 import ./rules/plan { Days, Details, Link }
+import ./rules/sample_plans { plan_of, today }
 
 with test_tabs
 

@@ -129,11 +129,11 @@ test "it's drawn from a recorded ready date, where the bar before it ends" {
   select(tab, "Boundary survey")
   tab.type("Ready on", "2027-03-01")
   tab.click("Record")
-  (turnaround, today) =
+  (turnaround, today_line) =
     (tab.bounding_boxes(css(".timeline .turnaround"))[0], tab.bounding_box(css(".today")))
   day_width = turnaround.width / 21.0
-  expect (tab.bounding_box(css(".timeline .life")).x - today.x).abs() < 1.0
-  expect (turnaround.x + turnaround.width - day_width - today.x).abs() < 1.0
+  expect (tab.bounding_box(css(".timeline .life")).x - today_line.x).abs() < 1.0
+  expect (turnaround.x + turnaround.width - day_width - today_line.x).abs() < 1.0
 }
 
 test "today, a turnaround and a deadline are drawn on their dates" {

@@ -1,6 +1,6 @@
 // Two tabs that are open on the same plans.
 import json
-import test_tabs { BrowserTab, css, open_tab, role }
+import test_tabs { BrowserTab, css, open_tab }
 import ./helpers {
   add_step, choose, first_windows, open_plan_name, pin, saved_plans, select, start_plan, verdict,
   windows,

@@ -1,10 +1,10 @@
 import test_tabs { BrowserTab, css, open_tab }
 import ./helpers {
-  clock_on, come_back, day, late_review, open_plan, saved_plans, select, span, today, trail, typed,
-  upload, verdict, windows,
+  clock_on, come_back, day, late_review, open_plan, saved_plans, select, span, trail, typed, upload,
+  verdict, windows,
 }
-import ./rules/helpers as plans { plan_of }
 import ./rules/plan { Details, Link }
+import ./rules/sample_plans { plan_of, today }
 
 with test_tabs
 

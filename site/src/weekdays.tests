@@ -3,8 +3,8 @@ import test_tabs { BrowserTab, css, open_tab }
 import ./helpers {
   add_step, choose, clock_on, day, give_range, open_plan, pin, select, verdict, windows,
 }
-import ./rules/helpers as plans { plan_of }
 import ./rules/plan { Days, Details, Link, Plan }
+import ./rules/sample_plans { plan_of }
 
 with test_tabs
 

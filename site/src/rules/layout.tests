@@ -1,5 +1,5 @@
 import ./examples { Example }
-import ./helpers { garage, today }
+import ./sample_plans { garage, today }
 
 test "a wire goes round a card that's in its way" {
   plan = garage()

@@ -1,5 +1,5 @@
-import ./helpers { drawn_plans, garage, plan_of, today, with_ranges }
 import ./model
+import ./sample_plans { drawn_plans, garage, plan_of, today, with_ranges }
 
 // The survey was ready 30 days ago and is good for 60, but the permit is at least 35 days off.
 fn stale_garage() -> Plan {

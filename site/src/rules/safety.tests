@@ -1,6 +1,6 @@
-import ./helpers { Stroke, drawn_plan, drawn_plans, small_plan, today, with_ranges }
 import ./model
 import ./plan { max_steps }
+import ./sample_plans { Stroke, drawn_plan, drawn_plans, small_plan, today, with_ranges }
 
 // Tries every number of days that each step may take, as the ticket words it.
 fn model_calls_safe(plan: Plan, days: [Int]) -> Bool {

@@ -1,6 +1,6 @@
-import ./helpers { Stroke, drawn_plan, drawn_plans, garage, plan_of, small_plan, today }
 import ./model
 import ./plan { Details, Link, Spot, max_days, max_steps }
+import ./sample_plans { Stroke, drawn_plan, drawn_plans, garage, plan_of, small_plan, today }
 
 // Each window's ends, in days from today.
 fn ends(plan: Plan) -> List<(Int, Int?)> {

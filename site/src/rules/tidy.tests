@@ -1,5 +1,5 @@
 import ./examples { Example }
-import ./helpers { Stroke, small_plan, today }
+import ./sample_plans { Stroke, small_plan, today }
 
 test "each document goes just before the first step that needs it" {
   var plan = Example.addition.plan(today)

@@ -1,5 +1,5 @@
-import ./helpers { Stroke, drawn_plans, garage, small_plan, today }
 import ./plan { Plan }
+import ./sample_plans { Stroke, drawn_plans, garage, small_plan, today }
 import ./schedule { solve }
 
 fn first_squeeze(plan: Plan) -> Squeeze {

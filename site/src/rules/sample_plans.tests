@@ -1,9 +1,9 @@
-// Short ways to write plans, for the tests of the rules.
+// Short ways to write plans, and generated ones, for the tests of the rules and of the page.
 import random
 import ./plan { Day, Days, Details, Kind, Link, Plan, Spot }
 
-// January 8, 2027.
-pub const today: Day = 20_826
+// Monday, March 1, 2027, which is also the day that a page test's clock begins on.
+pub const today: Day = 20_878
 
 pub fn plan_of(steps: [Details], links: [Link]) -> Plan {
   var plan = Plan("Test")
@@ -77,20 +77,14 @@ pub fn small_plan(strokes: [Stroke]) -> Plan {
 // A plan that's drawn around a hidden schedule, and so fits unless it has `slips`: requirements
 // that are tighter than that schedule allows. Its ids, its list and its cards are in three
 // different orders, so that a mix-up between them shows.
-pub fn drawn_plan(
-  seed: Int,
-  size: Size,
-  slips: Size,
-  from_day: Day = today,
-  marks: F64 = 0.0,
-) -> Plan {
+pub fn drawn_plan(seed: Int, size: Size, slips: Size, marks: F64 = 0.0) -> Plan {
   var rng = random.new(seed), plan = Plan("Drawn"), days = List<Int>()
   count = 3 * size
   var slipped = List.filled_by(count, i => if i < slips { rng.between(10, 90) } else { 0 })
   rng.shuffle(edit slipped)
 
   for i in 0..size {
-    (day, takes) = (from_day + rng.between(-30, 200), rng.below(3) * rng.below(20))
+    (day, takes) = (today + rng.between(-30, 200), rng.below(3) * rng.below(20))
     var details = Details { name: "Step {i + 1}", kind: Kind.all[i % 3], takes }
     if rng.chance(0.15) { details.not_before = day - rng.below(20) }
     if rng.chance(0.25) { details.deadline = day + takes + rng.below(30) - slipped[i] }
@@ -100,7 +94,7 @@ pub fn drawn_plan(
     gap = if i < size - 1 and rng.chance(0.4) { plan.add_step(details, spot) } else { none }
     id = plan.add_step(details, spot) else panic("there's room")
     if gap is some(removed) { plan.remove_step(removed) }
-    if day < from_day or rng.chance(0.25) { plan.set_pin(id, day) }
+    if day < today or rng.chance(0.25) { plan.set_pin(id, day) }
     days.push(day)
   }
 
