@@ -1,7 +1,5 @@
-import json
 import test_tabs { css, open_blank_tab, open_tab }
 import ./helpers { card, open_cafe, open_plan, strips, verdict, windows }
-import ./rules/binder { Binder }
 import ./rules/plan { Details, Link, Plan, Spot, max_steps }
 import ./rules/sample_plans { today }
 
@@ -58,9 +56,7 @@ fn largest_plan() -> Plan {
 
 test "the largest plan can be worked on, and takes no more steps" {
   set_time_limit(120s)
-  tab = open_blank_tab()
-  tab.store(:local, "permit-plans", json.encode(Binder(largest_plan())))
-  tab.visit("/")
+  tab = open_plan(largest_plan())
 
   // The last step is at least 79 × 3 days off, and has to be 2 days before the 300th.
   expect windows(tab)[79] == "Oct 24 – Dec 24"

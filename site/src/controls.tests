@@ -1,5 +1,5 @@
 import test_tabs { BrowserTab, css, open_blank_tab, open_tab, role }
-import ./helpers { clock_on, open_cafe, saved_plans, select, windows }
+import ./helpers { clock_on, open_cafe, saved_plans, select, title_link, windows }
 
 with test_tabs
 
@@ -68,7 +68,7 @@ test "a count that's refused stays when another kind is chosen, until she change
 test "so does a maximum age, when another later step is chosen" {
   tab = open_tab("/")
   before = saved_plans(tab)
-  tab.click("Building permit comes at most 30 days after Title report is ready")
+  tab.click(title_link)
   tab.type("Maximum age", "30 days")
   tab.click("Later step")
   tab.type("Later step", "Plan review")
@@ -136,7 +136,7 @@ test "a count may be in any digits, and has a comma only if that isn't the page'
   tab = open_blank_tab()
   tab.set_language(language)
   tab.visit("/")
-  tab.click("Building permit comes at most 30 days after Title report is ready")
+  tab.click(title_link)
   for (texts, terms) in [
     ("60| 60 |+60|060|６０|٦٠|\u{200e}60\u{a0}", "at most 60 days"),
     ("0|-0|−0", "at most 0 days"),

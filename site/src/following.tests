@@ -1,8 +1,8 @@
 // What an open form's fields hold while the plan changes under them.
 import json
 import random
-import test_tabs { BrowserTab, css, open_blank_tab, open_tab }
-import ./helpers { open_plan, saved_plans, select }
+import test_tabs { BrowserTab, css, open_tab }
+import ./helpers { open_plan, saved_plans, select, store_plans }
 import ./rules/binder { Binder }
 import ./rules/plan { Details, Link, Plan }
 import ./rules/sample_plans { plan_of, today }
@@ -71,7 +71,7 @@ test "a field follows another tab until she changes it, and its form goes by wha
       tab.type(field.label, spelling(form, field, choice))
     } else {
       stored[Int(field)] = choice
-      tab.store(:unsent, "permit-plans", json.encode(Binder(survey_plan(stored))))
+      store_plans(tab, json.encode(Binder(survey_plan(stored))))
     }
 
     expect fields.map(each => tab.value(each.label))
@@ -79,9 +79,7 @@ test "a field follows another tab until she changes it, and its form goes by wha
   }
 
   // The same form is opened afterward in another browser, and given what this one shows.
-  alone = open_blank_tab(browser: "alone")
-  alone.store(:local, "permit-plans", saved_plans(tab))
-  alone.visit("/")
+  alone = open_plan(survey_plan(stored), browser: "alone")
   open_form(alone, form, "Survey {stored[0]}")
   for field in fields { alone.type(field.label, tab.value(field.label)) }
   expect tab.texts(css("dialog output")) == alone.texts(css("dialog output"))
@@ -97,7 +95,7 @@ test "a refused count stays when another tab changes the one that's saved" {
   open_form(tab, form, "Survey 1")
   tab.type(field.label, "60 days")
   stored[Int(field)] += 1
-  tab.store(:unsent, "permit-plans", json.encode(Binder(survey_plan(stored))))
+  store_plans(tab, json.encode(Binder(survey_plan(stored))))
   expect tab.value(field.label) == "60 days" and tab.count(css("dialog output")) == 0
 }
 

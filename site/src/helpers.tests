@@ -2,7 +2,7 @@
 // doesn't follow `clock_on`, so a test that sets the clock gives its dates by `day`.
 import clock { FakeClock }
 import json
-import test_tabs { BrowserTab, css, open_blank_tab, open_tab }
+import test_tabs { BrowserTab, css, open_tab }
 import time
 import ./rules/binder { Binder }
 import ./rules/plan { Day, Days, Details, Link, Plan, day_of }
@@ -22,12 +22,25 @@ pub const first_windows: List<Text> = [
   "Apr 12 – Jul 14", "May 17 – Jul 19",
 ]
 
+// The label of one of its wires.
+pub const title_link = "Building permit comes at most 30 days after Title report is ready"
+
 pub fn windows(tab: BrowserTab) -> List<Text> { tab.texts(css(".timeline .dates")) }
 
 pub fn verdict(tab: BrowserTab) -> Text { tab.texts(css(".verdict")).join("") }
 
 pub fn saved_plans(tab: BrowserTab) -> Text {
   tab.stored(:unsent, "permit-plans") else panic("nothing is saved")
+}
+
+// Saves plans where the page does, as another tab would. A tab that's frozen in the background
+// doesn't hear of that.
+pub fn store_plans(tab: BrowserTab, text: Str, is_heard: Bool = true) {
+  tab.store(:unsent, "permit-plans", text, is_heard: is_heard)
+}
+
+pub fn saved_binder(tab: BrowserTab) -> Binder {
+  json.try_decode<Binder>(saved_plans(tab)) else panic("the saved plans can't be read")
 }
 
 pub fn card(name: Str) -> Text { css(".face[aria-label='{name}']") }
@@ -63,10 +76,11 @@ pub fn start_plan(tab: BrowserTab, name: Str) {
   tab.click("Save")
 }
 
-pub fn open_plan(plan: Plan) -> BrowserTab {
-  tab = open_blank_tab()
-  tab.store(:local, "permit-plans", json.encode(Binder(plan)))
-  tab.visit("/")
+// A test can't write to the page's storage until the page has been visited, so it's loaded twice.
+pub fn open_plan(plan: Plan, browser: Str = "tab") -> BrowserTab {
+  tab = open_tab("/", browser: browser)
+  store_plans(tab, json.encode(Binder(plan)), is_heard: false)
+  tab.reload()
   tab
 }
 
@@ -141,10 +155,10 @@ pub fn span(first: Int, last: Int) -> Text { "{spelled(today + first)} – {spel
 pub fn typed(days: Int) -> Text { "{time.Date.from_day_number(today + days)}" }
 
 // The review was expected 15 days ago.
-pub fn late_review(deadline: Int) -> Plan {
+pub fn late_review(deadline: Int, slowest: Days? = none) -> Plan {
   var plan = plan_of(
     [
-      Details { name: "Review", takes: 30 },
+      Details { name: "Review", takes: 30, slowest },
       Details { name: "Permit", takes: 10, deadline: today + deadline },
     ],
     [Link { from: 1, to: 2, wait: 10 }],

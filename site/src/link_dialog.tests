@@ -1,9 +1,7 @@
 import test_tabs { css, open_tab, role }
-import ./helpers { first_windows, select, trail, windows }
+import ./helpers { first_windows, select, title_link, trail, windows }
 
 with test_tabs
-
-const title_link = "Building permit comes at most 30 days after Title report is ready"
 
 test "a wire's label opens its terms, and a longer life opens the window sooner" {
   tab = open_tab("/")

@@ -1,5 +1,7 @@
 import test_tabs { BrowserTab, css, open_tab }
-import ./helpers { open_plan, pin, saved_plans, select, trail, upload, verdict, windows }
+import ./helpers {
+  open_plan, pin, saved_plans, select, store_plans, trail, upload, verdict, windows,
+}
 import ./rules/plan { Details, Link }
 import ./rules/sample_plans { plan_of, today }
 
@@ -176,7 +178,7 @@ const older_plan = `{"name":"Test","steps":[{"id":1,"details":{"name":"Survey","
 
 test "an older plan or file has the same pins and windows, and no ready date recorded" {
   (tab, other) = (open_tab("/"), open_tab("/", browser: "colleague"))
-  tab.store(:unsent, "permit-plans", `{"jobs":[{"id":1,"plan":` + older_plan + `}],"next_id":2}`)
+  store_plans(tab, `{"jobs":[{"id":1,"plan":` + older_plan + `}],"next_id":2}`)
   tab.reload()
   upload(other, older_plan)
   for opened in [tab, other] {

@@ -1,6 +1,7 @@
 import test_tabs { BrowserTab, css, open_blank_tab, open_tab, role }
 import ./helpers {
-  choose, first_windows, open_plan_name, pin, saved_plans, select, start_plan, verdict, windows,
+  choose, first_windows, open_plan_name, pin, saved_plans, select, start_plan, store_plans, verdict,
+  windows,
 }
 
 with test_tabs
@@ -67,10 +68,10 @@ test "a pin that this tab hasn't heard of yet survives its next change, and its 
   tab = open_tab("/")
   pin(tab, "Soils report", "2027-03-10")
   saved = saved_plans(tab)
-  tab.store(:unsent, "permit-plans", saved.replace(`"pin":20887`, `"pin":20888`), is_heard: false)
+  store_plans(tab, saved.replace(`"pin":20887`, `"pin":20888`), is_heard: false)
   tab.click("Undo")
   expect windows(tab)[3] == "Mar 11"
-  tab.store(:unsent, "permit-plans", saved.replace(`"pin":20887`, `"pin":20889`), is_heard: false)
+  store_plans(tab, saved.replace(`"pin":20887`, `"pin":20889`), is_heard: false)
   pin(tab, "Neighbor notice", "2027-03-03")
   expect windows(tab)[1] == "Mar 1 – Apr 14" and windows(tab)[3] == "Mar 12"
   tab.click("Pin")
@@ -81,7 +82,7 @@ test "a pin that this tab hasn't heard of yet survives its next change, and its 
 fn pin_unheard(tab: BrowserTab, name: Str, date: Str) {
   other = open_tab("/", browser: "other")
   pin(other, name, date)
-  tab.store(:unsent, "permit-plans", saved_plans(other), is_heard: false)
+  store_plans(tab, saved_plans(other), is_heard: false)
 }
 
 test "pinning a step that another tab has just pinned leaves that date where it is" {
@@ -105,7 +106,7 @@ test "a tried date isn't pinned once another tab's pin has taken it off offer" {
 
 test "saved plans that can't be read are reported, and kept" {
   tab = open_tab("/")
-  tab.store(:unsent, "permit-plans", `{"jobs":[],"next_id":2}`)
+  store_plans(tab, `{"jobs":[],"next_id":2}`)
   tab.reload()
   expect tab.has_text(role(:alert), "couldn’t be read")
   pin(tab, "Soils report", "2027-03-10")

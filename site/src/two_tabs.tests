@@ -2,14 +2,11 @@
 import json
 import test_tabs { BrowserTab, css, open_tab }
 import ./helpers {
-  add_step, choose, first_windows, open_plan_name, pin, saved_plans, select, start_plan, verdict,
-  windows,
+  add_step, choose, first_windows, open_plan_name, pin, saved_binder, saved_plans, select,
+  start_plan, store_plans, title_link, verdict, windows,
 }
-import ./rules/binder { Binder }
 
 with test_tabs
-
-const title_link = "Building permit comes at most 30 days after Title report is ready"
 
 test "renaming a step keeps the ready date that another tab recorded meanwhile" {
   (tab, other) = (open_tab("/"), open_tab("/"))
@@ -99,7 +96,7 @@ test "a form that's open across another tab's edit saves what it would have if o
 
 // A tab that's frozen in the background doesn't hear of what another saves.
 fn miss(tab: BrowserTab, other: BrowserTab) {
-  tab.store(:unsent, "permit-plans", saved_plans(other), is_heard: false)
+  store_plans(tab, saved_plans(other), is_heard: false)
 }
 
 test "a date that the form says would fit isn't pinned once another tab has ruled it out" {
@@ -224,7 +221,7 @@ test "no form or selection outlives the plan or the step that it was for" {
   expect tab.count(css("dialog, .inspector")) == 2
 
   first = saved_plans(tab)
-  var binder = json.try_decode<Binder>(first) else panic("the saved plans can't be read")
+  var binder = saved_binder(tab)
   var plan = binder.job(1).plan
   if is_whole_plan {
     _ = binder.add(plan)
@@ -235,7 +232,7 @@ test "no form or selection outlives the plan or the step that it was for" {
   }
 
   for saved in [json.encode(binder), first] {
-    tab.store(:unsent, "permit-plans", saved)
+    store_plans(tab, saved)
     expect tab.count(css("dialog, .inspector")) == 0
   }
 }

@@ -2,22 +2,18 @@
 import json
 import random
 import test_tabs { BrowserTab, open_tab }
-import ./helpers { card, saved_plans }
+import ./helpers { card, saved_binder, store_plans }
 import ./rules/binder { Binder }
 import ./rules/plan { Plan, Step }
 
 with test_tabs
-
-fn saved_binder(tab: BrowserTab) -> Binder {
-  json.try_decode<Binder>(saved_plans(tab)) else panic("the saved plans can't be read")
-}
 
 fn saved_plan(tab: BrowserTab) -> Plan { saved_binder(tab).job(1).plan }
 
 fn save_from_another_tab(tab: BrowserTab, make_change: fn(edit Binder)) {
   var binder = saved_binder(tab)
   make_change(edit binder)
-  tab.store(:unsent, "permit-plans", json.encode(binder))
+  store_plans(tab, json.encode(binder))
 }
 
 fn next_button(step: Step) -> Str {

@@ -1,9 +1,9 @@
 import test_tabs { BrowserTab, css, open_tab }
 import ./helpers {
-  clock_on, come_back, day, late_review, open_plan, saved_plans, select, span, trail, typed, upload,
+  come_back, late_review, open_plan, saved_plans, select, span, store_plans, trail, typed, upload,
   verdict, windows,
 }
-import ./rules/plan { Details, Link }
+import ./rules/plan { Details }
 import ./rules/sample_plans { plan_of, today }
 
 with test_tabs
@@ -118,21 +118,8 @@ test "the top line and a forecast name the step that's most overdue, and each ca
     == ["Everything would fit, but nothing is safe while Survey is overdue."]
 }
 
-fn open_december_review(ready_by: Str) -> BrowserTab {
-  var plan = plan_of(
-    [
-      Details { name: "Review", takes: 30, slowest: 35 },
-      Details { name: "Permit", deadline: day(ready_by) },
-    ],
-    [Link { from: 1, to: 2, wait: 40 }],
-  )
-  plan.set_pin(1, day("2026-12-01"))
-  open_plan(plan)
-}
-
-test "Enter on “Still waiting” doesn't answer the question, and Space does"
-    with Clock = clock_on("2027-01-11") {
-  tab = open_december_review("2027-02-15")
+test "Enter on “Still waiting” doesn't answer the question, and Space does" {
+  tab = open_plan(late_review(15, slowest: 39))
   before = saved_plans(tab)
   tab.press_in("Record", "tab")
   expect tab.is_focused("Still waiting")
@@ -142,18 +129,17 @@ test "Enter on “Still waiting” doesn't answer the question, and Space does"
   expect verdict(tab) == "Nothing fits. The plan misses by 5 days. Review is 6 days overdue."
 }
 
-test "Enter after a click on the box leaves the mark, and Enter in “Ready on” records"
-    with Clock = clock_on("2027-01-11") {
-  tab = open_december_review("2027-03-15")
+test "Enter after a click on the box leaves the mark, and Enter in “Ready on” records" {
+  tab = open_plan(late_review(40, slowest: 39))
   select(tab, "Review")
   tab.click("Still waiting")
   tab.press("enter")
   expect verdict(tab).contains("Review is 6 days overdue.")
   expect tab.is_checked("Still waiting") and not saved_plans(tab).contains("\"ready\"")
-  tab.type("Ready on", "2027-01-08")
+  tab.type("Ready on", typed(-3))
   tab.press("enter")
-  expect tab.is_visible("Recorded as ready on Jan 8") and not saved_plans(tab).contains("waiting")
-  expect windows(tab)[1] == "Feb 17 – Mar 15"
+  expect tab.is_visible("Recorded as ready on Feb 26") and not saved_plans(tab).contains("waiting")
+  expect windows(tab)[1] == span(7, 30)
 }
 
 // The name of each control that Tab reaches in the sidebar.
@@ -185,7 +171,7 @@ test "of all the sidebar's controls, only “Ready on” and Record let a key re
     for key in ["enter", "shift+enter", "space"] {
       tab.press_in(name, key)
       if saved_plans(tab).contains("\"ready\"") { recorders.push("{key} on {name}") }
-      tab.store(:unsent, "permit-plans", before)
+      store_plans(tab, before)
       tab.reload()
       if is_selected { select(tab, "Review") }
     }
