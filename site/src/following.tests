@@ -2,38 +2,78 @@
 import json
 import random
 import test_tabs { BrowserTab, css, open_tab }
-import ./helpers { open_plan, saved_plans, select, store_plans }
+import ./helpers {
+  Form, open_form, open_plan, saved_plans, select, select_title_report, store_plans,
+}
 import ./rules/binder { Binder }
 import ./rules/plan { Details, Link, Plan }
 import ./rules/sample_plans { plan_of, today }
 
 with test_tabs
 
-// Each field has few choices, so that the two tabs often pick the same one.
-table Field | label: Str      | least: Int {
-  name      | "Name"          | 1
-  quickest  | "At quickest"   | 1
-  takes     | "Days it takes" | 10
-  slowest   | "At slowest"    | 20
-  wait      | "Minimum wait"  | 1
-  max_age   | "Maximum age"   | 30
+// Every field that begins with a saved value, and a text to give it for Alder Street's title
+// report. A step's kind is a button, so it has none. The Renew form has the first four too.
+table Field  | form: Form | label: Str        | text: Str {
+  name       | :step      | "Name"            | "Title search"
+  quickest   | :step      | "At quickest"     | "4"
+  takes      | :step      | "Days it takes"   | "8"
+  slowest    | :step      | "At slowest"      | "12"
+  kind       | :step      | "Filing"          | ""
+  not_before | :step      | "Not before"      | "2027-05-01"
+  deadline   | :step      | "Ready by"        | "2027-07-01"
+  wait       | :link      | "Minimum wait"    | "3"
+  max_age    | :link      | "Maximum age"     | "20"
+  plan_name  | :plan_name | "Name of the job" | "Elm Court"
 }
 
-type Form = step | renewal | link
+fn enter(tab: BrowserTab, field: Field) {
+  if field == :kind { tab.click(field.label) } else { tab.type(field.label, field.text) }
+}
 
-// `choices` has one for each Field. The survey is stale whichever they are.
-fn survey_plan(choices: [Int]) -> Plan {
+fn save_field(tab: BrowserTab, field: Field) {
+  select_title_report(tab)
+  open_form(tab, field.form)
+  enter(tab, field)
+  tab.click("Save")
+}
+
+test "a form that's open across another tab's edit saves what it would have if opened after it" {
+  set_time_limit(120s)
+  theirs = Field.all[each(0..10)]
+  hers = Field.all.filter(field => field.form == theirs.form and field != theirs)
+  (tab, other, alone) = (open_tab("/"), open_tab("/"), open_tab("/", browser: "alone"))
+
+  select_title_report(tab)
+  open_form(tab, theirs.form)
+  for field in hers { enter(tab, field) }
+  save_field(other, theirs)
+  tab.click("Save")
+
+  for field in [theirs] + hers { save_field(alone, field) }
+  expect saved_plans(tab) == saved_plans(alone)
+}
+
+// Each field holds its number here or one of the next two, so the tabs often pick the same one.
+fn least_choices() -> Map<Field, Int> {
+  pairs: List<(Field, Int)> = [
+    (:name, 1), (:quickest, 1), (:takes, 10), (:slowest, 20), (:wait, 1), (:max_age, 30),
+  ]
+  Map.of(pairs, pair => pair)
+}
+
+// The survey is stale whichever the choices are.
+fn survey_plan(choices: Map<Field, Int>) -> Plan {
   var plan = plan_of(
     [
       Details {
-        name: "Survey {choices[0]}",
-        quickest: choices[1],
-        takes: choices[2],
-        slowest: choices[3],
+        name: "Survey {choices[:name]}",
+        quickest: choices[:quickest],
+        takes: choices[:takes],
+        slowest: choices[:slowest],
       },
       Details { name: "Permit", deadline: today + 40 },
     ],
-    [Link { from: 1, to: 2, wait: choices[4], max_age: choices[5] }],
+    [Link { from: 1, to: 2, wait: choices[:wait], max_age: choices[:max_age] }],
   )
   plan.set_pin(1, today - 100)
   plan
@@ -44,43 +84,37 @@ fn spelling(form: Form, field: Field, choice: Int) -> Text {
   if form == :renewal { "Survey {choice} renewal" } else { "Survey {choice}" }
 }
 
-fn open_form(tab: BrowserTab, form: Form, name: Str) {
-  select(tab, name)
-  match form {
-    :step => tab.click("Edit step")
-    :renewal => tab.click("Renew {name}")
-    :link => tab.click(css(".serves .requirement"))
-  }
-}
-
 test "a field follows another tab until she changes it, and its form goes by what it shows" {
   set_time_limit(120s)
   (form, seed) = (each(Form.step, Form.link, Form.renewal), each(0..2))
-  fields = Field.all.filter(field => (field is :wait | :max_age) == (form == :link))
+  least = least_choices()
+  fields = least.keys().filter(field => (field.form == :link) == (form == :link))
   var rng = random.new(seed)
-  var stored = Field.all.map(field => field.least)
+  var stored = least_choices()
   var typed = Map<Field, Text>()
   tab = open_plan(survey_plan(stored))
-  open_form(tab, form, "Survey 1")
+  select(tab, "Survey 1")
+  open_form(tab, form)
 
   for turn in 0..40 {
     field = fields[rng.below(fields.size)]
-    choice = field.least + (stored[Int(field)] - field.least + 1 + rng.below(2)) % 3
+    choice = least[field] + (stored[field] - least[field] + 1 + rng.below(2)) % 3
     if rng.chance(0.15) {
       typed[field] = spelling(form, field, choice)
       tab.type(field.label, spelling(form, field, choice))
     } else {
-      stored[Int(field)] = choice
+      stored[field] = choice
       store_plans(tab, json.encode(Binder(survey_plan(stored))))
     }
 
     expect fields.map(each => tab.value(each.label))
-      == fields.map(each => typed.get(each) else spelling(form, each, stored[Int(each)]))
+      == fields.map(each => typed.get(each) else spelling(form, each, stored[each]))
   }
 
   // The same form is opened afterward in another browser, and given what this one shows.
   alone = open_plan(survey_plan(stored), browser: "alone")
-  open_form(alone, form, "Survey {stored[0]}")
+  select(alone, "Survey {stored[:name]}")
+  open_form(alone, form)
   for field in fields { alone.type(field.label, tab.value(field.label)) }
   expect tab.texts(css("dialog output")) == alone.texts(css("dialog output"))
   for opened in [tab, alone] { opened.click(css("dialog .primary")) }
@@ -90,11 +124,12 @@ test "a field follows another tab until she changes it, and its form goes by wha
 test "a refused count stays when another tab changes the one that's saved" {
   (form, field) =
     each((Form.step, Field.takes), (Form.renewal, Field.slowest), (Form.link, Field.max_age))
-  var stored = Field.all.map(each => each.least)
+  var stored = least_choices()
   tab = open_plan(survey_plan(stored))
-  open_form(tab, form, "Survey 1")
+  select(tab, "Survey 1")
+  open_form(tab, form)
   tab.type(field.label, "60 days")
-  stored[Int(field)] += 1
+  stored[field] += 1
   store_plans(tab, json.encode(Binder(survey_plan(stored))))
   expect tab.value(field.label) == "60 days" and tab.count(css("dialog output")) == 0
 }

@@ -22,7 +22,7 @@ pub const first_windows: List<Text> = [
   "Apr 12 – Jul 14", "May 17 – Jul 19",
 ]
 
-// The label of one of its wires.
+// The label of its title report's wire.
 pub const title_link = "Building permit comes at most 30 days after Title report is ready"
 
 pub fn windows(tab: BrowserTab) -> List<Text> { tab.texts(css(".timeline .dates")) }
@@ -47,6 +47,9 @@ pub fn card(name: Str) -> Text { css(".face[aria-label='{name}']") }
 
 pub fn select(tab: BrowserTab, name: Str) { tab.click(card(name)) }
 
+// It's found by its row in Alder Street's timeline, since another tab may have renamed it.
+pub fn select_title_report(tab: BrowserTab) { tab.click(css(".timeline li:nth-child(6) .name")) }
+
 pub fn pin(tab: BrowserTab, name: Str, date: Str) {
   select(tab, name)
   tab.type("Date to pin", date)
@@ -66,6 +69,18 @@ pub fn trail(tab: BrowserTab, selector: Str) -> List<Text> {
 pub fn choose(tab: BrowserTab, item: Str) {
   tab.click(css(".plan-menu"))
   tab.click(css("[role^=menuitem]", text: item))
+}
+
+pub type Form = step | link | renewal | plan_name
+
+// Opens a form for the selected step, its wire, its renewal or its plan.
+pub fn open_form(tab: BrowserTab, form: Form) {
+  match form {
+    :step => tab.press("e")
+    :link => tab.click(css(".serves .requirement"))
+    :renewal => tab.click(css(".repair button"))
+    :plan_name => choose(tab, "Rename this plan…")
+  }
 }
 
 pub fn open_plan_name(tab: BrowserTab) -> Text { tab.texts(css(".plan-menu")).join("") }

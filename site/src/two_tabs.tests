@@ -2,8 +2,8 @@
 import json
 import test_tabs { BrowserTab, css, open_tab }
 import ./helpers {
-  add_step, choose, first_windows, open_plan_name, pin, saved_binder, saved_plans, select,
-  start_plan, store_plans, title_link, verdict, windows,
+  Form, add_step, choose, first_windows, open_form, open_plan_name, pin, saved_binder, saved_plans,
+  select, select_title_report, start_plan, store_plans, title_link, verdict, windows,
 }
 
 with test_tabs
@@ -43,55 +43,6 @@ test "a date that's been typed stays when another tab moves the start of its win
   expect tab.texts(css(".offer strong")) == ["May 2 – Jul 14"]
   tab.click("Pin")
   expect windows(tab)[5] == "Jun 1"
-}
-
-type Form = step | link | plan_name
-
-// Every field that begins with a saved value. The step's kind is a button, so it has no text.
-table Entry  | form: Form | label: Str        | text: Str {
-  name       | :step      | "Name"            | "Title search"
-  kind       | :step      | "Filing"          | ""
-  takes      | :step      | "Days it takes"   | "8"
-  not_before | :step      | "Not before"      | "2027-05-01"
-  deadline   | :step      | "Ready by"        | "2027-07-01"
-  wait       | :link      | "Minimum wait"    | "3"
-  max_age    | :link      | "Maximum age"     | "20"
-  plan_name  | :plan_name | "Name of the job" | "Elm Court"
-}
-
-fn open_form(tab: BrowserTab, form: Form) {
-  // It's the title report, whatever that's called by now.
-  tab.click(css(".timeline li:nth-child(6) .name"))
-  match form {
-    :step => tab.press("e")
-    :link => tab.click(css(".serves .requirement"))
-    :plan_name => choose(tab, "Rename this plan…")
-  }
-}
-
-fn enter(tab: BrowserTab, entry: Entry) {
-  if entry == :kind { tab.click(entry.label) } else { tab.type(entry.label, entry.text) }
-}
-
-fn save_entry(tab: BrowserTab, entry: Entry) {
-  open_form(tab, entry.form)
-  enter(tab, entry)
-  tab.click("Save")
-}
-
-test "a form that's open across another tab's edit saves what it would have if opened after it" {
-  set_time_limit(120s)
-  theirs = Entry.all[each(0..8)]
-  hers = Entry.all.filter(entry => entry.form == theirs.form and entry != theirs)
-  (tab, other, alone) = (open_tab("/"), open_tab("/"), open_tab("/", browser: "alone"))
-
-  open_form(tab, theirs.form)
-  for entry in hers { enter(tab, entry) }
-  save_entry(other, theirs)
-  tab.click("Save")
-
-  for entry in [theirs] + hers { save_entry(alone, entry) }
-  expect saved_plans(tab) == saved_plans(alone)
 }
 
 // A tab that's frozen in the background doesn't hear of what another saves.
@@ -217,6 +168,7 @@ test "no form or selection outlives the plan or the step that it was for" {
     (Form.link, false),
   )
   tab = open_tab("/")
+  select_title_report(tab)
   open_form(tab, form)
   expect tab.count(css("dialog, .inspector")) == 2
 
