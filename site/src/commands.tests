@@ -1,7 +1,5 @@
 import test_tabs { BrowserTab, css, open_tab, role }
-import ./helpers {
-  clock_on, first_windows, open_cafe, open_stale_survey, pin, saved_plans, select, windows,
-}
+import ./helpers { clock_on, first_windows, open_cafe, open_stale_survey, pin, saved_plans, select, windows }
 
 with test_tabs
 

@@ -56,6 +56,10 @@ pub fn pin(tab: BrowserTab, name: Str, date: Str) {
   tab.click("Pin")
 }
 
+pub fn ready_status(tab: BrowserTab) -> Text { tab.texts(css(".ready p > :first-child")).join("") }
+
+pub fn outlook(tab: BrowserTab) -> Text { tab.texts(css("dialog .outlook")).join("") }
+
 // Each stop of a trail, as its date, its step and its requirement.
 pub fn trail(tab: BrowserTab, selector: Str) -> List<Text> {
   (days, names, reasons) = (

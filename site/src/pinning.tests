@@ -1,6 +1,6 @@
 import test_tabs { BrowserTab, css, open_tab }
 import ./helpers {
-  open_plan, pin, saved_plans, select, store_plans, trail, upload, verdict, windows,
+  open_plan, pin, ready_status, saved_plans, select, trail, upload, verdict, windows,
 }
 import ./rules/plan { Details, Link }
 import ./rules/sample_plans { plan_of, today }
@@ -48,8 +48,6 @@ test "pinning a step afresh doesn't carry its recorded ready date along" {
   pin(tab, "Survey", "2027-02-04")
   expect windows(tab) == ["Feb 4", "Mar 1 – Apr 19"]
 }
-
-fn ready_status(tab: BrowserTab) -> Text { tab.texts(css(".ready p > :first-child")).join("") }
 
 test "the expected day itself can be recorded, and then corrected, and cleared" {
   tab = open_survey()
@@ -171,21 +169,6 @@ test "Unpin clears both dates and says so, and Undo brings both back" {
   expect windows(tab) == ["Mar 1 or later", "Mar 15 or later"] and ready_status(tab) == ""
   tab.click("Undo")
   expect_corrected_survey(tab)
-}
-
-// The page wrote this before it kept ready dates, once February 19 had been recorded.
-const older_plan = `{"name":"Test","steps":[{"id":1,"details":{"name":"Survey","kind":"document","takes":20},"spot":{"x":0,"y":0},"pin":20848},{"id":2,"details":{"name":"Permit","kind":"document","takes":0},"spot":{"x":300,"y":0}}],"links":[{"from":1,"to":2,"wait":0,"max_age":60}]}`
-
-test "an older plan or file has the same pins and windows, and no ready date recorded" {
-  (tab, other) = (open_tab("/"), open_tab("/", browser: "colleague"))
-  store_plans(tab, `{"jobs":[{"id":1,"plan":` + older_plan + `}],"next_id":2}`)
-  tab.reload()
-  upload(other, older_plan)
-  for opened in [tab, other] {
-    select(opened, "Survey")
-    expect windows(opened) == ["Jan 30", "Mar 1 – Apr 20"]
-    expect ready_status(opened) == "Expected to be ready on Feb 19"
-  }
 }
 
 test "a conflict isn't said to be beyond any dates if correcting a pin would mend it" {

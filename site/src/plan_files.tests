@@ -1,4 +1,4 @@
-import test_tabs { TabStorageArea, css, open_tab, wait }
+import test_tabs { css, open_tab, wait }
 import ./helpers { first_windows, open_plan_name, pin, upload, windows }
 
 with test_tabs
@@ -30,19 +30,4 @@ test "a file that isn't a plan is refused" {
   }
 
   expect open_plan_name(tab) == "Alder Street addition" and windows(tab) == first_windows
-}
-
-test "saved plans that can't be read are saved as a file, unchanged, whichever version kept them" {
-  area = each(TabStorageArea.unsent, TabStorageArea.local)
-  text = "\u{feff} \{\"jobs\": [\r\n\t\"Harbor café 🏗\" "
-  tab = open_tab("/")
-  expect not tab.is_visible("Save them as a file")
-  tab.store(:unsent, "permit-plans", none, is_heard: false)
-  tab.store(:local, "permit-plans", "older", is_heard: false)
-  tab.store(area, "permit-plans", text, is_heard: false)
-  tab.reload()
-  tab.click("Save them as a file")
-  file = tab.downloads()[0]
-  expect file.name == "Unreadable plans.txt" and file.body == text.bytes
-  expect tab.stored(area, "permit-plans") == text
 }

@@ -1,7 +1,7 @@
 import test_tabs { BrowserTab, css, open_tab }
 import ./helpers {
-  add_step, begin_wire, clock_on, day, give_range, open_cafe, open_plan, open_stale_survey, pin,
-  select, verdict, windows,
+  add_step, begin_wire, give_range, open_cafe, open_plan, open_stale_survey, outlook, pin, select,
+  verdict, windows,
 }
 import ./rules/plan { Details, Link }
 import ./rules/sample_plans { plan_of, today }
@@ -107,8 +107,6 @@ test "a new review isn't said to repair the plan while the report that it needs 
 
 const soils_need = "It needs Soils report again, at most 90 days after that’s ready"
 
-fn outlook(tab: BrowserTab) -> Text { tab.texts(css("dialog .outlook")).join("") }
-
 test "a need is ticked at first, and the renewal goes without it once it's unticked" {
   tab = open_stale_review()
   tab.click("Renew Plan review")
@@ -208,66 +206,4 @@ test "a renewal starts with its original's range, and a repair says whether it's
   tab.click("Add renewal")
   expect tab.texts(css(".safe-offer b")) == ["Safe Mar 1 – Mar 11"]
     and tab.is_visible("30 d (20–40)")
-}
-
-// The first tab has the form open, and the second is on the same plan.
-fn begin_renewing_survey() -> (BrowserTab, BrowserTab) {
-  var plan = plan_of(
-    [
-      Details { name: "Survey", takes: 10 },
-      Details { name: "Permit", deadline: day("2027-02-26") },
-    ],
-    [Link { from: 1, to: 2, max_age: 90 }],
-  )
-  plan.set_pin(1, day("2026-09-01"))
-  plan.set_ready(1, day("2026-09-11"))
-  tab = open_plan(plan)
-  tab.click("Renew Survey")
-  (tab, open_tab("/"))
-}
-
-fn edit_survey(tab: BrowserTab, entries: [(Str, Str)]) {
-  tab.click(css(".step-card:nth-of-type(1) .face"))
-  tab.click("Edit step")
-  for (label, text) in entries { tab.type(label, text) }
-  tab.click("Save")
-}
-
-test "the form takes the days that another tab gives the original, and goes by them"
-    with Clock = clock_on("2027-01-11") {
-  (tab, other) = begin_renewing_survey()
-  edit_survey(other, [("Days it takes", "60")])
-  expect tab.value("Days it takes") == "60"
-  expect outlook(tab) == "The plan would still miss by 14 days."
-  tab.click("Add renewal")
-  expect tab.texts(css(".step-card small"))[2] == "Document takes 60 d"
-  expect verdict(tab) == "Nothing fits. The plan misses by 14 days."
-}
-
-test "it takes a range too" with Clock = clock_on("2027-01-11") {
-  (tab, other) = begin_renewing_survey()
-  edit_survey(other, [("At slowest", "60")])
-  expect tab.value("Days it takes") == "10" and tab.value("At slowest") == "60"
-  expect outlook(tab)
-    == "That would repair the plan, but a safe schedule would miss by 14 days. Its window would be Jan 11 – Feb 16."
-}
-
-test "days that she has typed stay, while the name follows" with Clock = clock_on("2027-01-11") {
-  (tab, other) = begin_renewing_survey()
-  tab.type("Days it takes", "5")
-  edit_survey(other, [("Days it takes", "60"), ("Name", "Site survey")])
-  expect tab.value("Days it takes") == "5" and tab.value("Name") == "Site survey renewal"
-  expect outlook(tab) == "That would repair the plan. Its window would be Jan 11 – Feb 21."
-}
-
-test "the ticks stay as they are when another tab's edit changes what would be suggested" {
-  (tab, other) = (open_stale_survey(permit_age: 180), open_tab("/"))
-  tab.click("Renew Survey")
-  tab.click("It has to be asked for before the original expires")
-  other.click("Permit comes at most 180 days after Survey is ready")
-  other.type("Maximum age", "90")
-  for button in ["Save", "Renew Survey"] { other.click(button) }
-  expect other.is_checked("Use it for Permit")
-  expect tab.is_checked("Use it for Zoning") and not tab.is_checked("Use it for Permit")
-  expect tab.is_checked("It has to be asked for before the original expires")
 }

@@ -1,7 +1,5 @@
 import test_tabs { BrowserTab, css }
-import ./helpers {
-  give_range, open_plan, pin, ranged_survey, span, strips, trail, typed, verdict, windows,
-}
+import ./helpers { give_range, open_plan, pin, ranged_survey, span, strips, trail, typed, verdict, windows }
 import ./rules/plan { Days, Details, Link }
 import ./rules/sample_plans { plan_of, today }
 

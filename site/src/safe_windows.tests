@@ -1,8 +1,5 @@
 import test_tabs { css, open_tab }
-import ./helpers {
-  choose, come_back, first_windows, give_range, late_review, open_plan, open_title_and_soils,
-  ranged_survey, select, span, strips, trail, typed, upload, verdict, windows,
-}
+import ./helpers { choose, come_back, first_windows, give_range, late_review, open_plan, open_title_and_soils, ranged_survey, select, span, strips, trail, typed, upload, verdict, windows }
 import ./rules/sample_plans { today }
 
 with test_tabs

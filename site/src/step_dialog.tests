@@ -110,16 +110,6 @@ test "counts that are out of order are refused, with the reason and no forecast"
   }
 }
 
-test "an open form keeps a range that another tab has given its step" {
-  (tab, other) = (open_tab("/"), open_tab("/"))
-  select(tab, "Plan review")
-  tab.click("Edit step")
-  tab.type("Days it takes", "50")
-  give_range(other, "Plan review", quickest: "30", slowest: "75")
-  tab.click("Save")
-  expect other.is_visible("50 d (30–75)")
-}
-
 test "a date that's half typed isn't taken for a blank, whatever she then clicks in the form" {
   set_time_limit(120s)
   label = each("Not before", "Ready by")

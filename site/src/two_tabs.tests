@@ -1,12 +1,25 @@
-// Two tabs that are open on the same plans.
+// Two tabs that are open on the same plans. following.tests goes through each form's fields.
 import json
-import test_tabs { BrowserTab, css, open_tab }
+import test_tabs { BrowserTab, css, open_tab, role }
 import ./helpers {
-  Form, add_step, choose, first_windows, open_form, open_plan_name, pin, saved_binder, saved_plans,
-  select, select_title_report, start_plan, store_plans, title_link, verdict, windows,
+  Form, add_step, choose, first_windows, give_range, open_form, open_plan_name, pin, saved_binder,
+  saved_plans, select, select_title_report, start_plan, store_plans, title_link, verdict, windows,
 }
 
 with test_tabs
+
+test "two tabs keep each other's pins, and neither can undo the other's" {
+  (first, second) = (open_tab("/"), open_tab("/"))
+  pin(first, "Soils report", "2027-03-10")
+  pin(second, "Neighbor notice", "2027-03-03")
+  for tab in [first, second] {
+    expect windows(tab)[1] == "Mar 3" and windows(tab)[3] == "Mar 10"
+  }
+
+  expect first.is_disabled("Undo")
+  start_plan(second, "Elm Court")
+  expect open_plan_name(first) == "Alder Street addition"
+}
 
 test "renaming a step keeps the ready date that another tab recorded meanwhile" {
   (tab, other) = (open_tab("/"), open_tab("/"))
@@ -19,6 +32,16 @@ test "renaming a step keeps the ready date that another tab recorded meanwhile" 
   tab.click("Save")
   expect other.texts(css(".timeline .name"))[0] == "Site survey"
   expect windows(other)[2] == "Mar 11 – Apr 21"
+}
+
+test "an open form keeps a range that another tab has given its step" {
+  (tab, other) = (open_tab("/"), open_tab("/"))
+  select(tab, "Plan review")
+  tab.click("Edit step")
+  tab.type("Days it takes", "50")
+  give_range(other, "Plan review", quickest: "30", slowest: "75")
+  tab.click("Save")
+  expect other.is_visible("50 d (30–75)")
 }
 
 test "a correction that's been typed is held to the ready date that another tab records" {
@@ -48,6 +71,41 @@ test "a date that's been typed stays when another tab moves the start of its win
 // A tab that's frozen in the background doesn't hear of what another saves.
 fn miss(tab: BrowserTab, other: BrowserTab) {
   store_plans(tab, saved_plans(other), is_heard: false)
+}
+
+test "pinning a step that another tab has just pinned leaves that date where it is" {
+  (tab, other) = (open_tab("/"), open_tab("/", browser: "other"))
+  select(tab, "Soils report")
+  tab.type("Date to pin", "2027-03-20")
+  pin(other, "Soils report", "2027-03-10")
+  miss(tab, other)
+  tab.click("Pin")
+  expect windows(tab)[3] == "Mar 10"
+  expect tab.is_visible("Another tab has changed this plan, so check it and try again.")
+}
+
+test "a tried date isn't pinned once another tab's pin has taken it off offer" {
+  (tab, other) = (open_tab("/"), open_tab("/", browser: "other"))
+  tab.type("Try a date for Zoning hearing", "44")
+  pin(other, "Neighbor notice", "2027-03-01")
+  miss(tab, other)
+  tab.click("Pin it")
+  expect windows(tab)[1..3] == ["Mar 1", "Mar 11 – Mar 31"]
+  expect tab.is_visible("Another tab has changed this plan, so check it and try again.")
+}
+
+test "a pin that this tab hasn't heard of yet survives its next change, and its Undo" {
+  tab = open_tab("/")
+  pin(tab, "Soils report", "2027-03-10")
+  saved = saved_plans(tab)
+  store_plans(tab, saved.replace(`"pin":20887`, `"pin":20888`), is_heard: false)
+  tab.click("Undo")
+  expect windows(tab)[3] == "Mar 11"
+  store_plans(tab, saved.replace(`"pin":20887`, `"pin":20889`), is_heard: false)
+  pin(tab, "Neighbor notice", "2027-03-03")
+  expect windows(tab)[1] == "Mar 1 – Apr 14" and windows(tab)[3] == "Mar 12"
+  tab.click("Pin")
+  expect windows(tab)[1] == "Mar 3" and windows(tab)[3] == "Mar 12"
 }
 
 test "a date that the form says would fit isn't pinned once another tab has ruled it out" {
@@ -143,6 +201,15 @@ test "a step that's removed by mistake can be brought back after work on another
   start_plan(other, "Elm Court")
   tab.press("ctrl+z")
   expect windows(tab) == first_windows
+}
+
+test "a form closes when another tab deletes its plan, so it can't change the next one" {
+  (first, second) = (open_tab("/"), open_tab("/"))
+  first.click("Add step")
+  expect first.is_visible(role(:dialog))
+  choose(second, "Delete this plan…")
+  second.click("Delete")
+  expect not first.is_visible(role(:dialog))
 }
 
 test "a new name for a plan that another tab deletes isn't given to the next one" {

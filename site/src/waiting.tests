@@ -1,8 +1,5 @@
 import test_tabs { BrowserTab, css, open_tab }
-import ./helpers {
-  come_back, late_review, open_plan, saved_plans, select, span, store_plans, trail, typed, upload,
-  verdict, windows,
-}
+import ./helpers { come_back, late_review, open_plan, saved_plans, select, span, store_plans, trail, typed, upload, verdict, windows }
 import ./rules/plan { Details }
 import ./rules/sample_plans { plan_of, today }
 

@@ -1,8 +1,6 @@
 // The weekdays that the page suggests. These tests set the date, since the day of the week matters.
 import test_tabs { BrowserTab, css, open_tab }
-import ./helpers {
-  add_step, choose, clock_on, day, give_range, open_plan, pin, select, verdict, windows,
-}
+import ./helpers { add_step, choose, clock_on, day, give_range, open_plan, pin, select, verdict, windows }
 import ./rules/plan { Days, Details, Link, Plan }
 import ./rules/sample_plans { plan_of }
 
