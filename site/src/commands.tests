@@ -1,5 +1,7 @@
 import test_tabs { BrowserTab, css, open_tab, role }
-import ./helpers { clock_on, first_windows, open_cafe, open_stale_survey, pin, saved_plans, select, windows }
+import ./helpers {
+  clock_on, first_windows, open_cafe, open_stale_survey, pin, saved_plans, select, windows,
+}
 
 with test_tabs
 
@@ -83,6 +85,16 @@ test "no shortcut reaches the plan from behind a menu or a dialog" {
 
   tab.press("escape")
   tab.press("ctrl+z")
+  expect windows(tab) == first_windows
+}
+
+test "removing a step frees the others, and Undo brings it back with its links and pin" {
+  tab = open_tab("/")
+  select(tab, "Boundary survey")
+  tab.click("Remove step")
+  tab.click("Remove")
+  expect windows(tab)[..2] == ["Mar 1 – May 3", "Mar 11 – May 13"]
+  tab.click("Undo")
   expect windows(tab) == first_windows
 }
 

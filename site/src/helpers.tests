@@ -29,6 +29,8 @@ pub fn windows(tab: BrowserTab) -> List<Text> { tab.texts(css(".timeline .dates"
 
 pub fn verdict(tab: BrowserTab) -> Text { tab.texts(css(".verdict")).join("") }
 
+pub fn to_do(tab: BrowserTab) -> List<Text> { tab.texts(css(".to-do b, .to-do small")) }
+
 pub fn saved_plans(tab: BrowserTab) -> Text {
   tab.stored(:unsent, "permit-plans") else panic("nothing is saved")
 }

@@ -3,19 +3,6 @@ import ./helpers { first_windows, pin, select, trail, verdict, windows }
 
 with test_tabs
 
-test "what's still to do is listed by when its window closes" {
-  tab = open_tab("/")
-  expect tab.texts(css(".to-do b")) == [
-    "Neighbor notice", "Zoning hearing", "Soils report", "Plan review", "Title report",
-    "Building permit",
-  ]
-  expect tab.texts(css(".to-do small"))[..3] == [
-    "Start it within 44 days.",
-    "Too early. Its window opens in 10 days.",
-    "Order it within 74 days.",
-  ]
-}
-
 test "a step says why it can't be sooner or later" {
   tab = open_tab("/")
   select(tab, "Title report")

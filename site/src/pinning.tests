@@ -1,7 +1,5 @@
 import test_tabs { BrowserTab, css, open_tab }
-import ./helpers {
-  open_plan, pin, ready_status, saved_plans, select, trail, upload, verdict, windows,
-}
+import ./helpers { open_plan, pin, ready_status, saved_plans, select, trail, upload, verdict, windows }
 import ./rules/plan { Details, Link }
 import ./rules/sample_plans { plan_of, today }
 

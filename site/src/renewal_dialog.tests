@@ -1,8 +1,5 @@
 import test_tabs { BrowserTab, css, open_tab }
-import ./helpers {
-  add_step, begin_wire, give_range, open_cafe, open_plan, open_stale_survey, outlook, pin, select,
-  verdict, windows,
-}
+import ./helpers { add_step, begin_wire, give_range, open_cafe, open_plan, open_stale_survey, outlook, pin, select, verdict, windows }
 import ./rules/plan { Details, Link }
 import ./rules/sample_plans { plan_of, today }
 

@@ -1,5 +1,8 @@
 import test_tabs { css, open_tab }
-import ./helpers { choose, come_back, first_windows, give_range, late_review, open_plan, open_title_and_soils, ranged_survey, select, span, strips, trail, typed, upload, verdict, windows }
+import ./helpers {
+  choose, come_back, first_windows, give_range, late_review, open_plan, ranged_survey, select, span,
+  strips, trail, typed, upload, verdict, windows,
+}
 import ./rules/sample_plans { today }
 
 with test_tabs
@@ -88,20 +91,6 @@ test "the timeline has both windows, and trying a date tightens both" {
   tab.type("Try a date for Survey", "{56 - 16}")
   expect windows(tab)[1] == span(70, 90) and tab.count(css(".track .safe-window")) == 0
   expect tab.texts(css(".safe-dates")) == ["No safe window", "No safe window"]
-}
-
-test "the to-do list goes by safe windows and says so, until there are none" {
-  tab = open_title_and_soils()
-  expect tab.texts(css(".basis, .to-do b, .to-do small")) == [
-    "Going by safe windows",
-    "Soils",
-    "Order it within 10 days.",
-    "Title",
-    "Order it within 18 days.",
-  ]
-  give_range(tab, "Soils", slowest: "51")
-  tab.click("Close")
-  expect tab.texts(css(".basis, .to-do b")) == ["Title", "Soils"]
 }
 
 test "a pin just outside the safe window is forecast to cost a day, and the top line then warns of it" {

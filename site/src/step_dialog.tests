@@ -1,6 +1,6 @@
 import test_tabs { css, open_tab, role }
 import ./helpers {
-  add_step, first_windows, give_range, pin, saved_plans, select, start_plan, verdict, windows,
+  add_step, first_windows, give_range, saved_plans, select, start_plan, verdict, windows,
 }
 
 with test_tabs
@@ -13,15 +13,6 @@ test "steps are added to a blank sheet, with and without a deadline" {
   add_step(tab, "Permit", "7", ready_by: "2027-03-08")
   expect windows(tab) == ["Mar 1 or later", "Mar 1 only"]
   expect tab.texts(css(".inspector h2")) == ["Permit"]
-}
-
-test "the top line doesn't deny a deadline that a pinned step has" {
-  tab = open_tab("/")
-  start_plan(tab, "Elm Court")
-  add_step(tab, "Survey", "10")
-  add_step(tab, "Permit", "7", ready_by: "2027-04-01")
-  pin(tab, "Permit", "2027-03-05")
-  expect verdict(tab) == "Everything fits. Nothing that’s still to do has a last day."
 }
 
 test "editing a step keeps what wasn't touched, and its pin" {
@@ -71,16 +62,6 @@ test "days that aren't whole, and years that are half typed, stop the form" {
     tab.click("Cancel")
   }
 
-  expect windows(tab) == first_windows
-}
-
-test "removing a step frees the others, and Undo brings it back with its links and pin" {
-  tab = open_tab("/")
-  select(tab, "Boundary survey")
-  tab.click("Remove step")
-  tab.click("Remove")
-  expect windows(tab)[..2] == ["Mar 1 – May 3", "Mar 11 – May 13"]
-  tab.click("Undo")
   expect windows(tab) == first_windows
 }
 

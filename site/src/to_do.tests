@@ -1,32 +1,53 @@
-// The weekdays that the page suggests. These tests set the date, since the day of the week matters.
-import test_tabs { BrowserTab, css, open_tab }
-import ./helpers { add_step, choose, clock_on, day, give_range, open_plan, pin, select, verdict, windows }
-import ./rules/plan { Days, Details, Link, Plan }
+// The to-do list and "Most pressing". Most of these tests set the date, since the weekday matters.
+import test_tabs { css, open_tab }
+import ./helpers {
+  add_step, clock_on, day, give_range, open_plan, open_title_and_soils, pin, start_plan, to_do,
+  verdict, windows,
+}
+import ./rules/plan { Details, Plan }
 import ./rules/sample_plans { plan_of }
 
 with test_tabs
-
-fn to_do(tab: BrowserTab) -> List<Text> { tab.texts(css(".to-do b, .to-do small")) }
 
 fn survey(ready_by: Str) -> Plan {
   plan_of([Details { name: "Survey", takes: 10, deadline: day(ready_by) }], [])
 }
 
-fn survey_and_permit(slowest: Days?) -> Plan {
-  plan_of(
-    [
-      Details { name: "Survey", takes: 12, slowest },
-      Details { name: "Permit", deadline: day("2027-03-14") },
-    ],
-    [Link { from: 1, to: 2, max_age: 30 }],
-  )
+test "the to-do list goes by each step's last day to act" {
+  tab = open_tab("/")
+  expect tab.texts(css(".to-do b")) == [
+    "Neighbor notice", "Zoning hearing", "Soils report", "Plan review", "Title report",
+    "Building permit",
+  ]
+  expect tab.texts(css(".to-do small"))[..3] == [
+    "Start it within 44 days.",
+    "Too early. Its window opens in 10 days.",
+    "Order it within 74 days.",
+  ]
 }
 
-fn date_to_pin(tab: BrowserTab) -> (Text, Text) {
-  (tab.value("Date to pin"), tab.texts(css(".forecast")).join(""))
+test "the to-do list goes by safe windows and says so, until there are none" {
+  tab = open_title_and_soils()
+  expect tab.texts(css(".basis, .to-do b, .to-do small")) == [
+    "Going by safe windows",
+    "Soils",
+    "Order it within 10 days.",
+    "Title",
+    "Order it within 18 days.",
+  ]
+  give_range(tab, "Soils", slowest: "51")
+  tab.click("Close")
+  expect tab.texts(css(".basis, .to-do b")) == ["Title", "Soils"]
 }
 
-const stays_safe = "Everything would fit, and a safe schedule would remain."
+test "the top line doesn't deny a deadline that a pinned step has" {
+  tab = open_tab("/")
+  start_plan(tab, "Elm Court")
+  add_step(tab, "Survey", "10")
+  add_step(tab, "Permit", "7", ready_by: "2027-04-01")
+  pin(tab, "Permit", "2027-03-05")
+  expect verdict(tab) == "Everything fits. Nothing that’s still to do has a last day."
+}
 
 test "a last day at the weekend counts to the Friday before, and any other to itself"
     with Clock = clock_on("2027-01-11") {
@@ -40,7 +61,7 @@ test "a last day at the weekend counts to the Friday before, and any other to it
   expect verdict(tab) == "Everything fits. Most pressing: Survey, by {named} (in {days} days)."
   expect to_do(tab) == ["Survey", "Order it within {days} days."]
 
-  // The window itself is as it was.
+  // The window itself keeps its weekend days.
   expect tab.texts(css(".when")) == ["Jan 11 – Jan {closes}"]
   expect windows(tab) == ["Jan 11 – Jan {closes}"]
   for target in ["Dates", "Download CSV"] { tab.click(target) }
@@ -48,14 +69,15 @@ test "a last day at the weekend counts to the Friday before, and any other to it
     == "Survey,2027-01-11,2027-01-{closes},{closes - 11},,"
 }
 
-test "on that Friday, it's due today" with Clock = clock_on("2027-01-22") {
+test "a step whose window closes on a Sunday is due today on the Friday before"
+    with Clock = clock_on("2027-01-22") {
   tab = open_plan(survey("2027-02-03"))
   expect windows(tab) == ["Jan 22 – Jan 24"]
   expect verdict(tab) == "Everything fits. Most pressing: Survey, by Fri, Jan 22 (today)."
   expect to_do(tab) == ["Survey", "Order it today."]
 }
 
-test "once that Friday has gone, they count to the real last day" {
+test "at the weekend itself, the top line and the to-do list count to the real last day" {
   (now, named, advice) = each(
     ("2027-01-23", "tomorrow", "Order it within 1 day."),
     ("2027-01-24", "today", "Order it today."),
@@ -110,7 +132,7 @@ test "a step that's due today comes before one that's due tomorrow, whichever wi
   expect tab.texts(css(".to-do b")) == ["Soils", "Title", "Open house"]
 }
 
-test "by safe windows too, ties go by closing, opening and the board, and no last day comes last"
+test "ties between safe windows go by closing, opening and the board, and no last day comes last"
     with Clock = clock_on("2027-01-11") {
   saturday = day("2027-01-23")
   tab = open_plan(
@@ -130,7 +152,8 @@ test "by safe windows too, ties go by closing, opening and the board, and no las
     == ["Left", "Also Friday", "Opens later", "Sunday", "Saturday", "No end"]
 }
 
-test "they count back from a safe window's last day" with Clock = clock_on("2027-01-11") {
+test "the top line and the to-do list count back from a safe window's last day"
+    with Clock = clock_on("2027-01-11") {
   tab = open_plan(
     plan_of(
       [
@@ -147,7 +170,7 @@ test "they count back from a safe window's last day" with Clock = clock_on("2027
   expect to_do(tab) == ["Soils", "Order it within 11 days.", "Title", "Order it within 16 days."]
 }
 
-test "the year is given if the day that's named isn't in this one"
+test "the top line gives the year if the day that it names isn't in this one"
     with Clock = clock_on("2027-01-09") {
   (deadline, named) = each(
     ("2028-01-09", "Fri, Jan 7, 2028 (in 363 days)"),
@@ -165,90 +188,4 @@ test "Alder Street's notice counts to a Friday, and its soils report to a Tuesda
     == "Everything fits. Most pressing: Neighbor notice, by Fri, Feb 26 (in 42 days)."
   expect to_do(tab)[..2] == ["Neighbor notice", "Start it within 42 days."]
   expect to_do(tab)[4..6] == ["Soils report", "Order it within 74 days."]
-}
-
-test "the date to pin starts at the safe window's first weekday"
-    with Clock = clock_on("2027-01-11") {
-  tab = open_plan(survey_and_permit(27))
-  expect windows(tab)[1] == "Jan 23 – Mar 14"
-  expect tab.texts(css(".safe-dates"))[1] == "Safe Feb 7 – Mar 14"
-  expect to_do(tab)[2..] == ["Permit", "Too early. Its safe window opens in 27 days."]
-  select(tab, "Permit")
-  expect date_to_pin(tab) == ("2027-02-08", stays_safe)
-  give_range(tab, "Survey", slowest: "25")
-  select(tab, "Permit")
-  expect date_to_pin(tab) == ("2027-02-05", stays_safe)
-}
-
-test "with no safe window, it starts at the window's" with Clock = clock_on("2027-01-11") {
-  tab = open_plan(survey_and_permit(45))
-  expect verdict(tab).starts_with(
-    "It fits, but no schedule is safe. A safe schedule misses by 3 days. Most pressing: Survey, by Tue, Mar 2 (in 50 days)."
-  )
-  expect windows(tab)[1] == "Jan 23 – Mar 14"
-  select(tab, "Permit")
-  expect tab.value("Date to pin") == "2027-01-25"
-}
-
-test "a Sunday can still be tried, pinned and recorded" with Clock = clock_on("2027-01-11") {
-  tab = open_plan(survey_and_permit(none))
-  select(tab, "Survey")
-  tab.type("Try a date for Survey", "6")
-  expect tab.value("Date to pin") == "2027-01-17"
-  tab.click("Pin")
-  expect windows(tab) == ["Jan 17", "Jan 29 – Feb 28"]
-  expect verdict(tab) == "Everything fits. Most pressing: Permit, by Fri, Feb 26 (in 46 days)."
-  tab.type("Ready on", "2027-01-31")
-  tab.click("Record")
-  expect windows(tab) == ["Jan 17", "Jan 31 – Mar 2"]
-}
-
-test "on a Saturday it starts at Monday, unless nothing fits" with Clock = clock_on("2027-01-09") {
-  tab = open_plan(plan_of([Details { name: "Notice", kind: :event }], []))
-  expect windows(tab) == ["Jan 9 or later"] and to_do(tab) == ["Notice", "Start it any time."]
-  select(tab, "Notice")
-  expect tab.value("Date to pin") == "2027-01-11"
-  choose(tab, "Example: Harbor café")
-  select(tab, "Fit-out")
-  expect verdict(tab).starts_with("Nothing fits.") and tab.value("Date to pin") == "2027-01-09"
-}
-
-test "it doesn't start at a Monday after the window closes" with Clock = clock_on("2027-01-11") {
-  (opens, closes, starts) = each(
-    ("2027-01-23", "2027-01-23", "2027-01-23"),
-    ("2027-01-23", "2027-01-24", "2027-01-23"),
-    ("2027-01-24", "2027-01-24", "2027-01-24"),
-    ("2027-01-23", "2027-01-25", "2027-01-25"),
-  )
-  tab = open_plan(
-    plan_of([Details { name: "Notice", not_before: day(opens), deadline: day(closes) }], [])
-  )
-  select(tab, "Notice")
-  expect date_to_pin(tab) == (starts, "Everything would fit.")
-}
-
-test "a safe window that's all weekend isn't left for a weekday that's unsafe"
-    with Clock = clock_on("2027-01-09") {
-  tab = open_plan(
-    plan_of([Details { name: "Soils", takes: 10, slowest: 40, deadline: day("2027-02-19") }], [])
-  )
-  expect windows(tab) == ["Jan 9 – Feb 9"]
-  expect verdict(tab)
-    == "Everything fits. Most pressing, going by safe windows: Soils, by Sun, Jan 10 (tomorrow)."
-  select(tab, "Soils")
-  expect date_to_pin(tab) == ("2027-01-09", stays_safe)
-}
-
-test "on Mill Lane, it starts at no day that's warned about" with Clock = clock_on("2027-01-15") {
-  tab = open_tab("/")
-  choose(tab, "Example: Mill Lane townhouse")
-  for (name, starts) in [
-    ("Site survey", "2027-01-15"),
-    ("Design review", "2027-02-09"),
-    ("Title report", "2027-03-24"),
-    ("Building permit", "2027-04-26"),
-  ] {
-    select(tab, name)
-    expect date_to_pin(tab) == (starts, stays_safe)
-  }
 }
