@@ -31,7 +31,7 @@ test "clicking and typing at random never breaks the page" {
   open_tab("/").run_random_steps(120)
 }
 
-test "nor does it break a plan that's in conflict" {
+test "clicking and typing at random never breaks a page whose plan is in conflict" {
   set_time_limit(120s)
   open_cafe().run_random_steps(120)
 }
@@ -66,7 +66,7 @@ test "the largest plan can be worked on, and takes no more steps" {
   expect tab.is_visible("A plan can have up to 80 steps.")
 }
 
-test "so it can with a range on every step" {
+test "the largest plan can be worked on with a range on every step" {
   set_time_limit(120s)
   var plan = largest_plan()
   for step in copy plan.steps {
@@ -86,7 +86,7 @@ test "so it can with a range on every step" {
   expect tab.texts(css(".stamp b")) == ["1 day"] and tab.count(css(".step-card.blamed")) == 80
 }
 
-test "the question names all 79 steps that would lose a limit, and can be answered on a phone" {
+test "the question before a removal names all 79 steps that would lose a limit, even on a phone" {
   set_time_limit(120s)
   var plan = largest_plan()
   for id in 2..=max_steps { plan.wire(Link { from: 1, to: id, max_age: 3650 }) }

@@ -155,7 +155,7 @@ test "removing a renewal asks first, since the office's limit goes with it"
   expect saved_plans(tab) == renewed
 }
 
-test "one question gives all the dates and limits that would go, and other steps go at once"
+test "a removal asks once about all the dates and limits that would go, and not if none would"
     with Clock = clock_on("2027-01-11") {
   (name, losses) = each(
     ("Soils report", "It can be at most 45 days old for Plan review. That limit goes too."),

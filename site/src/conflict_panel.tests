@@ -1,5 +1,8 @@
 import test_tabs { css, open_tab }
-import ./helpers { add_step, begin_wire, open_cafe, open_stale_survey, pin, select, start_plan, trail, verdict, windows }
+import ./helpers {
+  add_step, begin_wire, open_cafe, open_stale_survey, pin, select, start_plan, trail, verdict,
+  windows,
+}
 
 with test_tabs
 

@@ -65,7 +65,7 @@ test "a count that's refused stays when another kind is chosen, until she change
   expect windows(tab)[6] == "Apr 13 – May 31"
 }
 
-test "so does a maximum age, when another later step is chosen" {
+test "a maximum age that's refused stays when another later step is chosen" {
   tab = open_tab("/")
   before = saved_plans(tab)
   tab.click(title_link)

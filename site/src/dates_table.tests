@@ -54,7 +54,7 @@ test "with a range, the table and the spreadsheet have both windows" {
   expect tab.count(css("thead th")) == 6
 }
 
-test "both name an overdue step in place of safe dates" {
+test "the table and the spreadsheet name an overdue step in place of safe dates" {
   tab = open_plan(late_review(40))
   for target in ["Still waiting", "Dates", "Download CSV"] { tab.click(target) }
   expect tab.texts(css("tbody td"))[14..] == ["Review is overdue", ""]

@@ -2,7 +2,10 @@
 import json
 import random
 import test_tabs { BrowserTab, css, open_tab }
-import ./helpers { Form, clock_on, day, open_form, open_plan, open_stale_survey, outlook, saved_plans, select, select_title_report, store_plans, verdict }
+import ./helpers {
+  Form, clock_on, day, open_form, open_plan, open_stale_survey, outlook, saved_plans, select,
+  select_title_report, store_plans, verdict,
+}
 import ./rules/binder { Binder }
 import ./rules/plan { Details, Link, Plan }
 import ./rules/sample_plans { plan_of, today }

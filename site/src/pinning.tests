@@ -1,5 +1,7 @@
 import test_tabs { BrowserTab, css, open_tab }
-import ./helpers { open_plan, pin, ready_status, saved_plans, select, trail, upload, verdict, windows }
+import ./helpers {
+  open_plan, pin, ready_status, saved_plans, select, trail, upload, verdict, windows,
+}
 import ./rules/plan { Details, Link }
 import ./rules/sample_plans { plan_of, today }
 
@@ -183,7 +185,7 @@ test "a conflict isn't said to be beyond any dates if correcting a pin would men
   expect tab.texts(css(".forecast")) == ["Everything would fit."]
 }
 
-test "it still is if its days all count from the one recorded date" {
+test "a conflict is said to be beyond any dates if its days all count from one recorded date" {
   tab = open_corrected_survey()
   tab.click(css(".serves .requirement"))
   tab.type("Minimum wait", "61")

@@ -1,5 +1,8 @@
 import test_tabs { BrowserTab, css, open_tab }
-import ./helpers { add_step, begin_wire, give_range, open_cafe, open_plan, open_stale_survey, outlook, pin, select, verdict, windows }
+import ./helpers {
+  add_step, begin_wire, give_range, open_cafe, open_plan, open_stale_survey, outlook, pin, select,
+  verdict, windows,
+}
 import ./rules/plan { Details, Link }
 import ./rules/sample_plans { plan_of, today }
 
@@ -138,7 +141,7 @@ test "a need that's kept can be renewed in its turn, and the original keeps its 
   expect tab.texts(css(".needs b")) == ["Soils report"]
 }
 
-test "the forecast names every ticked need, and only if the plan would fit without them" {
+test "a renewal's forecast names every ticked need, and only if the plan would fit without them" {
   set_time_limit(120s)
   (tab, other) = (open_stale_review(), open_tab("/"))
   tab.click("Renew Plan review")

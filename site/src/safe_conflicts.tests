@@ -1,5 +1,7 @@
 import test_tabs { BrowserTab, css }
-import ./helpers { give_range, open_plan, pin, ranged_survey, span, strips, trail, typed, verdict, windows }
+import ./helpers {
+  give_range, open_plan, pin, ranged_survey, span, strips, trail, typed, verdict, windows,
+}
 import ./rules/plan { Days, Details, Link }
 import ./rules/sample_plans { plan_of, today }
 
@@ -53,7 +55,7 @@ test "a renewal makes the plan safe, as it said it would" {
   expect strips(tab) == ["Safe {span(70, 100)}", "Safe {span(0, 85)}"]
 }
 
-test "one that mends one safe conflict of two helps, unless it would leave nothing that fits" {
+test "a renewal that mends one safe conflict of two helps, unless it leaves nothing that fits" {
   tab = open_slow_review(103)
   expect verdict(tab).contains("There are at least 2 conflicts, and the worst misses by 43 days.")
   tab.click("Show why")

@@ -9,7 +9,7 @@ with test_tabs
 
 fn safe(first: Int, last: Int) -> Text { "Safe {span(first, last)}" }
 
-test "both windows are shown, and are the same after a reload and from a file" {
+test "ordinary and safe windows are shown, and are the same after a reload and from a file" {
   tab = open_plan(ranged_survey())
   tab.reload()
   tab.click("Save this plan as a file")
@@ -114,7 +114,7 @@ test "a pin just outside the safe window is forecast to cost a day, and the top 
   expect tab.count(css(".impossible, .blamed")) == 0
 }
 
-test "the third example has safe windows" {
+test "the Mill Lane example has safe windows" {
   tab = open_tab("/")
   choose(tab, "Example: Mill Lane townhouse")
   expect strips(tab) == [safe(0, 30), safe(25, 55), safe(68, 118), safe(100, 130)]

@@ -1,6 +1,9 @@
 // What the page keeps in the browser, and what it makes of what it finds there.
 import test_tabs { TabStorageArea, css, open_blank_tab, open_tab, role }
-import ./helpers { choose, open_plan_name, pin, ready_status, saved_plans, select, start_plan, store_plans, upload, verdict, windows }
+import ./helpers {
+  choose, open_plan_name, pin, ready_status, saved_plans, select, start_plan, store_plans, upload,
+  verdict, windows,
+}
 
 with test_tabs
 

@@ -124,7 +124,7 @@ test "a pinned document's life is drawn from the day it's ready to its first exp
   expect (life.width - hearing.width * 61.0 / 45.0).abs() < 1.0
 }
 
-test "it's drawn from a recorded ready date, where the bar before it ends" {
+test "a document's life is drawn from its recorded ready date, where its turnaround ends" {
   tab = open_tab("/")
   select(tab, "Boundary survey")
   tab.type("Ready on", "2027-03-01")

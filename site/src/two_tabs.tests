@@ -1,7 +1,10 @@
 // Two tabs that are open on the same plans. following.tests goes through each form's fields.
 import json
 import test_tabs { BrowserTab, css, open_tab, role }
-import ./helpers { Form, add_step, choose, first_windows, give_range, open_form, open_plan_name, pin, saved_binder, saved_plans, select, select_title_report, start_plan, store_plans, title_link, verdict, windows }
+import ./helpers {
+  Form, add_step, choose, first_windows, give_range, open_form, open_plan_name, pin, saved_binder,
+  saved_plans, select, select_title_report, start_plan, store_plans, title_link, verdict, windows,
+}
 
 with test_tabs
 

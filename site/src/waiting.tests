@@ -1,5 +1,8 @@
 import test_tabs { BrowserTab, css, open_tab }
-import ./helpers { come_back, late_review, open_plan, saved_plans, select, span, store_plans, trail, typed, upload, verdict, windows }
+import ./helpers {
+  come_back, late_review, open_plan, saved_plans, select, span, store_plans, trail, typed, upload,
+  verdict, windows,
+}
 import ./rules/plan { Details }
 import ./rules/sample_plans { plan_of, today }
 
@@ -26,7 +29,7 @@ test "a marked step can't be ready before today, and the conflict says so" {
     == "Nothing fits. The plan misses by 9 days. Review is 16 days overdue."
 }
 
-test "its own deadline and its expiry count from today too" {
+test "a marked step's own deadline and its expiry count from today" {
   tab = open_marked_review(40)
   tab.click(css(".serves .requirement"))
   tab.type("Maximum age", "20")
@@ -126,7 +129,7 @@ test "Enter on “Still waiting” doesn't answer the question, and Space does" 
   expect verdict(tab) == "Nothing fits. The plan misses by 5 days. Review is 6 days overdue."
 }
 
-test "Enter after a click on the box leaves the mark, and Enter in “Ready on” records" {
+test "Enter after a click on “Still waiting” leaves the mark, and Enter in “Ready on” records" {
   tab = open_plan(late_review(40, slowest: 39))
   select(tab, "Review")
   tab.click("Still waiting")

@@ -121,9 +121,7 @@ fn figure_after(plan: Plan, renewal: Renewal) -> Int {
   impasse.miss
 }
 
-test "the other unpinned uses are suggested too, just when that leaves a smaller figure" (
-  seed: Int,
-) {
+test "Renew suggests the other unpinned uses just when that leaves a smaller figure" (seed: Int) {
   set_time_limit(120s)
   for plan in drawn_plans(seed, 7) {
     for link in plan.links.filter(each => each.max_age is not none) {

@@ -2,7 +2,7 @@ import ./model
 import ./plan { max_steps }
 import ./sample_plans { Stroke, drawn_plan, drawn_plans, small_plan, today, with_ranges }
 
-// Tries every number of days that each step may take, as the ticket words it.
+// Tries every number of days that each step may take, and shares no code with the solver.
 fn model_calls_safe(plan: Plan, days: [Int]) -> Bool {
   for i, step in plan.steps {
     details = step.details
@@ -74,7 +74,7 @@ test "safe windows and figures agree with pushing steps later, on plans of up to
   for plan in drawn_plans(seed, 12) { expect_as_model(with_ranges(plan, seed, 8)) }
 }
 
-test "and on plans of 80" {
+test "safe windows and figures agree with pushing steps later, on plans of 80 steps" {
   set_time_limit(120s)
   for seed in 0..3 {
     expect_as_model(with_ranges(drawn_plan(seed, max_steps, 0), seed, 1))

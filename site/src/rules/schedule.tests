@@ -144,7 +144,7 @@ test "windows agree with pushing steps later, on plans of up to 12 steps" (seed:
   for plan in drawn_plans(seed, 12) { expect_as_model(plan) }
 }
 
-test "and on plans of 80" {
+test "windows agree with pushing steps later, on plans of 80 steps" {
   set_time_limit(120s)
   for slips in [0, 2, 40] { expect_as_model(drawn_plan(slips, max_steps, slips)) }
 }

@@ -46,7 +46,9 @@ test "both trails of any conflict end at the same step, and hold all its limits"
   expect_whole_trails(small_plan(strokes))
 }
 
-test "so they do in larger plans" (seed: Int) {
+test "both trails end at the same step and hold all the limits, on plans of up to 12 steps" (
+  seed: Int,
+) {
   set_time_limit(120s)
   for plan in drawn_plans(seed, 12) { expect_whole_trails(plan) }
 }
