@@ -1,5 +1,9 @@
 import test_tabs { BrowserTab, css, open_blank_tab, open_tab, role }
-import ./helpers { clock_on, open_cafe, saved_plans, select, title_link, windows }
+import ./helpers {
+  clock_on, day, open_cafe, open_plan, saved_plans, select, title_link, verdict, windows,
+}
+import ./rules/plan { Details, Link }
+import ./rules/sample_plans { plan_of }
 
 with test_tabs
 
@@ -154,4 +158,47 @@ test "a count may be in any digits, and has a comma only if that isn't the page'
       }
     }
   }
+}
+
+test "a date after 2199 can't be pinned, or be a correction or a deadline"
+    with Clock = clock_on("2027-01-11") {
+  tab = open_tab("/")
+  before = saved_plans(tab)
+  select(tab, "Soils report")
+  tab.type("Date to pin", "2200-01-01")
+  expect tab.is_disabled("Pin") and tab.count(css(".forecast")) == 0
+
+  select(tab, "Boundary survey")
+  tab.type("Pinned date", "2200-01-01")
+  expect tab.is_disabled("Correct")
+  expect tab.texts(css(".forecast")) == ["Give a date from 2000 to 2199."]
+
+  tab.click("Edit step")
+  tab.type("Ready by", "2200-01-01")
+  expect tab.count(css("dialog .forecast")) == 0
+  tab.click("Save")
+  expect tab.is_visible(role(:dialog)) and saved_plans(tab) == before
+}
+
+test "a step that takes 0 days has a blank in its own form and 0 in Renew, and both hold a range to it"
+    with Clock = clock_on("2027-01-11") {
+  (opener, takes, button, is_enabled) =
+    each(("Edit step", "", "Save", true), ("Renew Insurance", "0", "Add renewal", false))
+  var plan = plan_of(
+    [Details { name: "Insurance" }, Details { name: "Permit", deadline: day("2027-02-01") }],
+    [Link { from: 1, to: 2, max_age: 30 }],
+  )
+  plan.set_pin(1, day("2026-11-02"))
+  tab = open_plan(plan)
+  before = saved_plans(tab)
+  expect verdict(tab) == "Nothing fits. The plan misses by 40 days."
+  select(tab, "Insurance")
+  tab.click(opener)
+  expect tab.value("Days it takes") == takes
+  tab.type("At quickest", "3")
+  expect tab.texts(css("dialog output"))
+    == ["“At quickest” can’t be more than “Days it takes”, which is 0."]
+  expect tab.is_enabled(button) == is_enabled
+  if is_enabled { tab.click(button) }
+  expect tab.is_visible(role(:dialog)) and saved_plans(tab) == before
 }

@@ -3,8 +3,8 @@ import json
 import random
 import test_tabs { BrowserTab, css, open_tab }
 import ./helpers {
-  Form, clock_on, day, open_form, open_plan, open_stale_survey, outlook, saved_plans, select,
-  select_title_report, store_plans, verdict,
+  Form, clock_on, open_form, open_plan, open_stale_survey, outlook, saved_plans, select,
+  select_title_report, september_survey, store_plans, verdict,
 }
 import ./rules/binder { Binder }
 import ./rules/plan { Details, Link, Plan }
@@ -147,16 +147,7 @@ test "a real date's field follows again once its date is saved, so Undo puts it 
 
 // The first tab has the Renew form open, and the second is on the same plan.
 fn begin_renewing_survey() -> (BrowserTab, BrowserTab) {
-  var plan = plan_of(
-    [
-      Details { name: "Survey", takes: 10 },
-      Details { name: "Permit", deadline: day("2027-02-26") },
-    ],
-    [Link { from: 1, to: 2, max_age: 90 }],
-  )
-  plan.set_pin(1, day("2026-09-01"))
-  plan.set_ready(1, day("2026-09-11"))
-  tab = open_plan(plan)
+  tab = open_plan(september_survey())
   tab.click("Renew Survey")
   (tab, open_tab("/"))
 }

@@ -188,6 +188,20 @@ pub fn late_review(deadline: Int, slowest: Days? = none) -> Plan {
   plan
 }
 
+// On January 11, 2027, the survey is 32 days too old for the permit.
+pub fn september_survey() -> Plan {
+  var plan = plan_of(
+    [
+      Details { name: "Survey", takes: 10 },
+      Details { name: "Permit", deadline: day("2027-02-26") },
+    ],
+    [Link { from: 1, to: 2, max_age: 90 }],
+  )
+  plan.set_pin(1, day("2026-09-01"))
+  plan.set_ready(1, day("2026-09-11"))
+  plan
+}
+
 // The tab is closed meanwhile, since its clock would tick every second.
 pub fn come_back(tab: BrowserTab, days_later: Int) -> BrowserTab {
   tab.close()

@@ -1,9 +1,9 @@
 import test_tabs { BrowserTab, css, open_tab }
 import ./helpers {
-  add_step, begin_wire, give_range, open_cafe, open_plan, open_stale_survey, outlook, pin, select,
-  verdict, windows,
+  add_step, begin_wire, clock_on, day, give_range, open_cafe, open_plan, open_stale_survey, outlook,
+  pin, saved_plans, select, september_survey, verdict, windows,
 }
-import ./rules/plan { Details, Link }
+import ./rules/plan { Details, Link, Spot }
 import ./rules/sample_plans { plan_of, today }
 
 with test_tabs
@@ -206,4 +206,41 @@ test "a renewal starts with its original's range, and a repair says whether it's
   tab.click("Add renewal")
   expect tab.texts(css(".safe-offer b")) == ["Safe Mar 1 – Mar 11"]
     and tab.is_visible("30 d (20–40)")
+}
+
+test "a repair isn't called safe while a step is overdue, and of two that tie the first is named"
+    with Clock = clock_on("2027-01-11") {
+  var plan = september_survey()
+  for (name, x) in [("Title", 300), ("Bond", 0)] {
+    id = plan.add_step(Details { name, takes: 5 }, Spot { x, y: 140 }) else panic("there's room")
+    plan.set_pin(id, day("2027-01-01"))
+    plan.set_waiting(id, true)
+  }
+
+  tab = open_plan(plan)
+  expect verdict(tab) == "Nothing fits. The plan misses by 32 days. Title is 5 days overdue."
+  expect tab.texts(css(".repair > *")) == [
+    "Renew Survey",
+    "That would repair the plan, but nothing is safe while Title is overdue. Its window would be Jan 11 – Feb 16.",
+  ]
+}
+
+test "a full plan says that a renewal can't be added, and is left alone if she tries"
+    with Clock = clock_on("2027-01-11") {
+  set_time_limit(120s)
+  var plan = september_survey()
+  for i in 0..78 {
+    _ = plan.add_step(
+      Details { name: "Step {i + 1}" },
+      Spot { x: i % 10 * 290, y: 140 + i / 10 * 120 },
+    )
+  }
+
+  tab = open_plan(plan)
+  before = saved_plans(tab)
+  expect tab.texts(css(".outlook"))
+    == ["It can’t be added, since the plan is full or the original has changed."]
+  for button in ["Renew Survey", "Add renewal"] { tab.click(button) }
+  expect tab.is_visible("The renewal couldn’t be added.")
+  expect tab.count(css("dialog")) == 0 and saved_plans(tab) == before
 }

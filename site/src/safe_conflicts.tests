@@ -1,8 +1,9 @@
 import test_tabs { BrowserTab, css }
 import ./helpers {
-  give_range, open_plan, pin, ranged_survey, span, strips, trail, typed, verdict, windows,
+  clock_on, day, give_range, open_plan, pin, ranged_survey, select, span, strips, trail, typed,
+  verdict, windows,
 }
-import ./rules/plan { Days, Details, Link }
+import ./rules/plan { Days, Details, Link, Plan }
 import ./rules/sample_plans { plan_of, today }
 
 with test_tabs
@@ -88,13 +89,16 @@ test "Renew ticks both uses when only the safe figures call for it" {
   expect tab.is_checked("Use it for Zoning") and tab.is_checked("Use it for Permit")
 }
 
-test "a range that's wider than a document's life is never safe, until its date is recorded" {
-  tab = open_plan(
-    plan_of(
-      [Details { name: "Review", takes: 30, slowest: 90 }, Details { name: "Permit" }],
-      [Link { from: 1, to: 2, max_age: 45 }],
-    )
+// The review's range is 15 days wider than its life.
+fn wide_review() -> Plan {
+  plan_of(
+    [Details { name: "Review", takes: 30, slowest: 90 }, Details { name: "Permit" }],
+    [Link { from: 1, to: 2, max_age: 45 }],
   )
+}
+
+test "a range that's wider than a document's life is never safe, until its date is recorded" {
+  tab = open_plan(wide_review())
   expect windows(tab) == ["Mar 1 or later", "Mar 31 or later"]
   tab.click("Show why")
   expect tab.texts(css(".stamp, .origin, .outlook")) == [
@@ -132,4 +136,20 @@ test "a forecast names the ticked needs that keep a renewal from being safe" {
   expect tab.texts(css(".outlook")) == [
     "A safe schedule would still miss by 6 days. A safe schedule would remain if Soils weren’t needed again.",
   ]
+}
+
+test "a conflict isn't said to be beyond any dates once the step with the range is marked"
+    with Clock = clock_on("2027-01-11") {
+  var plan = wide_review()
+  plan.set_pin(1, day("2027-01-04"))
+  tab = open_plan(plan)
+  tab.click("Show why")
+  expect tab.texts(css(".stamp, .origin")) == [
+    "A safe schedule misses by 15 days",
+    "No choice of dates would be safe. Day 0 is the date of Review.",
+  ]
+  select(tab, "Review")
+  tab.click("Still waiting")
+  expect tab.texts(css(".stamp, .origin"))
+    == ["A safe schedule misses by 15 days", "Day 0 is the date of Review."]
 }

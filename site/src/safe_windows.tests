@@ -1,9 +1,11 @@
-import test_tabs { css, open_tab }
+import test_tabs { BrowserTab, css, open_tab }
 import ./helpers {
-  choose, come_back, first_windows, give_range, late_review, open_plan, ranged_survey, select, span,
-  strips, trail, typed, upload, verdict, windows,
+  Form, choose, clock_on, come_back, day, first_windows, give_range, late_review, open_form,
+  open_plan, ranged_survey, select, span, spelled, strips, to_do, trail, typed, upload, verdict,
+  windows,
 }
-import ./rules/sample_plans { today }
+import ./rules/plan { Details, Link }
+import ./rules/sample_plans { plan_of, today }
 
 with test_tabs
 
@@ -118,4 +120,60 @@ test "the Mill Lane example has safe windows" {
   tab = open_tab("/")
   choose(tab, "Example: Mill Lane townhouse")
   expect strips(tab) == [safe(0, 30), safe(25, 55), safe(68, 118), safe(100, 130)]
+}
+
+test "a trial can take every safe window away, and changes neither the top line nor the to-do list"
+    with Clock = clock_on("2027-01-11") {
+  tab = open_tab("/")
+  choose(tab, "Example: Mill Lane townhouse")
+  before = to_do(tab)
+  opens = day("2027-03-11")
+  for (date, safe_dates) in [
+    ("2027-04-21", "Safe Jan 11 only | Safe Feb 5 only | Safe Mar 20 – Apr 9 | Safe Apr 21"),
+    ("2027-04-20", "No safe window | No safe window | No safe window | No safe window"),
+  ] {
+    tab.type("Try a date for Building permit", "{day(date) - opens}")
+    expect windows(tab)[3] == spelled(day(date))
+    expect tab.texts(css(".safe-dates")).join(" | ") == safe_dates and to_do(tab) == before
+    expect verdict(tab)
+      == "Everything fits. Most pressing, going by safe windows: Site survey, by Wed, Feb 10 (in 30 days)."
+  }
+}
+
+fn open_pinned_survey() -> BrowserTab {
+  var plan = plan_of(
+    [
+      Details { name: "Survey", quickest: 10, takes: 14, slowest: 25 },
+      Details { name: "Permit", deadline: day("2027-02-01") },
+    ],
+    [Link { from: 1, to: 2, max_age: 30 }],
+  )
+  plan.set_pin(1, day("2027-01-04"))
+  open_plan(plan)
+}
+
+test "the forms for a pin, a wire and a step each forecast what a safe schedule would miss by"
+    with Clock = clock_on("2027-01-11") {
+  unsafe = "Everything would fit, but a safe schedule would miss by"
+  (form, label, text, forecast) = each(
+    (none, "Pinned date", "2027-01-10", "{unsafe} 3 days."),
+    (none, "Pinned date", "2027-01-19", "The plan would miss by 1 day."),
+    (some(Form.link), "Minimum wait", "5", "{unsafe} 2 days."),
+    (some(Form.step), "At slowest", "29", "{unsafe} 1 day."),
+  )
+  tab = open_pinned_survey()
+  select(tab, "Survey")
+  if form is some(opened) { open_form(tab, opened) }
+  tab.type(label, text)
+  expect tab.texts(css(".forecast")) == [forecast]
+}
+
+test "the spreadsheet gives a pinned step its pin as its safe window"
+    with Clock = clock_on("2027-01-11") {
+  tab = open_pinned_survey()
+  for target in ["Dates", "Download CSV"] { tab.click(target) }
+  expect tab.downloads()[0].text().lines()[1..] == [
+    "Survey,2027-01-04,2027-01-04,0,2027-01-04,2027-02-17,2027-01-04,2027-01-04",
+    "Permit,2027-01-18,2027-02-01,14,,,2027-01-29,2027-02-01",
+  ]
 }
