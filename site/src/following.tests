@@ -199,3 +199,15 @@ test "the Renew form's ticks stay as they are when another tab's edit changes wh
   expect tab.is_checked("Use it for Zoning") and not tab.is_checked("Use it for Permit")
   expect tab.is_checked("It has to be asked for before the original expires")
 }
+
+test "the Renew form still speaks of a repair once another tab has made the plan fit"
+    with Clock = clock_on("2027-01-11") {
+  (tab, other) = begin_renewing_survey()
+  other.click("Permit comes at most 90 days after Survey is ready")
+  other.type("Maximum age", "180")
+  other.click("Save")
+  expect verdict(tab).starts_with("Everything fits.")
+  expect outlook(tab) == "That would repair the plan. Its window would be Jan 11 – Feb 16."
+  tab.type("Days it takes", "60")
+  expect outlook(tab) == "The plan would still miss by 14 days."
+}

@@ -73,3 +73,14 @@ test "a file's range is refused if it's out of order" {
     expect json.try_decode<Plan>(saved.replace(`"takes":14`, `"takes":` + takes)) is none
   }
 }
+
+test "a step's three counts are saved beside its other details, where a strict reader takes no others" {
+  var plan = Plan("Garage")
+  _ = plan.add_step(
+    Details { name: "Survey", quickest: 10, takes: 14, slowest: 25, deadline: 20_900 },
+    origin,
+  )
+  saved = `{"name":"Garage","steps":[{"id":1,"details":{"name":"Survey","kind":"document","takes":14,"quickest":10,"slowest":25,"deadline":20900},"spot":{"x":0,"y":0}}],"links":[]}`
+  expect json.encode(plan) == saved and json.decode_strict<Plan>(saved) == plan
+  expect json.decode_strict<Plan>(saved.replace("slowest", "latest")) fails json.Error { .. }
+}
