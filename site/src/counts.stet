@@ -16,6 +16,8 @@ pub fn read_count(typed: Str) -> Count? {
     if unicode.digit_value(letter) is some(digit) {
       plain.add("{digit}")
     } else if not unicode.is_default_ignorable(letter) {
+      // A typeset minus is read as a plain one, so that “−0” is 0, as “-0” is. Days.of refuses any
+      // other count that has a minus.
       plain.push_char(if letter == '−' { '-' } else { letter })
     }
   }

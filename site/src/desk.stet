@@ -207,11 +207,11 @@ pub action remove_step(id: StepId) {
   // Another tab may change the plan while the question is open, so a yes is only for this one.
   seen = copy @job
   step = seen.plan.step(id) else return
-  limits = seen.plan.expiring_uses(id)
-  if step.pin is not none or not limits.is_empty() {
+  uses = seen.plan.expiring_uses(id)
+  if step.pin is not none or not uses.is_empty() {
     if not await dialog.confirm(
       "Remove “{step.details.name}”?",
-      detail: words.losses(seen.plan, step, limits),
+      detail: words.losses(seen.plan, step, uses),
       accept: "Remove",
       is_destructive: true,
     ) {

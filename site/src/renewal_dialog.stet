@@ -12,7 +12,7 @@ import ./following { Follow }
 import ./rules/agenda { Entry, entry_for }
 import ./rules/plan { Name, StepId, are_in_order }
 import ./rules/renewal {
-  Prospect, Renewal, fresh_needs, is_progress, needs_in_the_way, prospect, renew, renewed,
+  Prospect, Renewal, is_progress, needs_in_the_way, prospect, renew, renewed,
 }
 import ./rules/safety { Safety, is_at_risk, safety_of }
 import ./words
@@ -79,7 +79,7 @@ pub view RenewalDialog(suggested: Renewal) {
             "Use it for {words.name_of(desk.plan, link.to)}"
           </label>
         }
-        for link in fresh_needs(desk.plan, suggested.original) key link.from {
+        for link in desk.plan.expiring_needs(suggested.original) key link.from {
           <label>
             <input
               type="checkbox"

@@ -119,6 +119,14 @@ pub spec fn Network.rules_out(self, limit: Limit, days: Int) -> Bool {
   @holds_within(limit.to, limit.from, -limit.most - days - 1)
 }
 
+// The chain from a limit's end back to its start, if that's too tight for the limit to be kept.
+fn Network.chain_against(self, limit: Limit) -> read Chain? {
+  proved require limit.from < @size and limit.to < @size
+
+  if @grid[limit.to][limit.from] is some(back) and limit.most + back.most < 0 { return back }
+  none
+}
+
 // If a limit contradicts the others, this is the loop that it misses by the most in. The loop
 // begins with that limit, and would have a point come before itself.
 pub fn Network.loop_against(self, limit: Limit) -> Chain? {
@@ -133,28 +141,20 @@ pub fn Network.loop_against(self, limit: Limit) -> Chain? {
   }
 
   proof chains_are_short(self)
-  if @grid[limit.to][limit.from] is some(back) and limit.most + back.most < 0 {
-    return Chain.of(limit).then(back)
-  }
-
-  none
+  Chain.of(limit).then(try @chain_against(limit))
 }
 
-// Adds a limit, unless it contradicts the others. It then returns the loop that shows why.
-pub fn Network.add(edit self, limit: Limit) -> Chain? {
+// Adds a limit. Returns false, and leaves it out, if it contradicts the others.
+pub fn Network.add(edit self, limit: Limit) -> Bool {
   proved require limit.from < @size and limit.to < @size
   claim @size == old @size
-  claim (result is not none) == (old self).rules_out(limit, 0)
-  claim @limits == if result is none { old @limits + [limit] } else { old @limits }
+  claim result == not (old self).rules_out(limit, 0)
+  claim @limits == if result { old @limits + [limit] } else { old @limits }
   claim every other: Limit {
     if (old self).rules_out(other, 0) { @rules_out(other, 0) }
   }
 
-  claim if result is some(found) {
-    found.from == found.to and found.most < 0 and found.is_made_of(@limits + [limit])
-  }
-
-  if @loop_against(limit) is some(found) { return found }
+  if @chain_against(limit) is not none { return false }
   prove every from in 0..@size {
     every to in 0..@size {
       is_direct_if_tighter(@grid[from][to], @grid[from][limit.from], limit, @grid[limit.to][to])
@@ -166,7 +166,7 @@ pub fn Network.add(edit self, limit: Limit) -> Chain? {
   proof chains_are_short(self)
   tighten(edit @grid, limit)
   @limits.push(limit)
-  none
+  true
 }
 
 // The cell, or the chain through `limit` if that's tighter.

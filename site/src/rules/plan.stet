@@ -8,7 +8,7 @@ pub const max_days = 3650
 // A count of whole calendar days from January 1, 1970. Dates are kept to the years 2000 to 2199, so
 // that a year that's half typed isn't taken for a real one.
 pub type Day = Int where 10_957 <= it <= 84_005
-pub type Days = Int where 0 <= it <= max_days, "Give a whole number of days, from 0 to 3650."
+pub type Days = Int where 0 <= it <= max_days
 pub type Name = Text where 1 <= it.size <= 240
 pub type StepId = Int where 1 <= it <= 1_000_000_000
 pub type Coordinate = Int where -100_000 <= it <= 100_000
@@ -140,6 +140,11 @@ pub fn Plan.link(self, from: StepId, to: StepId) -> Link? {
 // The links by which other steps need this one with a maximum age.
 pub fn Plan.expiring_uses(self, id: StepId) -> List<Link> {
   @links.filter(link => link.from == id and link.max_age is not none)
+}
+
+// The links by which this step needs others with a maximum age.
+pub fn Plan.expiring_needs(self, id: StepId) -> List<Link> {
+  @links.filter(link => link.to == id and link.max_age is not none)
 }
 
 // The last day on which a pinned step is still good for all its uses.

@@ -31,10 +31,9 @@ pub fn renewal_of(original: Step, serves: [StepId]) -> Renewal {
 // too, if that leaves a smaller figure.
 pub fn suggest(plan: Plan, link: Link, today: Day, basis: Basis = :expected) -> Renewal? {
   for_one = renewal_of(try plan.step(link.from), [link.to])
-  others = plan.links
-    .filter(use => use.from == link.from and use.to != link.to and use.max_age is not none)
+  others = plan.expiring_uses(link.from)
     .map(use => use.to)
-    .filter(id => plan.step(id)?.pin is none)
+    .filter(id => id != link.to and plan.step(id)?.pin is none)
   if others.is_empty() { return for_one }
 
   for_all = Renewal { ..for_one, serves: for_one.serves + others }
@@ -89,17 +88,12 @@ pub spec fn Renewal.is_tied_by(self, id: StepId, tie: Link, links: [Link]) -> Bo
   }
 }
 
-// What a step needs that has a maximum age, which the office may ask of its renewal too.
-pub fn fresh_needs(plan: Plan, id: StepId) -> List<Link> {
-  plan.links.filter(link => link.to == id and link.max_age is not none)
-}
-
 fn kept_needs(plan: Plan, renewal: Renewal) -> List<Link> {
   claim every link: Link {
     result.has(link) == (plan.links.has(link) and renewal.inherits(link))
   }
 
-  fresh_needs(plan, renewal.original).filter(link => not renewal.waives.has(link.from))
+  plan.expiring_needs(renewal.original).filter(link => not renewal.waives.has(link.from))
 }
 
 // Returns the renewal's id. It's none if the plan is full, or nothing that it serves can go stale.

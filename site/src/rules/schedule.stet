@@ -133,7 +133,7 @@ fn add_all(limits: [Limit], size: Size) -> (Network, List<Limit>) {
 
   var network = Network(size), refused = List<Limit>()
   for limit in limits {
-    if network.add(limit) is not none { refused.push(limit) }
+    if not network.add(limit) { refused.push(limit) }
   }
 
   (network, refused)
@@ -243,7 +243,7 @@ pub proof fn ready_dates_count(
 }
 
 // The harm that must never happen is that she pins a date that was offered, and the plan breaks.
-pub proof fn offers_are_safe(
+pub proof fn offers_are_workable(
   plan: Plan,
   pinned: Plan,
   today: Day,

@@ -1,7 +1,7 @@
 // A date that's being tried for a step. It isn't part of the plan until it's pinned.
 import ./agenda { Entry, agenda_of, entry_for }
 import ./plan { Day, Plan, Step, StepId }
-import ./schedule { can_fall_on, offers_are_safe, solve }
+import ./schedule { can_fall_on, offers_are_workable, solve }
 
 pub data Trial { id: StepId, day: Day }
 
@@ -28,14 +28,14 @@ pub proof fn trials_are_offers(plan: Plan, today: Day, asked: Trial) {
 }
 
 // The harm that must never happen is that she presses "Pin it", and the plan breaks.
-pub proof fn trials_are_safe(plan: Plan, today: Day, asked: Trial) {
+pub proof fn trials_are_workable(plan: Plan, today: Day, asked: Trial) {
   claim if if_offered(agenda_of(plan, today).entries, asked) is some(trial) {
     solve(with_pin(plan, trial.id, trial.day), today) is :workable(_)
   }
 
   trials_are_offers(plan, today, asked)
   if plan.position_of(asked.id) is some(position) and plan.steps[position].pin is none {
-    offers_are_safe(
+    offers_are_workable(
       plan,
       with_pin(plan, asked.id, asked.day),
       today,
