@@ -1,7 +1,9 @@
 // Small controls that several parts of the page use.
 import icons { Icon }
+import time
 import ./counts { count_text, read_count, read_quote }
-import ./rules/plan { max_days }
+import ./following { Follow }
+import ./rules/plan { date_of, max_days }
 import ./words
 
 // A button that shows only an icon, and has its label as a tooltip.
@@ -14,6 +16,17 @@ pub view IconButton(icon: icons.Drawing, label: Str, ...button) {
 // The hint is kept outside the label, so that it isn't read out as part of the field's name.
 pub view Field(label: Str, hint: Str, children: view()) {
   <div class="field"><label>{label} children()</label><small class="muted">{hint}</small></div>
+}
+
+// Its bounds are those of a Day.
+pub view DateInput(edit date: time.Date?, ...input) {
+  <input type="date" min="2000-01-01" max="2199-12-31" value={edit @date} .../>
+}
+
+// A date that has to be given. It follows `day` until she changes it, as Follow describes.
+pub view DateField(label: Str, edit date: time.Date?, day: Int, resumes: Bool = false) {
+  <Follow field={edit @date} value={date_of(day)} resumes={resumes}/>
+  <label>{label} <DateInput required date={edit @date}/></label>
 }
 
 pub view DaysField(id: Literal, label: Str, hint: Str, edit typed: Text, ...input) {

@@ -8,12 +8,12 @@ import ./rules/binder { Binder }
 import ./rules/plan { Day, Days, Details, Link, Plan, day_of }
 import ./rules/sample_plans { plan_of, today }
 
-fn date_of(text: Str) -> time.Date { time.Date.parse(text) else panic("that's no date") }
+fn parsed(text: Str) -> time.Date { time.Date.parse(text) else panic("that's no date") }
 
-pub fn day(text: Str) -> Day { day_of(date_of(text)) else panic("that's out of range") }
+pub fn day(text: Str) -> Day { day_of(parsed(text)) else panic("that's out of range") }
 
 pub fn clock_on(text: Str) -> FakeClock {
-  FakeClock { ms: (date_of(text).start_of_day() + 9h).ms() }
+  FakeClock { ms: (parsed(text).start_of_day() + 9h).ms() }
 }
 
 // The windows of the Alder Street addition, worked out by hand.

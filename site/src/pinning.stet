@@ -2,16 +2,13 @@
 import icons { Icon }
 import time
 import ./clock
+import ./controls { DateField }
 import ./desk
-import ./following { Follow }
-import ./rules/plan { Day, Plan, Step, day_of }
+import ./rules/plan { Day, Plan, Step, date_of, day_of }
 import ./rules/safety { Safety, is_at_risk, safety_of }
 import ./rules/schedule { solve }
 import ./rules/trial { with_pin }
 import ./words
-
-pub const first_date = "2000-01-01"
-pub const last_date = "2199-12-31"
 
 // Says what would come of a plan that hasn't been saved yet.
 pub view Forecast(plan: Plan) {
@@ -29,16 +26,11 @@ pub view Forecast(plan: Plan) {
 
 // A real date may be outside the window, so any date can be pinned, after a warning.
 pub view PinForm(step: Step, suggested: Int) {
-  live suggested_date: time.Date? = time.Date.from_day_number(suggested)
-  var date = @suggested_date
-  live day: Day? = if @date is some(date) { day_of(date) } else { none }
+  var date = date_of(suggested)
+  live day = day_of(@date)
 
-  <Follow field={edit @date} value={@suggested_date}/>
   <form on.submit={if @day is some(day) { desk.pin(step.id, day) }}>
-    <label>
-      "Date to pin"
-      <input type="date" min={first_date} max={last_date} required value={edit @date}/>
-    </label>
+    <DateField label="Date to pin" date={edit @date} day={suggested}/>
     <button class="primary" disabled={@day is none}><Icon name={icons.pin}/>"Pin"</button>
     if @day is some(day) { <Forecast plan={with_pin(desk.plan, step.id, day)}/> }
   </form>
@@ -52,18 +44,13 @@ fn refusal_of(entered: time.Date?, pin: Day?, ready: Day?) -> Text? {
 
 // Changes a pin without unpinning, so that a recorded ready date stays.
 pub view CorrectionForm(step: Step, pin: Day) {
-  live pinned_date: time.Date? = time.Date.from_day_number(pin)
-  var date = @pinned_date
-  live day: Day? = if @date is some(date) { day_of(date) } else { none }
+  var date = date_of(pin)
+  live day = day_of(@date)
   live refusal = refusal_of(@date, @day, step.ready)
   live correction: Day? = if @day != pin and @refusal is none { @day } else { none }
 
-  <Follow field={edit @date} value={@pinned_date} resumes/>
   <form on.submit={if @correction is some(day) { desk.correct_pin(step.id, day) }}>
-    <label>
-      "Pinned date"
-      <input type="date" min={first_date} max={last_date} required value={edit @date}/>
-    </label>
+    <DateField label="Pinned date" date={edit @date} day={pin} resumes/>
     <button disabled={@correction is none}>"Correct"</button>
     if @refusal is some(reason) { <output class="forecast impossible">{reason}</output> }
     if @correction is some(day) { <Forecast plan={with_pin(desk.plan, step.id, day)}/> }
@@ -74,12 +61,10 @@ pub view CorrectionForm(step: Step, pin: Day) {
 // can say that it hasn't come.
 pub view ReadyForm(step: Step, pin: Day) {
   live ready = pin + step.turnaround(clock.today)
-  live ready_date: time.Date? = time.Date.from_day_number(@ready)
-  var date = @ready_date
-  live day: Day? = if @date is some(date) { day_of(date) } else { none }
+  var date = date_of(@ready)
+  live day = day_of(@date)
   live refusal = refusal_of(@date, pin, @day)
 
-  <Follow field={edit @date} value={@ready_date} resumes/>
   <div class="ready">
     <form on.submit={if @day is not none { desk.record_ready(step.id, @day) }}>
       <p>
@@ -97,10 +82,7 @@ pub view ReadyForm(step: Step, pin: Day) {
           </button>
         }
       </p>
-      <label>
-        "Ready on"
-        <input type="date" min={first_date} max={last_date} required value={edit @date}/>
-      </label>
+      <DateField label="Ready on" date={edit @date} day={@ready} resumes/>
       <button disabled={@day is none or @day == step.ready or @refusal is not none}>
         "Record"
       </button>

@@ -5,13 +5,15 @@ import unicode
 import widgets/dialog { Dialog }
 import widgets/toasts
 import ./card { KindIcon }
-import ./controls { DaysField, Field, RangeFields, focus_refused_count }
+import ./controls { DateInput, DaysField, Field, RangeFields, focus_refused_count }
 import ./counts { Quote, count_text, read_quote }
 import ./desk
 import ./editors
 import ./following { Follow }
-import ./pinning { Forecast, first_date, last_date }
-import ./rules/plan { Day, Details, Kind, Name, Plan, Spot, Step, StepId, are_in_order, day_of }
+import ./pinning { Forecast }
+import ./rules/plan {
+  Day, Details, Kind, Name, Plan, Spot, Step, StepId, are_in_order, date_of, day_of,
+}
 
 // `step` is none for a new one, which goes at `spot`. If it was drawn at the end of a wire from
 // `after`, the wire's terms are asked for next.
@@ -92,10 +94,10 @@ pub view StepDialog(step: Step?, spot: Spot, after: StepId? = none) {
       <RangeFields quickest={edit @quickest} takes={@takes} slowest={edit @slowest}/>
       <div class="pair">
         <Field label="Not before" hint="Optional">
-          <input type="date" min={first_date} max={last_date} value={edit @not_before}/>
+          <DateInput date={edit @not_before}/>
         </Field>
         <Field label="Ready by" hint="Optional deadline">
-          <input type="date" min={first_date} max={last_date} value={edit @deadline}/>
+          <DateInput date={edit @deadline}/>
         </Field>
       </div>
       <footer>
@@ -131,8 +133,6 @@ fn fields_of(stored: Details?) -> Fields {
     deadline: date_of(details.deadline),
   }
 }
-
-fn date_of(day: Day?) -> time.Date? { day.map(number => time.Date.from_day_number(number)) }
 
 // It's none while the name is blank, the counts are refused or out of order, or a date is outside
 // the calendar.

@@ -3,7 +3,7 @@ import csv
 import fields
 import time { Date }
 import ./agenda { Entry, entry_for }
-import ./plan { Day, Plan, StepId }
+import ./plan { Day, Plan, StepId, date_of }
 import ./safety { Safety }
 
 pub data DateRow {
@@ -35,8 +35,6 @@ pub fn date_row(plan: Plan, entry: Entry, safety: Safety?, today: Day) -> DateRo
     safe_latest: date_of(safe?.window.latest),
   }
 }
-
-fn date_of(day: Int?) -> Date? { day.map(number => Date.from_day_number(number)) }
 
 // It begins with a byte-order mark, without which Excel garbles accents. `why_not_safe` stands in
 // for a safe window that's missing, and without it there are no columns for those.

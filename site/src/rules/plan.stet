@@ -302,4 +302,7 @@ pub fn Plan.unwire(edit self, from: StepId, to: StepId) {
   @links.retain(link => not link.joins(from, to))
 }
 
-pub fn day_of(date: time.Date) -> Day? { Day.of(date.day_number()) }
+// It's none for a blank, and for a date outside the years 2000 to 2199.
+pub fn day_of(date: time.Date?) -> Day? { Day.of((try date).day_number()) }
+
+pub fn date_of(day: Int?) -> time.Date? { time.Date.from_day_number(try day) }

@@ -45,11 +45,11 @@ test "a saved plan reads back, unless a link names a step that isn't there" {
 
 test "dates run from 2000 to 2199" {
   for text in ["2000-01-01", "2199-12-31"] {
-    expect time.Date.parse(text).map(day_of) is some(some(_))
+    expect time.Date.parse(text) is some(date) and date_of(day_of(date)) == date
   }
 
   for text in ["1999-12-31", "2200-01-01"] {
-    expect time.Date.parse(text).map(day_of) is some(none)
+    expect time.Date.parse(text) is some(date) and day_of(date) is none
   }
 }
 
