@@ -18,7 +18,7 @@ pub view KindIcon(kind: Kind) {
 }
 
 pub view Card(step: Step, is_blamed: Bool) {
-  live entry = entry_for(desk.tried_entries, step.id)
+  live entry = entry_for(desk.tried.entries, step.id)
 
   <div
     class="step-card"
@@ -79,7 +79,7 @@ view Strip(step: Step) {
     <p class="strip">"{words.days(days_overdue)} overdue"</p>
   } else if step.is_waiting {
     <p class="strip waiting">"Still waiting"</p>
-  } else if step.pin is none and desk.tried_safety is some(safety) {
+  } else if step.pin is none and desk.tried.safety is some(safety) {
     text = words.safe_window(safety, step.id, clock.today)
     <p class="strip" class.safe={safety is :safe(_)} class.long={text.char_count() > 23}>{text}</p>
   }

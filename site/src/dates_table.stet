@@ -9,11 +9,13 @@ import ./desk
 import ./rules/date_sheet { date_row, to_csv }
 import ./words
 
-live rows = desk.entries.map(entry => date_row(desk.plan, entry, desk.safety, clock.today))
-live why_not_safe = desk.safety.map(words.why_not_safe)
+live rows =
+  desk.standing.entries.map(entry => date_row(desk.plan, entry, desk.standing.safety, clock.today))
+
+live why_not_safe = desk.standing.safety.map(words.why_not_safe)
 
 pub view DatesTable() {
-  live safe_columns: List<data_table.Column> = if desk.safety is none {
+  live safe_columns: List<data_table.Column> = if desk.standing.safety is none {
     []
   } else {
     [column("safe_earliest", "Safe from"), column("safe_latest", "Safe through")]

@@ -4,13 +4,13 @@ import extra/undo
 import widgets/dialog
 import widgets/toasts
 import ./clock
-import ./rules/agenda { Entry, agenda_of, to_do }
+import ./rules/agenda { to_do }
 import ./rules/binder { Binder, Job }
 import ./rules/examples { Example }
 import ./rules/plan { Day, Plan, Step, StepId }
 import ./rules/purpose { Purpose, pin_if_free }
 import ./rules/requirements { Basis }
-import ./rules/safety { Safety, safety_of }
+import ./rules/safety { Standing, standing_of }
 import ./rules/schedule { Conflict }
 import ./rules/trial { Trial, if_offered, with_pin }
 import ./words
@@ -51,41 +51,26 @@ pub fn unreadable_text() -> Text? {
 // The open job as this tab last left it, which is what the history leads back from.
 var known_job = @job
 
-live solved = agenda_of(@plan, clock.today)
+pub live standing = standing_of(@plan, clock.today)
+pub live pressing = to_do(@standing.advised_entries())
+pub live trial = if_offered(@standing.entries, @asked_trial)
 
-pub live outcome = @solved.outcome
-pub live entries = @solved.entries
-pub live trial = if_offered(@entries, @asked_trial)
-
-// The windows as they would be if the trial were pinned.
-pub live tried_entries: List<Entry> = if @trial is some(trial) {
-  agenda_of(with_pin(@plan, trial.id, trial.day), clock.today).entries
+// How the plan would stand if the trial were pinned.
+pub live tried: Standing = if @trial is some(trial) {
+  standing_of(with_pin(@plan, trial.id, trial.day), clock.today)
 } else {
-  @entries
+  @standing
 }
 
-pub live safety: Safety? = if @outcome is :workable(_) {
-  safety_of(@plan, clock.today)
+pub live conflict_basis: Basis = if @standing.safety is some(:misses(_)) {
+  :safe
 } else {
-  none
+  :expected
 }
 
-// What's still to do goes by the safe windows, where there are any.
-pub live pressing = if @safety is some(:safe(safe)) { to_do(safe) } else { to_do(@entries) }
-pub live pressing_basis: Basis = if @safety is some(:safe(_)) { :safe } else { :expected }
-
-pub live tried_safety: Safety? = if @trial is some(trial) {
-  safety_of(with_pin(@plan, trial.id, trial.day), clock.today)
-} else {
-  @safety
-}
-
-// An impossible plan shows only its ordinary conflicts.
-pub live conflict_basis: Basis = if @safety is some(:misses(_)) { :safe } else { :expected }
-
-pub live conflicts: List<Conflict> = if @outcome is :impossible(impasse) {
+pub live conflicts: List<Conflict> = if @standing.outcome is :impossible(impasse) {
   impasse.conflicts
-} else if @shows_safe_conflicts and @safety is some(:misses(unsafe)) {
+} else if @shows_safe_conflicts and @standing.safety is some(:misses(unsafe)) {
   unsafe.conflicts
 } else {
   []

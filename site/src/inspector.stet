@@ -17,15 +17,15 @@ import ./rules/weekdays { first_day_to_act }
 import ./words
 
 pub view Inspector(step: Step) {
-  live entry = entry_for(desk.entries, step.id)
+  live entry = entry_for(desk.standing.entries, step.id)
   live tried: Int? = if desk.trial is some(trial) and trial.id == step.id {
     trial.day
   } else {
     none
   }
 
-  // As in the to-do list, this goes by the safe window if there is one.
-  live first_day = entry_for(desk.pressing, step.id).map(found => first_day_to_act(found.window))
+  live advised = entry_for(desk.standing.advised_entries(), step.id)
+  live first_day = @advised.map(found => first_day_to_act(found.window))
   live suggested: Int = @tried else @first_day else clock.today
 
   <article class="inspector" data-kind={step.details.kind}>
@@ -42,10 +42,10 @@ pub view Inspector(step: Step) {
       <Pinned step={step} pin={pin}/>
     } else {
       <Offer entry={@entry}/>
-      if desk.safety is some(safety) { <SafeOffer safety={safety} id={step.id}/> }
+      if desk.standing.safety is some(safety) { <SafeOffer safety={safety} id={step.id}/> }
       <PinForm key={@tried} step={step} suggested={@suggested}/>
       if @entry is some(entry) { <Why entry={entry} basis={:expected}/> }
-      if desk.safety is some(:safe(entries)) and entry_for(entries, step.id) is some(safe) {
+      if desk.standing.safety?.entry(step.id) is some(safe) {
         <Why entry={safe} basis={:safe}/>
       }
     }

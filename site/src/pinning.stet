@@ -5,22 +5,20 @@ import ./clock
 import ./controls { DateField }
 import ./desk
 import ./rules/plan { Day, Plan, Step, date_of, day_of }
-import ./rules/safety { Safety, is_at_risk, safety_of }
-import ./rules/schedule { solve }
+import ./rules/safety { is_at_risk, standing_of }
 import ./rules/trial { with_pin }
 import ./words
 
 // Says what would come of a plan that hasn't been saved yet.
 pub view Forecast(plan: Plan) {
-  live outcome = solve(plan, clock.today)
-  live safety: Safety? = if @outcome is :workable(_) { safety_of(plan, clock.today) } else { none }
+  live after = standing_of(plan, clock.today)
 
   <output
     class="forecast"
-    class.impossible={@outcome is :impossible(_)}
-    class.at-risk={is_at_risk(@safety)}
+    class.impossible={@after.outcome is :impossible(_)}
+    class.at-risk={is_at_risk(@after.safety)}
   >
-    {words.forecast(@outcome, @safety)}
+    {words.forecast(@after)}
   </output>
 }
 

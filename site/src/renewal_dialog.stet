@@ -1,5 +1,4 @@
 // The form for adding a renewal, which says what it would mend before it's added.
-import locale
 import unicode
 import widgets/dialog { Dialog }
 import widgets/toasts
@@ -9,12 +8,9 @@ import ./counts { count_text, read_quote }
 import ./desk
 import ./editors
 import ./following { Follow }
-import ./rules/agenda { Entry, entry_for }
 import ./rules/plan { Name, StepId, are_in_order }
-import ./rules/renewal {
-  Prospect, Renewal, is_progress, needs_in_the_way, prospect, renew, renewed,
-}
-import ./rules/safety { Safety, is_at_risk, safety_of }
+import ./rules/renewal { Renewal, outlook_of, renew, way_out }
+import ./rules/safety { is_at_risk }
 import ./words
 
 // The name and the counts follow `suggested` as the original changes. The ticks only start from it.
@@ -111,65 +107,17 @@ fn choose(edit chosen: List<StepId>, id: StepId, is_chosen: Bool) {
 }
 
 pub view Outlook(renewal: Renewal) {
-  live found = prospect(desk.plan, renewal, clock.today)
-  live safety: Safety? = if @found is :fits(_) { safety_after(renewal) } else { none }
-  live way_out: Text? = if @found is :misses(_) {
-    fit_without_needs(renewal)
-  } else if @safety is some(:misses(_)) {
-    safe_without_needs(renewal)
-  } else {
-    none
-  }
+  live outlook = outlook_of(desk.plan, renewal, clock.today)
+  live way = way_out(desk.plan, renewal, clock.today, @outlook)
 
-  <output class="outlook" class.fits={@found is :fits(_)} class.at-risk={is_at_risk(@safety)}>
-    {describe(@found, @safety)}
-    if @way_out is some(sentence) { " {sentence}" }
+  <output
+    class="outlook"
+    class.fits={@outlook.prospect is :fits(_)}
+    class.at-risk={is_at_risk(@outlook.safety)}
+  >
+    {words.outlook(desk.standing, @outlook, clock.today)}
+    if @way is some(found) { " {words.way_out(desk.plan, found)}" }
   </output>
-}
-
-fn safety_after(renewal: Renewal) -> Safety? { safety_of(renewed(desk.plan, renewal), clock.today) }
-
-fn describe(found: Prospect, safety: Safety?) -> Text {
-  fits_now = desk.conflict_basis == :safe
-  match found {
-    :fits(_) if desk.safety is some(:misses(now)) and safety is some(:misses(left)) => {
-      lead = if is_progress(now, left) { "That would help, but a" } else { "A" }
-      "{lead} safe schedule would still miss by {words.miss(left)}."
-    }
-    :fits(entry) => {
-      lead = if fits_now { "Everything would fit" } else { "That would repair the plan" }
-      "{lead}{words.safe_clause(safety)}. Its window would be {both_windows(entry, safety)}."
-    }
-    :misses(left) if fits_now => "Nothing would fit, and the plan would miss by {words.miss(left)}."
-    :misses(left) if desk.outcome is :impossible(now) and is_progress(now, left) =>
-      "That would help, but the plan would still miss by {words.miss(left)}."
-    :misses(left) => "The plan would still miss by {words.miss(left)}."
-    :refused => "It can’t be added, since the plan is full or the original has changed."
-  }
-}
-
-fn both_windows(entry: Entry, safety: Safety?) -> Text {
-  window = words.window(entry, clock.today)
-  if safety is some(:safe(entries)) and entry_for(entries, entry.step.id) is some(safe) {
-    return "{window}, and its safe one {words.window(safe, clock.today)}"
-  }
-
-  window
-}
-
-fn fit_without_needs(renewal: Renewal) -> Text? {
-  needs = needs_in_the_way(desk.plan, renewal, clock.today)
-  names = try names_of(needs)
-  "It would fit if {names} weren’t needed again{words.safe_clause(safety_after(renewal.waiving(needs)))}."
-}
-
-fn safe_without_needs(renewal: Renewal) -> Text? {
-  names = try names_of(needs_in_the_way(desk.plan, renewal, clock.today, basis: :safe))
-  "A safe schedule would remain if {names} weren’t needed again."
-}
-
-fn names_of(ids: [StepId]) -> Text? {
-  if ids.is_empty() { none } else { locale.list(ids.map(id => words.name_of(desk.plan, id))) }
 }
 
 fn add(entered: Renewal) {

@@ -48,17 +48,18 @@ view HasItCome() {
 
 view ToDo() {
   live entries = desk.pressing
+  live basis = desk.standing.advice_basis()
 
   if not @entries.is_empty() {
     <section>
       <h3>"Still to do, most pressing first"</h3>
-      if desk.pressing_basis == :safe { <p class="basis">"Going by safe windows"</p> }
+      if @basis == :safe { <p class="basis">"Going by safe windows"</p> }
       <ol class="to-do">
         for entry in @entries key entry.step.id {
           <li data-kind={entry.step.details.kind} class.early={entry.window.earliest > clock.today}>
             <button class="plain" on.click={desk.select(entry.step.id)}>
               <b>{entry.step.details.name}</b>
-              <small>{advice(entry, clock.today, desk.pressing_basis)}</small>
+              <small>{advice(entry, clock.today, @basis)}</small>
             </button>
           </li>
         }

@@ -12,16 +12,15 @@ import ./words
 
 pub view Timeline() {
   // A safe window can open long after the ordinary one, which may have no end to make room for.
-  live safe_entries: List<Entry> = if desk.safety is some(:safe(entries)) { entries } else { [] }
-  live axis = axis_for(desk.entries + @safe_entries, clock.today)
+  live axis = axis_for(desk.standing.entries + desk.standing.advised_entries(), clock.today)
 
-  <div class="timeline" class.with-safe={desk.safety is not none}>
+  <div class="timeline" class.with-safe={desk.standing.safety is not none}>
     <Calendar axis={@axis}/>
     <ol>
-      for entry in desk.entries key entry.step.id {
+      for entry in desk.standing.entries key entry.step.id {
         <Row
           entry={entry}
-          tried={entry_for(desk.tried_entries, entry.step.id) else entry}
+          tried={entry_for(desk.tried.entries, entry.step.id) else entry}
           axis={@axis}
         />
       }
@@ -33,7 +32,9 @@ pub view Timeline() {
 view Legend() {
   <p class="legend" aria-hidden="true">
     <span><i class="window"></i>"Window"</span>
-    if desk.safety is some(:safe(_)) { <span><i class="safe-window"></i>"Safe window"</span> }
+    if desk.standing.safety is some(:safe(_)) {
+      <span><i class="safe-window"></i>"Safe window"</span>
+    }
     <span><i class="turnaround"></i>"Until it’s ready"</span>
     <span><i class="life"></i>"Good for all its uses"</span>
     <span><Icon name={icons.flag}/>"Deadline"</span>
@@ -78,9 +79,7 @@ view Row(entry: Entry, tried: Entry, axis: Axis) {
       }
       <Bar class="turnaround" axis={axis} first={last} last={ready}/>
       <WindowBar class="window" window={tried.window} axis={axis}/>
-      if entry.step.pin is none
-          and desk.tried_safety is some(:safe(entries))
-          and entry_for(entries, entry.step.id) is some(safe) {
+      if entry.step.pin is none and desk.tried.safety?.entry(entry.step.id) is some(safe) {
         <WindowBar class="safe-window" window={safe.window} axis={axis}/>
       }
       if details.deadline is some(day) {
@@ -96,7 +95,7 @@ view Row(entry: Entry, tried: Entry, axis: Axis) {
       if entry.step.pin is not none { <Icon name={icons.pin}/> }
       {words.window(tried, clock.today)}
     </span>
-    if entry.step.pin is none and desk.tried_safety is some(safety) {
+    if entry.step.pin is none and desk.tried.safety is some(safety) {
       <span class="safe-dates" class.safe={safety is :safe(_)}>
         {words.safe_window(safety, entry.step.id, clock.today)}
       </span>

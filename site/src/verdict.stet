@@ -12,22 +12,22 @@ import ./rules/weekdays { last_day_to_act }
 import ./words
 
 pub view Verdict() {
-  live next = most_pressing(desk.pressing, clock.today, desk.pressing_basis)
+  live next = most_pressing(desk.pressing, clock.today, desk.standing.advice_basis())
 
   <p
     class="verdict"
-    class.impossible={desk.outcome is :impossible(_)}
-    class.at-risk={is_at_risk(desk.safety)}
+    class.impossible={desk.standing.outcome is :impossible(_)}
+    class.at-risk={is_at_risk(desk.standing.safety)}
     role="status"
   >
-    if desk.outcome is :impossible(impasse) {
+    if desk.standing.outcome is :impossible(impasse) {
       <Icon name={icons.triangle_alert}/>
       <span>
         <b>"Nothing fits."</b>
         " {shortfall("The plan", impasse)}"
         if most_overdue(desk.plan, clock.today) is some(worst) { " {lateness(worst)}" }
       </span>
-    } else if desk.safety is some(:misses(impasse)) {
+    } else if desk.standing.safety is some(:misses(impasse)) {
       <Icon name={icons.shield_alert}/>
       <span>
         <b>"It fits, but no schedule is safe."</b>
@@ -36,7 +36,7 @@ pub view Verdict() {
       <button class="small" on.click={desk.toggle_safe_conflicts()}>
         if desk.conflict is none { "Show why" } else { "Back to the windows" }
       </button>
-    } else if desk.safety is some(:overdue(worst)) {
+    } else if desk.standing.safety is some(:overdue(worst)) {
       <Icon name={icons.hourglass}/>
       <span><b>"It fits for now."</b> " {lateness(worst)} {@next}"</span>
     } else if desk.plan.steps.is_empty() {

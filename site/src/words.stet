@@ -1,12 +1,13 @@
 // How dates, windows and requirements are put into words.
 import locale
 import time
-import ./rules/agenda { Entry, entry_for }
+import ./rules/agenda { Entry }
 import ./rules/chain { Limit }
 import ./rules/plan { Day, Days, Link, Pace, Plan, Step, StepId, go_together, max_days }
+import ./rules/renewal { Outlook, WayOut, is_progress }
 import ./rules/requirements { Basis }
-import ./rules/safety { Safety }
-import ./rules/schedule { Impasse, Outcome }
+import ./rules/safety { Safety, Standing }
+import ./rules/schedule { Impasse }
 
 pub fn days(count: Int) -> Text { count.with_noun("day", "days") }
 
@@ -42,11 +43,8 @@ pub fn window(entry: Entry, today: Day) -> Text {
 
 // A step's safe window, or else why it has none.
 pub fn safe_window(safety: Safety, id: StepId, today: Day) -> Text {
-  if safety is :safe(entries) and entry_for(entries, id) is some(entry) {
-    return "Safe {window(entry, today)}"
-  }
-
-  why_not_safe(safety)
+  entry = safety.entry(id) else return why_not_safe(safety)
+  "Safe {window(entry, today)}"
 }
 
 pub fn why_not_safe(safety: Safety) -> Text {
@@ -54,6 +52,8 @@ pub fn why_not_safe(safety: Safety) -> Text {
 }
 
 pub fn name_of(plan: Plan, id: StepId) -> Text { plan.step(id)?.details.name else "a removed step" }
+
+fn names_of(plan: Plan, ids: [StepId]) -> Text { locale.list(ids.map(id => name_of(plan, id))) }
 
 // What a link asks of the later step, counting from the day that the earlier one is ready.
 pub fn terms(link: Link) -> Text {
@@ -125,13 +125,47 @@ pub fn miss(impasse: Impasse) -> Text {
 }
 
 // What a change would lead to, for a form to show before it's sent.
-pub fn forecast(outcome: Outcome, safety: Safety?) -> Text {
-  :impossible(impasse) = outcome else return "Everything would fit{safe_clause(safety)}."
+pub fn forecast(after: Standing) -> Text {
+  :impossible(impasse) =
+    after.outcome else return "Everything would fit{safe_clause(after.safety)}."
   "The plan would miss by {miss(impasse)}."
 }
 
+// What a renewal would lead to, for a plan that stands as `now` does. It's there to make the plan
+// safe if no schedule is, and otherwise to repair it.
+pub fn outlook(now: Standing, after: Outlook, today: Day) -> Text {
+  match (after.prospect, now.safety) {
+    (:refused, _) => "It can’t be added, since the plan is full or the original has changed."
+    (:fits(_), some(:misses(unsafe))) if after.safety is some(:misses(left)) => {
+      lead = if is_progress(unsafe, left) { "That would help, but a" } else { "A" }
+      "{lead} safe schedule would still miss by {miss(left)}."
+    }
+    (:fits(entry), some(:misses(_))) => fitting("Everything would fit", entry, after.safety, today)
+    (:fits(entry), _) => fitting("That would repair the plan", entry, after.safety, today)
+    (:misses(left), some(:misses(_))) =>
+      "Nothing would fit, and the plan would miss by {miss(left)}."
+    (:misses(left), _) if now.outcome is :impossible(impasse) and is_progress(impasse, left) =>
+      "That would help, but the plan would still miss by {miss(left)}."
+    (:misses(left), _) => "The plan would still miss by {miss(left)}."
+  }
+}
+
+fn fitting(lead: Str, entry: Entry, safety: Safety?, today: Day) -> Text {
+  opening = "{lead}{safe_clause(safety)}. Its window would be {window(entry, today)}"
+  safe = safety?.entry(entry.step.id) else return "{opening}."
+  "{opening}, and its safe one {window(safe, today)}."
+}
+
+pub fn way_out(plan: Plan, found: WayOut) -> Text {
+  match found {
+    :fits(needs, safety) =>
+      "It would fit if {names_of(plan, needs)} weren’t needed again{safe_clause(safety)}."
+    :safe(needs) => "A safe schedule would remain if {names_of(plan, needs)} weren’t needed again."
+  }
+}
+
 // Ends any sentence that says a plan would fit.
-pub fn safe_clause(safety: Safety?) -> Text {
+fn safe_clause(safety: Safety?) -> Text {
   match safety {
     none => ""
     some(:safe(_)) => ", and a safe schedule would remain"

@@ -2,7 +2,7 @@
 import csv
 import fields
 import time { Date }
-import ./agenda { Entry, entry_for }
+import ./agenda { Entry }
 import ./plan { Day, Plan, StepId, date_of }
 import ./safety { Safety }
 
@@ -22,7 +22,7 @@ pub DateRow is fields.Fields
 
 pub fn date_row(plan: Plan, entry: Entry, safety: Safety?, today: Day) -> DateRow {
   (step, window) = (entry.step, entry.window)
-  safe = if safety is some(:safe(entries)) { entry_for(entries, step.id) } else { none }
+  safe = safety?.entry(step.id)
   DateRow {
     id: step.id,
     name: step.details.name,

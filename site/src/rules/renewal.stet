@@ -4,7 +4,8 @@ import ./chain { Schedule }
 import ./placing { spot_before }
 import ./plan { Day, Days, Details, Link, Name, Plan, Step, StepId, are_in_order, keeps_real_dates }
 import ./requirements { Basis, is_workable, suits_link }
-import ./schedule { Conflict, Impasse, can_fall_on, solve }
+import ./safety { Safety, standing_of }
+import ./schedule { Conflict, Impasse, Outcome, can_fall_on, solve }
 
 pub data Renewal {
   original: StepId,
@@ -239,33 +240,65 @@ pub fn prospect(plan: Plan, renewal: Renewal, today: Day, basis: Basis = :expect
 
   (draft, position) = (renewed(plan, renewal), plan.steps.size)
   step = draft.steps.get(position) else return :refused
-  match solve(draft, today, basis: basis) {
+  prospect_in(solve(draft, today, basis: basis), step, position)
+}
+
+fn prospect_in(outcome: Outcome, step: Step, position: Size) -> Prospect {
+  match outcome {
     :workable(windows) => :fits(Entry { step, window: windows[position] })
     :impossible(impasse) => :misses(impasse)
   }
 }
 
-pub fn Renewal.waiving(self, ids: [StepId]) -> Renewal { Renewal { ..self, waives: @waives + ids } }
+// A renewal's prospect, with the safety of the plan that it would leave.
+pub data Outlook { prospect: Prospect, safety: Safety? = none }
 
-// The steps that a renewal needs again, if the plan would fit were they all waived.
-pub fn needs_in_the_way(
-  plan: Plan,
-  renewal: Renewal,
-  today: Day,
-  basis: Basis = :expected,
-) -> List<StepId> {
-  claim if not result.is_empty() {
-    result == kept_needs(plan, renewal).map(link => link.from)
-      and solve(renewed(plan, renewal.waiving(result)), today, basis: basis) is :workable(_)
+pub fn outlook_of(plan: Plan, renewal: Renewal, today: Day) -> Outlook {
+  claim result.prospect == prospect(plan, renewal, today)
+  claim result.safety
+    == if result.prospect is :refused {
+      none
+    } else {
+      standing_of(renewed(plan, renewal), today).safety
+    }
+
+  (draft, position) = (renewed(plan, renewal), plan.steps.size)
+  step = draft.steps.get(position) else return Outlook { prospect: :refused }
+  after = standing_of(draft, today)
+  Outlook { prospect: prospect_in(after.outcome, step, position), safety: after.safety }
+}
+
+fn Renewal.waiving(self, ids: [StepId]) -> Renewal { Renewal { ..self, waives: @waives + ids } }
+
+// If these steps weren't needed again, the renewed plan would fit, or would have a safe schedule.
+pub type WayOut = fits(needs: List<StepId>, safety: Safety?) | safe(needs: List<StepId>)
+
+// Whether waiving all of a renewal's needs would mend what its `outlook` misses.
+pub fn way_out(plan: Plan, renewal: Renewal, today: Day, outlook: Outlook) -> WayOut? {
+  spec kept = kept_needs(plan, renewal).map(link => link.from)
+  claim if result is some(:fits(needs, safety)) {
+    after = renewed(plan, renewal.waiving(needs))
+    needs == kept
+      and solve(after, today) is :workable(_)
+      and safety == standing_of(after, today).safety
+  }
+
+  claim if result is some(:safe(needs)) {
+    needs == kept
+      and solve(renewed(plan, renewal.waiving(needs)), today, basis: :safe) is :workable(_)
   }
 
   sources = kept_needs(plan, renewal).map(link => link.from)
-  if sources.is_empty() { return [] }
-  if prospect(plan, renewal.waiving(sources), today, basis: basis) is :fits(_) {
-    sources
-  } else {
-    []
+  if sources.is_empty() { return none }
+  waived = renewal.waiving(sources)
+  if outlook.prospect is :misses(_) {
+    without = outlook_of(plan, waived, today)
+    if without.prospect is :fits(_) { return :fits(sources, without.safety) }
+  } else if outlook.safety is some(:misses(_)) {
+    if prospect(plan, waived, today, basis: :safe) is :fits(_) { return :safe(sources) }
   }
+
+  none
 }
 
 // A renewal is never said to repair the plan by being filed on a document that's stale. Every

@@ -1,9 +1,10 @@
-// Which dates are safe, however early or late the offices are within their ranges.
-import ./agenda { Entry, agenda_of }
+// Which dates are safe, however early or late the offices are within their ranges, and how a plan
+// stands once that's taken together with its ordinary windows.
+import ./agenda { Agenda, Entry, agenda_of, entry_for }
 import ./chain { Schedule }
-import ./plan { Day, Pace, Plan, Step }
-import ./requirements { is_workable }
-import ./schedule { Impasse, can_fall_on, solve }
+import ./plan { Day, Pace, Plan, Step, StepId }
+import ./requirements { Basis, is_workable }
+import ./schedule { Impasse, Outcome, can_fall_on, solve }
 import ./waiting { Overdue, days_overdue, most_overdue }
 
 // Whether a step whose date is `day` may turn out to be ready on `ready`.
@@ -79,9 +80,14 @@ pub proof fn the_ends_decide(plan: Plan, today: Day, dates: Schedule) {
 
 pub type Safety = safe(entries: List<Entry>) | misses(Impasse) | overdue(Overdue)
 
-// What to say of a plan that fits. It's none if every step takes just the days that it's expected
-// to.
-pub fn safety_of(plan: Plan, today: Day) -> Safety? {
+// The step with its safe window, if it has one.
+pub fn Safety.entry(self, id: StepId) -> read Entry? {
+  if self is :safe(entries) { entry_for(entries, id) } else { none }
+}
+
+// It only makes sense for a plan that fits, which `standing_of` sees to. It's none if every step
+// takes just the days that it's expected to.
+fn safety_of(plan: Plan, today: Day) -> Safety? {
   spec is_overdue = any step in plan.steps { days_overdue(step, today) > 0 }
   claim never panics
   claim terminates
@@ -119,6 +125,35 @@ pub fn safety_of(plan: Plan, today: Day) -> Safety? {
 }
 
 pub fn is_at_risk(found: Safety?) -> Bool { found is some(:misses(_)) | some(:overdue(_)) }
+
+// All that's worked out for a plan, whether it's the one that's open, a trial or a forecast.
+pub type Standing {
+  pub readonly outcome: Outcome,
+  pub readonly entries: List<Entry>,
+  pub readonly safety: Safety?,
+}
+
+pub fn standing_of(plan: Plan, today: Day) -> Standing {
+  claim never panics
+  claim terminates
+  claim Agenda { outcome: result.outcome, entries: result.entries } == agenda_of(plan, today)
+
+  // An impossible plan has only its ordinary conflicts.
+  claim result.safety == if result.outcome is :workable(_) { safety_of(plan, today) } else { none }
+
+  Agenda { outcome, entries } = agenda_of(plan, today)
+  safety = if outcome is :workable(_) { safety_of(plan, today) } else { none }
+  Standing { outcome, entries, safety }
+}
+
+// The days that she's advised to act on go by the safe windows, where there are any.
+pub fn Standing.advice_basis(self) -> Basis {
+  if @safety is some(:safe(_)) { :safe } else { :expected }
+}
+
+pub fn Standing.advised_entries(self) -> [Entry] {
+  if @safety is some(:safe(entries)) { entries } else { @entries }
+}
 
 // The harm that must never happen is that a date is called safe, and fails when every office is on
 // time.
