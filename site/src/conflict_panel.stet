@@ -4,8 +4,8 @@ import icons { Icon }
 import ./clock
 import ./desk
 import ./editors
+import ./forecast { RenewalForecast }
 import ./reasons { Reasons }
-import ./renewal_dialog { Outlook }
 import ./rules/blame { blame_for, rests_on_a_pin }
 import ./rules/renewal { suggest }
 import ./rules/schedule { Conflict }
@@ -79,7 +79,7 @@ view Repairs(conflict: Conflict) {
       <button class="primary" on.click={editors.open(:renewal(renewal))}>
         <Icon name={icons.refresh_cw}/>"Renew {words.name_of(desk.plan, renewal.original)}"
       </button>
-      <Outlook renewal={renewal}/>
+      <RenewalForecast renewal={renewal}/>
     </div>
   }
   if @renewals.is_empty() {

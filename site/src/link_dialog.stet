@@ -5,7 +5,7 @@ import ./counts { count_text, read_count }
 import ./desk
 import ./editors
 import ./following { Follow }
-import ./pinning { Forecast }
+import ./forecast { Forecast }
 import ./rules/plan { Link, Plan, StepId }
 import ./words
 

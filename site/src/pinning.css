@@ -1,8 +1,5 @@
 form { display: grid; grid-template-columns: 1fr auto; gap: 0.3rem 0.5rem; align-items: end }
 form > button { align-self: end }
-.forecast { grid-column: 1 / -1; color: var(--fits); font-size: 0.88rem; font-weight: 600 }
-.forecast.at-risk { color: var(--risk) }
-.forecast.impossible { color: var(--conflict) }
 .ready { display: grid; gap: 0.3rem }
 .ready p { grid-column: 1 / -1; display: flex; gap: 0.5rem; align-items: center; justify-content: space-between; margin: 0; font-size: 0.88rem }
 .waiting { justify-self: start }

@@ -4,23 +4,10 @@ import time
 import ./clock
 import ./controls { DateField }
 import ./desk
-import ./rules/plan { Day, Plan, Step, date_of, day_of }
-import ./rules/safety { is_at_risk, standing_of }
+import ./forecast { Forecast, Refusal }
+import ./rules/plan { Day, Step, date_of, day_of }
 import ./rules/trial { with_pin }
 import ./words
-
-// Says what would come of a plan that hasn't been saved yet.
-pub view Forecast(plan: Plan) {
-  live after = standing_of(plan, clock.today)
-
-  <output
-    class="forecast"
-    class.impossible={@after.outcome is :impossible(_)}
-    class.at-risk={is_at_risk(@after.safety)}
-  >
-    {words.forecast(@after)}
-  </output>
-}
 
 // A real date may be outside the window, so any date can be pinned, after a warning.
 pub view PinForm(step: Step, suggested: Int) {
@@ -50,7 +37,7 @@ pub view CorrectionForm(step: Step, pin: Day) {
   <form on.submit={if @correction is some(day) { desk.correct_pin(step.id, day) }}>
     <DateField label="Pinned date" date={edit @date} day={pin} resumes/>
     <button disabled={@correction is none}>"Correct"</button>
-    if @refusal is some(reason) { <output class="forecast impossible">{reason}</output> }
+    if @refusal is some(reason) { <Refusal reason={reason}/> }
     if @correction is some(day) { <Forecast plan={with_pin(desk.plan, step.id, day)}/> }
   </form>
 }
@@ -84,7 +71,7 @@ pub view ReadyForm(step: Step, pin: Day) {
       <button disabled={@day is none or @day == step.ready or @refusal is not none}>
         "Record"
       </button>
-      if @refusal is some(reason) { <output class="forecast impossible">{reason}</output> }
+      if @refusal is some(reason) { <Refusal reason={reason}/> }
     </form>
     // Inside the form, Enter on this box would send it, and so record the opposite answer.
     if step.ready is none {

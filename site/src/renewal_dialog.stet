@@ -2,15 +2,14 @@
 import unicode
 import widgets/dialog { Dialog }
 import widgets/toasts
-import ./clock
 import ./controls { DaysField, RangeFields, focus_refused_count }
 import ./counts { count_text, read_quote }
 import ./desk
 import ./editors
 import ./following { Follow }
+import ./forecast { RenewalForecast }
 import ./rules/plan { Name, StepId, are_in_order }
-import ./rules/renewal { Renewal, outlook_of, renew, way_out }
-import ./rules/safety { is_at_risk }
+import ./rules/renewal { Renewal, renew }
 import ./words
 
 // The name and the counts follow `suggested` as the original changes. The ticks only start from it.
@@ -90,7 +89,7 @@ pub view RenewalDialog(suggested: Renewal) {
           "It has to be asked for before the original expires"
         </label>
       </div>
-      if @entered is some(entered) { <Outlook renewal={entered}/> }
+      if @entered is some(entered) { <RenewalForecast renewal={entered}/> }
       <footer>
         <button type="button" on.click={editors.close()}>"Cancel"</button>
         <button class="primary" disabled={@entered is none and @quote is not none}>
@@ -104,20 +103,6 @@ pub view RenewalDialog(suggested: Renewal) {
 fn choose(edit chosen: List<StepId>, id: StepId, is_chosen: Bool) {
   chosen.retain(other => other != id)
   if is_chosen { chosen.push(id) }
-}
-
-pub view Outlook(renewal: Renewal) {
-  live outlook = outlook_of(desk.plan, renewal, clock.today)
-  live way = way_out(desk.plan, renewal, clock.today, @outlook)
-
-  <output
-    class="outlook"
-    class.fits={@outlook.prospect is :fits(_)}
-    class.at-risk={is_at_risk(@outlook.safety)}
-  >
-    {words.outlook(desk.standing, @outlook, clock.today)}
-    if @way is some(found) { " {words.way_out(desk.plan, found)}" }
-  </output>
 }
 
 fn add(entered: Renewal) {

@@ -10,7 +10,7 @@ import ./counts { Quote, count_text, read_quote }
 import ./desk
 import ./editors
 import ./following { Follow }
-import ./pinning { Forecast }
+import ./forecast { Forecast }
 import ./rules/plan {
   Day, Details, Kind, Name, Plan, Spot, Step, StepId, are_in_order, date_of, day_of,
 }
