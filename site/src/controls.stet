@@ -1,7 +1,7 @@
 // Small controls that several parts of the page use.
 import icons { Icon }
 import time
-import ./counts { count_text, read_count, read_quote }
+import ./counts { TypedQuote, count_text, read_count }
 import ./following { Follow }
 import ./rules/plan { date_of, max_days }
 import ./words
@@ -52,28 +52,39 @@ pub view DaysField(id: Literal, label: Str, hint: Str, edit typed: Text, ...inpu
 // For a form that's sent while it can't be saved. It does nothing if no count is the reason.
 pub fn focus_refused_count() { Window.focus_match("input[aria-invalid=true]", 0) }
 
-// The two ends of a range around `takes`, and why they can't be saved if they're out of order.
-pub view RangeFields(edit quickest: Text, takes: Str, edit slowest: Text) {
-  live blank_means = count_text(read_count(takes).map(count => count.days else 0))
+// A quote's three fields, and why they can't be saved if they're out of order. Each follows its own
+// part of `stored` until she changes it. `hint` and the other attributes are for "Days it takes".
+pub view QuoteFields(edit typed: TypedQuote, stored: TypedQuote, hint: Str, ...input) {
+  live blank_means = count_text(read_count(@typed.takes).map(count => count.days else 0))
 
+  <Follow field={edit @typed.takes} value={stored.takes}/>
+  <Follow field={edit @typed.quickest} value={stored.quickest}/>
+  <Follow field={edit @typed.slowest} value={stored.slowest}/>
+  <DaysField
+    id="takes"
+    label="Days it takes"
+    hint={hint}
+    placeholder="0"
+    typed={edit @typed.takes}
+    ...
+  />
   <div class="pair">
     <DaysField
       id="quickest"
       label="At quickest"
       hint="Optional"
       placeholder={@blank_means}
-      typed={edit @quickest}
+      typed={edit @typed.quickest}
     />
     <DaysField
       id="slowest"
       label="At slowest"
       hint="Optional"
       placeholder={@blank_means}
-      typed={edit @slowest}
+      typed={edit @typed.slowest}
     />
   </div>
-  if read_quote(@quickest, takes, @slowest) is some(quote)
-      and words.disorder(quote.quickest, quote.takes, quote.slowest) is some(reason) {
-    <output class="refusal">{reason}</output>
+  if @typed.read() is :out_of_order(why, takes) {
+    <output class="refusal">{words.disorder(why, takes)}</output>
   }
 }

@@ -2,12 +2,17 @@
 // that's tied to a number holds refused text as a blank, and is emptied by the next click.
 import locale
 import unicode
-import ./rules/plan { Days }
+import ./rules/plan { Days, Disorder, Quote, disorder_of }
 
 // `days` is none for a blank, which each field gives its own meaning.
 pub data Count { days: Days? }
 
 pub fn count_text(days: Days?) -> Text { days.map(count => "{count}") else "" }
+
+// For a field in which a blank means 0.
+pub fn blank_if_zero(days: Days) -> Text {
+  if days > 0 { count_text(days) } else { "" }
+}
 
 // It's none if the text is neither blank nor a count.
 pub fn read_count(typed: Str) -> Count? {
@@ -33,13 +38,24 @@ pub fn read_count(typed: Str) -> Count? {
   Count { days }
 }
 
-// A step's three counts, which may be out of order.
-pub data Quote { quickest: Days?, takes: Days, slowest: Days? }
+// A quote's three fields, as they're typed.
+pub data TypedQuote { quickest: Text = "", takes: Text = "", slowest: Text = "" }
 
-pub fn read_quote(quickest: Str, takes: Str, slowest: Str) -> Quote? {
-  Quote {
-    quickest: (try read_count(quickest)).days,
-    takes: (try read_count(takes)).days else 0,
-    slowest: (try read_count(slowest)).days,
+pub fn TypedQuote.of(quote: Quote) -> TypedQuote {
+  TypedQuote {
+    quickest: count_text(quote.quickest),
+    takes: count_text(quote.takes),
+    slowest: count_text(quote.slowest),
   }
+}
+
+// A reading is refused if any of its fields is.
+pub type Reading = quote(Quote) | out_of_order(why: Disorder, takes: Days) | refused
+
+pub fn TypedQuote.read(self) -> Reading {
+  quickest = (read_count(@quickest) else return :refused).days
+  takes = (read_count(@takes) else return :refused).days else 0
+  slowest = (read_count(@slowest) else return :refused).days
+  if disorder_of(quickest, takes, slowest) is some(why) { return :out_of_order(why, takes) }
+  :quote(Quote { takes, quickest, slowest })
 }

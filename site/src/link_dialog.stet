@@ -1,7 +1,7 @@
 // The form for a requirement between two steps.
 import widgets/dialog { Dialog }
 import ./controls { DaysField, focus_refused_count }
-import ./counts { count_text, read_count }
+import ./counts { blank_if_zero, count_text, read_count }
 import ./desk
 import ./editors
 import ./following { Follow }
@@ -17,12 +17,7 @@ pub view LinkDialog(first: StepId?, second: StepId?) {
     none
   }
 
-  live stored_wait: Text = if @original is some(link) and link.wait > 0 {
-    count_text(link.wait)
-  } else {
-    ""
-  }
-
+  live stored_wait = blank_if_zero(@original?.wait else 0)
   live stored_age = count_text(@original?.max_age)
 
   var from = first

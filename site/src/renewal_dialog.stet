@@ -2,39 +2,34 @@
 import unicode
 import widgets/dialog { Dialog }
 import widgets/toasts
-import ./controls { DaysField, RangeFields, focus_refused_count }
-import ./counts { count_text, read_quote }
+import ./controls { QuoteFields, focus_refused_count }
+import ./counts { TypedQuote }
 import ./desk
 import ./editors
 import ./following { Follow }
 import ./forecast { RenewalForecast }
-import ./rules/plan { Name, StepId, are_in_order }
+import ./rules/plan { Name, StepId }
 import ./rules/renewal { Renewal, renew }
 import ./words
 
 // The name and the counts follow `suggested` as the original changes. The ticks only start from it.
 pub view RenewalDialog(suggested: Renewal) {
   var name: Text = suggested.name
-  var takes = count_text(suggested.takes)
-  var quickest = count_text(suggested.quickest)
-  var slowest = count_text(suggested.slowest)
+  var typed_quote = TypedQuote.of(suggested.quote)
   var serves = suggested.serves
   var waives = suggested.waives
   var is_extension = false
 
   live original = words.name_of(desk.plan, suggested.original)
   live uses = desk.plan.expiring_uses(suggested.original)
-  live quote = read_quote(@quickest, @takes, @slowest)
+  live reading = @typed_quote.read()
   live entered: Renewal? = if Name.of(unicode.trim(@name)) is some(name)
       and not @serves.is_empty()
-      and @quote is some(quote)
-      and are_in_order(quote.quickest, quote.takes, quote.slowest) {
+      and @reading is :quote(quote) {
     Renewal {
       ..suggested,
       name,
-      takes: quote.takes,
-      quickest: quote.quickest,
-      slowest: quote.slowest,
+      quote,
       serves: @serves,
       waives: @waives,
       is_extension: @is_extension,
@@ -44,9 +39,6 @@ pub view RenewalDialog(suggested: Renewal) {
   }
 
   <Follow field={edit @name} value={suggested.name}/>
-  <Follow field={edit @takes} value={count_text(suggested.takes)}/>
-  <Follow field={edit @quickest} value={count_text(suggested.quickest)}/>
-  <Follow field={edit @slowest} value={count_text(suggested.slowest)}/>
   <Dialog aria-label="Add a renewal" on.close={editors.close()}>
     <form on.submit={if @entered is some(entered) { add(entered) } else { focus_refused_count() }}>
       <h2>"Renew {@original}"</h2>
@@ -54,15 +46,12 @@ pub view RenewalDialog(suggested: Renewal) {
         "A fresh copy takes over, with the same waits and maximum ages. No pinned date moves."
       </p>
       <label>"Name" <input maxlength="60" value={edit @name}/></label>
-      <DaysField
-        id="takes"
-        label="Days it takes"
+      <QuoteFields
+        typed={edit @typed_quote}
+        stored={TypedQuote.of(suggested.quote)}
         hint="An update is often quicker than the original was."
         autofocus
-        placeholder="0"
-        typed={edit @takes}
       />
-      <RangeFields quickest={edit @quickest} takes={@takes} slowest={edit @slowest}/>
       <div class="stack">
         for link in @uses key link.to {
           <label>
@@ -92,7 +81,7 @@ pub view RenewalDialog(suggested: Renewal) {
       if @entered is some(entered) { <RenewalForecast renewal={entered}/> }
       <footer>
         <button type="button" on.click={editors.close()}>"Cancel"</button>
-        <button class="primary" disabled={@entered is none and @quote is not none}>
+        <button class="primary" disabled={@entered is none and @reading is not :refused}>
           "Add renewal"
         </button>
       </footer>

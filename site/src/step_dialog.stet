@@ -5,15 +5,13 @@ import unicode
 import widgets/dialog { Dialog }
 import widgets/toasts
 import ./card { KindIcon }
-import ./controls { DateInput, DaysField, Field, RangeFields, focus_refused_count }
-import ./counts { Quote, count_text, read_quote }
+import ./controls { DateInput, Field, QuoteFields, focus_refused_count }
+import ./counts { TypedQuote, blank_if_zero }
 import ./desk
 import ./editors
 import ./following { Follow }
 import ./forecast { Forecast }
-import ./rules/plan {
-  Day, Details, Kind, Name, Plan, Spot, Step, StepId, are_in_order, date_of, day_of,
-}
+import ./rules/plan { Day, Details, Kind, Name, Plan, Quote, Spot, Step, StepId, date_of, day_of }
 
 // `step` is none for a new one, which goes at `spot`. If it was drawn at the end of a wire from
 // `after`, the wire's terms are asked for next.
@@ -22,18 +20,14 @@ pub view StepDialog(step: Step?, spot: Spot, after: StepId? = none) {
 
   var name = @stored.name
   var kind = @stored.kind
-  var takes = @stored.takes
-  var quickest = @stored.quickest
-  var slowest = @stored.slowest
+  var quote = @stored.quote
   var not_before = @stored.not_before
   var deadline = @stored.deadline
 
   live details = read_details(Fields {
     name: @name,
     kind: @kind,
-    takes: @takes,
-    quickest: @quickest,
-    slowest: @slowest,
+    quote: @quote,
     not_before: @not_before,
     deadline: @deadline,
   })
@@ -66,9 +60,6 @@ pub view StepDialog(step: Step?, spot: Spot, after: StepId? = none) {
 
   <Follow field={edit @name} value={@stored.name}/>
   <Follow field={edit @kind} value={@stored.kind}/>
-  <Follow field={edit @takes} value={@stored.takes}/>
-  <Follow field={edit @quickest} value={@stored.quickest}/>
-  <Follow field={edit @slowest} value={@stored.slowest}/>
   <Follow field={edit @not_before} value={@stored.not_before}/>
   <Follow field={edit @deadline} value={@stored.deadline}/>
   <Dialog aria-label={@title} on.close={editors.close()}>
@@ -84,14 +75,7 @@ pub view StepDialog(step: Step?, spot: Spot, after: StepId? = none) {
           </button>
         }
       </div>
-      <DaysField
-        id="takes"
-        label="Days it takes"
-        hint={@takes_hint}
-        placeholder="0"
-        typed={edit @takes}
-      />
-      <RangeFields quickest={edit @quickest} takes={@takes} slowest={edit @slowest}/>
+      <QuoteFields typed={edit @quote} stored={@stored.quote} hint={@takes_hint}/>
       <div class="pair">
         <Field label="Not before" hint="Optional">
           <DateInput date={edit @not_before}/>
@@ -114,21 +98,21 @@ pub view StepDialog(step: Step?, spot: Spot, after: StepId? = none) {
 data Fields {
   name: Text = "",
   kind: Kind = :document,
-  takes: Text = "",
-  quickest: Text = "",
-  slowest: Text = "",
+  quote: TypedQuote = TypedQuote {},
   not_before: time.Date? = none,
   deadline: time.Date? = none,
 }
 
 fn fields_of(stored: Details?) -> Fields {
   details = stored else return Fields {}
+  Details { takes, quickest, slowest, .. } = details
   Fields {
     name: details.name,
     kind: details.kind,
-    takes: if details.takes > 0 { count_text(details.takes) } else { "" },
-    quickest: count_text(details.quickest),
-    slowest: count_text(details.slowest),
+    quote: TypedQuote {
+      ..TypedQuote.of(Quote { takes, quickest, slowest }),
+      takes: blank_if_zero(takes),
+    },
     not_before: date_of(details.not_before),
     deadline: date_of(details.deadline),
   }
@@ -138,9 +122,7 @@ fn fields_of(stored: Details?) -> Fields {
 // the calendar.
 fn read_details(entered: Fields) -> Details? {
   Fields { name, kind, not_before, deadline, .. } = entered
-  Quote { quickest, takes, slowest } =
-    try read_quote(entered.quickest, entered.takes, entered.slowest)
-  if not are_in_order(quickest, takes, slowest) { return none }
+  :quote(Quote { takes, quickest, slowest }) = entered.quote.read() else return none
   var details = Details { name: try Name.of(unicode.trim(name)), kind, takes, quickest, slowest }
 
   if not_before is some(date) { details.not_before = try day_of(date) }

@@ -3,7 +3,7 @@ import locale
 import time
 import ./rules/agenda { Entry }
 import ./rules/chain { Limit }
-import ./rules/plan { Day, Days, Link, Pace, Plan, Step, StepId, go_together, max_days }
+import ./rules/plan { Day, Days, Disorder, Link, Pace, Plan, Step, StepId, go_together, max_days }
 import ./rules/renewal { Outlook, WayOut, is_progress }
 import ./rules/requirements { Basis }
 import ./rules/safety { Safety, Standing }
@@ -199,14 +199,10 @@ pub fn clash(pin: Day, ready: Day, today: Day) -> Text? {
   "The ready date, {date(ready, today)}, can’t be {gap} the pin, {date(pin, today)}."
 }
 
-// Why a step can't have these three counts. It's none if it can.
-pub fn disorder(quickest: Days?, takes: Days, slowest: Days?) -> Text? {
-  if (quickest else takes) > takes {
-    "“At quickest” can’t be more than “Days it takes”, which is {takes}."
-  } else if (slowest else takes) < takes {
-    "“At slowest” can’t be less than “Days it takes”, which is {takes}."
-  } else {
-    none
+pub fn disorder(why: Disorder, takes: Days) -> Text {
+  match why {
+    :quickest_is_more => "“At quickest” can’t be more than “Days it takes”, which is {takes}."
+    :slowest_is_less => "“At slowest” can’t be less than “Days it takes”, which is {takes}."
   }
 }
 

@@ -19,6 +19,21 @@ pub table Kind | label: Str | verb: Str | done: Str {
   event        | "Event"    | "Start"   | "Started"
 }
 
+// The days that an office says a step takes. `quickest` and `slowest` are the ends of its range,
+// and are none if they're the same as `takes`.
+pub data Quote { takes: Days = 0, quickest: Days? = none, slowest: Days? = none }
+  where disorder_of(quickest, takes, slowest) is none
+
+pub type Disorder = quickest_is_more | slowest_is_less
+
+// Why these counts can't be a Quote. It's none if they can.
+pub fn disorder_of(quickest: Days?, takes: Days, slowest: Days?) -> Disorder? {
+  claim (result is none) == ((quickest else takes) <= takes <= (slowest else takes))
+
+  if (quickest else takes) > takes { return :quickest_is_more }
+  if (slowest else takes) < takes { :slowest_is_less } else { none }
+}
+
 // A step's date is the day that it's ordered, filed or begun. It's expected `takes` days later,
 // and `quickest` and `slowest` are the ends of its range, where those differ from that.
 pub data Details {
@@ -29,11 +44,7 @@ pub data Details {
   slowest: Days? = none,
   not_before: Day? = none,
   deadline: Day? = none,  // The last day on which it may be ready.
-} where are_in_order(quickest, takes, slowest)
-
-pub fn are_in_order(quickest: Days?, takes: Days, slowest: Days?) -> Bool {
-  (quickest else takes) <= takes <= (slowest else takes)
-}
+} where disorder_of(quickest, takes, slowest) is none
 
 pub type Pace = quickest | expected | slowest
 

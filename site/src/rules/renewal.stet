@@ -2,7 +2,7 @@
 import ./agenda { Entry }
 import ./chain { Schedule }
 import ./placing { spot_before }
-import ./plan { Day, Days, Details, Link, Name, Plan, Step, StepId, are_in_order, keeps_real_dates }
+import ./plan { Day, Details, Link, Name, Plan, Quote, Step, StepId, keeps_real_dates }
 import ./requirements { Basis, is_workable, suits_link }
 import ./safety { Safety, standing_of }
 import ./schedule { Conflict, Impasse, Outcome, can_fall_on, solve }
@@ -12,20 +12,18 @@ pub data Renewal {
   // The steps that will rely on the renewal in place of the original.
   serves: List<StepId>,
   name: Name,
-  takes: Days,
-  quickest: Days? = none,
-  slowest: Days? = none,
+  quote: Quote,
   // Some offices only renew what hasn't expired yet.
   is_extension: Bool = false,
   // The steps that the original needed fresh, and that the office won't ask for again.
   waives: List<StepId> = [],
-} where are_in_order(quickest, takes, slowest)
+}
 
-// A renewal that's named after its original, and has its quote and range.
+// A renewal that's named after its original, and has its quote.
 pub fn renewal_of(original: Step, serves: [StepId]) -> Renewal {
   name = Name.of("{original.details.name} renewal") else "Renewal"
   Details { takes, quickest, slowest, .. } = original.details
-  Renewal { original: original.id, serves, name, takes, quickest, slowest }
+  Renewal { original: original.id, serves, name, quote: Quote { takes, quickest, slowest } }
 }
 
 // The renewal that's suggested for a link. It serves the other unpinned uses that can go stale
@@ -115,9 +113,9 @@ pub fn renew(edit plan: Plan, renewal: Renewal) -> StepId? {
       and added.details == Details {
         name: renewal.name,
         kind: added.details.kind,
-        takes: renewal.takes,
-        quickest: renewal.quickest,
-        slowest: renewal.slowest,
+        takes: renewal.quote.takes,
+        quickest: renewal.quote.quickest,
+        slowest: renewal.quote.slowest,
       }
   }
 
@@ -155,9 +153,9 @@ pub fn renew(edit plan: Plan, renewal: Renewal) -> StepId? {
     Details {
       name: renewal.name,
       kind,
-      takes: renewal.takes,
-      quickest: renewal.quickest,
-      slowest: renewal.slowest,
+      takes: renewal.quote.takes,
+      quickest: renewal.quote.quickest,
+      slowest: renewal.quote.slowest,
     },
     spot,
   )

@@ -10,7 +10,7 @@ fn stale_garage() -> Plan {
 }
 
 fn new_survey(is_extension: Bool) -> Renewal {
-  Renewal { original: 1, serves: [3], name: "New survey", takes: 4, is_extension }
+  Renewal { original: 1, serves: [3], name: "New survey", quote: Quote { takes: 4 }, is_extension }
 }
 
 fn renewal_window(plan: Plan) -> (Int, Int?)? {
@@ -105,7 +105,7 @@ test "a renewal isn't said to help if its “at least” hides a worse conflict"
   )
   plan.set_pin(1, today - 23)
   plan.set_pin(3, today - 16)
-  slow = Renewal { ..new_survey(false), takes: 60 }
+  slow = Renewal { ..new_survey(false), quote: Quote { takes: 60 } }
   :impossible(now) = solve(plan, today) else panic("the plan is workable")
   :misses(left) = prospect(plan, slow, today) else panic("the renewal repairs it")
   expect (now.miss, left.miss, model.worst_loop(renewed(plan, slow), today)) == (78, 76, 114)
