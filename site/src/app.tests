@@ -1,6 +1,6 @@
 import test_tabs { css, open_blank_tab, open_tab }
 import ./helpers { card, open_cafe, open_plan, strips, verdict, windows }
-import ./rules/plan { Details, Link, Plan, Spot, max_steps }
+import ./rules/plan { Details, Link, Plan, Spot, max_steps, quoted }
 import ./rules/sample_plans { today }
 
 with test_tabs
@@ -42,7 +42,7 @@ fn largest_plan() -> Plan {
   for i in 0..max_steps {
     details = Details {
       name: "Step {i + 1}",
-      takes: 2,
+      quote: quoted(2),
       deadline: if i == max_steps - 1 { some(today + 300) } else { none },
     }
 
@@ -70,7 +70,10 @@ test "the largest plan can be worked on with a range on every step" {
   set_time_limit(120s)
   var plan = largest_plan()
   for step in copy plan.steps {
-    plan.set_details(step.id, Details { ..step.details, quickest: 1, slowest: 2 + step.id % 2 })
+    plan.set_details(step.id, Details {
+      ..step.details,
+      quote: quoted(2, quickest: 1, slowest: 2 + step.id % 2),
+    })
   }
 
   // Forty of the steps before the last may each take a day longer.

@@ -5,7 +5,7 @@ import ./desk
 import ./editors
 import ./rules/agenda { entry_for }
 import ./rules/layout { Wire }
-import ./rules/plan { Details, Kind, Step }
+import ./rules/plan { Kind, Quote, Step }
 import ./sketching
 import ./words
 
@@ -43,7 +43,7 @@ pub view Card(step: Step, is_blamed: Bool) {
       <small>
         <KindIcon kind={step.details.kind}/>
         {step.details.kind.label}
-        <Quote details={step.details}/>
+        <QuoteLabel quote={step.quote()}/>
       </small>
       <strong class.long={step.details.name.char_count() > 19}>{step.details.name}</strong>
       <span class="when">
@@ -85,12 +85,12 @@ view Strip(step: Step) {
   }
 }
 
-view Quote(details: Details) {
-  if details.has_range() {
-    range = "{details.takes} d ({details.quote(:quickest)}–{details.quote(:slowest)})"
+view QuoteLabel(quote: Quote) {
+  if quote.has_range() {
+    range = "{quote.takes} d ({quote.at(:quickest)}–{quote.at(:slowest)})"
     <span class.long={range.char_count() > 12}>{range}</span>
-  } else if details.takes > 0 {
-    <span>"takes {details.takes} d"</span>
+  } else if quote.takes > 0 {
+    <span>"takes {quote.takes} d"</span>
   }
 }
 

@@ -1,7 +1,7 @@
 // Where "Date to pin" starts. These tests set the date, since the day of the week matters.
 import test_tabs { BrowserTab, css, open_tab }
 import ./helpers { choose, clock_on, day, give_range, open_plan, select, to_do, verdict, windows }
-import ./rules/plan { Days, Details, Link, Plan }
+import ./rules/plan { Days, Details, Link, Plan, quoted }
 import ./rules/sample_plans { plan_of }
 
 with test_tabs
@@ -9,7 +9,7 @@ with test_tabs
 fn survey_and_permit(slowest: Days?) -> Plan {
   plan_of(
     [
-      Details { name: "Survey", takes: 12, slowest },
+      Details { name: "Survey", quote: quoted(12, slowest: slowest) },
       Details { name: "Permit", deadline: day("2027-03-14") },
     ],
     [Link { from: 1, to: 2, max_age: 30 }],
@@ -88,7 +88,10 @@ test "the date to pin doesn't start at a Monday after the window closes"
 test "a safe window that's all weekend isn't left for a weekday that's unsafe"
     with Clock = clock_on("2027-01-09") {
   tab = open_plan(
-    plan_of([Details { name: "Soils", takes: 10, slowest: 40, deadline: day("2027-02-19") }], [])
+    plan_of(
+      [Details { name: "Soils", quote: quoted(10, slowest: 40), deadline: day("2027-02-19") }],
+      [],
+    )
   )
   expect windows(tab) == ["Jan 9 – Feb 9"]
   expect verdict(tab)

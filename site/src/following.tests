@@ -7,7 +7,7 @@ import ./helpers {
   select_title_report, september_survey, store_plans, verdict,
 }
 import ./rules/binder { Binder }
-import ./rules/plan { Details, Link, Plan }
+import ./rules/plan { Details, Link, Plan, quoted }
 import ./rules/sample_plans { plan_of, today }
 
 with test_tabs
@@ -68,9 +68,7 @@ fn survey_plan(choices: Map<Field, Int>) -> Plan {
     [
       Details {
         name: "Survey {choices[:name]}",
-        quickest: choices[:quickest],
-        takes: choices[:takes],
-        slowest: choices[:slowest],
+        quote: quoted(choices[:takes], quickest: choices[:quickest], slowest: choices[:slowest]),
       },
       Details { name: "Permit", deadline: today + 40 },
     ],

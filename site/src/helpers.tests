@@ -5,7 +5,7 @@ import json
 import test_tabs { BrowserTab, css, open_tab }
 import time
 import ./rules/binder { Binder }
-import ./rules/plan { Day, Days, Details, Link, Plan, day_of }
+import ./rules/plan { Day, Days, Details, Link, Plan, day_of, quoted }
 import ./rules/sample_plans { plan_of, today }
 
 fn parsed(text: Str) -> time.Date { time.Date.parse(text) else panic("that's no date") }
@@ -109,8 +109,8 @@ pub fn open_plan(plan: Plan, browser: Str = "tab") -> BrowserTab {
 pub fn open_stale_survey(permit_age: Days = 90) -> BrowserTab {
   var plan = plan_of(
     [
-      Details { name: "Survey", takes: 5 },
-      Details { name: "Zoning", takes: 10 },
+      Details { name: "Survey", quote: quoted(5) },
+      Details { name: "Zoning", quote: quoted(10) },
       Details { name: "Permit" },
     ],
     [
@@ -179,8 +179,8 @@ pub fn typed(days: Int) -> Text { "{time.Date.from_day_number(today + days)}" }
 pub fn late_review(deadline: Int, slowest: Days? = none) -> Plan {
   var plan = plan_of(
     [
-      Details { name: "Review", takes: 30, slowest },
-      Details { name: "Permit", takes: 10, deadline: today + deadline },
+      Details { name: "Review", quote: quoted(30, slowest: slowest) },
+      Details { name: "Permit", quote: quoted(10), deadline: today + deadline },
     ],
     [Link { from: 1, to: 2, wait: 10 }],
   )
@@ -192,7 +192,7 @@ pub fn late_review(deadline: Int, slowest: Days? = none) -> Plan {
 pub fn september_survey() -> Plan {
   var plan = plan_of(
     [
-      Details { name: "Survey", takes: 10 },
+      Details { name: "Survey", quote: quoted(10) },
       Details { name: "Permit", deadline: day("2027-02-26") },
     ],
     [Link { from: 1, to: 2, max_age: 90 }],
@@ -213,8 +213,8 @@ pub fn come_back(tab: BrowserTab, days_later: Int) -> BrowserTab {
 pub fn ranged_survey(not_before: Day? = today + 60) -> Plan {
   plan_of(
     [
-      Details { name: "Survey", quickest: 10, takes: 14, slowest: 25 },
-      Details { name: "Permit", takes: 10, slowest: 20, not_before, deadline: today + 100 },
+      Details { name: "Survey", quote: quoted(14, quickest: 10, slowest: 25) },
+      Details { name: "Permit", quote: quoted(10, slowest: 20), not_before, deadline: today + 100 },
     ],
     [Link { from: 1, to: 2, max_age: 30 }],
   )
@@ -227,8 +227,8 @@ pub fn open_title_and_soils() -> BrowserTab {
   open_plan(
     plan_of(
       [
-        Details { name: "Title", takes: 10, deadline: today + 30 },
-        Details { name: "Soils", takes: 10, slowest: 40, deadline: today + 50 },
+        Details { name: "Title", quote: quoted(10), deadline: today + 30 },
+        Details { name: "Soils", quote: quoted(10, slowest: 40), deadline: today + 50 },
       ],
       [],
     )

@@ -2,7 +2,7 @@ import test_tabs { BrowserTab, css, open_tab }
 import ./helpers {
   open_plan, pin, ready_status, saved_plans, select, trail, upload, verdict, windows,
 }
-import ./rules/plan { Details, Link }
+import ./rules/plan { Details, Link, quoted }
 import ./rules/sample_plans { plan_of, today }
 
 with test_tabs
@@ -10,7 +10,7 @@ with test_tabs
 // The survey was ordered on January 30, and is expected on February 13.
 fn open_survey() -> BrowserTab {
   var plan = plan_of(
-    [Details { name: "Survey", takes: 14 }, Details { name: "Permit" }],
+    [Details { name: "Survey", quote: quoted(14) }, Details { name: "Permit" }],
     [Link { from: 1, to: 2, max_age: 60 }],
   )
   plan.set_pin(1, today - 30)

@@ -3,7 +3,7 @@ import ./helpers {
   add_step, begin_wire, clock_on, day, give_range, open_cafe, open_plan, open_stale_survey, outlook,
   pin, saved_plans, select, september_survey, verdict, windows,
 }
-import ./rules/plan { Details, Link, Spot }
+import ./rules/plan { Details, Link, Spot, quoted }
 import ./rules/sample_plans { plan_of, today }
 
 with test_tabs
@@ -87,9 +87,9 @@ test "a renewal that leaves fewer conflicts but a worse one isn't said to help" 
 fn open_stale_review() -> BrowserTab {
   var plan = plan_of(
     [
-      Details { name: "Soils report", takes: 10 },
-      Details { name: "Plan review", takes: 30 },
-      Details { name: "Permit", takes: 10, deadline: today + 60 },
+      Details { name: "Soils report", quote: quoted(10) },
+      Details { name: "Plan review", quote: quoted(30) },
+      Details { name: "Permit", quote: quoted(10), deadline: today + 60 },
     ],
     [Link { from: 1, to: 2, max_age: 90 }, Link { from: 2, to: 3, max_age: 120 }],
   )
@@ -212,7 +212,8 @@ test "a repair isn't called safe while a step is overdue, and of two that tie th
     with Clock = clock_on("2027-01-11") {
   var plan = september_survey()
   for (name, x) in [("Title", 300), ("Bond", 0)] {
-    id = plan.add_step(Details { name, takes: 5 }, Spot { x, y: 140 }) else panic("there's room")
+    id = plan.add_step(Details { name, quote: quoted(5) }, Spot { x, y: 140 })
+      else panic("there's room")
     plan.set_pin(id, day("2027-01-01"))
     plan.set_waiting(id, true)
   }

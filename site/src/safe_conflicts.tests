@@ -3,7 +3,7 @@ import ./helpers {
   clock_on, day, give_range, open_plan, pin, ranged_survey, select, span, strips, trail, typed,
   verdict, windows,
 }
-import ./rules/plan { Days, Details, Link, Plan }
+import ./rules/plan { Days, Details, Link, Plan, quoted }
 import ./rules/sample_plans { plan_of, today }
 
 with test_tabs
@@ -28,8 +28,8 @@ test "a safe schedule's conflict is shown when she asks, and names the slowest d
 fn open_slow_review(slowest: Days) -> BrowserTab {
   var plan = plan_of(
     [
-      Details { name: "Survey", quickest: 5, takes: 10, slowest: 15 },
-      Details { name: "Review", takes: 30, slowest },
+      Details { name: "Survey", quote: quoted(10, quickest: 5, slowest: 15) },
+      Details { name: "Review", quote: quoted(30, slowest: slowest) },
       Details { name: "Permit", deadline: today + 100 },
     ],
     [Link { from: 2, to: 3 }, Link { from: 1, to: 3, max_age: 90 }],
@@ -72,7 +72,7 @@ test "Renew ticks both uses when only the safe figures call for it" {
   var plan = plan_of(
     [
       Details { name: "Survey" },
-      Details { name: "Review", takes: 10, slowest: 40 },
+      Details { name: "Review", quote: quoted(10, slowest: 40) },
       Details { name: "Zoning" },
       Details { name: "Permit" },
     ],
@@ -92,7 +92,7 @@ test "Renew ticks both uses when only the safe figures call for it" {
 // The review's range is 15 days wider than its life.
 fn wide_review() -> Plan {
   plan_of(
-    [Details { name: "Review", takes: 30, slowest: 90 }, Details { name: "Permit" }],
+    [Details { name: "Review", quote: quoted(30, slowest: 90) }, Details { name: "Permit" }],
     [Link { from: 1, to: 2, max_age: 45 }],
   )
 }
@@ -121,7 +121,7 @@ test "a forecast names the ticked needs that keep a renewal from being safe" {
     [
       Details { name: "Soils" },
       Details { name: "Survey" },
-      Details { name: "Review", takes: 10, slowest: 40 },
+      Details { name: "Review", quote: quoted(10, slowest: 40) },
       Details { name: "Permit" },
     ],
     [

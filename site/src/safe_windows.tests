@@ -4,7 +4,7 @@ import ./helpers {
   open_plan, ranged_survey, select, span, spelled, strips, to_do, trail, typed, upload, verdict,
   windows,
 }
-import ./rules/plan { Details, Link }
+import ./rules/plan { Details, Link, quoted }
 import ./rules/sample_plans { plan_of, today }
 
 with test_tabs
@@ -143,7 +143,7 @@ test "a trial can take every safe window away, and changes neither the top line 
 fn open_pinned_survey() -> BrowserTab {
   var plan = plan_of(
     [
-      Details { name: "Survey", quickest: 10, takes: 14, slowest: 25 },
+      Details { name: "Survey", quote: quoted(14, quickest: 10, slowest: 25) },
       Details { name: "Permit", deadline: day("2027-02-01") },
     ],
     [Link { from: 1, to: 2, max_age: 30 }],

@@ -23,7 +23,7 @@ var chosen_place: Placement? = none
 
 pub live place = @chosen_place else camera.fitting(@content, @frame)
 pub live steps = desk.plan.steps.map(step => Step { ..step, spot: dragged_spot(step, @drag) })
-live has_strips = desk.plan.steps.any(step => step.is_waiting or step.details.has_range())
+live has_strips = desk.plan.steps.any(step => step.is_waiting or step.quote().has_range())
 pub live wires = layout.wires(@steps, desk.plan.links, has_strips: @has_strips)
 
 pub live loose_wire: Curve? = if @drag is some(held)

@@ -1,4 +1,5 @@
 // The form for adding a step, or changing one. It has no say over a real date.
+import format { Flat }
 import page
 import time
 import unicode
@@ -11,7 +12,7 @@ import ./desk
 import ./editors
 import ./following { Follow }
 import ./forecast { Forecast }
-import ./rules/plan { Day, Details, Kind, Name, Plan, Quote, Spot, Step, StepId, date_of, day_of }
+import ./rules/plan { Day, Details, Kind, Name, Plan, Spot, Step, StepId, date_of, day_of }
 
 // `step` is none for a new one, which goes at `spot`. If it was drawn at the end of a wire from
 // `after`, the wire's terms are asked for next.
@@ -105,14 +106,11 @@ data Fields {
 
 fn fields_of(stored: Details?) -> Fields {
   details = stored else return Fields {}
-  Details { takes, quickest, slowest, .. } = details
+  quote = details.quote.value
   Fields {
     name: details.name,
     kind: details.kind,
-    quote: TypedQuote {
-      ..TypedQuote.of(Quote { takes, quickest, slowest }),
-      takes: blank_if_zero(takes),
-    },
+    quote: TypedQuote { ..TypedQuote.of(quote), takes: blank_if_zero(quote.takes) },
     not_before: date_of(details.not_before),
     deadline: date_of(details.deadline),
   }
@@ -122,8 +120,8 @@ fn fields_of(stored: Details?) -> Fields {
 // the calendar.
 fn read_details(entered: Fields) -> Details? {
   Fields { name, kind, not_before, deadline, .. } = entered
-  :quote(Quote { takes, quickest, slowest }) = entered.quote.read() else return none
-  var details = Details { name: try Name.of(unicode.trim(name)), kind, takes, quickest, slowest }
+  :quote(quote) = entered.quote.read() else return none
+  var details = Details { name: try Name.of(unicode.trim(name)), kind, quote: Flat(quote) }
 
   if not_before is some(date) { details.not_before = try day_of(date) }
   if deadline is some(date) { details.deadline = try day_of(date) }

@@ -4,13 +4,13 @@ import ./helpers {
   add_step, clock_on, day, give_range, open_plan, open_title_and_soils, pin, start_plan, to_do,
   verdict, windows,
 }
-import ./rules/plan { Details, Plan }
+import ./rules/plan { Details, Plan, quoted }
 import ./rules/sample_plans { plan_of }
 
 with test_tabs
 
 fn survey(ready_by: Str) -> Plan {
-  plan_of([Details { name: "Survey", takes: 10, deadline: day(ready_by) }], [])
+  plan_of([Details { name: "Survey", quote: quoted(10), deadline: day(ready_by) }], [])
 }
 
 test "the to-do list goes by each step's last day to act" {
@@ -119,7 +119,7 @@ test "a step that's due today comes before one that's due tomorrow, whichever wi
     plan_of(
       [
         Details { name: "Open house", kind: :event, not_before: saturday, deadline: saturday },
-        Details { name: "Title", takes: 10, deadline: day("2027-02-03") },
+        Details { name: "Title", quote: quoted(10), deadline: day("2027-02-03") },
       ],
       [],
     )
@@ -139,8 +139,13 @@ test "ties between safe windows go by closing, opening and the board, and no las
     plan_of(
       [
         Details { name: "No end" },
-        Details { name: "Saturday", not_before: saturday, slowest: 5, deadline: saturday + 5 },
-        Details { name: "Sunday", slowest: 9, deadline: saturday + 10 },
+        Details {
+          name: "Saturday",
+          not_before: saturday,
+          quote: quoted(0, slowest: 5),
+          deadline: saturday + 5,
+        },
+        Details { name: "Sunday", quote: quoted(0, slowest: 9), deadline: saturday + 10 },
         Details { name: "Opens later", not_before: saturday - 3, deadline: saturday - 1 },
         Details { name: "Left", deadline: saturday - 1 },
         Details { name: "Also Friday", deadline: saturday - 1 },
@@ -157,8 +162,8 @@ test "the top line and the to-do list count back from a safe window's last day"
   tab = open_plan(
     plan_of(
       [
-        Details { name: "Title", takes: 10, deadline: day("2027-02-06") },
-        Details { name: "Soils", takes: 10, slowest: 40, deadline: day("2027-03-05") },
+        Details { name: "Title", quote: quoted(10), deadline: day("2027-02-06") },
+        Details { name: "Soils", quote: quoted(10, slowest: 40), deadline: day("2027-03-05") },
       ],
       [],
     )

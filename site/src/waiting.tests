@@ -3,7 +3,7 @@ import ./helpers {
   come_back, late_review, open_plan, saved_plans, select, span, store_plans, trail, typed, upload,
   verdict, windows,
 }
-import ./rules/plan { Details }
+import ./rules/plan { Details, quoted }
 import ./rules/sample_plans { plan_of, today }
 
 with test_tabs
@@ -74,12 +74,12 @@ fn questions(tab: BrowserTab) -> List<Text> { tab.texts(css(".questions b")) }
 test "the sidebar asks of just the pinned steps that take time and were expected before today" {
   var plan = plan_of(
     [
-      Details { name: "Due yesterday", takes: 9, slowest: 30 },
-      Details { name: "Due today", quickest: 2, takes: 10 },
+      Details { name: "Due yesterday", quote: quoted(9, slowest: 30) },
+      Details { name: "Due today", quote: quoted(10, quickest: 2) },
       Details { name: "Instant" },
-      Details { name: "Usually instant", slowest: 1 },
-      Details { name: "Recorded", takes: 5 },
-      Details { name: "Not pinned", takes: 5 },
+      Details { name: "Usually instant", quote: quoted(0, slowest: 1) },
+      Details { name: "Recorded", quote: quoted(5) },
+      Details { name: "Not pinned", quote: quoted(5) },
     ],
     [],
   )
@@ -101,7 +101,10 @@ test "a step counts as having come until she answers, and either answer ends the
 
 test "the top line and a forecast name the step that's most overdue, and each card has its own days" {
   var plan = plan_of(
-    [Details { name: "Survey", takes: 1, slowest: 8 }, Details { name: "Title", takes: 5 }],
+    [
+      Details { name: "Survey", quote: quoted(1, slowest: 8) },
+      Details { name: "Title", quote: quoted(5) },
+    ],
     [],
   )
   for id in 1..=2 {

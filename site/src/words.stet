@@ -87,7 +87,7 @@ pub fn requirement(plan: Plan, limit: Limit, today: Day, basis: Basis) -> Text {
 // Says why, if the days may not be those on the step's card. It's none if there's nothing to count.
 fn turnaround(step: Step, today: Day, pace: Pace) -> Text? {
   takes = step.turnaround(today, pace: pace)
-  is_an_end = pace != :expected and step.details.has_range() and step.ready is none
+  is_an_end = pace != :expected and step.quote().has_range() and step.ready is none
   if takes == 0 and not is_an_end { return none }
   if step.ready is some(ready) { return "took {days(takes)}, until {date(ready, today)}" }
   if step.days_past(today, pace) > 0 {

@@ -68,7 +68,7 @@ pub fn rests_on_a_pin(plan: Plan, today: Day, basis: Basis, conflict: Conflict) 
     step = plan.steps.get(into.to) else return false
     has_wait = into.cause == :wait
     has_age = limits.any(out => out.from == into.to and out.cause == :max_age)
-    if basis == :safe and step.is_waiting and step.details.has_range() {
+    if basis == :safe and step.is_waiting and step.quote().has_range() {
       return has_wait or has_age
     }
 

@@ -1,5 +1,5 @@
 // Three made-up jobs, dated from the day that they're opened. Their numbers are no real office's.
-import ./plan { Day, Details, Link, Plan, Spot, StepId }
+import ./plan { Day, Details, Link, Plan, Spot, StepId, quoted }
 
 pub table Example | title: Str {
   addition        | "Alder Street addition"
@@ -21,16 +21,18 @@ fn place(edit plan: Plan, x: Int, y: Int, details: Details) -> StepId {
 
 fn addition(today: Day) -> Plan {
   var plan = Plan(Example.addition.title)
-  survey = place(edit plan, 0, 0, Details { name: "Boundary survey", takes: 14 })
+  survey = place(edit plan, 0, 0, Details { name: "Boundary survey", quote: quoted(14) })
   notice = place(edit plan, 0, 140, Details { name: "Neighbor notice", kind: :event })
-  hearing = place(edit plan, 290, 110, Details { name: "Zoning hearing", kind: :event, takes: 7 })
-  soils = place(edit plan, 290, 240, Details { name: "Soils report", takes: 21 })
-  review = place(edit plan, 580, 110, Details { name: "Plan review", kind: :filing, takes: 45 })
-  title = place(edit plan, 580, 240, Details { name: "Title report", takes: 5 })
+  hearing =
+    place(edit plan, 290, 110, Details { name: "Zoning hearing", kind: :event, quote: quoted(7) })
+  soils = place(edit plan, 290, 240, Details { name: "Soils report", quote: quoted(21) })
+  review =
+    place(edit plan, 580, 110, Details { name: "Plan review", kind: :filing, quote: quoted(45) })
+  title = place(edit plan, 580, 240, Details { name: "Title report", quote: quoted(5) })
   permit = place(edit plan, 870, 60, Details {
     name: "Building permit",
     kind: :filing,
-    takes: 10,
+    quote: quoted(10),
     deadline: Day.of(today + 150),
   })
 
@@ -47,15 +49,21 @@ fn addition(today: Day) -> Plan {
 
 fn cafe(today: Day) -> Plan {
   var plan = Plan(Example.cafe.title)
-  survey = place(edit plan, 0, 110, Details { name: "Asbestos survey", takes: 10 })
-  review = place(edit plan, 290, 0, Details { name: "Landmarks review", kind: :filing, takes: 62 })
-  insurance = place(edit plan, 290, 240, Details { name: "Insurance certificate", takes: 2 })
-  permit =
-    place(edit plan, 580, 110, Details { name: "Alteration permit", kind: :filing, takes: 14 })
+  survey = place(edit plan, 0, 110, Details { name: "Asbestos survey", quote: quoted(10) })
+  review =
+    place(edit plan, 290, 0, Details { name: "Landmarks review", kind: :filing, quote: quoted(62) })
+  insurance =
+    place(edit plan, 290, 240, Details { name: "Insurance certificate", quote: quoted(2) })
+  permit = place(edit plan, 580, 110, Details {
+    name: "Alteration permit",
+    kind: :filing,
+    quote: quoted(14),
+  })
+
   work = place(edit plan, 870, 110, Details {
     name: "Fit-out",
     kind: :event,
-    takes: 60,
+    quote: quoted(60),
     deadline: Day.of(today + 150),
   })
 
@@ -72,23 +80,26 @@ fn cafe(today: Day) -> Plan {
 // Its offices quote ranges, so it has safe windows.
 fn townhouse(today: Day) -> Plan {
   var plan = Plan(Example.townhouse.title)
-  survey =
-    place(edit plan, 0, 0, Details { name: "Site survey", quickest: 10, takes: 14, slowest: 25 })
+  survey = place(edit plan, 0, 0, Details {
+    name: "Site survey",
+    quote: quoted(14, quickest: 10, slowest: 25),
+  })
+
   review = place(edit plan, 290, 0, Details {
     name: "Design review",
     kind: :filing,
-    quickest: 30,
-    takes: 40,
-    slowest: 70,
+    quote: quoted(40, quickest: 30, slowest: 70),
   })
 
-  title =
-    place(edit plan, 290, 140, Details { name: "Title report", quickest: 2, takes: 5, slowest: 12 })
+  title = place(edit plan, 290, 140, Details {
+    name: "Title report",
+    quote: quoted(5, quickest: 2, slowest: 12),
+  })
+
   permit = place(edit plan, 580, 70, Details {
     name: "Building permit",
     kind: :filing,
-    takes: 10,
-    slowest: 20,
+    quote: quoted(10, slowest: 20),
     deadline: Day.of(today + 150),
   })
 

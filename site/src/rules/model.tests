@@ -1,5 +1,5 @@
 // Slow, plain answers that are read straight off a plan. They share no code with the solver.
-import ./plan { Details, Plan, Step, StepId }
+import ./plan { Plan, Quote, Step, StepId }
 
 fn place_of(plan: Plan, id: StepId) -> Size {
   plan.steps.find_where(step => step.id == id) else panic("a link names no step")
@@ -14,7 +14,7 @@ fn ready_after(step: Step, today: Int, takes: Int) -> Int {
 
 // Every number of days that the step has to be allowed to take.
 fn turnarounds(step: Step, today: Int, is_safe: Bool) -> List<Int> {
-  Details { takes, quickest, slowest, .. } = step.details
+  Quote { takes, quickest, slowest } = step.details.quote.value
   (first, last) = if is_safe { (quickest else takes, slowest else takes) } else { (takes, takes) }
   List.filled_by(last - first + 1, more => ready_after(step, today, first + more))
 }

@@ -1,4 +1,5 @@
 // What the expediter has drawn: her steps, and the waits and ages that she has wired between them.
+import format { Flat }
 import json { Json }
 import time
 
@@ -34,21 +35,9 @@ pub fn disorder_of(quickest: Days?, takes: Days, slowest: Days?) -> Disorder? {
   if (slowest else takes) < takes { :slowest_is_less } else { none }
 }
 
-// A step's date is the day that it's ordered, filed or begun. It's expected `takes` days later,
-// and `quickest` and `slowest` are the ends of its range, where those differ from that.
-pub data Details {
-  name: Name,
-  kind: Kind = :document,
-  takes: Days = 0,
-  quickest: Days? = none,
-  slowest: Days? = none,
-  not_before: Day? = none,
-  deadline: Day? = none,  // The last day on which it may be ready.
-} where disorder_of(quickest, takes, slowest) is none
-
 pub type Pace = quickest | expected | slowest
 
-pub fn Details.quote(self, pace: Pace) -> Days {
+pub fn Quote.at(self, pace: Pace) -> Days {
   match pace {
     :quickest => @quickest else @takes
     :expected => @takes
@@ -56,7 +45,22 @@ pub fn Details.quote(self, pace: Pace) -> Days {
   }
 }
 
-pub fn Details.has_range(self) -> Bool { @quote(:quickest) < @quote(:slowest) }
+pub fn Quote.has_range(self) -> Bool { @at(:quickest) < @at(:slowest) }
+
+// A step's date is the day that it's ordered, filed or begun, and its quote counts from then.
+pub data Details {
+  name: Name,
+  kind: Kind = :document,
+  // Saved plans and files have the three counts among these fields, which is what Flat does.
+  quote: Flat<Quote> = Flat(Quote {}),
+  not_before: Day? = none,
+  deadline: Day? = none,  // The last day on which it may be ready.
+}
+
+// A short way to write the quote in a Details.
+pub fn quoted(takes: Days, quickest: Days? = none, slowest: Days? = none) -> Flat<Quote> {
+  Flat(Quote { takes, quickest, slowest })
+}
 
 // The top left corner of a step's card.
 pub data Spot { x: Coordinate, y: Coordinate }
@@ -118,19 +122,21 @@ fn has_id(steps: [Step], id: StepId) -> Bool { steps.any(step => step.id == id) 
 
 pub fn Link.joins(self, from: StepId, to: StepId) -> Bool { @from == from and @to == to }
 
+pub fn Step.quote(self) -> Quote { @details.quote.value }
+
 // The days from the step's date until it's ready, which are the quote's unless that's been
 // recorded, or she has already waited for longer.
 pub fn Step.turnaround(self, today: Day, pace: Pace = :expected) -> Int {
-  quote = @details.quote(pace)
-  pin = @pin else return quote
+  days = @quote().at(pace)
+  pin = @pin else return days
   if @ready is some(ready) { return ready - pin }
-  if @is_waiting { max(quote, today - pin) } else { quote }
+  if @is_waiting { max(days, today - pin) } else { days }
 }
 
 // How long ago a step that she's still waiting for should have come, at this pace. Otherwise
 // it's 0.
 pub fn Step.days_past(self, today: Day, pace: Pace) -> Int {
-  if @is_waiting { @turnaround(today, pace: pace) - @details.quote(pace) } else { 0 }
+  if @is_waiting { @turnaround(today, pace: pace) - @quote().at(pace) } else { 0 }
 }
 
 // It's only known once the step is pinned, and if the link has a maximum age.
@@ -162,7 +168,7 @@ pub fn Plan.expiring_needs(self, id: StepId) -> List<Link> {
 pub fn Plan.good_through(self, step: Step, today: Day) -> Int? {
   claim every link in @links {
     if link.from == step.id and step.pin is some(pin) and link.max_age is some(age) {
-      expected = pin + step.details.takes
+      expected = pin + step.details.quote.value.takes
       ready = step.ready else if step.is_waiting and expected < today { today } else { expected }
       result is some(day) and day <= ready + age
     }

@@ -66,7 +66,7 @@ test "a file's ready date is refused if it has no pin, or doesn't go with its pi
 
 test "a file's range is refused if it's out of order" {
   var plan = three_steps()
-  plan.set_details(1, Details { name: "Survey", quickest: 10, takes: 14, slowest: 25 })
+  plan.set_details(1, Details { name: "Survey", quote: quoted(14, quickest: 10, slowest: 25) })
   saved = json.encode(plan)
   expect json.try_decode<Plan>(saved) == plan
   for takes in ["9", "26"] {
@@ -77,7 +77,7 @@ test "a file's range is refused if it's out of order" {
 test "a step's three counts are saved beside its other details, where a strict reader takes no others" {
   var plan = Plan("Garage")
   _ = plan.add_step(
-    Details { name: "Survey", quickest: 10, takes: 14, slowest: 25, deadline: 20_900 },
+    Details { name: "Survey", quote: quoted(14, quickest: 10, slowest: 25), deadline: 20_900 },
     origin,
   )
   saved = `{"name":"Garage","steps":[{"id":1,"details":{"name":"Survey","kind":"document","takes":14,"quickest":10,"slowest":25,"deadline":20900},"spot":{"x":0,"y":0}}],"links":[]}`

@@ -1,4 +1,5 @@
 // A renewal is a second copy of a document, which takes over where the first would have gone stale.
+import format { Flat }
 import ./agenda { Entry }
 import ./chain { Schedule }
 import ./placing { spot_before }
@@ -22,8 +23,7 @@ pub data Renewal {
 // A renewal that's named after its original, and has its quote.
 pub fn renewal_of(original: Step, serves: [StepId]) -> Renewal {
   name = Name.of("{original.details.name} renewal") else "Renewal"
-  Details { takes, quickest, slowest, .. } = original.details
-  Renewal { original: original.id, serves, name, quote: Quote { takes, quickest, slowest } }
+  Renewal { original: original.id, serves, name, quote: original.quote() }
 }
 
 // The renewal that's suggested for a link. It serves the other unpinned uses that can go stale
@@ -110,13 +110,8 @@ pub fn renew(edit plan: Plan, renewal: Renewal) -> StepId? {
       and plan.steps == before.steps + [added]
       and added.id == id
       and added.pin is none
-      and added.details == Details {
-        name: renewal.name,
-        kind: added.details.kind,
-        takes: renewal.quote.takes,
-        quickest: renewal.quote.quickest,
-        slowest: renewal.quote.slowest,
-      }
+      and added.details
+        == Details { name: renewal.name, kind: added.details.kind, quote: Flat(renewal.quote) }
   }
 
   // Every wait and age survives.
@@ -149,16 +144,7 @@ pub fn renew(edit plan: Plan, renewal: Renewal) -> StepId? {
   needs = kept_needs(plan, renewal)
   shortest_life = try links.filter_map(link => link.max_age).min()
   spot = spot_before(plan.steps, (try plan.step(links[0].to)).spot)
-  id = try plan.add_step(
-    Details {
-      name: renewal.name,
-      kind,
-      takes: renewal.quote.takes,
-      quickest: renewal.quote.quickest,
-      slowest: renewal.quote.slowest,
-    },
-    spot,
-  )
+  id = try plan.add_step(Details { name: renewal.name, kind, quote: Flat(renewal.quote) }, spot)
 
   // The renewal is held to the same waits and ages, so that no office's rule is dropped.
   for at, link in links {

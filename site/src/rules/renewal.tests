@@ -1,4 +1,5 @@
 import ./model
+import ./plan { quoted }
 import ./sample_plans { drawn_plans, garage, plan_of, today, with_ranges }
 
 // The survey was ready 30 days ago and is good for 60, but the permit is at least 35 days off.
@@ -93,8 +94,8 @@ test "a renewal is said to repair a plan just when the model finds that it does"
 test "a renewal isn't said to help if its “at least” hides a worse conflict" {
   var plan = plan_of(
     [
-      Details { name: "Survey", takes: 4, deadline: today - 94 },
-      Details { name: "Permit", takes: 1, deadline: today + 122 },
+      Details { name: "Survey", quote: quoted(4), deadline: today - 94 },
+      Details { name: "Permit", quote: quoted(1), deadline: today + 122 },
       Details { name: "Hearing" },
     ],
     [

@@ -23,7 +23,7 @@ pub spec fn is_workable(plan: Plan, today: Day, basis: Basis, schedule: Schedule
 // waiting for can't be ready before today.
 pub spec fn days_until_ready(step: Step, today: Day, pace: Pace) -> Int {
   if step.pin is some(pin) and step.ready is some(ready) { return ready - pin }
-  quote = step.details.quote(pace)
+  quote = step.details.quote.value.at(pace)
   if step.is_waiting and step.pin is some(pin) and pin + quote < today {
     today - pin
   } else {

@@ -10,8 +10,9 @@ import ./waiting { Overdue, days_overdue, most_overdue }
 // Whether a step whose date is `day` may turn out to be ready on `ready`.
 spec fn may_be_ready(step: Step, today: Day, day: Int, ready: Int) -> Bool {
   if step.ready is some(recorded) { return ready == recorded }
-  first = day + (step.details.quickest else step.details.takes)
-  last = day + (step.details.slowest else step.details.takes)
+  quote = step.details.quote.value
+  first = day + (quote.quickest else quote.takes)
+  last = day + (quote.slowest else quote.takes)
   if step.is_waiting {
     max(first, today) <= ready <= max(last, today)
   } else {
@@ -58,7 +59,7 @@ pub spec fn is_safe_on(plan: Plan, today: Day, position: Size, day: Int) -> Bool
 
 spec fn ready_day(step: Step, today: Day, day: Int, pace: Pace) -> Int {
   if step.ready is some(recorded) { return recorded }
-  quoted = day + step.details.quote(pace)
+  quoted = day + step.details.quote.value.at(pace)
   if step.is_waiting { max(quoted, today) } else { quoted }
 }
 
@@ -94,7 +95,7 @@ fn safety_of(plan: Plan, today: Day) -> Safety? {
   claim (result is some(:overdue(_))) == is_overdue
   claim if result is some(:overdue(worst)) { most_overdue(plan, today) == worst }
   claim (result is none)
-    == (not is_overdue and every step in plan.steps { not step.details.has_range() })
+    == (not is_overdue and every step in plan.steps { not step.details.quote.value.has_range() })
 
   // Any date in a safe window leaves a safe schedule, and no date outside it does.
   claim if result is some(:safe(entries)) {
@@ -112,7 +113,7 @@ fn safety_of(plan: Plan, today: Day) -> Safety? {
   }
 
   if most_overdue(plan, today) is some(worst) { return :overdue(worst) }
-  if not plan.steps.any(step => step.details.has_range()) { return none }
+  if not plan.steps.any(step => step.quote().has_range()) { return none }
 
   prove every dates: Schedule {
     is_workable(plan, today, :safe, dates) == is_safe(plan, today, dates)

@@ -5,10 +5,10 @@ import ./sample_plans { Stroke, drawn_plan, drawn_plans, small_plan, today, with
 // Tries every number of days that each step may take, and shares no code with the solver.
 fn model_calls_safe(plan: Plan, days: [Int]) -> Bool {
   for i, step in plan.steps {
-    details = step.details
+    (details, quote) = (step.details, step.details.quote.value)
     if days[i] != (step.pin.map(pin => Int(pin)) else max(days[i], today)) { return false }
     if details.not_before is some(first) and days[i] < first { return false }
-    for takes in (details.quickest else details.takes)..=(details.slowest else details.takes) {
+    for takes in (quote.quickest else quote.takes)..=(quote.slowest else quote.takes) {
       var ready: Int = step.ready else (days[i] + takes)
       if step.is_waiting and ready < today { ready = today }
       if details.deadline is some(last) and ready > last { return false }

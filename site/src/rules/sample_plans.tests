@@ -1,6 +1,7 @@
 // Short ways to write plans, and generated ones, for the tests of the rules and of the page.
+import format { Flat }
 import random
-import ./plan { Day, Days, Details, Kind, Link, Plan, Spot }
+import ./plan { Day, Days, Details, Kind, Link, Plan, Spot, quoted }
 
 // Monday, March 1, 2027, which is also the day that a page test's clock begins on.
 pub const today: Day = 20_878
@@ -16,9 +17,9 @@ pub fn plan_of(steps: [Details], links: [Link]) -> Plan {
 pub fn garage(review_takes: Days = 30, deadline: Day? = today + 100) -> Plan {
   plan_of(
     [
-      Details { name: "Survey", takes: 10 },
-      Details { name: "Review", kind: :filing, takes: review_takes },
-      Details { name: "Permit", kind: :filing, takes: 7, deadline },
+      Details { name: "Survey", quote: quoted(10) },
+      Details { name: "Review", kind: :filing, quote: quoted(review_takes) },
+      Details { name: "Permit", kind: :filing, quote: quoted(7), deadline },
     ],
     [
       Link { from: 1, to: 2 },
@@ -48,7 +49,7 @@ pub fn small_plan(strokes: [Stroke]) -> Plan {
   var steps = List.filled(3, Details { name: "Step" }), links = List<Link>()
   for stroke in strokes {
     match stroke {
-      :takes(id, days) => steps[id - 1].takes = days
+      :takes(id, days) => steps[id - 1].quote = quoted(days)
       :not_before(id, day) => steps[id - 1].not_before = today + day
       :deadline(id, day) => steps[id - 1].deadline = today + day
       :wait(from, to, wait) => links.push(Link { from, to, wait })
@@ -85,7 +86,7 @@ pub fn drawn_plan(seed: Int, size: Size, slips: Size, marks: F64 = 0.0) -> Plan 
 
   for i in 0..size {
     (day, takes) = (today + rng.between(-30, 200), rng.below(3) * rng.below(20))
-    var details = Details { name: "Step {i + 1}", kind: Kind.all[i % 3], takes }
+    var details = Details { name: "Step {i + 1}", kind: Kind.all[i % 3], quote: quoted(takes) }
     if rng.chance(0.15) { details.not_before = day - rng.below(20) }
     if rng.chance(0.25) { details.deadline = day + takes + rng.below(30) - slipped[i] }
 
@@ -101,7 +102,7 @@ pub fn drawn_plan(seed: Int, size: Size, slips: Size, marks: F64 = 0.0) -> Plan 
   for slip in slipped[size..] {
     (a, b) = (rng.below(size), rng.below(size))
     (from, to) = if days[a] <= days[b] { (a, b) } else { (b, a) }
-    age = days[to] - days[from] - plan.steps[from].details.takes
+    age = days[to] - days[from] - plan.steps[from].quote().takes
     if age < 0 and slip == 0 { continue }
 
     var link = Link { from: plan.steps[from].id, to: plan.steps[to].id }
@@ -114,8 +115,8 @@ pub fn drawn_plan(seed: Int, size: Size, slips: Size, marks: F64 = 0.0) -> Plan 
   // Half of the pinned steps have their ready dates recorded, and quotes that no longer count.
   for step in copy plan.steps {
     if step.pin is some(pin) and rng.chance(0.5) {
-      plan.set_ready(step.id, pin + step.details.takes)
-      plan.set_details(step.id, Details { ..step.details, takes: rng.below(60) })
+      plan.set_ready(step.id, pin + step.quote().takes)
+      plan.set_details(step.id, Details { ..step.details, quote: quoted(rng.below(60)) })
     }
   }
 
@@ -148,13 +149,10 @@ pub fn drawn_plans(seed: Int, most_steps: Size) -> List<Plan> {
 pub fn with_ranges(take plan: Plan, seed: Int, spread: Size) -> Plan {
   var rng = random.new(seed)
   for step in copy plan.steps {
-    var details = step.details
-    if rng.chance(0.7) {
-      details.quickest = max(0, details.takes - 1 - rng.below(spread))
-    }
-
-    if rng.chance(0.7) { details.slowest = details.takes + 1 + rng.below(spread) }
-    plan.set_details(step.id, details)
+    var quote = step.quote()
+    if rng.chance(0.7) { quote.quickest = max(0, quote.takes - 1 - rng.below(spread)) }
+    if rng.chance(0.7) { quote.slowest = quote.takes + 1 + rng.below(spread) }
+    plan.set_details(step.id, Details { ..step.details, quote: Flat(quote) })
   }
 
   plan

@@ -1,5 +1,5 @@
 import ./model
-import ./plan { Details, Link, Spot, max_days, max_steps }
+import ./plan { Details, Link, Spot, max_days, max_steps, quoted }
 import ./sample_plans { Stroke, drawn_plan, drawn_plans, garage, plan_of, small_plan, today }
 
 // Each window's ends, in days from today.
@@ -43,7 +43,10 @@ test "separate conflicts are each reported" {
 }
 
 test "conflicts that tie stay in the order that they were found" {
-  plan = plan_of([2, 7, 2, 7].map(takes => Details { name: "Step", takes, deadline: today }), [])
+  plan = plan_of(
+    [2, 7, 2, 7].map(takes => Details { name: "Step", quote: quoted(takes), deadline: today }),
+    [],
+  )
   :impossible(impasse) = solve(plan, today) else panic("the plan is workable")
   expect impasse.conflicts.map(conflict => conflict.chain.limits[0].to) == [1, 3, 0, 2]
 }
@@ -57,7 +60,7 @@ test "steps that wait for each other conflict, unless the waits are nothing" {
 test "an empty plan is workable" { expect solve(Plan("Empty"), today) == :workable([]) }
 
 fn ready_day(step: Step, day: Int) -> Int {
-  expected = day + step.details.takes
+  expected = day + step.details.quote.value.takes
   step.ready else if step.is_waiting { max(expected, today) } else { expected }
 }
 
@@ -158,7 +161,7 @@ test "the drawn plans are a mix of those that fit, and those with one conflict o
 fn longest_plan() -> Plan {
   var plan = Plan("Cathedral")
   for _ in 0..max_steps {
-    id = plan.add_step(Details { name: "Step", takes: max_days }, Spot { x: 0, y: 0 })
+    id = plan.add_step(Details { name: "Step", quote: quoted(max_days) }, Spot { x: 0, y: 0 })
       else panic("there's room")
     if id > 1 {
       plan.wire(Link { from: id - 1, to: id, wait: max_days, max_age: max_days })
@@ -183,7 +186,7 @@ fn early_permit(links: [Link]) -> Plan {
   var plan = plan_of(
     [
       Details { name: "Notice" },
-      Details { name: "Review", takes: 60 },
+      Details { name: "Review", quote: quoted(60) },
       Details { name: "Hearing" },
       Details { name: "Permit" },
       Details { name: "Appeal" },

@@ -6,18 +6,19 @@ import ./schedule { can_fall_on, solve }
 // The steps to ask "Has it come?" of. Marking one as still waiting is an answer too.
 pub fn unanswered(plan: Plan, today: Day) -> List<Step> {
   claim every step: Step {
+    quote = step.details.quote.value
     result.has(step)
       == (plan.steps.has(step)
-        and (step.details.slowest else step.details.takes) >= 1
+        and (quote.slowest else quote.takes) >= 1
         and step.ready is none
         and not step.is_waiting
         and step.pin is some(pin)
-        and pin + step.details.takes < today)
+        and pin + quote.takes < today)
   }
 
   plan.steps.filter(
     step => step.ready is none
-      and step.details.quote(:slowest) > 0
+      and step.quote().at(:slowest) > 0
       and step.pin is some(pin)
       and pin + step.turnaround(today) < today
   )
@@ -25,7 +26,8 @@ pub fn unanswered(plan: Plan, today: Day) -> List<Step> {
 
 // The days since the slowest ready day of a step that she's still waiting for, if that has passed.
 pub spec fn days_overdue(step: Step, today: Day) -> Int {
-  slowest = step.details.slowest else step.details.takes
+  quote = step.details.quote.value
+  slowest = quote.slowest else quote.takes
   if step.is_waiting and step.pin is some(pin) { max(0, today - (pin + slowest)) } else { 0 }
 }
 
