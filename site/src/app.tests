@@ -1,9 +1,48 @@
 import test_tabs { css, open_blank_tab, open_tab }
-import ./helpers { card, open_cafe, open_plan, strips, verdict, windows }
+import time
+import ./helpers {
+  day, add_step, card, clock_on, open_cafe, open_plan, outlook, select, start_plan, strips, verdict,
+  windows,
+}
 import ./rules/plan { Details, Link, Plan, Spot, max_steps, quoted }
 import ./rules/sample_plans { today }
 
 with test_tabs
+
+test "the README's example runs as shown, on each day of a week in which the year turns" {
+  set_time_limit(120s)
+  with Clock = clock_on("{time.Date.from_day_number(day("2027-12-27") + each(0..7))}") {
+    tab = open_tab("/")
+    start_plan(tab, "Garage")
+    for (name, takes) in [("Survey", "10"), ("Review", "45"), ("Permit", "0")] {
+      add_step(tab, name, takes)
+    }
+
+    for (from, to, max_age) in [
+      ("Survey", "Review", ""), ("Review", "Permit", ""), ("Survey", "Permit", "60"),
+    ] {
+      tab.drag("Wire {from} to a later step", card(to))
+      tab.type("Maximum age", max_age)
+      tab.click("Save")
+    }
+
+    select(tab, "Survey")
+    for button in ["Pin", "Dates"] { tab.click(button) }
+    expect tab.texts(css("tbody td:nth-child(4)")) == ["0", "15", "15"]
+
+    select(tab, "Review")
+    tab.click("Edit step")
+    tab.type("Days it takes", "70")
+    tab.click("Save")
+    expect tab.count(css(".step-card.blamed")) == 3
+    expect verdict(tab) == "Nothing fits. The plan misses by 10 days."
+
+    tab.click("Renew Survey")
+    expect outlook(tab).starts_with("That would repair the plan.")
+    tab.click("Add renewal")
+    expect verdict(tab).starts_with("Everything fits.")
+  }
+}
 
 test "on a phone, a conflict is repaired by touch, and nothing spills over the side" {
   tab = open_blank_tab()
