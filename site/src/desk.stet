@@ -52,8 +52,10 @@ pub fn unreadable_text() -> Text? {
 var known_job = @job
 
 pub live standing = standing_of(@plan, clock.today)
-pub live pressing = to_do(@standing.advised_entries())
 pub live trial = if_offered(@standing.entries, @asked_trial)
+
+// The to-do list, whose first step is "Most pressing". A trial doesn't change it.
+pub live pressing = to_do(@standing.advised_entries())
 
 // How the plan would stand if the trial were pinned.
 pub live tried: Standing = if @trial is some(trial) {

@@ -21,7 +21,7 @@ pub table Kind | label: Str | verb: Str | done: Str {
 }
 
 // The days that an office says a step takes. `quickest` and `slowest` are the ends of its range,
-// and are none if they're the same as `takes`.
+// where none means the same as `takes`.
 pub data Quote { takes: Days = 0, quickest: Days? = none, slowest: Days? = none }
   where disorder_of(quickest, takes, slowest) is none
 
